@@ -1,0 +1,45 @@
+// Words are separated by bars here, and by line ends in the drawing.
+fn drawing(lines: Str, line_end: Str = "\n") -> List<u8> { copy lines.replace("|", line_end).bytes }
+
+const sample =
+  "  0|BLOCK|  2|GRID|  1|a.dxf|  0|BLOCK|  1||  0|TEXT|  1|a.dxf|  0|IMAGEDEF|  1|b.png|  0|EOF|"
+
+test "only the records that link to files hold references" {
+  expect references(drawing(sample, each("\n", "\r\n"))) == ["a.dxf", "b.png"]
+  expect references(concat([byte_order_mark, drawing(sample)])) == ["a.dxf", "b.png"]
+}
+
+test "a value that looks like a code isn't taken for one" {
+  expect references(drawing("0|TEXT|8|0|2|BLOCK|1|a.dxf|0|EOF")) == []
+}
+
+test "fixes are made at once, and change nothing else" {
+  line_end = each("\n", "\r\n")
+  fixes = [Fix { before: "a.dxf", after: "b.png" }, Fix { before: "b.png", after: "x/a.dxf" }]
+  expect with_fixes(drawing("{sample}rest", line_end), fixes) == drawing(
+    "  0|BLOCK|  2|GRID|  1|b.png|  0|BLOCK|  1||  0|TEXT|  1|a.dxf|  0|IMAGEDEF|  1|x/a.dxf|  0|EOF|rest",
+    line_end,
+  )
+}
+
+test "a path that isn't UTF-8 keeps its bytes" {
+  name: [u8] = [0xe9, '.', 'd', 'x', 'f']
+  before = concat(["0\nBLOCK\n1\n", name, "\n0\nEOF\n"])
+  path = references(before)[0]
+  expect with_fixes(before, [Fix { before: path, after: "x/{path}" }])
+    == concat(["0\nBLOCK\n1\nx/", name, "\n0\nEOF\n"])
+}
+
+test "what isn't a whole text drawing is refused" {
+  expect references("AutoCAD Binary DXF\r\n") fails Problem.binary
+  expect references("hello\nworld\n") fails Problem.bad_code
+  whole = drawing(sample)
+  expect references(whole[..each(0..whole.size - 1)]) fails Problem(_)
+}
+
+test "a damaged drawing is refused, or is unchanged by no fixes" (position: u16, byte: u8) {
+  var damaged = drawing(sample)
+  damaged[Int(position) % damaged.size] = byte
+  fixed = with_fixes(damaged, []) catch _ { return }
+  expect fixed == damaged
+}

@@ -1,0 +1,29 @@
+test "either slash separates names, and dots are resolved" {
+  expect parse(each("../a/b.dxf", `..\a\b.dxf`, "./x/../..//a/./b.dxf"))
+    == Route { ups: 1, down: ["a", "b.dxf"] }
+}
+
+test "absolute paths aren't routes" {
+  expect parse(each("/a.dxf", `C:\a.dxf`, `\\server\a.dxf`, "https://example.org/a.png")) is none
+}
+
+test "a new spelling keeps the old one's style" {
+  route = Route { down: ["a", "b.dxf"] }
+  expect spell(route, like: "x.dxf") == "a/b.dxf"
+  expect spell(route, like: "./x.dxf") == "./a/b.dxf"
+  expect spell(route, like: `.\x.dxf`) == `.\a\b.dxf`
+  expect spell(Route { ..route, ups: 2 }, like: `.\x.dxf`) == `..\..\a\b.dxf`
+}
+
+test "a name that looks like a drive stays relative" {
+  expect spell(Route { down: ["C:", "a.dxf"] }, like: "x") == "./C:/a.dxf"
+}
+
+test "a name that a drawing can't hold has no spelling" {
+  expect spell(Route { down: [each(`a\b`, "a\nb", "a\r")] }, like: "x") is none
+}
+
+test "a detour goes down and then up" {
+  expect has_detour("a/../b.dxf")
+  expect not has_detour("./../../a/b.dxf")
+}
