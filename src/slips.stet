@@ -1,0 +1,164 @@
+// Works out what a drawing's references should become, from the slips that it has been left.
+//
+// A slip records a move, and not a replacement of one text by another, since the holder may have
+// references that aren't saved yet. Each reference is read once, by the names of its own time, and
+// then follows its file through every later move.
+import ./names { Move, Name, Route, carried, folder_of, is_below, route_between }
+import ./spelling
+
+pub data Slip {
+  number: Int,
+  move: Move,
+  // Where the drawing was being edited just before the move, which its references start from.
+  edited_at: Name,
+  // The references that were saved by then, and aren't on an earlier slip. It's none if the drawing
+  // couldn't be read, and then any reference may have been there.
+  first_seen: List<Text>?,
+}
+
+// A drawing and its slips, oldest first. Both names are as they are after the last move.
+pub data Pending { drawing: Name, edited_at: Name, slips: List<Slip> = [] }
+
+// The project's absolute name, and the files that are in it now.
+pub data Layout { top: Name, files: Set<Name> }
+
+pub data Correction {
+  // What the reference reached when it was written, before the slip at the index `written_before`.
+  original: Route,
+  written_before: Size,
+  // Where that file is now.
+  target: Route,
+  // The path that reaches it, or none if no path can be spelled.
+  path: Text?,
+  // Another file that a reference of the holder's may have meant.
+  rival: Route? = none,
+}
+
+// Returns the place that a path reaches from a folder, or none if the path isn't relative.
+pub fn reach(path: Str, folder: [Text], top: [Text]) -> Route? {
+  reenter((try spelling.parse(path)).follow(folder), top)
+}
+
+// A path may climb out of the project, and come back in by the project's own name.
+fn reenter(place: Route, top: [Text]) -> Route {
+  if place.ups > top.size or not names.is_within(place.down, top[top.size - place.ups..]) {
+    return place
+  }
+
+  Route { down: copy place.down[place.ups..] }
+}
+
+// Returns where the file at `place` is after the slips' moves.
+pub fn trace_file(place: Route, slips: [Slip]) -> Route {
+  claim result.ups == place.ups
+  claim result.down == if place.ups > 0 { place.down } else { traced(place.down, slips) }
+
+  if place.ups > 0 { return place }
+  var name = place.down
+  for done, slip in slips {
+    invariant name == traced(place.down, slips[..done])
+
+    name = slip.move.carry(name)
+  }
+
+  Route { down: name }
+}
+
+// Returns what a reference should become, or none if it isn't relative.
+pub fn Pending.correct(self, path: Str, layout: Layout) -> Correction? {
+  claim (result is none) == (spelling.parse(path) is none)
+
+  // The new path reaches the file that the old one did, wherever the moves have taken both ends.
+  claim if result is some(correction) {
+    correction.written_before <= @slips.size
+      and reach(path, @folder_before(correction.written_before), layout.top) == correction.original
+      and correction.target == trace_file(correction.original, @slips[correction.written_before..])
+  }
+
+  claim if result is some(correction) and correction.path is some(new_path) {
+    if reach(new_path, folder_of(@drawing), layout.top) returns place { place == correction.target }
+  }
+
+  // A reference that was there before the first move goes through all of them.
+  claim if result is some(correction) and @slips.first() is some(first) and first.has_seen(path) {
+    correction.written_before == 0
+  }
+
+  route = try spelling.parse(path)
+  (written_before, rival) = @when_written(path, route, layout)
+  original = reenter(route.follow(@folder_before(written_before)), layout.top)
+  target = trace_file(original, @slips[written_before..])
+  folder = folder_of(@drawing)
+  is_fragile = not @slips.is_empty() and spelling.has_detour(path)
+  new_path: Text? = if reach(path, folder, layout.top) == target and not is_fragile {
+    copy path
+  } else {
+    spelling.spell(route_between(folder, target), like: path)
+  }
+
+  Correction { original, written_before, target, path: new_path, rival }
+}
+
+// Returns the index of the first slip whose move came after the reference was written. That's no
+// later than the slip that first saw it. Of the times until then, it picks the latest at which the
+// path meant a file, and also returns a different file that it meant earlier.
+fn Pending.when_written(self, path: Str, route: Route, layout: Layout) -> (Size, Route?) {
+  claim result.0 <= @slips.size
+  claim if @slips.first() is some(first) and first.has_seen(path) { result.0 == 0 }
+
+  latest = @slips.find_where(slip => slip.has_seen(path)) else @slips.size
+  var chosen: (Size, Route)? = none
+  for index in reverse 0..latest + 1 {
+    invariant if chosen is some((when, _)) { when <= latest }
+
+    target = trace_file(reenter(route.follow(@folder_before(index)), layout.top), @slips[index..])
+
+    // Files outside the project aren't surveyed, so they're taken to be there.
+    if target.ups == 0 and not layout.files.has(target.down) { continue }
+    (when, meant) = chosen else {
+      chosen = (index, target)
+      continue
+    }
+
+    if target != meant and target.ups == 0 { return (when, target) }
+  }
+
+  (chosen?.0 else latest, none)
+}
+
+fn Pending.folder_before(self, index: Size) -> [Text] {
+  if index < @slips.size { folder_of(@slips[index].edited_at) } else { folder_of(@edited_at) }
+}
+
+pub fn Slip.has_seen(self, path: Str) -> Bool {
+  paths = @first_seen else return true
+  paths.any(seen => seen == path)
+}
+
+// The name that a file has after each of the slips' moves is made, once and in order.
+pub spec fn traced(name: [Text], slips: [Slip]) -> [Text] {
+  last = slips.last() else return name
+  carried(last.move, traced(name, slips[..slips.size - 1]))
+}
+
+// Whether the file system would make each move: none is into itself, and none lands on this file.
+spec fn are_possible(slips: [Slip], file: [Text]) -> Bool {
+  last = slips.last() else return true
+  earlier = slips[..slips.size - 1]
+  are_possible(earlier, file)
+    and not is_below(last.move.from, last.move.to)
+    and not is_below(last.move.to, last.move.from)
+    and (last.move.is_swap or not is_below(traced(file, earlier), last.move.to))
+}
+
+// However names are chained, swapped and reused, a reference never ends up at a different drawing.
+pub proof fn never_reaches_another(meant: [Text], other: [Text], slips: [Slip]) {
+  require meant != other and are_possible(slips, meant) and are_possible(slips, other)
+  claim traced(meant, slips) != traced(other, slips)
+
+  if slips.last() is some(last) {
+    earlier = slips[..slips.size - 1]
+    never_reaches_another(meant, other, earlier)
+    names.files_stay_apart(last.move, traced(meant, earlier), traced(other, earlier))
+  }
+}

@@ -1,0 +1,68 @@
+import ./names { name_of, path_of }
+
+// The drawing plans/h.dxf with a slip for each move, written as "a > b" or "a <> b". `seen` are the
+// references that the first slip saw.
+fn after(moves: [Str], seen: [Text]) -> Pending {
+  var pending = Pending { drawing: name_of("plans/h.dxf"), edited_at: name_of("plans/h.dxf") }
+  for index, text in moves {
+    words = text.words().list()
+    move = Move { from: name_of(words[0]), to: name_of(words[2]), is_swap: words[1] == "<>" }
+    first_seen: List<Text> = if index == 0 { copy seen } else { [] }
+    pending.slips.push(Slip { number: index + 1, move, edited_at: pending.edited_at, first_seen })
+    pending.drawing = move.carry(pending.drawing)
+    pending.edited_at = pending.drawing
+  }
+
+  pending
+}
+
+fn layout(files: [Str]) -> Layout {
+  Layout { top: name_of("jobs/tower"), files: Set.of(files.map(file => name_of(file))) }
+}
+
+fn corrected(path: Str, moves: [Str]) -> Text? {
+  (try after(moves, [copy path]).correct(path, layout([]))).path
+}
+
+test "a chain of moves ends at the last name" {
+  expect corrected("../a", ["a > b", "b > c", "c > plans/d"]) == "d"
+  expect corrected("../a", ["a > b", "b > a"]) == "../a"
+}
+
+test "swapped names aren't confused" {
+  expect corrected("../a", ["a > t", "b > a", "t > b"]) == "../b"
+  expect corrected("../b", ["a > t", "b > a", "t > b"]) == "../a"
+  expect corrected("../b", ["a <> b"]) == "../a"
+  expect corrected("../a", ["b > c", "a > b"]) == "../b"
+}
+
+test "a drawing that moves still reaches what stayed, even outside the project" {
+  expect corrected("../a", ["plans > old/plans"]) == "../../a"
+  expect corrected("b", ["plans > old/plans"]) == "b"
+  expect corrected(`..\..\library\door`, ["plans/h.dxf > h.dxf"]) == `..\library\door`
+}
+
+test "a path that leaves the project and comes back follows its file" {
+  expect corrected("../../tower/a", ["a > b"]) == "../b"
+  expect corrected("../../tower/a", ["x > y"]) == "../../tower/a"
+}
+
+test "a detour through a renamed folder is straightened" {
+  expect corrected("sub/../b", ["plans/sub > plans/other"]) == "b"
+}
+
+test "a broken reference is left for a file that's given its name" {
+  expect corrected("../b", ["a > b"]) == "../b"
+}
+
+test "a reference that the holder added is read by the names under which it meant a file" {
+  pending = after(["a > b", "b > c"], [])
+  correction = pending.correct(each("../a", "../b", "../c"), layout(["c"])) else panic("relative")
+  expect correction.path == "../c" and correction.rival is none
+}
+
+test "one that could mean two files takes the later, and names the other" {
+  correction = after(["a <> b"], []).correct("../a", layout(["a", "b"])) else panic("relative")
+  expect correction.path == "../a"
+  expect correction.rival.map(rival => path_of(rival.down)) == "b"
+}
