@@ -1,0 +1,57 @@
+// A project: a folder of drawings, with the tool's own records in .slips at its top.
+import file_details
+import io
+import ./names { Name, name_of, path_of }
+
+pub const records_folder = ".slips"
+const lock_file = "{records_folder}/lock"
+
+// Why a command can't be carried out, in words for the user.
+pub data Refusal { message: Text }
+
+// An open project. Commands take turns, and this one's lasts until the Project is dropped. Nobody
+// keeps a turn while they edit, so every wait for one is short.
+pub type Project {
+  pub readonly folder: io.Folder,
+  pub readonly path: Path,
+  pub readonly top: Name,
+  turn: io.File,
+}
+
+pub fn create(path: Path) {
+  folder = io.Folder.open_to_edit(path)
+  folder.make_folders(records_folder)
+  lock = folder.open_to_write(lock_file)
+
+  // Whoever may change the project has to be able to change its records, whatever the umask is.
+  mode = file_details.metadata_of(folder).mode
+  file_details.set_metadata(folder, records_folder, mode: mode & 0o2777)
+  file_details.set_metadata(lock, mode: mode & 0o666)
+}
+
+pub fn open(path: Path) -> Project {
+  folder = io.Folder.open_to_edit(path)
+  turn = folder.open(lock_file) catch io.Error { reason: :missing, .. } {
+    fail Refusal { message: "{folder.name} isn't a project's top: use -C, or run `slips init`" }
+  }
+
+  turn.lock()
+  top = name_of(io.real_path(path)).filter(part => part != "")
+  Project { folder, path, top, turn }
+}
+
+// Returns the name of what the user gave: a path from the project's top, or an absolute one.
+pub fn Project.locate(self, argument: Str) -> Name {
+  top = if @top.is_empty() { "/" } else { "/{path_of(@top)}/" }
+  var relative = argument.trim_prefix(top)
+  while relative.ends_with("/") { relative = relative.trim_suffix("/") }
+  path = file_details.resolve_inside_text(@path, relative, :keep_link) catch io.Error {
+    reason: :denied | :invalid,
+    ..,
+  } {
+    fail Refusal { message: "{argument} can't be reached inside the project" }
+  }
+
+  if path == "" { fail Refusal { message: "{argument} is the project itself" } }
+  name_of(path)
+}
