@@ -3,24 +3,41 @@
 // A slip records a move, and not a replacement of one text by another, since the holder may have
 // references that aren't saved yet. Each reference is read once, by the names of its own time, and
 // then follows its file through every later move.
+import json { Json }
+import ./dxf { Fix }
 import ./names { Move, Name, Route, carried, folder_of, is_below, route_between }
 import ./spelling
 
+// Slips are numbered by their moves, so one move's slips all have the same number.
 pub data Slip {
-  number: Int,
+  number: Size,
   move: Move,
   // Where the drawing was being edited just before the move, which its references start from.
   edited_at: Name,
   // The references that were saved by then, and aren't on an earlier slip. It's none if the drawing
   // couldn't be read, and then any reference may have been there.
   first_seen: List<Text>?,
+  // What the move does to those references that were saved. It's only for people to read.
+  fixes: List<Fix> = [],
 }
 
 // A drawing and its slips, oldest first. Both names are as they are after the last move.
 pub data Pending { drawing: Name, edited_at: Name, slips: List<Slip> = [] }
 
+pub Pending is Json
+
 // The project's absolute name, and the files that are in it now.
 pub data Layout { top: Name, files: Set<Name> }
+
+pub fn Layout.after(self, move: Move) -> Layout {
+  Layout { top: @top, files: Set.of(@files.map(file => move.carry(file))) }
+}
+
+// A move, with the project as it is before and will be after.
+pub data Change { move: Move, before: Layout, after: Layout }
+
+// A move would give a reference a path that no drawing can hold.
+pub data Unspellable { drawing: Name, path: Text }
 
 pub data Correction {
   // What the reference reached when it was written, before the slip at the index `written_before`.
@@ -97,6 +114,43 @@ pub fn Pending.correct(self, path: Str, layout: Layout) -> Correction? {
   }
 
   Correction { original, written_before, target, path: new_path, rival }
+}
+
+// Returns this drawing as it is after a move, with a slip for it. `saved` are its references now.
+pub fn Pending.with_slip(self, number: Size, change: Change, saved: [Text]?) -> Pending {
+  claim if succeeds {
+    result.slips.size == @slips.size + 1
+      and result.slips[..@slips.size] == @slips
+      and result.slips[@slips.size].number == number
+      and result.slips[@slips.size].move == change.move
+      and result.slips[@slips.size].edited_at == @edited_at
+      and result.drawing == carried(change.move, @drawing)
+      and result.edited_at == carried(change.move, @edited_at)
+  }
+
+  move = change.move
+  first_seen = saved.map(paths => paths.filter(path => not @slips.any(slip => slip.has_seen(path))))
+  var after = Pending {
+    drawing: move.carry(@drawing),
+    edited_at: move.carry(@edited_at),
+    slips: @slips + [Slip { number, move, edited_at: @edited_at, first_seen }],
+  }
+
+  fixes = @fixes_until(after, change, saved else [])
+  after.slips[@slips.size].fixes = fixes
+  after
+}
+
+fn Pending.fixes_until(self, after: Pending, change: Change, paths: [Text]) -> List<Fix> {
+  var fixes = List<Fix>()
+  for path in paths {
+    correction = after.correct(path, change.after) else continue
+    new_path = correction.path else fail Unspellable { drawing: @drawing, path }
+    old_path = @correct(path, change.before)?.path else copy path
+    if new_path != old_path { fixes.push(Fix { before: old_path, after: new_path }) }
+  }
+
+  fixes
 }
 
 // Returns the index of the first slip whose move came after the reference was written. That's no

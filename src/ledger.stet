@@ -1,0 +1,69 @@
+// The record of which drawings have slips to apply.
+import json { Json }
+import ./names { Name, carried }
+import ./slips { Change, Pending, Slip }
+
+// A drawing that's owed a slip for every move, until it can be corrected.
+pub data Entry { pending: Pending }
+
+pub type Ledger { pub readonly last_slip: Size = 0, pub readonly entries: List<Entry> = [] }
+  // A drawing's slips run up to the latest move, with none missing and none repeated.
+  claim every entry in @entries {
+    every index, slip in entry.pending.slips {
+      @last_slip - slip.number == entry.pending.slips.size - 1 - index
+    }
+  }
+
+pub Ledger is Json
+
+pub fn Ledger.new() -> Ledger { Ledger {} }
+
+pub fn Ledger.entry_for(self, drawing: [Text]) -> read Entry? {
+  @entries.first_where(entry => entry.pending.drawing == drawing)
+}
+
+// From now on, this drawing gets a slip for every move. It mustn't have an entry already.
+pub fn Ledger.enter(edit self, drawing: Name) {
+  @entries.push(Entry { pending: Pending { drawing, edited_at: drawing } })
+}
+
+// Forgets the drawings whose slips have been applied, and no others.
+pub fn Ledger.strike(edit self, drawings: Set<Name>) {
+  claim @entries == (old @entries).filter(entry => not drawings.has(entry.pending.drawing))
+
+  @entries.retain(entry => not drawings.has(entry.pending.drawing))
+}
+
+// Returns the ledger as it is after a move. `saved` has the references of the drawings that could
+// be read.
+pub fn Ledger.after(self, change: Change, saved: Map<Name, List<Text>>) -> Ledger {
+  // Every entry is kept, and gets one slip for this move.
+  claim if succeeds {
+    result.last_slip == @last_slip + 1
+      and result.entries.size == @entries.size
+      and every index, entry in @entries { is_served(entry, result.entries[index], change) }
+  }
+
+  number = @last_slip + 1
+  var entries = List<Entry>()
+  for done, entry in @entries {
+    invariant entries.size == done
+    invariant every index, served in entries {
+      is_served(@entries[index], served, change)
+        and served.pending.slips[served.pending.slips.size - 1].number == number
+    }
+
+    references = saved.get(entry.pending.drawing)
+    entries.push(Entry { ..entry, pending: entry.pending.with_slip(number, change, references) })
+  }
+
+  Ledger { ..self, last_slip: number, entries }
+}
+
+spec fn is_served(before: Entry, after: Entry, change: Change) -> Bool {
+  count = before.pending.slips.size
+  after.pending.slips.size == count + 1
+    and after.pending.slips[..count] == before.pending.slips
+    and after.pending.slips[count].move == change.move
+    and after.pending.drawing == carried(change.move, before.pending.drawing)
+}

@@ -1,0 +1,35 @@
+import ./dxf { Fix }
+import ./names { Move, name_of }
+import ./slips { Layout, Unspellable }
+
+fn moved(ledger: Ledger, from: Str, to: Str, references: List<Text>) -> Ledger {
+  move = Move { from: name_of(from), to: name_of(to) }
+  before = Layout { top: [], files: Set.of([name_of(from)]) }
+  saved = Map.of(ledger.entries, entry => (entry.pending.drawing, references))
+  ledger.after(Change { move, before, after: before.after(move) }, saved)
+}
+
+fn with_plan() -> Ledger {
+  var ledger = Ledger.new()
+  ledger.enter(["plan"])
+  ledger
+}
+
+test "each move leaves a numbered slip, and the entry follows its drawing" {
+  ledger = moved(moved(with_plan(), "a", "b", ["a"]), "plan", "old/plan", ["a", "c"])
+  entry = ledger.entry_for(["old", "plan"]) else panic("it has moved there")
+  expect entry.pending.slips.map(slip => slip.number) == [1, 2]
+  expect entry.pending.slips[1].first_seen == ["c"]
+  expect entry.pending.slips[1].fixes
+    == [Fix { before: "b", after: "../b" }, Fix { before: "c", after: "../c" }]
+}
+
+test "a move to a name that a reference can't hold is refused" {
+  expect moved(with_plan(), "a", `b\c`, ["a"]) fails Unspellable { path: "a", .. }
+}
+
+test "a saved ledger that has lost a slip isn't read" {
+  saved = json.encode(moved(with_plan(), "a", "b", ["a"]))
+  expect json.try_decode<Ledger>(saved) is not none
+  expect json.try_decode<Ledger>(saved.replace(`"last_slip":1`, `"last_slip":2`)) is none
+}
