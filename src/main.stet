@@ -2,6 +2,8 @@
 import cli
 import io
 import printf
+import ./moving
+import ./names { Move }
 import ./project { Refusal }
 import ./report { Report }
 import ./status
@@ -13,19 +15,32 @@ data Options {
 }
 
 type Action =
-  | init    // make the folder a project
-  | status  // show which references await whom
+  | init                             // make the folder a project
+  | mv(from: Text, to: Text)         // rename a drawing, another file or a folder
+  | swap(first: Text, second: Text)  // exchange two names
+  | status                           // show which references await whom
 
 Options is cli.Cli { project as "-C --project FOLDER", command as "COMMAND" }
 
 const failed: u8 = 1
 const needs_attention: u8 = 3
 
+fn rename(top: Path, from: Str, to: Str, is_swap: Bool, edit report: Report) {
+  opened = project.open(top)
+  moving.move(
+    opened,
+    Move { from: opened.locate(from), to: opened.locate(to), is_swap },
+    edit report,
+  )
+}
+
 // Returns the exit code, unless the report has warnings.
 fn run(options: Options, edit report: Report) -> u8 {
   top: Path = options.project?.path() else "."
   match options.command {
     :init => project.create(top)
+    :mv(from, to) => rename(top, from, to, is_swap: false, edit report)
+    :swap(first, second) => rename(top, first, second, is_swap: true, edit report)
     :status => status.status(project.open(top), edit report)
   }
 

@@ -56,3 +56,46 @@ test "status shows broken references and unreadable drawings" with scenarios {
     ])
   })
 }
+
+test "a move leaves slips for the drawings that it concerns" with scenarios {
+  with_project(() => {
+    expect run_command("mv grid.dxf plans/axes.dxf") == prints(["moved grid.dxf to plans/axes.dxf"])
+    expect read_file("plans/axes.dxf") == drawing("grid") and read_file("grid.dxf") is none
+    expect run_command("status") == prints([
+      "plans/east.dxf: slip 1, free, so `slips apply` can go ahead",
+      "  ../grid.dxf -> axes.dxf",
+      "plans/west.dxf: slip 1, free, so `slips apply` can go ahead",
+      "  ../grid.dxf -> axes.dxf",
+    ])
+  })
+}
+
+table Mistake     | arguments: Str             | message: Str {
+  taken           | "mv grid.dxf sheet.dxf"    | "sheet.dxf already exists"
+  missing         | "mv lost.dxf new.dxf"      | "there's no lost.dxf"
+  missing_partner | "swap grid.dxf lost.dxf"   | "there's no lost.dxf"
+  into_itself     | "mv plans/ plans/old"      | "plans and plans/old are the same, or one is inside the other"
+  no_folder       | "mv grid.dxf old/grid.dxf" | "there's no folder old"
+  outside         | "mv grid.dxf ../grid.dxf"  | "../grid.dxf can't be reached inside the project"
+  top             | "mv . old"                 | ". is the project itself"
+  hidden          | "mv .slips records"        | "hidden files and folders aren't part of the project"
+  ending          | "mv grid.dxf grid.tmp"     | "a rename can't add or drop the ending .dxf, which marks a drawing"
+  unspellable     | `mv grid.dxf 'a\b.dxf'`    | "plans/east.dxf refers to ../grid.dxf, and can't hold its new path"
+}
+
+test "a move that would do harm is refused, and changes nothing" with scenarios {
+  mistake = each(Mistake.all)
+  with_project(() => {
+    expect run_command(mistake.arguments) == refuses(mistake.message)
+    expect read_file("grid.dxf") == drawing("grid")
+    expect run_command("status") == prints(["no reference awaits anyone"])
+  })
+}
+
+test "a damaged ledger stops every command" with scenarios {
+  with_project(() => {
+    write_file(".slips/ledger.json", "\{")
+    result = run_command(each("status", "mv grid.dxf axes.dxf"))
+    expect result.exit_code == 1 and result.stderr.contains("ledger.json is damaged")
+  })
+}

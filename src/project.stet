@@ -40,11 +40,21 @@ pub fn open(path: Path) -> Project {
   Project { folder, path, top, turn }
 }
 
+// Saves one of the tool's own files, so that whoever may change the project may replace it.
+pub fn Project.save_record(self, path: Str, contents: [u8]) {
+  is_new = not @folder.exists(path)
+  @folder.save(path, contents)
+  if is_new {
+    file_details.set_metadata(@folder, path, mode: file_details.metadata_of(@turn).mode & 0o666)
+  }
+}
+
 // Returns the name of what the user gave: a path from the project's top, or an absolute one.
 pub fn Project.locate(self, argument: Str) -> Name {
   top = if @top.is_empty() { "/" } else { "/{path_of(@top)}/" }
   var relative = argument.trim_prefix(top)
   while relative.ends_with("/") { relative = relative.trim_suffix("/") }
+  if relative is "" | "." { fail Refusal { message: "{argument} is the project itself" } }
   path = file_details.resolve_inside_text(@path, relative, :keep_link) catch io.Error {
     reason: :denied | :invalid,
     ..,
@@ -52,6 +62,5 @@ pub fn Project.locate(self, argument: Str) -> Name {
     fail Refusal { message: "{argument} can't be reached inside the project" }
   }
 
-  if path == "" { fail Refusal { message: "{argument} is the project itself" } }
   name_of(path)
 }

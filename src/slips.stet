@@ -184,6 +184,19 @@ fn Pending.folder_before(self, index: Size) -> [Text] {
   if index < @slips.size { folder_of(@slips[index].edited_at) } else { folder_of(@edited_at) }
 }
 
+// Returns the references that the slips saw, for a drawing that can't be read now.
+pub fn Pending.seen_references(self) -> List<Text> {
+  @slips.flat_map(slip => slip.first_seen else [])
+}
+
+pub fn Pending.slips_text(self) -> Text {
+  match @slips {
+    [] => "no slips"
+    [only] => "slip {only.number}"
+    [first, .., last] => "slips {first.number} to {last.number}"
+  }
+}
+
 pub fn Slip.has_seen(self, path: Str) -> Bool {
   paths = @first_seen else return true
   paths.any(seen => seen == path)

@@ -1,0 +1,96 @@
+// Keeps the ledger in step with the files, through kills and power cuts.
+//
+// A step that changes both is written down first. One rename then decides whether it happened, and
+// the disk shows afterward whether that rename was made. So whoever comes next can tell which
+// ledger is true, and never has to repeat a step or undo one.
+import io
+import json { Json }
+import ./ledger { Ledger }
+import ./names { Move, folder_of, path_of }
+import ./project { Project, Refusal, records_folder }
+
+const ledger_file = "{records_folder}/ledger.json"
+
+data Saved { ledger: Ledger, under_way: Step? = none }
+
+Saved is Json { is_saved = true }
+
+type Step = moving(Moving)
+
+// The inodes are those that had the move's two names before it.
+data Moving { move: Move, from_inode: Int?, to_inode: Int?, after: Ledger }
+
+// Returns the ledger as it truly is, and changes nothing.
+pub fn current(project: Project) -> Ledger { outcome(project, load(project)) }
+
+// Returns the ledger as it truly is, and winds up any step that was interrupted. Every command that
+// changes anything begins with this.
+pub fn recover(project: Project) -> Ledger {
+  // The last command may have been killed before its save was durable.
+  project.folder.sync(records_folder)
+  saved = load(project)
+  ledger = outcome(project, saved)
+  if saved.under_way is some(step) { wind_up(project, step, ledger) }
+  ledger
+}
+
+// Makes a move, after which the ledger is `after`. If it fails, `current` tells whether it moved.
+pub fn make_move(project: Project, before: Ledger, move: Move, after: Ledger) {
+  claim before rename(_, _) { store returned _ }
+
+  step: Step = :moving(Moving {
+    move,
+    from_inode: inode_at(project, move.from),
+    to_inode: inode_at(project, move.to),
+    after,
+  })
+
+  store(project, Saved { ledger: before, under_way: step })
+  rename(project, move)
+  wind_up(project, step, after)
+}
+
+fn rename(project: Project, move: Move) {
+  (from, to) = (path_of(move.from), path_of(move.to))
+  if not move.is_swap { return project.folder.rename_new(from, to) }
+  if not project.folder.swap(from, to) {
+    fail Refusal { message: "this disk can't swap names in one step: use three moves" }
+  }
+}
+
+fn outcome(project: Project, saved: Saved) -> Ledger {
+  match saved.under_way else return saved.ledger {
+    :moving(moving) => if has_moved(project, moving) { moving.after } else { saved.ledger }
+  }
+}
+
+// A program that has saved one of the two files since may have given it a new inode, and then the
+// other name still tells.
+fn has_moved(project: Project, moving: Moving) -> Bool {
+  (at_from, at_to) = (inode_at(project, moving.move.from), inode_at(project, moving.move.to))
+  at_to == moving.from_inode or (at_from != moving.from_inode and at_to != moving.to_inode)
+}
+
+// The step's renames have to be durable before the ledger that counts on them is.
+fn wind_up(project: Project, step: Step, ledger: Ledger) {
+  renamed = match step {
+    :moving(moving) => [moving.move.to, moving.move.from]
+  }
+
+  project.folder.sync_all(Set.of(renamed.map(name => path_of(folder_of(name)))).keys())
+  store(project, Saved { ledger })
+}
+
+fn inode_at(project: Project, name: [Text]) -> Int? { project.folder.stat(path_of(name))?.inode }
+
+fn load(project: Project) -> Saved {
+  bytes = project.folder.read(ledger_file) catch io.Error { reason: :missing, .. } {
+    return Saved { ledger: Ledger.new() }
+  }
+
+  json.decode_saved<Saved>(bytes) catch e {
+    fail Refusal { message: "{project.folder.name_of(ledger_file)} is damaged: {e}" }
+  }
+}
+
+fn store(project: Project, saved: Saved) { project.save_record(ledger_file, json.encode(saved)) }

@@ -1,0 +1,82 @@
+// Renames a file or a folder at once, and leaves a slip for each drawing that this may concern.
+import ./dxf
+import ./journal
+import ./ledger { Ledger }
+import ./locks
+import ./names { Move, Name, folder_of, is_within, last_of, path_of }
+import ./project { Project, Refusal }
+import ./report { Report }
+import ./slips { Change, Pending, Unspellable }
+import ./survey { Survey, Unreadable, is_hidden, references_in, survey }
+
+pub fn move(project: Project, move: Move, edit report: Report) {
+  before = journal.recover(project)
+  found = survey(project)
+  check_names(project, before, move)
+  change = Change { move, before: found.layout, after: found.layout.after(move) }
+  after = with_slips(project, before, found, change) catch Unspellable { drawing, path } {
+    fail Refusal { message: "{path_of(drawing)} refers to {path}, and can't hold its new path" }
+  }
+
+  journal.make_move(project, before, move, after)
+  report.lines.push(move.text())
+}
+
+fn check_names(project: Project, ledger: Ledger, move: Move) {
+  (from, to) = (path_of(move.from), path_of(move.to))
+  if (move.from + move.to).any(part => is_hidden(part)) {
+    fail Refusal { message: "hidden files and folders aren't part of the project" }
+  }
+
+  if is_within(move.from, move.to) or is_within(move.to, move.from) {
+    fail Refusal { message: "{from} and {to} are the same, or one is inside the other" }
+  }
+
+  check_movable(project, move.from, move.to)
+  if move.is_swap { return check_movable(project, move.to, move.from) }
+  if project.folder.exists(to) { fail Refusal { message: "{to} already exists" } }
+  if ledger.entries.first_where(entry => is_within(entry.pending.drawing, move.to)) is some(entry) {
+    fail Refusal { message: "{path_of(entry.pending.drawing)} is missing, and still has slips" }
+  }
+
+  if project.folder.stat(path_of(folder_of(move.to)))?.kind is not some(:folder) {
+    fail Refusal { message: "there's no folder {path_of(folder_of(move.to))}" }
+  }
+}
+
+fn check_movable(project: Project, name: Name, new_name: Name) {
+  path = path_of(name)
+  stat = project.folder.stat(path) else fail Refusal { message: "there's no {path}" }
+  if stat.kind is not :file | :folder {
+    fail Refusal { message: "{path} isn't a file or a folder" }
+  }
+
+  // A drawing under another kind of name would miss the corrections of later moves.
+  if stat.kind is :file and dxf.is_drawing(last_of(name)) != dxf.is_drawing(last_of(new_name)) {
+    fail Refusal { message: "a rename can't add or drop the ending .dxf, which marks a drawing" }
+  }
+}
+
+// Returns the ledger as it will be after the move.
+fn with_slips(project: Project, before: Ledger, found: Survey, change: Change) -> Ledger {
+  var ledger = before, saved = Map<Name, List<Text>>()
+  entered = Set.of(before.entries.map(entry => entry.pending.drawing))
+  for drawing in found.drawings {
+    references: List<Text>? = references_in(project, drawing) catch Unreadable(_) { none }
+    if not entered.has(drawing) {
+      if not needs_slip(project, drawing, references, change) { continue }
+      ledger.enter(drawing)
+    }
+
+    if references is some(paths) { saved[drawing] = paths }
+  }
+
+  ledger.after(change, saved)
+}
+
+// A drawing that's locked or can't be read may have any references, so it always gets a slip.
+fn needs_slip(project: Project, drawing: Name, references: [Text]?, change: Change) -> Bool {
+  if references is none or locks.is_locked(project, drawing) { return true }
+  trial = Pending { drawing, edited_at: drawing }.with_slip(0, change, references)
+  not trial.slips[0].fixes.is_empty()
+}
