@@ -6,7 +6,7 @@
 import io
 import json { Json }
 import ./ledger { Ledger }
-import ./names { Move, folder_of, path_of }
+import ./names { Move, Name, folder_of, path_of }
 import ./project { Project, Refusal, records_folder }
 
 const ledger_file = "{records_folder}/ledger.json"
@@ -15,7 +15,11 @@ data Saved { ledger: Ledger, under_way: Step? = none }
 
 Saved is Json { is_saved = true }
 
-type Step = moving(Moving)
+type Step = moving(Moving) | installing(List<Install>)
+
+// A drawing's slips count as applied once its staged file is gone. One that they don't change has
+// no staged file to begin with.
+pub data Install { drawing: Name, staged: Name }
 
 // The inodes are those that had the move's two names before it.
 data Moving { move: Move, from_inode: Int?, to_inode: Int?, after: Ledger }
@@ -50,6 +54,21 @@ pub fn make_move(project: Project, before: Ledger, move: Move, after: Ledger) {
   wind_up(project, step, after)
 }
 
+// Has `rename_staged` put staged files in their drawings' places, and strikes those that it did
+// from the ledger.
+pub fn install(project: Project, edit ledger: Ledger, installs: [Install], rename_staged: fn()) {
+  // A staged file that a power cut took away would look as if it had been installed.
+  staged = installs.map(install => install.staged)
+  project.folder.sync_all(staged.map(name => path_of(name)) + folders_of(staged))
+
+  step: Step = :installing(copy installs)
+  saved = Saved { ledger, under_way: step }
+  store(project, saved)
+  rename_staged()
+  ledger = outcome(project, saved)
+  wind_up(project, step, ledger)
+}
+
 fn rename(project: Project, move: Move) {
   (from, to) = (path_of(move.from), path_of(move.to))
   if not move.is_swap { return project.folder.rename_new(from, to) }
@@ -61,6 +80,15 @@ fn rename(project: Project, move: Move) {
 fn outcome(project: Project, saved: Saved) -> Ledger {
   match saved.under_way else return saved.ledger {
     :moving(moving) => if has_moved(project, moving) { moving.after } else { saved.ledger }
+    :installing(installs) => {
+      var ledger = saved.ledger, done = Set<Name>()
+      for install in installs {
+        if not project.folder.exists(path_of(install.staged)) { done.add(install.drawing) }
+      }
+
+      ledger.strike(done)
+      ledger
+    }
   }
 }
 
@@ -73,12 +101,16 @@ fn has_moved(project: Project, moving: Moving) -> Bool {
 
 // The step's renames have to be durable before the ledger that counts on them is.
 fn wind_up(project: Project, step: Step, ledger: Ledger) {
-  renamed = match step {
-    :moving(moving) => [moving.move.to, moving.move.from]
-  }
+  project.folder.sync_all(match step {
+    :moving(moving) => folders_of([moving.move.to, moving.move.from])
+    :installing(installs) => folders_of(installs.map(install => install.drawing))
+  })
 
-  project.folder.sync_all(Set.of(renamed.map(name => path_of(folder_of(name)))).keys())
   store(project, Saved { ledger })
+}
+
+fn folders_of(files: [Name]) -> List<Text> {
+  Set.of(files.map(name => path_of(folder_of(name)))).keys()
 }
 
 fn inode_at(project: Project, name: [Text]) -> Int? { project.folder.stat(path_of(name))?.inode }

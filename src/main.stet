@@ -4,8 +4,9 @@ import io
 import printf
 import ./moving
 import ./names { Move }
-import ./project { Refusal }
-import ./report { Report }
+import ./project
+import ./report { Report, failure_of }
+import ./settling
 import ./status
 
 // Renames linked drawings at once, and leaves correction slips for those that are locked.
@@ -18,6 +19,7 @@ type Action =
   | init                             // make the folder a project
   | mv(from: Text, to: Text)         // rename a drawing, another file or a folder
   | swap(first: Text, second: Text)  // exchange two names
+  | apply                            // apply the slips of every drawing that's free
   | status                           // show which references await whom
 
 Options is cli.Cli { project as "-C --project FOLDER", command as "COMMAND" }
@@ -41,6 +43,7 @@ fn run(options: Options, edit report: Report) -> u8 {
     :init => project.create(top)
     :mv(from, to) => rename(top, from, to, is_swap: false, edit report)
     :swap(first, second) => rename(top, first, second, is_swap: true, edit report)
+    :apply => settling.apply(project.open(top), edit report)
     :status => status.status(project.open(top), edit report)
   }
 
@@ -49,18 +52,13 @@ fn run(options: Options, edit report: Report) -> u8 {
 
 fn main() -> u8 {
   options = cli.read<Options>("slips") catch e { return cli.report(e) }
-  var report = Report {}
-  exit_code = run(options, edit report) catch e {
-    report.warnings.push(match e {
-      Refusal(refusal) => refusal.message
-      io.Error(error) => error.unquoted()
-    })
-
-    failed
+  var report = Report {}, exit_code = failed
+  if failure_of(() => exit_code = run(options, edit report)) is some(reason) {
+    report.warnings.push(reason)
   }
 
   for line in report.lines { Console.print(printf.replace_control_chars(line)) }
-  for line in report.warnings {
+  for line in Set.of(report.warnings) {
     io.print_error("slips: {printf.replace_control_chars(line)}")
   }
 

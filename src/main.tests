@@ -1,5 +1,8 @@
 // These tests run the real main on a simulated machine.
-import server/scenarios { CommandResult, read_file, run_command, write_file }
+import io
+import server/scenarios {
+  CommandResult, main_host, read_file, remove_file, run_command, write_file,
+}
 
 // A drawing that shows its title, so that a test can tell which one it has reached.
 fn drawing(title: Str, references: [Str] = []) -> Text {
@@ -57,16 +60,79 @@ test "status shows broken references and unreadable drawings" with scenarios {
   })
 }
 
-test "a move leaves slips for the drawings that it concerns" with scenarios {
+test "a move corrects the free drawings that it concerns, and no others" with scenarios {
   with_project(() => {
-    expect run_command("mv grid.dxf plans/axes.dxf") == prints(["moved grid.dxf to plans/axes.dxf"])
-    expect read_file("plans/axes.dxf") == drawing("grid") and read_file("grid.dxf") is none
-    expect run_command("status") == prints([
-      "plans/east.dxf: slip 1, free, so `slips apply` can go ahead",
+    expect run_command("mv grid.dxf plans/axes.dxf") == prints([
+      "moved grid.dxf to plans/axes.dxf",
+      "applied slip 1 to plans/east.dxf",
       "  ../grid.dxf -> axes.dxf",
-      "plans/west.dxf: slip 1, free, so `slips apply` can go ahead",
+      "applied slip 1 to plans/west.dxf",
       "  ../grid.dxf -> axes.dxf",
     ])
+    expect read_file("plans/axes.dxf") == drawing("grid") and read_file("grid.dxf") is none
+    expect read_file("plans/west.dxf") == drawing("west", ["axes.dxf", "east.dxf"])
+    expect run_command("status") == prints(["no reference awaits anyone"])
+  })
+}
+
+test "a swap corrects references to both drawings, and in both" with scenarios {
+  with_project(() => {
+    expect run_command("swap grid.dxf plans/east.dxf").exit_code == 0
+    expect read_file("grid.dxf") == drawing("east", ["plans/east.dxf"])
+    expect read_file("plans/west.dxf") == drawing("west", ["east.dxf", "../grid.dxf"])
+    expect read_file("sheet.dxf") == drawing("sheet", ["grid.dxf"])
+  })
+}
+
+// Runs `meanwhile` while another program has an flock on a drawing.
+fn while_locked(path: Str, meanwhile: fn()) {
+  main_host().run_function(() => {
+    file = io.Folder.open_to_edit(".").open(path) catch e { panic("{e}") }
+    file.lock() catch e { panic("{e}") }
+    meanwhile()
+    _ = take file
+  })
+}
+
+test "a drawing that another program has locked is left alone until it's free" with scenarios {
+  with_project(() => {
+    while_locked("sheet.dxf", () => {
+      expect run_command("mv plans floors")
+        == prints(["moved plans to floors", "left slip 1 for sheet.dxf"])
+      expect run_command("swap floors/east.dxf floors/west.dxf").exit_code == 0
+      expect run_command("apply") == CommandResult {}
+      expect read_file("sheet.dxf") == drawing("sheet", ["plans/east.dxf"])
+      expect run_command("status") == prints([
+        "sheet.dxf: slips 1 to 2, held by another program",
+        "  plans/east.dxf -> floors/west.dxf",
+      ])
+    })
+
+    expect run_command("apply")
+      == prints(["applied slips 1 to 2 to sheet.dxf", "  plans/east.dxf -> floors/west.dxf"])
+    expect run_command("apply") == CommandResult {}
+    expect read_file("sheet.dxf") == drawing("sheet", ["floors/west.dxf"])
+  })
+}
+
+test "an unreadable drawing keeps its slips until it's mended or removed" with scenarios {
+  with_project(() => {
+    write_file("torn.dxf", "0\nBLOCK\n1\ngrid.dxf\n")
+    result = run_command("swap grid.dxf sheet.dxf")
+    expect result.exit_code == 3
+    expect result.stderr
+      == "slips: torn.dxf keeps its slips for now: it's incomplete: there's no EOF record\n"
+    if each(true, false) {
+      write_file("torn.dxf", drawing("torn", ["grid.dxf"]))
+      expect run_command("apply").exit_code == 0
+      expect read_file("torn.dxf") == drawing("torn", ["sheet.dxf"])
+    } else {
+      remove_file("torn.dxf")
+      expect run_command("apply").stderr
+        == "slips: torn.dxf has gone, so it no longer gets slip 1\n"
+    }
+
+    expect run_command("status") == prints(["no reference awaits anyone"])
   })
 }
 

@@ -1,25 +1,48 @@
-// Renames a file or a folder at once, and leaves a slip for each drawing that this may concern.
+// Renames a file or a folder at once. Every drawing that this may concern gets a slip, and the free
+// ones have theirs applied straight away.
 import ./dxf
 import ./journal
 import ./ledger { Ledger }
 import ./locks
 import ./names { Move, Name, folder_of, is_within, last_of, path_of }
 import ./project { Project, Refusal }
-import ./report { Report }
+import ./report { Report, failure_of }
+import ./settling { settle }
 import ./slips { Change, Pending, Unspellable }
 import ./survey { Survey, Unreadable, is_hidden, references_in, survey }
+import ./tidying { tidy }
 
 pub fn move(project: Project, move: Move, edit report: Report) {
-  before = journal.recover(project)
+  var before = journal.recover(project)
   found = survey(project)
+  settle(project, edit before, copy before.entries, found.layout, edit report)
+  tidy(project)
+
   check_names(project, before, move)
   change = Change { move, before: found.layout, after: found.layout.after(move) }
   after = with_slips(project, before, found, change) catch Unspellable { drawing, path } {
     fail Refusal { message: "{path_of(drawing)} refers to {path}, and can't hold its new path" }
   }
 
-  journal.make_move(project, before, move, after)
+  journal.make_move(project, before, move, after) catch e {
+    if journal.current(project).last_slip == before.last_slip { fail e }
+  }
+
+  // From here on the move is made, so a failure mustn't lead anyone to make it again.
   report.lines.push(move.text())
+  if failure_of(() => follow_up(project, change, edit report)) is some(reason) {
+    report.warnings.push("the names have changed, but `slips apply` has to finish up: {reason}")
+  }
+}
+
+fn follow_up(project: Project, change: Change, edit report: Report) {
+  var ledger = journal.recover(project)
+  settle(project, edit ledger, copy ledger.entries, change.after, edit report)
+  for entry in ledger.entries {
+    report.lines.push("left slip {ledger.last_slip} for {path_of(entry.pending.drawing)}")
+  }
+
+  tidy(project)
 }
 
 fn check_names(project: Project, ledger: Ledger, move: Move) {

@@ -2,10 +2,11 @@
 import io
 import ./dxf
 import ./names { Name, folder_of, last_of, name_of, path_of }
+import ./own_files
 import ./project { Project, Refusal, records_folder }
 import ./slips { Layout }
 
-pub data Survey { layout: Layout, drawings: List<Name> = [] }
+pub data Survey { layout: Layout, drawings: List<Name> = [], staged: List<Name> = [] }
 
 pub data Unreadable { reason: Text }
 
@@ -20,6 +21,7 @@ pub fn survey(project: Project) -> Survey {
       fail Refusal { message: "{path_of(folder_of(name))} is another project, inside this one" }
     }
 
+    if own_files.is_staged(file_name) { found.staged.push(name) }
     if is_hidden(file_name) or entry.stat.kind is :folder { continue }
     if entry.stat.kind is :file and dxf.is_drawing(file_name) { found.drawings.push(name) }
     found.layout.files.add(name)
