@@ -7,7 +7,8 @@ import io
 import json { Json }
 import ./ledger { Ledger }
 import ./names { Move, Name, folder_of, path_of }
-import ./project { Project, Refusal, records_folder }
+import ./own_files { records_folder }
+import ./project { Project, Refusal }
 
 const ledger_file = "{records_folder}/ledger.json"
 
@@ -18,8 +19,8 @@ Saved is Json { is_saved = true }
 type Step = moving(Moving) | installing(List<Install>)
 
 // A drawing's slips count as applied once its staged file is gone. One that they don't change has
-// no staged file to begin with.
-pub data Install { drawing: Name, staged: Name }
+// no staged file to begin with. Its working copies are no longer needed then.
+pub data Install { drawing: Name, staged: Name, working_copies: List<Name> = [] }
 
 // The inodes are those that had the move's two names before it.
 data Moving { move: Move, from_inode: Int?, to_inode: Int?, after: Ledger }
@@ -37,6 +38,9 @@ pub fn recover(project: Project) -> Ledger {
   if saved.under_way is some(step) { wind_up(project, step, ledger) }
   ledger
 }
+
+// Saves a change that doesn't depend on any rename.
+pub fn save(project: Project, ledger: Ledger) { store(project, Saved { ledger }) }
 
 // Makes a move, after which the ledger is `after`. If it fails, `current` tells whether it moved.
 pub fn make_move(project: Project, before: Ledger, move: Move, after: Ledger) {
@@ -106,7 +110,17 @@ fn wind_up(project: Project, step: Step, ledger: Ledger) {
     :installing(installs) => folders_of(installs.map(install => install.drawing))
   })
 
-  store(project, Saved { ledger })
+  if step is :installing(installs) {
+    for install in installs {
+      if install.working_copies.is_empty() or ledger.entry_for(install.drawing) is not none {
+        continue
+      }
+
+      for name in install.working_copies { project.folder.remove(path_of(name)) }
+    }
+  }
+
+  save(project, ledger)
 }
 
 fn folders_of(files: [Name]) -> List<Text> {

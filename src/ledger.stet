@@ -1,12 +1,21 @@
 // The record of which drawings have slips to apply.
 import json { Json }
 import ./names { Name, carried }
+import ./own_files
 import ./slips { Change, Pending, Slip }
 
-// A drawing that's owed a slip for every move, until it can be corrected.
-pub data Entry { pending: Pending }
+// A run of `slips edit`. `digest` is that of the drawing's contents when it began.
+pub data Hold { number: Size, holder: Text, pid: Int, digest: Text }
 
-pub type Ledger { pub readonly last_slip: Size = 0, pub readonly entries: List<Entry> = [] }
+// A drawing that's owed a slip for every move, until it can be corrected. It has no hold if it's
+// locked by some other program, or can't be read, or is about to be corrected.
+pub data Entry { pending: Pending, hold: Hold? = none }
+
+pub type Ledger {
+  pub readonly last_slip: Size = 0,
+  pub readonly last_hold: Size = 0,
+  pub readonly entries: List<Entry> = [],
+}
   // A drawing's slips run up to the latest move, with none missing and none repeated.
   claim every entry in @entries {
     every index, slip in entry.pending.slips {
@@ -25,6 +34,18 @@ pub fn Ledger.entry_for(self, drawing: [Text]) -> read Entry? {
 // From now on, this drawing gets a slip for every move. It mustn't have an entry already.
 pub fn Ledger.enter(edit self, drawing: Name) {
   @entries.push(Entry { pending: Pending { drawing, edited_at: drawing } })
+}
+
+// Like `enter`, for a drawing that's to be edited in a working copy. Returns its entry.
+pub fn Ledger.hold(edit self, drawing: Name, holder: Text, pid: Int, digest: Text) -> Entry {
+  @last_hold += 1
+  entry = Entry {
+    pending: Pending { drawing, edited_at: own_files.working_copy(drawing, @last_hold) },
+    hold: Hold { number: @last_hold, holder, pid, digest },
+  }
+
+  @entries.push(entry)
+  entry
 }
 
 // Forgets the drawings whose slips have been applied, and no others.
@@ -62,7 +83,8 @@ pub fn Ledger.after(self, change: Change, saved: Map<Name, List<Text>>) -> Ledge
 
 spec fn is_served(before: Entry, after: Entry, change: Change) -> Bool {
   count = before.pending.slips.size
-  after.pending.slips.size == count + 1
+  after.hold == before.hold
+    and after.pending.slips.size == count + 1
     and after.pending.slips[..count] == before.pending.slips
     and after.pending.slips[count].move == change.move
     and after.pending.drawing == carried(change.move, before.pending.drawing)

@@ -2,6 +2,7 @@
 import cli
 import io
 import printf
+import ./holding
 import ./moving
 import ./names { Move }
 import ./project
@@ -19,9 +20,17 @@ type Action =
   | init                             // make the folder a project
   | mv(from: Text, to: Text)         // rename a drawing, another file or a folder
   | swap(first: Text, second: Text)  // exchange two names
-  | apply                            // apply the slips of every drawing that's free
-  | status                           // show which references await whom
+  // lock a drawing, run an editor on it, and then apply its slips
+  | hold(drawing: Text, editor: cli.Rest, Holding)
+  | apply   // apply the slips of every drawing that's free
+  | status  // show which references await whom
 
+data Holding {
+  holder: Text?,  // who colleagues are told has it (default: $USER)
+}
+
+Action is cli.Cli { hold as "edit" }
+Holding is cli.Cli { holder as "--as NAME" }
 Options is cli.Cli { project as "-C --project FOLDER", command as "COMMAND" }
 
 const failed: u8 = 1
@@ -43,6 +52,16 @@ fn run(options: Options, edit report: Report) -> u8 {
     :init => project.create(top)
     :mv(from, to) => rename(top, from, to, is_swap: false, edit report)
     :swap(first, second) => rename(top, first, second, is_swap: true, edit report)
+    :hold(drawing, editor, options_for_hold) => {
+      words = editor.texts()
+      command = if words.first() == "--" { words[1..] } else { words[..] }
+      if command.is_empty() {
+        return cli.report(cli.invalid("slips", "edit needs an EDITOR"))
+      }
+
+      holder = options_for_hold.holder else holding.user_name()
+      return holding.hold(top, drawing, holder, command, edit report)
+    }
     :apply => settling.apply(project.open(top), edit report)
     :status => status.status(project.open(top), edit report)
   }

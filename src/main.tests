@@ -1,13 +1,59 @@
 // These tests run the real main on a simulated machine.
 import io
+import tasks
 import server/scenarios {
-  CommandResult, main_host, read_file, remove_file, run_command, write_file,
+  CommandResult, HostProcess, power_loss, start_command, wait, main_host, read_file, remove_file,
+  run_command, write_file,
 }
 
 // A drawing that shows its title, so that a test can tell which one it has reached.
 fn drawing(title: Str, references: [Str] = []) -> Text {
   blocks = references.map(path => "0\nBLOCK\n1\n{path}\n").join("")
   "999\n{title}\n{blocks}0\nEOF\n"
+}
+
+// An editor that follows the steps in its arguments: `wait` takes a minute, `add=PATH` adds a
+// reference, `save` saves, `tear` saves only a part, and `quit` exits with 7.
+fn fake_editor() -> u8 {
+  arguments = Env.args()
+  file = "{arguments[arguments.size - 1]}".trim_prefix("./")
+  {
+    top = io.Folder.open_to_edit(".")
+    var text = top.read_text(find(top, file))
+    for step in arguments[..arguments.size - 1].map(argument => copy "{argument}") {
+      match step.cut('=') {
+        ("wait", none) => _ = tasks.sleep(1m)
+        ("add", some(path)) => text = text.replace("0\nEOF", "0\nBLOCK\n1\n{path}\n0\nEOF")
+        ("save", none) => top.save(find(top, file), text)
+        ("tear", none) => top.save(find(top, file), text.first_bytes(10))
+        ("quit", none) => return 7
+        else => panic("unknown step")
+      }
+    }
+
+    0
+  } catch e {
+    io.report(9, "editor: {e}")
+  }
+}
+
+// A simulated child has no working folder of its own, so the editor searches for its file.
+fn find(top: io.Folder, file_name: Str) -> Text {
+  entries = top.walk(enter: _ => true)
+  (entries.first_where(entry => entry.name.ends_with(file_name))
+    else fail top.error(file_name, :missing)).name
+}
+
+// Starts an editor, and returns once it has reached its first `wait`.
+fn start_editing(path: Str, steps: Str, holder: Str = "ann") -> HostProcess {
+  process = start_command("edit --as {holder} {path} editor {steps}")
+  wait(1s)
+  process
+}
+
+fn finish(process: HostProcess) -> CommandResult {
+  exit_code = process.wait_for_exit(10m) else panic("it's still running")
+  CommandResult { exit_code, stdout: process.stdout(), stderr: process.stderr() }
 }
 
 // Runs a scene in a project where two plans refer to a grid, and a sheet to one of the plans.
@@ -23,7 +69,7 @@ fn with_project(scene: fn()) {
     ("sheet.dxf", sheet.bytes),
   ]
 
-  scenarios.run(main, autostart: false, files: files, () => {
+  scenarios.run(main, autostart: false, files: files, other_programs: _ => fake_editor(), () => {
     expect run_command("init") == CommandResult {}
     scene()
   })
@@ -98,7 +144,7 @@ test "a drawing that another program has locked is left alone until it's free" w
   with_project(() => {
     while_locked("sheet.dxf", () => {
       expect run_command("mv plans floors")
-        == prints(["moved plans to floors", "left slip 1 for sheet.dxf"])
+        == prints(["moved plans to floors", "left slip 1 for sheet.dxf, held by another program"])
       expect run_command("swap floors/east.dxf floors/west.dxf").exit_code == 0
       expect run_command("apply") == CommandResult {}
       expect read_file("sheet.dxf") == drawing("sheet", ["plans/east.dxf"])
@@ -129,7 +175,7 @@ test "an unreadable drawing keeps its slips until it's mended or removed" with s
     } else {
       remove_file("torn.dxf")
       expect run_command("apply").stderr
-        == "slips: torn.dxf has gone, so it no longer gets slip 1\n"
+        == "slips: torn.dxf has gone, and any slips for it are dropped\n"
     }
 
     expect run_command("status") == prints(["no reference awaits anyone"])
@@ -163,5 +209,88 @@ test "a damaged ledger stops every command" with scenarios {
     write_file(".slips/ledger.json", "\{")
     result = run_command(each("status", "mv grid.dxf axes.dxf"))
     expect result.exit_code == 1 and result.stderr.contains("ledger.json is damaged")
+  })
+}
+
+test "a holder applies its slips to its work on the way out" with scenarios {
+  with_project(() => {
+    ann = start_editing("sheet.dxf", "add=grid.dxf wait save")
+    expect run_command("mv plans floors").stdout.contains("left slip 1 for sheet.dxf, held by ann")
+    expect run_command("mv grid.dxf axes.dxf").exit_code == 0
+    expect run_command("edit sheet.dxf editor").stderr.contains("sheet.dxf is held by ann")
+    expect read_file("sheet.dxf") == drawing("sheet", ["plans/east.dxf"])
+    status = run_command("status").stdout
+    expect status.starts_with("sheet.dxf: slips 1 to 2, held by ann")
+    expect status.contains("\n  plans/east.dxf -> floors/east.dxf\n")
+
+    expect finish(ann) == prints([
+      "applied slips 1 to 2 to sheet.dxf",
+      "  plans/east.dxf -> floors/east.dxf",
+      "  grid.dxf -> axes.dxf",
+    ])
+    expect read_file("sheet.dxf") == drawing("sheet", ["floors/east.dxf", "axes.dxf"])
+    expect run_command("status") == prints(["no reference awaits anyone"])
+  })
+}
+
+test "two holders' drawings can swap names, and each save goes to its own" with scenarios {
+  with_project(() => {
+    ann = start_editing("sheet.dxf", "add=grid.dxf save wait save")
+    bob = start_editing("plans/east.dxf", "add=west.dxf wait save", holder: "bob")
+    expect run_command("swap sheet.dxf plans/east.dxf").exit_code == 0
+    expect finish(ann).exit_code == 0 and finish(bob).exit_code == 0
+    expect read_file("plans/east.dxf") == drawing("sheet", ["../sheet.dxf", "../grid.dxf"])
+    expect read_file("sheet.dxf") == drawing("east", ["grid.dxf", "plans/west.dxf"])
+  })
+}
+
+test "the editor's exit code is passed on, and its saves are kept" with scenarios {
+  with_project(() => {
+    expect run_command("edit grid.dxf editor add=sheet.dxf save quit")
+      == CommandResult { exit_code: 7 }
+    expect read_file("grid.dxf") == drawing("grid", ["sheet.dxf"])
+  })
+}
+
+test "an editor has to be named" with scenarios {
+  with_project(() => {
+    expect run_command(each("edit grid.dxf", "edit grid.dxf --")).exit_code == 2
+    expect run_command("edit grid.dxf -- editor") == CommandResult {}
+  })
+}
+
+test "a killed holder's work and slips are applied by the next command" with scenarios {
+  with_project(() => {
+    _ = start_editing("sheet.dxf", "add=grid.dxf save wait")
+    expect run_command("swap grid.dxf plans/east.dxf").exit_code == 0
+    power_loss()
+    expect run_command("status").stdout.starts_with("sheet.dxf: slip 1, left by ann")
+    expect run_command(
+      each("apply", "edit sheet.dxf editor", "mv plans/west.dxf west.dxf")
+    ).exit_code == 0
+    expect read_file("sheet.dxf") == drawing("sheet", ["grid.dxf", "plans/east.dxf"])
+  })
+}
+
+test "a save that was cut short is set aside, and the drawing is still corrected" with scenarios {
+  with_project(() => {
+    ann = start_editing("sheet.dxf", "wait tear")
+    expect run_command("mv plans floors").exit_code == 0
+    expect finish(ann).exit_code == 3
+    expect read_file("sheet.dxf") == drawing("sheet", ["floors/east.dxf"])
+    expect read_file("held-1.sheet.dxf.unmerged") == drawing("sheet").first_bytes(10)
+  })
+}
+
+test "work is set aside if the drawing was changed or removed behind the holder's back"
+    with scenarios {
+  with_project(() => {
+    ann = start_editing("grid.dxf", "add=sheet.dxf wait save")
+    is_removed = each(true, false)
+    if is_removed { remove_file("grid.dxf") } else { write_file("grid.dxf", drawing("other")) }
+    expect run_command("apply") == CommandResult {}
+    expect finish(ann).stderr.contains("ann's work on grid.dxf is kept, uncorrected, as held-1.")
+    expect read_file("held-1.grid.dxf.unmerged") == drawing("grid", ["sheet.dxf"])
+    expect read_file("grid.dxf") == if is_removed { none } else { drawing("other") }
   })
 }

@@ -9,14 +9,14 @@ import ./project { Project, Refusal }
 import ./report { Report, failure_of }
 import ./settling { settle }
 import ./slips { Change, Pending, Unspellable }
-import ./survey { Survey, Unreadable, is_hidden, references_in, survey }
+import ./survey { Survey, Unreadable, is_hidden, references_in, saved_references, survey }
 import ./tidying { tidy }
 
 pub fn move(project: Project, move: Move, edit report: Report) {
   var before = journal.recover(project)
   found = survey(project)
   settle(project, edit before, copy before.entries, found.layout, edit report)
-  tidy(project)
+  tidy(project, before)
 
   check_names(project, before, move)
   change = Change { move, before: found.layout, after: found.layout.after(move) }
@@ -39,10 +39,11 @@ fn follow_up(project: Project, change: Change, edit report: Report) {
   var ledger = journal.recover(project)
   settle(project, edit ledger, copy ledger.entries, change.after, edit report)
   for entry in ledger.entries {
-    report.lines.push("left slip {ledger.last_slip} for {path_of(entry.pending.drawing)}")
+    holder = locks.holder_of(project, entry) else "which can't be corrected yet"
+    report.lines.push("left slip {ledger.last_slip} for {path_of(entry.pending.drawing)}, {holder}")
   }
 
-  tidy(project)
+  tidy(project, ledger)
 }
 
 fn check_names(project: Project, ledger: Ledger, move: Move) {
@@ -83,14 +84,16 @@ fn check_movable(project: Project, name: Name, new_name: Name) {
 // Returns the ledger as it will be after the move.
 fn with_slips(project: Project, before: Ledger, found: Survey, change: Change) -> Ledger {
   var ledger = before, saved = Map<Name, List<Text>>()
+  for entry in before.entries {
+    saved[entry.pending.drawing] = saved_references(project, entry) catch Unreadable(_) { continue }
+  }
+
   entered = Set.of(before.entries.map(entry => entry.pending.drawing))
   for drawing in found.drawings {
+    if entered.has(drawing) { continue }
     references: List<Text>? = references_in(project, drawing) catch Unreadable(_) { none }
-    if not entered.has(drawing) {
-      if not needs_slip(project, drawing, references, change) { continue }
-      ledger.enter(drawing)
-    }
-
+    if not needs_slip(project, drawing, references, change) { continue }
+    ledger.enter(drawing)
     if references is some(paths) { saved[drawing] = paths }
   }
 

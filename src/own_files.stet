@@ -1,11 +1,35 @@
 // The names of the files that the tool puts among the drawings.
-import ./names { Name, folder_of }
+import ./names { Name, folder_of, last_of }
 
+pub const records_folder = ".slips"
 const staged_prefix = ".slips-staged-"
+const copy_prefix = ".held-"
+const hold_prefix = "hold-"
+
+// A name can have 255 bytes, and this leaves room for what's added to a drawing's.
+const max_stem_bytes = 200
 
 // A new version of a drawing is written beside it, so that one rename can install it.
 pub fn staged(drawing: [Text], index: Size) -> Name { beside(drawing, "{staged_prefix}{index}") }
 
 pub fn is_staged(file_name: Str) -> Bool { file_name.starts_with(staged_prefix) }
+
+// The name ends as the drawing's does, since editors go by that.
+pub fn working_copy(drawing: [Text], hold: Size) -> Name {
+  beside(drawing, "{copy_prefix}{hold}.{last_of(drawing).last_bytes(max_stem_bytes)}")
+}
+
+pub fn is_working_copy(file_name: Str) -> Bool {
+  file_name.starts_with(copy_prefix) and file_name.lower_ascii().ends_with(".dxf")
+}
+
+pub fn set_aside(copy_name: [Text]) -> Name {
+  beside(copy_name, "{last_of(copy_name).trim_prefix(".")}.unmerged")
+}
+
+pub fn hold_lock(hold: Size) -> Name { [records_folder, "{hold_prefix}{hold}"] }
+
+// Returns the number of the hold that a file in the records folder is the lock of.
+pub fn hold_of_lock(file_name: Str) -> Int? { (try file_name.strip_prefix(hold_prefix)).to_int() }
 
 fn beside(name: [Text], file_name: Text) -> Name { folder_of(name) + [file_name] }

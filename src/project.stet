@@ -2,8 +2,8 @@
 import file_details
 import io
 import ./names { Name, name_of, path_of }
+import ./own_files { records_folder }
 
-pub const records_folder = ".slips"
 const lock_file = "{records_folder}/lock"
 
 // Why a command can't be carried out, in words for the user.
@@ -38,6 +38,10 @@ pub fn open(path: Path) -> Project {
   turn.lock()
   top = name_of(io.real_path(path)).filter(part => part != "")
   Project { folder, path, top, turn }
+}
+
+pub fn Project.open_folder(self, name: [Text]) -> io.Folder {
+  if name.is_empty() { io.Folder.open_to_read(@path) } else { @folder.subfolder(path_of(name)) }
 }
 
 // Saves one of the tool's own files, so that whoever may change the project may replace it.

@@ -1,5 +1,5 @@
 // Applies the slips of drawings that nobody has locked. A rename does that for the free drawings,
-// and `slips apply` for any that have become free since.
+// a holder for its own, and `slips apply` for any that have become free since.
 import io
 import ./dxf { Fix }
 import ./journal { Install }
@@ -12,17 +12,19 @@ import ./report { Report, failure_of }
 import ./slips { Layout, Pending }
 import ./survey { survey }
 import ./tidying { tidy }
+import ./working_copy
 
 // Drawings are corrected in batches, which share their syncs. Each keeps a file open for its lock.
 const batch_size = 200
 
-// A drawing whose corrected version is staged. Its lock is held until that's installed.
-type Prepared { install: Install, lock: io.File?, read_at: io.Stat?, report: Report }
+// A drawing that's ready to be struck from the ledger. Its lock is held until then. If a new
+// version is staged, `replaces` is the one that it was made from.
+type Prepared { install: Install, lock: io.File?, replaces: io.Stat?, report: Report }
 
 pub fn apply(project: Project, edit report: Report) {
   var ledger = journal.recover(project)
   settle(project, edit ledger, copy ledger.entries, survey(project).layout, edit report)
-  tidy(project)
+  tidy(project, ledger)
 }
 
 // Settles those of `entries` that are free. The ones that can't be settled stay in the ledger, with
@@ -38,7 +40,9 @@ pub fn settle(
     var prepared = List<Prepared>()
     for index, entry in batch {
       failure = failure_of(() => {
-        if prepare(project, entry, index, layout) is some(drawing) { prepared.push(drawing) }
+        if prepare(project, entry, none, index, layout, edit report) is some(drawing) {
+          prepared.push(drawing)
+        }
       })
 
       if failure is some(reason) {
@@ -50,30 +54,68 @@ pub fn settle(
   }
 }
 
-// Returns none if the drawing is locked.
-fn prepare(project: Project, entry: Entry, index: Size, layout: Layout) -> Prepared? {
+// Settles a drawing whose lock the caller has, without letting anyone in between.
+pub fn settle_own(
+  project: Project,
+  edit ledger: Ledger,
+  entry: Entry,
+  take lock: io.File,
+  layout: Layout,
+  edit report: Report,
+) {
+  drawing = prepare(project, entry, lock, 0, layout, edit report)
+    else fail project.folder.error(path_of(entry.pending.drawing), :busy)
+  install_all(project, edit ledger, [take drawing], edit report)
+}
+
+// Returns none if somebody else has the drawing.
+fn prepare(
+  project: Project,
+  entry: Entry,
+  take own_lock: io.File?,
+  index: Size,
+  layout: Layout,
+  edit report: Report,
+) -> Prepared? {
+  if entry.hold is some(hold) and locks.is_locked(project, own_files.hold_lock(hold.number)) {
+    return none
+  }
+
   pending = entry.pending
-  path = path_of(pending.drawing)
-  install = Install { drawing: pending.drawing, staged: own_files.staged(pending.drawing, index) }
+  (path, staged) = (path_of(pending.drawing), own_files.staged(pending.drawing, index))
 
   // A staged file that was left by an earlier command must never be installed.
-  staged = path_of(install.staged)
-  if project.folder.exists(staged) { project.folder.remove(staged) }
-  var report = Report {}
-  if project.folder.stat(path)?.kind is not some(:file) {
-    report.warnings.push("{path} has gone, so it no longer gets {pending.slips_text()}")
-    return Prepared { install, lock: none, read_at: none, report }
+  if project.folder.exists(path_of(staged)) { project.folder.remove(path_of(staged)) }
+  var prepared = Prepared {
+    install: Install { drawing: pending.drawing, staged },
+    lock: none,
+    replaces: none,
+    report: Report {},
   }
 
-  lock = try locks.try_lock(project, pending.drawing)
-  read_at = lock.stat()
-  contents = lock.read_all()
-  corrected = corrected(contents, pending, layout, edit report)
-  if corrected != contents {
-    project.folder.stage(path, corrected, at: staged, durable: false)
+  if project.folder.stat(path) is some(stat) and stat.kind is :file {
+    lock = match take own_lock {
+      some(file) if file.stat().is_same_file(stat) => file
+      else => try locks.try_lock(project, pending.drawing)
+    }
+
+    read_at = lock.stat()
+    current = lock.read_all()
+    work = working_copy.take_work(project, entry, current, edit report)
+    new_version = corrected(work else current, pending, layout, edit prepared.report)
+    if new_version != current {
+      project.folder.stage(path, new_version, at: path_of(staged), durable: false)
+      prepared.replaces = read_at
+    }
+
+    prepared.lock = lock
+  } else {
+    _ = working_copy.take_work(project, entry, none, edit report)
+    prepared.report.warnings.push("{path} has gone, and any slips for it are dropped")
   }
 
-  Prepared { install, lock, read_at: if corrected != contents { read_at } else { none }, report }
+  prepared.install.working_copies = working_copy.find_all(project, entry)
+  prepared
 }
 
 fn corrected(contents: [u8], pending: Pending, layout: Layout, edit report: Report) -> List<u8> {
@@ -113,7 +155,7 @@ fn install_all(project: Project, edit ledger: Ledger, prepared: [Prepared], edit
 }
 
 fn replace_drawing(project: Project, drawing: Prepared) {
-  read_at = drawing.read_at else return
+  read_at = drawing.replaces else return
   path = path_of(drawing.install.drawing)
 
   // A program that takes no lock may have saved the drawing since it was read.

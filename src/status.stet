@@ -6,7 +6,8 @@ import ./names { Name, folder_of, path_of }
 import ./project { Project }
 import ./report { Report }
 import ./slips { Layout, reach }
-import ./survey { Unreadable, references_in, survey }
+import ./survey { Unreadable, references_in, saved_references, survey }
+import ./working_copy
 
 pub fn status(project: Project, edit report: Report) {
   found = survey(project)
@@ -18,18 +19,24 @@ pub fn status(project: Project, edit report: Report) {
   for drawing in found.drawings {
     if not entered.has(drawing) { report_broken(project, drawing, found.layout, edit report) }
   }
+
+  in_use = Set.of(ledger.entries.flat_map(entry => working_copy.find_all(project, entry)))
+  for name in found.working_copies {
+    if not in_use.has(name) {
+      report.lines.push("stray: {path_of(name)} is a working copy that no hold accounts for")
+    }
+  }
 }
 
 fn report_entry(project: Project, entry: Entry, layout: Layout, edit report: Report) {
   pending = entry.pending
-  awaited = if locks.is_locked(project, pending.drawing) {
-    "held by another program"
-  } else {
-    "free, so `slips apply` can go ahead"
+  awaited = locks.holder_of(project, entry) else match entry.hold {
+    some(hold) => "left by {hold.holder}, so `slips apply` can go ahead"
+    none => "free, so `slips apply` can go ahead"
   }
 
   report.lines.push("{path_of(pending.drawing)}: {pending.slips_text()}, {awaited}")
-  paths = references_in(project, pending.drawing) catch Unreadable { reason } {
+  paths = saved_references(project, entry) catch Unreadable { reason } {
     report.lines.push("  unreadable: {reason}")
     pending.seen_references()
   }

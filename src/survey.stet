@@ -1,12 +1,19 @@
 // Looks at what's in a project. Hidden files and folders aren't part of it.
 import io
 import ./dxf
+import ./ledger { Entry }
 import ./names { Name, folder_of, last_of, name_of, path_of }
-import ./own_files
-import ./project { Project, Refusal, records_folder }
+import ./own_files { records_folder }
+import ./project { Project, Refusal }
 import ./slips { Layout }
+import ./working_copy
 
-pub data Survey { layout: Layout, drawings: List<Name> = [], staged: List<Name> = [] }
+pub data Survey {
+  layout: Layout,
+  drawings: List<Name> = [],
+  staged: List<Name> = [],
+  working_copies: List<Name> = [],
+}
 
 pub data Unreadable { reason: Text }
 
@@ -22,6 +29,7 @@ pub fn survey(project: Project) -> Survey {
     }
 
     if own_files.is_staged(file_name) { found.staged.push(name) }
+    if own_files.is_working_copy(file_name) { found.working_copies.push(name) }
     if is_hidden(file_name) or entry.stat.kind is :folder { continue }
     if entry.stat.kind is :file and dxf.is_drawing(file_name) { found.drawings.push(name) }
     found.layout.files.add(name)
@@ -40,4 +48,15 @@ pub fn references_in(project: Project, drawing: [Text]) -> List<Text> {
       },
     }
   }
+}
+
+// Returns the references in a drawing, and those that its holder has saved so far.
+pub fn saved_references(project: Project, entry: Entry) -> List<Text> {
+  var paths = Set.of(references_in(project, entry.pending.drawing))
+  for name in working_copy.find_all(project, entry) {
+    // The editor may be halfway through a save, whose references a later look will see.
+    paths.extend(references_in(project, name) catch Unreadable(_) { continue })
+  }
+
+  paths.keys()
 }

@@ -1,0 +1,114 @@
+// Holds a drawing while an editor runs, and applies its slips on the way out.
+//
+// Leaving a slip and releasing a hold each happen within one turn at the project. So a slip is left
+// either before the release, which applies it, or after, when the drawing is free and the rename
+// applies it.
+import io
+import unix { Process }
+import ./dxf
+import ./editor
+import ./journal
+import ./ledger { Ledger }
+import ./locks
+import ./names { Name, folder_of, last_of, path_of }
+import ./own_files
+import ./project { Project, Refusal }
+import ./report { Report, failure_of }
+import ./settling
+import ./survey { survey }
+import ./tidying { tidy }
+import ./working_copy
+
+// The lock on the drawing keeps other programs out. The hold has a lock of its own too, which shows
+// that it's alive even if a program that ignores locks has replaced the drawing.
+type Session {
+  number: Size,
+  hold_lock: io.File,
+  drawing_lock: io.File,
+  folder: io.Folder,
+  copy_name: Text,
+}
+
+pub fn user_name() -> Text {
+  if Env.get("USER") is some(name) { "{name}" } else { "user {Process.user()}" }
+}
+
+// Returns the editor's exit code.
+pub fn hold(top: Path, drawing: Str, holder: Str, command: [Text], edit report: Report) -> u8 {
+  session = begin(project.open(top), drawing, holder, edit report)
+  var exit_code: u8 = 0
+  failure = failure_of(() => {
+    exit_code = editor.run(
+      command, session.folder, session.copy_name, session.hold_lock, session.drawing_lock,
+    )
+  })
+
+  release(top, session, edit report) catch e {
+    report.warnings.push("any work is still in the working copy, and `slips apply` will finish up")
+    fail e
+  }
+
+  if failure is some(message) { fail Refusal { message } }
+  exit_code
+}
+
+fn begin(project: Project, argument: Str, holder: Str, edit report: Report) -> Session {
+  drawing = project.locate(argument)
+  path = path_of(drawing)
+  var ledger = journal.recover(project)
+  found = survey(project)
+  if not found.drawings.has(drawing) { fail Refusal { message: "there's no drawing {path}" } }
+
+  // An earlier holder may have been killed, and its work and its slips come first.
+  earlier = ledger.entries.filter(entry => entry.pending.drawing == drawing)
+  settling.settle(project, edit ledger, earlier, found.layout, edit report)
+  tidy(project, ledger)
+  if ledger.entry_for(drawing) is some(entry) {
+    fail Refusal {
+      message: "{path} is {locks.holder_of(project, entry) else "waiting for its slips"}",
+    }
+  }
+
+  drawing_lock = locks.try_lock(project, drawing)
+    else fail Refusal { message: "{path} is held by another program" }
+  contents = drawing_lock.read_all()
+  _ = dxf.references(contents) catch problem {
+    fail Refusal { message: "{path}: {problem.message}" }
+  }
+
+  entry = ledger.hold(drawing, holder, Process.pid(), working_copy.digest(contents))
+  lock_name = own_files.hold_lock(ledger.last_hold)
+  project.save_record(path_of(lock_name), [])
+  hold_lock =
+    locks.try_lock(project, lock_name) else fail project.folder.error(path_of(lock_name), :busy)
+  journal.save(project, ledger)
+  working_copy.create(project, entry, contents)
+  Session {
+    number: ledger.last_hold,
+    hold_lock,
+    drawing_lock,
+    folder: project.open_folder(folder_of(drawing)),
+    copy_name: last_of(entry.pending.edited_at),
+  }
+}
+
+fn release(top: Path, take session: Session, edit report: Report) {
+  Session { number, hold_lock, drawing_lock, .. } = take session
+  var opened = project.open(top)
+  _ = take hold_lock
+
+  // Programs that the editor started share its locks, and may still save.
+  lock_name = own_files.hold_lock(number)
+  if locks.is_locked(opened, lock_name) {
+    waiting = opened.folder.open(path_of(lock_name))
+    _ = take opened
+    io.print_error("slips: waiting for the programs that the editor started")
+    waiting.lock()
+    opened = project.open(top)
+  }
+
+  var ledger = journal.recover(opened)
+  entry = copy (ledger.entries.first_where(entry => entry.hold?.number == number) else return)
+  settling.settle_own(opened, edit ledger, entry, drawing_lock, survey(opened).layout, edit report)
+  tidy(opened, ledger)
+}

@@ -1,0 +1,57 @@
+// A holder edits a hidden copy beside the drawing. No move names that copy, so the editor can go on
+// saving it while the drawing is renamed, or swapped with another.
+import codec
+import sha256
+import system
+import ./dxf
+import ./ledger { Entry, Hold }
+import ./names { Name, path_of }
+import ./own_files
+import ./project { Project }
+import ./report { Report }
+
+pub fn digest(contents: [u8]) -> Text { codec.hex(sha256.sha256(contents)) }
+
+pub fn create(project: Project, entry: Entry, contents: [u8]) {
+  staged = path_of(own_files.staged(entry.pending.drawing, 0))
+  project.folder.stage(path_of(entry.pending.drawing), contents, at: staged)
+  project.folder.rename_new(staged, path_of(entry.pending.edited_at))
+}
+
+// Returns the working copies that exist, with the latest save last. There's more than one if the
+// editor saves by a full path, and another folder has since taken its folder's name.
+pub fn find_all(project: Project, entry: Entry) -> List<Name> {
+  if entry.hold is none { return [] }
+  pending = entry.pending
+  var found = List<(system.FileTime, Name)>()
+  for name in Set.of([pending.edited_at] + pending.slips.map(slip => slip.edited_at)) {
+    if project.folder.stat(path_of(name)) is some(stat) { found.push((stat.modified, name)) }
+  }
+
+  found.sorted_by(((modified, _)) => modified).map(((_, name)) => name)
+}
+
+// Returns what the holder saved, if that's to replace the drawing, whose contents are `current`.
+// Work that can't safely replace it is set aside under a visible name.
+pub fn take_work(project: Project, entry: Entry, current: [u8]?, edit report: Report) -> List<u8>? {
+  hold = try entry.hold
+  for name in reverse find_all(project, entry) {
+    work = project.folder.read(path_of(name))
+    if digest(work) == hold.digest { continue }
+    reason = obstacle(hold, work, current) else return work
+    kept_as = path_of(own_files.set_aside(name))
+    project.folder.rename_new(path_of(name), kept_as)
+    report.warnings.push(
+      "{hold.holder}'s work on {path_of(entry.pending.drawing)} is kept, uncorrected, as {kept_as}, because {reason}"
+    )
+  }
+
+  none
+}
+
+fn obstacle(hold: Hold, work: [u8], current: [u8]?) -> Text? {
+  contents = current else return "the drawing has gone"
+  if digest(contents) != hold.digest { return "something else has changed the drawing" }
+  _ = dxf.references(work) catch problem { return copy problem.message }
+  none
+}
