@@ -62,7 +62,7 @@ fn begin(project: Project, argument: Str, holder: Str, edit report: Report) -> S
   // An earlier holder may have been killed, and its work and its slips come first.
   earlier = ledger.entries.filter(entry => entry.pending.drawing == drawing)
   settling.settle(project, edit ledger, earlier, found.layout, edit report)
-  tidy(project, ledger)
+  tidy(project, ledger, edit report)
   if ledger.entry_for(drawing) is some(entry) {
     fail Refusal {
       message: "{path} is {locks.holder_of(project, entry) else "waiting for its slips"}",
@@ -110,5 +110,5 @@ fn release(top: Path, take session: Session, edit report: Report) {
   var ledger = journal.recover(opened)
   entry = copy (ledger.entries.first_where(entry => entry.hold?.number == number) else return)
   settling.settle_own(opened, edit ledger, entry, drawing_lock, survey(opened).layout, edit report)
-  tidy(opened, ledger)
+  tidy(opened, ledger, edit report)
 }

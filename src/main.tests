@@ -294,3 +294,25 @@ test "work is set aside if the drawing was changed or removed behind the holder'
     expect read_file("grid.dxf") == if is_removed { none } else { drawing("other") }
   })
 }
+
+test "numbered slips lie beside the locked drawing, and follow it until they're applied"
+    with scenarios {
+  with_project(() => {
+    ann = start_editing("plans/east.dxf", "wait")
+    expect run_command("mv grid.dxf axes.dxf").exit_code == 0
+    expect read_file("plans/east.dxf.slip-0001")
+      == "Slip 1 for east.dxf: moved grid.dxf to axes.dxf\n  ../grid.dxf -> ../axes.dxf\n"
+    expect read_file("plans/west.dxf.slip-0001") is none
+    expect run_command("mv plans/east.dxf.slip-0001 note").exit_code == 1
+
+    expect run_command("mv plans/east.dxf east.dxf").exit_code == 0
+    expect read_file("plans/east.dxf.slip-0001") is none
+    expect read_file("east.dxf.slip-0002")
+      == "Slip 2 for east.dxf: moved plans/east.dxf to east.dxf\n  ../axes.dxf -> axes.dxf\n"
+
+    remove_file("east.dxf.slip-0001")  // Throwing one away loses nothing.
+    expect finish(ann).exit_code == 0
+    expect read_file("east.dxf") == drawing("east", ["axes.dxf"])
+    expect read_file("east.dxf.slip-0002") is none
+  })
+}

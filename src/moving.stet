@@ -5,6 +5,7 @@ import ./journal
 import ./ledger { Ledger }
 import ./locks
 import ./names { Move, Name, folder_of, is_within, last_of, path_of }
+import ./own_files
 import ./project { Project, Refusal }
 import ./report { Report, failure_of }
 import ./settling { settle }
@@ -16,7 +17,7 @@ pub fn move(project: Project, move: Move, edit report: Report) {
   var before = journal.recover(project)
   found = survey(project)
   settle(project, edit before, copy before.entries, found.layout, edit report)
-  tidy(project, before)
+  tidy(project, before, edit report)
 
   check_names(project, before, move)
   change = Change { move, before: found.layout, after: found.layout.after(move) }
@@ -43,13 +44,19 @@ fn follow_up(project: Project, change: Change, edit report: Report) {
     report.lines.push("left slip {ledger.last_slip} for {path_of(entry.pending.drawing)}, {holder}")
   }
 
-  tidy(project, ledger)
+  tidy(project, ledger, edit report)
 }
 
 fn check_names(project: Project, ledger: Ledger, move: Move) {
   (from, to) = (path_of(move.from), path_of(move.to))
   if (move.from + move.to).any(part => is_hidden(part)) {
     fail Refusal { message: "hidden files and folders aren't part of the project" }
+  }
+
+  if own_files.is_slip(last_of(move.from)) or own_files.is_slip(last_of(move.to)) {
+    fail Refusal {
+      message: "names such as a.dxf.slip-0001 are for slips, which follow their drawings",
+    }
   }
 
   if is_within(move.from, move.to) or is_within(move.to, move.from) {

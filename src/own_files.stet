@@ -1,4 +1,5 @@
 // The names of the files that the tool puts among the drawings.
+import ./dxf
 import ./names { Name, folder_of, last_of }
 
 pub const records_folder = ".slips"
@@ -20,11 +21,21 @@ pub fn working_copy(drawing: [Text], hold: Size) -> Name {
 }
 
 pub fn is_working_copy(file_name: Str) -> Bool {
-  file_name.starts_with(copy_prefix) and file_name.lower_ascii().ends_with(".dxf")
+  file_name.starts_with(copy_prefix) and dxf.is_drawing(file_name)
 }
 
 pub fn set_aside(copy_name: [Text]) -> Name {
   beside(copy_name, "{last_of(copy_name).trim_prefix(".")}.unmerged")
+}
+
+pub fn slip(drawing: [Text], number: Size) -> Name {
+  beside(drawing, "{last_of(drawing).last_bytes(max_stem_bytes)}.slip-{number.zero_pad(4)}")
+}
+
+pub fn is_slip(file_name: Str) -> Bool {
+  (stem, some(ending)) = file_name.cut_last('.') else return false
+  number = ending.strip_prefix("slip-") else return false
+  dxf.is_drawing(stem) and number.to_u64() is not none
 }
 
 pub fn hold_lock(hold: Size) -> Name { [records_folder, "{hold_prefix}{hold}"] }

@@ -24,7 +24,7 @@ type Prepared { install: Install, lock: io.File?, replaces: io.Stat?, report: Re
 pub fn apply(project: Project, edit report: Report) {
   var ledger = journal.recover(project)
   settle(project, edit ledger, copy ledger.entries, survey(project).layout, edit report)
-  tidy(project, ledger)
+  tidy(project, ledger, edit report)
 }
 
 // Settles those of `entries` that are free. The ones that can't be settled stay in the ledger, with

@@ -11,6 +11,7 @@ import ./working_copy
 pub data Survey {
   layout: Layout,
   drawings: List<Name> = [],
+  slips: List<Name> = [],
   staged: List<Name> = [],
   working_copies: List<Name> = [],
 }
@@ -31,6 +32,11 @@ pub fn survey(project: Project) -> Survey {
     if own_files.is_staged(file_name) { found.staged.push(name) }
     if own_files.is_working_copy(file_name) { found.working_copies.push(name) }
     if is_hidden(file_name) or entry.stat.kind is :folder { continue }
+    if own_files.is_slip(file_name) {
+      found.slips.push(name)
+      continue
+    }
+
     if entry.stat.kind is :file and dxf.is_drawing(file_name) { found.drawings.push(name) }
     found.layout.files.add(name)
   }

@@ -1,18 +1,74 @@
 // Makes the tool's files among the drawings agree with the ledger. Every command that changes
 // anything ends with this, so it also mends what an interrupted one left.
+import io
+import system
 import ./ledger { Ledger }
-import ./names { path_of }
+import ./names { Name, path_of }
 import ./own_files { records_folder }
 import ./project { Project }
-import ./survey { survey }
+import ./report { Report }
+import ./slips { Slip }
+import ./survey { Survey, survey }
 
 // No step of the journal's may be under way, since a staged file then records what's still undone.
-pub fn tidy(project: Project, ledger: Ledger) {
-  for name in survey(project).staged { project.folder.remove(path_of(name)) }
+pub fn tidy(project: Project, ledger: Ledger, edit report: Report) {
+  found = survey(project)
+  for name in found.staged {
+    try_to(edit report, () => project.folder.remove(path_of(name)))
+  }
+
+  remove_old_locks(project, ledger)
+  post_slips(project, ledger, found, edit report)
+}
+
+// One folder that this user can't write mustn't stop the work in the others.
+fn try_to(edit report: Report, work: fn() fails io.Error) {
+  work() catch e { report.warnings.push("can't tidy up: {e.unquoted()}") }
+}
+
+fn remove_old_locks(project: Project, ledger: Ledger) {
   for file_name in project.folder.list_names(records_folder) {
     number = own_files.hold_of_lock(file_name) else continue
     if not ledger.entries.any(entry => entry.hold?.number == number) {
       project.folder.remove("{records_folder}/{file_name}")
     }
   }
+}
+
+// Puts each slip beside its drawing, and takes away those that have been applied. The ledger has
+// them all too, so they needn't be durable.
+fn post_slips(project: Project, ledger: Ledger, found: Survey, edit report: Report) {
+  var wanted = Map<Name, Text>()
+  for entry in ledger.entries {
+    drawing = entry.pending.drawing
+    if not found.layout.files.has(drawing) { continue }
+    for slip in entry.pending.slips {
+      // Two drawings whose very long names end alike share a file.
+      wanted.get_or_insert(own_files.slip(drawing, slip.number), "").add(slip_text(drawing, slip))
+    }
+  }
+
+  for name in found.slips {
+    if wanted.has(name) { continue }
+    try_to(edit report, () => project.folder.remove(path_of(name), durable: false))
+  }
+
+  posted = Set.of(found.slips)
+  for name, text in wanted {
+    (path, contents) = (path_of(name), system.raw_name_bytes(text))
+    try_to(edit report, () => {
+      if posted.has(name) and project.folder.read(path) == contents { return }
+      project.folder.save(path, contents, durable: false)
+    })
+  }
+}
+
+fn slip_text(drawing: Name, slip: Slip) -> Text {
+  var text = "Slip {slip.number} for {names.last_of(drawing)}: {slip.move.text()}\n"
+  for fix in slip.fixes { text.add("  {fix.before} -> {fix.after}\n") }
+  if slip.fixes.is_empty() {
+    text.add("  This concerns no reference that had been saved.\n")
+  }
+
+  text
 }
