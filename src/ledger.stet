@@ -15,6 +15,9 @@ pub type Ledger {
   pub readonly last_slip: Size = 0,
   pub readonly last_hold: Size = 0,
   pub readonly entries: List<Entry> = [],
+  // For each file in the project, the number of the first move that saw it. It tells a new drawing
+  // from an old one, so it's only kept while there are slips.
+  arrivals: Map<Name, Size> = Map(),
 }
   // A drawing's slips run up to the latest move, with none missing and none repeated.
   claim every entry in @entries {
@@ -53,6 +56,7 @@ pub fn Ledger.strike(edit self, drawings: Set<Name>) {
   claim @entries == (old @entries).filter(entry => not drawings.has(entry.pending.drawing))
 
   @entries.retain(entry => not drawings.has(entry.pending.drawing))
+  if @entries.all(entry => entry.pending.slips.is_empty()) { @arrivals = Map() }
 }
 
 // Returns the ledger as it is after a move. `saved` has the references of the drawings that could
@@ -65,7 +69,7 @@ pub fn Ledger.after(self, change: Change, saved: Map<Name, List<Text>>) -> Ledge
       and every index, entry in @entries { is_served(entry, result.entries[index], change) }
   }
 
-  number = @last_slip + 1
+  number: Size = @last_slip + 1
   var entries = List<Entry>()
   for done, entry in @entries {
     invariant entries.size == done
@@ -78,7 +82,27 @@ pub fn Ledger.after(self, change: Change, saved: Map<Name, List<Text>>) -> Ledge
     entries.push(Entry { ..entry, pending: entry.pending.with_slip(number, change, references) })
   }
 
-  Ledger { ..self, last_slip: number, entries }
+  arrivals = Map.of(
+    change.before.files.keys(),
+    file => (change.move.carry(file), @arrivals.get(file) else number),
+  )
+  Ledger { ..self, last_slip: number, entries, arrivals }
+}
+
+// In the ledger that follows a move, finds a name that the move has given to a file that's newer
+// than its being given up, while a drawing still uses it. Returns the name and that drawing.
+pub fn Ledger.usurped_name(self, change: Change) -> (Name, Name)? {
+  for entry in @entries {
+    pending = entry.pending
+    for old_name in pending.old_names(pending.seen_references(), change.after) {
+      arrival = @arrivals.get(old_name.name) else continue
+      if change.move.fills(old_name.name) and arrival > old_name.since {
+        return (old_name.name, pending.drawing)
+      }
+    }
+  }
+
+  none
 }
 
 spec fn is_served(before: Entry, after: Entry, change: Change) -> Bool {

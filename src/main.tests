@@ -5,6 +5,7 @@ import server/scenarios {
   CommandResult, HostProcess, power_loss, start_command, wait, main_host, read_file, remove_file,
   run_command, write_file,
 }
+import ./names
 
 // A drawing that shows its title, so that a test can tell which one it has reached.
 fn drawing(title: Str, references: [Str] = []) -> Text {
@@ -151,6 +152,7 @@ test "a drawing that another program has locked is left alone until it's free" w
       expect run_command("status") == prints([
         "sheet.dxf: slips 1 to 2, held by another program",
         "  plans/east.dxf -> floors/west.dxf",
+        "kept: the old name plans",
       ])
     })
 
@@ -314,5 +316,70 @@ test "numbered slips lie beside the locked drawing, and follow it until they're 
     expect finish(ann).exit_code == 0
     expect read_file("east.dxf") == drawing("east", ["axes.dxf"])
     expect read_file("east.dxf.slip-0002") is none
+  })
+}
+
+// Whether some other program could save a new drawing under this name.
+fn can_create(path: Str) -> Bool {
+  main_host()
+    .run_function(
+      () => {
+        top = io.Folder.open_to_edit(".")
+        folder = names.path_of(names.folder_of(names.name_of(path)))
+        if folder != "" { top.make_folders(folder) }
+        top.save(path, drawing("new"))
+        true
+      } catch _ {
+        false
+      }
+    )
+}
+
+test "an old name is kept until its last user's slips are applied" with scenarios {
+  with_project(() => {
+    ann = start_editing("plans/east.dxf", "wait")
+    bob = start_editing("plans/west.dxf", "wait wait", holder: "bob")
+    expect run_command("mv grid.dxf axes.dxf").exit_code == 0
+    expect run_command("mv axes.dxf lines.dxf").exit_code == 0
+    expect not can_create("grid.dxf")
+    expect can_create("axes.dxf")  // No reference ever used that one.
+    expect finish(ann).exit_code == 0
+    expect not can_create("grid.dxf")
+    expect finish(bob).exit_code == 0
+    expect can_create("grid.dxf")
+    expect read_file("plans/west.dxf") == drawing("west", ["../lines.dxf", "east.dxf"])
+  })
+}
+
+test "a renamed folder's name is kept too, and so is a name in the holder's own folder"
+    with scenarios {
+  with_project(() => {
+    ann = start_editing("sheet.dxf", "wait")
+    bob = start_editing("plans/west.dxf", "wait", holder: "bob")
+    expect run_command("mv plans/east.dxf plans/north.dxf").exit_code == 0
+    expect run_command("mv plans floors").exit_code == 0
+    expect not can_create("plans/east.dxf") and not can_create("floors/east.dxf")
+    expect finish(ann).exit_code == 0 and finish(bob).exit_code == 0
+    expect can_create("plans/east.dxf") and can_create("floors/east.dxf")
+  })
+}
+
+test "an older drawing may take a kept name, but a new one may not" with scenarios {
+  with_project(() => {
+    ann = start_editing("plans/east.dxf", "wait")
+    expect run_command("mv grid.dxf spare.dxf").exit_code == 0
+    write_file("new.dxf", drawing("new"))
+    refusal = refuses("grid.dxf is kept from new drawings while plans/east.dxf still uses it")
+    expect run_command("mv new.dxf grid.dxf") == refusal
+    expect run_command("mv grid.dxf x.dxf")
+      == refuses("grid.dxf is only an old name that's being kept")
+
+    expect run_command("mv sheet.dxf grid.dxf").exit_code == 0
+    expect run_command("mv spare.dxf sheet.dxf").exit_code == 0
+    expect run_command("swap new.dxf grid.dxf") == refusal
+    expect finish(ann).exit_code == 0
+    expect read_file("plans/east.dxf") == drawing("east", ["../sheet.dxf"])
+    expect read_file("sheet.dxf") == drawing("grid")
+    expect run_command("swap new.dxf grid.dxf").exit_code == 0
   })
 }

@@ -6,6 +6,7 @@ import ./ledger { Ledger }
 import ./locks
 import ./names { Move, Name, folder_of, is_within, last_of, path_of }
 import ./own_files
+import ./placeholders
 import ./project { Project, Refusal }
 import ./report { Report, failure_of }
 import ./settling { settle }
@@ -15,18 +16,28 @@ import ./tidying { tidy }
 
 pub fn move(project: Project, move: Move, edit report: Report) {
   var before = journal.recover(project)
-  found = survey(project)
-  settle(project, edit before, copy before.entries, found.layout, edit report)
+  settle(project, edit before, copy before.entries, survey(project).layout, edit report)
   tidy(project, before, edit report)
 
-  check_names(project, before, move)
+  found = survey(project)
+  check_names(project, found, before, move)
   change = Change { move, before: found.layout, after: found.layout.after(move) }
   after = with_slips(project, before, found, change) catch Unspellable { drawing, path } {
     fail Refusal { message: "{path_of(drawing)} refers to {path}, and can't hold its new path" }
   }
 
+  if after.usurped_name(change) is some((name, user)) {
+    fail Refusal {
+      message: "{path_of(name)} is kept from new drawings while {path_of(user)} still uses it",
+    }
+  }
+
+  if found.placeholders.has(move.to) { placeholders.lift(project, move.to) }
   journal.make_move(project, before, move, after) catch e {
-    if journal.current(project).last_slip == before.last_slip { fail e }
+    if journal.current(project).last_slip == before.last_slip {
+      tidy(project, journal.recover(project), edit report)
+      fail e
+    }
   }
 
   // From here on the move is made, so a failure mustn't lead anyone to make it again.
@@ -47,7 +58,7 @@ fn follow_up(project: Project, change: Change, edit report: Report) {
   tidy(project, ledger, edit report)
 }
 
-fn check_names(project: Project, ledger: Ledger, move: Move) {
+fn check_names(project: Project, found: Survey, ledger: Ledger, move: Move) {
   (from, to) = (path_of(move.from), path_of(move.to))
   if (move.from + move.to).any(part => is_hidden(part)) {
     fail Refusal { message: "hidden files and folders aren't part of the project" }
@@ -63,20 +74,27 @@ fn check_names(project: Project, ledger: Ledger, move: Move) {
     fail Refusal { message: "{from} and {to} are the same, or one is inside the other" }
   }
 
-  check_movable(project, move.from, move.to)
-  if move.is_swap { return check_movable(project, move.to, move.from) }
-  if project.folder.exists(to) { fail Refusal { message: "{to} already exists" } }
+  check_movable(project, found, move.from, move.to)
+  if move.is_swap { return check_movable(project, found, move.to, move.from) }
+  if project.folder.exists(to) and not found.placeholders.has(move.to) {
+    fail Refusal { message: "{to} already exists" }
+  }
+
   if ledger.entries.first_where(entry => is_within(entry.pending.drawing, move.to)) is some(entry) {
     fail Refusal { message: "{path_of(entry.pending.drawing)} is missing, and still has slips" }
   }
 
-  if project.folder.stat(path_of(folder_of(move.to)))?.kind is not some(:folder) {
+  if move.to.size > 1 and not found.folders.has(folder_of(move.to)) {
     fail Refusal { message: "there's no folder {path_of(folder_of(move.to))}" }
   }
 }
 
-fn check_movable(project: Project, name: Name, new_name: Name) {
+fn check_movable(project: Project, found: Survey, name: Name, new_name: Name) {
   path = path_of(name)
+  if found.placeholders.has(name) {
+    fail Refusal { message: "{path} is only an old name that's being kept" }
+  }
+
   stat = project.folder.stat(path) else fail Refusal { message: "there's no {path}" }
   if stat.kind is not :file | :folder {
     fail Refusal { message: "{path} isn't a file or a folder" }

@@ -28,6 +28,11 @@ pub fn Move.carry(self, name: [Text]) -> Name {
   copy name
 }
 
+// Returns true if whatever has this name after the move was brought there by it.
+pub fn Move.fills(self, name: [Text]) -> Bool {
+  is_within(name, @to) or (@is_swap and is_within(name, @from))
+}
+
 pub fn Move.text(self) -> Text {
   if @is_swap {
     "swapped {path_of(@from)} and {path_of(@to)}"

@@ -184,6 +184,46 @@ fn Pending.folder_before(self, index: Size) -> [Text] {
   if index < @slips.size { folder_of(@slips[index].edited_at) } else { folder_of(@edited_at) }
 }
 
+// A name that a file has left, and that a pending reference still uses. `since` is the number of
+// the move by which it left.
+pub data OldName { name: Name, since: Size }
+
+// Returns the old names that these references of the drawing's use.
+pub fn Pending.old_names(self, paths: [Text], layout: Layout) -> List<OldName> {
+  var found = List<OldName>()
+  for path in paths {
+    correction = @correct(path, layout) else continue
+    (original, target) = (correction.original, correction.target)
+    if correction.path == path or original == target or not layout.files.has(target.down) {
+      continue
+    }
+
+    departures = departures(original.down, @slips[correction.written_before..])
+    since = departures.get(original.down) else panic("the file has left its name")
+    found.push(OldName { name: original.down, since })
+
+    // If the holder's folder has moved too, the same path now names something else.
+    now = reach(path, folder_of(@edited_at), layout.top) else panic("the path is relative")
+    if now.ups == 0 and now != original and now != target {
+      found.push(OldName { name: now.down, since: departures.get(now.down) else since })
+    }
+  }
+
+  found
+}
+
+// Returns each name that a file has had, with the number of the last move that took it from there.
+fn departures(first_name: Name, slips: [Slip]) -> Map<Name, Size> {
+  var left = Map<Name, Size>(), name = first_name
+  for slip in slips {
+    next = slip.move.carry(name)
+    if next != name { left[name] = slip.number }
+    name = next
+  }
+
+  left
+}
+
 // Returns the references that the slips saw, for a drawing that can't be read now.
 pub fn Pending.seen_references(self) -> List<Text> {
   @slips.flat_map(slip => slip.first_seen else [])

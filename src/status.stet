@@ -15,6 +15,8 @@ pub fn status(project: Project, edit report: Report) {
   if ledger.entries.is_empty() { report.lines.push("no reference awaits anyone") }
   for entry in ledger.entries { report_entry(project, entry, found.layout, edit report) }
 
+  for name, _ in found.placeholders { report.lines.push("kept: the old name {path_of(name)}") }
+
   entered = Set.of(ledger.entries.map(entry => entry.pending.drawing))
   for drawing in found.drawings {
     if not entered.has(drawing) { report_broken(project, drawing, found.layout, edit report) }

@@ -4,6 +4,7 @@ import ./dxf
 import ./ledger { Entry }
 import ./names { Name, folder_of, last_of, name_of, path_of }
 import ./own_files { records_folder }
+import ./placeholders
 import ./project { Project, Refusal }
 import ./slips { Layout }
 import ./working_copy
@@ -11,6 +12,8 @@ import ./working_copy
 pub data Survey {
   layout: Layout,
   drawings: List<Name> = [],
+  folders: Set<Name> = Set(),
+  placeholders: Map<Name, placeholders.Kind> = Map(),
   slips: List<Name> = [],
   staged: List<Name> = [],
   working_copies: List<Name> = [],
@@ -31,14 +34,17 @@ pub fn survey(project: Project) -> Survey {
 
     if own_files.is_staged(file_name) { found.staged.push(name) }
     if own_files.is_working_copy(file_name) { found.working_copies.push(name) }
-    if is_hidden(file_name) or entry.stat.kind is :folder { continue }
-    if own_files.is_slip(file_name) {
+    if is_hidden(file_name) { continue }
+    if placeholders.kind_of(project, entry) is some(kind) {
+      found.placeholders[name] = kind
+    } else if entry.stat.kind is :folder {
+      found.folders.add(name)
+    } else if own_files.is_slip(file_name) {
       found.slips.push(name)
-      continue
+    } else {
+      if entry.stat.kind is :file and dxf.is_drawing(file_name) { found.drawings.push(name) }
+      found.layout.files.add(name)
     }
-
-    if entry.stat.kind is :file and dxf.is_drawing(file_name) { found.drawings.push(name) }
-    found.layout.files.add(name)
   }
 
   found

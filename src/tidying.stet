@@ -5,10 +5,11 @@ import system
 import ./ledger { Ledger }
 import ./names { Name, path_of }
 import ./own_files { records_folder }
+import ./placeholders
 import ./project { Project }
 import ./report { Report }
 import ./slips { Slip }
-import ./survey { Survey, survey }
+import ./survey { Survey, Unreadable, is_hidden, saved_references, survey }
 
 // No step of the journal's may be under way, since a staged file then records what's still undone.
 pub fn tidy(project: Project, ledger: Ledger, edit report: Report) {
@@ -19,6 +20,7 @@ pub fn tidy(project: Project, ledger: Ledger, edit report: Report) {
 
   remove_old_locks(project, ledger)
   post_slips(project, ledger, found, edit report)
+  keep_old_names(project, ledger, found, edit report)
 }
 
 // One folder that this user can't write mustn't stop the work in the others.
@@ -60,6 +62,25 @@ fn post_slips(project: Project, ledger: Ledger, found: Survey, edit report: Repo
       if posted.has(name) and project.folder.read(path) == contents { return }
       project.folder.save(path, contents, durable: false)
     })
+  }
+}
+
+fn keep_old_names(project: Project, ledger: Ledger, found: Survey, edit report: Report) {
+  var kept = List<Name>()
+  for entry in ledger.entries {
+    if entry.pending.slips.is_empty() { continue }
+    paths = saved_references(project, entry) catch Unreadable(_) { entry.pending.seen_references() }
+    for old_name in entry.pending.old_names(paths, found.layout) { kept.push(old_name.name) }
+  }
+
+  wanted = placeholders.needed(kept, found.layout.files, found.folders)
+  for name, kind in found.placeholders {
+    if wanted.get(name) != kind { try_to(edit report, () => placeholders.lift(project, name)) }
+  }
+
+  for name, kind in wanted {
+    if found.placeholders.get(name) == kind or name.any(part => is_hidden(part)) { continue }
+    try_to(edit report, () => placeholders.place(project, name, kind))
   }
 }
 

@@ -1,0 +1,67 @@
+// Keeps old names from new drawings, whatever program would make them.
+//
+// A placeholder is the opposite kind of thing from what had the name. An empty folder stands in for
+// a file, since not even root can write a file there or rename one over it, and a file stands in
+// for a folder. A symbolic link wouldn't do: a new drawing would be written through it.
+import file_details
+import io
+import ./names { Name, path_of }
+import ./project { Project }
+
+pub type Kind = for_file | for_folder
+
+const notice = "This folder has been renamed, and its old name is kept while locked drawings use it. See `slips status`.\n"
+
+// A sticky folder that nobody may write has no other use, so that mode marks a placeholder.
+const folder_mode = 0o1555
+const marking_bits = 0o1222
+
+pub fn kind_of(project: Project, entry: io.Entry) -> Kind? {
+  if entry.stat.kind is :folder {
+    mode = (try file_details.metadata_in(project.folder, entry.name)).mode
+    is_marked = (mode & marking_bits) == (folder_mode & marking_bits)
+    return if is_marked and project.folder.list_names(entry.name).is_empty() {
+      :for_file
+    } else {
+      none
+    }
+  }
+
+  if entry.stat.kind is not :file or entry.stat.size != notice.size { return none }
+  contents = project.folder.read(entry.name) catch io.Error { reason: :missing | :denied, .. } {
+    return none
+  }
+
+  if contents == notice.bytes { :for_folder } else { none }
+}
+
+// Returns the placeholders that keep these files' names, given what's really in the project.
+pub fn needed(kept: [Name], files: Set<Name>, folders: Set<Name>) -> Map<Name, Kind> {
+  var wanted = Map<Name, Kind>()
+  for name in kept {
+    for size in 1..=name.size {
+      start = copy name[..size]
+      if folders.has(start) { continue }
+      if not files.has(start) {
+        wanted[start] = if size == name.size { :for_file } else { :for_folder }
+      }
+
+      break
+    }
+  }
+
+  wanted
+}
+
+pub fn place(project: Project, name: Name, kind: Kind) {
+  path = path_of(name)
+  match kind {
+    :for_folder => project.folder.save_new(path, notice)
+    :for_file => {
+      folder = project.path.inside(path) else fail project.folder.error(path, :invalid)
+      file_details.make_folder(folder, folder_mode)
+    }
+  }
+}
+
+pub fn lift(project: Project, name: Name) { project.folder.remove(path_of(name)) }
