@@ -27,5 +27,34 @@ pub fn holder_of(project: Project, entry: Entry) -> Text? {
     return "held by {hold.holder} (pid {hold.pid})"
   }
 
-  if is_locked(project, entry.pending.drawing) { "held by another program" } else { none }
+  drawing = entry.pending.drawing
+  if not is_locked(project, drawing) { return none }
+  "held by {locking_program(project, drawing) else "another program"}"
+}
+
+// Asks the kernel which process took the lock. It can't always say, as when that process has ended
+// and left the lock to its children.
+fn locking_program(project: Project, name: [Text]) -> Text? {
+  {
+    file = try project.folder.stat(path_of(name))
+    pid = try locking_pid(io.read_text("/proc/locks"), file.device, file.inode)
+    "{io.read_text("/proc/{pid}/comm").trim()} (pid {pid})"
+  } catch _ {
+    none
+  }
+}
+
+// A line of /proc/locks looks like "1: FLOCK  ADVISORY  WRITE 4321 fe:00:1234 0 EOF", with the
+// disk's two numbers in hexadecimal. A process that's waiting has "->" after the first word.
+fn locking_pid(listing: Str, device: Int, inode: Int) -> Int? {
+  major = (device >> 8) & 0xfff
+  minor = (device & 0xff) | ((device >> 12) & 0xfff00)
+  file = "{major.hex(2)}:{minor.hex(2)}:{inode}"
+  for line in listing.lines() {
+    if line.words().list() is [_, _, _, _, pid, locked, _, _] and locked == file {
+      return pid.to_int()
+    }
+  }
+
+  none
 }

@@ -383,3 +383,18 @@ test "an older drawing may take a kept name, but a new one may not" with scenari
     expect run_command("swap new.dxf grid.dxf").exit_code == 0
   })
 }
+
+test "no file takes the name under which another program has a drawing open" with scenarios {
+  with_project(() => {
+    while_locked("grid.dxf", () => {
+      expect run_command("swap grid.dxf sheet.dxf")
+        == refuses("the program that has locked grid.dxf may save over whatever is named grid.dxf")
+      expect run_command("mv grid.dxf axes.dxf").exit_code == 0
+      expect run_command("mv sheet.dxf grid.dxf")
+        == refuses("the program that has locked axes.dxf may save over whatever is named grid.dxf")
+      expect run_command("mv axes.dxf grid.dxf").exit_code == 0
+    })
+
+    expect run_command("swap grid.dxf sheet.dxf").exit_code == 0
+  })
+}

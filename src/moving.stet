@@ -32,6 +32,7 @@ pub fn move(project: Project, move: Move, edit report: Report) {
     }
   }
 
+  check_other_programs(project, after, change)
   if found.placeholders.has(move.to) { placeholders.lift(project, move.to) }
   journal.make_move(project, before, move, after) catch e {
     if journal.current(project).last_slip == before.last_slip {
@@ -103,6 +104,26 @@ fn check_movable(project: Project, found: Survey, name: Name, new_name: Name) {
   // A drawing under another kind of name would miss the corrections of later moves.
   if stat.kind is :file and dxf.is_drawing(last_of(name)) != dxf.is_drawing(last_of(new_name)) {
     fail Refusal { message: "a rename can't add or drop the ending .dxf, which marks a drawing" }
+  }
+}
+
+// A program that has locked a drawing by itself has no working copy. It saves under the name that
+// it opened, even if the drawing has moved since, and would overwrite any file that took that name.
+fn check_other_programs(project: Project, after: Ledger, change: Change) {
+  for entry in after.entries {
+    if entry.hold is not none { continue }
+    pending = entry.pending
+    name_now = pending.slips[pending.slips.size - 1].edited_at
+    for slip in pending.slips {
+      name = slip.edited_at
+      is_taken =
+        name != pending.drawing and change.move.fills(name) and change.after.files.has(name)
+      if is_taken and locks.is_locked(project, name_now) {
+        fail Refusal {
+          message: "the program that has locked {path_of(name_now)} may save over whatever is named {path_of(name)}",
+        }
+      }
+    }
   }
 }
 
