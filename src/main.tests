@@ -1,4 +1,5 @@
 // These tests run the real main on a simulated machine.
+import file_details
 import io
 import tasks
 import server/scenarios {
@@ -396,5 +397,19 @@ test "no file takes the name under which another program has a drawing open" wit
     })
 
     expect run_command("swap grid.dxf sheet.dxf").exit_code == 0
+  })
+}
+
+test "a move that would break a reference through a symbolic link is refused" with scenarios {
+  with_project(() => {
+    main_host()
+      .run_function(() => file_details.make_symlink("plans", "latest") catch e { panic("{e}") })
+    write_file("cover.dxf", drawing("cover", ["latest/west.dxf"]))
+    expect run_command("status") == prints(["no reference awaits anyone"])
+    expect run_command("mv plans/west.dxf west.dxf") == refuses(
+      "cover.dxf reaches latest/west.dxf through a symbolic link, which this would break"
+    )
+    expect run_command("mv cover.dxf latest/cover.dxf").exit_code == 0
+    expect read_file("plans/cover.dxf") == drawing("cover", ["../latest/west.dxf"])
   })
 }

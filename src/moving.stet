@@ -3,6 +3,7 @@
 import ./dxf
 import ./journal
 import ./ledger { Ledger }
+import ./links { Links }
 import ./locks
 import ./names { Move, Name, folder_of, is_within, last_of, path_of }
 import ./own_files
@@ -11,7 +12,9 @@ import ./project { Project, Refusal }
 import ./report { Report, failure_of }
 import ./settling { settle }
 import ./slips { Change, Pending, Unspellable }
-import ./survey { Survey, Unreadable, is_hidden, references_in, saved_references, survey }
+import ./survey {
+  Survey, Unreadable, is_hidden, read_links, references_in, saved_references, survey,
+}
 import ./tidying { tidy }
 
 pub fn move(project: Project, move: Move, edit report: Report) {
@@ -130,20 +133,36 @@ fn check_other_programs(project: Project, after: Ledger, change: Change) {
 // Returns the ledger as it will be after the move.
 fn with_slips(project: Project, before: Ledger, found: Survey, change: Change) -> Ledger {
   var ledger = before, saved = Map<Name, List<Text>>()
+  links = read_links(project, found)
   for entry in before.entries {
-    saved[entry.pending.drawing] = saved_references(project, entry) catch Unreadable(_) { continue }
+    paths = saved_references(project, entry) catch Unreadable(_) { continue }
+    check_links(links, entry.pending, paths, change)
+    saved[entry.pending.drawing] = paths
   }
 
   entered = Set.of(before.entries.map(entry => entry.pending.drawing))
   for drawing in found.drawings {
     if entered.has(drawing) { continue }
     references: List<Text>? = references_in(project, drawing) catch Unreadable(_) { none }
+    check_links(links, Pending { drawing, edited_at: drawing }, references else [], change)
     if not needs_slip(project, drawing, references, change) { continue }
     ledger.enter(drawing)
     if references is some(paths) { saved[drawing] = paths }
   }
 
   ledger.after(change, saved)
+}
+
+fn check_links(links: Links, pending: Pending, paths: [Text], change: Change) {
+  if links.paths.is_empty() { return }
+  for path in paths {
+    correction = pending.correct(path, change.before) else continue
+    if links.would_break(correction.target, change.move) {
+      fail Refusal {
+        message: "{path_of(pending.drawing)} reaches {path} through a symbolic link, which this would break",
+      }
+    }
+  }
 }
 
 // A drawing that's locked or can't be read may have any references, so it always gets a slip.

@@ -2,11 +2,11 @@
 import ./journal
 import ./ledger { Entry }
 import ./locks
-import ./names { Name, folder_of, path_of }
+import ./names { Name, folder_of, is_within, path_of }
 import ./project { Project }
 import ./report { Report }
 import ./slips { Layout, reach }
-import ./survey { Unreadable, references_in, saved_references, survey }
+import ./survey { Survey, Unreadable, is_hidden, references_in, saved_references, survey }
 import ./working_copy
 
 pub fn status(project: Project, edit report: Report) {
@@ -19,7 +19,7 @@ pub fn status(project: Project, edit report: Report) {
 
   entered = Set.of(ledger.entries.map(entry => entry.pending.drawing))
   for drawing in found.drawings {
-    if not entered.has(drawing) { report_broken(project, drawing, found.layout, edit report) }
+    if not entered.has(drawing) { report_broken(project, drawing, found, edit report) }
   }
 
   in_use = Set.of(ledger.entries.flat_map(entry => working_copy.find_all(project, entry)))
@@ -50,16 +50,23 @@ fn report_entry(project: Project, entry: Entry, layout: Layout, edit report: Rep
   }
 }
 
-fn report_broken(project: Project, drawing: Name, layout: Layout, edit report: Report) {
+fn report_broken(project: Project, drawing: Name, found: Survey, edit report: Report) {
   paths = references_in(project, drawing) catch Unreadable { reason } {
     report.lines.push("unreadable: {path_of(drawing)}: {reason}")
     return
   }
 
   for path in paths {
-    place = reach(path, folder_of(drawing), layout.top) else continue
-    if place.ups == 0 and not layout.files.has(place.down) {
+    place = reach(path, folder_of(drawing), found.layout.top) else continue
+    if place.ups == 0 and is_missing(found, place.down) {
       report.lines.push("broken: {path_of(drawing)} refers to {path}, which isn't there")
     }
   }
+}
+
+// The survey leaves out what's hidden, and doesn't look behind links.
+fn is_missing(found: Survey, name: Name) -> Bool {
+  if found.layout.files.has(name) { return false }
+  if name.any(part => is_hidden(part)) { return false }
+  not found.links.any(link => is_within(name, link))
 }

@@ -1,7 +1,10 @@
 // Looks at what's in a project. Hidden files and folders aren't part of it.
+import file_details
 import io
+import system
 import ./dxf
 import ./ledger { Entry }
+import ./links { Links }
 import ./names { Name, folder_of, last_of, name_of, path_of }
 import ./own_files { records_folder }
 import ./placeholders
@@ -12,6 +15,7 @@ import ./working_copy
 pub data Survey {
   layout: Layout,
   drawings: List<Name> = [],
+  links: List<Name> = [],
   folders: Set<Name> = Set(),
   placeholders: Map<Name, placeholders.Kind> = Map(),
   slips: List<Name> = [],
@@ -43,6 +47,7 @@ pub fn survey(project: Project) -> Survey {
       found.slips.push(name)
     } else {
       if entry.stat.kind is :file and dxf.is_drawing(file_name) { found.drawings.push(name) }
+      if entry.stat.kind is :link { found.links.push(name) }
       found.layout.files.add(name)
     }
   }
@@ -71,4 +76,14 @@ pub fn saved_references(project: Project, entry: Entry) -> List<Text> {
   }
 
   paths.keys()
+}
+
+pub fn read_links(project: Project, found: Survey) -> Links {
+  var links = Links { top: project.top }
+  for name in found.links {
+    links.paths[name] =
+      system.decode_file_name(file_details.link_target_in(project.folder, path_of(name)))
+  }
+
+  links
 }
