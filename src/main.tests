@@ -1,10 +1,11 @@
 // These tests run the real main on a simulated machine.
 import file_details
 import io
+import sim
 import tasks
 import server/scenarios {
-  CommandResult, HostProcess, power_loss, start_command, wait, main_host, read_file, remove_file,
-  run_command, write_file,
+  CommandResult, HostProcess, check_concurrent, power_loss, start_command, wait, main_host,
+  read_file, remove_file, run_command, write_file,
 }
 import ./names
 
@@ -411,5 +412,230 @@ test "a move that would break a reference through a symbolic link is refused" wi
     )
     expect run_command("mv cover.dxf latest/cover.dxf").exit_code == 0
     expect read_file("plans/cover.dxf") == drawing("cover", ["../latest/west.dxf"])
+  })
+}
+
+// The tests below judge the project as a colleague's CAD program would: they follow each reference
+// on the disk, and see which title they arrive at. They share no code with the tool.
+
+fn all_paths() -> List<Text> {
+  main_host().run_function(() => {
+    entries = io.walk(".", enter: below => below != ".slips") catch e { panic("{e}") }
+
+    // Every simulated machine starts with an empty folder named data.
+    entries.map(entry => entry.name).filter(path => path is not ".slips" | "data")
+  })
+}
+
+fn title_at(path: Str) -> Text? { copy try (try read_file(path)).lines().get(1) }
+
+fn path_with_title(title: Str) -> Text {
+  paths = all_paths().filter(path => not path.contains(".held-") and title_at(path) == title)
+  expect paths.size == 1
+  paths[0]
+}
+
+// Returns the titles of the drawings that the one with this title refers to.
+fn reached_by(title: Str) -> List<Text> {
+  path = path_with_title(title)
+  text = read_file(path) else panic("it was just found")
+  text.split_text("BLOCK\n1\n").list()[1..].map(block => {
+    var parts = path.split('/').list()
+    _ = parts.pop()
+    for part in block.lines()[0].split('/') {
+      if part == ".." {
+        _ = parts.pop() else panic("it leaves the project")
+      } else {
+        parts.push(part)
+      }
+    }
+
+    title_at(parts.join("/")) else "nothing"
+  })
+}
+
+fn expect_settled(sheet_reaches: [Text] = ["east"]) {
+  expect reached_by("east") == ["grid"] and reached_by("west") == ["grid", "east"]
+  expect reached_by("sheet") == sheet_reaches and reached_by("grid") == []
+  expect run_command("status") == prints(["no reference awaits anyone"])
+}
+
+table Drawing | reaches: List<Text> {
+  grid        | []
+  east        | ["grid"]
+  west        | ["grid", "east"]
+  sheet       | ["east"]
+}
+
+table FileName | text: Str {
+  grid         | "grid.dxf"
+  east         | "east.dxf"
+  spare        | "spare.dxf"
+}
+
+table FolderName | text: Str {
+  plans          | "plans"
+  floors         | "floors"
+}
+
+type Deed =
+  | move(Drawing, beside: Drawing, FileName)
+  | move_folder(of: Drawing, beside: Drawing, FolderName)
+  | swap(Drawing, Drawing)
+  | swap_folders(Drawing, Drawing)
+  | hold(Drawing, adds: Drawing)
+  | release(Drawing)
+
+type Deeds = List<Deed> where it.size <= 14
+
+fn folder_with(title: Str) -> Text {
+  (folder, some(_)) = path_with_title(title).cut_last('/') else return ""
+  "{folder}/"
+}
+
+// Runs a rename, which has to succeed exactly when the file system would allow it.
+fn rename_if_possible(verb: Str, from: Str, to: Str, is_free: Bool) {
+  is_nested = "{from}/".starts_with("{to}/") or "{to}/".starts_with("{from}/")
+  is_possible = is_free and not is_nested and from != "" and to != ""
+  expect run_command("{verb} ./{from} ./{to}").exit_code == if is_possible { 0 } else { 1 }
+}
+
+test "through any moves and holds, each reference reaches the drawing that it meant" (deeds: Deeds)
+    with scenarios {
+  set_time_limit(120s)
+  with_project(() => {
+    var meant = Map.of(Drawing.all, drawing => (drawing, drawing.reaches))
+    var holders = Map<Drawing, HostProcess>()
+    write_file("floors/note.txt", "")
+    expect run_command("mv sheet.dxf floors/sheet.dxf").exit_code == 0
+    for deed in deeds + Drawing.all.map(drawing => Deed.release(drawing)) {
+      match deed {
+        :move(drawing, neighbor, name) => {
+          to = folder_with(neighbor.name) + name.text
+          rename_if_possible("mv", path_with_title(drawing.name), to, title_at(to) is none)
+        }
+        :move_folder(drawing, neighbor, name) => {
+          to = folder_with(neighbor.name) + name.text
+          is_free = not all_paths().has(to) or read_file(to) is not none
+          rename_if_possible("mv", folder_with(drawing.name).trim_suffix("/"), to, is_free)
+        }
+        :swap(first, second) => rename_if_possible(
+          "swap",
+          path_with_title(first.name),
+          path_with_title(second.name),
+          true,
+        )
+        :swap_folders(first, second) => rename_if_possible(
+          "swap",
+          folder_with(first.name).trim_suffix("/"),
+          folder_with(second.name).trim_suffix("/"),
+          true,
+        )
+        :hold(drawing, added) => {
+          if holders.has(drawing) { continue }
+          path = path_with_title(drawing.name)
+          reference = "../".repeat(path.count("/")) + path_with_title(added.name)
+          holders[drawing] = start_editing(path, "add={reference} save wait")
+          meant.get_or_insert(drawing, []).push(added.name)
+        }
+        :release(drawing) => {
+          holder = holders.swap_remove(drawing) else continue
+          holder.signal(:term)
+          result = finish(holder)
+          expect result.exit_code == 128 + 15 and result.stderr == ""
+        }
+      }
+
+      for drawing, titles in meant {
+        if not holders.has(drawing) { expect reached_by(drawing.name) == titles }
+      }
+    }
+
+    // Four drawings, two folders and the note are left, and nothing of the tool's.
+    expect all_paths().size == 7
+  })
+}
+
+// A swap shows both faults: if it's missed, or applied twice, the reference reaches the other
+// drawing.
+const swap = "swap grid.dxf plans/east.dxf"
+
+test "a slip that's left at any moment of a hold is applied exactly once" with scenarios {
+  set_time_limit(120s)
+  operation = each(1..=260)
+  with_project(() => {
+    (held, swapped) = sim.pause_at_file_operation(
+      operation,
+      5s,
+      () => run_command("edit sheet.dxf editor save"),
+      _ => run_command(swap),
+    )
+
+    if operation == 260 { expect swapped is none }  // So no operation was left out.
+    expect held.exit_code == 0 and (swapped?.exit_code else 0) == 0
+    expect_settled()
+  })
+}
+
+test "a holder that exits at any moment of a move applies its slip exactly once" with scenarios {
+  set_time_limit(120s)
+  operation = each(1..=260)
+  with_project(() => {
+    ann = start_editing("sheet.dxf", "add=grid.dxf save wait")
+    (swapped, exited) =
+      sim.pause_at_file_operation(operation, 5s, () => run_command(swap), _ => ann.signal(:term))
+    if operation == 260 { expect exited is none }
+    if exited is none { ann.signal(:term) }
+    expect swapped.exit_code == 0 and finish(ann).stderr == ""
+    expect_settled(["east", "grid"])
+  })
+}
+
+test "renames at the same time act as if one came after the other" with scenarios {
+  set_time_limit(120s)
+  with_project(() => check_concurrent(swap, each("mv plans floors", swap, "status")))
+}
+
+test "whatever fails during a rename and its recovery, apply finishes it" with scenarios {
+  set_time_limit(120s)
+  command = each(swap, "mv plans/east.dxf east.dxf")
+  with_project(() => {
+    exit_code = simulate(() => {
+      code = run_command(command).exit_code
+      _ = run_command("apply")
+      code
+    })
+
+    expect run_command("apply").exit_code == 0
+    expect_settled()
+    if exit_code is 0 | 3 { expect title_at("plans/east.dxf") != "east" }
+  })
+}
+
+test "whatever fails as a holder exits, its work is kept and its slips are applied once"
+    with scenarios {
+  set_time_limit(120s)
+  with_project(() => {
+    ann = start_editing("sheet.dxf", "add=grid.dxf save wait")
+    expect run_command(swap).exit_code == 0
+    expect run_command("mv plans floors").exit_code == 0
+    simulate(() => {
+      ann.signal(:term)
+      _ = ann.wait_for_exit(10m)
+      _ = run_command("apply")
+    })
+
+    expect run_command("apply").exit_code == 0
+    expect_settled(["east", "grid"])
+    expect not all_paths().any(path => path.contains("held-") or path.contains(".slip"))
+  })
+}
+
+test "whatever fails as a hold begins, the drawing can be held again" with scenarios {
+  set_time_limit(120s)
+  with_project(() => {
+    _ = simulate(() => run_command("edit sheet.dxf editor"))
+    expect run_command("edit sheet.dxf editor add=grid.dxf save") == CommandResult {}
+    expect_settled(["east", "grid"])
   })
 }
