@@ -1,0 +1,25 @@
+#!/bin/sh
+# Renames what 3,000 drawings refer to, one of which has 40 MB, and gives a holder 100 slips.
+set -eu
+
+mkdir base
+"$PROGRAM" init
+printf '0\nEOF\n' > base/grid.dxf
+for folder in $(seq 30); do
+  mkdir "floor$folder"
+  for sheet in $(seq 100); do
+    printf '0\nBLOCK\n1\n../base/grid.dxf\n0\nEOF\n' > "floor$folder/$sheet.dxf"
+  done
+done
+awk 'BEGIN { for (i = 0; i < 3000000; i++) print "0\nLINE\n10\n1.5"; print "0\nBLOCK\n1\nbase/grid.dxf\n0\nEOF" }' > site.dxf
+
+"$PROGRAM" mv base common > .out
+[ "$(cat floor*/*.dxf site.dxf | grep -c 'common/grid.dxf$')" = 3001 ]
+[ "$("$PROGRAM" status)" = "no reference awaits anyone" ]
+
+rm -r floor* site.dxf
+printf '0\nBLOCK\n1\ncommon/0.dxf\n0\nEOF\n' > plan.dxf
+mv common/grid.dxf common/0.dxf
+"$PROGRAM" edit plan.dxf sh -ec 'for n in $(seq 100); do "$PROGRAM" mv common/$((n - 1)).dxf common/$n.dxf; done' > .out
+grep -qx 'applied slips 2 to 101 to plan.dxf' .out
+grep -qx common/100.dxf plan.dxf
