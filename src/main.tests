@@ -639,3 +639,15 @@ test "whatever fails as a hold begins, the drawing can be held again" with scena
     expect_settled(["east", "grid"])
   })
 }
+
+test "a holder is told if a reference that it added could mean two drawings" with scenarios {
+  with_project(() => {
+    ann = start_editing("sheet.dxf", "add=grid.dxf wait save")
+    expect run_command("swap grid.dxf plans/west.dxf").exit_code == 0
+    result = finish(ann)
+    expect result.exit_code == 3
+    expect result.stderr.ends_with(
+      "It now reaches grid.dxf, but check that it didn't mean plans/west.dxf\n"
+    )
+  })
+}

@@ -45,6 +45,8 @@ pub fn Move.text(self) -> Text {
 // *place*, which is outside the project if it has any steps up.
 pub data Route { ups: Size = 0, down: Name }
 
+pub fn Route.text(self) -> Text { "../".repeat(@ups) + path_of(@down) }
+
 // Returns the place that this route reaches from `folder`.
 pub fn Route.follow(self, folder: [Text]) -> Route {
   claim leads_to(self, folder, result)

@@ -127,7 +127,7 @@ fn corrected(contents: [u8], pending: Pending, layout: Layout, edit report: Repo
     if new_path != path { fixes.push(Fix { before: path, after: new_path }) }
     if correction.rival is some(rival) {
       report.warnings.push(
-        "{drawing}: {path} was added while names were changing. It now reaches {path_of(correction.target.down)}, but check that it didn't mean {path_of(rival.down)}"
+        "{drawing}: {path} was added while names were changing. It now reaches {correction.target.text()}, but check that it didn't mean {rival.text()}"
       )
     }
   }

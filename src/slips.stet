@@ -161,23 +161,23 @@ fn Pending.when_written(self, path: Str, route: Route, layout: Layout) -> (Size,
   claim if @slips.first() is some(first) and first.has_seen(path) { result.0 == 0 }
 
   latest = @slips.find_where(slip => slip.has_seen(path)) else @slips.size
-  var chosen: (Size, Route)? = none
+  var inside = List<(Size, Route)>(), outside = List<(Size, Route)>()
   for index in reverse 0..latest + 1 {
-    invariant if chosen is some((when, _)) { when <= latest }
+    invariant every meaning in inside { meaning.0 <= latest }
+    invariant every meaning in outside { meaning.0 <= latest }
 
     target = trace_file(reenter(route.follow(@folder_before(index)), layout.top), @slips[index..])
-
-    // Files outside the project aren't surveyed, so they're taken to be there.
-    if target.ups == 0 and not layout.files.has(target.down) { continue }
-    (when, meant) = chosen else {
-      chosen = (index, target)
-      continue
+    if target.ups > 0 {
+      outside.push((index, target))
+    } else if layout.files.has(target.down) {
+      inside.push((index, target))
     }
-
-    if target != meant and target.ups == 0 { return (when, target) }
   }
 
-  (chosen?.0 else latest, none)
+  // Nothing outside the project is looked at, so a file that's known to be there is likelier.
+  meanings = if inside.is_empty() { outside } else { inside }
+  (when, meant) = meanings.first() else return (latest, none)
+  (when, meanings.first_where(meaning => meaning.1 != meant)?.1)
 }
 
 fn Pending.folder_before(self, index: Size) -> [Text] {

@@ -66,3 +66,12 @@ test "one that could mean two files takes the later, and names the other" {
   expect correction.path == "../a"
   expect correction.rival.map(rival => path_of(rival.down)) == "b"
 }
+
+test "a file in the project is preferred to a place outside it that may be empty" {
+  pending = after(["plans/h.dxf > h.dxf"], [])
+  expect pending.correct("../a", layout(["a"]))?.path == "a"
+
+  correction = pending.correct("../../library/door", layout([])) else panic("relative")
+  expect correction.path == "../../library/door"
+  expect correction.rival.map(rival => rival.text()) == "../library/door"
+}
