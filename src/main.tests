@@ -172,6 +172,8 @@ test "an unreadable drawing keeps its slips until it's mended or removed" with s
     expect result.exit_code == 3
     expect result.stderr
       == "slips: torn.dxf keeps its slips for now: it's incomplete: there's no EOF record\n"
+    expect run_command("status")
+      == prints(["torn.dxf: slip 1, unreadable: it's incomplete: there's no EOF record"])
     if each(true, false) {
       write_file("torn.dxf", drawing("torn", ["grid.dxf"]))
       expect run_command("apply").exit_code == 0
@@ -183,6 +185,20 @@ test "an unreadable drawing keeps its slips until it's mended or removed" with s
     }
 
     expect run_command("status") == prints(["no reference awaits anyone"])
+  })
+}
+
+test "a DWG file can be renamed, and a move says that its own references aren't seen"
+    with scenarios {
+  with_project(() => {
+    write_file("site.dwg", "AC1032")
+    write_file("cover.dxf", drawing("cover", ["site.dwg"]))
+    expect run_command("mv site.dwg plans/site.dwg") == prints([
+      "moved site.dwg to plans/site.dwg",
+      "applied slip 1 to cover.dxf",
+      "  site.dwg -> plans/site.dwg",
+      "not checked: the references inside 1 DWG file",
+    ])
   })
 }
 

@@ -38,7 +38,11 @@ pub fn move(project: Project, move: Move, edit report: Report) {
   check_other_programs(project, after, change)
   if found.placeholders.has(move.to) { placeholders.lift(project, move.to) }
   journal.make_move(project, before, move, after) catch e {
-    if journal.current(project).last_slip == before.last_slip {
+    ledger = journal.current(project) catch _ {
+      fail Refusal { message: "the disk failed, so check whether the names have changed" }
+    }
+
+    if ledger.last_slip == before.last_slip {
       tidy(project, journal.recover(project), edit report)
       fail e
     }
@@ -48,6 +52,13 @@ pub fn move(project: Project, move: Move, edit report: Report) {
   report.lines.push(move.text())
   if failure_of(() => follow_up(project, change, edit report)) is some(reason) {
     report.warnings.push("the names have changed, but `slips apply` has to finish up: {reason}")
+  }
+
+  unread = found.layout.files.count(file => last_of(file).lower_ascii().ends_with(".dwg"))
+  if unread > 0 {
+    report.lines.push(
+      "not checked: the references inside {unread.with_noun("DWG file", "DWG files")}"
+    )
   }
 }
 

@@ -32,17 +32,19 @@ pub fn status(project: Project, edit report: Report) {
 
 fn report_entry(project: Project, entry: Entry, layout: Layout, edit report: Report) {
   pending = entry.pending
-  awaited = locks.holder_of(project, entry) else match entry.hold {
-    some(hold) => "left by {hold.holder}, so `slips apply` can go ahead"
-    none => "free, so `slips apply` can go ahead"
-  }
-
-  report.lines.push("{path_of(pending.drawing)}: {pending.slips_text()}, {awaited}")
+  var problem: Text? = none
   paths = saved_references(project, entry) catch Unreadable { reason } {
-    report.lines.push("  unreadable: {reason}")
+    problem = reason
     pending.seen_references()
   }
 
+  awaited = locks.holder_of(project, entry) else match (problem, entry.hold) {
+    (some(reason), _) => "unreadable: {reason}"
+    (none, some(hold)) => "left by {hold.holder}, so `slips apply` can go ahead"
+    (none, none) => "free, so `slips apply` can go ahead"
+  }
+
+  report.lines.push("{path_of(pending.drawing)}: {pending.slips_text()}, {awaited}")
   for path in paths {
     correction = pending.correct(path, layout) else continue
     new_path = correction.path else "a path that can't be written"
