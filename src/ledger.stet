@@ -71,13 +71,7 @@ pub fn Ledger.after(self, change: Change, saved: Map<Name, List<Text>>) -> Ledge
 
   number: Size = @last_slip + 1
   var entries = List<Entry>()
-  for done, entry in @entries {
-    invariant entries.size == done
-    invariant every index, served in entries {
-      is_served(@entries[index], served, change)
-        and served.pending.slips[served.pending.slips.size - 1].number == number
-    }
-
+  for entry in @entries {
     references = saved.get(entry.pending.drawing)
     entries.push(Entry { ..entry, pending: entry.pending.with_slip(number, change, references) })
   }

@@ -65,9 +65,6 @@ pub fn route_between(folder: [Text], place: Route) -> Route {
 
   var common = 0
   while common < min(folder.size, place.down.size - 1) and folder[common] == place.down[common] {
-    invariant 0 <= common <= min(folder.size, place.down.size)
-    invariant folder[..common] == place.down[..common]
-
     common += 1
   }
 

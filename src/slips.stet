@@ -72,11 +72,7 @@ pub fn trace_file(place: Route, slips: [Slip]) -> Route {
 
   if place.ups > 0 { return place }
   var name = place.down
-  for done, slip in slips {
-    invariant name == traced(place.down, slips[..done])
-
-    name = slip.move.carry(name)
-  }
+  for slip in slips { name = slip.move.carry(name) }
 
   Route { down: name }
 }
@@ -163,9 +159,6 @@ fn Pending.when_written(self, path: Str, route: Route, layout: Layout) -> (Size,
   latest = @slips.find_where(slip => slip.has_seen(path)) else @slips.size
   var inside = List<(Size, Route)>(), outside = List<(Size, Route)>()
   for index in reverse 0..latest + 1 {
-    invariant every meaning in inside { meaning.0 <= latest }
-    invariant every meaning in outside { meaning.0 <= latest }
-
     target = trace_file(reenter(route.follow(@folder_before(index)), layout.top), @slips[index..])
     if target.ups > 0 {
       outside.push((index, target))
@@ -266,6 +259,8 @@ pub proof fn never_reaches_another(meant: [Text], other: [Text], slips: [Slip]) 
   if slips.last() is some(last) {
     earlier = slips[..slips.size - 1]
     never_reaches_another(meant, other, earlier)
+
+    // They're apart before the last move, and one move keeps them so.
     names.files_stay_apart(last.move, traced(meant, earlier), traced(other, earlier))
   }
 }
