@@ -110,6 +110,7 @@ fn wind_up(project: Project, step: Step, ledger: Ledger) {
     :installing(installs) => folders_of(installs.map(install => install.drawing))
   })
 
+  if step is :moving(moving) { drop_second_name(project, moving) }
   if step is :installing(installs) {
     for install in installs {
       if install.working_copies.is_empty() or ledger.entry_for(install.drawing) is not none {
@@ -121,6 +122,13 @@ fn wind_up(project: Project, step: Step, ledger: Ledger) {
   }
 
   save(project, ledger)
+}
+
+// On a disk with no journal, a power cut during a move between folders can leave both names.
+fn drop_second_name(project: Project, moving: Moving) {
+  move = moving.move
+  if move.is_swap or inode_at(project, move.to) != moving.from_inode { return }
+  if inode_at(project, move.from) == moving.from_inode { project.folder.remove(path_of(move.from)) }
 }
 
 fn folders_of(files: [Name]) -> List<Text> {

@@ -614,7 +614,7 @@ test "renames at the same time act as if one came after the other" with scenario
 
 test "whatever fails during a rename and its recovery, apply finishes it" with scenarios {
   set_time_limit(120s)
-  command = each(swap, "mv plans/east.dxf east.dxf")
+  command = each(swap, "mv plans/east.dxf east.dxf", "mv plans data/plans")
   with_project(() => {
     exit_code = simulate(() => {
       code = run_command(command).exit_code

@@ -23,8 +23,12 @@ type Prepared { install: Install, lock: io.File?, replaces: io.Stat?, report: Re
 
 pub fn apply(project: Project, edit report: Report) {
   var ledger = journal.recover(project)
-  settle(project, edit ledger, copy ledger.entries, survey(project).layout, edit report)
+  found = survey(project)
+  settle(project, edit ledger, copy ledger.entries, found.layout, edit report)
   tidy(project, ledger, edit report)
+
+  // An interrupted command may have removed a slip or a placeholder, and not synced its folder.
+  project.folder.sync_all(found.folders.map(name => path_of(name)) + [""])
 }
 
 // Settles those of `entries` that are free. The ones that can't be settled stay in the ledger, with

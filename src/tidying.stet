@@ -38,7 +38,7 @@ fn remove_old_locks(project: Project, ledger: Ledger) {
 }
 
 // Puts each slip beside its drawing, and takes away those that have been applied. The ledger has
-// them all too, so they needn't be durable.
+// them all too, so new ones needn't be durable.
 fn post_slips(project: Project, ledger: Ledger, found: Survey, edit report: Report) {
   var wanted = Map<Name, Text>()
   for entry in ledger.entries {
@@ -50,9 +50,11 @@ fn post_slips(project: Project, ledger: Ledger, found: Survey, edit report: Repo
     }
   }
 
+  // A slip that came back after a power cut would look as if it were still to be applied.
   for name in found.slips {
-    if wanted.has(name) { continue }
-    try_to(edit report, () => project.folder.remove(path_of(name), durable: false))
+    if not wanted.has(name) {
+      try_to(edit report, () => project.folder.remove(path_of(name)))
+    }
   }
 
   posted = Set.of(found.slips)
