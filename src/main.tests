@@ -7,83 +7,9 @@ import server/scenarios {
   CommandResult, HostProcess, check_concurrent, power_loss, start_command, wait, main_host,
   read_file, remove_file, run_command, write_file,
 }
-import ./names
-
-// A drawing that shows its title, so that a test can tell which one it has reached.
-fn drawing(title: Str, references: [Str] = []) -> Text {
-  blocks = references.map(path => "0\nBLOCK\n1\n{path}\n").join("")
-  "999\n{title}\n{blocks}0\nEOF\n"
-}
-
-// An editor that follows the steps in its arguments: `wait` takes a minute, `add=PATH` adds a
-// reference, `save` saves, `tear` saves only a part, and `quit` exits with 7.
-fn fake_editor() -> u8 {
-  arguments = Env.args()
-  file = "{arguments[arguments.size - 1]}".trim_prefix("./")
-  {
-    top = io.Folder.open_to_edit(".")
-    var text = top.read_text(find(top, file))
-    for step in arguments[..arguments.size - 1].map(argument => copy "{argument}") {
-      match step.cut('=') {
-        ("wait", none) => _ = tasks.sleep(1m)
-        ("add", some(path)) => text = text.replace("0\nEOF", "0\nBLOCK\n1\n{path}\n0\nEOF")
-        ("save", none) => top.save(find(top, file), text)
-        ("tear", none) => top.save(find(top, file), text.first_bytes(10))
-        ("quit", none) => return 7
-        else => panic("unknown step")
-      }
-    }
-
-    0
-  } catch e {
-    io.report(9, "editor: {e}")
-  }
-}
-
-// A simulated child has no working folder of its own, so the editor searches for its file.
-fn find(top: io.Folder, file_name: Str) -> Text {
-  entries = top.walk(enter: _ => true)
-  (entries.first_where(entry => entry.name.ends_with(file_name))
-    else fail top.error(file_name, :missing)).name
-}
-
-// Starts an editor, and returns once it has reached its first `wait`.
-fn start_editing(path: Str, steps: Str, holder: Str = "ann") -> HostProcess {
-  process = start_command("edit --as {holder} {path} editor {steps}")
-  wait(1s)
-  process
-}
-
-fn finish(process: HostProcess) -> CommandResult {
-  exit_code = process.wait_for_exit(10m) else panic("it's still running")
-  CommandResult { exit_code, stdout: process.stdout(), stderr: process.stderr() }
-}
-
-// Runs a scene in a project where two plans refer to a grid, and a sheet to one of the plans.
-fn with_project(scene: fn()) {
-  grid = drawing("grid")
-  east = drawing("east", ["../grid.dxf"])
-  west = drawing("west", ["../grid.dxf", "east.dxf"])
-  sheet = drawing("sheet", ["plans/east.dxf"])
-  files: List<(Str, [u8])> = [
-    ("grid.dxf", grid.bytes),
-    ("plans/east.dxf", east.bytes),
-    ("plans/west.dxf", west.bytes),
-    ("sheet.dxf", sheet.bytes),
-  ]
-
-  scenarios.run(main, autostart: false, files: files, other_programs: _ => fake_editor(), () => {
-    expect run_command("init") == CommandResult {}
-    scene()
-  })
-}
-
-fn prints(lines: [Str]) -> CommandResult {
-  CommandResult { stdout: lines.map(line => "{line}\n").join("") }
-}
-
-fn refuses(message: Str) -> CommandResult {
-  CommandResult { exit_code: 1, stderr: "slips: {message}\n" }
+import ./scenes {
+  all_paths, can_create, drawing, finish, prints, reached_by, refuses, start_editing, title_at,
+  with_project,
 }
 
 test "commands need a project" with scenarios {
@@ -337,22 +263,6 @@ test "numbered slips lie beside the locked drawing, and follow it until they're 
   })
 }
 
-// Whether some other program could save a new drawing under this name.
-fn can_create(path: Str) -> Bool {
-  main_host()
-    .run_function(
-      () => {
-        top = io.Folder.open_to_edit(".")
-        folder = names.path_of(names.folder_of(names.name_of(path)))
-        if folder != "" { top.make_folders(folder) }
-        top.save(path, drawing("new"))
-        true
-      } catch _ {
-        false
-      }
-    )
-}
-
 test "an old name is kept until its last user's slips are applied" with scenarios {
   with_project(() => {
     ann = start_editing("plans/east.dxf", "wait")
@@ -431,145 +341,10 @@ test "a move that would break a reference through a symbolic link is refused" wi
   })
 }
 
-// The tests below judge the project as a colleague's CAD program would: they follow each reference
-// on the disk, and see which title they arrive at. They share no code with the tool.
-
-fn all_paths() -> List<Text> {
-  main_host().run_function(() => {
-    entries = io.walk(".", enter: below => below != ".slips") catch e { panic("{e}") }
-
-    // Every simulated machine starts with an empty folder named data.
-    entries.map(entry => entry.name).filter(path => path is not ".slips" | "data")
-  })
-}
-
-fn title_at(path: Str) -> Text? { copy try (try read_file(path)).lines().get(1) }
-
-fn path_with_title(title: Str) -> Text {
-  paths = all_paths().filter(path => not path.contains(".held-") and title_at(path) == title)
-  expect paths.size == 1
-  paths[0]
-}
-
-// Returns the titles of the drawings that the one with this title refers to.
-fn reached_by(title: Str) -> List<Text> {
-  path = path_with_title(title)
-  text = read_file(path) else panic("it was just found")
-  text.split_text("BLOCK\n1\n").list()[1..].map(block => {
-    var parts = path.split('/').list()
-    _ = parts.pop()
-    for part in block.lines()[0].split('/') {
-      if part == ".." {
-        _ = parts.pop() else panic("it leaves the project")
-      } else {
-        parts.push(part)
-      }
-    }
-
-    title_at(parts.join("/")) else "nothing"
-  })
-}
-
 fn expect_settled(sheet_reaches: [Text] = ["east"]) {
   expect reached_by("east") == ["grid"] and reached_by("west") == ["grid", "east"]
   expect reached_by("sheet") == sheet_reaches and reached_by("grid") == []
   expect run_command("status") == prints(["no reference awaits anyone"])
-}
-
-table Drawing | reaches: List<Text> {
-  grid        | []
-  east        | ["grid"]
-  west        | ["grid", "east"]
-  sheet       | ["east"]
-}
-
-table FileName | text: Str {
-  grid         | "grid.dxf"
-  east         | "east.dxf"
-  spare        | "spare.dxf"
-}
-
-table FolderName | text: Str {
-  plans          | "plans"
-  floors         | "floors"
-}
-
-type Deed =
-  | move(Drawing, beside: Drawing, FileName)
-  | move_folder(of: Drawing, beside: Drawing, FolderName)
-  | swap(Drawing, Drawing)
-  | swap_folders(Drawing, Drawing)
-  | hold(Drawing, adds: Drawing)
-  | release(Drawing)
-
-type Deeds = List<Deed> where it.size <= 14
-
-fn folder_with(title: Str) -> Text {
-  (folder, some(_)) = path_with_title(title).cut_last('/') else return ""
-  "{folder}/"
-}
-
-// Runs a rename, which has to succeed exactly when the file system would allow it.
-fn rename_if_possible(verb: Str, from: Str, to: Str, is_free: Bool) {
-  is_nested = "{from}/".starts_with("{to}/") or "{to}/".starts_with("{from}/")
-  is_possible = is_free and not is_nested and from != "" and to != ""
-  expect run_command("{verb} ./{from} ./{to}").exit_code == if is_possible { 0 } else { 1 }
-}
-
-test "through any moves and holds, each reference reaches the drawing that it meant" (deeds: Deeds)
-    with scenarios {
-  set_time_limit(120s)
-  with_project(() => {
-    var meant = Map.of(Drawing.all, drawing => (drawing, drawing.reaches))
-    var holders = Map<Drawing, HostProcess>()
-    write_file("floors/note.txt", "")
-    expect run_command("mv sheet.dxf floors/sheet.dxf").exit_code == 0
-    for deed in deeds + Drawing.all.map(drawing => Deed.release(drawing)) {
-      match deed {
-        :move(drawing, neighbor, name) => {
-          to = folder_with(neighbor.name) + name.text
-          rename_if_possible("mv", path_with_title(drawing.name), to, title_at(to) is none)
-        }
-        :move_folder(drawing, neighbor, name) => {
-          to = folder_with(neighbor.name) + name.text
-          is_free = not all_paths().has(to) or read_file(to) is not none
-          rename_if_possible("mv", folder_with(drawing.name).trim_suffix("/"), to, is_free)
-        }
-        :swap(first, second) => rename_if_possible(
-          "swap",
-          path_with_title(first.name),
-          path_with_title(second.name),
-          true,
-        )
-        :swap_folders(first, second) => rename_if_possible(
-          "swap",
-          folder_with(first.name).trim_suffix("/"),
-          folder_with(second.name).trim_suffix("/"),
-          true,
-        )
-        :hold(drawing, added) => {
-          if holders.has(drawing) { continue }
-          path = path_with_title(drawing.name)
-          reference = "../".repeat(path.count("/")) + path_with_title(added.name)
-          holders[drawing] = start_editing(path, "add={reference} save wait")
-          meant.get_or_insert(drawing, []).push(added.name)
-        }
-        :release(drawing) => {
-          holder = holders.swap_remove(drawing) else continue
-          holder.signal(:term)
-          result = finish(holder)
-          expect result.exit_code == 128 + 15 and result.stderr == ""
-        }
-      }
-
-      for drawing, titles in meant {
-        if not holders.has(drawing) { expect reached_by(drawing.name) == titles }
-      }
-    }
-
-    // Four drawings, two folders and the note are left, and nothing of the tool's.
-    expect all_paths().size == 7
-  })
 }
 
 // A swap shows both faults: if it's missed, or applied twice, the reference reaches the other

@@ -1,0 +1,146 @@
+// Helpers for the tests that run the real main on a simulated machine.
+import io
+import tasks
+import server/scenarios {
+  CommandResult, HostProcess, main_host, read_file, run_command, start_command, wait,
+}
+import ./main
+import ./names
+
+// A drawing that shows its title, so that a test can tell which one it has reached.
+pub fn drawing(title: Str, references: [Str] = []) -> Text {
+  blocks = references.map(path => "0\nBLOCK\n1\n{path}\n").join("")
+  "999\n{title}\n{blocks}0\nEOF\n"
+}
+
+// An editor that follows the steps in its arguments: `wait` takes a minute, `add=PATH` adds a
+// reference, `save` saves, `tear` saves only a part, and `quit` exits with 7.
+fn fake_editor() -> u8 {
+  arguments = Env.args()
+  file = "{arguments[arguments.size - 1]}".trim_prefix("./")
+  {
+    top = io.Folder.open_to_edit(".")
+    var text = top.read_text(find(top, file))
+    for step in arguments[..arguments.size - 1].map(argument => copy "{argument}") {
+      match step.cut('=') {
+        ("wait", none) => _ = tasks.sleep(1m)
+        ("add", some(path)) => text = text.replace("0\nEOF", "0\nBLOCK\n1\n{path}\n0\nEOF")
+        ("save", none) => top.save(find(top, file), text)
+        ("tear", none) => top.save(find(top, file), text.first_bytes(10))
+        ("quit", none) => return 7
+        else => panic("unknown step")
+      }
+    }
+
+    0
+  } catch e {
+    io.report(9, "editor: {e}")
+  }
+}
+
+// A simulated child has no working folder of its own, so the editor searches for its file.
+fn find(top: io.Folder, file_name: Str) -> Text {
+  entries = top.walk(enter: _ => true)
+  (entries.first_where(entry => entry.name.ends_with(file_name))
+    else fail top.error(file_name, :missing)).name
+}
+
+// Starts an editor, and returns once it has reached its first `wait`.
+pub fn start_editing(path: Str, steps: Str, holder: Str = "ann") -> HostProcess {
+  process = start_command("edit --as {holder} {path} editor {steps}")
+  wait(1s)
+  process
+}
+
+pub fn finish(process: HostProcess) -> CommandResult {
+  exit_code = process.wait_for_exit(10m) else panic("it's still running")
+  CommandResult { exit_code, stdout: process.stdout(), stderr: process.stderr() }
+}
+
+// Runs a scene in a project where two plans refer to a grid, and a sheet to one of the plans.
+pub fn with_project(scene: fn()) {
+  grid = drawing("grid")
+  east = drawing("east", ["../grid.dxf"])
+  west = drawing("west", ["../grid.dxf", "east.dxf"])
+  sheet = drawing("sheet", ["plans/east.dxf"])
+  files: List<(Str, [u8])> = [
+    ("grid.dxf", grid.bytes),
+    ("plans/east.dxf", east.bytes),
+    ("plans/west.dxf", west.bytes),
+    ("sheet.dxf", sheet.bytes),
+  ]
+
+  scenarios.run(
+    main.main,
+    autostart: false,
+    files: files,
+    other_programs: _ => fake_editor(),
+    () => {
+      expect run_command("init") == CommandResult {}
+      scene()
+    },
+  )
+}
+
+pub fn prints(lines: [Str]) -> CommandResult {
+  CommandResult { stdout: lines.map(line => "{line}\n").join("") }
+}
+
+pub fn refuses(message: Str) -> CommandResult {
+  CommandResult { exit_code: 1, stderr: "slips: {message}\n" }
+}
+
+// Whether some other program could save a new drawing under this name.
+pub fn can_create(path: Str) -> Bool {
+  main_host()
+    .run_function(
+      () => {
+        top = io.Folder.open_to_edit(".")
+        folder = names.path_of(names.folder_of(names.name_of(path)))
+        if folder != "" { top.make_folders(folder) }
+        top.save(path, drawing("new"))
+        true
+      } catch _ {
+        false
+      }
+    )
+}
+
+// The helpers below judge the project as a colleague's CAD program would: they follow each
+// reference on the disk, and see which title they arrive at. They share no code with the tool.
+
+pub fn all_paths() -> List<Text> {
+  main_host().run_function(() => {
+    entries = io.walk(".", enter: below => below != ".slips") catch e { panic("{e}") }
+
+    // Every simulated machine starts with an empty folder named data.
+    entries.map(entry => entry.name).filter(path => path is not ".slips" | "data")
+  })
+}
+
+pub fn title_at(path: Str) -> Text? { copy try (try read_file(path)).lines().get(1) }
+
+pub fn path_with_title(title: Str) -> Text {
+  paths = all_paths().filter(path => not path.contains(".held-") and title_at(path) == title)
+  expect paths.size == 1
+  paths[0]
+}
+
+// Returns the titles of the drawings that the one with this title refers to.
+pub fn reached_by(title: Str) -> List<Text> {
+  path = path_with_title(title)
+  text = read_file(path) else panic("it was just found")
+  text.split_text("BLOCK\n1\n").list()[1..].map(block => {
+    var parts = path.split('/').list()
+    _ = parts.pop()
+    for part in block.lines()[0].split('/') {
+      if part == ".." {
+        _ = parts.pop() else panic("it leaves the project")
+      } else {
+        parts.push(part)
+      }
+    }
+
+    title_at(parts.join("/")) else "nothing"
+  })
+}
