@@ -1,15 +1,14 @@
-// Generated histories of a project, on a simulated machine.
-import server/scenarios { HostProcess, read_file, run_command, write_file }
+// Plays histories of a project on a simulated machine, and after each deed compares the disk and
+// the status report with a plain model's.
+import random
+import server/scenarios { HostProcess, read_file, remove_file, run_command, wait, write_file }
+import ./model { Drawing, Model, Reference, folder_of }
 import ./scenes {
-  all_paths, finish, path_with_title, reached_by, start_editing, title_at, with_project,
+  all_paths, drawing, finish, reached_by, save_in_place, start_editing, start_flock, title_at,
+  with_project,
 }
 
-table Drawing | reaches: List<Text> {
-  grid        | []
-  east        | ["grid"]
-  west        | ["grid", "east"]
-  sheet       | ["east"]
-}
+type Title = grid | east | west | sheet
 
 table FileName | text: Str {
   grid         | "grid.dxf"
@@ -17,85 +16,233 @@ table FileName | text: Str {
   spare        | "spare.dxf"
 }
 
-table FolderName | text: Str {
-  plans          | "plans"
-  floors         | "floors"
-}
+type FolderName = plans | floors
 
 type Deed =
-  | move(Drawing, beside: Drawing, FileName)
-  | move_folder(of: Drawing, beside: Drawing, FolderName)
-  | swap(Drawing, Drawing)
-  | swap_folders(Drawing, Drawing)
-  | hold(Drawing, adds: Drawing)
-  | release(Drawing)
+  | move(Title, beside: Title, FileName)
+  | move_folder(of: Title, beside: Title, FolderName)
+  | swap(Title, Title)
+  | swap_folders(Title, Title)
+  | hold(Title, adds: Title)
+  | release(Title)
+  | kill(Title)
+  | flock(Title, adds: Title)
+  | unlock(Title)
+  | apply
 
 type Deeds = List<Deed> where it.size <= 14
 
-fn folder_with(title: Str) -> Text {
-  (folder, some(_)) = path_with_title(title).cut_last('/') else return ""
-  "{folder}/"
+type Stage {
+  model: Model,
+  holders: Map<Text, HostProcess> = Map(),
+  flocks: Map<Text, HostProcess> = Map(),
 }
 
-// Runs a rename, which has to succeed exactly when the file system would allow it.
-fn rename_if_possible(verb: Str, from: Str, to: Str, is_free: Bool) {
-  is_nested = "{from}/".starts_with("{to}/") or "{to}/".starts_with("{from}/")
-  is_possible = is_free and not is_nested and from != "" and to != ""
-  expect run_command("{verb} ./{from} ./{to}").exit_code == if is_possible { 0 } else { 1 }
+// Sets up the scenes' usual project, but with the sheet in a folder of its own.
+fn Stage.new() -> Stage {
+  write_file("floors/sheet.dxf", drawing("sheet", ["../plans/east.dxf"]))
+  remove_file("sheet.dxf")
+  to_grid = Reference { path: "../grid.dxf", means: "grid" }
+  drawings: List<(Text, Drawing)> = [
+    ("grid", Drawing { path: "grid.dxf", references: [] }),
+    ("east", Drawing { path: "plans/east.dxf", references: [to_grid] }),
+    (
+      "west",
+      Drawing {
+        path: "plans/west.dxf",
+        references: [to_grid, Reference { path: "east.dxf", means: "east" }],
+      },
+    ),
+    (
+      "sheet",
+      Drawing {
+        path: "floors/sheet.dxf",
+        references: [Reference { path: "../plans/east.dxf", means: "east" }],
+      },
+    ),
+  ]
+
+  Stage {
+    model: Model { drawings: Map.of_pairs(drawings), folders: Set.of(["plans/", "floors/"]) },
+  }
+}
+
+fn Stage.path(self, title: Title) -> Text { @model.path(title.name) }
+
+fn Stage.folder(self, title: Title) -> Text { folder_of(@path(title)) }
+
+fn Stage.play(edit self, deed: Deed) {
+  match deed {
+    :move(title, neighbor, name) => @rename("mv", @path(title), @folder(neighbor) + name.text)
+    :move_folder(title, neighbor, name) =>
+      @rename("mv", @folder(title), @folder(neighbor) + name.name)
+    :swap(first, second) => @rename("swap", @path(first), @path(second))
+    :swap_folders(first, second) => @rename("swap", @folder(first), @folder(second))
+    :hold(title, added) => @hold(title.name, added.name)
+    :release(title) => @release(title.name)
+    :kill(title) => @kill(title.name)
+    :flock(title, added) => @flock(title.name, added.name)
+    :unlock(title) => @unlock(title.name)
+    :apply => @apply()
+  }
+}
+
+// A rename has to succeed exactly when the model allows it.
+fn Stage.rename(edit self, verb: Str, from: Str, to: Str) {
+  exit_code = run_command("{verb} ./{from} ./{to}").exit_code
+  if from == "" or to == "" {
+    expect exit_code == 1
+    return
+  }
+
+  @model.settle_all()
+  next = @model.after(from.trim_suffix("/"), to.trim_suffix("/"), is_swap: verb == "swap")
+  expect exit_code == if next is none { 1 } else { 0 }
+  if next is some(moved) { @model = moved }
+}
+
+// A reference as somebody would write it now, by way of the project's top.
+fn Stage.reference(self, title: Str, target: Str) -> Reference {
+  Reference {
+    path: "../".repeat(@model.path(title).count("/")) + @model.path(target),
+    means: target,
+  }
+}
+
+fn Stage.hold(edit self, title: Str, added: Str) {
+  path = @model.path(title)
+  @model.settle(title)
+  if @model.waits.has(title) {
+    expect run_command("edit {path} editor").exit_code == 1
+    return
+  }
+
+  reference = @reference(title, added)
+  @holders[title] = start_editing(path, "add={reference.path} save stay", holder: "{title}-holder")
+  edit hold = @model.wait_of(title)
+  hold.holder = :editing
+  hold.work.push(reference)
+}
+
+fn Stage.release(edit self, title: Str) {
+  holder = @holders.swap_remove(title) else return
+  holder.signal(:term)
+  result = finish(holder)
+  expect result.exit_code == 128 + 15 and result.stderr == ""
+  @model.wait_of(title).holder = :nobody
+  @model.settle(title)
+}
+
+fn Stage.kill(edit self, title: Str) {
+  holder = @holders.swap_remove(title) else return
+  holder.signal(:kill)
+  wait(1s)
+  @model.wait_of(title).holder = :killed
+}
+
+fn Stage.flock(edit self, title: Str, added: Str) {
+  if @model.waits.has(title) { return }
+  path = @model.path(title)
+  @flocks[title] = start_flock(path)
+  reference = @reference(title, added)
+  @model.drawings[title].references.push(reference)
+  @model.wait_of(title).has_flock = true
+  save_in_place(path, contents(title, @model.drawings[title].references))
+}
+
+fn Stage.unlock(edit self, title: Str) {
+  program = @flocks.swap_remove(title) else return
+  program.signal(:term)
+  _ = finish(program)
+  @model.wait_of(title).has_flock = false
+  if @model.wait_of(title).slips.is_empty() { @model.settle(title) }
+}
+
+fn Stage.apply(edit self) {
+  expect run_command("apply").exit_code == 0
+  @model.settle_all()
+}
+
+fn contents(title: Str, references: [Reference]) -> Text {
+  drawing(title, references.map(reference => reference.path[..]))
+}
+
+fn Stage.check(self) {
+  // A drawing that's waiting hasn't been written to, and any other reaches what it means.
+  for title, expected in @model.drawings {
+    expect read_file(expected.path) == contents(title, expected.references)
+    if not @model.waits.has(title) {
+      expect reached_by(title) == expected.references.map(reference => reference.means)
+    }
+  }
+
+  paths = all_paths()
+  expect paths.count(path => path.contains(".held-"))
+    == @model.waits.count((_, waiting) => waiting.holder is not :nobody)
+  expected = @model.visible_paths()
+  expect expected.keys().all(path => paths.has(path))
+
+  placeholders = paths.filter(path => not expected.has(path) and not path.contains(".held-"))
+  expect not placeholders.any(path => path.contains(".slip"))
+  kept = placeholders.map(path => "kept: the old name {path}\n")
+  expect report().sorted() == (@model.report() + kept).sorted()
+}
+
+// Returns the parts of the status report, each a line and those indented below it, with no pids.
+fn report() -> List<Text> {
+  result = run_command("status")
+  expect result.exit_code == 0
+  var parts = List<Text>()
+  for line in result.stdout.lines() {
+    if not line.starts_with("  ") { parts.push("") }
+    parts[parts.size - 1].add("{line.cut_text(" (pid ").0}\n")
+  }
+
+  parts
+}
+
+fn play_history(deeds: [Deed]) {
+  ending = Title.all.flat_map(title => [Deed.release(title), :unlock(title)]) + [:apply]
+  with_project(() => {
+    var stage = Stage()
+    for deed in deeds + ending {
+      stage.play(deed)
+      stage.check()
+    }
+
+    // The drawings and the two folders are left, and nothing of the tool's.
+    expect all_paths().size == stage.model.drawings.size + 2
+  })
 }
 
 test "through any moves and holds, each reference reaches the drawing that it meant" (deeds: Deeds)
     with scenarios {
   set_time_limit(120s)
-  with_project(() => {
-    var meant = Map.of(Drawing.all, drawing => (drawing, drawing.reaches))
-    var holders = Map<Drawing, HostProcess>()
-    write_file("floors/note.txt", "")
-    expect run_command("mv sheet.dxf floors/sheet.dxf").exit_code == 0
-    for deed in deeds + Drawing.all.map(drawing => Deed.release(drawing)) {
-      match deed {
-        :move(drawing, neighbor, name) => {
-          to = folder_with(neighbor.name) + name.text
-          rename_if_possible("mv", path_with_title(drawing.name), to, title_at(to) is none)
-        }
-        :move_folder(drawing, neighbor, name) => {
-          to = folder_with(neighbor.name) + name.text
-          is_free = not all_paths().has(to) or read_file(to) is not none
-          rename_if_possible("mv", folder_with(drawing.name).trim_suffix("/"), to, is_free)
-        }
-        :swap(first, second) => rename_if_possible(
-          "swap",
-          path_with_title(first.name),
-          path_with_title(second.name),
-          true,
-        )
-        :swap_folders(first, second) => rename_if_possible(
-          "swap",
-          folder_with(first.name).trim_suffix("/"),
-          folder_with(second.name).trim_suffix("/"),
-          true,
-        )
-        :hold(drawing, added) => {
-          if holders.has(drawing) { continue }
-          path = path_with_title(drawing.name)
-          reference = "../".repeat(path.count("/")) + path_with_title(added.name)
-          holders[drawing] = start_editing(path, "add={reference} save wait")
-          meant.get_or_insert(drawing, []).push(added.name)
-        }
-        :release(drawing) => {
-          holder = holders.swap_remove(drawing) else continue
-          holder.signal(:term)
-          result = finish(holder)
-          expect result.exit_code == 128 + 15 and result.stderr == ""
-        }
-      }
+  play_history(deeds)
+}
 
-      for drawing, titles in meant {
-        if not holders.has(drawing) { expect reached_by(drawing.name) == titles }
-      }
-    }
+fn pick<T: Copy>(edit rng: random.Rng, choices: [T]) -> T { choices[rng.below(choices.size)] }
 
-    // Four drawings, two folders and the note are left, and nothing of the tool's.
-    expect all_paths().size == 7
-  })
+// Renames and locks are likelier than their ends, so that slips pile up.
+fn draw_deed(edit rng: random.Rng) -> Deed {
+  (first, second) = (pick(edit rng, Title.all), pick(edit rng, Title.all))
+  match rng.below(20) {
+    0..=5 => :move(first, second, pick(edit rng, FileName.all))
+    6..=7 => :move_folder(first, second, pick(edit rng, FolderName.all))
+    8..=9 => :swap(first, second)
+    10 => :swap_folders(first, second)
+    11..=13 => :hold(first, second)
+    14 => :release(first)
+    15 => :kill(first)
+    16 => :flock(first, second)
+    17..=18 => :unlock(first)
+    else => :apply
+  }
+}
+
+// A generated list shrinks well, but is seldom long enough for several things to overlap.
+test "so it does in a long and busy history" (seed: u64) with scenarios {
+  set_time_limit(120s)
+  var rng = random.new(seed)
+  play_history(List.filled_by(40, _ => draw_deed(edit rng)))
 }

@@ -13,8 +13,8 @@ pub fn drawing(title: Str, references: [Str] = []) -> Text {
   "999\n{title}\n{blocks}0\nEOF\n"
 }
 
-// An editor that follows the steps in its arguments: `wait` takes a minute, `add=PATH` adds a
-// reference, `save` saves, `tear` saves only a part, and `quit` exits with 7.
+// An editor that follows the steps in its arguments: `wait` takes a minute, `stay` a day,
+// `add=PATH` adds a reference, `save` saves, `tear` saves only a part, and `quit` exits with 7.
 fn fake_editor() -> u8 {
   arguments = Env.args()
   file = "{arguments[arguments.size - 1]}".trim_prefix("./")
@@ -24,6 +24,7 @@ fn fake_editor() -> u8 {
     for step in arguments[..arguments.size - 1].map(argument => copy "{argument}") {
       match step.cut('=') {
         ("wait", none) => _ = tasks.sleep(1m)
+        ("stay", none) => _ = tasks.sleep(24h)
         ("add", some(path)) => text = text.replace("0\nEOF", "0\nBLOCK\n1\n{path}\n0\nEOF")
         ("save", none) => top.save(find(top, file), text)
         ("tear", none) => top.save(find(top, file), text.first_bytes(10))
@@ -38,6 +39,23 @@ fn fake_editor() -> u8 {
   }
 }
 
+// A program that takes an flock on a file, and keeps it until it's stopped.
+fn fake_flock() -> u8 {
+  {
+    file = io.Folder.open_to_edit(".").open("{Env.args()[0]}")
+    file.lock()
+    _ = tasks.sleep(24h)
+    _ = take file
+    0
+  } catch e {
+    io.report(9, "flock: {e}")
+  }
+}
+
+fn other_program(name: Str) -> u8 {
+  if name == "flock" { fake_flock() } else { fake_editor() }
+}
+
 // A simulated child has no working folder of its own, so the editor searches for its file.
 fn find(top: io.Folder, file_name: Str) -> Text {
   entries = top.walk(enter: _ => true)
@@ -50,6 +68,24 @@ pub fn start_editing(path: Str, steps: Str, holder: Str = "ann") -> HostProcess 
   process = start_command("edit --as {holder} {path} editor {steps}")
   wait(1s)
   process
+}
+
+// Starts a program that knows nothing of slips, and returns once it has locked the drawing.
+pub fn start_flock(path: Str) -> HostProcess {
+  process = start_command(path, program: "flock")
+  wait(1s)
+  process
+}
+
+// Saves a file as such a program does, without replacing it, so that its lock stays on it.
+pub fn save_in_place(path: Str, contents: Str) {
+  main_host().run_function(() => overwrite(path, contents) catch e { panic("{e}") })
+}
+
+fn overwrite(path: Str, contents: Str) {
+  file = io.Folder.open_to_edit(".").open_to_write(path)
+  file.resize(0)
+  file.write_at(0, contents)
 }
 
 pub fn finish(process: HostProcess) -> CommandResult {
@@ -74,7 +110,7 @@ pub fn with_project(scene: fn()) {
     main.main,
     autostart: false,
     files: files,
-    other_programs: _ => fake_editor(),
+    other_programs: name => other_program(name),
     () => {
       expect run_command("init") == CommandResult {}
       scene()

@@ -1,0 +1,162 @@
+// What a project should be like, by SPEC.md and NOTES.md. It shares no code with the tool, and
+// doesn't trace names through moves: it knows each drawing by its title, and keeps track of where
+// that is. A folder's path ends with a slash, and the top's is empty.
+
+pub data Reference { path: Text, means: Text }
+
+pub data Drawing { path: Text, references: List<Reference> }
+
+pub type Holder = nobody | editing | killed
+
+// A drawing that somebody has, or that has slips left from when somebody did.
+pub data Wait {
+  holder: Holder = :nobody,
+  has_flock: Bool = false,
+  // The references that have been saved: in the working copy if there is one, or else in place.
+  work: List<Reference>,
+  slips: List<Slip> = [],
+}
+
+// A move's number, and the title that was at each path just before it.
+pub data Slip { number: Int, titles: Map<Text, Text> }
+
+pub data Model {
+  drawings: Map<Text, Drawing>,
+  folders: Set<Text>,
+  waits: Map<Text, Wait> = Map(),
+  moves: Int = 0,
+}
+
+pub fn folder_of(path: Str) -> Text {
+  (folder, some(_)) = path.cut_last('/') else return ""
+  "{folder}/"
+}
+
+// Returns none for a path that leaves the project.
+fn follow(folder: Str, path: Str) -> Text? {
+  var parts = List<Text>()
+  for part in "{folder}{path}".split('/') {
+    if part == ".." { _ = try parts.pop() } else { parts.push(part) }
+  }
+
+  parts.join("/")
+}
+
+fn shortest_path(folder: Str, file: Str) -> Text {
+  if file.strip_prefix(folder) is some(rest) { return copy rest }
+  "../" + shortest_path(folder_of(folder.trim_suffix("/")), file)
+}
+
+// Files and folders are renamed alike if every path ends with a slash.
+fn renamed(path: Str, from: Str, to: Str, is_swap: Bool) -> Text {
+  if path.strip_prefix("{from}/") is some(rest) { return "{to}/{rest}" }
+  if is_swap and path.strip_prefix("{to}/") is some(rest) { return "{from}/{rest}" }
+  copy path
+}
+
+pub fn Model.path(self, title: Str) -> Text {
+  (@drawings.get(title) else panic("there's no drawing {title}")).path
+}
+
+pub fn Model.titles(self) -> Map<Text, Text> {
+  Map.of_pairs(@drawings.map((title, drawing) => (drawing.path, title)))
+}
+
+// Returns the reference as it has to be spelled, for the drawing to reach what it means.
+fn Model.corrected(self, title: Str, reference: Reference) -> Reference {
+  (folder, target) = (folder_of(@path(title)), @path(reference.means))
+  if follow(folder, reference.path) == target { return reference }
+  Reference { ..reference, path: shortest_path(folder, target) }
+}
+
+// Starts a drawing's wait, unless it's already waiting.
+pub fn Model.wait_of(edit self, title: Str) -> edit Wait {
+  work = copy @drawings[title].references
+  @waits.get_or_insert(title, Wait { work })
+}
+
+// Applies the drawing's slips, if it's free.
+pub fn Model.settle(edit self, title: Str) {
+  wait = @waits.get(title) else return
+  if wait.holder is :editing or wait.has_flock { return }
+  @drawings[title].references = wait.work.map(reference => @corrected(title, reference))
+  _ = @waits.swap_remove(title)
+}
+
+pub fn Model.settle_all(edit self) {
+  for title in @waits.keys() { @settle(title) }
+}
+
+// Returns the project as it is after a move or a swap, or none if that has to be refused.
+pub fn Model.after(self, from: Str, to: Str, is_swap: Bool) -> Model? {
+  if "{from}/".starts_with("{to}/") or "{to}/".starts_with("{from}/") { return none }
+  if not is_swap and (@titles().has(to) or @folders.has("{to}/")) { return none }
+
+  var next = Model { ..self, moves: @moves + 1 }
+  next.folders = Set.of(@folders.map(folder => renamed(folder, from, to, is_swap)))
+  for title, drawing in @drawings {
+    next.drawings[title].path = renamed("{drawing.path}/", from, to, is_swap).trim_suffix("/")
+    next.wait_of(title).slips.push(Slip { number: next.moves, titles: @titles() })
+  }
+
+  next.settle_all()
+  for path, title in next.titles() {
+    if @titles().get(path) != title and not next.may_take(title, path) { return none }
+  }
+
+  next
+}
+
+fn Model.may_take(self, taker: Str, path: Str) -> Bool {
+  // A program with a plain flock may save under any name that its drawing has had.
+  @waits.all((title, wait) => {
+    title == taker
+      or not (wait.has_flock and wait.slips.any(slip => slip.titles.get(path) == title))
+  })
+}
+
+// Returns what the status report has to say of each drawing that awaits somebody.
+pub fn Model.report(self) -> List<Text> {
+  var parts = List<Text>()
+  for title, wait in @waits {
+    // The tool knows nothing of a plain flock until it has left a slip.
+    if wait.holder is :nobody and wait.slips.is_empty() { continue }
+    var part = "{@path(title)}: {wait.slips_text()}, {wait.awaited(title)}\n"
+    for reference in Set.of(wait.work) {
+      new_path = @corrected(title, reference).path
+      if new_path != reference.path { part.add("  {reference.path} -> {new_path}\n") }
+    }
+
+    parts.push(part)
+  }
+
+  if parts.is_empty() { ["no reference awaits anyone\n"] } else { parts }
+}
+
+fn Wait.slips_text(self) -> Text {
+  match @slips {
+    [] => "no slips"
+    [only] => "slip {only.number}"
+    [first, .., last] => "slips {first.number} to {last.number}"
+  }
+}
+
+// Each drawing's holder is named after it.
+fn Wait.awaited(self, title: Str) -> Text {
+  match (@holder, @has_flock) {
+    (:editing, _) => "held by {title}-holder"
+    (_, true) => "held by another program"
+    (:killed, false) => "left by {title}-holder, so `slips apply` can go ahead"
+    (:nobody, false) => "free, so `slips apply` can go ahead"
+  }
+}
+
+// Returns the paths of the drawings, the folders and the slips.
+pub fn Model.visible_paths(self) -> Set<Text> {
+  var paths = Set.of(@titles().keys() + @folders.map(folder => copy folder.trim_suffix("/")))
+  for title, wait in @waits {
+    paths.extend(wait.slips.map(slip => "{@path(title)}.slip-{slip.number.zero_pad(4)}"))
+  }
+
+  paths
+}
