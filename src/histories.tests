@@ -141,21 +141,24 @@ fn Stage.kill(edit self, title: Str) {
 }
 
 fn Stage.flock(edit self, title: Str, added: Str) {
-  if @model.waits.has(title) { return }
+  if @holders.has(title) or @flocks.has(title) { return }
   path = @model.path(title)
   @flocks[title] = start_flock(path)
-  reference = @reference(title, added)
-  @model.drawings[title].references.push(reference)
+  if not @model.waits.has(title) {
+    @model.drawings[title].references.push(@reference(title, added))
+    save_in_place(path, contents(title, @model.drawings[title].references))
+  }
+
   @model.wait_of(title).has_flock = true
-  save_in_place(path, contents(title, @model.drawings[title].references))
 }
 
 fn Stage.unlock(edit self, title: Str) {
   program = @flocks.swap_remove(title) else return
   program.signal(:term)
   _ = finish(program)
-  @model.wait_of(title).has_flock = false
-  if @model.wait_of(title).slips.is_empty() { @model.settle(title) }
+  edit waiting = @model.wait_of(title)
+  waiting.has_flock = false
+  if waiting.holder is :nobody and waiting.slips.is_empty() { @model.settle(title) }
 }
 
 fn Stage.apply(edit self) {

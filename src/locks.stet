@@ -21,9 +21,15 @@ pub fn is_locked(project: Project, name: [Text]) -> Bool {
   (try_lock(project, name) is none) catch io.Error { reason: :missing | :denied, .. } { false }
 }
 
+// Returns true if `slips edit` or its editor still has the drawing. Once they've been killed, any
+// other program may lock it.
+pub fn is_held(project: Project, entry: Entry) -> Bool {
+  entry.hold is some(hold) and is_locked(project, own_files.hold_lock(hold.number))
+}
+
 // Says who has an entry's drawing, as in "held by ann (pid 12)", or returns none if it's free.
 pub fn holder_of(project: Project, entry: Entry) -> Text? {
-  if entry.hold is some(hold) and is_locked(project, own_files.hold_lock(hold.number)) {
+  if entry.hold is some(hold) and is_held(project, entry) {
     return "held by {hold.holder} (pid {hold.pid})"
   }
 

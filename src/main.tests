@@ -8,8 +8,8 @@ import server/scenarios {
   read_file, remove_file, run_command, write_file,
 }
 import ./scenes {
-  all_paths, can_create, drawing, finish, prints, reached_by, refuses, start_editing, title_at,
-  with_project,
+  all_paths, can_create, drawing, finish, prints, reached_by, refuses, save_in_place, start_editing,
+  start_flock, title_at, with_project,
 }
 
 test "commands need a project" with scenarios {
@@ -324,6 +324,36 @@ test "no file takes the name under which another program has a drawing open" wit
     })
 
     expect run_command("swap grid.dxf sheet.dxf").exit_code == 0
+  })
+}
+
+test "nor does one if that program locked the drawing after its holder was killed" with scenarios {
+  with_project(() => {
+    start_editing("grid.dxf", "stay").signal(:kill)
+    wait(1s)
+    _ = start_flock("grid.dxf")
+    expect run_command("swap grid.dxf sheet.dxf")
+      == refuses("the program that has locked grid.dxf may save over whatever is named grid.dxf")
+  })
+}
+
+test "a reference that such a program adds starts from the drawing, and not from the working copy"
+    with scenarios {
+  with_project(() => {
+    ann = start_editing("sheet.dxf", "stay")
+    expect run_command("mv sheet.dxf plans/sheet.dxf").exit_code == 0
+    ann.signal(:kill)
+    wait(1s)
+    while_locked("plans/sheet.dxf", () => {
+      save_in_place("plans/sheet.dxf", drawing("sheet", ["plans/east.dxf", "west.dxf"]))
+      expect run_command("mv plans/west.dxf plans/north.dxf").exit_code == 0
+      expect run_command("status").stdout.starts_with(
+        "plans/sheet.dxf: slips 1 to 2, held by another program\n  plans/east.dxf -> east.dxf\n  west.dxf -> north.dxf\n"
+      )
+    })
+
+    expect run_command("apply").exit_code == 0
+    expect read_file("plans/sheet.dxf") == drawing("sheet", ["east.dxf", "north.dxf"])
   })
 }
 

@@ -125,8 +125,8 @@ fn check_movable(project: Project, found: Survey, name: Name, new_name: Name) {
 // it opened, even if the drawing has moved since, and would overwrite any file that took that name.
 fn check_other_programs(project: Project, after: Ledger, change: Change) {
   for entry in after.entries {
-    if entry.hold is not none { continue }
-    pending = entry.pending
+    if locks.is_held(project, entry) { continue }
+    pending = entry.pending.in_place()
     name_now = pending.slips[pending.slips.size - 1].edited_at
     for slip in pending.slips {
       name = slip.edited_at

@@ -81,9 +81,7 @@ fn prepare(
   layout: Layout,
   edit report: Report,
 ) -> Prepared? {
-  if entry.hold is some(hold) and locks.is_locked(project, own_files.hold_lock(hold.number)) {
-    return none
-  }
+  if locks.is_held(project, entry) { return none }
 
   pending = entry.pending
   (path, staged) = (path_of(pending.drawing), own_files.staged(pending.drawing, index))
@@ -105,8 +103,11 @@ fn prepare(
 
     read_at = lock.stat()
     current = lock.read_all()
-    work = working_copy.take_work(project, entry, current, edit report)
-    new_version = corrected(work else current, pending, layout, edit prepared.report)
+    new_version = match working_copy.take_work(project, entry, current, edit report) {
+      some(work) => corrected(work, pending, layout, edit prepared.report)
+      none => corrected(current, pending.in_place(), layout, edit prepared.report)
+    }
+
     if new_version != current {
       project.folder.stage(path, new_version, at: path_of(staged), durable: false)
       prepared.replaces = read_at

@@ -177,6 +177,19 @@ fn Pending.folder_before(self, index: Size) -> [Text] {
   if index < @slips.size { folder_of(@slips[index].edited_at) } else { folder_of(@edited_at) }
 }
 
+// Returns the same slips as they concern a program that edits the drawing's own file, which has
+// moved on while any working copy stayed behind.
+pub fn Pending.in_place(self) -> Pending {
+  var pending = Pending { ..self, edited_at: @drawing }, name = copy @drawing
+  for index in reverse 0..@slips.size {
+    move = @slips[index].move
+    name = Move { from: move.to, to: move.from, is_swap: move.is_swap }.carry(name)
+    pending.slips[index].edited_at = name
+  }
+
+  pending
+}
+
 // A name that a file has left, and that a pending reference still uses. `since` is the number of
 // the move by which it left.
 pub data OldName { name: Name, since: Size }
