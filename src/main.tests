@@ -412,6 +412,33 @@ test "a holder that exits at any moment of a move applies its slip exactly once"
   })
 }
 
+test "a program that saves and unlocks at any moment of a move doesn't miss its slip"
+    with scenarios {
+  set_time_limit(120s)
+  operation = each(1..=260)
+  with_project(() => {
+    program = start_flock("sheet.dxf")
+    (moved, exited) = sim.pause_at_file_operation(
+      operation,
+      5s,
+      () => run_command("mv grid.dxf axes.dxf"),
+      _ => save_and_exit(program),
+    )
+
+    if operation == 260 { expect exited is none }
+    if exited is none { save_and_exit(program) }
+    expect moved.exit_code == 0 and run_command("apply").exit_code == 0
+    expect_settled(["east", "grid"])
+  })
+}
+
+// The reference to the grid was typed before the move began.
+fn save_and_exit(program: HostProcess) {
+  save_in_place("sheet.dxf", drawing("sheet", ["plans/east.dxf", "grid.dxf"]))
+  program.signal(:kill)
+  wait(1s)
+}
+
 test "renames at the same time act as if one came after the other" with scenarios {
   set_time_limit(120s)
   with_project(() => check_concurrent(swap, each("mv plans floors", swap, "status")))

@@ -154,9 +154,12 @@ fn with_slips(project: Project, before: Ledger, found: Survey, change: Change) -
   entered = Set.of(before.entries.map(entry => entry.pending.drawing))
   for drawing in found.drawings {
     if entered.has(drawing) { continue }
+
+    // The lock comes first, or its holder could save and exit between the two looks.
+    is_locked = locks.is_locked(project, drawing)
     references: List<Text>? = references_in(project, drawing) catch Unreadable(_) { none }
     check_links(links, Pending { drawing, edited_at: drawing }, references else [], change)
-    if not needs_slip(project, drawing, references, change) { continue }
+    if not needs_slip(drawing, is_locked, references, change) { continue }
     ledger.enter(drawing)
     if references is some(paths) { saved[drawing] = paths }
   }
@@ -177,8 +180,8 @@ fn check_links(links: Links, pending: Pending, paths: [Text], change: Change) {
 }
 
 // A drawing that's locked or can't be read may have any references, so it always gets a slip.
-fn needs_slip(project: Project, drawing: Name, references: [Text]?, change: Change) -> Bool {
-  if references is none or locks.is_locked(project, drawing) { return true }
+fn needs_slip(drawing: Name, is_locked: Bool, references: [Text]?, change: Change) -> Bool {
+  if is_locked or references is none { return true }
   trial = Pending { drawing, edited_at: drawing }.with_slip(0, change, references)
   not trial.slips[0].fixes.is_empty()
 }
