@@ -4,11 +4,12 @@ import random
 import server/scenarios { HostProcess, read_file, remove_file, run_command, wait, write_file }
 import ./model { Drawing, Model, Reference, folder_of }
 import ./scenes {
-  all_paths, drawing, finish, reached_by, save_in_place, start_editing, start_flock, title_at,
-  with_project,
+  all_paths, can_create, drawing, finish, reached_by, save_in_place, start_editing, start_flock,
+  title_at, with_project,
 }
 
-type Title = grid | east | west | sheet
+// The last two aren't there at first.
+type Title = grid | east | west | sheet | new | newer
 
 table FileName | text: Str {
   grid         | "grid.dxf"
@@ -19,6 +20,7 @@ table FileName | text: Str {
 type FolderName = plans | floors
 
 type Deed =
+  | create(beside: Title, FileName)
   | move(Title, beside: Title, FileName)
   | move_folder(of: Title, beside: Title, FolderName)
   | swap(Title, Title)
@@ -67,23 +69,43 @@ fn Stage.new() -> Stage {
   }
 }
 
-fn Stage.path(self, title: Title) -> Text { @model.path(title.name) }
+// A drawing that hasn't been made yet stands for one that has.
+fn Stage.title(self, title: Title) -> Text {
+  @model.drawings.keys()[Int(title) % @model.drawings.size]
+}
+
+fn Stage.path(self, title: Title) -> Text { @model.path(@title(title)) }
 
 fn Stage.folder(self, title: Title) -> Text { folder_of(@path(title)) }
 
 fn Stage.play(edit self, deed: Deed) {
   match deed {
+    :create(neighbor, name) => @create(@folder(neighbor) + name.text, @title(neighbor))
     :move(title, neighbor, name) => @rename("mv", @path(title), @folder(neighbor) + name.text)
     :move_folder(title, neighbor, name) =>
       @rename("mv", @folder(title), @folder(neighbor) + name.name)
     :swap(first, second) => @rename("swap", @path(first), @path(second))
     :swap_folders(first, second) => @rename("swap", @folder(first), @folder(second))
-    :hold(title, added) => @hold(title.name, added.name)
-    :release(title) => @release(title.name)
-    :kill(title) => @kill(title.name)
-    :flock(title, added) => @flock(title.name, added.name)
-    :unlock(title) => @unlock(title.name)
+    :hold(title, added) => @hold(@title(title), @title(added))
+    :release(title) => @release(@title(title))
+    :kill(title) => @kill(@title(title))
+    :flock(title, added) => @flock(@title(title), @title(added))
+    :unlock(title) => @unlock(@title(title))
     :apply => @apply()
+  }
+}
+
+// Some other program saves a new drawing, which it can unless the name is kept.
+fn Stage.create(edit self, path: Str, neighbor: Str) {
+  title = (Title.all.get(@model.drawings.size) else return).name
+  if @model.titles().has(path) { return }
+  references = [
+    Reference { path: @model.path(neighbor).trim_prefix(folder_of(path)), means: neighbor },
+  ]
+  is_kept = @model.kept_names().any(kept => kept.path == path)
+  expect can_create(path, contents(title, references)) == not is_kept
+  if not is_kept {
+    @model.drawings[title] = Drawing { path, references, made_after: @model.moves }
   }
 }
 
@@ -185,10 +207,17 @@ fn Stage.check(self) {
   expected = @model.visible_paths()
   expect expected.keys().all(path => paths.has(path))
 
+  // No new drawing can be saved under a kept name, and nothing is in the way of any other name.
+  kept = @model.kept_names().map(name => name.path)
+  for path in kept {
+    if not expected.has(path) { expect not can_create(path) }
+  }
+
   placeholders = paths.filter(path => not expected.has(path) and not path.contains(".held-"))
-  expect not placeholders.any(path => path.contains(".slip"))
-  kept = placeholders.map(path => "kept: the old name {path}\n")
-  expect report().sorted() == (@model.report() + kept).sorted()
+  for path in placeholders { expect kept.any(name => "{name}/".starts_with("{path}/")) }
+
+  kept_lines = placeholders.map(path => "kept: the old name {path}\n")
+  expect report().sorted() == (@model.report() + kept_lines).sorted()
 }
 
 // Returns the parts of the status report, each a line and those indented below it, with no pids.
@@ -229,7 +258,7 @@ fn pick<T: Copy>(edit rng: random.Rng, choices: [T]) -> T { choices[rng.below(ch
 // Renames and locks are likelier than their ends, so that slips pile up.
 fn draw_deed(edit rng: random.Rng) -> Deed {
   (first, second) = (pick(edit rng, Title.all), pick(edit rng, Title.all))
-  match rng.below(20) {
+  match rng.below(22) {
     0..=5 => :move(first, second, pick(edit rng, FileName.all))
     6..=7 => :move_folder(first, second, pick(edit rng, FolderName.all))
     8..=9 => :swap(first, second)
@@ -239,6 +268,7 @@ fn draw_deed(edit rng: random.Rng) -> Deed {
     15 => :kill(first)
     16 => :flock(first, second)
     17..=18 => :unlock(first)
+    19..=20 => :create(first, pick(edit rng, FileName.all))
     else => :apply
   }
 }

@@ -4,7 +4,8 @@
 
 pub data Reference { path: Text, means: Text }
 
-pub data Drawing { path: Text, references: List<Reference> }
+// `made_after` is the number of moves that there had been when it was made.
+pub data Drawing { path: Text, references: List<Reference>, made_after: Int = 0 }
 
 pub type Holder = nobody | editing | killed
 
@@ -14,11 +15,14 @@ pub data Wait {
   has_flock: Bool = false,
   // The references that have been saved: in the working copy if there is one, or else in place.
   work: List<Reference>,
+  // The folder that it's being edited in. A working copy stays there if the drawing moves away.
+  folder: Text,
   slips: List<Slip> = [],
 }
 
-// A move's number, and the title that was at each path just before it.
-pub data Slip { number: Int, titles: Map<Text, Text> }
+// A move's number, and how things stood just before it: the title that was at each path, and the
+// folder that the drawing was being edited in.
+pub data Slip { number: Int, titles: Map<Text, Text>, folder: Text }
 
 pub data Model {
   drawings: Map<Text, Drawing>,
@@ -72,7 +76,8 @@ fn Model.corrected(self, title: Str, reference: Reference) -> Reference {
 // Starts a drawing's wait, unless it's already waiting.
 pub fn Model.wait_of(edit self, title: Str) -> edit Wait {
   work = copy @drawings[title].references
-  @waits.get_or_insert(title, Wait { work })
+  folder = folder_of(@path(title))
+  @waits.get_or_insert(title, Wait { work, folder })
 }
 
 // Applies the drawing's slips, if it's free.
@@ -95,8 +100,11 @@ pub fn Model.after(self, from: Str, to: Str, is_swap: Bool) -> Model? {
   var next = Model { ..self, moves: @moves + 1 }
   next.folders = Set.of(@folders.map(folder => renamed(folder, from, to, is_swap)))
   for title, drawing in @drawings {
-    next.drawings[title].path = renamed("{drawing.path}/", from, to, is_swap).trim_suffix("/")
-    next.wait_of(title).slips.push(Slip { number: next.moves, titles: @titles() })
+    path = copy renamed("{drawing.path}/", from, to, is_swap).trim_suffix("/")
+    edit wait = next.wait_of(title)
+    wait.slips.push(Slip { number: @moves + 1, titles: @titles(), folder: wait.folder })
+    wait.folder = if wait.holder is :nobody { folder_of(path) } else { renamed(wait.folder, from, to, is_swap) }
+    next.drawings[title].path = path
   }
 
   next.settle_all()
@@ -107,7 +115,39 @@ pub fn Model.after(self, from: Str, to: Str, is_swap: Bool) -> Model? {
   next
 }
 
+// A name that a pending reference uses, and the number of the move by which it was given up.
+pub data KeptName { path: Text, since: Int }
+
+pub fn Model.kept_names(self) -> List<KeptName> {
+  var kept = List<KeptName>()
+  for title, wait in @waits {
+    first = wait.slips.first() else continue
+    for reference in wait.work {
+      target = @path(reference.means)
+      old_name = follow(first.folder, reference.path) else panic("it reached a drawing")
+      if old_name == target or @corrected(title, reference) == reference { continue }
+      since = last_left(wait.slips, reference.means, old_name) else panic("it has left")
+      kept.push(KeptName { path: old_name, since })
+
+      // So is the name that the editor would look at now.
+      if follow(wait.folder, reference.path) is some(name) and name != target {
+        kept.push(KeptName { path: name, since: last_left(wait.slips, reference.means, name) else since })
+      }
+    }
+  }
+
+  kept
+}
+
+// For a drawing that isn't at `path` now, returns the last move before which it was.
+fn last_left(slips: [Slip], title: Str, path: Str) -> Int? {
+  slips.last_where(slip => slip.titles.get(path) == title)?.number
+}
+
 fn Model.may_take(self, taker: Str, path: Str) -> Bool {
+  made_after = @drawings[taker].made_after
+  if @kept_names().any(kept => kept.path == path and made_after >= kept.since) { return false }
+
   // A program with a plain flock may save under any name that its drawing has had.
   @waits.all((title, wait) => {
     title == taker

@@ -127,14 +127,14 @@ pub fn refuses(message: Str) -> CommandResult {
 }
 
 // Whether some other program could save a new drawing under this name.
-pub fn can_create(path: Str) -> Bool {
+pub fn can_create(path: Str, contents: Str = "0\nEOF\n") -> Bool {
   main_host()
     .run_function(
       () => {
         top = io.Folder.open_to_edit(".")
         folder = names.path_of(names.folder_of(names.name_of(path)))
         if folder != "" { top.make_folders(folder) }
-        top.save(path, drawing("new"))
+        top.save(path, contents)
         true
       } catch _ {
         false
