@@ -3,7 +3,7 @@
 ## Open questions about the spec
 - **Which file format is a drawing?** The spec names none. Here it's text DXF. Any other file, such as a DWG or a picture, can be renamed and referred to, but references inside it aren't seen.
 - **Which drawings are "unrelated" and "new"?** Swapping names needs one drawing to take another's old name. So a drawing that was already in the project when the name was given up may take it, and one that arrived later may not.
-- **What does a reference mean if the holder adds it while names are changing?** Nobody can see when it was typed. It's read by the names as they stood when it was first seen saved, or else by the latest earlier names under which it reaches a file. If it could mean two files, the holder is told.
+- **What does a reference mean if the holder adds it while names are changing?** Nobody can see when it was typed. It's read by the names as they stood when it was first seen saved, or else by the latest earlier names under which it reaches a file. If it could mean two files, the holder is told. One that's spelled just like an earlier reference in that drawing is taken to mean the same file, with no warning.
 
 ## Rules that must always hold
 1. Once its slips are applied, every reference reaches the drawing that it originally meant, through any chain of moves and swaps.
@@ -21,7 +21,7 @@
 - A hold lasts until the editor and the programs that it started have ended. SIGTERM and SIGHUP are passed to the editor, and it gets SIGHUP if `slips edit` is killed.
 - A holder's work is set aside as held-N.NAME.unmerged, with a warning, if it isn't a whole drawing, or if something that ignores locks has changed or removed the drawing.
 - A program that locks a drawing by itself has no working copy. The drawing can be moved, but while it's locked no file may take a name that it has had, and so it can't be swapped. If that program saves under the old name, it makes a separate file.
-- A name is kept only for references that have been saved, and from just after the rename. The drawing that gave it up may always take it back.
+- A name is kept only for references that have been saved: from just after the rename, or for one that's saved later, from the next `mv`, `swap`, `edit` or `apply`. The drawing that gave it up may always take it back.
 - A rename is refused if it would add or drop the ending .dxf, give a reference a name with a backslash or a line break, or break a reference that goes through a symbolic link. It makes no folders.
 - Absolute references are left alone. A broken one stays broken, unless a file is moved to its name. Names match exactly: case counts, and DXF's `\U+` escapes aren't decoded, so `status` shows such a reference as broken.
 - A corrected path keeps its kind of slash and a leading `./`. A detour such as a/../b is straightened at the next move.

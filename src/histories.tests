@@ -1,7 +1,9 @@
 // Plays histories of a project on a simulated machine, and after each deed compares the disk and
 // the status report with a plain model's.
 import random
-import server/scenarios { HostProcess, read_file, remove_file, run_command, wait, write_file }
+import server/scenarios {
+  CommandResult, HostProcess, read_file, remove_file, run_command, wait, write_file,
+}
 import ./model { Drawing, Model, Reference, folder_of }
 import ./scenes {
   all_paths, can_create, drawing, finish, reached_by, save_in_place, start_editing, start_flock,
@@ -26,6 +28,8 @@ type Deed =
   | swap(Title, Title)
   | swap_folders(Title, Title)
   | hold(Title, adds: Title)
+  | type_in(Title, reference_to: Title)
+  | save(Title)
   | release(Title)
   | kill(Title)
   | flock(Title, adds: Title)
@@ -34,9 +38,14 @@ type Deed =
 
 type Deeds = List<Deed> where it.size <= 14
 
+// A run of `slips edit`, and what it has to warn of from an earlier holder's work.
+type Holder { process: HostProcess, warnings: List<Text> }
+
 type Stage {
   model: Model,
-  holders: Map<Text, HostProcess> = Map(),
+  // The names that were kept when the tool last looked, which is before any later save.
+  kept: List<Text> = [],
+  holders: Map<Text, Holder> = Map(),
   flocks: Map<Text, HostProcess> = Map(),
 }
 
@@ -87,6 +96,8 @@ fn Stage.play(edit self, deed: Deed) {
     :swap(first, second) => @rename("swap", @path(first), @path(second))
     :swap_folders(first, second) => @rename("swap", @folder(first), @folder(second))
     :hold(title, added) => @hold(@title(title), @title(added))
+    :type_in(title, target) => @type_in(@title(title), @title(target))
+    :save(title) => @save(@title(title))
     :release(title) => @release(@title(title))
     :kill(title) => @kill(@title(title))
     :flock(title, added) => @flock(@title(title), @title(added))
@@ -102,76 +113,110 @@ fn Stage.create(edit self, path: Str, neighbor: Str) {
   references = [
     Reference { path: @model.path(neighbor).trim_prefix(folder_of(path)), means: neighbor },
   ]
-  is_kept = @model.kept_names().any(kept => kept.path == path)
+  is_kept = @kept.has(path)
   expect can_create(path, contents(title, references)) == not is_kept
   if not is_kept {
     @model.drawings[title] = Drawing { path, references, made_after: @model.moves }
   }
 }
 
+// Catches up with a command that has changed the project, and returns what it has to warn of.
+fn Stage.end_command(edit self) -> List<Text> {
+  @kept = @model.kept_names().map(name => name.path)
+  replace(edit @model.warnings, [])
+}
+
+fn expect_success(result: CommandResult, warnings: [Text], exit_code: Int = 0) {
+  expect Set.of(result.stderr.lines().map(line => copy line)) == Set.of(warnings)
+  expect result.exit_code == if exit_code == 0 and not warnings.is_empty() { 3 } else { exit_code }
+}
+
 // A rename has to succeed exactly when the model allows it.
 fn Stage.rename(edit self, verb: Str, from: Str, to: Str) {
-  exit_code = run_command("{verb} ./{from} ./{to}").exit_code
+  result = run_command("{verb} ./{from} ./{to}")
   if from == "" or to == "" {
-    expect exit_code == 1
+    expect result.exit_code == 1
     return
   }
 
   @model.settle_all()
   next = @model.after(from.trim_suffix("/"), to.trim_suffix("/"), is_swap: verb == "swap")
-  expect exit_code == if next is none { 1 } else { 0 }
-  if next is some(moved) { @model = moved }
+  if next is some(moved) {
+    @model = moved
+    expect_success(result, @end_command())
+  } else {
+    expect result.exit_code == 1 and @end_command().all(line => result.stderr.contains(line))
+  }
 }
 
 // A reference as somebody would write it now, by way of the project's top.
-fn Stage.reference(self, title: Str, target: Str) -> Reference {
-  Reference {
-    path: "../".repeat(@model.path(title).count("/")) + @model.path(target),
-    means: target,
-  }
+fn Stage.reference(self, folder: Str, target: Str) -> Reference {
+  Reference { path: "../".repeat(folder.count("/")) + @model.path(target), means: target }
 }
 
 fn Stage.hold(edit self, title: Str, added: Str) {
   path = @model.path(title)
   @model.settle(title)
+  warnings = @end_command()
   if @model.waits.has(title) {
     expect run_command("edit {path} editor").exit_code == 1
     return
   }
 
-  reference = @reference(title, added)
-  @holders[title] = start_editing(path, "add={reference.path} save stay", holder: "{title}-holder")
+  reference = @reference(folder_of(path), added)
+  process = start_editing(path, "add={reference.path} save stay", holder: "{title}-holder")
+  @holders[title] = Holder { process, warnings }
   edit hold = @model.wait_of(title)
   hold.holder = :editing
   hold.work.push(reference)
 }
 
+fn Stage.type_in(edit self, title: Str, target: Str) {
+  waiting = @model.waits.get(title) else return
+  reference = @reference(waiting.folder, target)
+
+  // In one drawing, a path can only mean one file.
+  if (waiting.work + waiting.unsaved).any(other => other.path == reference.path) { return }
+  @model.wait_of(title).unsaved.push(reference)
+}
+
+// Saves what has been typed, for the editor or the program that has the drawing.
+fn Stage.save(edit self, title: Str) {
+  edit waiting = @model.waits.get(title) else return
+  is_in_place = waiting.holder is :nobody and waiting.has_flock
+  if waiting.holder is not :editing and not is_in_place { return }
+  waiting.work.append(replace(edit waiting.unsaved, []))
+  work = copy waiting.work
+  if is_in_place {
+    save_in_place(@model.path(title), contents(title, work))
+    @model.drawings[title].references = work
+  } else {
+    copies = all_paths().filter(path => path.contains(".held-") and title_at(path) == title)
+    write_file(copies[0], contents(title, work))
+  }
+}
+
 fn Stage.release(edit self, title: Str) {
   holder = @holders.swap_remove(title) else return
-  holder.signal(:term)
-  result = finish(holder)
-  expect result.exit_code == 128 + 15 and result.stderr == ""
+  holder.process.signal(:term)
   @model.wait_of(title).holder = :nobody
   @model.settle(title)
+  expect_success(finish(holder.process), holder.warnings + @end_command(), exit_code: 128 + 15)
 }
 
 fn Stage.kill(edit self, title: Str) {
   holder = @holders.swap_remove(title) else return
-  holder.signal(:kill)
+  holder.process.signal(:kill)
   wait(1s)
   @model.wait_of(title).holder = :killed
 }
 
 fn Stage.flock(edit self, title: Str, added: Str) {
   if @holders.has(title) or @flocks.has(title) { return }
-  path = @model.path(title)
-  @flocks[title] = start_flock(path)
-  if not @model.waits.has(title) {
-    @model.drawings[title].references.push(@reference(title, added))
-    save_in_place(path, contents(title, @model.drawings[title].references))
-  }
-
+  @flocks[title] = start_flock(@model.path(title))
   @model.wait_of(title).has_flock = true
+  @type_in(title, added)
+  @save(title)
 }
 
 fn Stage.unlock(edit self, title: Str) {
@@ -184,8 +229,8 @@ fn Stage.unlock(edit self, title: Str) {
 }
 
 fn Stage.apply(edit self) {
-  expect run_command("apply").exit_code == 0
   @model.settle_all()
+  expect_success(run_command("apply"), @end_command())
 }
 
 fn contents(title: Str, references: [Reference]) -> Text {
@@ -208,13 +253,12 @@ fn Stage.check(self) {
   expect expected.keys().all(path => paths.has(path))
 
   // No new drawing can be saved under a kept name, and nothing is in the way of any other name.
-  kept = @model.kept_names().map(name => name.path)
-  for path in kept {
+  for path in @kept {
     if not expected.has(path) { expect not can_create(path) }
   }
 
   placeholders = paths.filter(path => not expected.has(path) and not path.contains(".held-"))
-  for path in placeholders { expect kept.any(name => "{name}/".starts_with("{path}/")) }
+  for path in placeholders { expect @kept.any(name => "{name}/".starts_with("{path}/")) }
 
   kept_lines = placeholders.map(path => "kept: the old name {path}\n")
   expect report().sorted() == (@model.report() + kept_lines).sorted()
@@ -258,7 +302,7 @@ fn pick<T: Copy>(edit rng: random.Rng, choices: [T]) -> T { choices[rng.below(ch
 // Renames and locks are likelier than their ends, so that slips pile up.
 fn draw_deed(edit rng: random.Rng) -> Deed {
   (first, second) = (pick(edit rng, Title.all), pick(edit rng, Title.all))
-  match rng.below(22) {
+  match rng.below(29) {
     0..=5 => :move(first, second, pick(edit rng, FileName.all))
     6..=7 => :move_folder(first, second, pick(edit rng, FolderName.all))
     8..=9 => :swap(first, second)
@@ -269,6 +313,8 @@ fn draw_deed(edit rng: random.Rng) -> Deed {
     16 => :flock(first, second)
     17..=18 => :unlock(first)
     19..=20 => :create(first, pick(edit rng, FileName.all))
+    21..=24 => :type_in(first, second)
+    25..=27 => :save(first)
     else => :apply
   }
 }
@@ -277,5 +323,5 @@ fn draw_deed(edit rng: random.Rng) -> Deed {
 test "so it does in a long and busy history" (seed: u64) with scenarios {
   set_time_limit(120s)
   var rng = random.new(seed)
-  play_history(List.filled_by(40, _ => draw_deed(edit rng)))
+  play_history(List.filled_by(60, _ => draw_deed(edit rng)))
 }

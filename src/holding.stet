@@ -56,7 +56,7 @@ fn begin(project: Project, argument: Str, holder: Str, edit report: Report) -> S
   drawing = project.locate(argument)
   path = path_of(drawing)
   var ledger = journal.recover(project)
-  found = survey(project)
+  found = survey(project, ledger)
   if not found.drawings.has(drawing) { fail Refusal { message: "there's no drawing {path}" } }
 
   // An earlier holder may have been killed, and its work and its slips come first.
@@ -109,6 +109,7 @@ fn release(top: Path, take session: Session, edit report: Report) {
 
   var ledger = journal.recover(opened)
   entry = copy (ledger.entries.first_where(entry => entry.hold?.number == number) else return)
-  settling.settle_own(opened, edit ledger, entry, drawing_lock, survey(opened).layout, edit report)
+  layout = survey(opened, ledger).layout
+  settling.settle_own(opened, edit ledger, entry, drawing_lock, layout, edit report)
   tidy(opened, ledger, edit report)
 }

@@ -34,6 +34,8 @@ pub fn Ledger.entry_for(self, drawing: [Text]) -> read Entry? {
   @entries.first_where(entry => entry.pending.drawing == drawing)
 }
 
+pub fn Ledger.arrival_of(self, file: [Text]) -> Size { @arrivals.get(file) else (@last_slip + 1) }
+
 // From now on, this drawing gets a slip for every move. It mustn't have an entry already.
 pub fn Ledger.enter(edit self, drawing: Name) {
   @entries.push(Entry { pending: Pending { drawing, edited_at: drawing } })
@@ -76,11 +78,7 @@ pub fn Ledger.after(self, change: Change, saved: Map<Name, List<Text>>) -> Ledge
     entries.push(Entry { ..entry, pending: entry.pending.with_slip(number, change, references) })
   }
 
-  arrivals = Map.of(
-    change.before.files.keys(),
-    file => (change.move.carry(file), @arrivals.get(file) else number),
-  )
-  Ledger { ..self, last_slip: number, entries, arrivals }
+  Ledger { ..self, last_slip: number, entries, arrivals: change.after.files }
 }
 
 // In the ledger that follows a move, finds a name that the move has given to a file that's newer

@@ -4,7 +4,7 @@ import ./slips { Layout, Unspellable }
 
 fn moved(ledger: Ledger, from: Str, to: Str, references: List<Text>) -> Ledger {
   move = Move { from: name_of(from), to: name_of(to) }
-  before = Layout { top: [], files: Set.of([name_of(from)]) }
+  before = Layout { top: [], files: Map.of_pairs([(name_of(from), Size(1))]) }
   saved = Map.of(ledger.entries, entry => (entry.pending.drawing, references))
   ledger.after(Change { move, before, after: before.after(move) }, saved)
 }

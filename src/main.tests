@@ -312,6 +312,33 @@ test "an older drawing may take a kept name, but a new one may not" with scenari
   })
 }
 
+test "a name is kept for a reference that was saved after the name had been given up"
+    with scenarios {
+  with_project(() => {
+    ann = start_editing("sheet.dxf", "add=grid.dxf wait save wait")
+    expect run_command("mv grid.dxf axes.dxf").exit_code == 0
+    wait(1m)
+    write_file("new.dxf", drawing("new"))
+    expect run_command("mv new.dxf grid.dxf")
+      == refuses("grid.dxf is kept from new drawings while sheet.dxf still uses it")
+    expect run_command("mv plans/west.dxf grid.dxf").exit_code == 0
+    expect finish(ann).exit_code == 0
+    expect reached_by("sheet") == ["east", "grid"]
+  })
+}
+
+test "a holder's reference isn't taken to mean a drawing that was made later, somewhere else"
+    with scenarios {
+  with_project(() => {
+    ann = start_editing("sheet.dxf", "add=plans/west.dxf wait save")
+    expect run_command("mv plans/west.dxf west.dxf").exit_code == 0
+    expect run_command("mv plans floors").exit_code == 0
+    write_file("floors/west.dxf", drawing("new"))
+    expect finish(ann).exit_code == 0
+    expect reached_by("sheet") == ["east", "west"]
+  })
+}
+
 test "no file takes the name under which another program has a drawing open" with scenarios {
   with_project(() => {
     while_locked("grid.dxf", () => {

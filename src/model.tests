@@ -15,20 +15,26 @@ pub data Wait {
   has_flock: Bool = false,
   // The references that have been saved: in the working copy if there is one, or else in place.
   work: List<Reference>,
+  unsaved: List<Reference> = [],
   // The folder that it's being edited in. A working copy stays there if the drawing moves away.
   folder: Text,
   slips: List<Slip> = [],
 }
 
-// A move's number, and how things stood just before it: the title that was at each path, and the
-// folder that the drawing was being edited in.
-pub data Slip { number: Int, titles: Map<Text, Text>, folder: Text }
+// How things stood at some time: the title at each path, and the folder that a drawing was being
+// edited in.
+pub data View { titles: Map<Text, Text>, folder: Text }
+
+// A move's number, and the view and the saved paths just before it.
+pub data Slip { number: Int, view: View, saved: List<Text> }
 
 pub data Model {
   drawings: Map<Text, Drawing>,
   folders: Set<Text>,
   waits: Map<Text, Wait> = Map(),
   moves: Int = 0,
+  // The lines that the latest command has to warn with.
+  warnings: List<Text> = [],
 }
 
 pub fn folder_of(path: Str) -> Text {
@@ -66,11 +72,27 @@ pub fn Model.titles(self) -> Map<Text, Text> {
   Map.of_pairs(@drawings.map((title, drawing) => (drawing.path, title)))
 }
 
-// Returns the reference as it has to be spelled, for the drawing to reach what it means.
-fn Model.corrected(self, title: Str, reference: Reference) -> Reference {
-  (folder, target) = (folder_of(@path(title)), @path(reference.means))
-  if follow(folder, reference.path) == target { return reference }
-  Reference { ..reference, path: shortest_path(folder, target) }
+// Returns the path as it has to be spelled, for the drawing `title` to reach `target`.
+fn Model.corrected(self, title: Str, path: Str, target: Str) -> Text {
+  folder = folder_of(@path(title))
+  if follow(folder, path) == @path(target) {
+    copy path
+  } else {
+    shortest_path(folder, @path(target))
+  }
+}
+
+// A drawing that a path reached at some time, and the name that it had then.
+data Meaning { title: Text, name: Text }
+
+// Returns what a path reached when it was first seen saved, and before that, latest first.
+fn Model.meanings(self, wait: Wait, path: Text) -> List<Meaning> {
+  views = wait.slips.map(slip => slip.view) + [View { titles: @titles(), folder: wait.folder }]
+  first_seen = wait.slips.find_where(slip => slip.saved.has(path)) else wait.slips.size
+  views[..first_seen + 1].reversed().filter_map(view => {
+    name = try follow(view.folder, path)
+    Meaning { title: try view.titles.get(name), name }
+  })
 }
 
 // Starts a drawing's wait, unless it's already waiting.
@@ -84,7 +106,23 @@ pub fn Model.wait_of(edit self, title: Str) -> edit Wait {
 pub fn Model.settle(edit self, title: Str) {
   wait = @waits.get(title) else return
   if wait.holder is :editing or wait.has_flock { return }
-  @drawings[title].references = wait.work.map(reference => @corrected(title, reference))
+  var references = List<Reference>(), warnings = List<Text>()
+  for reference in wait.work {
+    meanings = @meanings(wait, reference.path)
+    means = meanings[0].title
+    references.push(Reference { path: @corrected(title, reference.path, means), means })
+    if meanings.first_where(meaning => meaning.title != means) is some(rival) {
+      warnings.push(
+        "slips: {@path(title)}: {reference.path} was added while names were changing. It now reaches {@path(means)}, but check that it didn't mean {@path(rival.title)}"
+      )
+    } else {
+      // With no warning, it has to reach the drawing that it was written for.
+      expect means == reference.means
+    }
+  }
+
+  @drawings[title].references = references
+  @warnings.append(warnings)
   _ = @waits.swap_remove(title)
 }
 
@@ -102,8 +140,14 @@ pub fn Model.after(self, from: Str, to: Str, is_swap: Bool) -> Model? {
   for title, drawing in @drawings {
     path = copy renamed("{drawing.path}/", from, to, is_swap).trim_suffix("/")
     edit wait = next.wait_of(title)
-    wait.slips.push(Slip { number: @moves + 1, titles: @titles(), folder: wait.folder })
-    wait.folder = if wait.holder is :nobody { folder_of(path) } else { renamed(wait.folder, from, to, is_swap) }
+    view = View { titles: @titles(), folder: wait.folder }
+    wait.slips.push(Slip { number: @moves + 1, view, saved: wait.saved_paths() })
+    wait.folder = if wait.holder is :nobody {
+      folder_of(path)
+    } else {
+      renamed(wait.folder, from, to, is_swap)
+    }
+
     next.drawings[title].path = path
   }
 
@@ -121,17 +165,16 @@ pub data KeptName { path: Text, since: Int }
 pub fn Model.kept_names(self) -> List<KeptName> {
   var kept = List<KeptName>()
   for title, wait in @waits {
-    first = wait.slips.first() else continue
-    for reference in wait.work {
-      target = @path(reference.means)
-      old_name = follow(first.folder, reference.path) else panic("it reached a drawing")
-      if old_name == target or @corrected(title, reference) == reference { continue }
-      since = last_left(wait.slips, reference.means, old_name) else panic("it has left")
+    for path in wait.saved_paths() {
+      Meaning { title: means, name: old_name } = @meanings(wait, path)[0]
+      target = @path(means)
+      if old_name == target or @corrected(title, path, means) == path { continue }
+      since = last_left(wait.slips, means, old_name) else panic("it has left")
       kept.push(KeptName { path: old_name, since })
 
       // So is the name that the editor would look at now.
-      if follow(wait.folder, reference.path) is some(name) and name != target {
-        kept.push(KeptName { path: name, since: last_left(wait.slips, reference.means, name) else since })
+      if follow(wait.folder, path) is some(name) and name != target {
+        kept.push(KeptName { path: name, since: last_left(wait.slips, means, name) else since })
       }
     }
   }
@@ -141,7 +184,7 @@ pub fn Model.kept_names(self) -> List<KeptName> {
 
 // For a drawing that isn't at `path` now, returns the last move before which it was.
 fn last_left(slips: [Slip], title: Str, path: Str) -> Int? {
-  slips.last_where(slip => slip.titles.get(path) == title)?.number
+  slips.last_where(slip => slip.view.titles.get(path) == title)?.number
 }
 
 fn Model.may_take(self, taker: Str, path: Str) -> Bool {
@@ -151,7 +194,7 @@ fn Model.may_take(self, taker: Str, path: Str) -> Bool {
   // A program with a plain flock may save under any name that its drawing has had.
   @waits.all((title, wait) => {
     title == taker
-      or not (wait.has_flock and wait.slips.any(slip => slip.titles.get(path) == title))
+      or not (wait.has_flock and wait.slips.any(slip => slip.view.titles.get(path) == title))
   })
 }
 
@@ -162,9 +205,9 @@ pub fn Model.report(self) -> List<Text> {
     // The tool knows nothing of a plain flock until it has left a slip.
     if wait.holder is :nobody and wait.slips.is_empty() { continue }
     var part = "{@path(title)}: {wait.slips_text()}, {wait.awaited(title)}\n"
-    for reference in Set.of(wait.work) {
-      new_path = @corrected(title, reference).path
-      if new_path != reference.path { part.add("  {reference.path} -> {new_path}\n") }
+    for path in wait.saved_paths() {
+      new_path = @corrected(title, path, @meanings(wait, path)[0].title)
+      if new_path != path { part.add("  {path} -> {new_path}\n") }
     }
 
     parts.push(part)
@@ -172,6 +215,8 @@ pub fn Model.report(self) -> List<Text> {
 
   if parts.is_empty() { ["no reference awaits anyone\n"] } else { parts }
 }
+
+fn Wait.saved_paths(self) -> List<Text> { Set.of(@work.map(reference => reference.path)).keys() }
 
 fn Wait.slips_text(self) -> Text {
   match @slips {

@@ -19,10 +19,10 @@ import ./tidying { tidy }
 
 pub fn move(project: Project, move: Move, edit report: Report) {
   var before = journal.recover(project)
-  settle(project, edit before, copy before.entries, survey(project).layout, edit report)
+  settle(project, edit before, copy before.entries, survey(project, before).layout, edit report)
   tidy(project, before, edit report)
 
-  found = survey(project)
+  found = survey(project, before)
   check_names(project, found, before, move)
   change = Change { move, before: found.layout, after: found.layout.after(move) }
   after = with_slips(project, before, found, change) catch Unspellable { drawing, path } {
@@ -54,7 +54,7 @@ pub fn move(project: Project, move: Move, edit report: Report) {
     report.warnings.push("the names have changed, but `slips apply` has to finish up: {reason}")
   }
 
-  unread = found.layout.files.count(file => last_of(file).lower_ascii().ends_with(".dwg"))
+  unread = found.layout.files.count((file, _) => last_of(file).lower_ascii().ends_with(".dwg"))
   if unread > 0 {
     report.lines.push(
       "not checked: the references inside {unread.with_noun("DWG file", "DWG files")}"

@@ -36,7 +36,7 @@ pub fn kind_of(project: Project, entry: io.Entry) -> Kind? {
 }
 
 // Returns the placeholders that keep these files' names, given what's really in the project.
-pub fn needed(kept: [Name], files: Set<Name>, folders: Set<Name>) -> Map<Name, Kind> {
+pub fn needed(kept: [Name], files: Map<Name, Size>, folders: Set<Name>) -> Map<Name, Kind> {
   var wanted = Map<Name, Kind>()
   for name in kept {
     for size in 1..=name.size {

@@ -23,7 +23,7 @@ type Prepared { install: Install, lock: io.File?, replaces: io.Stat?, report: Re
 
 pub fn apply(project: Project, edit report: Report) {
   var ledger = journal.recover(project)
-  found = survey(project)
+  found = survey(project, ledger)
   settle(project, edit ledger, copy ledger.entries, found.layout, edit report)
   tidy(project, ledger, edit report)
 

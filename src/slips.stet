@@ -26,11 +26,27 @@ pub data Pending { drawing: Name, edited_at: Name, slips: List<Slip> = [] }
 
 pub Pending is Json
 
-// The project's absolute name, and the files that are in it now.
-pub data Layout { top: Name, files: Set<Name> }
+// The project's absolute name, and the files that are in it now. Each has its *arrival*, which is
+// the number of the first move that saw it, or will.
+pub data Layout { top: Name, files: Map<Name, Size> }
 
 pub fn Layout.after(self, move: Move) -> Layout {
-  Layout { top: @top, files: Set.of(@files.map(file => move.carry(file))) }
+  var files = Map<Name, Size>()
+  for file, arrival in @files { files[move.carry(file)] = arrival }
+  Layout { top: @top, files }
+}
+
+// Returns true if one of today's files had this name just before the slips' moves. It isn't enough
+// that the moves take the name to a file, which may have been moved or made there since.
+fn Layout.had_file(self, name: [Text], slips: [Slip]) -> Bool {
+  var now = copy name
+  for slip in slips {
+    if not slip.move.is_swap and names.is_within(now, slip.move.to) { return false }
+    now = slip.move.carry(now)
+  }
+
+  arrival = @files.get(now) else return false
+  slips.is_empty() or arrival <= slips[0].number
 }
 
 // A move, with the project as it is before and will be after.
@@ -159,10 +175,11 @@ fn Pending.when_written(self, path: Str, route: Route, layout: Layout) -> (Size,
   latest = @slips.find_where(slip => slip.has_seen(path)) else @slips.size
   var inside = List<(Size, Route)>(), outside = List<(Size, Route)>()
   for index in reverse 0..latest + 1 {
-    target = trace_file(reenter(route.follow(@folder_before(index)), layout.top), @slips[index..])
+    place = reenter(route.follow(@folder_before(index)), layout.top)
+    target = trace_file(place, @slips[index..])
     if target.ups > 0 {
       outside.push((index, target))
-    } else if layout.files.has(target.down) {
+    } else if layout.had_file(place.down, @slips[index..]) {
       inside.push((index, target))
     }
   }

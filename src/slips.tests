@@ -17,7 +17,7 @@ fn after(moves: [Str], seen: [Text]) -> Pending {
 }
 
 fn layout(files: [Str]) -> Layout {
-  Layout { top: name_of("jobs/tower"), files: Set.of(files.map(file => name_of(file))) }
+  Layout { top: name_of("jobs/tower"), files: Map.of(files, file => (name_of(file), Size(1))) }
 }
 
 fn corrected(path: Str, moves: [Str]) -> Text? {

@@ -10,8 +10,8 @@ import ./survey { Survey, Unreadable, is_hidden, references_in, saved_references
 import ./working_copy
 
 pub fn status(project: Project, edit report: Report) {
-  found = survey(project)
   ledger = journal.current(project)
+  found = survey(project, ledger)
   if ledger.entries.is_empty() { report.lines.push("no reference awaits anyone") }
   for entry in ledger.entries { report_entry(project, entry, found.layout, edit report) }
 

@@ -3,7 +3,7 @@ import file_details
 import io
 import system
 import ./dxf
-import ./ledger { Entry }
+import ./ledger { Entry, Ledger }
 import ./links { Links }
 import ./names { Name, folder_of, last_of, name_of, path_of }
 import ./own_files { records_folder }
@@ -27,8 +27,8 @@ pub data Unreadable { reason: Text }
 
 pub fn is_hidden(file_name: Str) -> Bool { file_name.starts_with(".") }
 
-pub fn survey(project: Project) -> Survey {
-  var found = Survey { layout: Layout { top: project.top, files: Set() } }
+pub fn survey(project: Project, ledger: Ledger) -> Survey {
+  var found = Survey { layout: Layout { top: project.top, files: Map() } }
   for entry in project.folder.walk(enter: below => not is_hidden(last_of(name_of(below)))) {
     name = name_of(entry.name)
     file_name = last_of(name)
@@ -48,7 +48,7 @@ pub fn survey(project: Project) -> Survey {
     } else {
       if entry.stat.kind is :file and dxf.is_drawing(file_name) { found.drawings.push(name) }
       if entry.stat.kind is :link { found.links.push(name) }
-      found.layout.files.add(name)
+      found.layout.files[name] = ledger.arrival_of(name)
     }
   }
 

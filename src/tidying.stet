@@ -13,7 +13,7 @@ import ./survey { Survey, Unreadable, is_hidden, saved_references, survey }
 
 // No step of the journal's may be under way, since a staged file then records what's still undone.
 pub fn tidy(project: Project, ledger: Ledger, edit report: Report) {
-  found = survey(project)
+  found = survey(project, ledger)
   for name in found.staged {
     try_to(edit report, () => project.folder.remove(path_of(name)))
   }
