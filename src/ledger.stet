@@ -71,6 +71,13 @@ pub fn Ledger.after(self, change: Change, saved: Map<Name, List<Text>>) -> Ledge
       and every index, entry in @entries { is_served(entry, result.entries[index], change) }
   }
 
+  // That slip records which of the drawing's references were saved by then.
+  claim if succeeds {
+    every index, entry in @entries {
+      slips.has_seen_just(result.entries[index].pending.slips, saved.get(entry.pending.drawing))
+    }
+  }
+
   number: Size = @last_slip + 1
   var entries = List<Entry>()
   for entry in @entries {

@@ -7,7 +7,11 @@ pub fn path_of(name: [Text]) -> Text { name.join("/") }
 
 pub fn name_of(path: Str) -> Name { path.split('/').map(part => copy part) }
 
-pub fn folder_of(name: [Text]) -> [Text] { name[..max(name.size - 1, 0)] }
+pub fn folder_of(name: [Text]) -> [Text] {
+  claim if name.last() is some(last) { result + [last] == name }
+
+  name[..max(name.size - 1, 0)]
+}
 
 pub fn last_of(name: [Text]) -> Str { name.last() else panic("only the top has no name") }
 

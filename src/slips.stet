@@ -39,8 +39,13 @@ pub fn Layout.after(self, move: Move) -> Layout {
 // Returns true if one of today's files had this name just before the slips' moves. It isn't enough
 // that the moves take the name to a file, which may have been moved or made there since.
 fn Layout.had_file(self, name: [Text], slips: [Slip]) -> Bool {
+  claim result == was_there(self, name, slips)
+
   var now = copy name
-  for slip in slips {
+  for index, slip in slips {
+    invariant now == traced(name, slips[..index])
+    invariant is_never_landed_on(name, slips[..index])
+
     if not slip.move.is_swap and names.is_within(now, slip.move.to) { return false }
     now = slip.move.carry(now)
   }
@@ -74,6 +79,14 @@ pub fn reach(path: Str, folder: [Text], top: [Text]) -> Route? {
 
 // A path may climb out of the project, and come back in by the project's own name.
 fn reenter(place: Route, top: [Text]) -> Route {
+  claim if place.ups > top.size {
+    result == place
+  } else {
+    result.ups <= top.size
+      and from_the_root(result, top) == from_the_root(place, top)
+      and (result.ups == 0) == is_below(from_the_root(place, top), top)
+  }
+
   if place.ups > top.size or not names.is_within(place.down, top[top.size - place.ups..]) {
     return place
   }
@@ -108,13 +121,23 @@ pub fn Pending.correct(self, path: Str, layout: Layout) -> Correction? {
     if reach(new_path, folder_of(@drawing), layout.top) returns place { place == correction.target }
   }
 
-  // A reference that was there before the first move goes through all of them.
-  claim if result is some(correction) and @slips.first() is some(first) and first.has_seen(path) {
-    correction.written_before == 0
+  // A reference goes through every move from the first slip that saw it.
+  claim if result is some(correction) {
+    every index, slip in @slips {
+      if saw(slip, path) { correction.written_before <= index }
+    }
+  }
+
+  // It's read by the latest names under which it reached a file, and has a rival if it may have
+  // meant another.
+  claim if result is some(correction) {
+    is_dated_rightly(self, path, layout, correction.written_before)
+      and (correction.rival is not none
+        or is_unambiguous(self, path, layout, correction.written_before))
   }
 
   route = try spelling.parse(path)
-  (written_before, rival) = @when_written(path, route, layout)
+  (written_before, rival) = @when_written(path, layout)
   original = reenter(route.follow(@folder_before(written_before)), layout.top)
   target = trace_file(original, @slips[written_before..])
   folder = folder_of(@drawing)
@@ -139,6 +162,9 @@ pub fn Pending.with_slip(self, number: Size, change: Change, saved: [Text]?) -> 
       and result.drawing == carried(change.move, @drawing)
       and result.edited_at == carried(change.move, @edited_at)
   }
+
+  // Every saved reference has now been seen, and the new slip claims to have seen no other.
+  claim if succeeds { has_seen_just(result.slips, saved) }
 
   move = change.move
   first_seen = saved.map(paths => paths.filter(path => not @slips.any(slip => slip.has_seen(path))))
@@ -168,26 +194,43 @@ fn Pending.fixes_until(self, after: Pending, change: Change, paths: [Text]) -> L
 // Returns the index of the first slip whose move came after the reference was written. That's no
 // later than the slip that first saw it. Of the times until then, it picks the latest at which the
 // path meant a file, and also returns a different file that it meant earlier.
-fn Pending.when_written(self, path: Str, route: Route, layout: Layout) -> (Size, Route?) {
-  claim result.0 <= @slips.size
-  claim if @slips.first() is some(first) and first.has_seen(path) { result.0 == 0 }
+fn Pending.when_written(self, path: Str, layout: Layout) -> (Size, Route?) {
+  claim is_dated_rightly(self, path, layout, result.0)
+  claim result.1 is not none or is_unambiguous(self, path, layout, result.0)
 
   latest = @slips.find_where(slip => slip.has_seen(path)) else @slips.size
-  var inside = List<(Size, Route)>(), outside = List<(Size, Route)>()
-  for index in reverse 0..latest + 1 {
-    place = reenter(route.follow(@folder_before(index)), layout.top)
-    target = trace_file(place, @slips[index..])
-    if target.ups > 0 {
-      outside.push((index, target))
-    } else if layout.had_file(place.down, @slips[index..]) {
-      inside.push((index, target))
-    }
-  }
+  readings = List.filled_by(latest + 1, index => @reading(path, index, layout))
 
   // Nothing outside the project is looked at, so a file that's known to be there is likelier.
-  meanings = if inside.is_empty() { outside } else { inside }
-  (when, meant) = meanings.first() else return (latest, none)
-  (when, meanings.first_where(meaning => meaning.1 != meant)?.1)
+  kind: Found = if readings.any(reading => reading.found is :file) { :file } else { :outside }
+  when = readings.find_last_where(reading => reading.found == kind) else return (latest, none)
+  meant = readings[when].target
+  (when, readings.last_where(reading => reading.found == kind and reading.target != meant)?.target)
+}
+
+type Found = file | outside | nothing
+
+// What a path reached at some time, and where that is now.
+data Reading { found: Found, target: Route }
+
+fn Pending.reading(self, path: Str, index: Size, layout: Layout) -> Reading {
+  require index <= @slips.size
+  claim (result.found is :file) == reached_a_file(self, path, index, layout)
+  claim (result.found is :outside) == left_the_project(self, path, index, layout)
+  claim if result.found is :file {
+    result.target.ups == 0 and result.target.down == file_meant(self, path, index, layout)
+  }
+
+  place = reach(path, @folder_before(index), layout.top) else panic("the path is relative")
+  found: Found = if place.ups > 0 {
+    :outside
+  } else if layout.had_file(place.down, @slips[index..]) {
+    :file
+  } else {
+    :nothing
+  }
+
+  Reading { found, target: trace_file(place, @slips[index..]) }
 }
 
 fn Pending.folder_before(self, index: Size) -> [Text] {
@@ -261,8 +304,93 @@ pub fn Pending.slips_text(self) -> Text {
 }
 
 pub fn Slip.has_seen(self, path: Str) -> Bool {
+  claim result == saw(self, path)
+
   paths = @first_seen else return true
   paths.any(seen => seen == path)
+}
+
+spec fn from_the_root(place: Route, top: [Text]) -> [Text] {
+  top[..max(top.size - place.ups, 0)] + place.down
+}
+
+// A slip for a drawing that couldn't be read counts as having seen everything.
+pub spec fn saw(slip: Slip, path: Str) -> Bool {
+  paths = slip.first_seen else return true
+  any seen in paths { seen == path }
+}
+
+// Whether the slips are up to date with the references that were saved at the last of them.
+pub spec fn has_seen_just(slips: [Slip], saved: [Text]?) -> Bool {
+  last = slips.last() else return false
+  paths = saved else return last.first_seen is none
+  last.first_seen is some(seen) and every path in seen { paths.has(path) } and every path in paths {
+    any slip in slips { saw(slip, path) }
+  }
+}
+
+// Whether a reference can have been written as late as just before the slip at `index`.
+spec fn could_be_from(pending: Pending, path: Str, index: Int) -> Bool {
+  0 <= index <= pending.slips.size
+    and every earlier in 0..index { not saw(pending.slips[earlier], path) }
+}
+
+spec fn place_then(pending: Pending, path: Str, index: Int, layout: Layout) -> Route? {
+  if not (0 <= index <= pending.slips.size) { return none }
+  reach(path, pending.folder_before(index), layout.top)
+}
+
+spec fn reached_a_file(pending: Pending, path: Str, index: Int, layout: Layout) -> Bool {
+  place_then(pending, path, index, layout) is some(place)
+    and place.ups == 0
+    and was_there(layout, place.down, pending.slips[index..])
+}
+
+spec fn left_the_project(pending: Pending, path: Str, index: Int, layout: Layout) -> Bool {
+  place_then(pending, path, index, layout) is some(place) and place.ups > 0
+}
+
+spec fn file_meant(pending: Pending, path: Str, index: Int, layout: Layout) -> [Text] {
+  place = place_then(pending, path, index, layout) else return []
+  traced(place.down, pending.slips[index..])
+}
+
+// Of the times that a reference could be from, `when` is the latest at which it reached a file. If
+// it never did, it's the last of them all, unless the path then led out of the project.
+pub spec fn is_dated_rightly(pending: Pending, path: Str, layout: Layout, when: Int) -> Bool {
+  could_be_from(pending, path, when) and every index in 0..=pending.slips.size {
+    if could_be_from(pending, path, index) {
+      if reached_a_file(pending, path, index, layout) {
+        index <= when and reached_a_file(pending, path, when, layout)
+      } else {
+        index <= when
+          or reached_a_file(pending, path, when, layout)
+          or left_the_project(pending, path, when, layout)
+      }
+    }
+  }
+}
+
+// Whenever it could have been written, it reached the same file as at `when`, or none.
+pub spec fn is_unambiguous(pending: Pending, path: Str, layout: Layout, when: Int) -> Bool {
+  every index in 0..=pending.slips.size {
+    if could_be_from(pending, path, index) and reached_a_file(pending, path, index, layout) {
+      file_meant(pending, path, index, layout) == file_meant(pending, path, when, layout)
+    }
+  }
+}
+
+// Whether the file that the moves take this name to is one that had it before them.
+spec fn was_there(layout: Layout, name: [Text], slips: [Slip]) -> Bool {
+  is_never_landed_on(name, slips)
+    and layout.files.get(traced(name, slips)) is some(arrival)
+    and (slips.size == 0 or arrival <= slips[0].number)
+}
+
+spec fn is_never_landed_on(name: [Text], slips: [Slip]) -> Bool {
+  every index, slip in slips {
+    slip.move.is_swap or not is_below(traced(name, slips[..index]), slip.move.to)
+  }
 }
 
 // The name that a file has after each of the slips' moves is made, once and in order.
