@@ -5,6 +5,7 @@
 // ledger is true, and never has to repeat a step or undo one.
 import io
 import json { Json }
+import ./changes { Change }
 import ./ledger { Ledger }
 import ./names { Move, Name, folder_of, path_of }
 import ./own_files { records_folder }
@@ -43,9 +44,13 @@ pub fn recover(project: Project) -> Ledger {
 pub fn save(project: Project, ledger: Ledger) { store(project, Saved { ledger }) }
 
 // Makes a move, after which the ledger is `after`. If it fails, `current` tells whether it moved.
-pub fn make_move(project: Project, before: Ledger, move: Move, after: Ledger) {
-  claim before rename(_, _) { store returned _ }
+pub fn make_move(project: Project, before: Ledger, change: Change, after: Ledger) {
+  // The slips are for this move, and no other.
+  proved require after.last_slip == before.last_slip + 1
+  proved require every entry in after.entries { entry.pending.slips.last()?.move == change.move }
+  claim before rename(_, made) { made == change.move and store returned _ }
 
+  move = change.move
   step: Step = :moving(Moving {
     move,
     from_inode: inode_at(project, move.from),

@@ -1,8 +1,9 @@
 // The record of which drawings have slips to apply.
 import json { Json }
+import ./changes { Change }
 import ./names { Name, carried }
 import ./own_files
-import ./slips { Change, Pending, Slip }
+import ./slips { Pending, Slip }
 
 // A run of `slips edit`. `digest` is that of the drawing's contents when it began.
 pub data Hold { number: Size, holder: Text, pid: Int, digest: Text }

@@ -1,5 +1,6 @@
 // Renames a file or a folder at once. Every drawing that this may concern gets a slip, and the free
 // ones have theirs applied straight away.
+import ./changes { Change }
 import ./dxf
 import ./journal
 import ./ledger { Ledger }
@@ -11,20 +12,26 @@ import ./placeholders
 import ./project { Project, Refusal }
 import ./report { Report, failure_of }
 import ./settling { settle }
-import ./slips { Change, Pending, Unspellable }
+import ./slips { Pending, Unspellable }
 import ./survey {
   Survey, Unreadable, is_hidden, read_links, references_in, saved_references, survey,
 }
 import ./tidying { tidy }
 
 pub fn move(project: Project, move: Move, edit report: Report) {
+  // The move that's made is the one that was asked for, and is possible among the files just seen.
+  claim before journal.make_move(_, _, made, _) {
+    made.move == move and last survey returned seen and identical(made.before, seen.layout)
+  }
+
   var before = journal.recover(project)
   settle(project, edit before, copy before.entries, survey(project, before).layout, edit report)
   tidy(project, before, edit report)
 
   found = survey(project, before)
   check_names(project, found, before, move)
-  change = Change { move, before: found.layout, after: found.layout.after(move) }
+  change = Change.of(move, found.layout)
+    else fail Refusal { message: "{path_of(move.to)} already exists" }
   after = with_slips(project, before, found, change) catch Unspellable { drawing, path } {
     fail Refusal { message: "{path_of(drawing)} refers to {path}, and can't hold its new path" }
   }
@@ -37,7 +44,7 @@ pub fn move(project: Project, move: Move, edit report: Report) {
 
   check_other_programs(project, after, change)
   if found.placeholders.has(move.to) { placeholders.lift(project, move.to) }
-  journal.make_move(project, before, move, after) catch e {
+  journal.make_move(project, before, change, after) catch e {
     ledger = journal.current(project) catch _ {
       fail Refusal { message: "the disk failed, so check whether the names have changed" }
     }

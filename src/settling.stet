@@ -1,6 +1,7 @@
 // Applies the slips of drawings that nobody has locked. A rename does that for the free drawings,
 // a holder for its own, and `slips apply` for any that have become free since.
 import io
+import ./changes { Layout }
 import ./dxf { Fix }
 import ./journal { Install }
 import ./ledger { Entry, Ledger }
@@ -9,7 +10,7 @@ import ./names { Name, path_of }
 import ./own_files
 import ./project { Project, Refusal }
 import ./report { Report, failure_of }
-import ./slips { Layout, Pending }
+import ./slips { Pending }
 import ./survey { survey }
 import ./tidying { tidy }
 import ./working_copy

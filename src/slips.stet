@@ -4,6 +4,7 @@
 // references that aren't saved yet. Each reference is read once, by the names of its own time, and
 // then follows its file through every later move.
 import json { Json }
+import ./changes { Change, Layout }
 import ./dxf { Fix }
 import ./names { Move, Name, Route, carried, folder_of, is_below, route_between }
 import ./spelling
@@ -25,37 +26,6 @@ pub data Slip {
 pub data Pending { drawing: Name, edited_at: Name, slips: List<Slip> = [] }
 
 pub Pending is Json
-
-// The project's absolute name, and the files that are in it now. Each has its *arrival*, which is
-// the number of the first move that saw it, or will.
-pub data Layout { top: Name, files: Map<Name, Size> }
-
-pub fn Layout.after(self, move: Move) -> Layout {
-  var files = Map<Name, Size>()
-  for file, arrival in @files { files[move.carry(file)] = arrival }
-  Layout { top: @top, files }
-}
-
-// Returns true if one of today's files had this name just before the slips' moves. It isn't enough
-// that the moves take the name to a file, which may have been moved or made there since.
-fn Layout.had_file(self, name: [Text], slips: [Slip]) -> Bool {
-  claim result == was_there(self, name, slips)
-
-  var now = copy name
-  for index, slip in slips {
-    invariant now == traced(name, slips[..index])
-    invariant is_never_landed_on(name, slips[..index])
-
-    if not slip.move.is_swap and names.is_within(now, slip.move.to) { return false }
-    now = slip.move.carry(now)
-  }
-
-  arrival = @files.get(now) else return false
-  slips.is_empty() or arrival <= slips[0].number
-}
-
-// A move, with the project as it is before and will be after.
-pub data Change { move: Move, before: Layout, after: Layout }
 
 // A move would give a reference a path that no drawing can hold.
 pub data Unspellable { drawing: Name, path: Text }
@@ -163,6 +133,15 @@ pub fn Pending.with_slip(self, number: Size, change: Change, saved: [Text]?) -> 
       and result.edited_at == carried(change.move, @edited_at)
   }
 
+  // So a file that's there for each of the moves meets the conditions of `never_reaches_another`.
+  claim if succeeds {
+    every name: Name {
+      if are_possible(@slips, name) and change.before.files.has(traced(name, @slips)) {
+        are_possible(result.slips, name) and change.after.files.has(traced(name, result.slips))
+      }
+    }
+  }
+
   // Every saved reference has now been seen, and the new slip claims to have seen no other.
   claim if succeeds { has_seen_just(result.slips, saved) }
 
@@ -224,13 +203,31 @@ fn Pending.reading(self, path: Str, index: Size, layout: Layout) -> Reading {
   place = reach(path, @folder_before(index), layout.top) else panic("the path is relative")
   found: Found = if place.ups > 0 {
     :outside
-  } else if layout.had_file(place.down, @slips[index..]) {
+  } else if had_file(layout, place.down, @slips[index..]) {
     :file
   } else {
     :nothing
   }
 
   Reading { found, target: trace_file(place, @slips[index..]) }
+}
+
+// Returns true if one of today's files had this name just before the slips' moves. It isn't enough
+// that the moves take the name to a file, which may have been moved or made there since.
+fn had_file(layout: Layout, name: [Text], slips: [Slip]) -> Bool {
+  claim result == was_there(layout, name, slips)
+
+  var now = copy name
+  for index, slip in slips {
+    invariant now == traced(name, slips[..index])
+    invariant is_never_landed_on(name, slips[..index])
+
+    if not slip.move.is_swap and names.is_within(now, slip.move.to) { return false }
+    now = slip.move.carry(now)
+  }
+
+  arrival = layout.files.get(now) else return false
+  slips.is_empty() or arrival <= slips[0].number
 }
 
 fn Pending.folder_before(self, index: Size) -> [Text] {
@@ -400,7 +397,7 @@ pub spec fn traced(name: [Text], slips: [Slip]) -> [Text] {
 }
 
 // Whether the file system would make each move: none is into itself, and none lands on this file.
-spec fn are_possible(slips: [Slip], file: [Text]) -> Bool {
+pub spec fn are_possible(slips: [Slip], file: [Text]) -> Bool {
   last = slips.last() else return true
   earlier = slips[..slips.size - 1]
   are_possible(earlier, file)

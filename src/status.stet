@@ -1,11 +1,12 @@
 // The status report, which changes nothing.
+import ./changes { Layout }
 import ./journal
 import ./ledger { Entry }
 import ./locks
 import ./names { Name, folder_of, is_within, path_of }
 import ./project { Project }
 import ./report { Report }
-import ./slips { Layout, reach }
+import ./slips { reach }
 import ./survey { Survey, Unreadable, is_hidden, references_in, saved_references, survey }
 import ./working_copy
 

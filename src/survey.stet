@@ -2,6 +2,7 @@
 import file_details
 import io
 import system
+import ./changes { Layout }
 import ./dxf
 import ./ledger { Entry, Ledger }
 import ./links { Links }
@@ -9,7 +10,6 @@ import ./names { Name, folder_of, last_of, name_of, path_of }
 import ./own_files { records_folder }
 import ./placeholders
 import ./project { Project, Refusal }
-import ./slips { Layout }
 import ./working_copy
 
 pub data Survey {
