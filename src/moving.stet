@@ -6,7 +6,7 @@ import ./journal
 import ./ledger { Ledger }
 import ./links { Links }
 import ./locks
-import ./names { Move, Name, folder_of, is_within, last_of, path_of }
+import ./names { Move, Name, carried, folder_of, is_within, last_of, path_of }
 import ./own_files
 import ./placeholders
 import ./project { Project, Refusal }
@@ -22,6 +22,15 @@ pub fn move(project: Project, move: Move, edit report: Report) {
   // The move that's made is the one that was asked for, and is possible among the files just seen.
   claim before journal.make_move(_, _, made, _) {
     made.move == move and last survey returned seen and identical(made.before, seen.layout)
+  }
+
+  // Every drawing gets a slip for it, unless it was seen to be free and to need no correction.
+  claim before journal.make_move(_, _, made, ledger) {
+    last survey returned seen and every drawing in seen.drawings {
+      has_entry(ledger, carried(move, drawing)) or any look_at(_, name) returned look {
+        name == drawing and can_do_without(drawing, look, made)
+      }
+    }
   }
 
   var before = journal.recover(project)
@@ -148,8 +157,42 @@ fn check_other_programs(project: Project, after: Ledger, change: Change) {
   }
 }
 
+// What's seen of a drawing that has no entry. It has no references if it can't be read.
+data Look { is_locked: Bool, references: List<Text>? }
+
+// The lock comes first, or its holder could save and exit between the two looks.
+fn look_at(project: Project, drawing: Name) -> Look {
+  claim before references_in(_, _) { locks.is_locked returned _ }
+  claim if succeeds {
+    any locks.is_locked(_, name) returned is_locked {
+      name == drawing and is_locked == result.is_locked
+    }
+  }
+
+  claim if succeeds and result.references is some(paths) {
+    any references_in(_, name) returned read { name == drawing and read == paths }
+  }
+
+  is_locked = locks.is_locked(project, drawing)
+  references: List<Text>? = references_in(project, drawing) catch Unreadable(_) { none }
+  Look { is_locked, references }
+}
+
 // Returns the ledger as it will be after the move.
 fn with_slips(project: Project, before: Ledger, found: Survey, change: Change) -> Ledger {
+  claim if succeeds {
+    result.last_slip == before.last_slip + 1
+      and every entry in result.entries { entry.pending.slips.last()?.move == change.move }
+  }
+
+  claim if succeeds {
+    every drawing in found.drawings {
+      has_entry(result, carried(change.move, drawing)) or any look_at(_, name) returned look {
+        name == drawing and can_do_without(drawing, look, change)
+      }
+    }
+  }
+
   var ledger = before, saved = Map<Name, List<Text>>()
   links = read_links(project, found)
   for entry in before.entries {
@@ -159,16 +202,20 @@ fn with_slips(project: Project, before: Ledger, found: Survey, change: Change) -
   }
 
   entered = Set.of(before.entries.map(entry => entry.pending.drawing))
-  for drawing in found.drawings {
-    if entered.has(drawing) { continue }
+  for index, drawing in found.drawings {
+    invariant before.entries.is_prefix_of(ledger.entries) and ledger.last_slip == before.last_slip
+    invariant every done in found.drawings[..index] {
+      has_entry(ledger, done) or any look_at(_, name) returned look {
+        name == done and can_do_without(done, look, change)
+      }
+    }
 
-    // The lock comes first, or its holder could save and exit between the two looks.
-    is_locked = locks.is_locked(project, drawing)
-    references: List<Text>? = references_in(project, drawing) catch Unreadable(_) { none }
-    check_links(links, Pending { drawing, edited_at: drawing }, references else [], change)
-    if not needs_slip(drawing, is_locked, references, change) { continue }
+    if entered.has(drawing) { continue }
+    look = look_at(project, drawing)
+    check_links(links, Pending { drawing, edited_at: drawing }, look.references else [], change)
+    if not needs_slip(drawing, look, change) { continue }
     ledger.enter(drawing)
-    if references is some(paths) { saved[drawing] = paths }
+    if look.references is some(paths) { saved[drawing] = paths }
   }
 
   ledger.after(change, saved)
@@ -187,8 +234,19 @@ fn check_links(links: Links, pending: Pending, paths: [Text], change: Change) {
 }
 
 // A drawing that's locked or can't be read may have any references, so it always gets a slip.
-fn needs_slip(drawing: Name, is_locked: Bool, references: [Text]?, change: Change) -> Bool {
-  if is_locked or references is none { return true }
-  trial = Pending { drawing, edited_at: drawing }.with_slip(0, change, references)
-  not trial.slips[0].fixes.is_empty()
+fn needs_slip(drawing: Name, look: Look, change: Change) -> Bool {
+  claim result == not can_do_without(drawing, look, change)
+
+  paths = look.references else return true
+  look.is_locked or paths.any(path => slips.is_disturbed(drawing, path, change))
+}
+
+spec fn can_do_without(drawing: Name, look: Look, change: Change) -> Bool {
+  not look.is_locked
+    and look.references is some(paths)
+    and every path in paths { slips.is_unharmed(drawing, path, change) }
+}
+
+spec fn has_entry(ledger: Ledger, drawing: [Text]) -> Bool {
+  any entry in ledger.entries { entry.pending.drawing == drawing }
 }

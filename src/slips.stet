@@ -64,6 +64,16 @@ fn reenter(place: Route, top: [Text]) -> Route {
   Route { down: copy place.down[place.ups..] }
 }
 
+// Returns true if the move may leave a reference in a free drawing pointing at the wrong place.
+pub fn is_disturbed(drawing: Name, path: Str, change: Change) -> Bool {
+  claim result == not is_unharmed(drawing, path, change)
+
+  (move, top) = (change.move, change.before.top)
+  place = reach(path, folder_of(drawing), top) else return false
+  target = if place.ups > 0 { place } else { Route { down: move.carry(place.down) } }
+  spelling.has_detour(path) or reach(path, folder_of(move.carry(drawing)), top) != target
+}
+
 // Returns where the file at `place` is after the slips' moves.
 pub fn trace_file(place: Route, slips: [Slip]) -> Route {
   claim result.ups == place.ups
@@ -315,6 +325,16 @@ spec fn from_the_root(place: Route, top: [Text]) -> [Text] {
 pub spec fn saw(slip: Slip, path: Str) -> Bool {
   paths = slip.first_seen else return true
   any seen in paths { seen == path }
+}
+
+// Whether the same path, from wherever the drawing goes, still reaches the same file. One that
+// isn't relative counts, and one with a detour doesn't.
+pub spec fn is_unharmed(drawing: Name, path: Str, change: Change) -> Bool {
+  place = reach(path, folder_of(drawing), change.before.top) else return true
+  not spelling.has_detour(path)
+    and reach(path, folder_of(change.move.carry(drawing)), change.before.top) is some(now)
+    and now.ups == place.ups
+    and now.down == if place.ups > 0 { place.down } else { carried(change.move, place.down) }
 }
 
 // Whether the slips are up to date with the references that were saved at the last of them.
