@@ -15,7 +15,7 @@ test "a value that looks like a code isn't taken for one" {
 
 test "fixes are made at once, and change nothing else" {
   line_end = each("\n", "\r\n")
-  fixes = [Fix { before: "a.dxf", after: "b.png" }, Fix { before: "b.png", after: "x/a.dxf" }]
+  fixes: Map<Text, Text> = Map.of_pairs([("a.dxf", "b.png"), ("b.png", "x/a.dxf")])
   expect with_fixes(drawing("{sample}rest", line_end), fixes) == drawing(
     "  0|BLOCK|  2|GRID|  1|b.png|  0|BLOCK|  1||  0|TEXT|  1|a.dxf|  0|IMAGEDEF|  1|x/a.dxf|  0|EOF|rest",
     line_end,
@@ -26,7 +26,7 @@ test "a path that isn't UTF-8 keeps its bytes" {
   name: [u8] = [0xe9, '.', 'd', 'x', 'f']
   before = concat(["0\nBLOCK\n1\n", name, "\n0\nEOF\n"])
   path = references(before)[0]
-  expect with_fixes(before, [Fix { before: path, after: "x/{path}" }])
+  expect with_fixes(before, Map.of_pairs([(path, "x/{path}")]))
     == concat(["0\nBLOCK\n1\nx/", name, "\n0\nEOF\n"])
 }
 
@@ -40,6 +40,6 @@ test "what isn't a whole text drawing is refused" {
 test "a damaged drawing is refused, or is unchanged by no fixes" (position: u16, byte: u8) {
   var damaged = drawing(sample)
   damaged[Int(position) % damaged.size] = byte
-  fixed = with_fixes(damaged, []) catch _ { return }
+  fixed = with_fixes(damaged, Map()) catch _ { return }
   expect fixed == damaged
 }

@@ -143,7 +143,7 @@ fn corrected(contents: [u8], pending: Pending, layout: Layout, edit report: Repo
   }
 
   for fix in fixes { report.lines.push("  {fix.before} -> {fix.after}") }
-  dxf.with_fixes(contents, fixes)
+  dxf.with_fixes(contents, Map.of(fixes, fix => (fix.before, fix.after)))
 }
 
 fn install_all(project: Project, edit ledger: Ledger, prepared: [Prepared], edit report: Report) {
