@@ -2,6 +2,8 @@
 //
 // A DXF file is a series of groups, each a line with a numeric code and a line with a value. Code 0
 // begins a record, and in the records that link to another file, code 1 holds that file's path.
+part proofs/dxf
+
 import system
 
 const linking_records: List<Text> = [
@@ -235,4 +237,23 @@ spec fn rewritten_from(rest: [u8], is_linking: Bool, new_paths: Map<Text, Text>)
   }
 
   group + rewritten_from(rest[end..], links_after(rest, is_linking), new_paths)
+}
+
+// A path that a line can hold.
+pub spec fn is_one_line(path: [u8]) -> Bool {
+  path.size > 0 and not path.has('\n') and not path.has('\r')
+}
+
+// The corrected drawing can be read, and has the same references in the same order, each with its
+// new path. So no path can spill over into other groups, or hide them.
+pub proof fn reads_back(drawing: [u8], new_paths: Map<Text, Text>) {
+  require is_whole(drawing)
+  require every _, path in new_paths { is_one_line(system.unescaped_name(path.bytes)) }
+  claim is_whole(rewritten(drawing, new_paths))
+  claim paths_in(rewritten(drawing, new_paths))
+    == paths_in(drawing).map(path => replaced(path, new_paths))
+
+  rest = drawing[mark_size(drawing)..]
+  rest_reads_back(rest, false, new_paths)
+  start_is_kept(drawing, new_paths)
 }

@@ -2,7 +2,7 @@
 // a holder for its own, and `slips apply` for any that have become free since.
 import io
 import ./changes { Layout }
-import ./dxf { Fix }
+import ./dxf
 import ./journal { Install }
 import ./ledger { Entry, Ledger }
 import ./locks
@@ -125,12 +125,24 @@ fn prepare(
 }
 
 fn corrected(contents: [u8], pending: Pending, layout: Layout, edit report: Report) -> List<u8> {
+  // Each of the drawing's references gets the path that its correction gives, or else stays.
+  claim before dxf.with_fixes(original, new_paths) {
+    original == contents
+      and every path in dxf.references(contents) { is_corrected(path, new_paths, pending, layout) }
+  }
+
+  claim if succeeds { last dxf.with_fixes returned fixed and result == fixed }
+
   drawing = path_of(pending.drawing)
-  var fixes = List<Fix>()
-  for path in dxf.references(contents) {
+  paths = dxf.references(contents)
+  var new_paths = Map<Text, Text>()
+  for index, path in paths {
+    invariant every done in paths[..index] { is_corrected(done, new_paths, pending, layout) }
+    invariant every fixed, _ in new_paths { is_corrected(fixed, new_paths, pending, layout) }
+
     correction = pending.correct(path, layout) else continue
     new_path = correction.path else fail Refusal { message: "it can't hold a new path for {path}" }
-    if new_path != path { fixes.push(Fix { before: path, after: new_path }) }
+    if new_path != path { new_paths[path] = new_path }
     if correction.rival is some(rival) {
       report.warnings.push(
         "{drawing}: {path} was added while names were changing. It now reaches {correction.target.text()}, but check that it didn't mean {rival.text()}"
@@ -142,8 +154,18 @@ fn corrected(contents: [u8], pending: Pending, layout: Layout, edit report: Repo
     report.lines.push("applied {pending.slips_text()} to {drawing}")
   }
 
-  for fix in fixes { report.lines.push("  {fix.before} -> {fix.after}") }
-  dxf.with_fixes(contents, Map.of(fixes, fix => (fix.before, fix.after)))
+  for path, new_path in new_paths { report.lines.push("  {path} -> {new_path}") }
+  dxf.with_fixes(contents, new_paths)
+}
+
+spec fn is_corrected(
+  path: Text,
+  new_paths: Map<Text, Text>,
+  pending: Pending,
+  layout: Layout,
+) -> Bool {
+  correction = pending.correct(path, layout) else return not new_paths.has(path)
+  correction.path == (new_paths.get(path) else path)
 }
 
 fn install_all(project: Project, edit ledger: Ledger, prepared: [Prepared], edit report: Report) {

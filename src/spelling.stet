@@ -20,6 +20,7 @@ pub fn parse(path: Str) -> Route? {
 // hold, such as one with a backslash or a line break.
 pub fn spell(route: Route, like: Str) -> Text? {
   claim if result is some(path) { parse(path) == route }
+  claim if result is some(path) { path.size > 0 and not path.has('\n') and not path.has('\r') }
 
   slash = if like.has('\\') { "\\" } else { "/" }
   var path = "..{slash}".repeat(route.ups) + route.down.join(slash)
