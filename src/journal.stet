@@ -79,6 +79,9 @@ pub fn install(project: Project, edit ledger: Ledger, installs: [Install], renam
 }
 
 fn rename(project: Project, move: Move) {
+  // Neither of these can replace a file.
+  claim never uses files except [io.Folder.rename_new, io.Folder.swap]
+
   (from, to) = (path_of(move.from), path_of(move.to))
   if not move.is_swap { return project.folder.rename_new(from, to) }
   if not project.folder.swap(from, to) {
@@ -152,4 +155,9 @@ fn load(project: Project) -> Saved {
   }
 }
 
-fn store(project: Project, saved: Saved) { project.save_record(ledger_file, json.encode(saved)) }
+fn store(project: Project, saved: Saved) {
+  claim before io.Folder.save(path: path, durable: durable) { path == ledger_file and durable }
+  claim if succeeds { io.Folder.save returned _ }
+
+  project.save_record(ledger_file, json.encode(saved))
+}

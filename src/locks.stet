@@ -9,6 +9,10 @@ import ./project { Project }
 // Locks a file until the result is dropped, or returns none at once if somebody else has it. A
 // program that has the file open for writing counts as having it.
 pub fn try_lock(project: Project, name: [Text]) -> io.File? {
+  claim if succeeds and result is not none {
+    last io.File.lock(_, _, shared) returned _ and not shared
+  }
+
   path = path_of(name)
   if project.folder.is_open_for_writing(path) is some(true) { return none }
   file = project.folder.open(path)

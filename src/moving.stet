@@ -1,5 +1,6 @@
 // Renames a file or a folder at once. Every drawing that this may concern gets a slip, and the free
 // ones have theirs applied straight away.
+import io
 import ./changes { Change }
 import ./dxf
 import ./journal
@@ -19,6 +20,9 @@ import ./survey {
 import ./tidying { tidy }
 
 pub fn move(project: Project, move: Move, edit report: Report) {
+  // It never waits for a lock, apart from the turn at the project that it already has.
+  claim before io.File.lock(_, wait, _) { wait == 0s }
+
   // The move that's made is the one that was asked for, and is possible among the files just seen.
   claim before journal.make_move(_, _, made, _) {
     made.move == move and last survey returned seen and identical(made.before, seen.layout)

@@ -21,6 +21,7 @@ const batch_size = 200
 // A drawing that's ready to be struck from the ledger. Its lock is held until then. If a new
 // version is staged, `replaces` is the one that it was made from.
 type Prepared { install: Install, lock: io.File?, replaces: io.Stat?, report: Report }
+  claim @replaces is none or @lock is not none
 
 pub fn apply(project: Project, edit report: Report) {
   var ledger = journal.recover(project)
@@ -82,6 +83,17 @@ fn prepare(
   layout: Layout,
   edit report: Report,
 ) -> Prepared? {
+  spec had_lock = old own_lock is not none
+
+  // A new version is made only of a drawing that nobody is holding, and whose lock this has.
+  claim before io.Folder.stage(_, path, _, _, _, _, _) {
+    path == path_of(entry.pending.drawing)
+      and last locks.is_held returned false
+      and (had_lock or any locks.try_lock(_, name) returned lock {
+        name == entry.pending.drawing and lock is not none
+      })
+  }
+
   if locks.is_held(project, entry) { return none }
 
   pending = entry.pending
@@ -111,10 +123,10 @@ fn prepare(
 
     if new_version != current {
       project.folder.stage(path, new_version, at: path_of(staged), durable: false)
-      prepared.replaces = read_at
     }
 
     prepared.lock = lock
+    if new_version != current { prepared.replaces = read_at }
   } else {
     _ = working_copy.take_work(project, entry, none, edit report)
     prepared.report.warnings.push("{path} has gone, and any slips for it are dropped")

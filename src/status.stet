@@ -1,4 +1,5 @@
 // The status report, which changes nothing.
+import io
 import ./changes { Layout }
 import ./journal
 import ./ledger { Entry }
@@ -11,6 +12,8 @@ import ./survey { Survey, Unreadable, is_hidden, references_in, saved_references
 import ./working_copy
 
 pub fn status(project: Project, edit report: Report) {
+  claim never uses files except [files.read, io.File.lock]
+
   ledger = journal.current(project)
   found = survey(project, ledger)
   if ledger.entries.is_empty() { report.lines.push("no reference awaits anyone") }
