@@ -91,10 +91,12 @@ pub fn Ledger.after(self, change: Change, saved: Map<Name, List<Text>>) -> Ledge
 
 // In the ledger that follows a move, finds a name that the move has given to a file that's newer
 // than its being given up, while a drawing still uses it. Returns the name and that drawing.
-pub fn Ledger.usurped_name(self, change: Change) -> (Name, Name)? {
+// `saved` has the references of the drawings that could be read, under their new names.
+pub fn Ledger.usurped_name(self, change: Change, saved: Map<Name, List<Text>>) -> (Name, Name)? {
   for entry in @entries {
     pending = entry.pending
-    for old_name in pending.old_names(pending.seen_references(), change.after) {
+    paths = saved.get(pending.drawing) else pending.seen_references()
+    for old_name in pending.old_names(paths, change.after) {
       arrival = @arrivals.get(old_name.name) else continue
       if change.move.fills(old_name.name) and arrival > old_name.since {
         return (old_name.name, pending.drawing)

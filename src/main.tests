@@ -327,6 +327,46 @@ test "a name is kept for a reference that was saved after the name had been give
   })
 }
 
+test "a name stays kept, and its reference reported, while the editor is halfway through a save"
+    with scenarios {
+  with_project(() => {
+    _ = start_editing("sheet.dxf", "add=grid.dxf save stay")
+    expect run_command("mv grid.dxf axes.dxf").exit_code == 0
+    if each(true, false) {
+      write_file(".held-1.sheet.dxf", "999\n")
+    } else {
+      remove_file(".held-1.sheet.dxf")
+    }
+
+    expect run_command("apply") == CommandResult {}
+    expect not can_create("grid.dxf")
+    expect run_command("status").stdout.contains("\n  grid.dxf -> axes.dxf\n")
+  })
+}
+
+test "a name is free once the holder has taken out the reference that it added" with scenarios {
+  with_project(() => {
+    _ = start_editing("sheet.dxf", "add=grid.dxf save stay")
+    expect run_command("mv grid.dxf axes.dxf").exit_code == 0
+    write_file(".held-1.sheet.dxf", drawing("sheet", ["plans/east.dxf"]))
+    write_file("new.dxf", drawing("new"))
+    expect run_command("mv new.dxf grid.dxf").exit_code == 0
+  })
+}
+
+test "a kept name outlasts a power cut" with scenarios {
+  with_project(() => {
+    _ = start_editing("plans/west.dxf", "stay")
+    _ = start_editing("sheet.dxf", "stay")
+    (command, old_name) =
+      each(("mv grid.dxf axes.dxf", "grid.dxf"), ("mv plans floors", "plans/east.dxf"))
+    expect run_command(command).exit_code == 0
+    power_loss()
+    expect not can_create(old_name)
+    expect run_command("apply").exit_code == 0 and can_create(old_name)
+  })
+}
+
 test "a holder's reference isn't taken to mean a drawing that was made later, somewhere else"
     with scenarios {
   with_project(() => {

@@ -49,12 +49,6 @@ pub fn move(project: Project, move: Move, edit report: Report) {
     fail Refusal { message: "{path_of(drawing)} refers to {path}, and can't hold its new path" }
   }
 
-  if after.usurped_name(change) is some((name, user)) {
-    fail Refusal {
-      message: "{path_of(name)} is kept from new drawings while {path_of(user)} still uses it",
-    }
-  }
-
   check_other_programs(project, after, change)
   if found.placeholders.has(move.to) { placeholders.lift(project, move.to) }
   journal.make_move(project, before, change, after) catch e {
@@ -222,7 +216,18 @@ fn with_slips(project: Project, before: Ledger, found: Survey, change: Change) -
     if look.references is some(paths) { saved[drawing] = paths }
   }
 
-  ledger.after(change, saved)
+  after = ledger.after(change, saved)
+  check_kept_names(after, saved, change)
+  after
+}
+
+fn check_kept_names(after: Ledger, saved: Map<Name, List<Text>>, change: Change) {
+  moved = Map.of_pairs(saved.map((drawing, paths) => (change.move.carry(drawing), paths)))
+  if after.usurped_name(change, moved) is some((name, user)) {
+    fail Refusal {
+      message: "{path_of(name)} is kept from new drawings while {path_of(user)} still uses it",
+    }
+  }
 }
 
 fn check_links(links: Links, pending: Pending, paths: [Text], change: Change) {

@@ -70,9 +70,14 @@ pub fn references_in(project: Project, drawing: [Text]) -> List<Text> {
 // Returns the references in a drawing, and those that its holder has saved so far.
 pub fn saved_references(project: Project, entry: Entry) -> List<Text> {
   var paths = Set.of(references_in(project, entry.pending.drawing))
-  for name in working_copy.find_all(project, entry) {
-    // The editor may be halfway through a save, whose references a later look will see.
-    paths.extend(references_in(project, name) catch Unreadable(_) { continue })
+  copies = working_copy.find_all(project, entry)
+
+  // If the editor is halfway through a save, what the slips saw of its work still counts.
+  if entry.hold is not none and copies.is_empty() { paths.extend(entry.pending.seen_references()) }
+  for name in copies {
+    paths.extend(references_in(project, name) catch Unreadable(_) {
+      entry.pending.seen_references()
+    })
   }
 
   paths.keys()
