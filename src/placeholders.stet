@@ -37,9 +37,23 @@ pub fn kind_of(project: Project, entry: io.Entry) -> Kind? {
 
 // Returns the placeholders that keep these files' names, given what's really in the project.
 pub fn needed(kept: [Name], files: Map<Name, Size>, folders: Set<Name>) -> Map<Name, Kind> {
+  // Something is in the way of a new drawing under each of the names.
+  claim every name in kept { name.is_empty() or is_blocked(name, result, files, folders) }
+
+  // A placeholder is only on the way to a kept name, and never where something real is.
+  claim every place, _ in result { is_justified(place, kept, files, folders) }
+
   var wanted = Map<Name, Kind>()
-  for name in kept {
-    for size in 1..=name.size {
+  for index, name in kept {
+    invariant every done in kept[..index] {
+      done.is_empty() or is_blocked(done, wanted, files, folders)
+    }
+
+    invariant every place, _ in wanted { is_justified(place, kept, files, folders) }
+
+    for size in 1..name.size + 1 {
+      invariant size == 1 or folders.has(name[..size - 1])
+
       start = copy name[..size]
       if folders.has(start) { continue }
       if not files.has(start) {
@@ -65,3 +79,23 @@ pub fn place(project: Project, name: Name, kind: Kind) {
 }
 
 pub fn lift(project: Project, name: Name) { project.folder.remove(path_of(name)) }
+
+// Whether a folder has the name, or a file or a placeholder is at it or on the way to it.
+pub spec fn is_blocked(
+  name: Name,
+  wanted: Map<Name, Kind>,
+  files: Map<Name, Size>,
+  folders: Set<Name>,
+) -> Bool {
+  folders.has(name)
+    or any size in 1..=name.size { files.has(name[..size]) or wanted.has(name[..size]) }
+}
+
+pub spec fn is_justified(
+  place: Name,
+  kept: [Name],
+  files: Map<Name, Size>,
+  folders: Set<Name>,
+) -> Bool {
+  not files.has(place) and not folders.has(place) and any name in kept { place.is_prefix_of(name) }
+}

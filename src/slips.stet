@@ -263,8 +263,25 @@ pub data OldName { name: Name, since: Size }
 
 // Returns the old names that these references of the drawing's use.
 pub fn Pending.old_names(self, paths: [Text], layout: Layout) -> List<OldName> {
+  claim every path in paths {
+    if name_left_behind(self, path, layout) is some(name) {
+      any kept in result { kept.name == name }
+    }
+  }
+
+  claim result.is_empty() or any path in paths { name_left_behind(self, path, layout) is not none }
+
   var found = List<OldName>()
-  for path in paths {
+  for index, path in paths {
+    invariant every done in paths[..index] {
+      if name_left_behind(self, done, layout) is some(name) {
+        any kept in found { kept.name == name }
+      }
+    }
+
+    invariant found.is_empty()
+      or any done in paths { name_left_behind(self, done, layout) is not none }
+
     correction = @correct(path, layout) else continue
     (original, target) = (correction.original, correction.target)
     if correction.path == path or original == target or not layout.files.has(target.down) {
@@ -317,6 +334,8 @@ pub fn Slip.has_seen(self, path: Str) -> Bool {
   paths.any(seen => seen == path)
 }
 
+// What follows says what the claims above mean.
+
 spec fn from_the_root(place: Route, top: [Text]) -> [Text] {
   top[..max(top.size - place.ups, 0)] + place.down
 }
@@ -335,6 +354,13 @@ pub spec fn is_unharmed(drawing: Name, path: Str, change: Change) -> Bool {
     and reach(path, folder_of(change.move.carry(drawing)), change.before.top) is some(now)
     and now.ups == place.ups
     and now.down == if place.ups > 0 { place.down } else { carried(change.move, place.down) }
+}
+
+// The name that a reference was written for, if it awaits a correction and its file has moved.
+pub spec fn name_left_behind(pending: Pending, path: Str, layout: Layout) -> [Text]? {
+  correction = try pending.correct(path, layout)
+  has_moved = correction.target != correction.original and layout.files.has(correction.target.down)
+  if has_moved and correction.path != path { correction.original.down } else { none }
 }
 
 // Whether the slips are up to date with the references that were saved at the last of them.
