@@ -9,6 +9,11 @@ test "only the records that link to files hold references" {
   expect references(concat([byte_order_mark, drawing(sample)])) == ["a.dxf", "b.png"]
 }
 
+test "xrefs, images and each kind of underlay are references" {
+  record = each("BLOCK", "IMAGEDEF", "PDFDEFINITION", "DWFDEFINITION", "DGNDEFINITION")
+  expect references(drawing("0|{record}|1|a|0|EOF")) == ["a"]
+}
+
 test "a value that looks like a code isn't taken for one" {
   expect references(drawing("0|TEXT|8|0|2|BLOCK|1|a.dxf|0|EOF")) == []
 }

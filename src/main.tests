@@ -506,6 +506,31 @@ fn save_and_exit(program: HostProcess) {
   wait(1s)
 }
 
+test "a drawing that's locked at any moment of a move isn't written to until it's free"
+    with scenarios {
+  set_time_limit(120s)
+  operation = each(1..=260)
+  with_project(() => {
+    (moved, locked) = sim.pause_at_file_operation(
+      operation,
+      5s,
+      () => run_command("mv grid.dxf axes.dxf"),
+      _ => (start_flock("plans/east.dxf"), read_file("plans/east.dxf")),
+    )
+
+    if operation == 260 { expect locked is none }
+    expect moved.exit_code == 0
+    if locked is some((program, contents)) and program.stdout() == "locked\n" {
+      expect read_file("plans/east.dxf") == contents
+    }
+
+    if locked is some((program, _)) { program.signal(:kill) }
+    wait(1s)
+    expect run_command("apply").exit_code == 0
+    expect_settled()
+  })
+}
+
 test "renames at the same time act as if one came after the other" with scenarios {
   set_time_limit(120s)
   with_project(() => check_concurrent(swap, each("mv plans floors", swap, "status")))
@@ -524,6 +549,26 @@ test "whatever fails during a rename and its recovery, apply finishes it" with s
     expect run_command("apply").exit_code == 0
     expect_settled()
     if exit_code is 0 | 3 { expect title_at("plans/east.dxf") != "east" }
+  })
+}
+
+test "whatever fails during a rename, a holder's reference is reported exactly while it's pending"
+    with scenarios {
+  set_time_limit(120s)
+  with_project(() => {
+    ann = start_editing("sheet.dxf", "add=grid.dxf save stay")
+    _ = simulate(() => run_command("mv grid.dxf axes.dxf"))
+
+    // If the fault ended the editor, its holder now applies the slip.
+    wait(10s)
+    is_pending = title_at("axes.dxf") == "grid" and reached_by("sheet") != ["east", "grid"]
+    expect run_command("status").stdout.contains("\n  grid.dxf -> axes.dxf\n") == is_pending
+    expect run_command("apply").exit_code == 0
+    if is_pending and ann.exit_code() is none { expect not can_create("grid.dxf") }
+    ann.signal(:term)
+    _ = ann.wait_for_exit(10m)
+    expect run_command("apply").exit_code == 0
+    expect_settled(["east", "grid"])
   })
 }
 

@@ -39,11 +39,12 @@ fn fake_editor() -> u8 {
   }
 }
 
-// A program that takes an flock on a file, and keeps it until it's stopped.
+// A program that takes an flock on a file if it's free, and keeps it until it's stopped.
 fn fake_flock() -> u8 {
   {
     file = io.Folder.open_to_edit(".").open("{Env.args()[0]}")
-    file.lock()
+    file.lock(wait: 0s)
+    io.write_stdout("locked\n")
     _ = tasks.sleep(24h)
     _ = take file
     0

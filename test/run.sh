@@ -116,6 +116,15 @@ slips apply
 expect_line plans/a.dxf edited
 expect_line plans/a.dxf ../axes.dxf
 
+echo "A drawing that's open for writing is left alone too."
+new_project
+exec 3>> plans/a.dxf
+slips mv grid.dxf axes.dxf 3>&-
+expect_line plans/a.dxf ../grid.dxf
+exec 3>&-
+slips apply
+expect_line plans/a.dxf ../axes.dxf
+
 echo "Holders come and go while names are swapped."
 new_project
 printf '999\nother\n0\nEOF\n' > other.dxf
