@@ -50,13 +50,11 @@ pub fn make_move(project: Project, before: Ledger, change: Change, after: Ledger
   proved require every entry in after.entries { entry.pending.slips.last()?.move == change.move }
   claim before rename(_, made) { made == change.move and store returned _ }
 
+  // With nothing at either name, the move would look as if it had been made.
   move = change.move
-  step: Step = :moving(Moving {
-    move,
-    from_inode: inode_at(project, move.from),
-    to_inode: inode_at(project, move.to),
-    after,
-  })
+  from_inode =
+    inode_at(project, move.from) else fail project.folder.error(path_of(move.from), :missing)
+  step: Step = :moving(Moving { move, from_inode, to_inode: inode_at(project, move.to), after })
 
   store(project, Saved { ledger: before, under_way: step })
   rename(project, move)

@@ -8,8 +8,8 @@ import server/scenarios {
   read_file, remove_file, run_command, write_file,
 }
 import ./scenes {
-  all_paths, can_create, drawing, finish, prints, reached_by, refuses, save_in_place, start_editing,
-  start_flock, title_at, with_project,
+  all_paths, can_create, drawing, finish, path_with_title, prints, reached_by, refuses,
+  save_in_place, start_editing, start_flock, title_at, with_project,
 }
 
 test "commands need a project" with scenarios {
@@ -47,6 +47,14 @@ test "a move corrects the free drawings that it concerns, and no others" with sc
     expect read_file("plans/axes.dxf") == drawing("grid") and read_file("grid.dxf") is none
     expect read_file("plans/west.dxf") == drawing("west", ["axes.dxf", "east.dxf"])
     expect run_command("status") == prints(["no reference awaits anyone"])
+  })
+}
+
+test "a drawing is corrected however deep it lies" with scenarios {
+  with_project(() => {
+    write_file("a/b/c/d/e/f/deep.DXF", drawing("deep", ["../../../../../../grid.dxf"]))
+    expect run_command("mv grid.dxf a/b/grid.dxf").exit_code == 0
+    expect read_file("a/b/c/d/e/f/deep.DXF") == drawing("deep", ["../../../../grid.dxf"])
   })
 }
 
@@ -241,6 +249,50 @@ test "work is set aside if the drawing was changed or removed behind the holder'
   })
 }
 
+test "no other drawing takes the name, and so the slips, of a held one that's missing"
+    with scenarios {
+  with_project(() => {
+    _ = start_editing("sheet.dxf", "stay")
+    remove_file("sheet.dxf")
+    expect run_command("mv grid.dxf sheet.dxf")
+      == refuses("sheet.dxf is missing, and still has slips")
+  })
+}
+
+test "a holder doesn't write to a locked drawing that has replaced its own" with scenarios {
+  with_project(() => {
+    ann = start_editing("sheet.dxf", "wait")
+    expect run_command("mv plans floors").exit_code == 0
+    expect can_create("sheet.dxf", drawing("sheet", ["plans/west.dxf"]))
+    _ = start_flock("sheet.dxf")
+    expect finish(ann).exit_code == 1
+    expect read_file("sheet.dxf") == drawing("sheet", ["plans/west.dxf"])
+  })
+}
+
+test "an editor's latest save is kept, though it went by a full path into another folder"
+    with scenarios {
+  with_project(() => {
+    write_file("floors/note.txt", "")
+    ann = start_editing("plans/east.dxf", "add=west.dxf save wait")
+    expect run_command("swap plans floors").exit_code == 0
+    write_file("plans/.held-1.east.dxf", drawing("east", ["../grid.dxf", "../sheet.dxf"]))
+    expect finish(ann).exit_code == 0
+    expect reached_by("east") == ["grid", "sheet"]
+    expect not all_paths().any(path => path.contains("held-"))
+  })
+}
+
+test "status shows a working copy that no hold accounts for" with scenarios {
+  with_project(() => {
+    write_file(".held-7.sheet.dxf", drawing("sheet"))
+    expect run_command("status") == prints([
+      "no reference awaits anyone",
+      "stray: .held-7.sheet.dxf is a working copy that no hold accounts for",
+    ])
+  })
+}
+
 test "numbered slips lie beside the locked drawing, and follow it until they're applied"
     with scenarios {
   with_project(() => {
@@ -309,6 +361,58 @@ test "an older drawing may take a kept name, but a new one may not" with scenari
     expect read_file("plans/east.dxf") == drawing("east", ["../sheet.dxf"])
     expect read_file("sheet.dxf") == drawing("grid")
     expect run_command("swap new.dxf grid.dxf").exit_code == 0
+  })
+}
+
+test "a drawing is new only if it came after the name was last given up" with scenarios {
+  with_project(() => {
+    _ = start_editing("plans/west.dxf", "stay")
+    expect run_command("mv grid.dxf axes.dxf").exit_code == 0
+    expect run_command("mv plans floors").exit_code == 0
+    write_file("new.dxf", drawing("new"))
+    expect run_command("mv axes.dxf grid.dxf").exit_code == 0
+    expect run_command("swap new.dxf grid.dxf").exit_code == 0
+    expect run_command("swap grid.dxf floors/east.dxf").exit_code == 0
+  })
+}
+
+test "a name stays kept, and its reference reported, while the drawing can't be read"
+    with scenarios {
+  with_project(() => {
+    _ = start_flock("plans/east.dxf")
+    expect run_command("mv grid.dxf axes.dxf").exit_code == 0
+    save_in_place("plans/east.dxf", "999\n")
+    write_file("new.dxf", drawing("new"))
+    expect run_command("mv new.dxf grid.dxf").exit_code == 1
+    expect run_command("status") == prints([
+      "plans/east.dxf: slip 1, held by another program",
+      "  ../grid.dxf -> ../axes.dxf",
+      "kept: the old name grid.dxf",
+    ])
+  })
+}
+
+test "a name is kept again if the move that was to take it fails" with scenarios {
+  set_time_limit(120s)
+  operation = each(1..=260)
+  with_project(() => {
+    write_file("note.txt", "")
+    write_file("logo.png", "")
+    _ = start_editing("sheet.dxf", "add=logo.png save stay")
+    expect run_command("mv logo.png old.png").exit_code == 0
+    (moved, removed) = sim.pause_at_file_operation(
+      operation,
+      5s,
+      () => run_command("mv note.txt logo.png"),
+      _ => remove_file("note.txt"),
+    )
+
+    if operation == 260 { expect removed is none }
+    if moved.exit_code == 0 {
+      expect read_file("logo.png") == ""
+    } else {
+      expect not can_create("logo.png")
+    }
   })
 }
 
@@ -430,9 +534,12 @@ test "a move that would break a reference through a symbolic link is refused" wi
       .run_function(() => file_details.make_symlink("plans", "latest") catch e { panic("{e}") })
     write_file("cover.dxf", drawing("cover", ["latest/west.dxf"]))
     expect run_command("status") == prints(["no reference awaits anyone"])
-    expect run_command("mv plans/west.dxf west.dxf") == refuses(
-      "cover.dxf reaches latest/west.dxf through a symbolic link, which this would break"
-    )
+    refusal =
+      refuses("cover.dxf reaches latest/west.dxf through a symbolic link, which this would break")
+    expect run_command("mv plans/west.dxf west.dxf") == refusal
+    ann = start_editing("cover.dxf", "wait")
+    expect run_command("mv plans/west.dxf west.dxf") == refusal
+    expect finish(ann).exit_code == 0
     expect run_command("mv cover.dxf latest/cover.dxf").exit_code == 0
     expect read_file("plans/cover.dxf") == drawing("cover", ["../latest/west.dxf"])
   })
@@ -531,6 +638,33 @@ test "a drawing that's locked at any moment of a move isn't written to until it'
   })
 }
 
+test "a save that ignores locks isn't lost to a correction that was made before it" with scenarios {
+  set_time_limit(120s)
+  operation = each(1..=260)
+  with_project(() => {
+    (_, saved) = sim.pause_at_file_operation(
+      operation,
+      5s,
+      () => run_command("mv grid.dxf axes.dxf"),
+      _ => save_unless_installing(),
+    )
+
+    if operation == 260 { expect saved is none }
+    expect run_command("apply").exit_code == 0
+    if saved == true { expect reached_by("east") == ["sheet"] }
+  })
+}
+
+// Once the journal has the step, the last look at the drawing may be past, and then nothing can
+// protect a save.
+fn save_unless_installing() -> Bool {
+  if read_file(".slips/ledger.json") is some(journal) and journal.contains("installing") {
+    return false
+  }
+
+  can_create("plans/east.dxf", drawing("east", ["../sheet.dxf"]))
+}
+
 test "renames at the same time act as if one came after the other" with scenarios {
   set_time_limit(120s)
   with_project(() => check_concurrent(swap, each("mv plans floors", swap, "status")))
@@ -549,6 +683,17 @@ test "whatever fails during a rename and its recovery, apply finishes it" with s
     expect run_command("apply").exit_code == 0
     expect_settled()
     if exit_code is 0 | 3 { expect title_at("plans/east.dxf") != "east" }
+  })
+}
+
+test "an interrupted move is finished even if the drawing has been saved anew since"
+    with scenarios {
+  set_time_limit(120s)
+  with_project(() => {
+    _ = simulate(only: [:crash], () => run_command("mv grid.dxf axes.dxf"))
+    expect can_create(path_with_title("grid"), drawing("grid"))
+    expect run_command("apply").exit_code == 0
+    expect_settled()
   })
 }
 
