@@ -33,8 +33,6 @@ pub fn Change.of(move: Move, before: Layout) -> Change? {
       files.get(carried(move, done)) == if _rest.has(done) { none } else { at }
     }
 
-    invariant files.size + _rest.size() == before.files.size
-
     files[move.carry(file)] = arrival
   }
 

@@ -201,7 +201,6 @@ fn with_slips(project: Project, before: Ledger, found: Survey, change: Change) -
 
   entered = Set.of(before.entries.map(entry => entry.pending.drawing))
   for index, drawing in found.drawings {
-    invariant before.entries.is_prefix_of(ledger.entries) and ledger.last_slip == before.last_slip
     invariant every done in found.drawings[..index] {
       has_entry(ledger, done) or any look_at(_, name) returned look {
         name == done and can_do_without(done, look, change)

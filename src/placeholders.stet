@@ -44,13 +44,7 @@ pub fn needed(kept: [Name], files: Map<Name, Size>, folders: Set<Name>) -> Map<N
   claim every place, _ in result { is_justified(place, kept, files, folders) }
 
   var wanted = Map<Name, Kind>()
-  for index, name in kept {
-    invariant every done in kept[..index] {
-      done.is_empty() or is_blocked(done, wanted, files, folders)
-    }
-
-    invariant every place, _ in wanted { is_justified(place, kept, files, folders) }
-
+  for name in kept {
     for size in 1..name.size + 1 {
       invariant size == 1 or folders.has(name[..size - 1])
 

@@ -148,8 +148,7 @@ fn corrected(contents: [u8], pending: Pending, layout: Layout, edit report: Repo
   drawing = path_of(pending.drawing)
   paths = dxf.references(contents)
   var new_paths = Map<Text, Text>()
-  for index, path in paths {
-    invariant every done in paths[..index] { is_corrected(done, new_paths, pending, layout) }
+  for path in paths {
     invariant every fixed, _ in new_paths { is_corrected(fixed, new_paths, pending, layout) }
 
     correction = pending.correct(path, layout) else continue

@@ -272,16 +272,7 @@ pub fn Pending.old_names(self, paths: [Text], layout: Layout) -> List<OldName> {
   claim result.is_empty() or any path in paths { name_left_behind(self, path, layout) is not none }
 
   var found = List<OldName>()
-  for index, path in paths {
-    invariant every done in paths[..index] {
-      if name_left_behind(self, done, layout) is some(name) {
-        any kept in found { kept.name == name }
-      }
-    }
-
-    invariant found.is_empty()
-      or any done in paths { name_left_behind(self, done, layout) is not none }
-
+  for path in paths {
     correction = @correct(path, layout) else continue
     (original, target) = (correction.original, correction.target)
     if correction.path == path or original == target or not layout.files.has(target.down) {

@@ -1,15 +1,6 @@
 // The steps that lead to `reads_back`.
 part of dxf
 
-// What comes after a line's ending doesn't change the line.
-proof fn line_is_kept(bytes: [u8], later: [u8]) {
-  require bytes.find_or_end('\n') < bytes.size or later.size == 0
-  claim line_size(bytes[..line_size(bytes)] + later) == line_size(bytes)
-  claim first_line(bytes[..line_size(bytes)] + later) == first_line(bytes)
-
-  skip_to_is(bytes[..line_size(bytes)] + later, 0, '\n', bytes.find_or_end('\n'))
-}
-
 // A new path and the old line's ending make a line that holds that path.
 proof fn line_is_replaced(bytes: [u8], path: [u8], later: [u8]) {
   require bytes.find_or_end('\n') < bytes.size and is_one_line(path)
@@ -17,8 +8,6 @@ proof fn line_is_replaced(bytes: [u8], path: [u8], later: [u8]) {
   spec ending = bytes[first_line(bytes).size..line_size(bytes)]
   claim line_size(path + ending + later) == path.size + ending.size
   claim first_line(path + ending + later) == path
-
-  skip_to_is(path + ending + later, 0, '\n', path.size + ending.size - 1)
 }
 
 // The first group reads as it did, apart from any new path, and the rewritten rest comes after it.
@@ -44,15 +33,11 @@ proof fn group_reads_back(rest: [u8], is_linking: Bool, new_paths: Map<Text, Tex
   (start, path) = (line_size(rest), value_of(rest))
   second = rest[start..]
   prove group_size(rest) < rest.size
-  prove second.find_or_end('\n') < second.size
   prove new == rest[..start] + new[start..]
-  line_is_kept(rest, new[start..])
   if is_reference(rest, is_linking) and replaced(path, new_paths) != path {
-    prove new[start..] == replaced(path, new_paths) + second[path.size..line_size(second)] + later
     line_is_replaced(second, replaced(path, new_paths), later)
   } else {
     prove new[start..] == second[..line_size(second)] + later
-    line_is_kept(second, later)
   }
 }
 
@@ -72,7 +57,6 @@ proof fn rest_reads_back(rest: [u8], is_linking: Bool, new_paths: Map<Text, Text
     prove code_of(new) == code_of(rest)
     prove has_group(new) and not is_end(new)
     prove is_reference(new, is_linking) == is_reference(rest, is_linking)
-    prove links_after(new, is_linking) == links_after(rest, is_linking)
   }
 }
 
