@@ -15,16 +15,17 @@
 
 ## Other rules
 - A drawing is locked if a program has an flock on it. It also counts if a program has it open for writing, where Linux can tell. Other kinds of lock file aren't known.
-- A locked drawing gets a slip for every move, since it may have references that aren't saved yet. So does one that can't be read, such as binary DXF, until it's mended or removed.
+- A locked drawing gets a slip for every move, since it may have references that aren't saved yet. So does one that can't be read, such as binary DXF, until it's mended or removed. Whatever references it then has are taken to have been there at the first such slip.
 - The slips beside a drawing are copies of the ledger in .slips. Editing or deleting one changes nothing.
 - `mv` and `swap` also apply any slips that have become free, and `edit` those of its own drawing. `status` changes nothing.
 - A hold lasts until the editor and the programs that it started have ended. SIGTERM and SIGHUP are passed to the editor, and it gets SIGHUP if `slips edit` is killed.
 - A holder's work is set aside as held-N.NAME.unmerged, with a warning, if it isn't a whole drawing, or if something that ignores locks has changed or removed the drawing.
 - A program that locks a drawing by itself has no working copy. The drawing can be moved, but while it's locked no file may take a name that it has had, and so it can't be swapped. If that program saves under the old name, it makes a separate file.
+- If such a program adds a reference to a drawing that a killed holder left in another folder than its working copy, the reference is corrected and reported, but its old name may not be kept.
 - A name is kept only for references that have been saved: from just after the rename, or for one that's saved later, from the next `mv`, `swap`, `edit` or `apply`. The drawing that gave it up may always take it back.
 - A rename is refused if it would add or drop the ending .dxf, give a reference a name with a backslash or a line break, or break a reference that goes through a symbolic link. It makes no folders.
 - Absolute references are left alone. A broken one stays broken, unless a file is moved to its name. Names match exactly: case counts, and DXF's `\U+` escapes aren't decoded, so `status` shows such a reference as broken.
 - A corrected path keeps its kind of slash and a leading `./`. A detour such as a/../b is straightened at the next move.
-- A correction replaces the drawing's file and keeps its permissions. Other hard links keep the old contents.
+- A correction replaces the drawing's file and keeps its permissions. Other hard links keep the old contents, and a program that was waiting for an flock gets it on the old file, where it isn't seen.
 - Hidden files and folders aren't part of the project, and a project can't contain another.
 - A drawing that's moved or removed by other means loses its slips, with a warning.

@@ -247,6 +247,13 @@ fn Pending.folder_before(self, index: Size) -> [Text] {
 // Returns the same slips as they concern a program that edits the drawing's own file, which has
 // moved on while any working copy stayed behind.
 pub fn Pending.in_place(self) -> Pending {
+  claim result.drawing == @drawing
+    and result.edited_at == @drawing
+    and result.slips.size == @slips.size
+  claim every index, slip in @slips {
+    result.slips[index] == Slip { ..slip, edited_at: result.slips[index].edited_at }
+  }
+
   var pending = Pending { ..self, edited_at: @drawing }, name = copy @drawing
   for index in reverse 0..@slips.size {
     move = @slips[index].move
