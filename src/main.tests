@@ -686,6 +686,18 @@ test "whatever fails during a rename and its recovery, apply finishes it" with s
   })
 }
 
+test "a slip or a placeholder that was half written leaves nothing behind" with scenarios {
+  set_time_limit(120s)
+  with_project(() => {
+    ann = start_editing("sheet.dxf", "stay")
+    _ = simulate(only: [:crash], () => run_command("mv plans floors"))
+    ann.signal(:term)
+    _ = ann.wait_for_exit(10m)
+    expect run_command("apply").exit_code == 0
+    expect all_paths().size == 5  // The four drawings and their folder.
+  })
+}
+
 test "an interrupted move is finished even if the drawing has been saved anew since"
     with scenarios {
   set_time_limit(120s)

@@ -6,6 +6,7 @@
 import file_details
 import io
 import ./names { Name, path_of }
+import ./own_files
 import ./project { Project }
 
 pub type Kind = for_file | for_folder
@@ -64,7 +65,12 @@ pub fn needed(kept: [Name], files: Map<Name, Size>, folders: Set<Name>) -> Map<N
 pub fn place(project: Project, name: Name, kind: Kind) {
   path = path_of(name)
   match kind {
-    :for_folder => project.folder.save_new(path, notice)
+    :for_folder => {
+      staged = path_of(own_files.staged(name, 0))
+      project.folder.remove(staged, durable: false)
+      project.folder.stage(path, notice, at: staged)
+      project.folder.rename_new(staged, path)
+    }
     :for_file => {
       folder = project.path.inside(path) else fail project.folder.error(path, :invalid)
       file_details.make_folder(folder, folder_mode)

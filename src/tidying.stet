@@ -38,7 +38,8 @@ fn remove_old_locks(project: Project, ledger: Ledger) {
 }
 
 // Puts each slip beside its drawing, and takes away those that have been applied. The ledger has
-// them all too, so new ones needn't be durable.
+// them all too, so new ones needn't be durable. They're staged, so that a later command can tell
+// and remove one that was half written.
 fn post_slips(project: Project, ledger: Ledger, found: Survey, edit report: Report) {
   var wanted = Map<Name, Text>()
   for entry in ledger.entries {
@@ -62,7 +63,10 @@ fn post_slips(project: Project, ledger: Ledger, found: Survey, edit report: Repo
     (path, contents) = (path_of(name), system.raw_name_bytes(text))
     try_to(edit report, () => {
       if posted.has(name) and project.folder.read(path) == contents { return }
-      project.folder.save(path, contents, durable: false)
+      staged = path_of(own_files.staged(name, 0))
+      project.folder.remove(staged, durable: false)
+      project.folder.stage(path, contents, at: staged, durable: false)
+      project.folder.rename(staged, path, durable: false)
     })
   }
 }
