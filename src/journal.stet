@@ -43,7 +43,7 @@ pub fn recover(project: Project) -> Ledger {
 // Saves a change that doesn't depend on any rename.
 pub fn save(project: Project, ledger: Ledger) { store(project, Saved { ledger }) }
 
-// Makes a move, after which the ledger is `after`. If it fails, `current` tells whether it moved.
+// Makes a move, after which the ledger is `after`. If it fails, `is_made` tells whether it moved.
 pub fn make_move(project: Project, before: Ledger, change: Change, after: Ledger) {
   // The slips are for this move, and no other.
   proved require after.last_slip == before.last_slip + 1
@@ -59,6 +59,14 @@ pub fn make_move(project: Project, before: Ledger, change: Change, after: Ledger
   store(project, Saved { ledger: before, under_way: step })
   rename(project, move)
   wind_up(project, step, after)
+}
+
+// Returns whether a `make_move` that failed has moved anything. It fails if a power cut could still
+// undo the move.
+pub fn is_made(project: Project, before: Ledger, move: Move) -> Bool {
+  if current(project).last_slip == before.last_slip { return false }
+  project.folder.sync_all(folders_of([move.to, move.from]))
+  true
 }
 
 // Has `rename_staged` put staged files in their drawings' places, and strikes those that it did

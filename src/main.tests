@@ -686,6 +686,21 @@ test "whatever fails during a rename and its recovery, apply finishes it" with s
   })
 }
 
+test "a move isn't reported as made while a power cut could still undo it" with scenarios {
+  set_time_limit(120s)
+  syncs = each(0..=40)
+  with_project(() => {
+    main_host().edit_disk((edit disk) => disk.syncs_before_failure = syncs)
+    exit_code = run_command(swap).exit_code
+    main_host().edit_disk((edit disk) => disk.syncs_before_failure = none)
+    power_loss()
+    if syncs == 40 { expect exit_code == 0 }  // So no sync was left out.
+    expect run_command("apply").exit_code == 0
+    expect_settled()
+    if exit_code is 0 | 3 { expect title_at("grid.dxf") == "east" }
+  })
+}
+
 test "a slip or a placeholder that was half written leaves nothing behind" with scenarios {
   set_time_limit(120s)
   with_project(() => {

@@ -52,11 +52,11 @@ pub fn move(project: Project, move: Move, edit report: Report) {
   check_other_programs(project, after, change)
   if found.placeholders.has(move.to) { placeholders.lift(project, move.to) }
   journal.make_move(project, before, change, after) catch e {
-    ledger = journal.current(project) catch _ {
+    is_made = journal.is_made(project, before, move) catch _ {
       fail Refusal { message: "the disk failed, so check whether the names have changed" }
     }
 
-    if ledger.last_slip == before.last_slip {
+    if not is_made {
       tidy(project, journal.recover(project), edit report)
       fail e
     }
