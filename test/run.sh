@@ -116,6 +116,24 @@ slips apply
 expect_line plans/a.dxf edited
 expect_line plans/a.dxf ../axes.dxf
 
+echo "A program that was waiting for a holder's lock then has the drawing."
+new_project
+hold sh -c "touch '$here/ready'; exec sleep 30"
+flock plans/a.dxf ../editor plans/a.dxf &
+locker=$!
+wait_until grep -q -- "-> FLOCK .* $locker " /proc/locks
+slips mv grid.dxf axes.dxf
+rm ../ready
+kill $holder
+wait $holder || [ $? = 143 ]
+wait_until test -e ../ready
+slips mv axes.dxf lines.dxf
+touch ../go
+wait $locker
+slips apply
+expect_line plans/a.dxf edited
+expect_line plans/a.dxf ../lines.dxf
+
 echo "A drawing that's open for writing is left alone too."
 new_project
 exec 3>> plans/a.dxf
