@@ -7,7 +7,7 @@ import server/scenarios {
 import ./model { Drawing, Model, Reference, folder_of }
 import ./scenes {
   all_paths, can_create, drawing, finish, reached_by, save_in_place, start_editing, start_flock,
-  title_at, with_project,
+  start_waiting, show_waiters, title_at, with_project,
 }
 
 // The last two aren't there at first.
@@ -33,6 +33,7 @@ type Deed =
   | release(Title)
   | kill(Title)
   | flock(Title, adds: Title)
+  | queue(Title)
   | unlock(Title)
   | apply
 
@@ -47,6 +48,7 @@ type Stage {
   kept: List<Text> = [],
   holders: Map<Text, Holder> = Map(),
   flocks: Map<Text, HostProcess> = Map(),
+  waiters: Map<Text, HostProcess> = Map(),
 }
 
 // Sets up the scenes' usual project, but with the sheet in a folder of its own.
@@ -101,6 +103,7 @@ fn Stage.play(edit self, deed: Deed) {
     :release(title) => @release(@title(title))
     :kill(title) => @kill(@title(title))
     :flock(title, added) => @flock(@title(title), @title(added))
+    :queue(title) => @queue(@title(title))
     :unlock(title) => @unlock(@title(title))
     :apply => @apply()
   }
@@ -202,6 +205,7 @@ fn Stage.release(edit self, title: Str) {
   @model.wait_of(title).holder = :nobody
   @model.settle(title)
   expect_success(finish(holder.process), holder.warnings + @end_command(), exit_code: 128 + 15)
+  @let_waiter_in(title)
 }
 
 fn Stage.kill(edit self, title: Str) {
@@ -209,6 +213,7 @@ fn Stage.kill(edit self, title: Str) {
   holder.process.signal(:kill)
   wait(1s)
   @model.wait_of(title).holder = :killed
+  @let_waiter_in(title)
 }
 
 fn Stage.flock(edit self, title: Str, added: Str) {
@@ -217,6 +222,24 @@ fn Stage.flock(edit self, title: Str, added: Str) {
   @model.wait_of(title).has_flock = true
   @type_in(title, added)
   @save(title)
+}
+
+// A program waits for the lock of a drawing that's being edited.
+fn Stage.queue(edit self, title: Str) {
+  if not @holders.has(title) or @waiters.has(title) { return }
+  @waiters[title] = start_waiting(@model.path(title))
+  show_waiters(@waiters.keys().map(waited => @model.path(waited)))
+}
+
+// From here on, it has the drawing like any other program with a plain flock.
+fn Stage.let_waiter_in(edit self, title: Str) {
+  program = @waiters.swap_remove(title) else return
+  wait(1s)
+  expect program.stdout() == "locked\n"
+  expect start_flock(@model.path(title)).stdout() == ""
+  show_waiters(@waiters.keys().map(waited => @model.path(waited)))
+  @flocks[title] = program
+  @model.wait_of(title).has_flock = true
 }
 
 fn Stage.unlock(edit self, title: Str) {
@@ -302,7 +325,7 @@ fn pick<T: Copy>(edit rng: random.Rng, choices: [T]) -> T { choices[rng.below(ch
 // Renames and locks are likelier than their ends, so that slips pile up.
 fn draw_deed(edit rng: random.Rng) -> Deed {
   (first, second) = (pick(edit rng, Title.all), pick(edit rng, Title.all))
-  match rng.below(29) {
+  match rng.below(32) {
     0..=5 => :move(first, second, pick(edit rng, FileName.all))
     6..=7 => :move_folder(first, second, pick(edit rng, FolderName.all))
     8..=9 => :swap(first, second)
@@ -315,6 +338,7 @@ fn draw_deed(edit rng: random.Rng) -> Deed {
     19..=20 => :create(first, pick(edit rng, FileName.all))
     21..=24 => :type_in(first, second)
     25..=27 => :save(first)
+    28..=30 => :queue(first)
     else => :apply
   }
 }

@@ -9,7 +9,7 @@ import server/scenarios {
 }
 import ./scenes {
   all_paths, can_create, drawing, finish, path_with_title, prints, reached_by, refuses,
-  save_in_place, start_editing, start_flock, title_at, with_project,
+  save_in_place, show_waiters, start_editing, start_flock, start_waiting, title_at, with_project,
 }
 
 test "commands need a project" with scenarios {
@@ -760,6 +760,26 @@ test "whatever fails as a holder exits, its work is kept and its slips are appli
     expect run_command("apply").exit_code == 0
     expect_settled(["east", "grid"])
     expect not all_paths().any(path => path.contains("held-") or path.contains(".slip"))
+  })
+}
+
+test "and so they are if a program is waiting for its lock" with scenarios {
+  set_time_limit(120s)
+  with_project(() => {
+    ann = start_editing("sheet.dxf", "add=grid.dxf save wait")
+    expect run_command(swap).exit_code == 0
+    waiter = start_waiting("sheet.dxf")
+    show_waiters(["sheet.dxf"])
+    simulate(() => {
+      ann.signal(:term)
+      _ = ann.wait_for_exit(10m)
+    })
+
+    waiter.signal(:kill)
+    wait(1s)
+    expect run_command("apply").exit_code == 0
+    expect_settled(["east", "grid"])
+    expect all_paths().size == 5  // The four drawings and their folder.
   })
 }
 

@@ -39,11 +39,11 @@ fn fake_editor() -> u8 {
   }
 }
 
-// A program that takes an flock on a file if it's free, and keeps it until it's stopped.
-fn fake_flock() -> u8 {
+// A program that takes an flock on a file, and keeps it until it's stopped.
+fn fake_flock(patience: Duration) -> u8 {
   {
     file = io.Folder.open_to_edit(".").open("{Env.args()[0]}")
-    file.lock(wait: 0s)
+    file.lock(wait: patience)
     io.write_stdout("locked\n")
     _ = tasks.sleep(24h)
     _ = take file
@@ -54,7 +54,11 @@ fn fake_flock() -> u8 {
 }
 
 fn other_program(name: Str) -> u8 {
-  if name == "flock" { fake_flock() } else { fake_editor() }
+  match name {
+    "flock" => fake_flock(patience: 0s)
+    "queue" => fake_flock(patience: forever)
+    else => fake_editor()
+  }
 }
 
 // A simulated child has no working folder of its own, so the editor searches for its file.
@@ -76,6 +80,27 @@ pub fn start_flock(path: Str) -> HostProcess {
   process = start_command(path, program: "flock")
   wait(1s)
   process
+}
+
+// Starts such a program on a drawing that somebody has, so that it has to wait.
+pub fn start_waiting(path: Str) -> HostProcess {
+  process = start_command(path, program: "queue")
+  wait(1s)
+  expect process.stdout() == ""
+  process
+}
+
+// A simulated machine has no /proc, so this lists the drawings that programs are waiting for.
+pub fn show_waiters(paths: [Text]) {
+  lines = paths.map(path => "1: -> FLOCK  ADVISORY  WRITE 77 00:01:{inode_at(path)} 0 EOF\n")
+  main_host().edit_disk((edit disk) => disk.write_file("/proc/locks", lines.join("")))
+}
+
+fn inode_at(path: Str) -> Int {
+  main_host().run_function(() => {
+    stat = io.Folder.open_to_read(".").stat(path) catch e { panic("{e}") }
+    (stat else panic("there's no {path}")).inode
+  })
 }
 
 // Saves a file as such a program does, without replacing it, so that its lock stays on it.
