@@ -4,6 +4,7 @@
 - **Which file format is a drawing?** The spec names none. Here it's text DXF. Any other file, such as a DWG or a picture, can be renamed and referred to, but references inside it aren't seen.
 - **Which drawings are "unrelated" and "new"?** Swapping names needs one drawing to take another's old name. So a drawing that was already in the project when the name was given up may take it, and one that arrived later may not.
 - **What does a reference mean if the holder adds it while names are changing?** Nobody can see when it was typed. It's read by the names as they stood when it was first seen saved, or else by the latest earlier names under which it reaches a file. If it could mean two files, the holder is told. One that's spelled just like an earlier reference in that drawing is taken to mean the same file, with no warning.
+- **Must a correction keep the drawing's own file?** It replaces the file, so that no crash can leave half a drawing, and puts the old one back for a program that's waiting for its lock. A program still locks an old file, unseen, if it tries one open file over and over, starts to wait in the instant of the replacement, or is waiting when the command is killed. Writing in place would end that, but a crash could then leave a drawing torn until `slips apply`.
 
 ## Rules that must always hold
 1. Once its slips are applied, every reference reaches the drawing that it originally meant, through any chain of moves and swaps.
@@ -26,6 +27,7 @@
 - A rename is refused if it would add or drop the ending .dxf, give a reference a name with a backslash or a line break, or break a reference that goes through a symbolic link. It makes no folders.
 - Absolute references are left alone. A broken one stays broken, unless a file is moved to its name. Names match exactly: case counts, and DXF's `\U+` escapes aren't decoded, so `status` shows such a reference as broken.
 - A corrected path keeps its kind of slash and a leading `./`. A detour such as a/../b is straightened at the next move.
-- A correction replaces the drawing's file and keeps its permissions. Other hard links keep the old contents, and a program that was waiting for an flock gets it on the old file, where it isn't seen.
+- A correction replaces the drawing's file and keeps its permissions. Other hard links keep the old contents.
+- A program that's waiting for an flock gets it on the corrected drawing, if /proc/locks shows it waiting. If the file has other hard links, it gets the old one, with a warning.
 - Hidden files and folders aren't part of the project, and a project can't contain another.
 - A drawing that's moved or removed by other means loses its slips, with a warning.

@@ -3,7 +3,7 @@ stet 55 sha384:26ddffcae810c9e652173bd82c143449b901fbec22662ef3d37be99e9c436ea6b
 // All that this program may access.
 limits src/main.stet
   may edit $--project, .
-  // This shows which program has locked a drawing.
+  // This shows which programs have locked a drawing, or are waiting to.
   may read /proc
   // The user chooses the editor, and its arguments.
   may run anything

@@ -71,7 +71,12 @@ pub fn is_made(project: Project, before: Ledger, move: Move) -> Bool {
 
 // Has `rename_staged` put staged files in their drawings' places, and strikes those that it did
 // from the ledger.
-pub fn install(project: Project, edit ledger: Ledger, installs: [Install], rename_staged: fn()) {
+pub fn install(
+  project: Project,
+  edit ledger: Ledger,
+  installs: [Install],
+  rename_staged: fn() fails io.Error,
+) {
   // A staged file that a power cut took away would look as if it had been installed.
   staged = installs.map(install => install.staged)
   project.folder.sync_all(staged.map(name => path_of(name)) + folders_of(staged))

@@ -54,6 +54,15 @@ fn locking_program(project: Project, name: [Text]) -> Text? {
   }
 }
 
+// Returns the inodes of the files that programs are waiting to lock, as far as the kernel shows.
+pub fn awaited_inodes() -> Set<Int> {
+  listing = io.read_text("/proc/locks") catch io.Error { reason: :missing | :denied, .. } { "" }
+  Set.of(listing.lines().filter_map(line => {
+    [_, "->", "FLOCK", _, _, _, file, _, _] = line.words().list() else return none
+    (try file.cut_last(':').1).to_int()
+  }))
+}
+
 // A line of /proc/locks looks like "1: FLOCK  ADVISORY  WRITE 4321 fe:00:1234 0 EOF", with the
 // disk's two numbers in hexadecimal. A process that's waiting has "->" after the first word.
 fn locking_pid(listing: Str, device: Int, inode: Int) -> Int? {

@@ -8,7 +8,7 @@ import server/scenarios {
   read_file, remove_file, run_command, write_file,
 }
 import ./scenes {
-  all_paths, can_create, drawing, finish, path_with_title, prints, reached_by, refuses,
+  all_paths, can_create, drawing, finish, hard_link, path_with_title, prints, reached_by, refuses,
   save_in_place, show_waiters, start_editing, start_flock, start_waiting, title_at, with_project,
 }
 
@@ -267,6 +267,18 @@ test "a holder doesn't write to a locked drawing that has replaced its own" with
     _ = start_flock("sheet.dxf")
     expect finish(ann).exit_code == 1
     expect read_file("sheet.dxf") == drawing("sheet", ["plans/west.dxf"])
+  })
+}
+
+test "a waiting program's file isn't rewritten if it has other hard links" with scenarios {
+  with_project(() => {
+    hard_link("sheet.dxf", "sheet.bak")
+    ann = start_editing("sheet.dxf", "add=grid.dxf save wait")
+    _ = start_waiting("sheet.dxf")
+    show_waiters(["sheet.dxf"])
+    expect finish(ann).stderr.contains("waiting for sheet.dxf will lock an old copy")
+    expect read_file("sheet.dxf") == drawing("sheet", ["plans/east.dxf", "grid.dxf"])
+    expect read_file("sheet.bak") == drawing("sheet", ["plans/east.dxf"])
   })
 }
 

@@ -13,6 +13,9 @@ const max_stem_bytes = 200
 // A new version of a drawing is written beside it, so that one rename can install it.
 pub fn staged(drawing: [Text], index: Size) -> Name { beside(drawing, "{staged_prefix}{index}") }
 
+// A second name for the file that a staged one replaces. It's cleared away as a staged one is.
+pub fn spare(staged_name: [Text]) -> Name { beside(staged_name, "{last_of(staged_name)}-old") }
+
 pub fn is_staged(file_name: Str) -> Bool { file_name.starts_with(staged_prefix) }
 
 // The name ends as the drawing's does, since editors go by that.

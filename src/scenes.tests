@@ -1,4 +1,5 @@
 // Helpers for the tests that run the real main on a simulated machine.
+import file_details
 import io
 import tasks
 import server/scenarios {
@@ -112,6 +113,12 @@ fn overwrite(path: Str, contents: Str) {
   file = io.Folder.open_to_edit(".").open_to_write(path)
   file.resize(0)
   file.write_at(0, contents)
+}
+
+pub fn hard_link(from: Str, at: Str) {
+  main_host().run_function(() => {
+    file_details.make_hard_link_in(io.Folder.open_to_edit("."), from, at) catch e { panic("{e}") }
+  })
 }
 
 pub fn finish(process: HostProcess) -> CommandResult {

@@ -13,6 +13,7 @@ import ./report { Report, failure_of }
 import ./slips { Pending }
 import ./survey { survey }
 import ./tidying { tidy }
+import ./waiters
 import ./working_copy
 
 // Drawings are corrected in batches, which share their syncs. Each keeps a file open for its lock.
@@ -180,22 +181,35 @@ spec fn is_corrected(
 }
 
 fn install_all(project: Project, edit ledger: Ledger, prepared: [Prepared], edit report: Report) {
+  var to_restore = List<Install>()
   journal.install(project, edit ledger, prepared.map(drawing => drawing.install), () => {
+    awaited = locks.awaited_inodes()
     for drawing in prepared {
-      replace_drawing(project, drawing) catch e {
+      has_waiter = drawing.replaces is some(file) and awaited.has(file.inode)
+      replace_drawing(project, drawing, has_waiter) catch e {
         report.warnings.push(not_corrected(drawing.install.drawing, e.unquoted()))
         continue
       }
 
+      if has_waiter { to_restore.push(drawing.install) }
       report.lines.append(drawing.report.lines)
       report.warnings.append(drawing.report.warnings)
     }
   })
+
+  for install in to_restore {
+    if failure_of(() => waiters.restore_old_file(project, install)) is some(reason) {
+      report.warnings.push(
+        "the program that's waiting for {path_of(install.drawing)} will lock an old copy, and should be started again: {reason}"
+      )
+    }
+  }
 }
 
-fn replace_drawing(project: Project, drawing: Prepared) {
+fn replace_drawing(project: Project, drawing: Prepared, has_waiter: Bool) {
   read_at = drawing.replaces else return
   path = path_of(drawing.install.drawing)
+  if has_waiter { waiters.keep_old_file(project, drawing.install) }
 
   // A program that takes no lock may have saved the drawing since it was read.
   if project.folder.stat(path) != read_at { fail project.folder.error(path, :changed) }
