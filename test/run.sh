@@ -143,6 +143,18 @@ exec 3>&-
 slips apply
 expect_line plans/a.dxf ../axes.dxf
 
+echo "So is one that was opened for writing during a hold, and neither's work is lost."
+new_project
+hold ../editor
+exec 3<> plans/a.dxf
+touch ../go
+wait $holder || [ $? = 3 ]
+printf '999\nthird' >&3
+exec 3>&-
+expect_line plans/a.dxf third
+slips apply || [ $? = 3 ]
+expect_line plans/held-1.a.dxf.unmerged edited
+
 echo "Holders come and go while names are swapped."
 new_project
 printf '999\nother\n0\nEOF\n' > other.dxf
