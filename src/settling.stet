@@ -207,6 +207,14 @@ fn install_all(project: Project, edit ledger: Ledger, prepared: [Prepared], edit
 }
 
 fn replace_drawing(project: Project, drawing: Prepared, has_waiter: Bool) {
+  // No file is replaced under a program that's writing to it, unless that's waiting for its lock.
+  claim before io.Folder.rename(_, _, replaced, _, _) {
+    has_waiter
+      or last io.Folder.is_open_for_writing(_, asked) returned is_open
+        and asked == replaced
+        and is_open != true
+  }
+
   read_at = drawing.replaces else return
   path = path_of(drawing.install.drawing)
   if has_waiter { waiters.keep_old_file(project, drawing.install) }
