@@ -217,7 +217,11 @@ fn replace_drawing(project: Project, drawing: Prepared, has_waiter: Bool) {
 
   read_at = drawing.replaces else return
   path = path_of(drawing.install.drawing)
-  if has_waiter { waiters.keep_old_file(project, drawing.install) }
+  if has_waiter {
+    waiters.keep_old_file(project, drawing.install)
+  } else if project.folder.is_open_for_writing(path) is some(true) {
+    fail project.folder.error(path, :busy)
+  }
 
   // A program that takes no lock may have saved the drawing since it was read.
   if project.folder.stat(path) != read_at { fail project.folder.error(path, :changed) }
