@@ -295,6 +295,18 @@ test "an editor's latest save is kept, though it went by a full path into anothe
   })
 }
 
+test "so it is if that folder has then been renamed" with scenarios {
+  with_project(() => {
+    write_file("floors/note.txt", "")
+    ann = start_editing("plans/east.dxf", "wait")
+    expect run_command("swap plans floors").exit_code == 0
+    write_file("plans/.held-1.east.dxf", drawing("east", ["../grid.dxf", "../sheet.dxf"]))
+    expect run_command("mv plans notes").exit_code == 0
+    expect finish(ann).exit_code == 0
+    expect reached_by("east") == ["grid", "sheet"]
+  })
+}
+
 test "status shows a working copy that no hold accounts for" with scenarios {
   with_project(() => {
     write_file(".held-7.sheet.dxf", drawing("sheet"))
