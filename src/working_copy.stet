@@ -9,6 +9,7 @@ import ./names { Name, path_of }
 import ./own_files
 import ./project { Project }
 import ./report { Report }
+import ./slips { Pending }
 
 pub fn digest(contents: [u8]) -> Text { codec.hex(sha256.sha256(contents)) }
 
@@ -22,13 +23,24 @@ pub fn create(project: Project, entry: Entry, contents: [u8]) {
 // editor saves by a full path, and another folder has since taken its folder's name.
 pub fn find_all(project: Project, entry: Entry) -> List<Name> {
   if entry.hold is none { return [] }
-  pending = entry.pending
   var found = List<(system.FileTime, Name)>()
-  for name in Set.of([pending.edited_at] + pending.slips.map(slip => slip.edited_at)) {
+  for name in possible_places(entry.pending) {
     if project.folder.stat(path_of(name)) is some(stat) { found.push((stat.modified, name)) }
   }
 
   found.sorted_by(((modified, _)) => modified).map(((_, name)) => name)
+}
+
+// The editor may save under any name that its copy has had, and that save then goes wherever its
+// folder does.
+fn possible_places(pending: Pending) -> List<Name> {
+  var had = Set<Name>(), carried_to = Set<Name>()
+  for slip in pending.slips {
+    had.add(slip.edited_at)
+    carried_to = Set.of(carried_to.union(had).map(name => slip.move.carry(name)))
+  }
+
+  Set.of([pending.edited_at]).union(had).union(carried_to).keys()
 }
 
 // Returns what the holder saved, if that's to replace the drawing, whose contents are `current`.
