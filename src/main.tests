@@ -249,6 +249,22 @@ test "work is set aside if the drawing was changed or removed behind the holder'
   })
 }
 
+test "a holder is told if its work was removed with a folder that looked empty" with scenarios {
+  with_project(() => {
+    ann = start_editing("plans/east.dxf", "add=west.dxf save wait")
+    expect run_command("mv plans/east.dxf east.dxf").exit_code == 0
+    expect run_command("mv plans/west.dxf west.dxf").exit_code == 0
+    main_host().run_function(() => io.remove_tree("plans") catch e { panic("{e}") })
+    is_killed = each(false, true)
+    if is_killed { power_loss() }
+    result = if is_killed { run_command("apply") } else { finish(ann) }
+    expect result.exit_code == 3
+    expect result.stderr
+      == "slips: ann's working copy plans/.held-1.east.dxf has gone, with any work that was saved in it\n"
+    expect reached_by("east") == ["grid"]
+  })
+}
+
 test "no other drawing takes the name, and so the slips, of a held one that's missing"
     with scenarios {
   with_project(() => {
