@@ -1,12 +1,13 @@
 // An editor that saves by a full path writes into whichever folder has that name at the time.
-import server/scenarios { read_file, run_command, wait, write_file }
+import server/scenarios { read_file, remove_file, run_command, wait, write_file }
 import ./scenes { all_paths, drawing, finish, start_editing, with_project }
 
 // Two folders share three names, so an exchange is a swap or a move.
-type Event = save | exchange(Text, Text)
+type Event = save | lose_copy | exchange(Text, Text)
 
 const events: List<Event> = [
   :save,
+  :lose_copy,
   :exchange("plans", "floors"),
   :exchange("plans", "spare"),
   :exchange("floors", "spare"),
@@ -35,7 +36,8 @@ fn exchange(edit folders: [Folder], first: Text, second: Text) {
   }
 }
 
-test "wherever the folders go, the holder's latest save is kept" with scenarios {
+test "wherever the folders go, the holder's latest save is kept, or it's told that none is left"
+    with scenarios {
   set_time_limit(120s)
   history = List.filled_by(4, _ => copy each(events))
   with_project(() => {
@@ -49,13 +51,16 @@ test "wherever the folders go, the holder's latest save is kept" with scenarios 
           folder.save = index + 1
           write_file("plans/.held-1.east.dxf", version(index + 1))
         }
+        :lose_copy => if folders[0].save.take() is not none {
+          remove_file("{folders[0].name}/.held-1.east.dxf")
+        }
         :exchange(first, second) => exchange(edit folders, first, second)
       }
     }
 
     ann.signal(:term)
     latest = folders.filter_map(folder => folder.save).max()
-    expect finish(ann).stderr == ""
+    expect (finish(ann).stderr == "") == (latest is not none)
     expect read_file("{folders[0].name}/east.dxf") == version(latest else 0)
     expect not all_paths().any(path => path.contains("held-"))
   })
