@@ -21,6 +21,7 @@
 - `mv` and `swap` also apply any slips that have become free, and `edit` those of its own drawing. `status` changes nothing.
 - A hold lasts until the editor and the programs that it started have ended. SIGTERM and SIGHUP are passed to the editor, and it gets SIGHUP if `slips edit` is killed.
 - A holder's work is set aside as held-N.NAME.unmerged, with a warning, if it isn't a whole drawing, or if something that ignores locks has changed or removed the drawing.
+- A working copy stays in its folder when the drawing moves out, and deleting that folder deletes it. Whoever applies the slips is warned.
 - A program that locks a drawing by itself has no working copy. The drawing can be moved, but while it's locked no file may take a name that it has had, and so it can't be swapped. If that program saves under the old name, it makes a separate file.
 - If such a program adds a reference to a drawing that a killed holder left in another folder than its working copy, the reference is corrected and reported, but its old name may not be kept.
 - A name is kept only for references that have been saved: from just after the rename, or for one that's saved later, from the next `mv`, `swap`, `edit` or `apply`. The drawing that gave it up may always take it back.

@@ -109,6 +109,11 @@ fn prepare(
     report: Report {},
   }
 
+  // A hold that was killed before its first slip may not have got as far as making a copy.
+  if own_lock is not none or not pending.slips.is_empty() {
+    working_copy.warn_if_lost(project, entry, edit prepared.report)
+  }
+
   if project.folder.stat(path) is some(stat) and stat.kind is :file {
     lock = match take own_lock {
       some(file) if file.stat().is_same_file(stat) => file

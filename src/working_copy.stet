@@ -31,6 +31,19 @@ pub fn find_all(project: Project, entry: Entry) -> List<Name> {
   found.sorted_by(((modified, _)) => modified).map(((_, name)) => name)
 }
 
+// Warns if no working copy is left, and none has been set aside.
+pub fn warn_if_lost(project: Project, entry: Entry, edit report: Report) {
+  hold = entry.hold else return
+  for name in possible_places(entry.pending) {
+    if project.folder.exists(path_of(name)) { return }
+    if project.folder.exists(path_of(own_files.set_aside(name))) { return }
+  }
+
+  report.warnings.push(
+    "{hold.holder}'s working copy {path_of(entry.pending.edited_at)} has gone, with any work that was saved in it"
+  )
+}
+
 // The editor may save under any name that its copy has had, and that save then goes wherever its
 // folder does.
 fn possible_places(pending: Pending) -> List<Name> {
