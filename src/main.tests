@@ -21,6 +21,17 @@ test "commands need a project" with scenarios {
   })
 }
 
+test "a project can't be made inside another" with scenarios {
+  with_project(() => {
+    write_file("plans/old/note.txt", "")
+    folder = each("plans", "plans/old")
+    expect run_command("-C {folder} init")
+      == refuses("{folder} is inside the project /here: run commands there, or name it with -C")
+    expect run_command("init") == CommandResult {}
+    expect run_command("status") == prints(["no reference awaits anyone"])
+  })
+}
+
 test "status shows broken references and unreadable drawings" with scenarios {
   with_project(() => {
     expect run_command("status") == prints(["no reference awaits anyone"])
