@@ -3,8 +3,8 @@ stet 55 sha384:26ddffcae810c9e652173bd82c143449b901fbec22662ef3d37be99e9c436ea6b
 // All that this program may access.
 limits src/main.stet
   may edit $--project, .
-  // This shows which programs have locked a drawing, or are waiting to.
-  may read /proc
+  // `init` looks for a project in the folders above, and /proc shows who has or awaits a lock.
+  may read anything
   // The user chooses the editor, and its arguments.
   may run anything
   only src/editor may use programs, exec.any_program

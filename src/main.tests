@@ -16,7 +16,7 @@ test "commands need a project" with scenarios {
   with_project(() => {
     expect run_command("-C plans status")
       == refuses("plans isn't a project's top: use -C, or run `slips init`")
-    expect run_command("-C plans init") == CommandResult {}
+    write_file("plans/.slips/lock", "")
     expect run_command("status") == refuses("plans is another project, inside this one")
   })
 }

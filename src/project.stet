@@ -20,6 +20,12 @@ pub type Project {
 
 pub fn create(path: Path) {
   folder = io.Folder.open_to_edit(path)
+  if project_above(path) is some(top) {
+    fail Refusal {
+      message: "{folder.name} is inside the project {top}: run commands there, or name it with -C",
+    }
+  }
+
   folder.make_folders(records_folder)
   lock = folder.open_to_write(lock_file)
 
@@ -27,6 +33,16 @@ pub fn create(path: Path) {
   mode = file_details.metadata_of(folder).mode
   file_details.set_metadata(folder, records_folder, mode: mode & 0o2777)
   file_details.set_metadata(lock, mode: mode & 0o666)
+}
+
+fn project_above(path: Path) -> Text? {
+  found = file_details.find_upward("{path}/..", [
+    ".slips",
+  ]) catch file_details.UntrustedOwner(colleagues) {
+    return copy colleagues.path.trim_suffix("/{records_folder}")
+  }
+
+  io.real_path((try found).folder)
 }
 
 pub fn open(path: Path) -> Project {
