@@ -133,6 +133,17 @@ test "an unreadable drawing keeps its slips until it's mended or removed" with s
   })
 }
 
+test "a drawing that's mended after it has moved keeps a reference that was written there"
+    with scenarios {
+  with_project(() => {
+    write_file("site.dxf", "AutoCAD Binary DXF")
+    expect run_command("mv site.dxf plans/site.dxf").exit_code == 3
+    write_file("plans/site.dxf", drawing("site", ["sheet.dxf", "../grid.dxf"]))
+    expect run_command("apply").exit_code == 0
+    expect read_file("plans/site.dxf") == drawing("site", ["../sheet.dxf", "../grid.dxf"])
+  })
+}
+
 test "a DWG file can be renamed, and a move says that its own references aren't seen"
     with scenarios {
   with_project(() => {
