@@ -116,6 +116,16 @@ pub fn Pending.correct(self, path: Str, layout: Layout) -> Correction? {
         or is_unambiguous(self, path, layout, correction.written_before))
   }
 
+  // A reference that works today, and that no slip has listed, isn't broken. Nor is it led to
+  // another file unless it's marked as doubtful.
+  claim if result is some(correction)
+      and reached_a_file(self, path, @slips.size, layout)
+      and every slip in @slips { slip.first_seen?.has(path) != true } {
+    layout.files.has(correction.target.down)
+      and (correction.rival is not none
+        or correction.target.down == file_meant(self, path, @slips.size, layout))
+  }
+
   route = try spelling.parse(path)
   (written_before, rival) = @when_written(path, layout)
   original = reenter(route.follow(@folder_before(written_before)), layout.top)
