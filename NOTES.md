@@ -16,7 +16,7 @@
 
 ## Other rules
 - A drawing is locked if a program has an flock on it. It also counts if a program has it open for writing, where Linux can tell. Other kinds of lock file aren't known.
-- A locked drawing gets a slip for every move, since it may have references that aren't saved yet. So does one that can't be read, such as binary DXF, until it's mended or removed. Whatever references it then has are taken to have been there at the first such slip.
+- A locked drawing gets a slip for every move, since it may have references that aren't saved yet. So does one that can't be read, such as binary DXF, until it's mended or removed. A reference that it then has is taken to have been there at the first such slip, unless it only reaches a file by later names. If it could mean two files, there's a warning.
 - The slips beside a drawing are copies of the ledger in .slips. Editing or deleting one changes nothing.
 - `mv` and `swap` also apply any slips that have become free, and `edit` those of its own drawing. `status` changes nothing.
 - A hold lasts until the editor and the programs that it started have ended. SIGTERM and SIGHUP are passed to the editor, and it gets SIGHUP if `slips edit` is killed.

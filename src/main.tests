@@ -121,7 +121,9 @@ test "an unreadable drawing keeps its slips until it's mended or removed" with s
       == prints(["torn.dxf: slip 1, unreadable: it's incomplete: there's no EOF record"])
     if each(true, false) {
       write_file("torn.dxf", drawing("torn", ["grid.dxf"]))
-      expect run_command("apply").exit_code == 0
+      applied = run_command("apply")
+      expect applied.exit_code == 3
+      expect applied.stderr.ends_with("reaches sheet.dxf, but check that it didn't mean grid.dxf\n")
       expect read_file("torn.dxf") == drawing("torn", ["sheet.dxf"])
     } else {
       remove_file("torn.dxf")

@@ -16,7 +16,7 @@ pub data Slip {
   // Where the drawing was being edited just before the move, which its references start from.
   edited_at: Name,
   // The references that were saved by then, and aren't on an earlier slip. It's none if the drawing
-  // couldn't be read, and then any reference may have been there.
+  // couldn't be read, and then any reference may have been there, or may have come later.
   first_seen: List<Text>?,
   // What the move does to those references that were saved. It's only for people to read.
   fixes: List<Fix> = [],
@@ -192,17 +192,21 @@ fn Pending.fixes_until(self, after: Pending, change: Change, paths: [Text]) -> L
 
 // Returns the index of the first slip whose move came after the reference was written. That's no
 // later than the slip that first saw it. Of the times until then, it picks the latest at which the
-// path meant a file, and also returns a different file that it meant earlier.
+// path meant a file, and also returns a different file that it meant at another. But a drawing that
+// couldn't be read most likely had the reference already, so times before that come first.
 fn Pending.when_written(self, path: Str, layout: Layout) -> (Size, Route?) {
   claim is_dated_rightly(self, path, layout, result.0)
   claim result.1 is not none or is_unambiguous(self, path, layout, result.0)
 
   latest = @slips.find_where(slip => slip.has_seen(path)) else @slips.size
+  likely = min(latest, @slips.find_where(slip => slip.first_seen is none) else latest)
   readings = List.filled_by(latest + 1, index => @reading(path, index, layout))
 
   // Nothing outside the project is looked at, so a file that's known to be there is likelier.
   kind: Found = if readings.any(reading => reading.found is :file) { :file } else { :outside }
-  when = readings.find_last_where(reading => reading.found == kind) else return (latest, none)
+  when = readings[..likely + 1].find_last_where(reading => reading.found == kind)
+    else readings.find_last_where(reading => reading.found == kind)
+    else return (likely, none)
   meant = readings[when].target
   (when, readings.last_where(reading => reading.found == kind and reading.target != meant)?.target)
 }
@@ -338,7 +342,7 @@ pub fn Pending.slips_text(self) -> Text {
 pub fn Slip.has_seen(self, path: Str) -> Bool {
   claim result == saw(self, path)
 
-  paths = @first_seen else return true
+  paths = @first_seen else return false
   paths.any(seen => seen == path)
 }
 
@@ -348,9 +352,8 @@ spec fn from_the_root(place: Route, top: [Text]) -> [Text] {
   top[..max(top.size - place.ups, 0)] + place.down
 }
 
-// A slip for a drawing that couldn't be read counts as having seen everything.
 pub spec fn saw(slip: Slip, path: Str) -> Bool {
-  paths = slip.first_seen else return true
+  paths = slip.first_seen else return false
   any seen in paths { seen == path }
 }
 
@@ -406,18 +409,28 @@ spec fn file_meant(pending: Pending, path: Str, index: Int, layout: Layout) -> [
   traced(place.down, pending.slips[index..])
 }
 
-// Of the times that a reference could be from, `when` is the latest at which it reached a file. If
-// it never did, it's the last of them all, unless the path then led out of the project.
+// Whether the slips before `index` could all read the drawing, and none of them saw the reference.
+spec fn is_likely_from(pending: Pending, path: Str, index: Int) -> Bool {
+  0 <= index <= pending.slips.size and every earlier in 0..index {
+    pending.slips[earlier].first_seen is not none and not saw(pending.slips[earlier], path)
+  }
+}
+
+// If a reference reached a file at any time that it could be from, it did at `when`. Of the likely
+// times, that's the latest at which it did. If it never did, it's the last of those, unless the
+// path led out of the project.
 pub spec fn is_dated_rightly(pending: Pending, path: Str, layout: Layout, when: Int) -> Bool {
   could_be_from(pending, path, when) and every index in 0..=pending.slips.size {
-    if could_be_from(pending, path, index) {
-      if reached_a_file(pending, path, index, layout) {
-        index <= when and reached_a_file(pending, path, when, layout)
-      } else {
-        index <= when
-          or reached_a_file(pending, path, when, layout)
-          or left_the_project(pending, path, when, layout)
-      }
+    if could_be_from(pending, path, index) and reached_a_file(pending, path, index, layout) {
+      reached_a_file(pending, path, when, layout)
+        and (not is_likely_from(pending, path, index)
+          or (index <= when and is_likely_from(pending, path, when)))
+    } else if is_likely_from(pending, path, index) {
+      (index <= when and is_likely_from(pending, path, when))
+        or reached_a_file(pending, path, when, layout)
+        or left_the_project(pending, path, when, layout)
+    } else {
+      true
     }
   }
 }
@@ -433,9 +446,9 @@ pub spec fn is_unambiguous(pending: Pending, path: Str, layout: Layout, when: In
 
 // Whether the file that the moves take this name to is one that had it before them.
 spec fn was_there(layout: Layout, name: [Text], slips: [Slip]) -> Bool {
-  is_never_landed_on(name, slips)
-    and layout.files.get(traced(name, slips)) is some(arrival)
-    and (slips.size == 0 or arrival <= slips[0].number)
+  is_never_landed_on(name, slips) and any file, arrival in layout.files {
+    file == traced(name, slips) and (slips.size == 0 or arrival <= slips[0].number)
+  }
 }
 
 spec fn is_never_landed_on(name: [Text], slips: [Slip]) -> Bool {
