@@ -856,6 +856,20 @@ test "whatever fails as a hold begins, the drawing can be held again" with scena
   })
 }
 
+test "a holder that has already followed a swap by hand is told that it's been followed again"
+    with scenarios {
+  with_project(() => {
+    ann = start_editing("plans/west.dxf", "wait")
+    expect run_command(swap).exit_code == 0
+    write_file("plans/.held-1.west.dxf", drawing("west", ["east.dxf", "../grid.dxf"]))
+    result = finish(ann)
+    expect result.exit_code == 3
+    expect result.stderr.contains(
+      "plans/west.dxf: east.dxf was written again while names were changing. It now reaches grid.dxf, but check that it didn't mean plans/east.dxf\n"
+    )
+  })
+}
+
 test "a holder is told if a reference that it added could mean two drawings" with scenarios {
   with_project(() => {
     ann = start_editing("sheet.dxf", "add=grid.dxf wait save")
