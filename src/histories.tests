@@ -177,9 +177,6 @@ fn Stage.hold(edit self, title: Str, added: Str) {
 fn Stage.type_in(edit self, title: Str, target: Str) {
   waiting = @model.waits.get(title) else return
   reference = @reference(waiting.folder, target)
-
-  // In one drawing, a path can only mean one file.
-  if (waiting.work + waiting.unsaved).any(other => other.path == reference.path) { return }
   @model.wait_of(title).unsaved.push(reference)
 }
 

@@ -25,7 +25,7 @@ pub data Wait {
 // edited in.
 pub data View { titles: Map<Text, Text>, folder: Text }
 
-// A move's number, and the view and the saved paths just before it.
+// A move's number, and the view and each saved reference's path just before it.
 pub data Slip { number: Int, view: View, saved: List<Text> }
 
 pub data Model {
@@ -87,9 +87,24 @@ data Meaning { title: Text, name: Text }
 
 // Returns what a path reached when it was first seen saved, and before that, latest first.
 fn Model.meanings(self, wait: Wait, path: Text) -> List<Meaning> {
-  views = wait.slips.map(slip => slip.view) + [View { titles: @titles(), folder: wait.folder }]
   first_seen = wait.slips.find_where(slip => slip.saved.has(path)) else wait.slips.size
-  views[..first_seen + 1].reversed().filter_map(view => {
+  meanings_in(@views(wait)[..first_seen + 1], path)
+}
+
+// If a path has been saved once more since it was first seen, returns what it has reached since.
+fn Model.later_meanings(self, wait: Wait, path: Text) -> List<Meaning> {
+  first_seen = wait.slips.find_where(slip => slip.saved.has(path)) else return []
+  count = wait.work.count(reference => reference.path == path)
+  if count == wait.slips[first_seen].saved.count(saved => saved == path) { return [] }
+  meanings_in(@views(wait)[first_seen + 1..], path)
+}
+
+fn Model.views(self, wait: Wait) -> List<View> {
+  wait.slips.map(slip => slip.view) + [View { titles: @titles(), folder: wait.folder }]
+}
+
+fn meanings_in(views: [View], path: Text) -> List<Meaning> {
+  views.reversed().filter_map(view => {
     name = try follow(view.folder, path)
     Meaning { title: try view.titles.get(name), name }
   })
@@ -111,14 +126,18 @@ pub fn Model.settle(edit self, title: Str) {
     meanings = @meanings(wait, reference.path)
     means = meanings[0].title
     references.push(Reference { path: @corrected(title, reference.path, means), means })
-    if meanings.first_where(meaning => meaning.title != means) is some(rival) {
+    doubts = [("added", meanings), ("written again", @later_meanings(wait, reference.path))]
+    var is_sure = true
+    for (how, others) in doubts {
+      rival = others.first_where(meaning => meaning.title != means) else continue
+      is_sure = false
       warnings.push(
-        "slips: {@path(title)}: {reference.path} was added while names were changing. It now reaches {@path(means)}, but check that it didn't mean {@path(rival.title)}"
+        "slips: {@path(title)}: {reference.path} was {how} while names were changing. It now reaches {@path(means)}, but check that it didn't mean {@path(rival.title)}"
       )
-    } else {
-      // With no warning, it has to reach the drawing that it was written for.
-      expect means == reference.means
     }
+
+    // With no warning, it has to reach the drawing that it was written for.
+    if is_sure { expect means == reference.means }
   }
 
   @drawings[title].references = references
@@ -141,7 +160,7 @@ pub fn Model.after(self, from: Str, to: Str, is_swap: Bool) -> Model? {
     path = copy renamed("{drawing.path}/", from, to, is_swap).trim_suffix("/")
     edit wait = next.wait_of(title)
     view = View { titles: @titles(), folder: wait.folder }
-    wait.slips.push(Slip { number: @moves + 1, view, saved: wait.saved_paths() })
+    wait.slips.push(Slip { number: @moves + 1, view, saved: wait.work.map(reference => reference.path) })
     wait.folder = if wait.holder is :nobody {
       folder_of(path)
     } else {
