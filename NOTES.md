@@ -3,7 +3,7 @@
 ## Open questions about the spec
 - **Which file format is a drawing?** The spec names none. Here it's text DXF. Any other file, such as a DWG or a picture, can be renamed and referred to, but references inside it aren't seen.
 - **Which drawings are "unrelated" and "new"?** Swapping names needs one drawing to take another's old name. So a drawing that was already in the project when the name was given up may take it, and one that arrived later may not.
-- **What does a reference mean if the holder adds it while names are changing?** Nobody can see when it was typed. It's read by the names as they stood when it was first seen saved, or else by the latest earlier names under which it reaches a file. If it could mean two files, the holder is told. One that's spelled just like an earlier reference in that drawing is taken to mean the same file, with no warning.
+- **What does a reference mean if the holder adds it while names are changing?** Nobody can see when it was typed. It's read by the names as they stood when it was first seen saved, or else by the latest earlier names under which it reaches a file. If it could mean two files, the holder is told. One that's spelled just like an earlier reference in that drawing is taken to mean the same file. If that name has passed to another file, the holder is told, provided the path now appears more often or in another place among the references. One that's taken out and put back in the same place can't be noticed.
 - **Must a correction keep the drawing's own file?** It replaces the file, so that no crash can leave half a drawing, and puts the old one back for a program that's waiting for its lock. A program still locks an old file, unseen, if it tries one open file over and over, starts to wait in the instant of the replacement, or is waiting when the command is killed. Writing in place would end that, but a crash could then leave a drawing torn until `slips apply`.
 
 ## Rules that must always hold

@@ -28,7 +28,7 @@ type Group = reference(Span) | other | end
 
 pub fn is_drawing(file_name: Str) -> Bool { file_name.lower_ascii().ends_with(".dxf") }
 
-// Returns each path that the drawing refers to, once.
+// Returns the path of each of the drawing's references, in order.
 pub fn references(drawing: [u8]) -> List<Text> {
   claim succeeds == is_whole(drawing)
   claim if succeeds {
@@ -37,7 +37,7 @@ pub fn references(drawing: [u8]) -> List<Text> {
     }
   }
 
-  var paths = Set<Text>(), at = first_group(drawing), is_linking = false
+  var paths = List<Text>(), at = first_group(drawing), is_linking = false
   spec var done: [[u8]] = []
   loop {
     invariant is_whole(drawing) == has_end(rest_at(drawing, at))
@@ -48,11 +48,11 @@ pub fn references(drawing: [u8]) -> List<Text> {
 
     match next_group(drawing, edit at, edit is_linking) {
       :reference(span) => {
-        paths.add(path_at(drawing, span))
+        paths.push(path_at(drawing, span))
         spec done = done + [drawing[span.start..span.end]]
       }
       :other => {}
-      :end => return paths.keys()
+      :end => return paths
     }
   }
 }

@@ -160,7 +160,12 @@ pub fn Model.after(self, from: Str, to: Str, is_swap: Bool) -> Model? {
     path = copy renamed("{drawing.path}/", from, to, is_swap).trim_suffix("/")
     edit wait = next.wait_of(title)
     view = View { titles: @titles(), folder: wait.folder }
-    wait.slips.push(Slip { number: @moves + 1, view, saved: wait.work.map(reference => reference.path) })
+    wait.slips.push(Slip {
+      number: @moves + 1,
+      view,
+      saved: wait.work.map(reference => reference.path),
+    })
+
     wait.folder = if wait.holder is :nobody {
       folder_of(path)
     } else {

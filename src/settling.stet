@@ -6,7 +6,7 @@ import ./dxf
 import ./journal { Install }
 import ./ledger { Entry, Ledger }
 import ./locks
-import ./names { Name, path_of }
+import ./names { Name, Route, path_of }
 import ./own_files
 import ./project { Project, Refusal }
 import ./report { Report, failure_of }
@@ -153,6 +153,7 @@ fn corrected(contents: [u8], pending: Pending, layout: Layout, edit report: Repo
 
   drawing = path_of(pending.drawing)
   paths = dxf.references(contents)
+  rewritten = pending.rewritten_paths(paths, layout)
   var new_paths = Map<Text, Text>()
   for path in paths {
     invariant every fixed, _ in new_paths { is_corrected(fixed, new_paths, pending, layout) }
@@ -161,9 +162,11 @@ fn corrected(contents: [u8], pending: Pending, layout: Layout, edit report: Repo
     new_path = correction.path else fail Refusal { message: "it can't hold a new path for {path}" }
     if new_path != path { new_paths[path] = new_path }
     if correction.rival is some(rival) {
-      report.warnings.push(
-        "{drawing}: {path} was added while names were changing. It now reaches {correction.target.text()}, but check that it didn't mean {rival.text()}"
-      )
+      report.warnings.push(doubt("{drawing}: {path} was added", correction.target, rival))
+    }
+
+    if rewritten.get(path) is some(rival) {
+      report.warnings.push(doubt("{drawing}: {path} was written again", correction.target, rival))
     }
   }
 
@@ -173,6 +176,10 @@ fn corrected(contents: [u8], pending: Pending, layout: Layout, edit report: Repo
 
   for path, new_path in new_paths { report.lines.push("  {path} -> {new_path}") }
   dxf.with_fixes(contents, new_paths)
+}
+
+fn doubt(what_happened: Str, target: Route, rival: Route) -> Text {
+  "{what_happened} while names were changing. It now reaches {target.text()}, but check that it didn't mean {rival.text()}"
 }
 
 spec fn is_corrected(

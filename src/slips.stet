@@ -15,8 +15,8 @@ pub data Slip {
   move: Move,
   // Where the drawing was being edited just before the move, which its references start from.
   edited_at: Name,
-  // The references that were saved by then, and aren't on an earlier slip. It's none if the drawing
-  // couldn't be read, and then any reference may have been there, or may have come later.
+  // The references that were saved by then, in order, but for the paths on an earlier slip. It's
+  // none if the drawing couldn't be read, and then any may have been there, or may have come later.
   first_seen: List<Text>?,
   // What the move does to those references that were saved. It's only for people to read.
   fixes: List<Fix> = [],
@@ -180,7 +180,7 @@ pub fn Pending.with_slip(self, number: Size, change: Change, saved: [Text]?) -> 
 
 fn Pending.fixes_until(self, after: Pending, change: Change, paths: [Text]) -> List<Fix> {
   var fixes = List<Fix>()
-  for path in paths {
+  for path in Set.of(paths) {
     correction = after.correct(path, change.after) else continue
     new_path = correction.path else fail Unspellable { drawing: @drawing, path }
     old_path = @correct(path, change.before)?.path else copy path
@@ -209,6 +209,27 @@ fn Pending.when_written(self, path: Str, layout: Layout) -> (Size, Route?) {
     else return (likely, none)
   meant = readings[when].target
   (when, readings.last_where(reading => reading.found == kind and reading.target != meant)?.target)
+}
+
+// Finds those of the drawing's paths that a slip saw, but that have since been written in another
+// place too, while they reached a different file. Returns that file for each. Its holder may have
+// added a reference to it, or have followed the slips by hand.
+pub fn Pending.rewritten_paths(self, paths: [Text], layout: Layout) -> Map<Text, Route> {
+  var rivals = Map<Text, Route>()
+  for index, slip in @slips {
+    seen = slip.first_seen else continue
+    seen_set = Set.of(seen)
+    for position, path in paths.filter(listed => seen_set.has(listed)) {
+      if seen.get(position) == path { continue }
+      meant = (@correct(path, layout) else continue).target
+      for later in index + 1..=@slips.size {
+        reading = @reading(path, later, layout)
+        if reading.found is :file and reading.target != meant { rivals[path] = reading.target }
+      }
+    }
+  }
+
+  rivals
 }
 
 type Found = file | outside | nothing

@@ -67,6 +67,17 @@ test "one that could mean two files takes the later, and names the other" {
   expect correction.rival.map(rival => path_of(rival.down)) == "b"
 }
 
+test "a path is doubted only if it's in a new place, and its name has passed to another file" {
+  files = layout(["a", "b", "c"])
+  swapped = after(["a <> b"], ["../a", "../c"])
+  expect swapped.rewritten_paths(["../a", "../c", "../a"], files).keys() == ["../a"]
+  expect swapped.rewritten_paths(["../c", "../a"], files).keys() == ["../a"]
+  expect swapped.rewritten_paths(["../b", "../a", "../c", "../c"], files).is_empty()
+
+  chained = after(["b > c", "a > b"], ["../a", "../b"])
+  expect chained.rewritten_paths(["../b", "../c"], layout(["b", "c"])).keys() == ["../b"]
+}
+
 test "a file in the project is preferred to a place outside it that may be empty" {
   pending = after(["plans/h.dxf > h.dxf"], [])
   expect pending.correct("../a", layout(["a"]))?.path == "a"

@@ -51,7 +51,7 @@ fn report_entry(project: Project, entry: Entry, layout: Layout, edit report: Rep
   report.lines.push("{path_of(pending.drawing)}: {pending.slips_text()}, {awaited}")
   own_paths = Set.of(references_in(project, pending.drawing) catch Unreadable(_) { [] })
   in_place = pending.in_place()
-  for path in paths {
+  for path in Set.of(paths) {
     slips = if own_paths.has(path) { in_place } else { pending }
     correction = slips.correct(path, layout) else continue
     new_path = correction.path else "a path that can't be written"
@@ -65,7 +65,7 @@ fn report_broken(project: Project, drawing: Name, found: Survey, edit report: Re
     return
   }
 
-  for path in paths {
+  for path in Set.of(paths) {
     place = reach(path, folder_of(drawing), found.layout.top) else continue
     if place.ups == 0 and is_missing(found, place.down) {
       report.lines.push("broken: {path_of(drawing)} refers to {path}, which isn't there")

@@ -67,20 +67,27 @@ pub fn references_in(project: Project, drawing: [Text]) -> List<Text> {
   }
 }
 
-// Returns the references in a drawing, and those that its holder has saved so far.
+// Returns the references that a drawing's holder has saved last, in order, and then any others that
+// are in the drawing or an earlier save.
 pub fn saved_references(project: Project, entry: Entry) -> List<Text> {
-  var paths = Set.of(references_in(project, entry.pending.drawing))
+  var paths = references_in(project, entry.pending.drawing)
   copies = working_copy.find_all(project, entry)
 
   // If the editor is halfway through a save, what the slips saw of its work still counts.
-  if entry.hold is not none and copies.is_empty() { paths.extend(entry.pending.seen_references()) }
+  seen = entry.pending.seen_references()
+  if entry.hold is not none and copies.is_empty() { paths = with_others(paths, seen) }
   for name in copies {
-    paths.extend(references_in(project, name) catch Unreadable(_) {
-      entry.pending.seen_references()
-    })
+    paths = with_others(references_in(project, name), paths) catch Unreadable(_) {
+      with_others(paths, seen)
+    }
   }
 
-  paths.keys()
+  paths
+}
+
+fn with_others(paths: [Text], others: [Text]) -> List<Text> {
+  listed = Set.of(paths)
+  paths + others.filter(path => not listed.has(path))
 }
 
 pub fn read_links(project: Project, found: Survey) -> Links {
