@@ -609,6 +609,19 @@ test "a move that would break a reference through a symbolic link is refused" wi
   })
 }
 
+test "a path that goes up from a symbolic link isn't straightened to another drawing"
+    with scenarios {
+  with_project(() => {
+    write_file("plans/old/note.txt", "")
+    write_file("east.dxf", drawing("other"))
+    main_host()
+      .run_function(() => file_details.make_symlink("plans/old", "latest") catch e { panic("{e}") })
+    write_file("cover.dxf", drawing("cover", ["latest/../east.dxf"]))
+    expect run_command("mv sheet.dxf title.dxf") == prints(["moved sheet.dxf to title.dxf"])
+    expect read_file("cover.dxf") == drawing("cover", ["latest/../east.dxf"])
+  })
+}
+
 fn expect_settled(sheet_reaches: [Text] = ["east"]) {
   expect reached_by("east") == ["grid"] and reached_by("west") == ["grid", "east"]
   expect reached_by("sheet") == sheet_reaches and reached_by("grid") == []
