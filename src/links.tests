@@ -1,4 +1,9 @@
+import file_details
+import io
+import system
+import server/scenarios { main_host, read_file, run_command, write_file }
 import ./names { name_of }
+import ./scenes { drawing, path_with_title, with_project }
 
 // Whether a move breaks a reference to `place`, if plans/link holds `path`.
 fn breaks(path: Text, place: Str, from: Str, to: Str) -> Bool {
@@ -22,3 +27,67 @@ test "a link may move wherever its path still works" {
 }
 
 test "a loop of links is broken already" { expect not breaks("link", "plans/link", "plans", "x") }
+
+// Returns the title that the cover's reference reaches, as Linux follows it.
+fn reached_on_disk() -> Text {
+  cover = path_with_title("cover")
+  path = (read_file(cover) else panic("it was just found")).lines()[5]
+  main_host().run_function(() => {
+    text = io.read_text(system.any_path("./{cover.trim_suffix("cover.dxf")}{path}")) catch e {
+      panic("{path} reaches nothing: {e}")
+    }
+
+    copy text.lines()[1]
+  })
+}
+
+const plain_paths: List<Text> = [
+  "plans/east.dxf", "spare/../plans/east.dxf", "plans/old/../east.dxf",
+]
+
+const linked_paths: List<Text> = [
+  "deep/../east.dxf", "deep/../../plans/east.dxf", "spare/../near/east.dxf", "round/east.dxf",
+  "near/east.dxf", "near/old/../east.dxf",
+]
+
+// The first concerns none of the paths.
+const moves: List<Text> = [
+  "mv sheet.dxf title.dxf",
+  "mv plans/east.dxf plans/north.dxf",
+  "mv east.dxf other.dxf",
+  "mv plans floors",
+  "mv plans/old plans/new",
+  "mv spare extra",
+  "swap spare plans/old",
+  "mv cover.dxf spare/cover.dxf",
+]
+
+test "a move is refused, or Linux follows each reference to the same drawing as before"
+    with scenarios {
+  set_time_limit(120s)
+  (path, move) = (each(plain_paths + linked_paths), each(moves))
+  with_project(() => {
+    for file in ["plans/old/note.txt", "spare/note.txt"] { write_file(file, "") }
+    write_file("east.dxf", drawing("other"))
+    write_file("cover.dxf", drawing("cover", [path]))
+    main_host()
+      .run_function(
+        () => {
+          file_details.make_symlink("plans", "near")
+          file_details.make_symlink("plans/old", "deep")
+          file_details.make_symlink("spare/../plans", "round")
+        } catch e {
+          panic("{e}")
+        }
+      )
+
+    expect reached_on_disk() == "east"
+    result = run_command(move)
+    if result.exit_code != 0 {
+      expect linked_paths.has(path) and move != moves[0]
+      expect result.stderr.ends_with("through a symbolic link, which this would break\n")
+    }
+
+    expect reached_on_disk() == "east"
+  })
+}
