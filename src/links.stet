@@ -1,51 +1,57 @@
 // Symbolic links are never rewritten, and a reference through one is corrected only as far as the
 // link. So a move mustn't change where such a reference ends up.
-import ./names { Move, Name, Route, folder_of }
-import ./slips { reach }
+import ./names { Move, Name, is_within }
 
 // Linux gives up on a path after this many links.
 const max_hops = 40
 
-// The project's absolute name, and the path that each link in it holds.
-pub data Links { top: Name, paths: Map<Name, Text> = Map() }
+// The project's absolute name, its folders, and the path that each link in it holds.
+pub data Links { top: Name, folders: Set<Name>, paths: Map<Name, Text> = Map() }
 
-// Returns true if the move would cut the file at `place` off from what it leads to through links.
-pub fn Links.would_break(self, place: Route, move: Move) -> Bool {
-  if @first_link(place) is none { return false }
-  end = @resolve(place) else return false
-  after = Links {
+// The absolute name at which a path ends, and the number of links on the way.
+pub data Trail { end: Name, hops: Int = 0 }
+
+pub fn Links.after(self, move: Move) -> Links {
+  Links {
     top: @top,
+    folders: Set.of(@folders.map(name => move.carry(name))),
     paths: Map.of_pairs(@paths.map((name, path) => (move.carry(name), path))),
   }
-
-  after.resolve(moved(place, move)) != moved(end, move)
 }
 
-fn moved(place: Route, move: Move) -> Route {
-  if place.ups > 0 { place } else { Route { down: move.carry(place.down) } }
+// Returns the absolute name that a file has after the move.
+pub fn Links.carry(self, absolute: [Text], move: Move) -> Name {
+  @top + move.carry(@in_project(absolute) else return copy absolute)
 }
 
-// Follows the links that are in the project. Returns none if they go round in a loop.
-fn Links.resolve(self, start: Route) -> Route? {
-  var place = start
-  for _ in 0..max_hops {
-    link = @first_link(place) else return place
-    path = @paths.get(link) else panic("it's a link")
+// Follows a relative reference a step at a time, as Linux does, through the links that are in the
+// project. Returns none if they go round in a loop, or it goes up from a folder that isn't there.
+pub fn Links.follow(self, folder: [Text], path: Str) -> Trail? {
+  var trail = Trail { end: @top + folder }
+  var steps = names.name_of(path.replace("\\", "/")).reversed()
+  while steps.pop() is some(step) {
+    if step is "" | "." { continue }
+    if step == ".." {
+      if @in_project(trail.end) is some(name) and not (name.is_empty() or @folders.has(name)) {
+        return none
+      }
 
-    // An absolute path is a relative one that first climbs to the root.
-    climb = if path.starts_with("/") { "../".repeat(@top.size + link.size - 1) } else { "" }
-    rest = names.path_of(place.down[link.size..])
-    place = reach("./{climb}{path.trim_prefix("/")}/{rest}", folder_of(link), @top) else return none
+      _ = trail.end.pop()
+      continue
+    }
+
+    trail.end.push(step)
+    name = @in_project(trail.end) else continue
+    target = @paths.get(name) else continue
+    if trail.hops == max_hops { return none }
+    trail.hops += 1
+    trail.end.truncate(if target.starts_with("/") { 0 } else { trail.end.size - 1 })
+    steps.append(names.name_of(target).reversed())
   }
 
-  none
+  trail
 }
 
-fn Links.first_link(self, place: Route) -> Name? {
-  if place.ups > 0 { return none }
-  for size in 1..=place.down.size {
-    if @paths.has(place.down[..size]) { return copy place.down[..size] }
-  }
-
-  none
+fn Links.in_project(self, absolute: [Text]) -> Name? {
+  if is_within(absolute, @top) { copy absolute[@top.size..] } else { none }
 }

@@ -7,8 +7,16 @@ import ./scenes { drawing, path_with_title, with_project }
 
 // Whether a move breaks a reference to `place`, if plans/link holds `path`.
 fn breaks(path: Text, place: Str, from: Str, to: Str) -> Bool {
-  links = Links { top: name_of("jobs/tower"), paths: Map.of_pairs([(name_of("plans/link"), path)]) }
-  links.would_break(Route { down: name_of(place) }, Move { from: name_of(from), to: name_of(to) })
+  links = Links {
+    top: name_of("jobs/tower"),
+    folders: Set.of([name_of("plans"), name_of("old")]),
+    paths: Map.of_pairs([(name_of("plans/link"), path)]),
+  }
+
+  move = Move { from: name_of(from), to: name_of(to) }
+  trail = links.follow([], place) else return false
+  corrected = names.path_of(move.carry(name_of(place)))
+  links.after(move).follow([], corrected)?.end != links.carry(trail.end, move)
 }
 
 test "moving what a reference reaches through a link breaks it" {

@@ -1,11 +1,11 @@
 // Renames a file or a folder at once. Every drawing that this may concern gets a slip, and the free
 // ones have theirs applied straight away.
 import io
-import ./changes { Change }
+import ./changes { Change, Layout }
 import ./dxf
 import ./journal
 import ./ledger { Ledger }
-import ./links { Links }
+import ./links { Links, Trail }
 import ./locks
 import ./names { Move, Name, carried, folder_of, is_within, last_of, path_of }
 import ./own_files
@@ -193,9 +193,10 @@ fn with_slips(project: Project, before: Ledger, found: Survey, change: Change) -
 
   var ledger = before, saved = Map<Name, List<Text>>()
   links = read_links(project, found)
+  number: Size = before.last_slip + 1
   for entry in before.entries {
     paths = saved_references(project, entry) catch Unreadable(_) { continue }
-    check_links(links, entry.pending, paths, change)
+    check_links(links, number, entry.pending, paths, change)
     saved[entry.pending.drawing] = paths
   }
 
@@ -209,7 +210,8 @@ fn with_slips(project: Project, before: Ledger, found: Survey, change: Change) -
 
     if entered.has(drawing) { continue }
     look = look_at(project, drawing)
-    check_links(links, Pending { drawing, edited_at: drawing }, look.references else [], change)
+    pending = Pending { drawing, edited_at: drawing }
+    check_links(links, number, pending, look.references else [], change)
     if not needs_slip(drawing, look, change) { continue }
     ledger.enter(drawing)
     if look.references is some(paths) { saved[drawing] = paths }
@@ -229,16 +231,27 @@ fn check_kept_names(after: Ledger, saved: Map<Name, List<Text>>, change: Change)
   }
 }
 
-fn check_links(links: Links, pending: Pending, paths: [Text], change: Change) {
+// A reference that goes through a link has to end at the same file, once it's been corrected.
+fn check_links(links: Links, number: Size, pending: Pending, paths: [Text], change: Change) {
   if links.paths.is_empty() { return }
-  for path in paths {
-    correction = pending.correct(path, change.before) else continue
-    if links.would_break(correction.target, change.move) {
+  linked = paths.filter_map(path => {
+    trail = try trail_of(links, pending, path, change.before)
+    if trail.hops > 0 { (path, links.carry(trail.end, change.move)) } else { none }
+  })
+
+  if linked.is_empty() { return }
+  (moved_links, after) = (links.after(change.move), pending.with_slip(number, change, paths))
+  for (path, end) in linked {
+    if trail_of(moved_links, after, path, change.after)?.end != end {
       fail Refusal {
         message: "{path_of(pending.drawing)} reaches {path} through a symbolic link, which this would break",
       }
     }
   }
+}
+
+fn trail_of(links: Links, pending: Pending, path: Str, layout: Layout) -> Trail? {
+  links.follow(folder_of(pending.drawing), try (try pending.correct(path, layout)).path)
 }
 
 // A drawing that's locked or can't be read may have any references, so it always gets a slip.

@@ -68,10 +68,17 @@ fn reenter(place: Route, top: [Text]) -> Route {
 pub fn is_disturbed(drawing: Name, path: Str, change: Change) -> Bool {
   claim result == not is_unharmed(drawing, path, change)
 
+  is_misled(drawing, path, change)
+    or spelling.detours(path).any(detour => is_misled(drawing, detour, change))
+}
+
+fn is_misled(drawing: Name, path: Str, change: Change) -> Bool {
+  claim result == not still_reaches(drawing, path, change)
+
   (move, top) = (change.move, change.before.top)
   place = reach(path, folder_of(drawing), top) else return false
   target = if place.ups > 0 { place } else { Route { down: move.carry(place.down) } }
-  spelling.has_detour(path) or reach(path, folder_of(move.carry(drawing)), top) != target
+  reach(path, folder_of(move.carry(drawing)), top) != target
 }
 
 // Returns where the file at `place` is after the slips' moves.
@@ -131,14 +138,22 @@ pub fn Pending.correct(self, path: Str, layout: Layout) -> Correction? {
   original = reenter(route.follow(@folder_before(written_before)), layout.top)
   target = trace_file(original, @slips[written_before..])
   folder = folder_of(@drawing)
-  is_fragile = not @slips.is_empty() and spelling.has_detour(path)
-  new_path: Text? = if reach(path, folder, layout.top) == target and not is_fragile {
+  is_blocked = spelling.detours(path).any(detour => @has_lost(detour, written_before, layout.top))
+  new_path: Text? = if reach(path, folder, layout.top) == target and not is_blocked {
     copy path
   } else {
     spelling.spell(route_between(folder, target), like: path)
   }
 
   Correction { original, written_before, target, path: new_path, rival }
+}
+
+// Returns true if a path no longer reaches what it did before the slip at `index`.
+fn Pending.has_lost(self, path: Str, index: Size, top: [Text]) -> Bool {
+  require index <= @slips.size
+
+  place = reach(path, @folder_before(index), top) else return false
+  reach(path, folder_of(@drawing), top) != trace_file(place, @slips[index..])
 }
 
 // Returns this drawing as it is after a move, with a slip for it. `saved` are its references now.
@@ -378,12 +393,17 @@ pub spec fn saw(slip: Slip, path: Str) -> Bool {
   any seen in paths { seen == path }
 }
 
-// Whether the same path, from wherever the drawing goes, still reaches the same file. One that
-// isn't relative counts, and one with a detour doesn't.
+// Whether the path still reaches the same file, and by way of the same folders if it has detours.
 pub spec fn is_unharmed(drawing: Name, path: Str, change: Change) -> Bool {
+  still_reaches(drawing, path, change)
+    and every detour in spelling.detours(path) { still_reaches(drawing, detour, change) }
+}
+
+// Whether the same path, from wherever the drawing goes, reaches the same thing. One that isn't
+// relative counts.
+spec fn still_reaches(drawing: Name, path: Str, change: Change) -> Bool {
   place = reach(path, folder_of(drawing), change.before.top) else return true
-  not spelling.has_detour(path)
-    and reach(path, folder_of(change.move.carry(drawing)), change.before.top) is some(now)
+  reach(path, folder_of(change.move.carry(drawing)), change.before.top) is some(now)
     and now.ups == place.ups
     and now.down == if place.ups > 0 { place.down } else { carried(change.move, place.down) }
 }

@@ -32,15 +32,17 @@ pub fn spell(route: Route, like: Str) -> Text? {
   path
 }
 
-// Returns true for a path such as a/../b, which stops working if a is renamed.
-pub fn has_detour(path: Str) -> Bool {
-  var has_gone_down = false
+// Returns the folders that a path goes down into only to come up again, each as the part of the
+// path that leads there. So a/../b has the detour a, and stops working if a is renamed.
+pub fn detours(path: Str) -> List<Text> {
+  var found = List<Text>(), so_far = "", has_gone_down = false
   for part in path.replace("\\", "/").split('/') {
-    if part == ".." and has_gone_down { return true }
+    if part == ".." and has_gone_down { found.push(so_far) }
     if part is not "" | "." | ".." { has_gone_down = true }
+    so_far.add("{part}/")
   }
 
-  false
+  found
 }
 
 fn is_absolute(path: Str) -> Bool {

@@ -24,6 +24,7 @@ test "a name that a drawing can't hold has no spelling" {
 }
 
 test "a detour goes down and then up" {
-  expect has_detour("a/../b.dxf")
-  expect not has_detour("./../../a/b.dxf")
+  expect detours("a/../b.dxf") == ["a/"]
+  expect detours(`..\a\b\..\..\c.dxf`) == ["../a/b/", "../a/b/../"]
+  expect detours("./../../a/b.dxf") == []
 }

@@ -91,7 +91,7 @@ fn with_others(paths: [Text], others: [Text]) -> List<Text> {
 }
 
 pub fn read_links(project: Project, found: Survey) -> Links {
-  var links = Links { top: project.top }
+  var links = Links { top: project.top, folders: found.folders }
   for name in found.links {
     links.paths[name] =
       system.decode_file_name(file_details.link_target_in(project.folder, path_of(name)))
