@@ -408,6 +408,17 @@ test "a renamed folder's name is kept too, and so is a name in the holder's own 
   })
 }
 
+test "a name stays kept when its user follows the file to another folder" with scenarios {
+  with_project(() => {
+    ann = start_editing("plans/west.dxf", "wait")
+    expect run_command("mv plans/east.dxf east.dxf").exit_code == 0
+    expect run_command("mv plans/west.dxf west.dxf").exit_code == 0
+    expect not can_create("plans/east.dxf")
+    expect finish(ann).exit_code == 0
+    expect can_create("plans/east.dxf") and reached_by("west") == ["grid", "east"]
+  })
+}
+
 test "an older drawing may take a kept name, but a new one may not" with scenarios {
   with_project(() => {
     ann = start_editing("plans/east.dxf", "wait")
