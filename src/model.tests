@@ -192,7 +192,8 @@ pub fn Model.kept_names(self) -> List<KeptName> {
     for path in wait.saved_paths() {
       Meaning { title: means, name: old_name } = @meanings(wait, path)[0]
       target = @path(means)
-      if old_name == target or @corrected(title, path, means) == path { continue }
+      still_works = @corrected(title, path, means) == path and follow(wait.folder, path) == target
+      if old_name == target or still_works { continue }
       since = last_left(wait.slips, means, old_name) else panic("it has left")
       kept.push(KeptName { path: old_name, since })
 

@@ -408,11 +408,14 @@ spec fn still_reaches(drawing: Name, path: Str, change: Change) -> Bool {
     and now.down == if place.ups > 0 { place.down } else { carried(change.move, place.down) }
 }
 
-// The name that a reference was written for, if it awaits a correction and its file has moved.
+// The name that a reference was written for, if its file has moved, and either the drawing or its
+// editor no longer finds it by that path.
 pub spec fn name_left_behind(pending: Pending, path: Str, layout: Layout) -> [Text]? {
   correction = try pending.correct(path, layout)
   has_moved = correction.target != correction.original and layout.files.has(correction.target.down)
-  if has_moved and correction.path != path { correction.original.down } else { none }
+  still_works = correction.path == path
+    and reach(path, folder_of(pending.edited_at), layout.top) == correction.target
+  if has_moved and not still_works { correction.original.down } else { none }
 }
 
 // Whether the slips are up to date with the references that were saved at the last of them.
