@@ -332,16 +332,15 @@ pub fn Pending.old_names(self, paths: [Text], layout: Layout) -> List<OldName> {
   for path in paths {
     correction = @correct(path, layout) else continue
     (original, target) = (correction.original, correction.target)
-    if correction.path == path or original == target or not layout.files.has(target.down) {
-      continue
-    }
+    now = reach(path, folder_of(@edited_at), layout.top) else panic("the path is relative")
+    still_works = correction.path == path and now == target
+    if still_works or original == target or not layout.files.has(target.down) { continue }
 
     departures = departures(original.down, @slips[correction.written_before..])
     since = departures.get(original.down) else panic("the file has left its name")
     found.push(OldName { name: original.down, since })
 
     // If the holder's folder has moved too, the same path now names something else.
-    now = reach(path, folder_of(@edited_at), layout.top) else panic("the path is relative")
     if now.ups == 0 and now != original and now != target {
       found.push(OldName { name: now.down, since: departures.get(now.down) else since })
     }
