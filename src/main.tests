@@ -69,6 +69,14 @@ test "a drawing is corrected however deep it lies" with scenarios {
   })
 }
 
+test "two free drawings that are hard links to one file are both corrected" with scenarios {
+  with_project(() => {
+    hard_link("sheet.dxf", "twin.dxf")
+    expect run_command("mv plans floors").exit_code == 0
+    expect read_file("twin.dxf") == drawing("sheet", ["floors/east.dxf"])
+  })
+}
+
 test "a swap corrects references to both drawings, and in both" with scenarios {
   with_project(() => {
     expect run_command("swap grid.dxf plans/east.dxf").exit_code == 0
