@@ -1,0 +1,29 @@
+import server/scenarios { read_file, run_command, write_file }
+import ./scenes { drawing, hard_link, start_flock, with_project }
+
+test "a move corrects exactly the free drawings, whichever of them share a file" with scenarios {
+  set_time_limit(120s)
+
+  // Each drawing is a file of its own, or a hard link to an earlier drawing.
+  sources = List.filled_by(4, index => each(0..=index))
+  locked = each(-1..4)
+  with_project(() => {
+    var files = List<Int>()
+    for index, source in sources {
+      if source == index {
+        write_file("{index}.dxf", drawing("same", ["grid.dxf"]))
+        files.push(index)
+      } else {
+        hard_link("{source}.dxf", "{index}.dxf")
+        files.push(files[source])
+      }
+    }
+
+    if locked >= 0 { _ = start_flock("{locked}.dxf") }
+    expect run_command("mv grid.dxf axes.dxf").exit_code == 0
+    for index, file in files {
+      path = if files.get(locked) == file { "grid.dxf" } else { "axes.dxf" }
+      expect read_file("{index}.dxf") == drawing("same", [path])
+    }
+  })
+}
