@@ -43,12 +43,31 @@ pub fn settle(
   layout: Layout,
   edit report: Report,
 ) {
+  // A drawing may be locked only because a hard link to its file is in the same batch.
+  var waiting = copy entries
+  loop {
+    locked = settle_in_batches(project, edit ledger, waiting, layout, edit report)
+    if locked.size == waiting.size { return }
+    waiting = locked
+  }
+}
+
+// Returns the entries that were locked.
+fn settle_in_batches(
+  project: Project,
+  edit ledger: Ledger,
+  entries: [Entry],
+  layout: Layout,
+  edit report: Report,
+) -> List<Entry> {
+  var locked = List<Entry>()
   for batch in entries.chunks(batch_size) {
     var prepared = List<Prepared>()
     for index, entry in batch {
       failure = failure_of(() => {
-        if prepare(project, entry, none, index, layout, edit report) is some(drawing) {
-          prepared.push(drawing)
+        match prepare(project, entry, none, index, layout, edit report) {
+          some(drawing) => prepared.push(drawing)
+          none => locked.push(entry)
         }
       })
 
@@ -59,6 +78,8 @@ pub fn settle(
 
     if not prepared.is_empty() { install_all(project, edit ledger, prepared, edit report) }
   }
+
+  locked
 }
 
 // Settles a drawing whose lock the caller has, without letting anyone in between.

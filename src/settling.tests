@@ -1,5 +1,12 @@
-import server/scenarios { read_file, run_command, write_file }
+import io
+import server/scenarios { main_host, run_command, write_file }
 import ./scenes { drawing, hard_link, start_flock, with_project }
+
+// `read_file` knows a file by only one of its names.
+fn contents_of(path: Str) -> Text {
+  main_host()
+    .run_function(() => io.Folder.open_to_read(".").read_text(path) catch e { panic("{e}") })
+}
 
 test "a move corrects exactly the free drawings, whichever of them share a file" with scenarios {
   set_time_limit(120s)
@@ -23,7 +30,7 @@ test "a move corrects exactly the free drawings, whichever of them share a file"
     expect run_command("mv grid.dxf axes.dxf").exit_code == 0
     for index, file in files {
       path = if files.get(locked) == file { "grid.dxf" } else { "axes.dxf" }
-      expect read_file("{index}.dxf") == drawing("same", [path])
+      expect contents_of("{index}.dxf") == drawing("same", [path])
     }
   })
 }
