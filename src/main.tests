@@ -77,6 +77,16 @@ test "two free drawings that are hard links to one file are both corrected" with
   })
 }
 
+test "a reference follows a file whose name it spells with DXF's escapes" with scenarios {
+  with_project(() => {
+    write_file("Édifice.dxf", drawing("building"))
+    write_file("cover.dxf", drawing("cover", [`\U+00C9difice.dxf`]))
+    expect run_command("mv Édifice.dxf plans/Étage.dxf").exit_code == 0
+    expect read_file("cover.dxf") == drawing("cover", [`plans/\U+00C9tage.dxf`])
+    expect run_command("status") == prints(["no reference awaits anyone"])
+  })
+}
+
 test "a swap corrects references to both drawings, and in both" with scenarios {
   with_project(() => {
     expect run_command("swap grid.dxf plans/east.dxf").exit_code == 0
