@@ -28,3 +28,21 @@ test "a detour goes down and then up" {
   expect detours(`..\a\b\..\..\c.dxf`) == ["../a/b/", "../a/b/../"]
   expect detours("./../../a/b.dxf") == []
 }
+
+test "a name reaches the same file when its letters outside ASCII are written as escapes" (
+  codes: List<u16>,
+  is_upper: Bool,
+  uses_backslash: Bool,
+) {
+  letters = codes.filter_map(code => Char.of(u32(code) | 0x80))
+  digits = letters.map(letter => Int(letter).hex(4))
+  escaped = digits.map(hex => `\U+` + if is_upper { hex.upper_ascii() } else { hex }).join("") + "x"
+  name = letters.map(letter => "{letter}").join("") + "x"
+  slash = if uses_backslash { "\\" } else { "/" }
+  path = "{escaped}{slash}{escaped}"
+  expect parse(path) == Route { down: [name, name] }
+
+  // A new path keeps to ASCII and to its kind of slash, as the old one did.
+  expect spell(Route { ups: 1, down: [name] }, like: path)?.upper_ascii()
+    == "..{slash}{escaped}".upper_ascii()
+}
