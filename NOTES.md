@@ -26,8 +26,8 @@
 - If such a program adds a reference to a drawing that a killed holder left in another folder than its working copy, the reference is corrected and reported, but its old name may not be kept.
 - A name is kept only for references that have been saved: from just after the rename, or for one that's saved later, from the next `mv`, `swap`, `edit` or `apply`. The drawing that gave it up may always take it back.
 - A rename is refused if it would add or drop the ending .dxf, give a reference a name with a backslash or a line break, or break a reference that goes through a symbolic link. It makes no folders.
-- Absolute references are left alone. A broken one stays broken, unless a file is moved to its name. Names match exactly: case counts, and DXF's `\U+` escapes aren't decoded, so `status` shows such a reference as broken.
-- A corrected path keeps its kind of slash and a leading `./`. A detour such as a/../b is straightened only by a move that would break it.
+- Absolute references are left alone. A broken one stays broken, unless a file is moved to its name. Names match exactly, once DXF's `\U+` escapes are decoded, so case counts.
+- A corrected path keeps its kind of slash, a leading `./` and the use of escapes. A detour such as a/../b is straightened only by a move that would break it.
 - A correction replaces the drawing's file and keeps its permissions. Other hard links keep the old contents.
 - A program that's waiting for an flock gets it on the corrected drawing, if /proc/locks shows it waiting. If the file has other hard links, it gets the old one, with a warning.
 - Hidden files and folders aren't part of the project, and a project can't contain another.

@@ -1,6 +1,7 @@
 // Symbolic links are never rewritten, and a reference through one is corrected only as far as the
 // link. So a move mustn't change where such a reference ends up.
 import ./names { Move, Name, is_within }
+import ./spelling
 
 // Linux gives up on a path after this many links.
 const max_hops = 40
@@ -28,7 +29,7 @@ pub fn Links.carry(self, absolute: [Text], move: Move) -> Name {
 // project. Returns none if they go round in a loop, or it goes up from a folder that isn't there.
 pub fn Links.follow(self, folder: [Text], path: Str) -> Trail? {
   var trail = Trail { end: @top + folder }
-  var steps = names.name_of(path.replace("\\", "/")).reversed()
+  var steps = spelling.steps(path).reversed()
   while steps.pop() is some(step) {
     if step is "" | "." { continue }
     if step == ".." {
