@@ -397,6 +397,24 @@ test "numbered slips lie beside the locked drawing, and follow it until they're 
   })
 }
 
+test "a file that's only named somewhat like a slip isn't removed" with scenarios {
+  with_project(() => {
+    write_file("sheet.dxf.slip-2", "the second slipway")
+    expect run_command("apply") == CommandResult {}
+    expect read_file("sheet.dxf.slip-2") == "the second slipway"
+  })
+}
+
+test "the slip of a drawing with a very long name is removed once it's applied" with scenarios {
+  with_project(() => {
+    name = "site.{"x".repeat(195)}.dxf"
+    write_file(name, drawing("site"))
+    ann = start_editing(name, "wait")
+    expect run_command("mv grid.dxf axes.dxf").exit_code == 0 and finish(ann).exit_code == 0
+    expect not all_paths().any(path => path.contains(".slip-"))
+  })
+}
+
 test "an old name is kept until its last user's slips are applied" with scenarios {
   with_project(() => {
     ann = start_editing("plans/east.dxf", "wait")
