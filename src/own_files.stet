@@ -32,14 +32,18 @@ pub fn set_aside(copy_name: [Text]) -> Name {
 }
 
 pub fn slip(drawing: [Text], number: Size) -> Name {
-  beside(drawing, "{last_of(drawing).last_bytes(max_stem_bytes)}.slip-{number.zero_pad(4)}")
+  // A long name that's cut just before a dot would make a hidden file.
+  stem = last_of(drawing).last_bytes(max_stem_bytes)
+  beside(drawing, "{if stem.starts_with(".") { "_" } else { "" }}{stem}.{slip_ending(number)}")
 }
 
 pub fn is_slip(file_name: Str) -> Bool {
   (stem, some(ending)) = file_name.cut_last('.') else return false
-  number = ending.strip_prefix("slip-") else return false
-  dxf.is_drawing(stem) and number.to_u64() is not none
+  number = ending.trim_prefix("slip-").to_int() else return false
+  dxf.is_drawing(stem) and number >= 0 and ending == slip_ending(number)
 }
+
+fn slip_ending(number: Int) -> Text { "slip-{number.zero_pad(4)}" }
 
 pub fn hold_lock(hold: Size) -> Name { [records_folder, "{hold_prefix}{hold}"] }
 
