@@ -444,6 +444,22 @@ test "a renamed folder's name is kept too, and so is a name in the holder's own 
   })
 }
 
+test "a placeholder changes its kind when its name is still in use, but for a file" with scenarios {
+  with_project(() => {
+    write_file("site", "a picture")
+    ann = start_editing("grid.dxf", "add=site save wait")
+    expect run_command("mv site site.png").exit_code == 0
+    expect run_command("mv plans site").exit_code == 0
+    bob = start_editing("sheet.dxf", "stay", holder: "bob")
+    expect run_command("mv site floors").exit_code == 0
+    expect not can_create("site/east.dxf")
+    bob.signal(:term)
+    _ = finish(bob)
+    expect not can_create("site")
+    expect finish(ann).exit_code == 0 and can_create("site")
+  })
+}
+
 test "a name stays kept when its user follows the file to another folder" with scenarios {
   with_project(() => {
     ann = start_editing("plans/west.dxf", "wait")

@@ -44,6 +44,13 @@ pub fn needed(kept: [Name], files: Map<Name, Size>, folders: Set<Name>) -> Map<N
   // A placeholder is only on the way to a kept name, and never where something real is.
   claim every place, _ in result { is_justified(place, kept, files, folders) }
 
+  // It's the kind that stops what would be made there: a file under a kept name, or else a folder.
+  claim every place, kind in result {
+    any name in kept {
+      place.is_prefix_of(name) and (kind is :for_file) == (place.size == name.size)
+    }
+  }
+
   var wanted = Map<Name, Kind>()
   for name in kept {
     for size in 1..name.size + 1 {
