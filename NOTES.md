@@ -5,6 +5,12 @@
 - **Which drawings are "unrelated" and "new"?** Swapping names needs one drawing to take another's old name. So a drawing that was already in the project when the name was given up may take it, and one that arrived later may not.
 - **What does a reference mean if the holder adds it while names are changing?** Nobody can see when it was typed. It's read by the names as they stood when it was first seen saved, or else by the latest earlier names under which it reaches a file. If it could mean two files, the holder is told. One that's spelled just like an earlier reference in that drawing is taken to mean the same file. If that name has passed to another file, the holder is told, provided the path now appears more often or in another place among the references. One that's taken out and put back in the same place can't be noticed.
 - **Must a correction keep the drawing's own file?** It replaces the file, so that no crash can leave half a drawing, and puts the old one back for a program that's waiting for its lock. A program still locks an old file, unseen, if it tries one open file over and over, starts to wait in the instant of the replacement, or is waiting when the command is killed. Writing in place would end that, but a crash could then leave a drawing torn until `slips apply`.
+- **How far should a program with a plain flock be protected?** Only `slips edit` takes turns with a move, and three cases are open for other programs. Having everyone use `slips edit` would close them all.
+  - If its drawing is moved and it saves under the old name, it makes a separate file, with no warning. The alternative is to refuse that move, which makes the rename wait.
+  - If it locks a drawing after a move has read that one, but before the rename, it gets no slip and doesn't stop a swap. The alternative is for every move to lock all the drawings.
+  - If it adds a reference to a drawing that a killed holder left in another folder than its working copy, the reference is corrected and `status` shows it. But the slip's text leaves it out, and its old name isn't kept.
+- **Must an editor that saves by a full path survive its folder's rename?** Its save fails, and it has to be pointed at the new folder. The alternative is to keep working copies where no move reaches, but relative references wouldn't load from there.
+- **Which encoding do old drawings use?** A path's bytes are taken as the file's name, and a new name is written as its bytes unless the old path had escapes. A CAD program may misread such a name in DXF from before 2007. The alternative is to follow each drawing's $DWGCODEPAGE.
 
 ## Rules that must always hold
 1. Once its slips are applied, every reference reaches the drawing that it originally meant, through any chain of moves and swaps.
@@ -19,12 +25,12 @@
 - A locked drawing gets a slip for every move, since it may have references that aren't saved yet. So does one that can't be read, such as binary DXF, until it's mended or removed. A reference that it then has is taken to have been there at the first such slip, unless it only reaches a file by later names. If it could mean two files, there's a warning.
 - The slips beside a drawing are copies of the ledger in .slips. Editing or deleting one changes nothing.
 - `mv` and `swap` also apply any slips that have become free, and `edit` those of its own drawing. `status` changes nothing.
-- A hold lasts until the editor and the programs that it started have ended. SIGTERM and SIGHUP are passed to the editor, and it gets SIGHUP if `slips edit` is killed.
+- A hold lasts until the editor and the programs that it started have ended, apart from any that close the files they inherit. SIGTERM and SIGHUP are passed to the editor, and it gets SIGHUP if `slips edit` is killed.
 - A holder's work is set aside as held-N.NAME.unmerged, with a warning, if it isn't a whole drawing, or if something that ignores locks has changed or removed the drawing.
 - A working copy stays in its folder when the drawing moves out, and deleting that folder deletes it. Whoever applies the slips is warned.
-- A program that locks a drawing by itself has no working copy. The drawing can be moved, but while it's locked no file may take a name that it has had, and so it can't be swapped. If that program saves under the old name, it makes a separate file.
-- If such a program adds a reference to a drawing that a killed holder left in another folder than its working copy, the reference is corrected and reported, but its old name may not be kept.
+- A program that locks a drawing by itself has no working copy. The drawing can be moved, but while it's locked no file may take a name that it has had, and so it can't be swapped.
 - A name is kept only for references that have been saved: from just after the rename, or for one that's saved later, from the next `mv`, `swap`, `edit` or `apply`. The drawing that gave it up may always take it back.
+- Root can copy a file into a placeholder, which is then an ordinary folder and stays.
 - A rename is refused if it would add or drop the ending .dxf, give a reference a name with a backslash or a line break, or break a reference that goes through a symbolic link. It makes no folders.
 - Absolute references are left alone. A broken one stays broken, unless a file is moved to its name. Names match exactly, once DXF's `\U+` escapes are decoded, so case counts.
 - A corrected path keeps its kind of slash, a leading `./` and the use of escapes. A detour such as a/../b is straightened only by a move that would break it.
@@ -32,3 +38,4 @@
 - A program that's waiting for an flock gets it on the corrected drawing, if /proc/locks shows it waiting. If the file has other hard links, it gets the old one, with a warning.
 - Hidden files and folders aren't part of the project, and a project can't contain another.
 - A drawing that's moved or removed by other means loses its slips, with a warning.
+- After a crash, the files' inodes tell whether a move was made. If other programs replace the files at both its names before the next command, that can be misjudged.
