@@ -36,13 +36,13 @@ pub fn create(path: Path) {
 }
 
 fn project_above(path: Path) -> Text? {
-  found = file_details.find_upward("{path}/..", [
-    ".slips",
-  ]) catch file_details.UntrustedOwner(colleagues) {
-    return copy colleagues.path.trim_suffix("/{records_folder}")
+  {
+    found = try file_details.find_upward("{path}/..", [".slips"])
+    io.real_path(found.folder)
+  } catch file_details.UntrustedOwner(records) {
+    // A colleague's project counts too.
+    copy records.path.trim_suffix("/{records_folder}")
   }
-
-  io.real_path((try found).folder)
 }
 
 pub fn open(path: Path) -> Project {
