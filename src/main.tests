@@ -820,9 +820,30 @@ test "whatever fails during a rename and its recovery, apply finishes it" with s
       code
     })
 
-    expect run_command("apply").exit_code == 0
+    // If a move couldn't read a drawing, nobody knows which names its paths were written for.
+    journal = read_file(".slips/ledger.json") else ""
+    is_unsure = journal.count(`"number"`) > journal.count(`"first_seen"`)
+    applied = run_command("apply")
+    doubts = applied.stderr.lines()
+    expect doubts.all(line => is_unsure and line.contains("but check that it didn't mean"))
+    expect applied.exit_code == if doubts.is_empty() { 0 } else { 3 }
     expect_settled()
     if exit_code is 0 | 3 { expect title_at("plans/east.dxf") != "east" }
+  })
+}
+
+fn set_mode(path: Path, mode: u16) {
+  main_host().run_function(() => file_details.chmod(path, mode) catch e { panic("{e}") })
+}
+
+test "a drawing that a swap couldn't read is corrected later, with a warning" with scenarios {
+  with_project(() => {
+    set_mode("plans/west.dxf", 0)
+    expect run_command(swap).exit_code == 3
+    set_mode("plans/west.dxf", 0o644)
+    applied = run_command("apply")
+    expect applied.exit_code == 3 and applied.stderr.count("but check that it didn't mean") == 2
+    expect_settled()
   })
 }
 
