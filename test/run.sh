@@ -121,7 +121,7 @@ new_project
 hold sh -c "touch '$here/ready'; exec sleep 30"
 flock plans/a.dxf ../editor plans/a.dxf &
 locker=$!
-wait_until grep -q -- "-> FLOCK .* $locker " /proc/locks
+wait_until grep -q -- "-> FLOCK .*:$(stat -c %i plans/a.dxf) " /proc/locks
 slips mv grid.dxf axes.dxf
 rm ../ready
 kill $holder
