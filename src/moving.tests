@@ -1,7 +1,7 @@
 // Programs that take a plain lock while a move is under way.
 import sim
-import server/scenarios { read_file, run_command }
-import ./scenes { refuses, start_flock, title_at, with_project }
+import server/scenarios { CommandResult, read_file, remove_file, run_command, wait, write_file }
+import ./scenes { all_paths, drawing, refuses, save_in_place, start_flock, title_at, with_project }
 
 // A move writes itself into the journal once it has read the drawings.
 fn is_still_reading() -> Bool {
@@ -28,4 +28,68 @@ test "a swap is refused if one of its drawings is locked while it's reading" wit
       expect title_at("grid.dxf") == "grid"
     }
   })
+}
+
+table Overlap | command: Str                   | path: Str        | adds: Str {
+  swapped     | "swap grid.dxf plans/west.dxf" | "grid.dxf"       | "sheet.dxf"
+  moved       | "mv grid.dxf axes.dxf"         | "grid.dxf"       | "sheet.dxf"
+  in_folder   | "mv plans floors"              | "plans/east.dxf" | "../sheet.dxf"
+  unconcerned | "mv grid.dxf axes.dxf"         | "sheet.dxf"      | "grid.dxf"
+  concerned   | "swap grid.dxf sheet.dxf"      | "plans/east.dxf" | "../sheet.dxf"
+}
+
+// A program may have saved and gone again before the move is made, or its drawing may be new.
+type Visit = stays | leaves | creates
+
+fn pay_visit(overlap: Overlap, visit: Visit) {
+  if visit is :creates { write_file(overlap.path, drawing("new")) }
+  program = start_flock(overlap.path)
+  expect program.stdout() == "locked\n"
+  save_in_place(overlap.path, drawing("saved", [overlap.adds]))
+  if visit is :leaves { program.signal(:kill) }
+  wait(1s)
+}
+
+// All that anyone can see after the move. A free drawing's slip is gone by then.
+data Outcome { exit_code: Int, status: Text, files: List<(Text, Text?)> }
+
+fn outcome_of(result: CommandResult) -> Outcome {
+  Outcome {
+    exit_code: result.exit_code,
+    status: run_command("status").stdout,
+    files: all_paths().map(path => (path, read_file(path))),
+  }
+}
+
+test "a lock that's taken while a move is reading counts like one that's taken before it"
+    with scenarios {
+  set_time_limit(120s)
+  (overlap, visit) = (each(Overlap.all), each(Visit.all))
+  if visit is :creates and overlap is :swapped | :moved { return }
+  var expected: Outcome? = none
+  with_project(() => {
+    pay_visit(overlap, visit)
+    expected = outcome_of(run_command(overlap.command))
+  })
+
+  var operation = 0, was_reading = true
+  while was_reading {
+    operation += 1
+    with_project(() => {
+      if visit is :creates { remove_file(overlap.path) }
+      (result, visited) = sim.pause_at_file_operation(
+        operation,
+        5s,
+        () => run_command(overlap.command),
+        _ => {
+          if not is_still_reading() { return false }
+          pay_visit(overlap, visit)
+          true
+        },
+      )
+
+      was_reading = visited else panic("the move never reached the journal")
+      if was_reading { expect outcome_of(result) == expected }
+    })
+  }
 }
