@@ -44,7 +44,14 @@ pub fn recover(project: Project) -> Ledger {
 pub fn save(project: Project, ledger: Ledger) { store(project, Saved { ledger }) }
 
 // Makes a move, after which the ledger is `after`. If it fails, `is_made` tells whether it moved.
-pub fn make_move(project: Project, before: Ledger, change: Change, after: Ledger) {
+// Saving the journal can be slow, so `last_look` comes after that, and can call the move off.
+pub fn make_move<E>(
+  project: Project,
+  before: Ledger,
+  change: Change,
+  after: Ledger,
+  last_look: fn() fails E | Refusal | io.Error,
+) {
   // The slips are for this move, and no other.
   proved require after.last_slip == before.last_slip + 1
   proved require every entry in after.entries { entry.pending.slips.last()?.move == change.move }
@@ -57,6 +64,11 @@ pub fn make_move(project: Project, before: Ledger, change: Change, after: Ledger
   step: Step = :moving(Moving { move, from_inode, to_inode: inode_at(project, move.to), after })
 
   store(project, Saved { ledger: before, under_way: step })
+  last_look() catch e {
+    save(project, before)
+    fail e
+  }
+
   rename(project, move)
   wind_up(project, step, after)
 }

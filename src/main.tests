@@ -519,9 +519,12 @@ test "a name stays kept, and its reference reported, while the drawing can't be 
   })
 }
 
+// No command in these tests makes this many file operations.
+const last_operation = 320
+
 test "a name is kept again if the move that was to take it fails" with scenarios {
   set_time_limit(120s)
-  operation = each(1..=260)
+  operation = each(1..=last_operation)
   with_project(() => {
     write_file("note.txt", "")
     write_file("logo.png", "")
@@ -534,7 +537,7 @@ test "a name is kept again if the move that was to take it fails" with scenarios
       _ => remove_file("note.txt"),
     )
 
-    if operation == 260 { expect removed is none }
+    if operation == last_operation { expect removed is none }
     if moved.exit_code == 0 {
       expect read_file("logo.png") == ""
     } else {
@@ -697,7 +700,7 @@ const swap = "swap grid.dxf plans/east.dxf"
 
 test "a slip that's left at any moment of a hold is applied exactly once" with scenarios {
   set_time_limit(120s)
-  operation = each(1..=260)
+  operation = each(1..=last_operation)
   with_project(() => {
     (held, swapped) = sim.pause_at_file_operation(
       operation,
@@ -706,7 +709,7 @@ test "a slip that's left at any moment of a hold is applied exactly once" with s
       _ => run_command(swap),
     )
 
-    if operation == 260 { expect swapped is none }  // So no operation was left out.
+    if operation == last_operation { expect swapped is none }  // So no operation was left out.
     expect held.exit_code == 0 and (swapped?.exit_code else 0) == 0
     expect_settled()
   })
@@ -714,12 +717,12 @@ test "a slip that's left at any moment of a hold is applied exactly once" with s
 
 test "a holder that exits at any moment of a move applies its slip exactly once" with scenarios {
   set_time_limit(120s)
-  operation = each(1..=260)
+  operation = each(1..=last_operation)
   with_project(() => {
     ann = start_editing("sheet.dxf", "add=grid.dxf save wait")
     (swapped, exited) =
       sim.pause_at_file_operation(operation, 5s, () => run_command(swap), _ => ann.signal(:term))
-    if operation == 260 { expect exited is none }
+    if operation == last_operation { expect exited is none }
     if exited is none { ann.signal(:term) }
     expect swapped.exit_code == 0 and finish(ann).stderr == ""
     expect_settled(["east", "grid"])
@@ -729,7 +732,7 @@ test "a holder that exits at any moment of a move applies its slip exactly once"
 test "a program that saves and unlocks at any moment of a move doesn't miss its slip"
     with scenarios {
   set_time_limit(120s)
-  operation = each(1..=260)
+  operation = each(1..=last_operation)
   with_project(() => {
     program = start_flock("sheet.dxf")
     (moved, exited) = sim.pause_at_file_operation(
@@ -739,7 +742,7 @@ test "a program that saves and unlocks at any moment of a move doesn't miss its 
       _ => save_and_exit(program),
     )
 
-    if operation == 260 { expect exited is none }
+    if operation == last_operation { expect exited is none }
     if exited is none { save_and_exit(program) }
     expect moved.exit_code == 0 and run_command("apply").exit_code == 0
     expect_settled(["east", "grid"])
@@ -756,7 +759,7 @@ fn save_and_exit(program: HostProcess) {
 test "a drawing that's locked at any moment of a move isn't written to until it's free"
     with scenarios {
   set_time_limit(120s)
-  operation = each(1..=260)
+  operation = each(1..=last_operation)
   with_project(() => {
     (moved, locked) = sim.pause_at_file_operation(
       operation,
@@ -765,7 +768,7 @@ test "a drawing that's locked at any moment of a move isn't written to until it'
       _ => (start_flock("plans/east.dxf"), read_file("plans/east.dxf")),
     )
 
-    if operation == 260 { expect locked is none }
+    if operation == last_operation { expect locked is none }
     expect moved.exit_code == 0
     if locked is some((program, contents)) and program.stdout() == "locked\n" {
       expect read_file("plans/east.dxf") == contents
@@ -780,7 +783,7 @@ test "a drawing that's locked at any moment of a move isn't written to until it'
 
 test "a save that ignores locks isn't lost to a correction that was made before it" with scenarios {
   set_time_limit(120s)
-  operation = each(1..=260)
+  operation = each(1..=last_operation)
   with_project(() => {
     (_, saved) = sim.pause_at_file_operation(
       operation,
@@ -789,7 +792,7 @@ test "a save that ignores locks isn't lost to a correction that was made before 
       _ => save_unless_installing(),
     )
 
-    if operation == 260 { expect saved is none }
+    if operation == last_operation { expect saved is none }
     expect run_command("apply").exit_code == 0
     if saved == true { expect reached_by("east") == ["sheet"] }
   })

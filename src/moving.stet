@@ -7,6 +7,7 @@ import ./journal
 import ./ledger { Ledger }
 import ./links { Links, Trail }
 import ./locks
+import ./looks { Look, Overtaken, look_again, look_at }
 import ./names { Move, Name, carried, folder_of, is_within, last_of, path_of }
 import ./own_files
 import ./placeholders
@@ -19,39 +20,81 @@ import ./survey {
 }
 import ./tidying { tidy }
 
+// A move starts over if a drawing is locked or saved while it's looking at the others. That could
+// go on for ever, so its last try takes every drawing to be locked.
+const max_tries = 4
+
 pub fn move(project: Project, move: Move, edit report: Report) {
   // It never waits for a lock, apart from the turn at the project that it already has.
   claim before io.File.lock(_, wait, _) { wait == 0s }
-
-  // The move that's made is the one that was asked for, and is possible among the files just seen.
-  claim before journal.make_move(_, _, made, _) {
-    made.move == move and last survey returned seen and identical(made.before, seen.layout)
-  }
-
-  // Every drawing gets a slip for it, unless it was seen to be free and to need no correction.
-  claim before journal.make_move(_, _, made, ledger) {
-    last survey returned seen and every drawing in seen.drawings {
-      has_entry(ledger, carried(move, drawing)) or any look_at(_, name) returned look {
-        name == drawing and can_do_without(drawing, look, made)
-      }
-    }
-  }
 
   var before = journal.recover(project)
   settle(project, edit before, copy before.entries, survey(project, before).layout, edit report)
   tidy(project, before, edit report)
 
+  var looks = Map<Name, Look>(), tries = 0
+  loop {
+    tries += 1
+    is_last = tries == max_tries
+    try_move(project, before, move, edit looks, is_last, edit report) catch Overtaken(_) {
+      continue
+    }
+
+    return
+  }
+}
+
+// `looks` has what the earlier tries saw, and gets what this one does.
+fn try_move(
+  project: Project,
+  before: Ledger,
+  move: Move,
+  edit looks: Map<Name, Look>,
+  is_last: Bool,
+  edit report: Report,
+) {
+  // The move that's made is the one that was asked for, and is possible among the files just seen.
+  claim before journal.make_move(_, _, made, _, _) {
+    made.move == move and last survey returned seen and identical(made.before, seen.layout)
+  }
+
+  // Every drawing gets a slip for it, unless it was seen to be free and to need no correction.
+  claim before journal.make_move(_, _, made, ledger, _) {
+    last survey returned seen and every drawing in seen.drawings {
+      has_entry(ledger, carried(move, drawing)) or any look_at(_, name, _) returned look {
+        name == drawing and can_do_without(drawing, look, made)
+      }
+    }
+  }
+
+  // The locks are looked at again between the journal's save and the rename.
+  claim before journal.rename(_, _) {
+    after journal.store returned _ {
+      check_other_programs returned _ and (is_last or look_again returned _)
+    }
+  }
+
   found = survey(project, before)
   check_names(project, found, before, move)
   change = Change.of(move, found.layout)
     else fail Refusal { message: "{path_of(move.to)} already exists" }
-  after = with_slips(project, before, found, change) catch Unspellable { drawing, path } {
+  after = with_slips(
+    project,
+    before,
+    found,
+    change,
+    edit looks,
+    is_last,
+  ) catch Unspellable { drawing, path } {
     fail Refusal { message: "{path_of(drawing)} refers to {path}, and can't hold its new path" }
   }
 
   check_other_programs(project, after, change)
   if found.placeholders.has(move.to) { placeholders.lift(project, move.to) }
-  journal.make_move(project, before, change, after) catch e {
+  journal.make_move(project, before, change, after, last_look: () => {
+    if not is_last { look_again(project, before, move, looks) }
+    check_other_programs(project, after, change)
+  }) catch e {
     is_made = journal.is_made(project, before, move) catch _ {
       fail Refusal { message: "the disk failed, so check whether the names have changed" }
     }
@@ -155,29 +198,15 @@ fn check_other_programs(project: Project, after: Ledger, change: Change) {
   }
 }
 
-// What's seen of a drawing that has no entry. It has no references if it can't be read.
-data Look { is_locked: Bool, references: List<Text>? }
-
-// The lock comes first, or its holder could save and exit between the two looks.
-fn look_at(project: Project, drawing: Name) -> Look {
-  claim before references_in(_, _) { locks.is_locked returned _ }
-  claim if succeeds {
-    any locks.is_locked(_, name) returned is_locked {
-      name == drawing and is_locked == result.is_locked
-    }
-  }
-
-  claim if succeeds and result.references is some(paths) {
-    any references_in(_, name) returned read { name == drawing and read == paths }
-  }
-
-  is_locked = locks.is_locked(project, drawing)
-  references: List<Text>? = references_in(project, drawing) catch Unreadable(_) { none }
-  Look { is_locked, references }
-}
-
 // Returns the ledger as it will be after the move.
-fn with_slips(project: Project, before: Ledger, found: Survey, change: Change) -> Ledger {
+fn with_slips(
+  project: Project,
+  before: Ledger,
+  found: Survey,
+  change: Change,
+  edit looks: Map<Name, Look>,
+  is_last: Bool,
+) -> Ledger {
   claim if succeeds {
     result.last_slip == before.last_slip + 1
       and every entry in result.entries { entry.pending.slips.last()?.move == change.move }
@@ -185,7 +214,7 @@ fn with_slips(project: Project, before: Ledger, found: Survey, change: Change) -
 
   claim if succeeds {
     every drawing in found.drawings {
-      has_entry(result, carried(change.move, drawing)) or any look_at(_, name) returned look {
+      has_entry(result, carried(change.move, drawing)) or any look_at(_, name, _) returned look {
         name == drawing and can_do_without(drawing, look, change)
       }
     }
@@ -203,13 +232,15 @@ fn with_slips(project: Project, before: Ledger, found: Survey, change: Change) -
   entered = Set.of(before.entries.map(entry => entry.pending.drawing))
   for index, drawing in found.drawings {
     invariant every done in found.drawings[..index] {
-      has_entry(ledger, done) or any look_at(_, name) returned look {
+      has_entry(ledger, done) or any look_at(_, name, _) returned look {
         name == done and can_do_without(done, look, change)
       }
     }
 
     if entered.has(drawing) { continue }
-    look = look_at(project, drawing)
+    var look = look_at(project, drawing, looks.get(drawing))
+    if is_last { look.is_locked = true }
+    looks[drawing] = look
     pending = Pending { drawing, edited_at: drawing }
     check_links(links, number, pending, look.references else [], change)
     if not needs_slip(drawing, look, change) { continue }

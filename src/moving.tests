@@ -1,7 +1,12 @@
 // Programs that take a plain lock while a move is under way.
 import sim
-import server/scenarios { CommandResult, read_file, remove_file, run_command, wait, write_file }
-import ./scenes { all_paths, drawing, refuses, save_in_place, start_flock, title_at, with_project }
+import server/scenarios {
+  CommandResult, read_file, remove_file, run_command, start_command, wait, write_file,
+}
+import ./scenes {
+  all_paths, drawing, finish, reached_by, refuses, save_in_place, start_flock, title_at,
+  with_project,
+}
 
 // A move writes itself into the journal once it has read the drawings.
 fn is_still_reading() -> Bool {
@@ -92,4 +97,26 @@ test "a lock that's taken while a move is reading counts like one that's taken b
       if was_reading { expect outcome_of(result) == expected }
     })
   }
+}
+
+test "a move is made, and misses no save, though some drawing is saved before each last look"
+    with scenarios {
+  with_project(() => {
+    for index in 0..10 { write_file("{index}.dxf", drawing("{index}")) }
+    process = start_command("mv grid.dxf axes.dxf")
+    var saves = 0, was_reading = true
+    while process.exit_code() is none {
+      wait(1ms)
+      is_reading = is_still_reading()
+      if was_reading and not is_reading {
+        write_file("{saves}.dxf", drawing("{saves}", ["grid.dxf"]))
+        saves += 1
+      }
+
+      was_reading = is_reading
+    }
+
+    expect finish(process).exit_code == 0 and saves == max_tries
+    for index in 0..saves { expect reached_by("{index}") == ["grid"] }
+  })
 }
