@@ -658,6 +658,41 @@ test "a reference that such a program adds starts from the drawing, and not from
   })
 }
 
+test "the names that a drawing has had under a plain lock are kept until its slips are applied"
+    with scenarios {
+  with_project(() => {
+    while_locked("sheet.dxf", () => {
+      expect run_command("mv sheet.dxf level1.dxf").exit_code == 0
+      expect run_command("swap plans/east.dxf plans/west.dxf").exit_code == 0
+      expect not can_create("sheet.dxf")
+      expect run_command("mv level1.dxf level2.dxf").exit_code == 0
+      expect run_command("status").stdout
+        .ends_with("\nkept: the old name level1.dxf\nkept: the old name sheet.dxf\n")
+      expect run_command("mv level2.dxf sheet.dxf").exit_code == 0
+    })
+
+    // This looks at the kept names, but applies only its own drawing's slips.
+    expect run_command("edit grid.dxf editor") == CommandResult {}
+    expect not can_create("level1.dxf") and not can_create("level2.dxf")
+    expect run_command("apply").exit_code == 0
+    expect_settled()
+  })
+}
+
+test "so is the name of its folder" with scenarios {
+  with_project(() => {
+    while_locked("plans/west.dxf", () => {
+      expect run_command("mv plans/east.dxf east.dxf").exit_code == 0
+      expect run_command("mv plans floors").exit_code == 0
+      expect not can_create("plans/west.dxf")
+      expect run_command("mv data plans").exit_code == 0
+      expect not can_create("plans/west.dxf")
+    })
+
+    expect run_command("apply").exit_code == 0 and can_create("plans/west.dxf")
+  })
+}
+
 test "a move that would break a reference through a symbolic link is refused" with scenarios {
   with_project(() => {
     main_host()

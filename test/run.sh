@@ -116,6 +116,17 @@ slips apply
 expect_line plans/a.dxf edited
 expect_line plans/a.dxf ../axes.dxf
 
+echo "A save under the old name of a drawing with a plain lock fails."
+new_project
+exec 9< plans/a.dxf
+flock 9
+slips mv plans/a.dxf plans/b.dxf
+refused sh -c 'cat plans/b.dxf > plans/a.dxf'
+slips status | grep -qx "kept: the old name plans/a.dxf"
+exec 9<&-
+[ "$(slips apply)" = "applied slip 1 to plans/b.dxf" ] || fail "the slip wasn't applied"
+[ "$(slips status)" = "no reference awaits anyone" ] || fail "the name is still kept"
+
 echo "A program that was waiting for a holder's lock then has the drawing."
 new_project
 hold sh -c "touch '$here/ready'; exec sleep 30"
