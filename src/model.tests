@@ -25,8 +25,8 @@ pub data Wait {
 // edited in.
 pub data View { titles: Map<Text, Text>, folder: Text }
 
-// A move's number, and the view and each saved reference's path just before it.
-pub data Slip { number: Int, view: View, saved: List<Text> }
+// A move's number, and the view, each saved reference's path and any plain flock just before it.
+pub data Slip { number: Int, view: View, saved: List<Text>, had_flock: Bool }
 
 pub data Model {
   drawings: Map<Text, Drawing>,
@@ -164,6 +164,7 @@ pub fn Model.after(self, from: Str, to: Str, is_swap: Bool) -> Model? {
       number: @moves + 1,
       view,
       saved: wait.work.map(reference => reference.path),
+      had_flock: wait.has_flock,
     })
 
     wait.folder = if wait.holder is :nobody {
@@ -183,12 +184,21 @@ pub fn Model.after(self, from: Str, to: Str, is_swap: Bool) -> Model? {
   next
 }
 
-// A name that a pending reference uses, and the number of the move by which it was given up.
+// A name that a pending reference uses, or that a drawing has had under a plain flock, and the
+// number of the move by which it was given up.
 pub data KeptName { path: Text, since: Int }
 
 pub fn Model.kept_names(self) -> List<KeptName> {
   var kept = List<KeptName>()
   for title, wait in @waits {
+    for slip in wait.slips.filter(slip => slip.had_flock) {
+      for path, owner in slip.view.titles {
+        if owner != title or path == @path(title) { continue }
+        since = last_left(wait.slips, title, path) else panic("it has left")
+        kept.push(KeptName { path, since })
+      }
+    }
+
     for path in wait.saved_paths() {
       Meaning { title: means, name: old_name } = @meanings(wait, path)[0]
       target = @path(means)

@@ -4,14 +4,12 @@ import server/scenarios {
   CommandResult, read_file, remove_file, run_command, start_command, wait, write_file,
 }
 import ./scenes {
-  all_paths, drawing, finish, reached_by, refuses, save_in_place, start_flock, title_at,
+  all_paths, can_create, drawing, finish, reached_by, refuses, save_in_place, start_flock, title_at,
   with_project,
 }
 
-// A move writes itself into the journal once it has read the drawings.
-fn is_still_reading() -> Bool {
-  not (read_file(".slips/ledger.json") else "").contains("moving")
-}
+// A move is in the journal from when it has read the drawings until it has been made.
+fn is_journaled() -> Bool { (read_file(".slips/ledger.json") else "").contains("moving") }
 
 test "a swap is refused if one of its drawings is locked while it's reading" with scenarios {
   set_time_limit(120s)
@@ -21,7 +19,7 @@ test "a swap is refused if one of its drawings is locked while it's reading" wit
       operation,
       5s,
       () => run_command("swap grid.dxf sheet.dxf"),
-      _ => is_still_reading()
+      _ => not is_journaled()
         and title_at("grid.dxf") == "grid"
         and start_flock("grid.dxf").stdout() == "locked\n",
     )
@@ -87,7 +85,7 @@ test "a lock that's taken while a move is reading counts like one that's taken b
         5s,
         () => run_command(overlap.command),
         _ => {
-          if not is_still_reading() { return false }
+          if is_journaled() { return false }
           pay_visit(overlap, visit)
           true
         },
@@ -107,7 +105,7 @@ test "a move is made, and misses no save, though some drawing is saved before ea
     var saves = 0, was_reading = true
     while process.exit_code() is none {
       wait(1ms)
-      is_reading = is_still_reading()
+      is_reading = not is_journaled()
       if was_reading and not is_reading {
         write_file("{saves}.dxf", drawing("{saves}", ["grid.dxf"]))
         saves += 1
@@ -118,5 +116,37 @@ test "a move is made, and misses no save, though some drawing is saved before ea
 
     expect finish(process).exit_code == 0 and saves == max_tries
     for index in 0..saves { expect reached_by("{index}") == ["grid"] }
+  })
+}
+
+// Each of these takes the locked plans/east.dxf away from a name, or brings something to one.
+table Departure | first: Str?                  | command: Str {
+  file          | none                         | "mv plans/east.dxf east.dxf"
+  folder        | none                         | "mv plans floors"
+  swapped       | none                         | "swap plans data"
+  taken_back    | "mv plans/east.dxf east.dxf" | "mv east.dxf plans/east.dxf"
+  refilled      | "mv plans floors"            | "mv data plans"
+}
+
+test "no file can be saved under a locked drawing's old name, but in the instant of a rename"
+    with scenarios {
+  set_time_limit(120s)
+  (departure, operation) = (each(Departure.all), each(1..=300))
+  with_project(() => {
+    _ = start_flock("plans/east.dxf")
+    if departure.first is some(command) { expect run_command(command).exit_code == 0 }
+    (result, has_strayed) = sim.pause_at_file_operation(
+      operation,
+      5s,
+      () => run_command(departure.command),
+
+      // The rename comes between two saves of the journal.
+      _ => not is_journaled()
+        and title_at("plans/east.dxf") is none
+        and can_create("plans/east.dxf"),
+    )
+
+    if operation == 300 { expect has_strayed is none }  // So no operation was left out.
+    expect has_strayed != true and result.exit_code == 0
   })
 }
