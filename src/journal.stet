@@ -9,6 +9,7 @@ import ./changes { Change }
 import ./ledger { Ledger }
 import ./names { Move, Name, folder_of, path_of }
 import ./own_files { records_folder }
+import ./placeholders
 import ./project { Project, Refusal }
 
 const ledger_file = "{records_folder}/ledger.json"
@@ -44,13 +45,15 @@ pub fn recover(project: Project) -> Ledger {
 pub fn save(project: Project, ledger: Ledger) { store(project, Saved { ledger }) }
 
 // Makes a move, after which the ledger is `after`. If it fails, `is_made` tells whether it moved.
-// Saving the journal can be slow, so `last_look` comes after that, and can call the move off.
+// Saving the journal can be slow, so what has to be next to the rename goes in `just_before`,
+// which can still call the move off, or in `just_after`.
 pub fn make_move<E>(
   project: Project,
   before: Ledger,
   change: Change,
   after: Ledger,
-  last_look: fn() fails E | Refusal | io.Error,
+  just_before: fn() fails E | Refusal | io.Error,
+  just_after: fn() fails io.Error,
 ) {
   // The slips are for this move, and no other.
   proved require after.last_slip == before.last_slip + 1
@@ -64,12 +67,13 @@ pub fn make_move<E>(
   step: Step = :moving(Moving { move, from_inode, to_inode: inode_at(project, move.to), after })
 
   store(project, Saved { ledger: before, under_way: step })
-  last_look() catch e {
+  just_before() catch e {
     save(project, before)
     fail e
   }
 
   rename(project, move)
+  just_after()
   wind_up(project, step, after)
 }
 
@@ -166,7 +170,11 @@ fn folders_of(files: [Name]) -> List<Text> {
   Set.of(files.map(name => path_of(folder_of(name)))).keys()
 }
 
-fn inode_at(project: Project, name: [Text]) -> Int? { project.folder.stat(path_of(name))?.inode }
+// Placeholders are lifted and placed around a move's rename, so they count as nothing.
+fn inode_at(project: Project, name: [Text]) -> Int? {
+  entry = io.Entry { name: path_of(name), stat: try project.folder.stat(path_of(name)) }
+  if placeholders.kind_of(project, entry) is none { entry.stat.inode } else { none }
+}
 
 fn load(project: Project) -> Saved {
   bytes = project.folder.read(ledger_file) catch io.Error { reason: :missing, .. } {

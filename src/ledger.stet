@@ -63,8 +63,13 @@ pub fn Ledger.strike(edit self, drawings: Set<Name>) {
 }
 
 // Returns the ledger as it is after a move. `saved` has the references of the drawings that could
-// be read.
-pub fn Ledger.after(self, change: Change, saved: Map<Name, List<Text>>) -> Ledger {
+// be read, and `locked` the drawings that are under a plain lock.
+pub fn Ledger.after(
+  self,
+  change: Change,
+  saved: Map<Name, List<Text>>,
+  locked: Set<Name>,
+) -> Ledger {
   // Every entry is kept, and gets one slip for this move.
   claim if succeeds {
     result.last_slip == @last_slip + 1
@@ -79,11 +84,22 @@ pub fn Ledger.after(self, change: Change, saved: Map<Name, List<Text>>) -> Ledge
     }
   }
 
+  // It also records the name that a drawing leaves under a plain lock.
+  claim if succeeds {
+    every index, entry in @entries {
+      drawing = entry.pending.drawing
+      if locked.has(drawing) and carried(change.move, drawing) != drawing {
+        result.entries[index].pending.slips.last()?.locked_name == drawing
+      }
+    }
+  }
+
   number: Size = @last_slip + 1
   var entries = List<Entry>()
   for entry in @entries {
-    references = saved.get(entry.pending.drawing)
-    entries.push(Entry { ..entry, pending: entry.pending.with_slip(number, change, references) })
+    drawing = entry.pending.drawing
+    pending = entry.pending.with_slip(number, change, saved.get(drawing), locked.has(drawing))
+    entries.push(Entry { ..entry, pending })
   }
 
   Ledger { ..self, last_slip: number, entries, arrivals: change.after.files }
@@ -96,7 +112,7 @@ pub fn Ledger.usurped_name(self, change: Change, saved: Map<Name, List<Text>>) -
   for entry in @entries {
     pending = entry.pending
     paths = saved.get(pending.drawing) else pending.seen_references()
-    for old_name in pending.old_names(paths, change.after) {
+    for old_name in pending.old_names(paths, change.after) + pending.locked_names() {
       arrival = @arrivals.get(old_name.name) else continue
       if change.move.fills(old_name.name) and arrival > old_name.since {
         return (old_name.name, pending.drawing)

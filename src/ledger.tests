@@ -7,7 +7,7 @@ fn moved(ledger: Ledger, from: Str, to: Str, references: List<Text>) -> Ledger {
   move = Move { from: name_of(from), to: name_of(to) }
   before = Layout { top: [], files: Map.of_pairs([(name_of(from), Size(1))]) }
   saved = Map.of(ledger.entries, entry => (entry.pending.drawing, references))
-  ledger.after(Change.of(move, before) else panic("it's possible"), saved)
+  ledger.after(Change.of(move, before) else panic("it's possible"), saved, locked: Set())
 }
 
 fn with_plan() -> Ledger {

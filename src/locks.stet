@@ -31,6 +31,17 @@ pub fn is_held(project: Project, entry: Entry) -> Bool {
   entry.hold is some(hold) and is_locked(project, own_files.hold_lock(hold.number))
 }
 
+// Returns true if a program has locked the drawing without `slips edit`.
+pub fn has_plain_lock(project: Project, drawing: [Text], entry: read Entry?) -> Bool {
+  claim if succeeds and not result {
+    (entry is not none and is_held returned true)
+      or any is_locked(_, name) returned found { name == drawing and not found }
+  }
+
+  if entry is some(known) and is_held(project, known) { return false }
+  is_locked(project, drawing)
+}
+
 // Says who has an entry's drawing, as in "held by ann (pid 12)", or returns none if it's free.
 pub fn holder_of(project: Project, entry: Entry) -> Text? {
   if entry.hold is some(hold) and is_held(project, entry) {

@@ -693,6 +693,19 @@ test "so is the name of its folder" with scenarios {
   })
 }
 
+test "a drawing that can't be read keeps its old name only if it was locked" with scenarios {
+  with_project(() => {
+    write_file("site.dxf", "AutoCAD Binary DXF")
+    is_locked = each(true, false)
+    program: HostProcess? = if is_locked { start_flock("site.dxf") } else { none }
+    expect run_command("mv site.dxf plot.dxf").exit_code == if is_locked { 0 } else { 3 }
+    if program is some(running) { running.signal(:kill) }
+    wait(1s)
+    write_file("new.dxf", drawing("new"))
+    expect run_command("mv new.dxf site.dxf").exit_code == if is_locked { 1 } else { 3 }
+  })
+}
+
 test "a move that would break a reference through a symbolic link is refused" with scenarios {
   with_project(() => {
     main_host()
@@ -940,6 +953,21 @@ test "whatever fails during a rename, a holder's reference is reported exactly w
     _ = ann.wait_for_exit(10m)
     expect run_command("apply").exit_code == 0
     expect_settled(["east", "grid"])
+  })
+}
+
+test "whatever fails as a locked drawing takes its name back, its slips follow it" with scenarios {
+  set_time_limit(120s)
+  with_project(() => {
+    program = start_flock("plans/east.dxf")
+    expect run_command("mv plans/east.dxf east.dxf").exit_code == 0
+    _ = simulate(only: [:crash], () => run_command("mv east.dxf plans/east.dxf"))
+    program.signal(:kill)
+    wait(1s)
+    path = path_with_title("east")
+    expect can_create(path, drawing("east", ["../grid.dxf"]))  // It gets a new inode.
+    expect run_command("apply").exit_code == 0
+    expect_settled()
   })
 }
 

@@ -15,9 +15,7 @@ import ./project { Project, Refusal }
 import ./report { Report, failure_of }
 import ./settling { settle }
 import ./slips { Pending, Unspellable }
-import ./survey {
-  Survey, Unreadable, is_hidden, read_links, references_in, saved_references, survey,
-}
+import ./survey { Survey, is_hidden, read_links, survey }
 import ./tidying { tidy }
 
 // A move starts over if a drawing is locked or saved while it's looking at the others. That could
@@ -54,14 +52,14 @@ fn try_move(
   edit report: Report,
 ) {
   // The move that's made is the one that was asked for, and is possible among the files just seen.
-  claim before journal.make_move(_, _, made, _, _) {
+  claim before journal.make_move(_, _, made, _, _, _) {
     made.move == move and last survey returned seen and identical(made.before, seen.layout)
   }
 
   // Every drawing gets a slip for it, unless it was seen to be free and to need no correction.
-  claim before journal.make_move(_, _, made, ledger, _) {
+  claim before journal.make_move(_, _, made, ledger, _, _) {
     last survey returned seen and every drawing in seen.drawings {
-      has_entry(ledger, carried(move, drawing)) or any look_at(_, name, _) returned look {
+      has_entry(ledger, carried(move, drawing)) or any look_at(_, name, _, _) returned look {
         name == drawing and can_do_without(drawing, look, made)
       }
     }
@@ -72,6 +70,11 @@ fn try_move(
     after journal.store returned _ {
       check_other_programs returned _ and (is_last or look_again returned _)
     }
+  }
+
+  // A kept name that the move takes isn't left open while the slow work is done.
+  claim before journal.rename(_, _) {
+    after placeholders.lift returned _ { journal.store never called and survey never called }
   }
 
   found = survey(project, before)
@@ -90,11 +93,23 @@ fn try_move(
   }
 
   check_other_programs(project, after, change)
-  if found.placeholders.has(move.to) { placeholders.lift(project, move.to) }
-  journal.make_move(project, before, change, after, last_look: () => {
-    if not is_last { look_again(project, before, move, looks) }
-    check_other_programs(project, after, change)
-  }) catch e {
+
+  // A name that a locked drawing has had is open only for the instant of the rename.
+  guards = placeholders_for_locks(found, after, change)
+  journal.make_move(
+    project,
+    before,
+    change,
+    after,
+    just_before: () => {
+      if not is_last { look_again(project, before, move, looks) }
+      check_other_programs(project, after, change)
+      if found.placeholders.has(move.to) { placeholders.lift(project, move.to, durable: false) }
+    },
+    just_after: () => for name, kind in guards {
+      if not project.folder.exists(path_of(name)) { placeholders.place(project, name, kind) }
+    },
+  ) catch e {
     is_made = journal.is_made(project, before, move) catch _ {
       fail Refusal { message: "the disk failed, so check whether the names have changed" }
     }
@@ -198,6 +213,18 @@ fn check_other_programs(project: Project, after: Ledger, change: Change) {
   }
 }
 
+// Returns the placeholders that the drawings under plain locks will need after the move.
+fn placeholders_for_locks(
+  found: Survey,
+  after: Ledger,
+  change: Change,
+) -> Map<Name, placeholders.Kind> {
+  kept =
+    after.entries.flat_map(entry => entry.pending.locked_names()).map(old_name => old_name.name)
+  folders = Set.of(found.folders.map(name => change.move.carry(name)))
+  placeholders.needed(kept, change.after.files, folders)
+}
+
 // Returns the ledger as it will be after the move.
 fn with_slips(
   project: Project,
@@ -214,41 +241,38 @@ fn with_slips(
 
   claim if succeeds {
     every drawing in found.drawings {
-      has_entry(result, carried(change.move, drawing)) or any look_at(_, name, _) returned look {
+      has_entry(result, carried(change.move, drawing)) or any look_at(_, name, _, _) returned look {
         name == drawing and can_do_without(drawing, look, change)
       }
     }
   }
 
-  var ledger = before, saved = Map<Name, List<Text>>()
+  var ledger = before, saved = Map<Name, List<Text>>(), locked = Set<Name>()
   links = read_links(project, found)
   number: Size = before.last_slip + 1
-  for entry in before.entries {
-    paths = saved_references(project, entry) catch Unreadable(_) { continue }
-    check_links(links, number, entry.pending, paths, change)
-    saved[entry.pending.drawing] = paths
-  }
-
-  entered = Set.of(before.entries.map(entry => entry.pending.drawing))
   for index, drawing in found.drawings {
     invariant every done in found.drawings[..index] {
-      has_entry(ledger, done) or any look_at(_, name, _) returned look {
+      has_entry(ledger, done) or any look_at(_, name, _, _) returned look {
         name == done and can_do_without(done, look, change)
       }
     }
 
-    if entered.has(drawing) { continue }
-    var look = look_at(project, drawing, looks.get(drawing))
+    entry = before.entry_for(drawing)
+    var look = look_at(project, drawing, entry, looks.get(drawing))
     if is_last { look.is_locked = true }
     looks[drawing] = look
-    pending = Pending { drawing, edited_at: drawing }
+    pending = entry?.pending else Pending { drawing, edited_at: drawing }
     check_links(links, number, pending, look.references else [], change)
-    if not needs_slip(drawing, look, change) { continue }
-    ledger.enter(drawing)
+    if entry is none {
+      if not needs_slip(drawing, look, change) { continue }
+      ledger.enter(drawing)
+    }
+
     if look.references is some(paths) { saved[drawing] = paths }
+    if look.is_locked { locked.add(drawing) }
   }
 
-  after = ledger.after(change, saved)
+  after = ledger.after(change, saved, locked)
   check_kept_names(after, saved, change)
   after
 }
@@ -271,7 +295,8 @@ fn check_links(links: Links, number: Size, pending: Pending, paths: [Text], chan
   })
 
   if linked.is_empty() { return }
-  (moved_links, after) = (links.after(change.move), pending.with_slip(number, change, paths))
+  (moved_links, after) =
+    (links.after(change.move), pending.with_slip(number, change, paths, has_plain_lock: false))
   for (path, end) in linked {
     if trail_of(moved_links, after, path, change.after)?.end != end {
       fail Refusal {

@@ -131,7 +131,7 @@ table Departure | first: Str?                  | command: Str {
 test "no file can be saved under a locked drawing's old name, but in the instant of a rename"
     with scenarios {
   set_time_limit(120s)
-  (departure, operation) = (each(Departure.all), each(1..=300))
+  (departure, operation) = (each(Departure.all), each(1..=400))
   with_project(() => {
     _ = start_flock("plans/east.dxf")
     if departure.first is some(command) { expect run_command(command).exit_code == 0 }
@@ -146,7 +146,7 @@ test "no file can be saved under a locked drawing's old name, but in the instant
         and can_create("plans/east.dxf"),
     )
 
-    if operation == 300 { expect has_strayed is none }  // So no operation was left out.
+    if operation == 400 { expect has_strayed is none }  // So no operation was left out.
     expect has_strayed != true and result.exit_code == 0
   })
 }

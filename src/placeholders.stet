@@ -85,7 +85,9 @@ pub fn place(project: Project, name: Name, kind: Kind) {
   }
 }
 
-pub fn lift(project: Project, name: Name) { project.folder.remove(path_of(name)) }
+pub fn lift(project: Project, name: Name, durable: Bool = true) {
+  project.folder.remove(path_of(name), durable)
+}
 
 // Whether a folder has the name, or a file or a placeholder is at it or on the way to it.
 pub spec fn is_blocked(

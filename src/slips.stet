@@ -20,6 +20,8 @@ pub data Slip {
   first_seen: List<Text>?,
   // What the move does to those references that were saved. It's only for people to read.
   fixes: List<Fix> = [],
+  // The name that the move took from the drawing, if that was under a plain lock.
+  locked_name: Name? = none,
 }
 
 // A drawing and its slips, oldest first. Both names are as they are after the last move.
@@ -157,7 +159,13 @@ fn Pending.has_lost(self, path: Str, index: Size, top: [Text]) -> Bool {
 }
 
 // Returns this drawing as it is after a move, with a slip for it. `saved` are its references now.
-pub fn Pending.with_slip(self, number: Size, change: Change, saved: [Text]?) -> Pending {
+pub fn Pending.with_slip(
+  self,
+  number: Size,
+  change: Change,
+  saved: [Text]?,
+  has_plain_lock: Bool,
+) -> Pending {
   claim if succeeds {
     result.slips.size == @slips.size + 1
       and result.slips[..@slips.size] == @slips
@@ -180,12 +188,19 @@ pub fn Pending.with_slip(self, number: Size, change: Change, saved: [Text]?) -> 
   // Every saved reference has now been seen, and the new slip claims to have seen no other.
   claim if succeeds { has_seen_just(result.slips, saved) }
 
+  claim if succeeds {
+    result.slips[@slips.size].locked_name
+      == if has_plain_lock and result.drawing != @drawing { @drawing } else { none }
+  }
+
   move = change.move
   first_seen = saved.map(paths => paths.filter(path => not @slips.any(slip => slip.has_seen(path))))
+  drawing = move.carry(@drawing)
+  locked_name: Name? = if has_plain_lock and drawing != @drawing { @drawing } else { none }
   var after = Pending {
-    drawing: move.carry(@drawing),
+    drawing,
     edited_at: move.carry(@edited_at),
-    slips: @slips + [Slip { number, move, edited_at: @edited_at, first_seen }],
+    slips: @slips + [Slip { number, move, edited_at: @edited_at, first_seen, locked_name }],
   }
 
   fixes = @fixes_until(after, change, saved else [])
@@ -314,9 +329,30 @@ pub fn Pending.in_place(self) -> Pending {
   pending
 }
 
-// A name that a file has left, and that a pending reference still uses. `since` is the number of
-// the move by which it left.
+// A name that a file has left, and that a pending reference or a program still uses. `since` is the
+// number of the move by which it left.
 pub data OldName { name: Name, since: Size }
+
+// Returns the names that the drawing has left under a plain lock. The program that has it may save
+// under any of them.
+pub fn Pending.locked_names(self) -> List<OldName> {
+  claim every slip in @slips {
+    if slip.locked_name is some(name) and name != @drawing {
+      any kept in result { kept.name == name }
+    }
+  }
+
+  claim every kept in result {
+    any slip in @slips { slip.locked_name == kept.name }
+  }
+
+  var left = Map<Name, Size>()
+  for slip in @slips {
+    if slip.locked_name is some(name) and name != @drawing { left[name] = slip.number }
+  }
+
+  left.map((name, since) => OldName { name, since })
+}
 
 // Returns the old names that these references of the drawing's use.
 pub fn Pending.old_names(self, paths: [Text], layout: Layout) -> List<OldName> {
