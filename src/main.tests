@@ -8,8 +8,9 @@ import server/scenarios {
   read_file, remove_file, run_command, write_file,
 }
 import ./scenes {
-  all_paths, can_create, drawing, finish, hard_link, path_with_title, prints, reached_by, refuses,
-  save_in_place, show_waiters, start_editing, start_flock, start_waiting, title_at, with_project,
+  all_paths, can_create, drawing, finish, hard_link, header, path_with_title, prints, reached_by,
+  refuses, save_in_place, show_waiters, start_editing, start_flock, start_waiting, title_at,
+  with_project,
 }
 
 test "commands need a project" with scenarios {
@@ -84,6 +85,33 @@ test "a reference follows a file whose name it spells with DXF's escapes" with s
     expect run_command("mv Édifice.dxf plans/Étage.dxf").exit_code == 0
     expect read_file("cover.dxf") == drawing("cover", [`plans/\U+00C9tage.dxf`])
     expect run_command("status") == prints(["no reference awaits anyone"])
+  })
+}
+
+test "an older drawing gets escapes, and its Windows-1252 is read" with scenarios {
+  with_project(() => {
+    (older, newer) = (header("AC1015", "ANSI_1252"), header("AC1021", "ANSI_1252"))
+    write_file("desk.dxf", drawing("desk"))
+    write_file("old.dxf", older + drawing("old", ["desk.dxf"]))
+    write_file("new.dxf", newer + drawing("new", ["desk.dxf"]))
+    expect run_command("mv desk.dxf Küche.dxf") == prints([
+      "moved desk.dxf to Küche.dxf",
+      "applied slip 1 to new.dxf",
+      "  desk.dxf -> Küche.dxf",
+      "applied slip 1 to old.dxf",
+      `  desk.dxf -> K\U+00FCche.dxf`,
+    ])
+
+    write_file("old.dxf", concat([older, "0\nBLOCK\n1\nK", [0xfc], "che.dxf\n0\nEOF\n"]))
+    expect run_command("status") == prints(["no reference awaits anyone"])
+    expect run_command("mv Küche.dxf Café.dxf") == prints([
+      "moved Küche.dxf to Café.dxf",
+      "applied slip 2 to new.dxf",
+      "  Küche.dxf -> Café.dxf",
+      "applied slip 2 to old.dxf",
+      `  Küche.dxf -> Caf\U+00E9.dxf`,
+    ])
+    expect read_file("old.dxf") == older + "0\nBLOCK\n1\n" + `Caf\U+00E9.dxf` + "\n0\nEOF\n"
   })
 }
 

@@ -14,6 +14,14 @@ pub fn drawing(title: Str, references: [Str] = []) -> Text {
   "999\n{title}\n{blocks}0\nEOF\n"
 }
 
+// What goes before a drawing to give its version and code page, unless they're empty.
+pub fn header(version: Str, code_page: Str) -> Text {
+  var variables = ""
+  if version != "" { variables.add("9\n$ACADVER\n1\n{version}\n") }
+  if code_page != "" { variables.add("9\n$DWGCODEPAGE\n3\n{code_page}\n") }
+  "0\nSECTION\n2\nHEADER\n{variables}0\nENDSEC\n"
+}
+
 // An editor that follows the steps in its arguments: `wait` takes a minute, `stay` a day,
 // `add=PATH` adds a reference, `save` saves, `tear` saves only a part, and `quit` exits with 7.
 fn fake_editor() -> u8 {
