@@ -1,0 +1,1 @@
+// How the bytes of a drawing's paths stand for letters.
