@@ -7,7 +7,6 @@
 - **Must a correction keep the drawing's own file?** It replaces the file, so that no crash can leave half a drawing, and puts the old one back for a program that's waiting for its lock. A program still locks an old file, unseen, if it tries one open file over and over, starts to wait in the instant of the replacement, or is waiting when the command is killed. Writing in place would end that, but a crash could then leave a drawing torn until `slips apply`.
 - **How far should a program with a plain flock be protected?** If it adds a reference to a drawing that a killed holder left in another folder than its working copy, the reference is corrected and `status` shows it. But the slip's text leaves it out, and its old name isn't kept.
 - **Must an editor that saves by a full path survive its folder's rename?** Its save fails, and it has to be pointed at the new folder. The alternative is to keep working copies where no move reaches, but relative references wouldn't load from there.
-- **Which encoding do old drawings use?** A path's bytes are taken as the file's name, and a new name is written as its bytes unless the old path had escapes. A CAD program may misread such a name in DXF from before 2007. The alternative is to follow each drawing's $DWGCODEPAGE.
 
 ## Rules that must always hold
 1. Once its slips are applied, every reference reaches the drawing that it originally meant, through any chain of moves and swaps.
@@ -17,6 +16,7 @@
 5. An old name is kept from new drawings while a pending reference still uses it, and is free again afterward.
 6. The status report shows every saved reference that awaits a correction, and whom it awaits.
 7. While a drawing is under a plain lock, no other file gets a name that it has had under that lock, apart from the instant of a rename.
+8. A corrected reference reaches its file when it's read as its drawing's header says, within the limits on letters and code pages below.
 
 ## Other rules
 - A drawing is locked if a program has an flock on it. It also counts if a program has it open for writing, where Linux can tell. Other kinds of lock file aren't known.
@@ -33,6 +33,9 @@
 - A rename is refused if it would add or drop the ending .dxf, give a reference a name with a backslash or a line break, or break a reference that goes through a symbolic link. It makes no folders.
 - Absolute references are left alone. A broken one stays broken, unless a file is moved to its name. Names match exactly, once DXF's `\U+` escapes are decoded, so case counts.
 - A corrected path keeps its kind of slash, a leading `./` and the use of escapes. A detour such as a/../b is straightened only by a move that would break it.
+- A drawing is older if its header's `$ACADVER` is before AC1021. One with no version isn't. For a held drawing, the saved version that's being corrected decides.
+- A path that's corrected in an older drawing has its letters outside ASCII as escapes, whatever the code page. A letter above U+FFFF is written as UTF-8.
+- If an older drawing's `$DWGCODEPAGE` is ANSI_1252, in either case, or isn't given, a path that isn't valid UTF-8 is read and printed as Windows-1252. Such a drawing can't refer to a file whose name isn't UTF-8, so a rename that needs it to is refused. Any other path's bytes are the file's name, and one that needs no correction keeps its bytes.
 - A correction replaces the drawing's file and keeps its permissions. Other hard links keep the old contents.
 - A program that's waiting for an flock gets it on the corrected drawing, if /proc/locks shows it waiting. If the file has other hard links, it gets the old one, with a warning.
 - Hidden files and folders aren't part of the project, and a project can't contain another.

@@ -5,6 +5,7 @@
 part proofs/dxf
 
 import system
+import ./encodings { Encoding, text_of }
 
 const linking_records: List<Text> = [
   "BLOCK", "IMAGEDEF", "PDFDEFINITION", "DWFDEFINITION", "DGNDEFINITION",
@@ -33,22 +34,23 @@ pub fn references(drawing: [u8]) -> List<Text> {
   claim succeeds == is_whole(drawing)
   claim if succeeds {
     every path in paths_in(drawing) {
-      any text in result { text.bytes == system.escaped_name(path) }
+      any text in result { text.bytes == text_of(path, encoding_of(drawing)) }
     }
   }
 
+  encoding = encoding_of(drawing)
   var paths = List<Text>(), at = first_group(drawing), is_linking = false
   spec var done: [[u8]] = []
   loop {
     invariant is_whole(drawing) == has_end(rest_at(drawing, at))
     invariant done + paths_from(rest_at(drawing, at), is_linking) == paths_in(drawing)
     invariant every path in done {
-      any text in paths { text.bytes == system.escaped_name(path) }
+      any text in paths { text.bytes == text_of(path, encoding) }
     }
 
     match next_group(drawing, edit at, edit is_linking) {
       :reference(span) => {
-        paths.push(path_at(drawing, span))
+        paths.push(encoding.read(drawing[span.start..span.end]))
         spec done = done + [drawing[span.start..span.end]]
       }
       :other => {}
@@ -61,18 +63,22 @@ pub fn references(drawing: [u8]) -> List<Text> {
 // byte stays as it was.
 pub fn with_fixes(drawing: [u8], new_paths: Map<Text, Text>) -> List<u8> {
   claim succeeds == is_whole(drawing)
-  claim if succeeds { result == rewritten(drawing, new_paths) }
+  claim if succeeds {
+    result == rewritten(drawing, new_paths, encoding_of(drawing))
+  }
 
+  encoding = encoding_of(drawing)
   var fixed = List<u8>(), copied: Size = 0, at = first_group(drawing), is_linking = false
   loop {
     invariant copied <= min(at, drawing.size) and is_whole(drawing) == has_end(rest_at(drawing, at))
     invariant fixed
         + drawing[copied..min(at, drawing.size)]
-        + rewritten_from(rest_at(drawing, at), is_linking, new_paths)
-      == rewritten(drawing, new_paths)
+        + rewritten_from(rest_at(drawing, at), is_linking, new_paths, encoding)
+      == rewritten(drawing, new_paths, encoding)
 
     match next_group(drawing, edit at, edit is_linking) {
-      :reference(span) => if new_paths.get(path_at(drawing, span)) is some(path) {
+      :reference(span) => if new_paths.get(encoding.read(drawing[span.start..span.end]))
+          is some(path) {
         fixed.extend(drawing[copied..span.start])
         fixed.extend(system.raw_name_bytes(path))
         copied = span.end
@@ -86,8 +92,34 @@ pub fn with_fixes(drawing: [u8], new_paths: Map<Text, Text>) -> List<u8> {
   fixed
 }
 
-fn path_at(drawing: [u8], span: Span) -> Text {
-  system.decode_file_name(drawing[span.start..span.end])
+// Returns the encoding that the drawing's header gives, as far as that can be read.
+pub fn encoding_of(drawing: [u8]) -> Encoding {
+  variables = header_of(drawing) catch _ { return :utf8 }
+  Encoding.of_header(variables.get("$ACADVER") else "", variables.get("$DWGCODEPAGE") else "")
+}
+
+// Returns the header's text variables. Code 9 names one, and code 1 or 3 then gives its value.
+fn header_of(drawing: [u8]) -> Map<Text, Text> {
+  var variables = Map<Text, Text>(), name = "", at = first_group(drawing)
+  var is_section_start = false, is_in_header = false
+
+  // This saves going through all of a drawing that has no header.
+  if not drawing.contains("$ACADVER") { return variables }
+  loop {
+    (code, span) = next_pair(drawing, edit at)
+    value = drawing[span.start..span.end].trim()
+    match code {
+      0 if is_in_header or value == "EOF".bytes => return variables
+      0 => is_section_start = value == "SECTION".bytes
+      2 if is_section_start => {
+        is_in_header = value == "HEADER".bytes
+        is_section_start = false
+      }
+      9 => name = value.utf8_lossy()
+      1 | 3 if is_in_header => variables[name] = value.utf8_lossy()
+      else => {}
+    }
+  }
 }
 
 fn first_group(drawing: [u8]) -> Size {
@@ -113,9 +145,7 @@ inline fn next_group(drawing: [u8], edit at: Size, edit is_linking: Bool) -> Gro
       and drawing[span.start..span.end] == value_of(rest)
   }
 
-  code_line = next_line(drawing, edit at)
-  code = drawing[code_line.start..code_line.end].trim().to_int() else fail Problem.bad_code
-  value = next_line(drawing, edit at)
+  (code, value) = next_pair(drawing, edit at)
   if code == 0 {
     record = drawing[value.start..value.end].trim()
     if record == "EOF".bytes { return :end }
@@ -123,6 +153,13 @@ inline fn next_group(drawing: [u8], edit at: Size, edit is_linking: Bool) -> Gro
   }
 
   if code == 1 and is_linking and value.start < value.end { :reference(value) } else { :other }
+}
+
+// Returns the code and the value of the group at `at`, and moves past it.
+inline fn next_pair(drawing: [u8], edit at: Size) -> (Int, Span) {
+  code_line = next_line(drawing, edit at)
+  code = drawing[code_line.start..code_line.end].trim().to_int() else fail Problem.bad_code
+  (code, next_line(drawing, edit at))
 }
 
 // Returns the line at `at`, without its LF or CR LF, and moves past it.
@@ -214,29 +251,35 @@ spec fn paths_from(rest: [u8], is_linking: Bool) -> [[u8]] {
   if is_reference(rest, is_linking) { [value_of(rest)] + later } else { later }
 }
 
-pub spec fn replaced(path: [u8], new_paths: Map<Text, Text>) -> [u8] {
-  fix = new_paths.entry_list().first_where(entry => entry.key.bytes == system.escaped_name(path))
+pub spec fn replaced(path: [u8], new_paths: Map<Text, Text>, encoding: Encoding) -> [u8] {
+  fix = new_paths.entry_list().first_where(entry => entry.key.bytes == text_of(path, encoding))
     else return path
   system.unescaped_name(fix.value.bytes)
 }
 
 // The drawing with each reference's path replaced where it stands, and every other byte kept.
-pub spec fn rewritten(drawing: [u8], new_paths: Map<Text, Text>) -> [u8] {
-  drawing[..mark_size(drawing)] + rewritten_from(drawing[mark_size(drawing)..], false, new_paths)
+pub spec fn rewritten(drawing: [u8], new_paths: Map<Text, Text>, encoding: Encoding) -> [u8] {
+  drawing[..mark_size(drawing)]
+    + rewritten_from(drawing[mark_size(drawing)..], false, new_paths, encoding)
 }
 
-spec fn rewritten_from(rest: [u8], is_linking: Bool, new_paths: Map<Text, Text>) -> [u8] {
+spec fn rewritten_from(
+  rest: [u8],
+  is_linking: Bool,
+  new_paths: Map<Text, Text>,
+  encoding: Encoding,
+) -> [u8] {
   decreases rest.size
 
   if not has_group(rest) or is_end(rest) { return rest }
   (start, path, end) = (line_size(rest), value_of(rest), group_size(rest))
   group = if is_reference(rest, is_linking) {
-    rest[..start] + replaced(path, new_paths) + rest[start + path.size..end]
+    rest[..start] + replaced(path, new_paths, encoding) + rest[start + path.size..end]
   } else {
     rest[..end]
   }
 
-  group + rewritten_from(rest[end..], links_after(rest, is_linking), new_paths)
+  group + rewritten_from(rest[end..], links_after(rest, is_linking), new_paths, encoding)
 }
 
 // A path that a line can hold.
@@ -246,14 +289,14 @@ pub spec fn is_one_line(path: [u8]) -> Bool {
 
 // The corrected drawing can be read, and has the same references in the same order, each with its
 // new path. So no path can spill over into other groups, or hide them.
-pub proof fn reads_back(drawing: [u8], new_paths: Map<Text, Text>) {
+pub proof fn reads_back(drawing: [u8], new_paths: Map<Text, Text>, encoding: Encoding) {
   require is_whole(drawing)
   require every _, path in new_paths { is_one_line(system.unescaped_name(path.bytes)) }
-  claim is_whole(rewritten(drawing, new_paths))
-  claim paths_in(rewritten(drawing, new_paths))
-    == paths_in(drawing).map(path => replaced(path, new_paths))
+  claim is_whole(rewritten(drawing, new_paths, encoding))
+  claim paths_in(rewritten(drawing, new_paths, encoding))
+    == paths_in(drawing).map(path => replaced(path, new_paths, encoding))
 
   rest = drawing[mark_size(drawing)..]
-  rest_reads_back(rest, false, new_paths)
-  start_is_kept(drawing, new_paths)
+  rest_reads_back(rest, false, new_paths, encoding)
+  start_is_kept(drawing, new_paths, encoding)
 }

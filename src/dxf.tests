@@ -48,3 +48,24 @@ test "a damaged drawing is refused, or is unchanged by no fixes" (position: u16,
   fixed = with_fixes(damaged, Map()) catch _ { return }
   expect fixed == damaged
 }
+
+test "the header gives the encoding, however it's laid out" {
+  heading = each(
+    "  0|SECTION|  2|HEADER|  9|$ACADVER|  1|AC1015|  9|$DWGCODEPAGE|  3|ANSI_932|  0|ENDSEC",
+    "999|hello|0|SECTION|2|HEADER|9|$DWGCODEPAGE|999|x|3|ANSI_932 |9|$ACADVER|1|AC2.10|9|$MENU|1|.",
+    "0|SECTION|2|TABLES|0|ENDSEC|0|SECTION|2|HEADER|9|$ACADVER|1|AC1018|9|$DWGCODEPAGE|3|dos850",
+  )
+  expect encoding_of(drawing("{heading}|{sample}", each("\n", "\r\n"))) is :other_code_page
+}
+
+test "a version that's anywhere else doesn't make a drawing older" {
+  version = "9|$ACADVER|1|AC1015"
+  lines = each(
+    "0|SECTION|2|ENTITIES|{version}|0|ENDSEC|0|EOF",
+    "0|SECTION|2|HEADER|0|ENDSEC|{version}|0|EOF",
+    "0|SECTION|2|BLOCKS|0|BLOCK|2|HEADER|{version}|0|EOF",
+    "0|EOF|0|SECTION|2|HEADER|{version}|0|ENDSEC",
+    "0|SECTION|2|HEADER|9|$PROJECTNAME|1|$ACADVER|1|AC1015|0|EOF",
+  )
+  expect encoding_of(drawing(lines)) is :utf8
+}

@@ -3,7 +3,7 @@ import json { Json }
 import ./changes { Change }
 import ./names { Name, carried }
 import ./own_files
-import ./slips { Pending, Slip }
+import ./slips { Pending, References, Slip }
 
 // A run of `slips edit`. `digest` is that of the drawing's contents when it began.
 pub data Hold { number: Size, holder: Text, pid: Int, digest: Text }
@@ -67,7 +67,7 @@ pub fn Ledger.strike(edit self, drawings: Set<Name>) {
 pub fn Ledger.after(
   self,
   change: Change,
-  saved: Map<Name, List<Text>>,
+  saved: Map<Name, References>,
   locked: Set<Name>,
 ) -> Ledger {
   // Every entry is kept, and gets one slip for this move.
@@ -108,10 +108,10 @@ pub fn Ledger.after(
 // In the ledger that follows a move, finds a name that the move has given to a file that's newer
 // than its being given up, while a drawing still uses it. Returns the name and that drawing.
 // `saved` has the references of the drawings that could be read, under their new names.
-pub fn Ledger.usurped_name(self, change: Change, saved: Map<Name, List<Text>>) -> (Name, Name)? {
+pub fn Ledger.usurped_name(self, change: Change, saved: Map<Name, References>) -> (Name, Name)? {
   for entry in @entries {
     pending = entry.pending
-    paths = saved.get(pending.drawing) else pending.seen_references()
+    paths = (saved.get(pending.drawing) else pending.seen_references()).paths
     for old_name in pending.old_names(paths, change.after) + pending.locked_names() {
       arrival = @arrivals.get(old_name.name) else continue
       if change.move.fills(old_name.name) and arrival > old_name.since {

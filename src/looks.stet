@@ -5,10 +5,11 @@ import ./ledger { Entry, Ledger }
 import ./locks
 import ./names { Move, Name, path_of }
 import ./project { Project }
+import ./slips { References }
 import ./survey { Unreadable, references_in, saved_references, survey }
 
 // What's seen of a drawing. Only a plain lock counts, and it has no references if it can't be read.
-pub data Look { is_locked: Bool, stat: io.Stat?, references: List<Text>? }
+pub data Look { is_locked: Bool, stat: io.Stat?, references: References? }
 
 // A drawing has been locked or saved since the move looked at it.
 pub data Overtaken {}
@@ -20,9 +21,9 @@ pub fn look_at(project: Project, drawing: Name, entry: read Entry?, earlier: rea
   claim before io.Folder.stat(_, _) { locks.has_plain_lock returned _ }
   claim before references_in(_, _) { io.Folder.stat returned _ }
   claim if succeeds and not result.is_locked { was_found_free(drawing) }
-  claim if succeeds and entry is none and result.references is some(paths) {
-    (earlier is some(look) and look.stat == result.stat and look.references == paths)
-      or any references_in(_, name) returned read { name == drawing and read == paths }
+  claim if succeeds and entry is none and result.references is some(saved) {
+    (earlier is some(look) and look.stat == result.stat and look.references == saved)
+      or any references_in(_, name) returned read { name == drawing and read == saved }
   }
 
   has_lock = locks.has_plain_lock(project, drawing, entry)
@@ -32,7 +33,7 @@ pub fn look_at(project: Project, drawing: Name, entry: read Entry?, earlier: rea
     return Look { ..look, is_locked }
   }
 
-  references: List<Text>? = {
+  references: References? = {
     if entry is some(known) {
       saved_references(project, known)
     } else {

@@ -14,7 +14,7 @@ import ./placeholders
 import ./project { Project, Refusal }
 import ./report { Report, failure_of }
 import ./settling { settle }
-import ./slips { Pending, Unspellable }
+import ./slips { Pending, References, Unspellable }
 import ./survey { Survey, is_hidden, read_links, survey }
 import ./tidying { tidy }
 
@@ -247,7 +247,7 @@ fn with_slips(
     }
   }
 
-  var ledger = before, saved = Map<Name, List<Text>>(), locked = Set<Name>()
+  var ledger = before, saved = Map<Name, References>(), locked = Set<Name>()
   links = read_links(project, found)
   number: Size = before.last_slip + 1
   for index, drawing in found.drawings {
@@ -262,13 +262,16 @@ fn with_slips(
     if is_last { look.is_locked = true }
     looks[drawing] = look
     pending = entry?.pending else Pending { drawing, edited_at: drawing }
-    check_links(links, number, pending, look.references else [], change)
+    if look.references is some(references) {
+      check_links(links, number, pending, references, change)
+    }
+
     if entry is none {
       if not needs_slip(drawing, look, change) { continue }
       ledger.enter(drawing)
     }
 
-    if look.references is some(paths) { saved[drawing] = paths }
+    if look.references is some(references) { saved[drawing] = references }
     if look.is_locked { locked.add(drawing) }
   }
 
@@ -277,8 +280,8 @@ fn with_slips(
   after
 }
 
-fn check_kept_names(after: Ledger, saved: Map<Name, List<Text>>, change: Change) {
-  moved = Map.of_pairs(saved.map((drawing, paths) => (change.move.carry(drawing), paths)))
+fn check_kept_names(after: Ledger, saved: Map<Name, References>, change: Change) {
+  moved = Map.of_pairs(saved.map((drawing, references) => (change.move.carry(drawing), references)))
   if after.usurped_name(change, moved) is some((name, user)) {
     fail Refusal {
       message: "{path_of(name)} is kept from new drawings while {path_of(user)} still uses it",
@@ -287,16 +290,16 @@ fn check_kept_names(after: Ledger, saved: Map<Name, List<Text>>, change: Change)
 }
 
 // A reference that goes through a link has to end at the same file, once it's been corrected.
-fn check_links(links: Links, number: Size, pending: Pending, paths: [Text], change: Change) {
+fn check_links(links: Links, number: Size, pending: Pending, saved: References, change: Change) {
   if links.paths.is_empty() { return }
-  linked = paths.filter_map(path => {
+  linked = saved.paths.filter_map(path => {
     trail = try trail_of(links, pending, path, change.before)
     if trail.hops > 0 { (path, links.carry(trail.end, change.move)) } else { none }
   })
 
   if linked.is_empty() { return }
   (moved_links, after) =
-    (links.after(change.move), pending.with_slip(number, change, paths, has_plain_lock: false))
+    (links.after(change.move), pending.with_slip(number, change, saved, has_plain_lock: false))
   for (path, end) in linked {
     if trail_of(moved_links, after, path, change.after)?.end != end {
       fail Refusal {
@@ -314,14 +317,14 @@ fn trail_of(links: Links, pending: Pending, path: Str, layout: Layout) -> Trail?
 fn needs_slip(drawing: Name, look: Look, change: Change) -> Bool {
   claim result == not can_do_without(drawing, look, change)
 
-  paths = look.references else return true
+  paths = look.references?.paths else return true
   look.is_locked or paths.any(path => slips.is_disturbed(drawing, path, change))
 }
 
 spec fn can_do_without(drawing: Name, look: Look, change: Change) -> Bool {
   not look.is_locked
-    and look.references is some(paths)
-    and every path in paths { slips.is_unharmed(drawing, path, change) }
+    and look.references is some(saved)
+    and every path in saved.paths { slips.is_unharmed(drawing, path, change) }
 }
 
 spec fn has_entry(ledger: Ledger, drawing: [Text]) -> Bool {

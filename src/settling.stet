@@ -3,6 +3,7 @@
 import io
 import ./changes { Layout }
 import ./dxf
+import ./encodings { Encoding }
 import ./journal { Install }
 import ./ledger { Entry, Ledger }
 import ./locks
@@ -166,20 +167,23 @@ fn prepare(
 fn corrected(contents: [u8], pending: Pending, layout: Layout, edit report: Report) -> List<u8> {
   // Each of the drawing's references gets the path that its correction gives, or else stays.
   claim before dxf.with_fixes(original, new_paths) {
-    original == contents
-      and every path in dxf.references(contents) { is_corrected(path, new_paths, pending, layout) }
+    original == contents and every path in dxf.references(contents) {
+      is_corrected(path, new_paths, pending, layout, dxf.encoding_of(contents))
+    }
   }
 
   claim if succeeds { last dxf.with_fixes returned fixed and result == fixed }
 
   drawing = path_of(pending.drawing)
-  paths = dxf.references(contents)
+  (paths, encoding) = (dxf.references(contents), dxf.encoding_of(contents))
   rewritten = pending.rewritten_paths(paths, layout)
   var new_paths = Map<Text, Text>()
   for path in paths {
-    invariant every fixed, _ in new_paths { is_corrected(fixed, new_paths, pending, layout) }
+    invariant every fixed, _ in new_paths {
+      is_corrected(fixed, new_paths, pending, layout, encoding)
+    }
 
-    correction = pending.correct(path, layout) else continue
+    correction = pending.correct(path, layout, encoding) else continue
     new_path = correction.path else fail Refusal { message: "it can't hold a new path for {path}" }
     if new_path != path { new_paths[path] = new_path }
     if correction.rival is some(rival) {
@@ -208,8 +212,9 @@ spec fn is_corrected(
   new_paths: Map<Text, Text>,
   pending: Pending,
   layout: Layout,
+  encoding: Encoding,
 ) -> Bool {
-  correction = pending.correct(path, layout) else return not new_paths.has(path)
+  correction = pending.correct(path, layout, encoding) else return not new_paths.has(path)
   correction.path == (new_paths.get(path) else path)
 }
 

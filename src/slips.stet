@@ -6,6 +6,7 @@
 import json { Json }
 import ./changes { Change, Layout }
 import ./dxf { Fix }
+import ./encodings { Encoding }
 import ./names { Move, Name, Route, carried, folder_of, is_below, route_between }
 import ./spelling
 
@@ -28,6 +29,9 @@ pub data Slip {
 pub data Pending { drawing: Name, edited_at: Name, slips: List<Slip> = [] }
 
 pub Pending is Json
+
+// The references that have been saved for a drawing, in order, and how their new paths are written.
+pub data References { paths: List<Text>, encoding: Encoding = :utf8 }
 
 // A move would give a reference a path that no drawing can hold.
 pub data Unspellable { drawing: Name, path: Text }
@@ -95,8 +99,9 @@ pub fn trace_file(place: Route, slips: [Slip]) -> Route {
   Route { down: name }
 }
 
-// Returns what a reference should become, or none if it isn't relative.
-pub fn Pending.correct(self, path: Str, layout: Layout) -> Correction? {
+// Returns what a reference should become, or none if it isn't relative. The encoding decides only
+// how a new path is spelled.
+pub fn Pending.correct(self, path: Str, layout: Layout, encoding: Encoding = :utf8) -> Correction? {
   claim (result is none) == (spelling.parse(path) is none)
 
   // The new path reaches the file that the old one did, wherever the moves have taken both ends.
@@ -144,7 +149,7 @@ pub fn Pending.correct(self, path: Str, layout: Layout) -> Correction? {
   new_path: Text? = if reach(path, folder, layout.top) == target and not is_blocked {
     copy path
   } else {
-    spelling.spell(route_between(folder, target), like: path)
+    spelling.spell(route_between(folder, target), like: path, encoding)
   }
 
   Correction { original, written_before, target, path: new_path, rival }
@@ -163,7 +168,7 @@ pub fn Pending.with_slip(
   self,
   number: Size,
   change: Change,
-  saved: [Text]?,
+  saved: read References?,
   has_plain_lock: Bool,
 ) -> Pending {
   claim if succeeds {
@@ -194,7 +199,9 @@ pub fn Pending.with_slip(
   }
 
   move = change.move
-  first_seen = saved.map(paths => paths.filter(path => not @slips.any(slip => slip.has_seen(path))))
+  first_seen = saved.map(
+    references => references.paths.filter(path => not @slips.any(slip => slip.has_seen(path)))
+  )
   drawing = move.carry(@drawing)
   locked_name: Name? = if has_plain_lock and drawing != @drawing { @drawing } else { none }
   var after = Pending {
@@ -203,17 +210,20 @@ pub fn Pending.with_slip(
     slips: @slips + [Slip { number, move, edited_at: @edited_at, first_seen, locked_name }],
   }
 
-  fixes = @fixes_until(after, change, saved else [])
-  after.slips[@slips.size].fixes = fixes
+  if saved is some(references) {
+    fixes = @fixes_until(after, change, references)
+    after.slips[@slips.size].fixes = fixes
+  }
+
   after
 }
 
-fn Pending.fixes_until(self, after: Pending, change: Change, paths: [Text]) -> List<Fix> {
+fn Pending.fixes_until(self, after: Pending, change: Change, saved: References) -> List<Fix> {
   var fixes = List<Fix>()
-  for path in Set.of(paths) {
-    correction = after.correct(path, change.after) else continue
+  for path in Set.of(saved.paths) {
+    correction = after.correct(path, change.after, saved.encoding) else continue
     new_path = correction.path else fail Unspellable { drawing: @drawing, path }
-    old_path = @correct(path, change.before)?.path else copy path
+    old_path = @correct(path, change.before, saved.encoding)?.path else copy path
     if new_path != old_path { fixes.push(Fix { before: old_path, after: new_path }) }
   }
 
@@ -398,8 +408,8 @@ fn departures(first_name: Name, slips: [Slip]) -> Map<Name, Size> {
 }
 
 // Returns the references that the slips saw, for a drawing that can't be read now.
-pub fn Pending.seen_references(self) -> List<Text> {
-  @slips.flat_map(slip => slip.first_seen else [])
+pub fn Pending.seen_references(self) -> References {
+  References { paths: @slips.flat_map(slip => slip.first_seen else []) }
 }
 
 pub fn Pending.slips_text(self) -> Text {
@@ -454,9 +464,9 @@ pub spec fn name_left_behind(pending: Pending, path: Str, layout: Layout) -> [Te
 }
 
 // Whether the slips are up to date with the references that were saved at the last of them.
-pub spec fn has_seen_just(slips: [Slip], saved: [Text]?) -> Bool {
+pub spec fn has_seen_just(slips: [Slip], saved: read References?) -> Bool {
   last = slips.last() else return false
-  paths = saved else return last.first_seen is none
+  paths = saved?.paths else return last.first_seen is none
   last.first_seen is some(seen) and every path in seen { paths.has(path) } and every path in paths {
     any slip in slips { saw(slip, path) }
   }

@@ -1,5 +1,7 @@
 // How a route is spelled in a drawing. Either kind of slash separates names, and a letter outside
 // ASCII may be written as an escape, such as \U+00E9.
+import system
+import ./encodings { Encoding }
 import ./names { Name, Route, name_of }
 
 const escape = `\U+`
@@ -22,10 +24,11 @@ pub fn parse(path: Str) -> Route? {
 // Returns the names, dots and empty parts between a path's slashes.
 pub fn steps(path: Str) -> Name { name_of(unescaped(path).replace("\\", "/")) }
 
-// Spells a route in the style of the path `like`. Returns none if it has a name that no drawing can
-// hold, such as one with a backslash or a line break.
-pub fn spell(route: Route, like: Str) -> Text? {
-  claim if result is some(path) { parse(path) == route }
+// Spells a route in the style of the path `like`. Returns none if it has a name that the drawing
+// can't hold, such as one with a backslash or a line break, or bytes that it would take for
+// letters.
+pub fn spell(route: Route, like: Str, encoding: Encoding) -> Text? {
+  claim if result is some(path) { parse(path) == route and reads_as_itself(path, encoding) }
   claim if result is some(path) { path.size > 0 and not path.has('\n') and not path.has('\r') }
 
   style = unescaped(like)
@@ -35,9 +38,13 @@ pub fn spell(route: Route, like: Str) -> Text? {
     path = ".{slash}{path}"
   }
 
-  if style != like { path = escaped(path) }
+  if style != like or encoding.is_older() { path = escaped(path) }
   if path.has('\n') or path.has('\r') or parse(path) != route { return none }
-  path
+  if reads_as_itself(path, encoding) { path } else { none }
+}
+
+fn reads_as_itself(path: Str, encoding: Encoding) -> Bool {
+  encoding.read(system.raw_name_bytes(path)) == path
 }
 
 // Returns the folders that a path goes down into only to come up again, each as the part of the

@@ -37,7 +37,7 @@ pub fn status(project: Project, edit report: Report) {
 fn report_entry(project: Project, entry: Entry, layout: Layout, edit report: Report) {
   pending = entry.pending
   var problem: Text? = none
-  paths = saved_references(project, entry) catch Unreadable { reason } {
+  saved = saved_references(project, entry) catch Unreadable { reason } {
     problem = reason
     pending.seen_references()
   }
@@ -49,23 +49,23 @@ fn report_entry(project: Project, entry: Entry, layout: Layout, edit report: Rep
   }
 
   report.lines.push("{path_of(pending.drawing)}: {pending.slips_text()}, {awaited}")
-  own_paths = Set.of(references_in(project, pending.drawing) catch Unreadable(_) { [] })
+  own_paths = Set.of((references_in(project, pending.drawing).paths) catch Unreadable(_) { [] })
   in_place = pending.in_place()
-  for path in Set.of(paths) {
+  for path in Set.of(saved.paths) {
     slips = if own_paths.has(path) { in_place } else { pending }
-    correction = slips.correct(path, layout) else continue
+    correction = slips.correct(path, layout, saved.encoding) else continue
     new_path = correction.path else "a path that can't be written"
     if new_path != path { report.lines.push("  {path} -> {new_path}") }
   }
 }
 
 fn report_broken(project: Project, drawing: Name, found: Survey, edit report: Report) {
-  paths = references_in(project, drawing) catch Unreadable { reason } {
+  saved = references_in(project, drawing) catch Unreadable { reason } {
     report.lines.push("unreadable: {path_of(drawing)}: {reason}")
     return
   }
 
-  for path in Set.of(paths) {
+  for path in Set.of(saved.paths) {
     place = reach(path, folder_of(drawing), found.layout.top) else continue
     if place.ups == 0 and is_missing(found, place.down) {
       report.lines.push("broken: {path_of(drawing)} refers to {path}, which isn't there")

@@ -10,6 +10,7 @@ import ./names { Name, folder_of, last_of, name_of, path_of }
 import ./own_files { records_folder }
 import ./placeholders
 import ./project { Project, Refusal }
+import ./slips { References }
 import ./working_copy
 
 pub data Survey {
@@ -56,8 +57,11 @@ pub fn survey(project: Project, ledger: Ledger) -> Survey {
 }
 
 // Returns the references in a drawing as it's saved now.
-pub fn references_in(project: Project, drawing: [Text]) -> List<Text> {
-  dxf.references(project.folder.read(path_of(drawing))) catch e {
+pub fn references_in(project: Project, drawing: [Text]) -> References {
+  {
+    contents = project.folder.read(path_of(drawing))
+    References { paths: dxf.references(contents), encoding: dxf.encoding_of(contents) }
+  } catch e {
     fail Unreadable {
       reason: match e {
         dxf.Problem(problem) => copy problem.message
@@ -68,21 +72,30 @@ pub fn references_in(project: Project, drawing: [Text]) -> List<Text> {
 }
 
 // Returns the references that a drawing's holder has saved last, in order, and then any others that
-// are in the drawing or an earlier save.
-pub fn saved_references(project: Project, entry: Entry) -> List<Text> {
-  var paths = references_in(project, entry.pending.drawing)
+// are in the drawing or an earlier save. The encoding is that of the version to be corrected.
+pub fn saved_references(project: Project, entry: Entry) -> References {
+  own = references_in(project, entry.pending.drawing)
+  var paths = own.paths, encoding = own.encoding
   copies = working_copy.find_all(project, entry)
 
   // If the editor is halfway through a save, what the slips saw of its work still counts.
-  seen = entry.pending.seen_references()
+  seen = entry.pending.seen_references().paths
   if entry.hold is not none and copies.is_empty() { paths = with_others(paths, seen) }
   for name in copies {
-    paths = with_others(references_in(project, name), paths) catch Unreadable(_) {
-      with_others(paths, seen)
+    work = references_in(project, name) catch Unreadable(_) {
+      paths = with_others(paths, seen)
+      continue
     }
+
+    paths = with_others(work.paths, paths)
+    encoding = work.encoding
   }
 
-  paths
+  if encoding != own.encoding and working_copy.is_outdated(project, entry) {
+    encoding = own.encoding
+  }
+
+  References { paths, encoding }
 }
 
 fn with_others(paths: [Text], others: [Text]) -> List<Text> {

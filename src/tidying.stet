@@ -75,8 +75,8 @@ fn keep_old_names(project: Project, ledger: Ledger, found: Survey, edit report: 
   var kept = List<Name>()
   for entry in ledger.entries {
     if entry.pending.slips.is_empty() { continue }
-    paths = saved_references(project, entry) catch Unreadable(_) { entry.pending.seen_references() }
-    old_names = entry.pending.old_names(paths, found.layout) + entry.pending.locked_names()
+    saved = saved_references(project, entry) catch Unreadable(_) { entry.pending.seen_references() }
+    old_names = entry.pending.old_names(saved.paths, found.layout) + entry.pending.locked_names()
     kept.append(old_names.map(old_name => old_name.name))
   }
 

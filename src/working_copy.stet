@@ -74,6 +74,12 @@ pub fn take_work(project: Project, entry: Entry, current: [u8]?, edit report: Re
   none
 }
 
+// Returns true if something else has changed a held drawing, so its holder's work won't replace it.
+pub fn is_outdated(project: Project, entry: Entry) -> Bool {
+  entry.hold is some(hold)
+    and digest(project.folder.read(path_of(entry.pending.drawing))) != hold.digest
+}
+
 fn obstacle(hold: Hold, work: [u8], current: [u8]?) -> Text? {
   contents = current else return "the drawing has gone"
   if digest(contents) != hold.digest { return "something else has changed the drawing" }

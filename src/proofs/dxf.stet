@@ -11,19 +11,25 @@ proof fn line_is_replaced(bytes: [u8], path: [u8], later: [u8]) {
 }
 
 // The first group reads as it did, apart from any new path, and the rewritten rest comes after it.
-proof fn group_reads_back(rest: [u8], is_linking: Bool, new_paths: Map<Text, Text>) {
+proof fn group_reads_back(
+  rest: [u8],
+  is_linking: Bool,
+  new_paths: Map<Text, Text>,
+  encoding: Encoding,
+) {
   require has_end(rest) and not is_end(rest)
   require every _, path in new_paths { is_one_line(system.unescaped_name(path.bytes)) }
 
-  spec new = rewritten_from(rest, is_linking, new_paths)
-  spec later = rewritten_from(rest[group_size(rest)..], links_after(rest, is_linking), new_paths)
+  spec new = rewritten_from(rest, is_linking, new_paths, encoding)
+  spec later =
+    rewritten_from(rest[group_size(rest)..], links_after(rest, is_linking), new_paths, encoding)
   claim line_size(new) == line_size(rest)
     and line_size(new) < new.size
     and first_line(new) == first_line(rest)
   claim new[..line_size(new)] == rest[..line_size(rest)]
   claim value_of(new)
     == if is_reference(rest, is_linking) {
-      replaced(value_of(rest), new_paths)
+      replaced(value_of(rest), new_paths, encoding)
     } else {
       value_of(rest)
     }
@@ -34,26 +40,31 @@ proof fn group_reads_back(rest: [u8], is_linking: Bool, new_paths: Map<Text, Tex
   second = rest[start..]
   prove group_size(rest) < rest.size
   prove new == rest[..start] + new[start..]
-  if is_reference(rest, is_linking) and replaced(path, new_paths) != path {
-    line_is_replaced(second, replaced(path, new_paths), later)
+  if is_reference(rest, is_linking) and replaced(path, new_paths, encoding) != path {
+    line_is_replaced(second, replaced(path, new_paths, encoding), later)
   } else {
     prove new[start..] == second[..line_size(second)] + later
   }
 }
 
-proof fn rest_reads_back(rest: [u8], is_linking: Bool, new_paths: Map<Text, Text>) {
+proof fn rest_reads_back(
+  rest: [u8],
+  is_linking: Bool,
+  new_paths: Map<Text, Text>,
+  encoding: Encoding,
+) {
   decreases rest.size
   require has_end(rest)
   require every _, path in new_paths { is_one_line(system.unescaped_name(path.bytes)) }
 
-  spec new = rewritten_from(rest, is_linking, new_paths)
+  spec new = rewritten_from(rest, is_linking, new_paths, encoding)
   claim has_end(new)
   claim paths_from(new, is_linking)
-    == paths_from(rest, is_linking).map(path => replaced(path, new_paths))
+    == paths_from(rest, is_linking).map(path => replaced(path, new_paths, encoding))
 
   if not is_end(rest) {
-    group_reads_back(rest, is_linking, new_paths)
-    rest_reads_back(rest[group_size(rest)..], links_after(rest, is_linking), new_paths)
+    group_reads_back(rest, is_linking, new_paths, encoding)
+    rest_reads_back(rest[group_size(rest)..], links_after(rest, is_linking), new_paths, encoding)
     prove code_of(new) == code_of(rest)
     prove has_group(new) and not is_end(new)
     prove is_reference(new, is_linking) == is_reference(rest, is_linking)
@@ -61,10 +72,10 @@ proof fn rest_reads_back(rest: [u8], is_linking: Bool, new_paths: Map<Text, Text
 }
 
 // The first line is kept, so no new path can make a byte order mark or a binary file's heading.
-proof fn start_is_kept(drawing: [u8], new_paths: Map<Text, Text>) {
+proof fn start_is_kept(drawing: [u8], new_paths: Map<Text, Text>, encoding: Encoding) {
   require is_whole(drawing)
 
-  spec new = rewritten(drawing, new_paths)
+  spec new = rewritten(drawing, new_paths, encoding)
   claim mark_size(new) == mark_size(drawing) and not new.starts_with("AutoCAD Binary DXF")
 
   rest = drawing[mark_size(drawing)..]
