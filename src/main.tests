@@ -686,6 +686,23 @@ test "a reference that such a program adds starts from the drawing, and not from
   })
 }
 
+test "its slip lists that reference, and the old name is kept" with scenarios {
+  with_project(() => {
+    write_file("plan.dxf", drawing("plan"))
+    for path in ["plans/east.dxf", "plans/west.dxf"] { write_file(path, drawing("empty")) }
+    ann = start_editing("plan.dxf", "stay")
+    expect run_command("mv plan.dxf plans/plan.dxf").exit_code == 0
+    ann.signal(:kill)
+    wait(1s)
+    _ = start_flock("plans/plan.dxf")
+    save_in_place("plans/plan.dxf", drawing("plan", ["../grid.dxf"]))
+    expect run_command("mv grid.dxf axes.dxf").exit_code == 0
+    expect read_file("plans/plan.dxf.slip-0002")
+      == "Slip 2 for plan.dxf: moved grid.dxf to axes.dxf\n  ../grid.dxf -> ../axes.dxf\n"
+    expect not can_create("grid.dxf")
+  })
+}
+
 test "the names that a drawing has had under a plain lock are kept until its slips are applied"
     with scenarios {
   with_project(() => {
