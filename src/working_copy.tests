@@ -1,6 +1,8 @@
 // An editor that saves by a full path writes into whichever folder has that name at the time.
-import server/scenarios { read_file, remove_file, run_command, wait, write_file }
-import ./scenes { all_paths, drawing, finish, start_editing, with_project }
+import server/scenarios { CommandResult, read_file, remove_file, run_command, wait, write_file }
+import ./scenes {
+  all_paths, drawing, finish, save_in_place, start_editing, start_flock, with_project,
+}
 
 // Two folders share three names, so an exchange is a swap or a move.
 type Event = save | lose_copy | exchange(Text, Text)
@@ -63,5 +65,58 @@ test "wherever the folders go, the holder's latest save is kept, or it's told th
     expect (finish(ann).stderr == "") == (latest is not none)
     expect read_file("{folders[0].name}/east.dxf") == version(latest else 0)
     expect not all_paths().any(path => path.contains("held-"))
+  })
+}
+
+// Each of these folders has an x.dxf, so a path that's read from the wrong one reaches a drawing
+// too.
+const places: List<Text> = ["", "a/", "a/b/"]
+
+fn path_between(folder: Str, other: Str, file: Str) -> Text {
+  if other.strip_prefix(folder) is some(down) { return "{down}{file}" }
+  "../".repeat(folder.count("/") - other.count("/")) + file
+}
+
+// A reference may be saved before its file moves or after, and a later save may be half done.
+type Timing = early | late | torn
+
+test "a reference counts from the file that it's saved in, wherever the drawing and its copy are"
+    with scenarios {
+  set_time_limit(120s)
+  (held_in, moved_to, target, renamed) = (each(places), each(places), each(places), each(places))
+  (is_in_place, timing) = (each(true, false), each(Timing.all))
+  with_project(() => {
+    for place in places { write_file("{place}x.dxf", drawing("x")) }
+    write_file("{held_in}h.dxf", drawing("held"))
+    ann = start_editing("{held_in}h.dxf", "stay")
+    held = "{moved_to}moved.dxf"
+    expect run_command("mv {held_in}h.dxf {held}").exit_code == 0
+    if is_in_place {
+      ann.signal(:kill)
+      wait(1s)
+      _ = start_flock(held)
+    }
+
+    file = if is_in_place { held } else { "{held_in}.held-1.h.dxf" }
+    path = path_between(if is_in_place { moved_to } else { held_in }, target, "x.dxf")
+    if timing is not :late { save_in_place(file, drawing("held", [path])) }
+    expect run_command("mv {renamed}x.dxf {renamed}y.dxf").exit_code == 0
+    if timing is :late { save_in_place(file, drawing("held", [path])) }
+    if timing is :torn { save_in_place(file, "999\n") }
+    expect run_command("apply") == CommandResult {}
+
+    is_concerned = target == renamed
+    new_path = path_between(moved_to, target, if is_concerned { "y.dxf" } else { "x.dxf" })
+    fix: List<Text> = if new_path == path { [] } else { ["  {path} -> {new_path}"] }
+    kept: List<Text> = if is_concerned { ["kept: the old name {renamed}x.dxf"] } else { [] }
+    expect run_command("status").stdout.lines()[1..].map(line => copy line) == fix + kept
+
+    slip = read_file("{held}.slip-0002") else panic("there's no slip")
+    is_listed = is_concerned and timing is not :late
+    expect slip.ends_with(if is_listed { " -> {new_path}\n" } else { "had been saved.\n" })
+    if is_listed and is_in_place { expect slip.contains("\n  {path} -> ") }
+
+    write_file("new.dxf", drawing("new"))
+    expect run_command("mv new.dxf {renamed}x.dxf").exit_code == if is_concerned { 1 } else { 0 }
   })
 }
