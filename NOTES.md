@@ -5,7 +5,6 @@
 - **Which drawings are "unrelated" and "new"?** Swapping names needs one drawing to take another's old name. So a drawing that was already in the project when the name was given up may take it, and one that arrived later may not.
 - **What does a reference mean if the holder adds it while names are changing?** Nobody can see when it was typed. It's read by the names as they stood when it was first seen saved, or else by the latest earlier names under which it reaches a file. If it could mean two files, the holder is told. One that's spelled just like an earlier reference in that drawing is taken to mean the same file. If that name has passed to another file, the holder is told, provided the path now appears more often or in another place among the references. One that's taken out and put back in the same place can't be noticed.
 - **Must a correction keep the drawing's own file?** It replaces the file, so that no crash can leave half a drawing, and puts the old one back for a program that's waiting for its lock. A program still locks an old file, unseen, if it tries one open file over and over, starts to wait in the instant of the replacement, or is waiting when the command is killed. Writing in place would end that, but a crash could then leave a drawing torn until `slips apply`.
-- **How far should a program with a plain flock be protected?** If it adds a reference to a drawing that a killed holder left in another folder than its working copy, the reference is corrected and `status` shows it. But the slip's text leaves it out, and its old name isn't kept.
 - **Must an editor that saves by a full path survive its folder's rename?** Its save fails, and it has to be pointed at the new folder. The alternative is to keep working copies where no move reaches, but relative references wouldn't load from there.
 
 ## Rules that must always hold
@@ -28,6 +27,7 @@
 - A working copy stays in its folder when the drawing moves out, and deleting that folder deletes it. Whoever applies the slips is warned.
 - A program with a plain lock has no working copy. Its drawing can be moved, but not swapped. Each name that the drawing has had under the lock is kept until its slips are applied, even if nothing refers to it or it was the folder that was renamed, so a save under that name fails.
 - A plain lock or a save that comes while a move is reading counts like one before it, and the drawing gets a slip. The move starts over for that, three times at most, and then gives every drawing a slip.
+- A reference that such a program adds to a killed holder's drawing starts from the drawing's folder, wherever the working copy is. Its slips list it, and its old name is kept.
 - Any other name is kept only for references that have been saved: from just after the rename, or for one that's saved later, from the next `mv`, `swap`, `edit` or `apply`. The drawing that gave it up may always take it back.
 - Root can copy a file into a placeholder, which is then an ordinary folder and stays.
 - A rename is refused if it would add or drop the ending .dxf, give a reference a name with a backslash or a line break, or break a reference that goes through a symbolic link. It makes no folders.

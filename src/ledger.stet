@@ -111,8 +111,8 @@ pub fn Ledger.after(
 pub fn Ledger.usurped_name(self, change: Change, saved: Map<Name, References>) -> (Name, Name)? {
   for entry in @entries {
     pending = entry.pending
-    paths = (saved.get(pending.drawing) else pending.seen_references()).paths
-    for old_name in pending.old_names(paths, change.after) + pending.locked_names() {
+    references = saved.get(pending.drawing) else pending.seen_references()
+    for old_name in pending.kept_names(references, change.after) {
       arrival = @arrivals.get(old_name.name) else continue
       if change.move.fills(old_name.name) and arrival > old_name.since {
         return (old_name.name, pending.drawing)

@@ -293,7 +293,7 @@ fn check_kept_names(after: Ledger, saved: Map<Name, References>, change: Change)
 fn check_links(links: Links, number: Size, pending: Pending, saved: References, change: Change) {
   if links.paths.is_empty() { return }
   linked = saved.paths.filter_map(path => {
-    trail = try trail_of(links, pending, path, change.before)
+    trail = try trail_of(links, pending, path, saved, change.before)
     if trail.hops > 0 { (path, links.carry(trail.end, change.move)) } else { none }
   })
 
@@ -301,7 +301,7 @@ fn check_links(links: Links, number: Size, pending: Pending, saved: References, 
   (moved_links, after) =
     (links.after(change.move), pending.with_slip(number, change, saved, has_plain_lock: false))
   for (path, end) in linked {
-    if trail_of(moved_links, after, path, change.after)?.end != end {
+    if trail_of(moved_links, after, path, saved, change.after)?.end != end {
       fail Refusal {
         message: "{path_of(pending.drawing)} reaches {path} through a symbolic link, which this would break",
       }
@@ -309,8 +309,17 @@ fn check_links(links: Links, number: Size, pending: Pending, saved: References, 
   }
 }
 
-fn trail_of(links: Links, pending: Pending, path: Str, layout: Layout) -> Trail? {
-  links.follow(folder_of(pending.drawing), try (try pending.correct(path, layout)).path)
+fn trail_of(
+  links: Links,
+  pending: Pending,
+  path: Str,
+  saved: References,
+  layout: Layout,
+) -> Trail? {
+  links.follow(
+    folder_of(pending.drawing),
+    try (try pending.correct_saved(path, saved, layout)).path,
+  )
 }
 
 // A drawing that's locked or can't be read may have any references, so it always gets a slip.

@@ -23,6 +23,8 @@ pub data Slip {
   fixes: List<Fix> = [],
   // The name that the move took from the drawing, if that was under a plain lock.
   locked_name: Name? = none,
+  // The saved references that had been added in place. See References.
+  in_place: List<Text> = [],
 }
 
 // A drawing and its slips, oldest first. Both names are as they are after the last move.
@@ -30,8 +32,15 @@ pub data Pending { drawing: Name, edited_at: Name, slips: List<Slip> = [] }
 
 pub Pending is Json
 
-// The references that have been saved for a drawing, in order, and how their new paths are written.
-pub data References { paths: List<Text>, encoding: Encoding = :utf8 }
+// The references that have been saved for a drawing.
+pub data References {
+  paths: List<Text>,
+  // How their new paths are to be written.
+  encoding: Encoding = :utf8,
+  // Those that were added to a held drawing's own file. They start from the drawing, which may have
+  // left its working copy behind.
+  in_place: List<Text> = [],
+}
 
 // A move would give a reference a path that no drawing can hold.
 pub data Unspellable { drawing: Name, path: Text }
@@ -155,6 +164,15 @@ pub fn Pending.correct(self, path: Str, layout: Layout, encoding: Encoding = :ut
   Correction { original, written_before, target, path: new_path, rival }
 }
 
+// Like `correct`, but reads the path from the file that it's saved in.
+pub fn Pending.correct_saved(self, path: Str, saved: References, layout: Layout) -> Correction? {
+  if saved.in_place.any(added => added == path) {
+    @in_place().correct(path, layout, saved.encoding)
+  } else {
+    @correct(path, layout, saved.encoding)
+  }
+}
+
 // Returns true if a path no longer reaches what it did before the slip at `index`.
 fn Pending.has_lost(self, path: Str, index: Size, top: [Text]) -> Bool {
   require index <= @slips.size
@@ -213,6 +231,7 @@ pub fn Pending.with_slip(
   if saved is some(references) {
     fixes = @fixes_until(after, change, references)
     after.slips[@slips.size].fixes = fixes
+    after.slips[@slips.size].in_place = references.in_place
   }
 
   after
@@ -221,9 +240,9 @@ pub fn Pending.with_slip(
 fn Pending.fixes_until(self, after: Pending, change: Change, saved: References) -> List<Fix> {
   var fixes = List<Fix>()
   for path in Set.of(saved.paths) {
-    correction = after.correct(path, change.after, saved.encoding) else continue
+    correction = after.correct_saved(path, saved, change.after) else continue
     new_path = correction.path else fail Unspellable { drawing: @drawing, path }
-    old_path = @correct(path, change.before, saved.encoding)?.path else copy path
+    old_path = @correct_saved(path, saved, change.before)?.path else copy path
     if new_path != old_path { fixes.push(Fix { before: old_path, after: new_path }) }
   }
 
@@ -343,6 +362,27 @@ pub fn Pending.in_place(self) -> Pending {
 // number of the move by which it left.
 pub data OldName { name: Name, since: Size }
 
+// Returns all the names that are to be kept for this drawing.
+pub fn Pending.kept_names(self, saved: References, layout: Layout) -> List<OldName> {
+  claim every path in saved.paths {
+    if not saved.in_place.has(path) and name_left_behind(self, path, layout) is some(name) {
+      any kept in result { kept.name == name }
+    }
+  }
+
+  claim every path in saved.in_place {
+    if name_left_behind(@in_place(), path, layout) is some(name) {
+      any kept in result { kept.name == name }
+    }
+  }
+
+  claim every old_name in @locked_names() { result.has(old_name) }
+
+  @old_names(saved.paths.filter(path => not saved.in_place.has(path)), layout)
+    + @in_place().old_names(saved.in_place, layout)
+    + @locked_names()
+}
+
 // Returns the names that the drawing has left under a plain lock. The program that has it may save
 // under any of them.
 pub fn Pending.locked_names(self) -> List<OldName> {
@@ -365,7 +405,7 @@ pub fn Pending.locked_names(self) -> List<OldName> {
 }
 
 // Returns the old names that these references of the drawing's use.
-pub fn Pending.old_names(self, paths: [Text], layout: Layout) -> List<OldName> {
+fn Pending.old_names(self, paths: [Text], layout: Layout) -> List<OldName> {
   claim every path in paths {
     if name_left_behind(self, path, layout) is some(name) {
       any kept in result { kept.name == name }
@@ -409,7 +449,10 @@ fn departures(first_name: Name, slips: [Slip]) -> Map<Name, Size> {
 
 // Returns the references that the slips saw, for a drawing that can't be read now.
 pub fn Pending.seen_references(self) -> References {
-  References { paths: @slips.flat_map(slip => slip.first_seen else []) }
+  References {
+    paths: @slips.flat_map(slip => slip.first_seen else []),
+    in_place: @slips.flat_map(slip => slip.in_place),
+  }
 }
 
 pub fn Pending.slips_text(self) -> Text {

@@ -49,11 +49,8 @@ fn report_entry(project: Project, entry: Entry, layout: Layout, edit report: Rep
   }
 
   report.lines.push("{path_of(pending.drawing)}: {pending.slips_text()}, {awaited}")
-  own_paths = Set.of((references_in(project, pending.drawing).paths) catch Unreadable(_) { [] })
-  in_place = pending.in_place()
   for path in Set.of(saved.paths) {
-    slips = if own_paths.has(path) { in_place } else { pending }
-    correction = slips.correct(path, layout, saved.encoding) else continue
+    correction = pending.correct_saved(path, saved, layout) else continue
     new_path = correction.path else "a path that can't be written"
     if new_path != path { report.lines.push("  {path} -> {new_path}") }
   }

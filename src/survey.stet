@@ -95,7 +95,14 @@ pub fn saved_references(project: Project, entry: Entry) -> References {
     encoding = own.encoding
   }
 
-  References { paths, encoding }
+  References { paths, encoding, in_place: added_in_place(entry, own.paths) }
+}
+
+// Until its first slip, a held drawing was beside its working copy.
+fn added_in_place(entry: Entry, own_paths: [Text]) -> List<Text> {
+  if entry.hold is none { return [] }
+  first = entry.pending.slips.first() else return []
+  own_paths.filter(path => not first.has_seen(path))
 }
 
 fn with_others(paths: [Text], others: [Text]) -> List<Text> {

@@ -76,8 +76,7 @@ fn keep_old_names(project: Project, ledger: Ledger, found: Survey, edit report: 
   for entry in ledger.entries {
     if entry.pending.slips.is_empty() { continue }
     saved = saved_references(project, entry) catch Unreadable(_) { entry.pending.seen_references() }
-    old_names = entry.pending.old_names(saved.paths, found.layout) + entry.pending.locked_names()
-    kept.append(old_names.map(old_name => old_name.name))
+    for old_name in entry.pending.kept_names(saved, found.layout) { kept.push(old_name.name) }
   }
 
   wanted = placeholders.needed(kept, found.layout.files, found.folders)
