@@ -35,6 +35,11 @@ pub fn Ledger.entry_for(self, drawing: [Text]) -> read Entry? {
   @entries.first_where(entry => entry.pending.drawing == drawing)
 }
 
+// For looking up every drawing in turn.
+pub fn Ledger.entries_by_drawing(self) -> Map<Name, Entry> {
+  Map.of(@entries, entry => (entry.pending.drawing, entry))
+}
+
 pub fn Ledger.arrival_of(self, file: [Text]) -> Size { @arrivals.get(file) else (@last_slip + 1) }
 
 // From now on, this drawing gets a slip for every move. It mustn't have an entry already.

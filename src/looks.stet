@@ -55,6 +55,7 @@ pub fn look_again(project: Project, ledger: Ledger, move: Move, looks: Map<Name,
     }
   }
 
+  entries = ledger.entries_by_drawing()
   drawings = survey(project, ledger).drawings.sorted_by(name => move.carry(name) != name)
   for index, drawing in drawings {
     invariant every done in drawings[..index] {
@@ -63,7 +64,7 @@ pub fn look_again(project: Project, ledger: Ledger, move: Move, looks: Map<Name,
 
     look = looks.get(drawing)
     if look?.is_locked == true { continue }
-    if locks.has_plain_lock(project, drawing, ledger.entry_for(drawing)) { fail Overtaken {} }
+    if locks.has_plain_lock(project, drawing, entries.get(drawing)) { fail Overtaken {} }
     if look is some(seen) and project.folder.stat(path_of(drawing)) != seen.stat {
       fail Overtaken {}
     }

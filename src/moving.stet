@@ -248,7 +248,7 @@ fn with_slips(
   }
 
   var ledger = before, saved = Map<Name, References>(), locked = Set<Name>()
-  links = read_links(project, found)
+  (links, entries) = (read_links(project, found), before.entries_by_drawing())
   number: Size = before.last_slip + 1
   for index, drawing in found.drawings {
     invariant every done in found.drawings[..index] {
@@ -257,7 +257,7 @@ fn with_slips(
       }
     }
 
-    entry = before.entry_for(drawing)
+    entry = entries.get(drawing)
     var look = look_at(project, drawing, entry, looks.get(drawing))
     if is_last { look.is_locked = true }
     looks[drawing] = look
