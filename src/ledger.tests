@@ -34,3 +34,14 @@ test "a saved ledger that has lost a slip isn't read" {
   expect json.try_decode<Ledger>(saved) is not none
   expect json.try_decode<Ledger>(saved.replace(`"last_slip":1`, `"last_slip":2`)) is none
 }
+
+// A holder may still be running an earlier version, which refuses any field that it doesn't know.
+test "an ordinary slip is saved just as the earlier versions saved it" {
+  saved = [
+    `{"last_slip":1,"last_hold":0,"entries":[{"pending":{"drawing":["plan"],"edited_at":["plan"],`,
+    `"slips":[{"number":1,"move":{"from":["a"],"to":["b"],"is_swap":false},"edited_at":["plan"],`,
+    `"first_seen":["a"],"fixes":[{"before":"a","after":"b"}]}]}}],"arrivals":[[["b"],1]]}`,
+  ].join("")
+  expect json.encode(moved(with_plan(), "a", "b", ["a"])) == saved
+  expect json.try_decode<Ledger>(saved) is not none
+}

@@ -23,8 +23,8 @@ pub data Slip {
   fixes: List<Fix> = [],
   // The name that the move took from the drawing, if that was under a plain lock.
   locked_name: Name? = none,
-  // The saved references that had been added in place. See References.
-  in_place: List<Text> = [],
+  // The saved references that had been added in place, if there were any. See References.
+  in_place: List<Text>? = none,
 }
 
 // A drawing and its slips, oldest first. Both names are as they are after the last move.
@@ -231,7 +231,9 @@ pub fn Pending.with_slip(
   if saved is some(references) {
     fixes = @fixes_until(after, change, references)
     after.slips[@slips.size].fixes = fixes
-    after.slips[@slips.size].in_place = references.in_place
+    if not references.in_place.is_empty() {
+      after.slips[@slips.size].in_place = references.in_place
+    }
   }
 
   after
@@ -451,7 +453,7 @@ fn departures(first_name: Name, slips: [Slip]) -> Map<Name, Size> {
 pub fn Pending.seen_references(self) -> References {
   References {
     paths: @slips.flat_map(slip => slip.first_seen else []),
-    in_place: @slips.flat_map(slip => slip.in_place),
+    in_place: @slips.flat_map(slip => slip.in_place else []),
   }
 }
 
