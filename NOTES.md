@@ -1,23 +1,23 @@
 # Notes
 
 ## Open questions about the spec
-- **Which file format is a drawing?** The spec names none. Here it's text DXF. Any other file, such as a DWG or a picture, can be renamed and referred to, but references inside it aren't seen.
-- **Which drawings are "unrelated" and "new"?** Swapping names needs one drawing to take another's old name. So a drawing that was already in the project when the name was given up may take it, and one that arrived later may not.
-- **What does a reference mean if the holder adds it while names are changing?** Nobody can see when it was typed. It's read by the names as they stood when it was first seen saved, or else by the latest earlier names under which it reaches a file. If it could mean two files, the holder is told. One that's spelled just like an earlier reference in that drawing is taken to mean the same file. If that name has passed to another file, the holder is told, provided the path now appears more often or in another place among the references. One that's taken out and put back in the same place can't be noticed.
-- **Must a correction keep the drawing's own file?** It replaces the file, so that no crash can leave half a drawing, and puts the old one back for a program that's waiting for its lock. A program still locks an old file, unseen, if it tries one open file over and over, starts to wait in the instant of the replacement, or is waiting when the command is killed. Writing in place would end that, but a crash could then leave a drawing torn until `slips apply`.
-- **Must an editor that saves by a full path survive its folder's rename?** Its save fails, and it has to be pointed at the new folder. The alternative is to keep working copies where no move reaches, but relative references wouldn't load from there.
+- **Should a kept name go along with its folder?** Under a plain lock, s/plan.dxf is renamed s/level1.dxf, and then s is renamed t. The names that the drawing has had are kept, and t/plan.dxf isn't one. So a program that's working inside that folder, and saves as plain `plan.dxf`, still makes a separate file there. The alternative is to keep t/plan.dxf too, which refuses a name that the drawing never had.
 
 ## Rules that must always hold
 1. Once its slips are applied, every reference reaches the drawing that it originally meant, through any chain of moves and swaps.
 2. No slip is missed or applied twice, even if it's left just as the holder exits, or a command is killed, or the power fails.
 3. A rename never waits for a holder, and never writes to a drawing that somebody has locked.
 4. Nobody's work is lost: a rename replaces no file, a holder's saves are kept, and a correction changes nothing but references.
-5. An old name is kept from new drawings while a pending reference still uses it, and is free again afterward.
+5. An old name is kept from new drawings while a pending reference still uses it, and is free again afterward, unless rule 7 keeps it.
 6. The status report shows every saved reference that awaits a correction, and whom it awaits.
 7. While a drawing is under a plain lock, no other file gets a name that it has had under that lock, apart from the instant of a rename.
 8. A corrected reference reaches its file when it's read as its drawing's header says, within the limits on letters and code pages below.
 
 ## Other rules
+- A drawing is text DXF. Any other file, such as a DWG or a picture, can be renamed and referred to, but references inside it aren't seen.
+- A drawing is "new" to an old name if it arrived after the name was given up. One that was already in the project may take the name, as a swap needs.
+- A reference that the holder adds while names are changing is read by the names as they stood when it was first seen saved, or else by the latest earlier names under which it reaches a file. If it could mean two files, the holder is told.
+- One that's spelled just like an earlier reference in that drawing is taken to mean the same file. If that name has passed to another file, the holder is told, provided the path now appears more often or in another place among the references. One that's taken out and put back in the same place can't be noticed.
 - A drawing is locked if a program has an flock on it. It also counts if a program has it open for writing, where Linux can tell. Other kinds of lock file aren't known.
 - A locked drawing gets a slip for every move, since it may have references that aren't saved yet. So does one that can't be read, such as binary DXF, until it's mended or removed. A reference that it then has is taken to have been there at the first such slip, unless it only reaches a file by later names. If it could mean two files, there's a warning.
 - The slips beside a drawing are copies of the ledger in .slips. Editing or deleting one changes nothing.
@@ -25,10 +25,11 @@
 - A hold lasts until the editor and the programs that it started have ended, apart from any that close the files they inherit. SIGTERM and SIGHUP are passed to the editor, and it gets SIGHUP if `slips edit` is killed.
 - A holder's work is set aside as held-N.NAME.unmerged, with a warning, if it isn't a whole drawing, or if something that ignores locks has changed or removed the drawing.
 - A working copy stays in its folder when the drawing moves out, and deleting that folder deletes it. Whoever applies the slips is warned.
-- A program with a plain lock has no working copy. Its drawing can be moved, but not swapped. Each name that the drawing has had under the lock is kept until its slips are applied, even if nothing refers to it or it was the folder that was renamed, so a save under that name fails.
+- An editor that saves by a full path fails to save once its folder is renamed, and has to be pointed at the new folder.
+- A plain lock is one that a program holds without `slips edit`, so it has no working copy. Its drawing can be moved, but not swapped. Each name that the drawing has had under the lock is kept until its slips are applied, even if nothing refers to it or it was the folder that was renamed, so a save under that name fails.
 - A plain lock or a save that comes while a move is reading counts like one before it, and the drawing gets a slip. The move starts over for that, three times at most, and then gives every drawing a slip.
-- A reference that such a program adds to a killed holder's drawing starts from the drawing's folder, wherever the working copy is. Its slips list it, and its old name is kept.
-- Any other name is kept only for references that have been saved: from just after the rename, or for one that's saved later, from the next `mv`, `swap`, `edit` or `apply`. The drawing that gave it up may always take it back.
+- A reference that's added under a plain lock to a killed holder's drawing starts from the drawing's folder, wherever the working copy is. Its slips list it, and its old name is kept.
+- A name is kept for a reference only once that has been saved: from just after the rename, or for one that's saved later, from the next `mv`, `swap`, `edit` or `apply`. The drawing that gave it up may always take it back.
 - Root can copy a file into a placeholder, which is then an ordinary folder and stays.
 - A rename is refused if it would add or drop the ending .dxf, give a reference a name with a backslash or a line break, or break a reference that goes through a symbolic link. It makes no folders.
 - Absolute references are left alone. A broken one stays broken, unless a file is moved to its name. Names match exactly, once DXF's `\U+` escapes are decoded, so case counts.
@@ -36,8 +37,8 @@
 - A drawing is older if its header's `$ACADVER` is before AC1021. One with no version isn't. For a held drawing, the saved version that's being corrected decides.
 - A path that's corrected in an older drawing has its letters outside ASCII as escapes, whatever the code page. A letter above U+FFFF is written as UTF-8.
 - If an older drawing's `$DWGCODEPAGE` is ANSI_1252, in either case, or isn't given, a path that isn't valid UTF-8 is read and printed as Windows-1252. Such a drawing can't refer to a file whose name isn't UTF-8, so a rename that needs it to is refused. Any other path's bytes are the file's name, and one that needs no correction keeps its bytes.
-- A correction replaces the drawing's file and keeps its permissions. Other hard links keep the old contents.
-- A program that's waiting for an flock gets it on the corrected drawing, if /proc/locks shows it waiting. If the file has other hard links, it gets the old one, with a warning.
-- Hidden files and folders aren't part of the project, and a project can't contain another.
+- A correction replaces the drawing's file, so that no crash can leave half a drawing, and keeps its permissions. Other hard links keep the old contents.
+- A program that's waiting for an flock gets it on the corrected drawing, if /proc/locks shows it waiting. If the file has other hard links, it gets the old one, with a warning. It locks an old file, unseen, if it tries one open file over and over, starts to wait in the instant of the replacement, or is waiting when the command is killed.
+- Hidden files and folders aren't part of the project, and a project can't contain another. `init` reads the folders above to check that.
 - A drawing that's moved or removed by other means loses its slips, with a warning.
 - After a crash, the files' inodes tell whether a move was made. If other programs replace the files at both its names before the next command, that can be misjudged.
