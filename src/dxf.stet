@@ -298,5 +298,7 @@ pub proof fn reads_back(drawing: [u8], new_paths: Map<Text, Text>, encoding: Enc
 
   rest = drawing[mark_size(drawing)..]
   rest_reads_back(rest, false, new_paths, encoding)
+
+  // Nor can the drawing come to be taken for another kind of file.
   start_is_kept(drawing, new_paths, encoding)
 }

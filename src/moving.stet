@@ -26,6 +26,9 @@ pub fn move(project: Project, move: Move, edit report: Report) {
   // It never waits for a lock, apart from the turn at the project that it already has.
   claim before io.File.lock(_, wait, _) { wait == 0s }
 
+  // Whichever try makes a move, it's the one that was asked for.
+  claim before journal.make_move(_, _, made, _, _, _) { made.move == move }
+
   var before = journal.recover(project)
   settle(project, edit before, copy before.entries, survey(project, before).layout, edit report)
   tidy(project, before, edit report)
