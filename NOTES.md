@@ -1,17 +1,19 @@
 # Notes
 
 ## Open questions about the spec
-- **Should a kept name go along with its folder?** Under a plain lock, s/plan.dxf is renamed s/level1.dxf, and then s is renamed t. The names that the drawing has had are kept, and t/plan.dxf isn't one. So a program that's working inside that folder, and saves as plain `plan.dxf`, still makes a separate file there. The alternative is to keep t/plan.dxf too, which refuses a name that the drawing never had.
+- **Where does a relative LIST start when `-C` is given?** It starts from the project's top, as every other path does, so `slips -C tower rename ../list.txt` reads a list beside the project. The alternative is the folder that the command was typed in.
 
 ## Rules that must always hold
-1. Once its slips are applied, every reference reaches the drawing that it originally meant, through any chain of moves and swaps.
+1. Once its slips are applied, every reference reaches the drawing that it originally meant, through any mix of lists, moves and swaps.
 2. No slip is missed or applied twice, even if it's left just as the holder exits, or a command is killed, or the power fails.
-3. A rename never waits for a holder, and never writes to a drawing that somebody has locked.
+3. A rename or a list never waits for a holder, and never writes to a drawing that somebody has locked.
 4. Nobody's work is lost: a rename replaces no file, a holder's saves are kept, and a correction changes nothing but references.
 5. An old name is kept from new drawings while a pending reference still uses it, and is free again afterward, unless rule 7 keeps it.
 6. The status report shows every saved reference that awaits a correction, and whom it awaits.
-7. While a drawing is under a plain lock, no other file gets a name that it has had under that lock, apart from the instant of a rename.
+7. While a drawing is under a plain lock, no other file gets a name that it has had under that lock, or one that such a name has become by going along with its folder, apart from the instant of a rename.
 8. A corrected reference reaches its file when it's read as its drawing's header says, within the limits on letters and code pages below.
+9. A list takes effect whole or not at all, and loses no file, even if it's killed or the power fails.
+10. A preview changes nothing, and refuses the lists that the real run would.
 
 ## Other rules
 - A drawing is text DXF. Any other file, such as a DWG or a picture, can be renamed and referred to, but references inside it aren't seen.
@@ -21,15 +23,15 @@
 - A drawing is locked if a program has an flock on it. It also counts if a program has it open for writing, where Linux can tell. Other kinds of lock file aren't known.
 - A locked drawing gets a slip for every move, since it may have references that aren't saved yet. So does one that can't be read, such as binary DXF, until it's mended or removed. A reference that it then has is taken to have been there at the first such slip, unless it only reaches a file by later names. If it could mean two files, there's a warning.
 - The slips beside a drawing are copies of the ledger in .slips. Editing or deleting one changes nothing.
-- `mv` and `swap` also apply any slips that have become free, and `edit` those of its own drawing. `status` changes nothing.
+- `mv`, `swap` and `rename` also apply any slips that have become free, even if they're then refused, and `edit` those of its own drawing. `status` changes nothing.
 - A hold lasts until the editor and the programs that it started have ended, apart from any that close the files they inherit. SIGTERM and SIGHUP are passed to the editor, and it gets SIGHUP if `slips edit` is killed.
 - A holder's work is set aside as held-N.NAME.unmerged, with a warning, if it isn't a whole drawing, or if something that ignores locks has changed or removed the drawing.
 - A working copy stays in its folder when the drawing moves out, and deleting that folder deletes it. Whoever applies the slips is warned.
 - An editor that saves by a full path fails to save once its folder is renamed, and has to be pointed at the new folder.
-- A plain lock is one that a program holds without `slips edit`, so it has no working copy. Its drawing can be moved, but not swapped. Each name that the drawing has had under the lock is kept until its slips are applied, even if nothing refers to it or it was the folder that was renamed, so a save under that name fails.
+- A plain lock is one that a program holds without `slips edit`, so it has no working copy. Its drawing can be moved, but not swapped. Each name that the drawing has had under the lock is kept until its slips are applied, even if nothing refers to it or it was the folder that was renamed, so a save under that name fails. It goes along with its folder too: after s/plan.dxf becomes s/level1.dxf and s becomes t, both s/plan.dxf and t/plan.dxf are kept.
 - A plain lock or a save that comes while a move is reading counts like one before it, and the drawing gets a slip. The move starts over for that, three times at most, and then gives every drawing a slip.
 - A reference that's added under a plain lock to a killed holder's drawing starts from the drawing's folder, wherever the working copy is. Its slips list it, and its old name is kept.
-- A name is kept for a reference only once that has been saved: from just after the rename, or for one that's saved later, from the next `mv`, `swap`, `edit` or `apply`. The drawing that gave it up may always take it back.
+- A name is kept for a reference only once that has been saved: from just after the rename, or for one that's saved later, from the next command that changes anything. The drawing that gave it up may always take it back.
 - Root can copy a file into a placeholder, which is then an ordinary folder and stays.
 - A rename is refused if it would add or drop the ending .dxf, give a reference a name with a backslash or a line break, or break a reference that goes through a symbolic link. It makes no folders.
 - Absolute references are left alone. A broken one stays broken, unless a file is moved to its name. Names match exactly, once DXF's `\U+` escapes are decoded, so case counts.
@@ -42,3 +44,10 @@
 - Hidden files and folders aren't part of the project, and a project can't contain another. `init` reads the folders above to check that.
 - A drawing that's moved or removed by other means loses its slips, with a warning.
 - After a crash, the files' inodes tell whether a move was made. If other programs replace the files at both its names before the next command, that can be misjudged.
+- A list is one move, with one slip number, and what these notes say of a move holds for it. Only its outcome is judged, so a folder may trade places with one inside it.
+- In a list, a line of only spaces and tabs is blank. Elsewhere spaces are part of a name. A new name is followed through symbolic links as they'll stand afterward.
+- A line with the same name twice keeps that name, even if its folder is renamed. Some folder then has to take the old one's name.
+- A line at fault gets one reason. Its old name still counts as given up, so the line that takes that name isn't blamed too. A name that's kept, or that a plain lock needs, is blamed on the line that takes it.
+- A list that's interrupted before it has begun to give out new names is taken back, and otherwise it's finished, unless the disk refuses. It's unfinished until the free drawings have been corrected.
+- While something is in the way of an unfinished list, every command that changes anything says what, and exits with 1. A holder's work then stays in its working copy until `slips apply`.
+- A preview gives the warnings that the list itself would, and then exits with 3. It can't foresee that the disk will refuse a rename or a correction.
