@@ -738,6 +738,24 @@ test "so is the name of its folder" with scenarios {
   })
 }
 
+test "a name that's kept for a plain lock goes along with its folder" with scenarios {
+  with_project(() => {
+    while_locked("plans/west.dxf", () => {
+      expect run_command("mv plans/west.dxf plans/level1.dxf").exit_code == 0
+      expect run_command("mv plans floors").exit_code == 0
+      expect not can_create("floors/west.dxf") and not can_create("plans/west.dxf")
+      expect run_command("mv grid.dxf floors/west.dxf") == refuses(
+        "the program that has locked floors/level1.dxf may save over whatever is named floors/west.dxf"
+      )
+      expect run_command("swap floors data").exit_code == 0
+      expect not can_create("data/west.dxf") and not can_create("floors/west.dxf")
+      expect run_command("mv data/level1.dxf data/west.dxf").exit_code == 0
+    })
+
+    expect run_command("apply").exit_code == 0 and can_create("floors/west.dxf")
+  })
+}
+
 test "a drawing that can't be read keeps its old name only if it was locked" with scenarios {
   with_project(() => {
     write_file("site.dxf", "AutoCAD Binary DXF")

@@ -19,14 +19,16 @@ pub data Wait {
   // The folder that it's being edited in. A working copy stays there if the drawing moves away.
   folder: Text,
   slips: List<Slip> = [],
+  // The names that it has had under a plain flock, and what those have become with their folders.
+  flocked_names: List<KeptName> = [],
 }
 
 // How things stood at some time: the title at each path, and the folder that a drawing was being
 // edited in.
 pub data View { titles: Map<Text, Text>, folder: Text }
 
-// A move's number, and the view, each saved reference's path and any plain flock just before it.
-pub data Slip { number: Int, view: View, saved: List<Text>, had_flock: Bool }
+// A move's number, and the view and each saved reference's path just before it.
+pub data Slip { number: Int, view: View, saved: List<Text> }
 
 pub data Model {
   drawings: Map<Text, Drawing>,
@@ -164,8 +166,17 @@ pub fn Model.after(self, from: Str, to: Str, is_swap: Bool) -> Model? {
       number: @moves + 1,
       view,
       saved: wait.work.map(reference => reference.path),
-      had_flock: wait.has_flock,
     })
+
+    if wait.has_flock {
+      wait.flocked_names.push(KeptName { path: drawing.path, since: @moves + 1 })
+    }
+
+    for name in copy wait.flocked_names {
+      folder = folder_of(name.path)
+      along = renamed(folder, from, to, is_swap) + name.path.trim_prefix(folder)
+      wait.flocked_names.push_unique(KeptName { ..name, path: along })
+    }
 
     wait.folder = if wait.holder is :nobody {
       folder_of(path)
@@ -191,12 +202,10 @@ pub data KeptName { path: Text, since: Int }
 pub fn Model.kept_names(self) -> List<KeptName> {
   var kept = List<KeptName>()
   for title, wait in @waits {
-    for slip in wait.slips.filter(slip => slip.had_flock) {
-      for path, owner in slip.view.titles {
-        if owner != title or path == @path(title) { continue }
-        since = last_left(wait.slips, title, path) else panic("it has left")
-        kept.push(KeptName { path, since })
-      }
+    for name in wait.flocked_names {
+      is_latest =
+        wait.flocked_names.all(other => other.path != name.path or other.since <= name.since)
+      if is_latest and name.path != @path(title) { kept.push(name) }
     }
 
     for path in wait.saved_paths() {
@@ -226,10 +235,12 @@ fn Model.may_take(self, taker: Str, path: Str) -> Bool {
   made_after = @drawings[taker].made_after
   if @kept_names().any(kept => kept.path == path and made_after >= kept.since) { return false }
 
-  // A program with a plain flock may save under any name that its drawing has had.
+  // A program with a plain flock may save under any name that its drawing has had, in
+  // whichever folder that is now.
   @waits.all((title, wait) => {
-    title == taker
-      or not (wait.has_flock and wait.slips.any(slip => slip.view.titles.get(path) == title))
+    has_had = wait.slips.any(slip => slip.view.titles.get(path) == title)
+      or wait.flocked_names.any(name => name.path == path)
+    title == taker or not (wait.has_flock and has_had)
   })
 }
 

@@ -203,8 +203,8 @@ fn check_other_programs(project: Project, after: Ledger, change: Change) {
     if locks.is_held(project, entry) { continue }
     pending = entry.pending.in_place()
     name_now = pending.slips[pending.slips.size - 1].edited_at
-    for slip in pending.slips {
-      name = slip.edited_at
+    had = pending.slips.map(slip => slip.edited_at)
+    for name in had + pending.locked_names().map(old_name => old_name.name) {
       is_taken =
         name != pending.drawing and change.move.fills(name) and change.after.files.has(name)
       if is_taken and locks.is_locked(project, name_now) {

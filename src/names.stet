@@ -32,6 +32,14 @@ pub fn Move.carry(self, name: [Text]) -> Name {
   copy name
 }
 
+// Returns what a name becomes if it only goes along with its folder.
+pub fn Move.carry_along(self, name: [Text]) -> Name {
+  claim result == carried_along(self, name)
+
+  last = name.last() else return []
+  @carry(folder_of(name)) + [last]
+}
+
 // Returns true if whatever has this name after the move was brought there by it.
 pub fn Move.fills(self, name: [Text]) -> Bool {
   is_within(name, @to) or (@is_swap and is_within(name, @from))
@@ -89,6 +97,11 @@ pub spec fn carried(move: Move, name: [Text]) -> [Text] {
   } else {
     name
   }
+}
+
+pub spec fn carried_along(move: Move, name: [Text]) -> [Text] {
+  last = name.last() else return name
+  carried(move, name[..name.size - 1]) + [last]
 }
 
 pub spec fn leads_to(route: Route, folder: [Text], place: Route) -> Bool {

@@ -385,8 +385,8 @@ pub fn Pending.kept_names(self, saved: References, layout: Layout) -> List<OldNa
     + @locked_names()
 }
 
-// Returns the names that the drawing has left under a plain lock. The program that has it may save
-// under any of them.
+// Returns the names that the drawing has left under a plain lock, and those that they've become by
+// going along with their folders. The program that has it may save under any of them.
 pub fn Pending.locked_names(self) -> List<OldName> {
   claim every slip in @slips {
     if slip.locked_name is some(name) and name != @drawing {
@@ -394,16 +394,22 @@ pub fn Pending.locked_names(self) -> List<OldName> {
     }
   }
 
-  claim every kept in result {
-    any slip in @slips { slip.locked_name == kept.name }
+  claim every name in names_under_lock(@slips) {
+    name == @drawing or any kept in result { kept.name == name }
   }
+
+  claim every kept in result { names_under_lock(@slips).has(kept.name) }
 
   var left = Map<Name, Size>()
   for slip in @slips {
-    if slip.locked_name is some(name) and name != @drawing { left[name] = slip.number }
+    if slip.locked_name is some(name) { left[name] = slip.number }
+    for name, since in copy left {
+      along = slip.move.carry_along(name)
+      left[along] = max(since, left.get(along) else since)
+    }
   }
 
-  left.map((name, since) => OldName { name, since })
+  left.map((name, since) => OldName { name, since }).filter(kept => kept.name != @drawing)
 }
 
 // Returns the old names that these references of the drawing's use.
@@ -506,6 +512,14 @@ pub spec fn name_left_behind(pending: Pending, path: Str, layout: Layout) -> [Te
   still_works = correction.path == path
     and reach(path, folder_of(pending.edited_at), layout.top) == correction.target
   if has_moved and not still_works { correction.original.down } else { none }
+}
+
+// Each name that a slip records as locked, and what that becomes with its folder at each move.
+spec fn names_under_lock(slips: [Slip]) -> List<Name> {
+  last = slips.last() else return []
+  earlier = names_under_lock(slips[..slips.size - 1])
+  had = if last.locked_name is some(name) { earlier + [name] } else { earlier }
+  had + had.map(name => names.carried_along(last.move, name))
 }
 
 // Whether the slips are up to date with the references that were saved at the last of them.
