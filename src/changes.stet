@@ -1,6 +1,6 @@
 // The files in a project, and the moves that can be made among them. Slips are left and names are
-// changed only for a Change, so what's claimed of one holds for every `mv` and `swap`.
-import ./names { Move, Name, carried, is_below, is_within }
+// changed only for a Change, so what's claimed of one holds for every `mv`, `swap` and list.
+import ./names { Move, Name, carried, is_into_itself, is_landed_on, is_within }
 
 // The project's absolute name, and the files that are in it now. Each has its *arrival*, which is
 // the number of the first move that saw it, or will.
@@ -18,8 +18,12 @@ pub fn Change.of(move: Move, before: Layout) -> Change? {
   claim (result is not none) == is_possible(move, before)
   claim if result is some(change) { change.move == move and identical(change.before, before) }
 
-  if is_within(move.from, move.to) or is_within(move.to, move.from) { return none }
-  if not move.is_swap and before.files.any((file, _) => is_within(file, move.to)) { return none }
+  if move is :single(rename)
+      and (is_within(rename.from, rename.to) or is_within(rename.to, rename.from)) {
+    return none
+  }
+
+  if before.files.any((file, _) => move.lands_on(file)) { return none }
 
   prove every first, _ in before.files {
     every second, _ in before.files {
@@ -40,7 +44,5 @@ pub fn Change.of(move: Move, before: Layout) -> Change? {
 }
 
 pub spec fn is_possible(move: Move, layout: Layout) -> Bool {
-  not is_below(move.from, move.to)
-    and not is_below(move.to, move.from)
-    and (move.is_swap or every file, _ in layout.files { not is_below(file, move.to) })
+  not is_into_itself(move) and every file, _ in layout.files { not is_landed_on(move, file) }
 }

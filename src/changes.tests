@@ -1,9 +1,11 @@
-import ./names { name_of }
+import ./names { Rename, name_of }
 
 fn is_accepted(from: Str, to: Str, is_swap: Bool) -> Bool {
   files = Map.of(["a", "plans/b"], path => (name_of(path), Size(1)))
-  Change.of(Move { from: name_of(from), to: name_of(to), is_swap }, Layout { top: [], files })
-    is not none
+  Change.of(:single(Rename { from: name_of(from), to: name_of(to), is_swap }), Layout {
+    top: [],
+    files,
+  }) is not none
 }
 
 test is_accepted {

@@ -7,7 +7,7 @@ import io
 import json { Json }
 import ./changes { Change }
 import ./ledger { Ledger }
-import ./names { Move, Name, folder_of, path_of }
+import ./names { Move, Name, Rename, SavedMove, folder_of, path_of }
 import ./own_files { records_folder }
 import ./placeholders
 import ./project { Project, Refusal }
@@ -25,7 +25,7 @@ type Step = moving(Moving) | installing(List<Install>)
 pub data Install { drawing: Name, staged: Name, working_copies: List<Name> = [] }
 
 // The inodes are those that had the move's two names before it.
-data Moving { move: Move, from_inode: Int?, to_inode: Int?, after: Ledger }
+data Moving { move: SavedMove, from_inode: Int?, to_inode: Int?, after: Ledger }
 
 // Returns the ledger as it truly is, and changes nothing.
 pub fn current(project: Project) -> Ledger { outcome(project, load(project)) }
@@ -58,13 +58,18 @@ pub fn make_move<E>(
   // The slips are for this move, and no other.
   proved require after.last_slip == before.last_slip + 1
   proved require every entry in after.entries { entry.pending.slips.last()?.move == change.move }
-  claim before rename(_, made) { made == change.move and store returned _ }
+  claim before rename(_, made) { change.move == :single(made) and store returned _ }
 
   // With nothing at either name, the move would look as if it had been made.
-  move = change.move
+  :single(move) = change.move else panic("no command makes a list yet")
   from_inode =
     inode_at(project, move.from) else fail project.folder.error(path_of(move.from), :missing)
-  step: Step = :moving(Moving { move, from_inode, to_inode: inode_at(project, move.to), after })
+  step: Step = :moving(Moving {
+    move: change.move.stand_in(),
+    from_inode,
+    to_inode: inode_at(project, move.to),
+    after,
+  })
 
   store(project, Saved { ledger: before, under_way: step })
   just_before() catch e {
@@ -81,7 +86,7 @@ pub fn make_move<E>(
 // undo the move.
 pub fn is_made(project: Project, before: Ledger, move: Move) -> Bool {
   if current(project).last_slip == before.last_slip { return false }
-  project.folder.sync_all(folders_of([move.to, move.from]))
+  project.folder.sync_all(folders_of(move.changes().flat_map(((from, to)) => [to, from])))
   true
 }
 
@@ -105,7 +110,7 @@ pub fn install(
   wind_up(project, step, ledger)
 }
 
-fn rename(project: Project, move: Move) {
+fn rename(project: Project, move: Rename) {
   // Neither of these can replace a file.
   claim never uses files except [io.Folder.rename_new, io.Folder.swap]
 

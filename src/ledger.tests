@@ -1,10 +1,10 @@
 import ./changes { Layout }
 import ./dxf { Fix }
-import ./names { Move, name_of }
+import ./names { Move, Rename, name_of }
 import ./slips { References, Unspellable }
 
 fn moved(ledger: Ledger, from: Str, to: Str, references: List<Text>) -> Ledger {
-  move = Move { from: name_of(from), to: name_of(to) }
+  move: Move = :single(Rename { from: name_of(from), to: name_of(to) })
   before = Layout { top: [], files: Map.of_pairs([(name_of(from), Size(1))]) }
   saved = Map.of(ledger.entries, entry => (entry.pending.drawing, References { paths: references }))
   ledger.after(Change.of(move, before) else panic("it's possible"), saved, locked: Set())

@@ -2,7 +2,7 @@ import file_details
 import io
 import system
 import server/scenarios { main_host, read_file, run_command, write_file }
-import ./names { name_of }
+import ./names { Rename, name_of }
 import ./scenes { drawing, path_with_title, with_project }
 
 // Whether a move breaks a reference to `place`, if plans/link holds `path`.
@@ -13,7 +13,7 @@ fn breaks(path: Text, place: Str, from: Str, to: Str) -> Bool {
     paths: Map.of_pairs([(name_of("plans/link"), path)]),
   }
 
-  move = Move { from: name_of(from), to: name_of(to) }
+  move: Move = :single(Rename { from: name_of(from), to: name_of(to) })
   trail = links.follow([], place) else return false
   corrected = names.path_of(move.carry(name_of(place)))
   links.after(move).follow([], corrected)?.end != links.carry(trail.end, move)

@@ -4,7 +4,7 @@ import io
 import printf
 import ./holding
 import ./moving
-import ./names { Move }
+import ./names { Rename }
 import ./project
 import ./report { Report, failure_of }
 import ./settling
@@ -40,7 +40,7 @@ fn rename(top: Path, from: Str, to: Str, is_swap: Bool, edit report: Report) {
   opened = project.open(top)
   moving.move(
     opened,
-    Move { from: opened.locate(from), to: opened.locate(to), is_swap },
+    :single(Rename { from: opened.locate(from), to: opened.locate(to), is_swap }),
     edit report,
   )
 }

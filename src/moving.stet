@@ -8,7 +8,7 @@ import ./ledger { Ledger }
 import ./links { Links, Trail }
 import ./locks
 import ./looks { Look, Overtaken, look_again, look_at }
-import ./names { Move, Name, carried, folder_of, is_within, last_of, path_of }
+import ./names { Move, Name, Rename, carried, folder_of, is_within, last_of, path_of }
 import ./own_files
 import ./placeholders
 import ./project { Project, Refusal }
@@ -81,9 +81,9 @@ fn try_move(
   }
 
   found = survey(project, before)
-  check_names(project, found, before, move)
+  if move is :single(rename) { check_names(project, found, before, rename) }
   change = Change.of(move, found.layout)
-    else fail Refusal { message: "{path_of(move.to)} already exists" }
+    else fail Refusal { message: "a new name has just been taken" }
   after = with_slips(
     project,
     before,
@@ -107,7 +107,9 @@ fn try_move(
     just_before: () => {
       if not is_last { look_again(project, before, move, looks) }
       check_other_programs(project, after, change)
-      if found.placeholders.has(move.to) { placeholders.lift(project, move.to, durable: false) }
+      if move is :single(rename) and found.placeholders.has(rename.to) {
+        placeholders.lift(project, rename.to, durable: false)
+      }
     },
     just_after: () => for name, kind in guards {
       if not project.folder.exists(path_of(name)) { placeholders.place(project, name, kind) }
@@ -124,7 +126,7 @@ fn try_move(
   }
 
   // From here on the move is made, so a failure mustn't lead anyone to make it again.
-  report.lines.push(move.text())
+  report.lines.append(move.lines())
   if failure_of(() => follow_up(project, change, edit report)) is some(reason) {
     report.warnings.push("the names have changed, but `slips apply` has to finish up: {reason}")
   }
@@ -148,7 +150,7 @@ fn follow_up(project: Project, change: Change, edit report: Report) {
   tidy(project, ledger, edit report)
 }
 
-fn check_names(project: Project, found: Survey, ledger: Ledger, move: Move) {
+fn check_names(project: Project, found: Survey, ledger: Ledger, move: Rename) {
   (from, to) = (path_of(move.from), path_of(move.to))
   if (move.from + move.to).any(part => is_hidden(part)) {
     fail Refusal { message: "hidden files and folders aren't part of the project" }

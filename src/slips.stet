@@ -7,7 +7,7 @@ import json { Json }
 import ./changes { Change, Layout }
 import ./dxf { Fix }
 import ./encodings { Encoding }
-import ./names { Move, Name, Route, carried, folder_of, is_below, route_between }
+import ./names { Move, Name, Route, carried, folder_of, is_below, is_landed_on, route_between }
 import ./spelling
 
 // Slips are numbered by their moves, so one move's slips all have the same number.
@@ -21,7 +21,7 @@ pub data Slip {
   first_seen: List<Text>?,
   // What the move does to those references that were saved. It's only for people to read.
   fixes: List<Fix> = [],
-  // The name that the move took from the drawing, if that was under a plain lock.
+  // The drawing's name before the move, if that or its folder changed under a plain lock.
   locked_name: Name? = none,
   // The saved references that had been added in place, if there were any. See References.
   in_place: List<Text>? = none,
@@ -213,7 +213,13 @@ pub fn Pending.with_slip(
 
   claim if succeeds {
     result.slips[@slips.size].locked_name
-      == if has_plain_lock and result.drawing != @drawing { @drawing } else { none }
+      == if has_plain_lock
+          and (result.drawing != @drawing
+            or names.carried_along(change.move, @drawing) != @drawing) {
+              @drawing
+            } else {
+              none
+            }
   }
 
   move = change.move
@@ -221,7 +227,8 @@ pub fn Pending.with_slip(
     references => references.paths.filter(path => not @slips.any(slip => slip.has_seen(path)))
   )
   drawing = move.carry(@drawing)
-  locked_name: Name? = if has_plain_lock and drawing != @drawing { @drawing } else { none }
+  is_displaced = drawing != @drawing or move.carry_along(@drawing) != @drawing
+  locked_name: Name? = if has_plain_lock and is_displaced { @drawing } else { none }
   var after = Pending {
     drawing,
     edited_at: move.carry(@edited_at),
@@ -328,7 +335,7 @@ fn had_file(layout: Layout, name: [Text], slips: [Slip]) -> Bool {
     invariant now == traced(name, slips[..index])
     invariant is_never_landed_on(name, slips[..index])
 
-    if not slip.move.is_swap and names.is_within(now, slip.move.to) { return false }
+    if slip.move.lands_on(now) { return false }
     now = slip.move.carry(now)
   }
 
@@ -352,8 +359,7 @@ pub fn Pending.in_place(self) -> Pending {
 
   var pending = Pending { ..self, edited_at: @drawing }, name = copy @drawing
   for index in reverse 0..@slips.size {
-    move = @slips[index].move
-    name = Move { from: move.to, to: move.from, is_swap: move.is_swap }.carry(name)
+    name = @slips[index].move.carry_back(name)
     pending.slips[index].edited_at = name
   }
 
@@ -600,9 +606,7 @@ spec fn was_there(layout: Layout, name: [Text], slips: [Slip]) -> Bool {
 }
 
 spec fn is_never_landed_on(name: [Text], slips: [Slip]) -> Bool {
-  every index, slip in slips {
-    slip.move.is_swap or not is_below(traced(name, slips[..index]), slip.move.to)
-  }
+  every index, slip in slips { not is_landed_on(slip.move, traced(name, slips[..index])) }
 }
 
 // The name that a file has after each of the slips' moves is made, once and in order.
@@ -616,9 +620,8 @@ pub spec fn are_possible(slips: [Slip], file: [Text]) -> Bool {
   last = slips.last() else return true
   earlier = slips[..slips.size - 1]
   are_possible(earlier, file)
-    and not is_below(last.move.from, last.move.to)
-    and not is_below(last.move.to, last.move.from)
-    and (last.move.is_swap or not is_below(traced(file, earlier), last.move.to))
+    and not names.is_into_itself(last.move)
+    and not is_landed_on(last.move, traced(file, earlier))
 }
 
 // However names are chained, swapped and reused, a reference never ends up at a different drawing.

@@ -1,4 +1,4 @@
-import ./names { name_of, path_of }
+import ./names { Rename, name_of, path_of }
 
 // The drawing plans/h.dxf with a slip for each move, written as "a > b" or "a <> b". `seen` are the
 // references that the first slip saw.
@@ -6,7 +6,8 @@ fn after(moves: [Str], seen: [Text]) -> Pending {
   var pending = Pending { drawing: name_of("plans/h.dxf"), edited_at: name_of("plans/h.dxf") }
   for index, text in moves {
     words = text.words().list()
-    move = Move { from: name_of(words[0]), to: name_of(words[2]), is_swap: words[1] == "<>" }
+    move: Move =
+      :single(Rename { from: name_of(words[0]), to: name_of(words[2]), is_swap: words[1] == "<>" })
     first_seen: List<Text> = if index == 0 { copy seen } else { [] }
     pending.slips.push(Slip { number: index + 1, move, edited_at: pending.edited_at, first_seen })
     pending.drawing = move.carry(pending.drawing)

@@ -91,7 +91,7 @@ fn keep_old_names(project: Project, ledger: Ledger, found: Survey, edit report: 
 }
 
 fn slip_text(drawing: Name, slip: Slip) -> Text {
-  var text = "Slip {slip.number} for {names.last_of(drawing)}: {slip.move.text()}\n"
+  var text = "Slip {slip.number} for {names.last_of(drawing)}: {slip.move.lines().join("\n")}\n"
   for fix in slip.fixes { text.add("  {fix.before} -> {fix.after}\n") }
   if slip.fixes.is_empty() {
     text.add("  This concerns no reference that had been saved.\n")
