@@ -186,14 +186,20 @@ fn load(project: Project) -> Saved {
     return Saved { ledger: Ledger.new() }
   }
 
-  json.decode_saved<Saved>(bytes) catch e {
+  var saved = json.decode_saved<Saved>(bytes) catch e {
     fail Refusal { message: "{project.folder.name_of(ledger_file)} is damaged: {e}" }
   }
+
+  saved.ledger.unpack()
+  if edit saved.under_way is some(:moving(moving)) { moving.after.unpack() }
+  saved
 }
 
-fn store(project: Project, saved: Saved) {
+fn store(project: Project, take saved: Saved) {
   claim before io.Folder.save(path: path, durable: durable) { path == ledger_file and durable }
   claim if succeeds { io.Folder.save returned _ }
 
+  saved.ledger.pack()
+  if edit saved.under_way is some(:moving(moving)) { moving.after.pack() }
   project.save_record(ledger_file, json.encode(saved))
 }

@@ -1,7 +1,7 @@
 // The record of which drawings have slips to apply.
 import json { Json }
 import ./changes { Change }
-import ./names { Name, carried }
+import ./names { Move, Name, carried }
 import ./own_files
 import ./slips { Pending, References, Slip }
 
@@ -108,6 +108,29 @@ pub fn Ledger.after(
   }
 
   Ledger { ..self, last_slip: number, entries, arrivals: change.after.files }
+}
+
+// Readies the ledger to be saved. A long list may be on thousands of slips, so it's left only on
+// the first of those with its number.
+pub fn Ledger.pack(edit self) {
+  var seen = Set<Size>()
+  for edit entry in @entries {
+    for edit slip in entry.pending.slips {
+      if slip.move is not :list(_) { continue }
+      if seen.has(slip.number) { slip.move = Move.of_list(Map()) }
+      seen.add(slip.number)
+    }
+  }
+}
+
+// Undoes `pack`.
+pub fn Ledger.unpack(edit self) {
+  var lists = Map<Size, Move>()
+  for edit entry in @entries {
+    for edit slip in entry.pending.slips {
+      if slip.move is :list(_) { slip.move = lists.get_or_insert(slip.number, slip.move) }
+    }
+  }
 }
 
 // In the ledger that follows a move, finds a name that the move has given to a file that's newer

@@ -45,3 +45,21 @@ test "an ordinary slip is saved just as the earlier versions saved it" {
   expect json.encode(moved(with_plan(), "a", "b", ["a"])) == saved
   expect json.try_decode<Ledger>(saved) is not none
 }
+
+test "a list is saved once, however many slips it's on" {
+  var ledger = with_plan()
+  for name in ["first", "second"] {
+    ledger.enter(["{name} plan"])
+    move = Move.of_list(Map.of_pairs([(name_of("a"), name_of(name))]))
+    change = Change.of(move, Layout { top: [], files: Map() }) else panic("it's possible")
+    ledger = moved(ledger.after(change, saved: Map(), locked: Set()), "b", "c", [])
+  }
+
+  var packed = copy ledger
+  packed.pack()
+  saved = json.encode(packed)
+  expect saved.count(`"first"`) == 1 and saved.count(`"second"`) == 1
+  var read_back = json.decode<Ledger>(saved)
+  read_back.unpack()
+  expect read_back == ledger
+}
