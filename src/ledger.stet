@@ -133,22 +133,27 @@ pub fn Ledger.unpack(edit self) {
   }
 }
 
-// In the ledger that follows a move, finds a name that the move has given to a file that's newer
-// than its being given up, while a drawing still uses it. Returns the name and that drawing.
-// `saved` has the references of the drawings that could be read, under their new names.
-pub fn Ledger.usurped_name(self, change: Change, saved: Map<Name, References>) -> (Name, Name)? {
+// In the ledger that follows a move, finds the names that the move has given to files that are
+// newer than their being given up, while a drawing still uses them. Returns each name and that
+// drawing. `saved` has the references of the drawings that could be read, under their new names.
+pub fn Ledger.usurped_names(
+  self,
+  change: Change,
+  saved: Map<Name, References>,
+) -> List<(Name, Name)> {
+  var found = List<(Name, Name)>()
   for entry in @entries {
     pending = entry.pending
     references = saved.get(pending.drawing) else pending.seen_references()
     for old_name in pending.kept_names(references, change.after) {
       arrival = @arrivals.get(old_name.name) else continue
       if change.move.fills(old_name.name) and arrival > old_name.since {
-        return (old_name.name, pending.drawing)
+        found.push((old_name.name, pending.drawing))
       }
     }
   }
 
-  none
+  found
 }
 
 spec fn is_served(before: Entry, after: Entry, change: Change) -> Bool {

@@ -1,7 +1,7 @@
 import ./changes { Layout }
 import ./dxf { Fix }
 import ./names { Move, Rename, name_of }
-import ./slips { References, Unspellable }
+import ./slips { References }
 
 fn moved(ledger: Ledger, from: Str, to: Str, references: List<Text>) -> Ledger {
   move: Move = :single(Rename { from: name_of(from), to: name_of(to) })
@@ -23,10 +23,6 @@ test "each move leaves a numbered slip, and the entry follows its drawing" {
   expect entry.pending.slips[1].first_seen == ["c"]
   expect entry.pending.slips[1].fixes
     == [Fix { before: "b", after: "../b" }, Fix { before: "c", after: "../c" }]
-}
-
-test "a move to a name that a reference can't hold is refused" {
-  expect moved(with_plan(), "a", `b\c`, ["a"]) fails Unspellable { path: "a", .. }
 }
 
 test "a saved ledger that has lost a slip isn't read" {

@@ -9,8 +9,9 @@ const max_hops = 40
 // The project's absolute name, its folders, and the path that each link in it holds.
 pub data Links { top: Name, folders: Set<Name>, paths: Map<Name, Text> = Map() }
 
-// The absolute name at which a path ends, and the number of links on the way.
-pub data Trail { end: Name, hops: Int = 0 }
+// The absolute name at which a path ends, the number of links on the way, and each name in the
+// project that it came to.
+pub data Trail { end: Name, hops: Int = 0, passed: List<Name> = [] }
 
 pub fn Links.after(self, move: Move) -> Links {
   Links {
@@ -43,6 +44,7 @@ pub fn Links.follow(self, folder: [Text], path: Str) -> Trail? {
 
     trail.end.push(step)
     name = @in_project(trail.end) else continue
+    trail.passed.push(name)
     target = @paths.get(name) else continue
     if trail.hops == max_hops { return none }
     trail.hops += 1

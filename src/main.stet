@@ -5,7 +5,8 @@ import printf
 import ./holding
 import ./moving
 import ./names { Rename }
-import ./project
+import ./objections { Objections }
+import ./project { Refusal }
 import ./report { Report, failure_of }
 import ./settling
 import ./status
@@ -42,7 +43,9 @@ fn rename(top: Path, from: Str, to: Str, is_swap: Bool, edit report: Report) {
     opened,
     :single(Rename { from: opened.locate(from), to: opened.locate(to), is_swap }),
     edit report,
-  )
+  ) catch Objections { all } {
+    fail Refusal { message: all[0].message }
+  }
 }
 
 // Returns the exit code, unless the report has warnings.

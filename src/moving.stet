@@ -1,20 +1,20 @@
 // Renames a file or a folder at once. Every drawing that this may concern gets a slip, and the free
 // ones have theirs applied straight away.
 import io
-import ./changes { Change, Layout }
+import ./changes { Change }
 import ./dxf
 import ./journal
 import ./ledger { Ledger }
-import ./links { Links, Trail }
 import ./locks
 import ./looks { Look, Overtaken, look_again, look_at }
 import ./names { Move, Name, Rename, carried, folder_of, is_within, last_of, path_of }
+import ./objections { Objection }
 import ./own_files
 import ./placeholders
 import ./project { Project, Refusal }
 import ./report { Report, failure_of }
 import ./settling { settle }
-import ./slips { Pending, References, Unspellable }
+import ./slips { Pending, References }
 import ./survey { Survey, is_hidden, read_links, survey }
 import ./tidying { tidy }
 
@@ -84,18 +84,7 @@ fn try_move(
   if move is :single(rename) { check_names(project, found, before, rename) }
   change = Change.of(move, found.layout)
     else fail Refusal { message: "a new name has just been taken" }
-  after = with_slips(
-    project,
-    before,
-    found,
-    change,
-    edit looks,
-    is_last,
-  ) catch Unspellable { drawing, path } {
-    fail Refusal { message: "{path_of(drawing)} refers to {path}, and can't hold its new path" }
-  }
-
-  check_other_programs(project, after, change)
+  after = with_slips(project, before, found, change, edit looks, is_last)
 
   // A name that a locked drawing has had is open only for the instant of the rename.
   guards = placeholders_for_locks(found, after, change)
@@ -198,24 +187,8 @@ fn check_movable(project: Project, found: Survey, name: Name, new_name: Name) {
   }
 }
 
-// A program that has locked a drawing by itself has no working copy. It saves under the name that
-// it opened, even if the drawing has moved since, and would overwrite any file that took that name.
 fn check_other_programs(project: Project, after: Ledger, change: Change) {
-  for entry in after.entries {
-    if locks.is_held(project, entry) { continue }
-    pending = entry.pending.in_place()
-    name_now = pending.slips[pending.slips.size - 1].edited_at
-    had = pending.slips.map(slip => slip.edited_at)
-    for name in had + pending.locked_names().map(old_name => old_name.name) {
-      is_taken =
-        name != pending.drawing and change.move.fills(name) and change.after.files.has(name)
-      if is_taken and locks.is_locked(project, name_now) {
-        fail Refusal {
-          message: "the program that has locked {path_of(name_now)} may save over whatever is named {path_of(name)}",
-        }
-      }
-    }
-  }
+  objections.fail_if_any(objections.for_other_programs(project, after, change))
 }
 
 // Returns the placeholders that the drawings under plain locks will need after the move.
@@ -230,7 +203,7 @@ fn placeholders_for_locks(
   placeholders.needed(kept, change.after.files, folders)
 }
 
-// Returns the ledger as it will be after the move.
+// Returns the ledger as it will be after the move, or fails with all the objections to that.
 fn with_slips(
   project: Project,
   before: Ledger,
@@ -252,7 +225,10 @@ fn with_slips(
     }
   }
 
-  var ledger = before, saved = Map<Name, References>(), locked = Set<Name>()
+  var ledger = before
+  var saved = Map<Name, References>()
+  var locked = Set<Name>()
+  var broken_links = List<Objection>()
   (links, entries) = (read_links(project, found), before.entries_by_drawing())
   number: Size = before.last_slip + 1
   for index, drawing in found.drawings {
@@ -268,7 +244,7 @@ fn with_slips(
     looks[drawing] = look
     pending = entry?.pending else Pending { drawing, edited_at: drawing }
     if look.references is some(references) {
-      check_links(links, number, pending, references, change)
+      broken_links.append(objections.for_links(links, number, pending, references, change))
     }
 
     if entry is none {
@@ -281,50 +257,15 @@ fn with_slips(
   }
 
   after = ledger.after(change, saved, locked)
-  check_kept_names(after, saved, change)
-  after
-}
-
-fn check_kept_names(after: Ledger, saved: Map<Name, References>, change: Change) {
   moved = Map.of_pairs(saved.map((drawing, references) => (change.move.carry(drawing), references)))
-  if after.usurped_name(change, moved) is some((name, user)) {
-    fail Refusal {
-      message: "{path_of(name)} is kept from new drawings while {path_of(user)} still uses it",
-    }
-  }
-}
-
-// A reference that goes through a link has to end at the same file, once it's been corrected.
-fn check_links(links: Links, number: Size, pending: Pending, saved: References, change: Change) {
-  if links.paths.is_empty() { return }
-  linked = saved.paths.filter_map(path => {
-    trail = try trail_of(links, pending, path, saved, change.before)
-    if trail.hops > 0 { (path, links.carry(trail.end, change.move)) } else { none }
-  })
-
-  if linked.is_empty() { return }
-  (moved_links, after) =
-    (links.after(change.move), pending.with_slip(number, change, saved, has_plain_lock: false))
-  for (path, end) in linked {
-    if trail_of(moved_links, after, path, saved, change.after)?.end != end {
-      fail Refusal {
-        message: "{path_of(pending.drawing)} reaches {path} through a symbolic link, which this would break",
-      }
-    }
-  }
-}
-
-fn trail_of(
-  links: Links,
-  pending: Pending,
-  path: Str,
-  saved: References,
-  layout: Layout,
-) -> Trail? {
-  links.follow(
-    folder_of(pending.drawing),
-    try (try pending.correct_saved(path, saved, layout)).path,
+  objections.fail_if_any(
+    objections.for_spelling(after, moved, change)
+      + broken_links
+      + objections.for_kept_names(after, moved, change)
+      + objections.for_other_programs(project, after, change)
   )
+
+  after
 }
 
 // A drawing that's locked or can't be read may have any references, so it always gets a slip.

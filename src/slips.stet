@@ -42,9 +42,6 @@ pub data References {
   in_place: List<Text> = [],
 }
 
-// A move would give a reference a path that no drawing can hold.
-pub data Unspellable { drawing: Name, path: Text }
-
 pub data Correction {
   // What the reference reached when it was written, before the slip at the index `written_before`.
   original: Route,
@@ -250,7 +247,7 @@ fn Pending.fixes_until(self, after: Pending, change: Change, saved: References) 
   var fixes = List<Fix>()
   for path in Set.of(saved.paths) {
     correction = after.correct_saved(path, saved, change.after) else continue
-    new_path = correction.path else fail Unspellable { drawing: @drawing, path }
+    new_path = correction.path else continue  // That's an objection to the move.
     old_path = @correct_saved(path, saved, change.before)?.path else copy path
     if new_path != old_path { fixes.push(Fix { before: old_path, after: new_path }) }
   }

@@ -1,0 +1,125 @@
+// The harm that a move would do to references, kept names and plain locks. All of it is found, so
+// that a list can be told of each line that's at fault.
+import ./changes { Change, Layout }
+import ./ledger { Ledger }
+import ./links { Links, Trail }
+import ./locks
+import ./names { Name, folder_of, path_of }
+import ./project { Project }
+import ./slips { Pending, References }
+
+// `causes` are the things whose renaming may be to blame, by their old names, likeliest first.
+pub data Objection { message: Text, causes: List<Name> }
+
+pub data Objections { all: List<Objection> }
+
+pub fn fail_if_any(take all: List<Objection>) {
+  claim succeeds == (old all).is_empty()
+
+  if not all.is_empty() { fail Objections { all } }
+}
+
+// Here and below, `after` is the ledger that follows the move, and `saved` has the references of
+// the drawings that could be read, under their new names.
+pub fn for_spelling(
+  after: Ledger,
+  saved: Map<Name, References>,
+  change: Change,
+) -> List<Objection> {
+  var found = List<Objection>()
+  for entry in after.entries {
+    references = saved.get(entry.pending.drawing) else continue
+    for path in Set.of(references.paths) {
+      correction = entry.pending.correct_saved(path, references, change.after) else continue
+      if correction.path is not none { continue }
+      drawing = change.move.carry_back(entry.pending.drawing)
+      found.push(Objection {
+        message: "{path_of(drawing)} refers to {path}, and can't hold its new path",
+        causes: [change.move.carry_back(correction.target.down), drawing],
+      })
+    }
+  }
+
+  found
+}
+
+pub fn for_kept_names(
+  after: Ledger,
+  saved: Map<Name, References>,
+  change: Change,
+) -> List<Objection> {
+  after.usurped_names(change, saved).map(((name, user)) => Objection {
+    message: "{path_of(name)} is kept from new drawings while {path_of(user)} still uses it",
+    causes: [change.move.carry_back(name)],
+  })
+}
+
+// A program that has locked a drawing by itself has no working copy. It saves under the name that
+// it opened, even if the drawing has moved since, and would overwrite any file that took that name.
+pub fn for_other_programs(project: Project, after: Ledger, change: Change) -> List<Objection> {
+  var found = List<Objection>()
+  move = change.move
+  for entry in after.entries {
+    if locks.is_held(project, entry) { continue }
+    pending = entry.pending.in_place()
+    name_now = pending.slips[pending.slips.size - 1].edited_at
+    had = pending.slips.map(slip => slip.edited_at)
+    for name in had + pending.locked_names().map(old_name => old_name.name) {
+      if name == pending.drawing or not change.after.files.has(name) { continue }
+
+      // In a list, a file may keep its name while the program's folder arrives around it.
+      is_taken = move.fills(name) or move.fills(folder_of(name))
+      if is_taken and locks.is_locked(project, name_now) {
+        found.push(Objection {
+          message: "the program that has locked {path_of(name_now)} may save over whatever is named {path_of(name)}",
+          causes: [move.carry_back(name), move.carry_back(folder_of(name))],
+        })
+      }
+    }
+  }
+
+  found
+}
+
+// A reference that goes through a link has to end at the same file, once it's been corrected.
+pub fn for_links(
+  links: Links,
+  number: Size,
+  pending: Pending,
+  saved: References,
+  change: Change,
+) -> List<Objection> {
+  if links.paths.is_empty() { return [] }
+  linked = saved.paths.filter_map(path => {
+    trail = try trail_of(links, pending, path, saved, change.before)
+    if trail.hops > 0 { (path, trail) } else { none }
+  })
+
+  if linked.is_empty() { return [] }
+  (moved_links, after) =
+    (links.after(change.move), pending.with_slip(number, change, saved, has_plain_lock: false))
+  var found = List<Objection>()
+  for (path, trail) in linked {
+    end = links.carry(trail.end, change.move)
+    if trail_of(moved_links, after, path, saved, change.after)?.end == end { continue }
+    found.push(Objection {
+      message: "{path_of(pending.drawing)} reaches {path} through a symbolic link, which this would break",
+      causes: trail.passed.reversed() + [pending.drawing],
+    })
+  }
+
+  found
+}
+
+fn trail_of(
+  links: Links,
+  pending: Pending,
+  path: Str,
+  saved: References,
+  layout: Layout,
+) -> Trail? {
+  links.follow(
+    folder_of(pending.drawing),
+    try (try pending.correct_saved(path, saved, layout)).path,
+  )
+}
