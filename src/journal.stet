@@ -86,7 +86,7 @@ pub fn make_move<E>(
 // undo the move.
 pub fn is_made(project: Project, before: Ledger, move: Move) -> Bool {
   if current(project).last_slip == before.last_slip { return false }
-  project.folder.sync_all(folders_of(move.changes().flat_map(((from, to)) => [to, from])))
+  project.folder.sync_all(folders_of(move.pairs().flat_map(((from, to)) => [to, from])))
   true
 }
 
@@ -177,8 +177,7 @@ fn folders_of(files: [Name]) -> List<Text> {
 
 // Placeholders are lifted and placed around a move's rename, so they count as nothing.
 fn inode_at(project: Project, name: [Text]) -> Int? {
-  entry = io.Entry { name: path_of(name), stat: try project.folder.stat(path_of(name)) }
-  if placeholders.kind_of(project, entry) is none { entry.stat.inode } else { none }
+  if placeholders.is_at(project, name) { none } else { project.folder.stat(path_of(name))?.inode }
 }
 
 fn load(project: Project) -> Saved {

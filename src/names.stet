@@ -108,16 +108,15 @@ pub fn Move.lands_on(self, name: [Text]) -> Bool {
   }
 }
 
-// Returns the old and new name of each thing that the move was asked to rename, in order.
-pub fn Move.changes(self) -> List<(Name, Name)> {
+// Returns the old and new name of each thing that the move names, in order.
+pub fn Move.pairs(self) -> List<(Name, Name)> {
   match self {
     :single(Rename { from, to, is_swap }) => if is_swap {
       [(from, to), (to, from)]
     } else {
       [(from, to)]
     }
-    :list(renames) =>
-      renames.new_names.filter_map((from, to) => if from != to { (from, to) } else { none })
+    :list(renames) => renames.new_names.map((from, to) => (from, to))
   }
 }
 
@@ -127,7 +126,9 @@ pub fn Move.lines(self) -> List<Text> {
     return ["swapped {path_of(from)} and {path_of(to)}"]
   }
 
-  @changes().map(((from, to)) => "moved {path_of(from)} to {path_of(to)}")
+  @pairs()
+    .filter(((from, to)) => from != to)
+    .map(((from, to)) => "moved {path_of(from)} to {path_of(to)}")
 }
 
 // A relative path: some steps up, and then some names down. A route from the project's top is a

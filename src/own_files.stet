@@ -5,6 +5,7 @@ import ./names { Name, folder_of, last_of }
 pub const records_folder = ".slips"
 const staged_prefix = ".slips-staged-"
 const copy_prefix = ".held-"
+const parking_prefix = ".slips-parked-"
 const hold_prefix = "hold-"
 
 // A name can have 255 bytes, and this leaves room for what's added to a drawing's.
@@ -25,6 +26,11 @@ pub fn working_copy(drawing: [Text], hold: Size) -> Name {
 
 pub fn is_working_copy(file_name: Str) -> Bool {
   file_name.starts_with(copy_prefix) and dxf.is_drawing(file_name)
+}
+
+// What a file or a folder is called in the middle of a list. Tidying leaves such names alone.
+pub fn parking_name(name: [Text], index: Size) -> Text {
+  "{parking_prefix}{index}.{last_of(name).last_bytes(max_stem_bytes)}"
 }
 
 pub fn set_aside(copy_name: [Text]) -> Name {

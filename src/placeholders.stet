@@ -36,6 +36,11 @@ pub fn kind_of(project: Project, entry: io.Entry) -> Kind? {
   if contents == notice.bytes { :for_folder } else { none }
 }
 
+pub fn is_at(project: Project, name: [Text]) -> Bool {
+  stat = project.folder.stat(path_of(name)) else return false
+  kind_of(project, io.Entry { name: path_of(name), stat }) is not none
+}
+
 // Returns the placeholders that keep these files' names, given what's really in the project.
 pub fn needed(kept: [Name], files: Map<Name, Size>, folders: Set<Name>) -> Map<Name, Kind> {
   // Something is in the way of a new drawing under each of the names.
