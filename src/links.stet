@@ -29,8 +29,19 @@ pub fn Links.carry(self, absolute: [Text], move: Move) -> Name {
 // Follows a relative reference a step at a time, as Linux does, through the links that are in the
 // project. Returns none if they go round in a loop, or it goes up from a folder that isn't there.
 pub fn Links.follow(self, folder: [Text], path: Str) -> Trail? {
-  var trail = Trail { end: @top + folder }
-  var steps = spelling.steps(path).reversed()
+  @walk(folder, spelling.steps(path))
+}
+
+// Returns the name that a path from the top gives, without following a link in its last part.
+pub fn Links.locate(self, path: Str) -> Name? {
+  parts = names.name_of(path)
+  last = names.last_of(parts)
+  if path.starts_with("/") or last is "" | "." | ".." { return none }
+  (try @in_project((try @walk([], names.folder_of(parts))).end)) + [copy last]
+}
+
+fn Links.walk(self, folder: [Text], parts: [Text]) -> Trail? {
+  var trail = Trail { end: @top + folder }, steps = parts.reversed()
   while steps.pop() is some(step) {
     if step is "" | "." { continue }
     if step == ".." {

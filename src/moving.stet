@@ -141,16 +141,8 @@ fn follow_up(project: Project, change: Change, edit report: Report) {
 
 fn check_names(project: Project, found: Survey, ledger: Ledger, move: Rename) {
   (from, to) = (path_of(move.from), path_of(move.to))
-  if (move.from + move.to).any(part => is_hidden(part)) {
-    fail Refusal { message: "hidden files and folders aren't part of the project" }
-  }
-
-  if own_files.is_slip(last_of(move.from)) or own_files.is_slip(last_of(move.to)) {
-    fail Refusal {
-      message: "names such as a.dxf.slip-0001 are for slips, which follow their drawings",
-    }
-  }
-
+  check_not_reserved(move.from)
+  check_not_reserved(move.to)
   if is_within(move.from, move.to) or is_within(move.to, move.from) {
     fail Refusal { message: "{from} and {to} are the same, or one is inside the other" }
   }
@@ -170,7 +162,19 @@ fn check_names(project: Project, found: Survey, ledger: Ledger, move: Rename) {
   }
 }
 
-fn check_movable(project: Project, found: Survey, name: Name, new_name: Name) {
+pub fn check_not_reserved(name: Name) {
+  if name.any(part => is_hidden(part)) {
+    fail Refusal { message: "hidden files and folders aren't part of the project" }
+  }
+
+  if own_files.is_slip(last_of(name)) {
+    fail Refusal {
+      message: "names such as a.dxf.slip-0001 are for slips, which follow their drawings",
+    }
+  }
+}
+
+pub fn check_movable(project: Project, found: Survey, name: Name, new_name: Name) {
   path = path_of(name)
   if found.placeholders.has(name) {
     fail Refusal { message: "{path} is only an old name that's being kept" }

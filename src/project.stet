@@ -69,11 +69,18 @@ pub fn Project.save_record(self, path: Str, contents: [u8]) {
   }
 }
 
-// Returns the name of what the user gave: a path from the project's top, or an absolute one.
-pub fn Project.locate(self, argument: Str) -> Name {
+// Returns what the user gave as a path from the project's top, unless it's an absolute one that
+// starts elsewhere.
+pub fn Project.from_top(self, argument: Str) -> Text {
   top = if @top.is_empty() { "/" } else { "/{path_of(@top)}/" }
   var relative = argument.trim_prefix(top)
   while relative.ends_with("/") { relative = relative.trim_suffix("/") }
+  copy relative
+}
+
+// Returns the name of what the user gave: a path from the project's top, or an absolute one.
+pub fn Project.locate(self, argument: Str) -> Name {
+  relative = @from_top(argument)
   if relative is "" | "." { fail Refusal { message: "{argument} is the project itself" } }
   path = file_details.resolve_inside_text(@path, relative, :keep_link) catch io.Error {
     reason: :denied | :invalid,
