@@ -55,7 +55,7 @@ pub fn hold(top: Path, drawing: Str, holder: Str, command: [Text], edit report: 
 fn begin(project: Project, argument: Str, holder: Str, edit report: Report) -> Session {
   drawing = project.locate(argument)
   path = path_of(drawing)
-  var ledger = journal.recover(project)
+  var ledger = settling.recover(project, edit report)
   found = survey(project, ledger)
   if not found.drawings.has(drawing) { fail Refusal { message: "there's no drawing {path}" } }
 
@@ -107,7 +107,7 @@ fn release(top: Path, take session: Session, edit report: Report) {
     opened = project.open(top)
   }
 
-  var ledger = journal.recover(opened)
+  var ledger = settling.recover(opened, edit report)
   entry = copy (ledger.entries.first_where(entry => entry.hold?.number == number) else return)
   layout = survey(opened, ledger).layout
   settling.settle_own(opened, edit ledger, entry, drawing_lock, layout, edit report)

@@ -3,14 +3,20 @@
 // A step that changes both is written down first. One rename then decides whether it happened, and
 // the disk shows afterward whether that rename was made. So whoever comes next can tell which
 // ledger is true, and never has to repeat a step or undo one.
+//
+// A list needs many renames, so it's two steps. One that stops while it's parking is taken back,
+// and one that stops while it's placing is finished.
 import io
 import json { Json }
 import ./changes { Change }
 import ./ledger { Ledger }
 import ./names { Move, Name, Rename, SavedMove, folder_of, path_of }
 import ./own_files { records_folder }
+import ./parking { Parking }
 import ./placeholders
 import ./project { Project, Refusal }
+import ./report { Report, failure_of }
+import ./tidying { tidy }
 
 const ledger_file = "{records_folder}/ledger.json"
 
@@ -18,7 +24,7 @@ data Saved { ledger: Ledger, under_way: Step? = none }
 
 Saved is Json { is_saved = true }
 
-type Step = moving(Moving) | installing(List<Install>)
+type Step = moving(Moving) | installing(List<Install>) | parking(Move) | placing(Placing)
 
 // A drawing's slips count as applied once its staged file is gone. One that they don't change has
 // no staged file to begin with. Its working copies are no longer needed then.
@@ -27,15 +33,37 @@ pub data Install { drawing: Name, staged: Name, working_copies: List<Name> = [] 
 // The inodes are those that had the move's two names before it.
 data Moving { move: SavedMove, from_inode: Int?, to_inode: Int?, after: Ledger }
 
-// Returns the ledger as it truly is, and changes nothing.
-pub fn current(project: Project) -> Ledger { outcome(project, load(project)) }
+data Placing { move: Move, after: Ledger }
+
+// Returns the ledger as it truly is, or warns that a list is unfinished. It changes nothing.
+pub fn current(project: Project, edit report: Report) -> Ledger? {
+  saved = load(project)
+  ledger = outcome(project, saved)
+  if saved.under_way is some(:parking(_) | :placing(_)) or ledger.unfinished_list is not none {
+    report.warnings.push("a list of renames is unfinished: run `slips apply`")
+    return none
+  }
+
+  ledger
+}
 
 // Returns the ledger as it truly is, and winds up any step that was interrupted. Every command that
 // changes anything begins with this.
-pub fn recover(project: Project) -> Ledger {
+pub fn recover(project: Project, edit report: Report) -> Ledger {
   // The last command may have been killed before its save was durable.
   project.folder.sync(records_folder)
   saved = load(project)
+  if saved.under_way is some(step) and step is :parking(_) | :placing(_) {
+    or_say_unfinished(() => resume_list(project, step))
+    ledger = load(project).ledger
+    if ledger.unfinished_list is none {
+      report.lines.push("took back an interrupted list of renames")
+      tidy(project, ledger, edit report)
+    }
+
+    return ledger
+  }
+
   ledger = outcome(project, saved)
   if saved.under_way is some(step) { wind_up(project, step, ledger) }
   ledger
@@ -44,7 +72,15 @@ pub fn recover(project: Project) -> Ledger {
 // Saves a change that doesn't depend on any rename.
 pub fn save(project: Project, ledger: Ledger) { store(project, Saved { ledger }) }
 
-// Makes a move, after which the ledger is `after`. If it fails, `is_made` tells whether it moved.
+// Records that the free drawings have been corrected, if a list was waiting for that.
+pub fn finish_list(project: Project, edit ledger: Ledger) {
+  if ledger.unfinished_list is none { return }
+  ledger.finish_list()
+  save(project, ledger)
+}
+
+// Makes a move, after which the ledger is `after`. If it fails, `is_made` tells whether it moved,
+// once `call_off_list` has dealt with a list.
 // Saving the journal can be slow, so what has to be next to the rename goes in `just_before`,
 // which can still call the move off, or in `just_after`.
 pub fn make_move<E>(
@@ -60,8 +96,10 @@ pub fn make_move<E>(
   proved require every entry in after.entries { entry.pending.slips.last()?.move == change.move }
   claim before rename(_, made) { change.move == :single(made) and store returned _ }
 
+  :single(move) =
+    change.move else return make_list(project, before, change.move, after, just_before, just_after)
+
   // With nothing at either name, the move would look as if it had been made.
-  :single(move) = change.move else panic("no command makes a list yet")
   from_inode =
     inode_at(project, move.from) else fail project.folder.error(path_of(move.from), :missing)
   step: Step = :moving(Moving {
@@ -82,11 +120,65 @@ pub fn make_move<E>(
   wind_up(project, step, after)
 }
 
+fn make_list<E>(
+  project: Project,
+  before: Ledger,
+  move: Move,
+  after: Ledger,
+  just_before: fn() fails E | Refusal | io.Error,
+  just_after: fn() fails io.Error,
+) {
+  parking = Parking.of(move)
+  parking.check_free(project)
+  store(project, Saved { ledger: before, under_way: :parking(move) })
+  just_before()
+  parking.park(project, :old_names, _ => {})
+  store(project, Saved { ledger: before, under_way: :placing(Placing { move, after }) })
+  parking.unpark(project, :new_names, _ => {})
+  just_after()
+  save(project, after)
+}
+
+// Takes back the renames of a list that has failed.
+pub fn call_off_list(project: Project) { or_say_unfinished(() => take_back(project)) }
+
+// A name that's in the way can be waited for, but a rename that the disk refuses may never work.
+fn resume_list(project: Project, step: Step) {
+  :placing(Placing { move, after }) = step else return take_back(project)
+  Parking.of(move).unpark(project, :new_names, _ => {}) catch io.Error(_) {
+    return take_back(project)
+  }
+
+  save(project, after)
+}
+
+// A save that failed may or may not have been made, so this goes by the journal.
+fn take_back(project: Project) {
+  project.folder.sync(records_folder)
+  Saved { ledger, under_way } = load(project)
+  some(:parking(move) | :placing(Placing { move, .. })) = under_way else return
+  parking = Parking.of(move)
+  if under_way is some(:placing(_)) {
+    parking.park(project, :new_names, _ => {})
+    store(project, Saved { ledger, under_way: :parking(move) })
+  }
+
+  parking.unpark(project, :old_names, _ => {})
+  save(project, ledger)
+}
+
+fn or_say_unfinished(work: fn() fails Refusal | io.Error) {
+  reason = failure_of(() => work()) else return
+  fail Refusal {
+    message: "a list of renames is unfinished: {reason}. Once that's mended, run `slips apply`",
+  }
+}
+
 // Returns whether a `make_move` that failed has moved anything. It fails if a power cut could still
 // undo the move.
 pub fn is_made(project: Project, before: Ledger, move: Move) -> Bool {
-  if current(project).last_slip == before.last_slip { return false }
-  project.folder.sync_all(folders_of(move.pairs().flat_map(((from, to)) => [to, from])))
+  if outcome(project, load(project)).last_slip == before.last_slip { return false }
+  if move is :single(made) { project.folder.sync_all(folders_of([made.to, made.from])) }
   true
 }
 
@@ -133,6 +225,7 @@ fn outcome(project: Project, saved: Saved) -> Ledger {
       ledger.strike(done)
       ledger
     }
+    :parking(_) | :placing(_) => saved.ledger
   }
 }
 
@@ -148,6 +241,7 @@ fn wind_up(project: Project, step: Step, ledger: Ledger) {
   project.folder.sync_all(match step {
     :moving(moving) => folders_of([moving.move.to, moving.move.from])
     :installing(installs) => folders_of(installs.map(install => install.drawing))
+    :parking(_) | :placing(_) => panic("a list is finished or taken back instead")
   })
 
   if step is :moving(moving) { drop_second_name(project, moving) }
@@ -191,6 +285,7 @@ fn load(project: Project) -> Saved {
 
   saved.ledger.unpack()
   if edit saved.under_way is some(:moving(moving)) { moving.after.unpack() }
+  if edit saved.under_way is some(:placing(placing)) { placing.after.unpack() }
   saved
 }
 
@@ -200,5 +295,6 @@ fn store(project: Project, take saved: Saved) {
 
   saved.ledger.pack()
   if edit saved.under_way is some(:moving(moving)) { moving.after.pack() }
+  if edit saved.under_way is some(:placing(placing)) { placing.after.pack() }
   project.save_record(ledger_file, json.encode(saved))
 }

@@ -19,6 +19,8 @@ pub type Ledger {
   // For each file in the project, the number of the first move that saw it. It tells a new drawing
   // from an old one, so it's only kept while there are slips.
   arrivals: Map<Name, Size> = Map(),
+  // The number of a list whose names have changed, until the free drawings have been corrected.
+  pub readonly unfinished_list: Size? = none,
 }
   // A drawing's slips run up to the latest move, with none missing and none repeated.
   claim every entry in @entries {
@@ -107,8 +109,11 @@ pub fn Ledger.after(
     entries.push(Entry { ..entry, pending })
   }
 
-  Ledger { ..self, last_slip: number, entries, arrivals: change.after.files }
+  unfinished_list: Size? = if change.move is :list(_) { number } else { none }
+  Ledger { ..self, last_slip: number, entries, arrivals: change.after.files, unfinished_list }
 }
+
+pub fn Ledger.finish_list(edit self) { @unfinished_list = none }
 
 // Readies the ledger to be saved. A long list may be on thousands of slips, so it's left only on
 // the first of those with its number.

@@ -99,7 +99,7 @@ fn Verdict.resolve_new_names(edit self, project: Project, links: Links) {
   var resolved = @resolved_among(project, Links { ..links, paths: Map() })
   for _ in 0..=@lines.size {
     @new_names = resolved
-    resolved = @resolved_among(project, links.after(Move.of_list(@new_names)))
+    resolved = @resolved_among(project, links.after(Move.of_list(copy @new_names)))
     if resolved == @new_names { break }
   }
 

@@ -7,6 +7,7 @@ import ./moving
 import ./names { Rename }
 import ./objections { Objections }
 import ./project { Refusal }
+import ./renaming
 import ./report { Report, failure_of }
 import ./settling
 import ./status
@@ -21,6 +22,8 @@ type Action =
   | init                             // make the folder a project
   | mv(from: Text, to: Text)         // rename a drawing, another file or a folder
   | swap(first: Text, second: Text)  // exchange two names
+  // rename a whole set from lines of OLD, a tab and NEW (- is standard input)
+  | rename(list: cli.FileOrDash)
   // lock a drawing, run an editor on it, and then apply its slips
   | hold(drawing: Text, editor: cli.Rest, Holding)
   | apply   // apply the slips of every drawing that's free
@@ -37,15 +40,26 @@ Options is cli.Cli { project as "-C --project FOLDER", command as "COMMAND" }
 const failed: u8 = 1
 const needs_attention: u8 = 3
 
-fn rename(top: Path, from: Str, to: Str, is_swap: Bool, edit report: Report) {
+fn move(top: Path, from: Str, to: Str, is_swap: Bool, edit report: Report) {
   opened = project.open(top)
-  moving.move(
-    opened,
-    :single(Rename { from: opened.locate(from), to: opened.locate(to), is_swap }),
-    edit report,
-  ) catch Objections { all } {
+  var ledger = settling.recover(opened, edit report)
+  rename = Rename { from: opened.locate(from), to: opened.locate(to), is_swap }
+  settling.settle_all(opened, edit ledger, edit report)
+  moving.move(opened, ledger, :single(rename), edit report) catch Objections { all } {
     fail Refusal { message: all[0].message }
   }
+}
+
+// A relative path starts from the project's top, like any other.
+fn read_list(top: cli.File?, list: cli.FileOrDash) -> List<u8> {
+  file = list.file() else return io.read_stdin()
+  path: Path = if top is some(folder) {
+    "{folder.setting().join_path(file.setting())}"
+  } else {
+    file.path()
+  }
+
+  io.reader(path).read_all()
 }
 
 // Returns the exit code, unless the report has warnings.
@@ -53,8 +67,13 @@ fn run(options: Options, edit report: Report) -> u8 {
   top: Path = options.project?.path() else "."
   match options.command {
     :init => project.create(top)
-    :mv(from, to) => rename(top, from, to, is_swap: false, edit report)
-    :swap(first, second) => rename(top, first, second, is_swap: true, edit report)
+    :mv(from, to) => move(top, from, to, is_swap: false, edit report)
+    :swap(first, second) => move(top, first, second, is_swap: true, edit report)
+    :rename(file) => {
+      // The list may be slow to arrive, so it's read before this takes its turn.
+      list = read_list(options.project, file)
+      if not renaming.rename(project.open(top), list, edit report) { return failed }
+    }
     :hold(drawing, editor, options_for_hold) => {
       words = editor.texts()
       command = if words.first() == "--" { words[1..] } else { words[..] }

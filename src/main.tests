@@ -8,9 +8,9 @@ import server/scenarios {
   read_file, remove_file, run_command, write_file,
 }
 import ./scenes {
-  all_paths, can_create, drawing, finish, hard_link, header, path_with_title, prints, reached_by,
-  refuses, save_in_place, show_waiters, start_editing, start_flock, start_waiting, title_at,
-  with_project,
+  all_paths, can_create, drawing, expect_settled, finish, hard_link, header, path_with_title,
+  prints, reached_by, refuses, save_in_place, show_waiters, start_editing, start_flock,
+  start_waiting, title_at, with_project,
 }
 
 test "commands need a project" with scenarios {
@@ -797,12 +797,6 @@ test "a path that goes up from a symbolic link isn't straightened to another dra
     expect run_command("mv sheet.dxf title.dxf") == prints(["moved sheet.dxf to title.dxf"])
     expect read_file("cover.dxf") == drawing("cover", ["latest/../east.dxf"])
   })
-}
-
-fn expect_settled(sheet_reaches: [Text] = ["east"]) {
-  expect reached_by("east") == ["grid"] and reached_by("west") == ["grid", "east"]
-  expect reached_by("sheet") == sheet_reaches and reached_by("grid") == []
-  expect run_command("status") == prints(["no reference awaits anyone"])
 }
 
 // A swap shows both faults: if it's missed, or applied twice, the reference reaches the other

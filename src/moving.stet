@@ -22,16 +22,13 @@ import ./tidying { tidy }
 // go on for ever, so its last try takes every drawing to be locked.
 const max_tries = 4
 
-pub fn move(project: Project, move: Move, edit report: Report) {
+// The slips that have become free should be applied first.
+pub fn move(project: Project, before: Ledger, move: Move, edit report: Report) {
   // It never waits for a lock, apart from the turn at the project that it already has.
   claim before io.File.lock(_, wait, _) { wait == 0s }
 
   // Whichever try makes a move, it's the one that was asked for.
   claim before journal.make_move(_, _, made, _, _, _) { made.move == move }
-
-  var before = journal.recover(project)
-  settle(project, edit before, copy before.entries, survey(project, before).layout, edit report)
-  tidy(project, before, edit report)
 
   var looks = Map<Name, Look>(), tries = 0
   loop {
@@ -104,12 +101,13 @@ fn try_move(
       if not project.folder.exists(path_of(name)) { placeholders.place(project, name, kind) }
     },
   ) catch e {
+    if move is :list(_) { journal.call_off_list(project) }
     is_made = journal.is_made(project, before, move) catch _ {
       fail Refusal { message: "the disk failed, so check whether the names have changed" }
     }
 
     if not is_made {
-      tidy(project, journal.recover(project), edit report)
+      tidy(project, journal.recover(project, edit report), edit report)
       fail e
     }
   }
@@ -129,7 +127,7 @@ fn try_move(
 }
 
 fn follow_up(project: Project, change: Change, edit report: Report) {
-  var ledger = journal.recover(project)
+  var ledger = journal.recover(project, edit report)
   settle(project, edit ledger, copy ledger.entries, change.after, edit report)
   for entry in ledger.entries {
     holder = locks.holder_of(project, entry) else "which can't be corrected yet"
@@ -137,6 +135,7 @@ fn follow_up(project: Project, change: Change, edit report: Report) {
   }
 
   tidy(project, ledger, edit report)
+  journal.finish_list(project, edit ledger)
 }
 
 fn check_names(project: Project, found: Survey, ledger: Ledger, move: Rename) {
@@ -208,7 +207,7 @@ fn placeholders_for_locks(
 }
 
 // Returns the ledger as it will be after the move, or fails with all the objections to that.
-fn with_slips(
+pub fn with_slips(
   project: Project,
   before: Ledger,
   found: Survey,

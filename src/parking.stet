@@ -8,13 +8,10 @@ import io
 import ./names { Move, Name, folder_of, last_of, path_of }
 import ./own_files
 import ./placeholders
-import ./project { Project }
+import ./project { Project, Refusal }
 
 // The names that the things have while they aren't parked.
 pub type Side = old_names | new_names
-
-// Other programs have taken these names.
-pub data InTheWay { names: List<Name> }
 
 data Item { from: Name, to: Name, parking_name: Text }
 
@@ -67,7 +64,8 @@ pub fn Parking.park(self, project: Project, side: Side, just_after: fn(Name) fai
   }
 }
 
-// Names everything that's parked. `just_after` is told of each name as it's taken.
+// Names everything that's parked, or refuses if another program has taken a name. `just_after` is
+// told of each name as it's given.
 pub fn Parking.unpark(self, project: Project, side: Side, just_after: fn(Name) fails io.Error) {
   // Nothing is replaced, and only a placeholder or a file's second name is removed.
   claim never uses files except [
@@ -80,7 +78,7 @@ pub fn Parking.unpark(self, project: Project, side: Side, just_after: fn(Name) f
   ]
 
   for level in @levels(side) {
-    var taken = List<Name>()
+    var taken = List<Text>()
     for item in level {
       (name, spot) = (item.name(side), @spot(project, side, item))
       if not project.folder.exists(path_of(spot)) {
@@ -96,14 +94,17 @@ pub fn Parking.unpark(self, project: Project, side: Side, just_after: fn(Name) f
         path_of(name),
         durable: false,
       ) catch io.Error { reason: :exists, .. } {
-        if not drop_second_name(project, keep: name, other: spot) { taken.push(name) }
+        if not drop_second_name(project, keep: name, other: spot) { taken.push(path_of(name)) }
         continue
       }
 
       just_after(name)
     }
 
-    if not taken.is_empty() { fail InTheWay { names: taken } }
+    if not taken.is_empty() {
+      fail Refusal { message: "something else is in the way at {taken.join(", ")}" }
+    }
+
     sync_folders(
       project,
       level.map(item => item.name(side)) + level.map(item => @spot(project, side, item)),

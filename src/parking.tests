@@ -87,7 +87,10 @@ test "nothing is put in a folder that has taken a new name" {
   parking = Parking.of(move)
   parking.park(opened, :old_names, _ => {})
   opened.folder.make_folders("e")
-  expect parking.unpark(opened, :new_names, _ => {}) fails InTheWay { names: [["e"]] }
+  expect parking.unpark(opened, :new_names, _ => {}) fails Refusal {
+    message: "something else is in the way at e",
+  }
+
   expect opened.folder.list_names("e").is_empty()
   opened.folder.remove("e")
   parking.unpark(opened, :new_names, _ => {})

@@ -221,3 +221,14 @@ pub fn reached_by(title: Str) -> List<Text> {
     title_at(parts.join("/")) else "nothing"
   })
 }
+
+pub fn expect_settled(sheet_reaches: [Text] = ["east"]) {
+  expect reached_by("east") == ["grid"] and reached_by("west") == ["grid", "east"]
+  expect reached_by("sheet") == sheet_reaches and reached_by("grid") == []
+  expect run_command("status") == prints(["no reference awaits anyone"])
+}
+
+// Renames from a list that's written with > for a tab and ; for a line's end.
+pub fn run_list(list: Str, options: Str = "") -> CommandResult {
+  run_command("rename {options} -", input: list.replace(">", "\t").replace(";", "\n"))
+}

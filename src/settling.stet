@@ -25,8 +25,25 @@ const batch_size = 200
 type Prepared { install: Install, lock: io.File?, replaces: io.Stat?, report: Report }
   claim @replaces is none or @lock is not none
 
+// Like `journal.recover`, but also corrects the drawings for a list that was interrupted.
+pub fn recover(project: Project, edit report: Report) -> Ledger {
+  var ledger = journal.recover(project, edit report)
+  if ledger.unfinished_list is not none {
+    report.lines.push("finished an interrupted list of renames")
+    settle_all(project, edit ledger, edit report)
+    journal.finish_list(project, edit ledger)
+  }
+
+  ledger
+}
+
+pub fn settle_all(project: Project, edit ledger: Ledger, edit report: Report) {
+  settle(project, edit ledger, copy ledger.entries, survey(project, ledger).layout, edit report)
+  tidy(project, ledger, edit report)
+}
+
 pub fn apply(project: Project, edit report: Report) {
-  var ledger = journal.recover(project)
+  var ledger = recover(project, edit report)
   found = survey(project, ledger)
   settle(project, edit ledger, copy ledger.entries, found.layout, edit report)
   tidy(project, ledger, edit report)

@@ -14,7 +14,7 @@ import ./working_copy
 pub fn status(project: Project, edit report: Report) {
   claim never uses files except [files.read, io.File.lock]
 
-  ledger = journal.current(project)
+  ledger = journal.current(project, edit report) else return
   found = survey(project, ledger)
   if ledger.entries.is_empty() { report.lines.push("no reference awaits anyone") }
   for entry in ledger.entries { report_entry(project, entry, found.layout, edit report) }

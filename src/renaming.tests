@@ -1,0 +1,132 @@
+// Lists, through the real main.
+import server/scenarios { CommandResult, read_file, remove_file, run_command, write_file }
+import ./scenes {
+  can_create, drawing, expect_settled, finish, prints, reached_by, run_list, start_editing,
+  start_flock, title_at, with_project,
+}
+
+test "a list is one move, and exchanging its columns takes it back" with scenarios {
+  with_project(() => {
+    expect run_list(
+      "plans/east.dxf>floors/west.dxf;plans>floors;sheet.dxf>sheet.dxf;plans/west.dxf>grid.dxf;grid.dxf>floors/east.dxf"
+    )
+      == prints([
+        "moved plans/east.dxf to floors/west.dxf",
+        "moved plans to floors",
+        "moved plans/west.dxf to grid.dxf",
+        "moved grid.dxf to floors/east.dxf",
+        "applied slip 1 to floors/west.dxf",
+        "  ../grid.dxf -> east.dxf",
+        "applied slip 1 to grid.dxf",
+        "  ../grid.dxf -> floors/east.dxf",
+        "  east.dxf -> floors/west.dxf",
+        "applied slip 1 to sheet.dxf",
+        "  plans/east.dxf -> floors/west.dxf",
+      ])
+    expect_settled()
+    expect run_list(
+      "floors/west.dxf>plans/east.dxf;floors>plans;sheet.dxf>sheet.dxf;grid.dxf>plans/west.dxf;floors/east.dxf>grid.dxf"
+    ).exit_code == 0
+    expect read_file("plans/west.dxf") == drawing("west", ["../grid.dxf", "east.dxf"])
+    expect_settled()
+  })
+}
+
+test "a list that changes no name uses no slip number" with scenarios {
+  with_project(() => {
+    expect run_list(each("", "plans>plans/")) == prints(["nothing to rename"])
+    expect run_list("grid.dxf>axes.dxf").stdout.contains("applied slip 1 ")
+  })
+}
+
+test "a list's path starts from the project's top, and may lead out of it" with scenarios {
+  with_project(() => {
+    write_file("/tower/a", "")
+    write_file("/list", "a\tb")
+    expect run_command("-C /tower init") == CommandResult {}
+    expect run_command("-C /tower rename lost").exit_code == 1
+    expect run_command("-C /tower rename {each("../list", "/list")}") == prints(["moved a to b"])
+  })
+}
+
+test "a held drawing gets one slip for a list" with scenarios {
+  with_project(() => {
+    ann = start_editing("sheet.dxf", "add=plans/west.dxf save wait")
+    expect run_list("plans/east.dxf>plans/west.dxf;plans/west.dxf>plans/north.dxf").stdout
+      .contains("\nleft slip 1 for sheet.dxf, held by ann")
+    expect read_file("sheet.dxf.slip-0001")
+      == prints([
+        "Slip 1 for sheet.dxf: moved plans/east.dxf to plans/west.dxf",
+        "moved plans/west.dxf to plans/north.dxf",
+        "  plans/east.dxf -> plans/west.dxf",
+        "  plans/west.dxf -> plans/north.dxf",
+      ]).stdout
+    expect not can_create("plans/east.dxf")
+
+    // A kept name may be taken by a drawing that was there already.
+    expect run_list("plans>floors;grid.dxf>floors/east.dxf").exit_code == 0
+    expect finish(ann).exit_code == 0
+    expect_settled(["east", "west"])
+  })
+}
+
+test "every line at fault is given, whichever rule it breaks, and no name changes" with scenarios {
+  with_project(() => {
+    _ = start_editing("sheet.dxf", "stay")
+    expect run_command("mv plans/east.dxf plans/north.dxf").exit_code == 0
+    for name in ["new", "locked", "other", "gone", "last"] {
+      write_file("{name}.dxf", drawing(name))
+    }
+
+    _ = start_flock("locked.dxf")
+    _ = start_editing("gone.dxf", "stay")
+    remove_file("gone.dxf")
+    list = [
+      "new.dxf>plans/east.dxf",
+      "",
+      "locked.dxf>free.dxf",
+      "other.dxf>locked.dxf",
+      `grid.dxf>a\b.dxf`,
+      "lost.dxf>found.dxf",
+      "last.dxf>gone.dxf",
+      "plans/west.dxf>grid.dxf",
+    ]
+    expect run_list(list.join(";")) == CommandResult {
+      exit_code: 1,
+      stderr: prints([
+        "slips: line 1: plans/east.dxf is kept from new drawings while sheet.dxf still uses it",
+        "slips: line 4: the program that has locked locked.dxf may save over whatever is named locked.dxf",
+        "slips: line 5: plans/north.dxf refers to ../grid.dxf, and can't hold its new path",
+        "slips: line 6: there's no lost.dxf",
+        "slips: line 7: gone.dxf is missing, and still has slips",
+      ]).stdout,
+    }
+
+    expect title_at("locked.dxf") == "locked" and title_at("grid.dxf") == "grid"
+  })
+}
+
+test "a name that's kept for a plain lock goes along with its folder in one list too"
+    with scenarios {
+  with_project(() => {
+    _ = start_flock("plans/west.dxf")
+    list = "plans>floors;plans/west.dxf>floors/level1.dxf"
+    expect run_list("{list};grid.dxf>floors/west.dxf").stderr
+      .starts_with("slips: line 3: the program that has locked")
+    expect run_list(list).exit_code == 0
+    expect not can_create("floors/west.dxf") and not can_create("plans/west.dxf")
+  })
+}
+
+test "so it does if the drawing stays behind, and it can't arrive at a file that stays"
+    with scenarios {
+  with_project(() => {
+    _ = start_flock("plans/west.dxf")
+    write_file("floors/west.dxf", drawing("other"))
+    list = "plans/west.dxf>plans/west.dxf;plans>floors;floors>plans;floors/west.dxf>"
+    expect run_list("{list}floors/west.dxf").stderr
+      .starts_with("slips: line 2: the program that has locked")
+    expect run_list("{list}other.dxf").exit_code == 0
+    expect not can_create("floors/west.dxf") and reached_by("sheet") == ["east"]
+  })
+}
