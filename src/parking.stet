@@ -147,8 +147,8 @@ fn drop_second_name(project: Project, keep: Name, other: Name) -> Bool {
 
 // A new name's folder isn't there if a list is taken back before it got that far.
 fn sync_folders(project: Project, files: [Name]) {
+  // Once an open folder has failed to sync it always does, which would stop the list's way back.
+  top = project.open_folder([])
   folders = Set.of(files.map(name => path_of(folder_of(name)))).keys()
-  project.folder.sync_all(
-    folders.filter(folder => project.folder.stat(folder)?.kind is some(:folder))
-  )
+  top.sync_all(folders.filter(folder => top.stat(folder)?.kind is some(:folder)))
 }
