@@ -13,7 +13,7 @@ import ./ledger { Ledger }
 import ./names { Move, Name, Rename, SavedMove, folder_of, path_of }
 import ./own_files { records_folder }
 import ./parking { Parking }
-import ./placeholders
+import ./placeholders { guard }
 import ./project { Project, Refusal }
 import ./report { Report, failure_of }
 import ./tidying { tidy }
@@ -81,15 +81,17 @@ pub fn finish_list(project: Project, edit ledger: Ledger) {
 
 // Makes a move, after which the ledger is `after`. If it fails, `is_made` tells whether it moved,
 // once `call_off_list` has dealt with a list.
-// Saving the journal can be slow, so what has to be next to the rename goes in `just_before`,
-// which can still call the move off, or in `just_after`.
+//
+// Saving the journal can be slow, so what has to be next to the rename goes in `just_before`, which
+// can still call the move off. So can `when_parked`, which is told where a list has put everything.
+// A name that a locked drawing has had is open only for the instant of a rename.
 pub fn make_move<E>(
   project: Project,
   before: Ledger,
   change: Change,
   after: Ledger,
   just_before: fn() fails E | Refusal | io.Error,
-  just_after: fn() fails io.Error,
+  when_parked: fn(Move) fails E | Refusal | io.Error,
 ) {
   // The slips are for this move, and no other.
   proved require after.last_slip == before.last_slip + 1
@@ -97,7 +99,7 @@ pub fn make_move<E>(
   claim before rename(_, made) { change.move == :single(made) and store returned _ }
 
   :single(move) =
-    change.move else return make_list(project, before, change.move, after, just_before, just_after)
+    change.move else return make_list(project, before, change.move, after, just_before, when_parked)
 
   // With nothing at either name, the move would look as if it had been made.
   from_inode =
@@ -109,6 +111,7 @@ pub fn make_move<E>(
     after,
   })
 
+  guarded = after.names_to_guard()
   store(project, Saved { ledger: before, under_way: step })
   just_before() catch e {
     save(project, before)
@@ -116,7 +119,7 @@ pub fn make_move<E>(
   }
 
   rename(project, move)
-  just_after()
+  for name in [move.from, move.to] { guard(project, guarded, name) }
   wind_up(project, step, after)
 }
 
@@ -126,16 +129,16 @@ fn make_list<E>(
   move: Move,
   after: Ledger,
   just_before: fn() fails E | Refusal | io.Error,
-  just_after: fn() fails io.Error,
+  when_parked: fn(Move) fails E | Refusal | io.Error,
 ) {
-  parking = Parking.of(move)
+  (parking, guarded) = (Parking.of(move), after.names_to_guard())
   parking.check_free(project)
   store(project, Saved { ledger: before, under_way: :parking(move) })
   just_before()
-  parking.park(project, :old_names, _ => {})
+  parking.park(project, :old_names, name => guard(project, guarded, name))
+  when_parked(parking.as_move(project))
   store(project, Saved { ledger: before, under_way: :placing(Placing { move, after }) })
-  parking.unpark(project, :new_names, _ => {})
-  just_after()
+  parking.unpark(project, :new_names, name => guard(project, guarded, name))
   save(project, after)
 }
 
@@ -145,7 +148,9 @@ pub fn call_off_list(project: Project) { or_say_unfinished(() => take_back(proje
 // A name that's in the way can be waited for, but a rename that the disk refuses may never work.
 fn resume_list(project: Project, step: Step) {
   :placing(Placing { move, after }) = step else return take_back(project)
-  Parking.of(move).unpark(project, :new_names, _ => {}) catch io.Error(_) {
+  guarded = after.names_to_guard()
+  Parking.of(move)
+      .unpark(project, :new_names, name => guard(project, guarded, name)) catch io.Error(_) {
     return take_back(project)
   }
 
@@ -158,8 +163,9 @@ fn take_back(project: Project) {
   Saved { ledger, under_way } = load(project)
   some(:parking(move) | :placing(Placing { move, .. })) = under_way else return
   parking = Parking.of(move)
-  if under_way is some(:placing(_)) {
-    parking.park(project, :new_names, _ => {})
+  if under_way is some(:placing(placing)) {
+    guarded = placing.after.names_to_guard()
+    parking.park(project, :new_names, name => guard(project, guarded, name))
     store(project, Saved { ledger, under_way: :parking(move) })
   }
 

@@ -115,6 +115,20 @@ pub fn Ledger.after(
 
 pub fn Ledger.finish_list(edit self) { @unfinished_list = none }
 
+// In the ledger that follows a move, returns the names that a program with a plain lock may save
+// under while it's being made.
+pub fn Ledger.names_to_guard(self) -> List<Name> {
+  @entries.flat_map(entry => {
+    pending = entry.pending
+    kept = pending.locked_names().map(old_name => old_name.name)
+    if pending.slips.last()?.locked_name is some(name) {
+      kept + [name, pending.drawing]
+    } else {
+      kept
+    }
+  })
+}
+
 // Readies the ledger to be saved. A long list may be on thousands of slips, so it's left only on
 // the first of those with its number.
 pub fn Ledger.pack(edit self) {

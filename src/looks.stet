@@ -62,13 +62,30 @@ pub fn look_again(project: Project, ledger: Ledger, move: Move, looks: Map<Name,
       looks.get(done)?.is_locked == true or was_found_free(done)
     }
 
-    look = looks.get(drawing)
-    if look?.is_locked == true { continue }
-    if locks.has_plain_lock(project, drawing, entries.get(drawing)) { fail Overtaken {} }
-    if look is some(seen) and project.folder.stat(path_of(drawing)) != seen.stat {
-      fail Overtaken {}
-    }
+    check_unchanged(project, drawing, entries.get(drawing), looks.get(drawing))
   }
+}
+
+// A list takes more than an instant, so it looks once more when nobody can open what it renames.
+pub fn look_at_parked(
+  project: Project,
+  ledger: Ledger,
+  drawings: [Name],
+  parked: Move,
+  looks: Map<Name, Look>,
+) {
+  entries = ledger.entries_by_drawing()
+  for drawing in drawings {
+    check_unchanged(project, parked.carry(drawing), entries.get(drawing), looks.get(drawing))
+  }
+}
+
+fn check_unchanged(project: Project, drawing: Name, entry: read Entry?, look: read Look?) {
+  claim if succeeds { look?.is_locked == true or was_found_free(drawing) }
+
+  if look?.is_locked == true { return }
+  if locks.has_plain_lock(project, drawing, entry) { fail Overtaken {} }
+  if look is some(seen) and project.folder.stat(path_of(drawing)) != seen.stat { fail Overtaken {} }
 }
 
 spec fn was_found_free(drawing: Name) -> Bool {

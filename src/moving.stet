@@ -6,7 +6,7 @@ import ./dxf
 import ./journal
 import ./ledger { Ledger }
 import ./locks
-import ./looks { Look, Overtaken, look_again, look_at }
+import ./looks { Look, Overtaken, look_again, look_at, look_at_parked }
 import ./names { Move, Name, Rename, carried, folder_of, is_within, last_of, path_of }
 import ./objections { Objection }
 import ./own_files
@@ -83,8 +83,6 @@ fn try_move(
     else fail Refusal { message: "a new name has just been taken" }
   after = with_slips(project, before, found, change, edit looks, is_last)
 
-  // A name that a locked drawing has had is open only for the instant of the rename.
-  guards = placeholders_for_locks(found, after, change)
   journal.make_move(
     project,
     before,
@@ -97,8 +95,12 @@ fn try_move(
         placeholders.lift(project, rename.to, durable: false)
       }
     },
-    just_after: () => for name, kind in guards {
-      if not project.folder.exists(path_of(name)) { placeholders.place(project, name, kind) }
+    when_parked: parked => {
+      if not is_last {
+        look_at_parked(project, before, found.drawings, parked, looks)
+      }
+
+      check_other_programs(project, after, change, parked)
     },
   ) catch e {
     if move is :list(_) { journal.call_off_list(project) }
@@ -190,20 +192,13 @@ pub fn check_movable(project: Project, found: Survey, name: Name, new_name: Name
   }
 }
 
-fn check_other_programs(project: Project, after: Ledger, change: Change) {
-  objections.fail_if_any(objections.for_other_programs(project, after, change))
-}
-
-// Returns the placeholders that the drawings under plain locks will need after the move.
-fn placeholders_for_locks(
-  found: Survey,
+fn check_other_programs(
+  project: Project,
   after: Ledger,
   change: Change,
-) -> Map<Name, placeholders.Kind> {
-  kept =
-    after.entries.flat_map(entry => entry.pending.locked_names()).map(old_name => old_name.name)
-  folders = Set.of(found.folders.map(name => change.move.carry(name)))
-  placeholders.needed(kept, change.after.files, folders)
+  parked: read Move? = none,
+) {
+  objections.fail_if_any(objections.for_other_programs(project, after, change, parked))
 }
 
 // Returns the ledger as it will be after the move, or fails with all the objections to that.

@@ -4,8 +4,8 @@ import server/scenarios {
   CommandResult, read_file, remove_file, run_command, start_command, wait, write_file,
 }
 import ./scenes {
-  all_paths, can_create, drawing, finish, reached_by, refuses, save_in_place, start_flock, title_at,
-  with_project,
+  all_paths, can_create, drawing, finish, path_with_title, reached_by, refuses, run_list,
+  save_in_place, start_flock, title_at, with_project,
 }
 
 // A move is in the journal from when it has read the drawings until it has been made.
@@ -149,4 +149,65 @@ test "no file can be saved under a locked drawing's old name, but in the instant
     if operation == 400 { expect has_strayed is none }  // So no operation was left out.
     expect has_strayed != true and result.exit_code == 0
   })
+}
+
+test "a list is refused if a drawing whose name it gives away is locked at any moment"
+    with scenarios {
+  set_time_limit(120s)
+  operation = each(1..=400)
+  with_project(() => {
+    (result, locked) = sim.pause_at_file_operation(
+      operation,
+      5s,
+      () => run_list("plans/east.dxf>plans/north.dxf;grid.dxf>axes.dxf;sheet.dxf>grid.dxf"),
+      _ => title_at("grid.dxf") == "grid" and start_flock("grid.dxf").stdout() == "locked\n",
+    )
+
+    if operation == 400 { expect locked is none }  // So no operation was left out.
+    if locked == true {
+      expect result == refuses(
+        "line 3: the program that has locked grid.dxf may save over whatever is named grid.dxf"
+      )
+      expect title_at("grid.dxf") == "grid" and title_at("plans/east.dxf") == "east"
+    } else {
+      expect result.exit_code == 0
+    }
+  })
+}
+
+// Each of these takes the locked plans/east.dxf away from its name.
+const departing_lists: List<Text> = [
+  "plans/east.dxf>east.dxf;grid.dxf>axes.dxf;sheet.dxf>grid.dxf",
+  "plans>floors;plans/east.dxf>floors/north.dxf;grid.dxf>axes.dxf",
+  "plans>floors;data>plans;grid.dxf>plans/grid.dxf",
+]
+
+// Returns how far the journal and the grid have got, if the locked drawing's old name is open.
+fn progress_while_open() -> (Text?, Text)? {
+  progress = (read_file(".slips/ledger.json"), path_with_title("grid"))
+  if title_at("plans/east.dxf") is none and can_create("plans/east.dxf") { progress } else { none }
+}
+
+test "a list does nothing else while a locked drawing's old name is open" with scenarios {
+  set_time_limit(120s)
+  list = each(departing_lists)
+  var operation = 0, is_running = true, earlier: (Text?, Text)? = none
+  while is_running {
+    operation += 1
+    with_project(() => {
+      _ = start_flock("plans/east.dxf")
+      (_, seen) = sim.pause_at_file_operation(
+        operation,
+        5s,
+        () => run_list(list),
+        _ => [progress_while_open()],
+      )
+      is_running = seen is not none
+      [progress] = seen else return
+      expect progress is none or earlier is none or progress == earlier
+      earlier = progress
+    })
+  }
+
+  expect earlier is none
 }

@@ -4,7 +4,7 @@ import ./changes { Change, Layout }
 import ./ledger { Ledger }
 import ./links { Links, Trail }
 import ./locks
-import ./names { Name, folder_of, path_of }
+import ./names { Move, Name, folder_of, path_of }
 import ./project { Project }
 import ./slips { Pending, References }
 
@@ -56,7 +56,13 @@ pub fn for_kept_names(
 
 // A program that has locked a drawing by itself has no working copy. It saves under the name that
 // it opened, even if the drawing has moved since, and would overwrite any file that took that name.
-pub fn for_other_programs(project: Project, after: Ledger, change: Change) -> List<Objection> {
+// `parked` says where the drawings are, if they've left their old names.
+pub fn for_other_programs(
+  project: Project,
+  after: Ledger,
+  change: Change,
+  parked: read Move? = none,
+) -> List<Objection> {
   var found = List<Objection>()
   move = change.move
   for entry in after.entries {
@@ -69,7 +75,7 @@ pub fn for_other_programs(project: Project, after: Ledger, change: Change) -> Li
 
       // In a list, a file may keep its name while the program's folder arrives around it.
       is_taken = move.fills(name) or move.fills(folder_of(name))
-      if is_taken and locks.is_locked(project, name_now) {
+      if is_taken and locks.is_locked(project, parked?.carry(name_now) else name_now) {
         found.push(Objection {
           message: "the program that has locked {path_of(name_now)} may save over whatever is named {path_of(name)}",
           causes: [move.carry_back(name), move.carry_back(folder_of(name))],

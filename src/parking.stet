@@ -112,6 +112,11 @@ pub fn Parking.unpark(self, project: Project, side: Side, just_after: fn(Name) f
   }
 }
 
+// Returns the move that has been made once everything has left its old name.
+pub fn Parking.as_move(self, project: Project) -> Move {
+  Move.of_list(Map.of(@items.values(), item => (item.from, @spot(project, :old_names, item))))
+}
+
 fn Item.name(self, side: Side) -> Name {
   if side is :old_names { copy @from } else { copy @to }
 }
@@ -128,7 +133,7 @@ fn Parking.spot(self, project: Project, side: Side, item: Item) -> Name {
 }
 
 // Returns where the thing with this old name is now.
-pub fn Parking.find(self, project: Project, side: Side, name: [Text]) -> Name {
+fn Parking.find(self, project: Project, side: Side, name: [Text]) -> Name {
   last = name.last() else return []
   item = @items.get(name) else return @find(project, side, folder_of(name)) + [last]
   spot = @spot(project, side, item)

@@ -5,7 +5,7 @@
 // for a folder. A symbolic link wouldn't do: a new drawing would be written through it.
 import file_details
 import io
-import ./names { Name, path_of }
+import ./names { Name, is_within, path_of }
 import ./own_files
 import ./project { Project }
 
@@ -87,6 +87,22 @@ pub fn place(project: Project, name: Name, kind: Kind) {
       folder = project.path.inside(path) else fail project.folder.error(path, :invalid)
       file_details.make_folder(folder, folder_mode)
     }
+  }
+}
+
+// Keeps those of the names that a rename to or from `changed` may just have opened.
+pub fn guard(project: Project, kept: [Name], changed: Name) {
+  for name in kept {
+    if is_within(name, changed) { block(project, name) }
+  }
+}
+
+fn block(project: Project, name: Name) {
+  for size in 1..=name.size {
+    start = copy name[..size]
+    kind: Kind = if size == name.size { :for_file } else { :for_folder }
+    stat = project.folder.stat(path_of(start)) else return place(project, start, kind)
+    if stat.kind is not :folder or is_at(project, start) { return }
   }
 }
 
