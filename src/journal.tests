@@ -65,7 +65,7 @@ test "whatever fails during a list and its recovery, it's made whole or not at a
 
 fn journal_text() -> Text { read_file(".slips/ledger.json") else "" }
 
-test "after a kill, status only warns until the next command has said how the list ended"
+test "after a kill, status and a preview only warn until the next command has said how the list ended"
     with scenarios {
   set_time_limit(120s)
   (sample, operation) = (each(Sample.all), each(1..=last_operation))
@@ -76,6 +76,7 @@ test "after a kill, status only warns until the next command has said how the li
     status = run_command("status")
     if status.exit_code != 0 {
       expect status == CommandResult { exit_code: 3, stderr: warning }
+      expect run_list("sheet.dxf>cover.dxf", "--preview") == status
     }
 
     ann.signal(:term)

@@ -23,17 +23,22 @@ type Action =
   | mv(from: Text, to: Text)         // rename a drawing, another file or a folder
   | swap(first: Text, second: Text)  // exchange two names
   // rename a whole set from lines of OLD, a tab and NEW (- is standard input)
-  | rename(list: cli.FileOrDash)
+  | rename(list: cli.FileOrDash, Renaming)
   // lock a drawing, run an editor on it, and then apply its slips
   | hold(drawing: Text, editor: cli.Rest, Holding)
   | apply   // apply the slips of every drawing that's free
   | status  // show which references await whom
+
+data Renaming {
+  preview: Bool,  // show what would happen, and change nothing
+}
 
 data Holding {
   holder: Text?,  // who colleagues are told has it (default: $USER)
 }
 
 Action is cli.Cli { hold as "edit" }
+Renaming is cli.Cli
 Holding is cli.Cli { holder as "--as NAME" }
 Options is cli.Cli { project as "-C --project FOLDER", command as "COMMAND" }
 
@@ -69,10 +74,17 @@ fn run(options: Options, edit report: Report) -> u8 {
     :init => project.create(top)
     :mv(from, to) => move(top, from, to, is_swap: false, edit report)
     :swap(first, second) => move(top, first, second, is_swap: true, edit report)
-    :rename(file) => {
+    :rename(file, options_for_rename) => {
       // The list may be slow to arrive, so it's read before this takes its turn.
       list = read_list(options.project, file)
-      if not renaming.rename(project.open(top), list, edit report) { return failed }
+      opened = project.open(top)
+      is_accepted = if options_for_rename.preview {
+        renaming.preview(opened, list, edit report)
+      } else {
+        renaming.rename(opened, list, edit report)
+      }
+
+      if not is_accepted { return failed }
     }
     :hold(drawing, editor, options_for_hold) => {
       words = editor.texts()

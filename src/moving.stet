@@ -22,6 +22,8 @@ import ./tidying { tidy }
 // go on for ever, so its last try takes every drawing to be locked.
 const max_tries = 4
 
+pub const not_correctable = "which can't be corrected yet"
+
 // The slips that have become free should be applied first.
 pub fn move(project: Project, before: Ledger, move: Move, edit report: Report) {
   // It never waits for a lock, apart from the turn at the project that it already has.
@@ -79,8 +81,7 @@ fn try_move(
 
   found = survey(project, before)
   if move is :single(rename) { check_names(project, found, before, rename) }
-  change = Change.of(move, found.layout)
-    else fail Refusal { message: "a new name has just been taken" }
+  change = change_for(move, found)
   after = with_slips(project, before, found, change, edit looks, is_last)
 
   journal.make_move(
@@ -120,6 +121,15 @@ fn try_move(
     report.warnings.push("the names have changed, but `slips apply` has to finish up: {reason}")
   }
 
+  mention_unread(found, edit report)
+}
+
+// The names have been checked, so this fails only if another program has been quicker.
+pub fn change_for(move: Move, found: Survey) -> Change {
+  Change.of(move, found.layout) else fail Refusal { message: "a new name has just been taken" }
+}
+
+pub fn mention_unread(found: Survey, edit report: Report) {
   unread = found.layout.files.count((file, _) => last_of(file).lower_ascii().ends_with(".dwg"))
   if unread > 0 {
     report.lines.push(
@@ -132,7 +142,7 @@ fn follow_up(project: Project, change: Change, edit report: Report) {
   var ledger = journal.recover(project, edit report)
   settle(project, edit ledger, copy ledger.entries, change.after, edit report)
   for entry in ledger.entries {
-    holder = locks.holder_of(project, entry) else "which can't be corrected yet"
+    holder = locks.holder_of(project, entry) else not_correctable
     report.lines.push("left slip {ledger.last_slip} for {path_of(entry.pending.drawing)}, {holder}")
   }
 

@@ -1,33 +1,57 @@
-// Renames a whole set from a list, as one move.
+// Renames a whole set from a list, as one move, or shows what that would do.
+import io
 import ./changes { Change }
-import ./ledger { Ledger }
+import ./journal
 import ./lists { Verdict }
-import ./looks { Look }
 import ./moving
-import ./names { Name }
+import ./names { Move }
 import ./objections { Objections }
+import ./previewing { Settled }
 import ./project { Project }
 import ./report { Report }
 import ./settling
-import ./survey { Survey, survey }
+import ./survey { survey }
 
 // Returns false if the list is refused.
 pub fn rename(project: Project, list: [u8], edit report: Report) -> Bool {
   // A list that has a line at fault renames nothing.
   claim before moving.move(_, _, _, _) { last Verdict.is_refused returned false }
 
-  var before = settling.recover(project, edit report)
-  settling.settle_all(project, edit before, edit report)
-  found = survey(project, before)
-  var verdict = lists.judge(project, found, before, list)
+  var ledger = settling.recover(project, edit report)
+  settling.settle_all(project, edit ledger, edit report)
+  now = Settled { ledger, found: survey(project, ledger), versions: Map() }
+  decide(project, now, list, edit report, (move, edit told) => {
+    moving.move(project, now.ledger, move, edit told)
+  })
+}
+
+// Returns false if the list would be refused.
+pub fn preview(project: Project, list: [u8], edit report: Report) -> Bool {
+  claim never uses files except [files.read, io.File.lock]
+
+  now = previewing.as_if_settled(project, journal.current(project, edit report) else return true)
+  decide(project, now, list, edit report, (move, edit told) => {
+    now.report_on(project, moving.change_for(move, now.found), edit told)
+  })
+}
+
+fn decide<E>(
+  project: Project,
+  now: Settled,
+  list: [u8],
+  edit report: Report,
+  go_ahead: fn(Move, edit Report) fails E | Objections,
+) -> Bool {
+  var verdict = lists.judge(project, now.found, now.ledger, list)
   move = verdict.move()
   {
     if verdict.is_refused() {
-      find_objections(project, before, found, verdict)
+      // Its other lines may be at fault too.
+      if Change.of(move, now.found.layout) is some(change) { _ = now.after(project, change) }
     } else if move.lines().is_empty() {
       report.lines.push("nothing to rename")
     } else {
-      moving.move(project, before, move, edit report)
+      go_ahead(move, edit report)
     }
   } catch Objections { all } {
     for objection in all { verdict.blame(objection) }
@@ -35,11 +59,4 @@ pub fn rename(project: Project, list: [u8], edit report: Report) -> Bool {
 
   report.warnings.append(verdict.reasons())
   not verdict.is_refused()
-}
-
-// The other lines of a list that's refused may be at fault too.
-fn find_objections(project: Project, before: Ledger, found: Survey, verdict: Verdict) {
-  change = Change.of(verdict.move(), found.layout) else return
-  var looks = Map<Name, Look>()
-  _ = moving.with_slips(project, before, found, change, edit looks, is_last: false)
 }

@@ -1,13 +1,16 @@
 // Lists, through the real main.
-import server/scenarios { CommandResult, read_file, remove_file, run_command, write_file }
+import file_details
+import server/scenarios {
+  CommandResult, main_host, read_file, remove_file, run_command, wait, write_file,
+}
 import ./scenes {
-  can_create, drawing, expect_settled, finish, prints, reached_by, run_list, start_editing,
-  start_flock, title_at, with_project,
+  can_create, drawing, expect_settled, finish, prints, reached_by, refuses, preview_and_run,
+  run_list, start_editing, start_flock, title_at, with_project,
 }
 
 test "a list is one move, and exchanging its columns takes it back" with scenarios {
   with_project(() => {
-    expect run_list(
+    expect preview_and_run(
       "plans/east.dxf>floors/west.dxf;plans>floors;sheet.dxf>sheet.dxf;plans/west.dxf>grid.dxf;grid.dxf>floors/east.dxf"
     )
       == prints([
@@ -24,7 +27,7 @@ test "a list is one move, and exchanging its columns takes it back" with scenari
         "  plans/east.dxf -> floors/west.dxf",
       ])
     expect_settled()
-    expect run_list(
+    expect preview_and_run(
       "floors/west.dxf>plans/east.dxf;floors>plans;sheet.dxf>sheet.dxf;grid.dxf>plans/west.dxf;floors/east.dxf>grid.dxf"
     ).exit_code == 0
     expect read_file("plans/west.dxf") == drawing("west", ["../grid.dxf", "east.dxf"])
@@ -34,8 +37,8 @@ test "a list is one move, and exchanging its columns takes it back" with scenari
 
 test "a list that changes no name uses no slip number" with scenarios {
   with_project(() => {
-    expect run_list(each("", "plans>plans/")) == prints(["nothing to rename"])
-    expect run_list("grid.dxf>axes.dxf").stdout.contains("applied slip 1 ")
+    expect preview_and_run(each("", "plans>plans/")) == prints(["nothing to rename"])
+    expect preview_and_run("grid.dxf>axes.dxf").stdout.contains("applied slip 1 ")
   })
 }
 
@@ -52,7 +55,7 @@ test "a list's path starts from the project's top, and may lead out of it" with 
 test "a held drawing gets one slip for a list" with scenarios {
   with_project(() => {
     ann = start_editing("sheet.dxf", "add=plans/west.dxf save wait")
-    expect run_list("plans/east.dxf>plans/west.dxf;plans/west.dxf>plans/north.dxf").stdout
+    expect preview_and_run("plans/east.dxf>plans/west.dxf;plans/west.dxf>plans/north.dxf").stdout
       .contains("\nleft slip 1 for sheet.dxf, held by ann")
     expect read_file("sheet.dxf.slip-0001")
       == prints([
@@ -64,7 +67,7 @@ test "a held drawing gets one slip for a list" with scenarios {
     expect not can_create("plans/east.dxf")
 
     // A kept name may be taken by a drawing that was there already.
-    expect run_list("plans>floors;grid.dxf>floors/east.dxf").exit_code == 0
+    expect preview_and_run("plans>floors;grid.dxf>floors/east.dxf").exit_code == 0
     expect finish(ann).exit_code == 0
     expect_settled(["east", "west"])
   })
@@ -91,7 +94,7 @@ test "every line at fault is given, whichever rule it breaks, and no name change
       "last.dxf>gone.dxf",
       "plans/west.dxf>grid.dxf",
     ]
-    expect run_list(list.join(";")) == CommandResult {
+    expect preview_and_run(list.join(";")) == CommandResult {
       exit_code: 1,
       stderr: prints([
         "slips: line 1: plans/east.dxf is kept from new drawings while sheet.dxf still uses it",
@@ -111,9 +114,9 @@ test "a name that's kept for a plain lock goes along with its folder in one list
   with_project(() => {
     _ = start_flock("plans/west.dxf")
     list = "plans>floors;plans/west.dxf>floors/level1.dxf"
-    expect run_list("{list};grid.dxf>floors/west.dxf").stderr
+    expect preview_and_run("{list};grid.dxf>floors/west.dxf").stderr
       .starts_with("slips: line 3: the program that has locked")
-    expect run_list(list).exit_code == 0
+    expect preview_and_run(list).exit_code == 0
     expect not can_create("floors/west.dxf") and not can_create("plans/west.dxf")
   })
 }
@@ -124,9 +127,68 @@ test "so it does if the drawing stays behind, and it can't arrive at a file that
     _ = start_flock("plans/west.dxf")
     write_file("floors/west.dxf", drawing("other"))
     list = "plans/west.dxf>plans/west.dxf;plans>floors;floors>plans;floors/west.dxf>"
-    expect run_list("{list}floors/west.dxf").stderr
+    expect preview_and_run("{list}floors/west.dxf").stderr
       .starts_with("slips: line 2: the program that has locked")
-    expect run_list("{list}other.dxf").exit_code == 0
+    expect preview_and_run("{list}other.dxf").exit_code == 0
     expect not can_create("floors/west.dxf") and reached_by("sheet") == ["east"]
+  })
+}
+
+test "a preview reckons with a killed holder's work and slips, and doesn't report them"
+    with scenarios {
+  with_project(() => {
+    ann = start_editing("sheet.dxf", "add=grid.dxf save stay")
+    expect run_command("mv grid.dxf axes.dxf").exit_code == 0
+    ann.signal(:kill)
+    wait(1s)
+    write_file("new.dxf", drawing("new"))
+    list = "axes.dxf>lines.dxf;new.dxf>grid.dxf"
+    expect run_list(list, "--preview").stdout
+      .ends_with("would correct sheet.dxf\n  axes.dxf -> lines.dxf\n")
+    expect preview_and_run(list).stdout.starts_with("applied slip 1 to sheet.dxf\n")
+  })
+}
+
+test "it reckons with work that would be set aside, and a drawing that has gone" with scenarios {
+  with_project(() => {
+    holders = [start_editing("sheet.dxf", "tear stay"), start_editing("plans/west.dxf", "stay")]
+    for holder in holders { holder.signal(:kill) }
+    wait(1s)
+    remove_file("plans/west.dxf")
+    write_file("note", "")
+    (list, exit_code) =
+      each(("note>held-1.sheet.dxf.unmerged", 1), ("plans/east.dxf>plans/west.dxf", 3))
+    expect preview_and_run(list).exit_code == exit_code
+  })
+}
+
+test "it tells of drawings that can't be corrected or read" with scenarios {
+  with_project(() => {
+    write_file("torn.dxf", "0\nBLOCK\n1\ngrid.dxf\n")
+    write_file("site.dwg", "AC1032")
+    list = "torn.dxf>plans/torn.dxf"
+    expect run_list(list, "--preview") == CommandResult {
+      ..prints([
+        "would move torn.dxf to plans/torn.dxf",
+        "would leave a slip for plans/torn.dxf, which can't be corrected yet",
+        "not checked: the references inside 1 DWG file",
+      ]),
+      exit_code: 3,
+      stderr: "slips: plans/torn.dxf keeps its slips for now: it's incomplete: there's no EOF record\n",
+    }
+
+    expect preview_and_run(list).exit_code == 3
+  })
+}
+
+test "the line that breaks a reference through a symbolic link is blamed" with scenarios {
+  with_project(() => {
+    main_host()
+      .run_function(() => file_details.make_symlink("plans", "latest") catch e { panic("{e}") })
+    write_file("cover.dxf", drawing("cover", ["latest/west.dxf"]))
+    line = each("plans>floors", "plans/west.dxf>west.dxf")
+    expect preview_and_run("cover.dxf>front.dxf;{line};grid.dxf>axes.dxf") == refuses(
+      "line 2: cover.dxf reaches latest/west.dxf through a symbolic link, which this would break"
+    )
   })
 }

@@ -232,3 +232,37 @@ pub fn expect_settled(sheet_reaches: [Text] = ["east"]) {
 pub fn run_list(list: Str, options: Str = "") -> CommandResult {
   run_command("rename {options} -", input: list.replace(">", "\t").replace(";", "\n"))
 }
+
+// Like `run_list`, and expects that a preview just before it changes nothing and says the same.
+// It leaves out what the real run says of earlier slips.
+pub fn preview_and_run(list: Str) -> CommandResult {
+  before = everything()
+  preview = run_list(list, "--preview")
+  expect everything() == before
+  real = run_list(list)
+  if real.exit_code == 1 {
+    expect preview.exit_code == 1 and preview.stdout == "" and real.stderr.ends_with(preview.stderr)
+    return real
+  }
+
+  lines = real.stdout.lines()
+  start = lines.find_where(line => line.starts_with("moved ") or line == "nothing to rename")
+    else panic("{real}")
+  expect preview.stdout == lines[start..].map(line => "{as_foretold(line)}\n").join("")
+  expect preview.stderr.lines().all(line => real.stderr.contains(line))
+  expect preview.exit_code == if preview.stderr == "" { 0 } else { 3 }
+  real
+}
+
+fn everything() -> List<(Text, Text?)> {
+  (all_paths() + [".slips/ledger.json"]).map(path => (path, read_file(path)))
+}
+
+fn as_foretold(line: Str) -> Text {
+  match line.words().list() {
+    ["moved", ..] => "would move {line.trim_prefix("moved ")}"
+    ["applied", ..] => "would correct {line.cut_text(" to ").1 else ""}"
+    ["left", ..] => "would leave a slip for {line.cut_text(" for ").1 else ""}"
+    else => copy line
+  }
+}

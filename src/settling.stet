@@ -161,17 +161,18 @@ fn prepare(
 
     read_at = lock.stat()
     current = lock.read_all()
-    new_version = match working_copy.take_work(project, entry, current, edit report) {
-      some(work) => corrected(work, pending, layout, edit prepared.report)
-      none => corrected(current, pending.in_place(), layout, edit prepared.report)
+    work = working_copy.take_work(project, entry, current, edit report)
+    if not pending.slips.is_empty() {
+      prepared.report.lines.push("applied {pending.slips_text()} to {path}")
     }
 
-    if new_version != current {
-      project.folder.stage(path, new_version, at: path_of(staged), durable: false)
+    version = new_version(current, work, pending, layout, edit prepared.report)
+    if version != current {
+      project.folder.stage(path, version, at: path_of(staged), durable: false)
     }
 
     prepared.lock = lock
-    if new_version != current { prepared.replaces = read_at }
+    if version != current { prepared.replaces = read_at }
   } else {
     _ = working_copy.take_work(project, entry, none, edit report)
     prepared.report.warnings.push("{path} has gone, and any slips for it are dropped")
@@ -179,6 +180,20 @@ fn prepare(
 
   prepared.install.working_copies = working_copy.find_all(project, entry)
   prepared
+}
+
+// Returns what a drawing is to hold, given its contents and any work that's to replace them.
+pub fn new_version(
+  current: [u8],
+  work: [u8]?,
+  pending: Pending,
+  layout: Layout,
+  edit report: Report,
+) -> List<u8> {
+  match work {
+    some(saved) => corrected(saved, pending, layout, edit report)
+    none => corrected(current, pending.in_place(), layout, edit report)
+  }
 }
 
 fn corrected(contents: [u8], pending: Pending, layout: Layout, edit report: Report) -> List<u8> {
@@ -210,10 +225,6 @@ fn corrected(contents: [u8], pending: Pending, layout: Layout, edit report: Repo
     if rewritten.get(path) is some(rival) {
       report.warnings.push(doubt("{drawing}: {path} was written again", correction.target, rival))
     }
-  }
-
-  if not pending.slips.is_empty() {
-    report.lines.push("applied {pending.slips_text()} to {drawing}")
   }
 
   for path, new_path in new_paths { report.lines.push("  {path} -> {new_path}") }
@@ -283,6 +294,6 @@ fn replace_drawing(project: Project, drawing: Prepared, has_waiter: Bool) {
   project.folder.rename(path_of(drawing.install.staged), path, durable: false)
 }
 
-fn not_corrected(drawing: Name, reason: Str) -> Text {
+pub fn not_corrected(drawing: Name, reason: Str) -> Text {
   "{path_of(drawing)} keeps its slips for now: {reason}"
 }

@@ -56,14 +56,29 @@ fn possible_places(pending: Pending) -> List<Name> {
   Set.of([pending.edited_at]).union(had).union(carried_to).keys()
 }
 
-// Returns what the holder saved, if that's to replace the drawing, whose contents are `current`.
-// Work that can't safely replace it is set aside under a visible name.
-pub fn take_work(project: Project, entry: Entry, current: [u8]?, edit report: Report) -> List<u8>? {
-  hold = try entry.hold
+// `work` is what the holder saved, if that's to replace the drawing. `rejected` has the working
+// copies that can't safely replace it, and why.
+pub data Choice { work: List<u8>? = none, rejected: List<(Name, Text)> = [] }
+
+// `current` is the drawing's contents.
+pub fn choose_work(project: Project, entry: Entry, current: [u8]?) -> Choice {
+  var choice = Choice {}
+  hold = entry.hold else return choice
   for name in reverse find_all(project, entry) {
     work = project.folder.read(path_of(name))
     if digest(work) == hold.digest { continue }
-    reason = obstacle(hold, work, current) else return work
+    reason = obstacle(hold, work, current) else return Choice { ..choice, work }
+    choice.rejected.push((name, reason))
+  }
+
+  choice
+}
+
+// Returns the work that's chosen, and sets the rest aside under visible names.
+pub fn take_work(project: Project, entry: Entry, current: [u8]?, edit report: Report) -> List<u8>? {
+  hold = try entry.hold
+  Choice { work, rejected } = choose_work(project, entry, current)
+  for (name, reason) in rejected {
     kept_as = path_of(own_files.set_aside(name))
     project.folder.rename_new(path_of(name), kept_as)
     report.warnings.push(
@@ -71,7 +86,7 @@ pub fn take_work(project: Project, entry: Entry, current: [u8]?, edit report: Re
     )
   }
 
-  none
+  work
 }
 
 // Returns true if something else has changed a held drawing, so its holder's work won't replace it.

@@ -1,0 +1,113 @@
+// Works out in memory what applying slips would do, for the preview of a list.
+import ./changes { Change, Layout }
+import ./dxf
+import ./ledger { Entry, Ledger }
+import ./locks
+import ./looks { Look }
+import ./moving
+import ./names { Name, path_of }
+import ./own_files
+import ./project { Project }
+import ./report { Report, failure_of }
+import ./settling { not_corrected }
+import ./slips { Pending, References }
+import ./survey { Survey, survey }
+import ./working_copy
+
+// The project as it would be if the slips that have become free were applied. `versions` has what
+// those drawings would hold.
+pub data Settled { ledger: Ledger, found: Survey, versions: Map<Name, List<u8>> }
+
+pub fn as_if_settled(project: Project, take ledger: Ledger) -> Settled {
+  layout = survey(project, ledger).layout
+  var done = Set<Name>(), versions = Map<Name, List<u8>>(), set_aside = List<Name>()
+  var unreported = Report {}
+  for entry in ledger.entries {
+    drawing = entry.pending.drawing
+    if locks.holder_of(project, entry) is not none { continue }
+
+    // A drawing that can't be corrected keeps its slips, and is warned of with the list's own.
+    _ = failure_of(() => {
+      is_there = project.folder.stat(path_of(drawing))?.kind is some(:file)
+      current: List<u8>? = if is_there { project.folder.read(path_of(drawing)) } else { none }
+      choice = working_copy.choose_work(project, entry, current)
+      set_aside.append(choice.rejected.map(((name, _)) => own_files.set_aside(name)))
+      if current is some(contents) {
+        versions[drawing] =
+          settling.new_version(contents, choice.work, entry.pending, layout, edit unreported)
+      }
+
+      done.add(drawing)
+    })
+  }
+
+  ledger.strike(done)
+  var found = survey(project, ledger)
+  for name in set_aside { found.layout.files[name] = ledger.arrival_of(name) }
+  Settled { ledger, found, versions }
+}
+
+// Returns the ledger as it would be after the move, or fails with the objections to it.
+pub fn Settled.after(self, project: Project, change: Change) -> Ledger {
+  // A move doesn't read a drawing again if it has an earlier look at the same file.
+  var looks = Map<Name, Look>()
+  for drawing, contents in @versions {
+    looks[drawing] = Look {
+      is_locked: false,
+      stat: project.folder.stat(path_of(drawing)),
+      references: References {
+        paths: dxf.references(contents),
+        encoding: dxf.encoding_of(contents),
+      },
+    }
+  }
+
+  moving.with_slips(project, @ledger, @found, change, edit looks, is_last: false)
+}
+
+pub fn Settled.report_on(self, project: Project, change: Change, edit report: Report) {
+  after = @after(project, change)
+  report.lines.append(change.move.pairs().filter_map(((from, to)) => {
+    if from != to { "would move {path_of(from)} to {path_of(to)}" } else { none }
+  }))
+
+  entries = @ledger.entries_by_drawing()
+  var left = List<Text>()
+  for Entry { pending, .. } in after.entries {
+    (name, path) = (change.move.carry_back(pending.drawing), path_of(pending.drawing))
+    entry = entries.get(name) else Entry { pending: Pending { drawing: name, edited_at: name } }
+    if locks.holder_of(project, entry) is some(holder) {
+      left.push("would leave a slip for {path}, {holder}")
+      continue
+    }
+
+    var correction = Report { lines: ["would correct {path}"] }
+    if failure_of(() => @try_correcting(project, entry, pending, change.after, edit correction))
+        is some(reason) {
+      report.warnings.push(not_corrected(pending.drawing, reason))
+      left.push("would leave a slip for {path}, {moving.not_correctable}")
+      continue
+    }
+
+    report.lines.append(correction.lines)
+    report.warnings.append(correction.warnings)
+  }
+
+  report.lines.append(left)
+  moving.mention_unread(@found, edit report)
+}
+
+// `entry` says where the drawing and its working copies are now, and `pending` has its slips.
+fn Settled.try_correcting(
+  self,
+  project: Project,
+  entry: Entry,
+  pending: Pending,
+  layout: Layout,
+  edit report: Report,
+) {
+  name = entry.pending.drawing
+  current = @versions.get(name) else project.folder.read(path_of(name))
+  work = working_copy.choose_work(project, entry, current).work
+  _ = settling.new_version(current, work, pending, layout, edit report)
+}
