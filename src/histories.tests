@@ -4,10 +4,10 @@ import random
 import server/scenarios {
   CommandResult, HostProcess, read_file, remove_file, run_command, wait, write_file,
 }
-import ./model { Drawing, Model, Reference, folder_of }
+import ./model { Drawing, Model, Reference, folder_of, renamed }
 import ./scenes {
-  all_paths, can_create, drawing, finish, reached_by, save_in_place, start_editing, start_flock,
-  start_waiting, show_waiters, title_at, with_project,
+  all_paths, can_create, drawing, finish, preview_and_run, reached_by, save_in_place, start_editing,
+  start_flock, start_waiting, show_waiters, title_at, with_project,
 }
 
 // The last two aren't there at first.
@@ -21,12 +21,22 @@ table FileName | text: Str {
 
 type FolderName = plans | floors
 
+// A line of a list. It gives a drawing or its folder a new name, or the one that another has now.
+type Line =
+  | file(Title, beside: Title, FileName)
+  | file_like(Title, Title)
+  | folder(of: Title, beside: Title, FolderName)
+  | folder_like(Title, Title)
+
+type Lines = List<Line> where it.size <= 6
+
 type Deed =
   | create(beside: Title, FileName)
   | move(Title, beside: Title, FileName)
   | move_folder(of: Title, beside: Title, FolderName)
   | swap(Title, Title)
   | swap_folders(Title, Title)
+  | list(Lines)
   | hold(Title, adds: Title)
   | type_in(Title, reference_to: Title)
   | save(Title)
@@ -97,6 +107,7 @@ fn Stage.play(edit self, deed: Deed) {
       @rename("mv", @folder(title), @folder(neighbor) + name.name)
     :swap(first, second) => @rename("swap", @path(first), @path(second))
     :swap_folders(first, second) => @rename("swap", @folder(first), @folder(second))
+    :list(lines) => @rename_from_list(lines)
     :hold(title, added) => @hold(@title(title), @title(added))
     :type_in(title, target) => @type_in(@title(title), @title(target))
     :save(title) => @save(@title(title))
@@ -143,7 +154,32 @@ fn Stage.rename(edit self, verb: Str, from: Str, to: Str) {
   }
 
   @model.settle_all()
-  next = @model.after(from.trim_suffix("/"), to.trim_suffix("/"), is_swap: verb == "swap")
+  @follow(result, @model.after(from.trim_suffix("/"), to.trim_suffix("/"), is_swap: verb == "swap"))
+}
+
+// A drawing's new name is in its folder as the earlier lines have renamed that.
+fn Stage.rename_from_list(edit self, lines: [Line]) {
+  var pairs = List<(Text, Text)>()
+  for line in lines {
+    (from, to) = match line {
+      :file(title, neighbor, name) => (@path(title), renamed(@folder(neighbor), pairs) + name.text)
+      :file_like(title, other) =>
+        (@path(title), renamed(@folder(other), pairs) + @path(other).trim_prefix(@folder(other)))
+      :folder(title, neighbor, name) =>
+        (@folder(title), renamed(@folder(neighbor), pairs) + name.name)
+      :folder_like(title, other) => (@folder(title), @folder(other))
+    }
+
+    if from != "" and to != "" { pairs.push((from.trim_suffix("/"), to.trim_suffix("/"))) }
+  }
+
+  result = preview_and_run(pairs.map(((from, to)) => "{from}>{to}").join(";"))
+  if result.exit_code == 1 { expect result.stderr.contains("slips: line ") }
+  @model.settle_all()
+  @follow(result, @model.after_list(pairs))
+}
+
+fn Stage.follow(edit self, result: CommandResult, next: Model?) {
   if next is some(moved) {
     @model = moved
     expect_success(result, @end_command())
@@ -311,8 +347,9 @@ fn play_history(deeds: [Deed]) {
   })
 }
 
-test "through any moves and holds, each reference reaches the drawing that it meant" (deeds: Deeds)
-    with scenarios {
+test "through any lists, moves and holds, each reference reaches the drawing that it meant" (
+  deeds: Deeds,
+) with scenarios {
   set_time_limit(120s)
   play_history(deeds)
 }
@@ -322,7 +359,7 @@ fn pick<T: Copy>(edit rng: random.Rng, choices: [T]) -> T { choices[rng.below(ch
 // Renames and locks are likelier than their ends, so that slips pile up.
 fn draw_deed(edit rng: random.Rng) -> Deed {
   (first, second) = (pick(edit rng, Title.all), pick(edit rng, Title.all))
-  match rng.below(32) {
+  match rng.below(42) {
     0..=5 => :move(first, second, pick(edit rng, FileName.all))
     6..=7 => :move_folder(first, second, pick(edit rng, FolderName.all))
     8..=9 => :swap(first, second)
@@ -336,8 +373,30 @@ fn draw_deed(edit rng: random.Rng) -> Deed {
     21..=24 => :type_in(first, second)
     25..=27 => :save(first)
     28..=30 => :queue(first)
+    31..=40 => :list(draw_lines(edit rng))
     else => :apply
   }
+}
+
+// Lines that are drawn one by one mostly clash, so this draws a chain or a cycle, and the folders'.
+fn draw_lines(edit rng: random.Rng) -> Lines {
+  var titles: List<Title> = [:grid, :east, :west, :sheet, :new]
+  rng.shuffle(edit titles)
+  (first, second) = (pick(edit rng, Title.all), pick(edit rng, Title.all))
+  var lines: List<Line> = match rng.below(4) {
+    0 => [:folder(first, second, pick(edit rng, FolderName.all))]
+    1 => [:folder_like(first, second), :folder_like(second, first)]
+    else => []
+  }
+
+  last = rng.below(3)
+  for index in 0..last { lines.push(:file_like(titles[index], titles[index + 1])) }
+  lines.push(match rng.below(3) {
+    0 => :file_like(titles[last], titles[0])
+    else => :file(titles[last], first, pick(edit rng, FileName.all))
+  })
+
+  lines
 }
 
 // A generated list shrinks well, but is seldom long enough for several things to overlap.

@@ -59,11 +59,11 @@ fn shortest_path(folder: Str, file: Str) -> Text {
   "../" + shortest_path(folder_of(folder.trim_suffix("/")), file)
 }
 
-// Files and folders are renamed alike if every path ends with a slash.
-fn renamed(path: Str, from: Str, to: Str, is_swap: Bool) -> Text {
-  if path.strip_prefix("{from}/") is some(rest) { return "{to}/{rest}" }
-  if is_swap and path.strip_prefix("{to}/") is some(rest) { return "{from}/{rest}" }
-  copy path
+// Files and folders are renamed alike if every path ends with a slash. The innermost line decides.
+pub fn renamed(path: Str, lines: [(Text, Text)]) -> Text {
+  matches = lines.filter(((from, _)) => path.starts_with("{from}/"))
+  (from, to) = matches.max_by(((from, _)) => from.size) else return copy path
+  to + path.trim_prefix(from)
 }
 
 pub fn Model.path(self, title: Str) -> Text {
@@ -155,11 +155,25 @@ pub fn Model.settle_all(edit self) {
 pub fn Model.after(self, from: Str, to: Str, is_swap: Bool) -> Model? {
   if "{from}/".starts_with("{to}/") or "{to}/".starts_with("{from}/") { return none }
   if not is_swap and (@titles().has(to) or @folders.has("{to}/")) { return none }
+  @after_lines(if is_swap { [(from, to), (to, from)] } else { [(from, to)] })
+}
 
+// The same for a list.
+pub fn Model.after_list(self, lines: [(Text, Text)]) -> Model? {
+  if Set.of(lines.map(((from, _)) => from)).size < lines.size { return none }
+  if lines.all(((from, to)) => from == to) { return copy self }
+  things = @titles().keys().map(path => "{path}/") + @folders.keys()
+  new_paths = things.map(path => renamed(path, lines))
+  homes = @folders.map(folder => renamed(folder, lines)) + [""]
+  is_homed = new_paths.all(path => homes.has(folder_of(path.trim_suffix("/"))))
+  if is_homed and Set.of(new_paths).size == things.size { @after_lines(lines) } else { none }
+}
+
+fn Model.after_lines(self, lines: [(Text, Text)]) -> Model? {
   var next = Model { ..self, moves: @moves + 1 }
-  next.folders = Set.of(@folders.map(folder => renamed(folder, from, to, is_swap)))
+  next.folders = Set.of(@folders.map(folder => renamed(folder, lines)))
   for title, drawing in @drawings {
-    path = copy renamed("{drawing.path}/", from, to, is_swap).trim_suffix("/")
+    path = copy renamed("{drawing.path}/", lines).trim_suffix("/")
     edit wait = next.wait_of(title)
     view = View { titles: @titles(), folder: wait.folder }
     wait.slips.push(Slip {
@@ -174,22 +188,21 @@ pub fn Model.after(self, from: Str, to: Str, is_swap: Bool) -> Model? {
 
     for name in copy wait.flocked_names {
       folder = folder_of(name.path)
-      along = renamed(folder, from, to, is_swap) + name.path.trim_prefix(folder)
+      along = renamed(folder, lines) + name.path.trim_prefix(folder)
       wait.flocked_names.push_unique(KeptName { ..name, path: along })
     }
 
-    wait.folder = if wait.holder is :nobody {
-      folder_of(path)
-    } else {
-      renamed(wait.folder, from, to, is_swap)
-    }
+    wait.folder = if wait.holder is :nobody { folder_of(path) } else { renamed(wait.folder, lines) }
 
     next.drawings[title].path = path
   }
 
   next.settle_all()
   for path, title in next.titles() {
-    if @titles().get(path) != title and not next.may_take(title, path) { return none }
+    is_new_there = @titles().get(path) != title
+    if is_new_there and next.is_kept_from(title, path) { return none }
+    has_new_folder = is_new_there or renamed(folder_of(path), lines) != folder_of(path)
+    if has_new_folder and next.may_be_saved_over(title, path) { return none }
   }
 
   next
@@ -231,16 +244,17 @@ fn last_left(slips: [Slip], title: Str, path: Str) -> Int? {
   slips.last_where(slip => slip.view.titles.get(path) == title)?.number
 }
 
-fn Model.may_take(self, taker: Str, path: Str) -> Bool {
-  made_after = @drawings[taker].made_after
-  if @kept_names().any(kept => kept.path == path and made_after >= kept.since) { return false }
+fn Model.is_kept_from(self, taker: Str, path: Str) -> Bool {
+  @kept_names().any(kept => kept.path == path and @drawings[taker].made_after >= kept.since)
+}
 
-  // A program with a plain flock may save under any name that its drawing has had, in
-  // whichever folder that is now.
-  @waits.all((title, wait) => {
+// A program with a plain flock may save under any name that its drawing has had, in whichever
+// folder that is now.
+fn Model.may_be_saved_over(self, taker: Str, path: Str) -> Bool {
+  @waits.any((title, wait) => {
     has_had = wait.slips.any(slip => slip.view.titles.get(path) == title)
       or wait.flocked_names.any(name => name.path == path)
-    title == taker or not (wait.has_flock and has_had)
+    title != taker and wait.has_flock and has_had
   })
 }
 
