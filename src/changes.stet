@@ -16,7 +16,9 @@ pub type Change { pub readonly move: Move, pub readonly before: Layout, pub read
 // Returns none if the move would put something inside itself, or land on a file.
 pub fn Change.of(move: Move, before: Layout) -> Change? {
   claim (result is not none) == is_possible(move, before)
-  claim if result is some(change) { change.move == move and identical(change.before, before) }
+  claim if result is some(change) {
+    identical(change.move, move) and identical(change.before, before)
+  }
 
   if move is :single(rename)
       and (is_within(rename.from, rename.to) or is_within(rename.to, rename.from)) {

@@ -131,6 +131,19 @@ fn make_list<E>(
   just_before: fn() fails E | Refusal | io.Error,
   when_parked: fn(Move) fails E | Refusal | io.Error,
 ) {
+  // Each half is in the journal before it starts, and the slips count only once both are done.
+  claim before Parking.park(_, _, _, _) {
+    last store(_, saved) returned _ and saved.under_way == :parking(move)
+  }
+
+  claim before Parking.unpark(_, _, _, _) {
+    after Parking.park returned _ {
+      last store(_, saved) returned _ and saved.under_way is some(:placing(_))
+    }
+  }
+
+  claim before save(_, _) { Parking.unpark returned _ }
+
   (parking, guarded) = (Parking.of(move), after.names_to_guard())
   parking.check_free(project)
   store(project, Saved { ledger: before, under_way: :parking(move) })

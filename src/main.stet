@@ -4,9 +4,7 @@ import io
 import printf
 import ./holding
 import ./moving
-import ./names { Rename }
-import ./objections { Objections }
-import ./project { Refusal }
+import ./project
 import ./renaming
 import ./report { Report, failure_of }
 import ./settling
@@ -45,16 +43,6 @@ Options is cli.Cli { project as "-C --project FOLDER", command as "COMMAND" }
 const failed: u8 = 1
 const needs_attention: u8 = 3
 
-fn move(top: Path, from: Str, to: Str, is_swap: Bool, edit report: Report) {
-  opened = project.open(top)
-  var ledger = settling.recover(opened, edit report)
-  rename = Rename { from: opened.locate(from), to: opened.locate(to), is_swap }
-  settling.settle_all(opened, edit ledger, edit report)
-  moving.move(opened, ledger, :single(rename), edit report) catch Objections { all } {
-    fail Refusal { message: all[0].message }
-  }
-}
-
 // A relative path starts from the project's top, like any other.
 fn read_list(top: cli.File?, list: cli.FileOrDash) -> List<u8> {
   file = list.file() else return io.read_stdin()
@@ -72,8 +60,9 @@ fn run(options: Options, edit report: Report) -> u8 {
   top: Path = options.project?.path() else "."
   match options.command {
     :init => project.create(top)
-    :mv(from, to) => move(top, from, to, is_swap: false, edit report)
-    :swap(first, second) => move(top, first, second, is_swap: true, edit report)
+    :mv(from, to) => moving.move_by_path(project.open(top), from, to, is_swap: false, edit report)
+    :swap(first, second) =>
+      moving.move_by_path(project.open(top), first, second, is_swap: true, edit report)
     :rename(file, options_for_rename) => {
       // The list may be slow to arrive, so it's read before this takes its turn.
       list = read_list(options.project, file)

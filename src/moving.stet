@@ -8,8 +8,9 @@ import ./ledger { Ledger }
 import ./locks
 import ./looks { Look, Overtaken, look_again, look_at, look_at_parked }
 import ./names { Move, Name, Rename, carried, folder_of, is_within, last_of, path_of }
-import ./objections { Objection }
+import ./objections { Objection, Objections }
 import ./own_files
+import ./parking { Parking }
 import ./placeholders
 import ./project { Project, Refusal }
 import ./report { Report, failure_of }
@@ -24,11 +25,21 @@ const max_tries = 4
 
 pub const not_correctable = "which can't be corrected yet"
 
-// The slips that have become free should be applied first.
-pub fn move(project: Project, before: Ledger, move: Move, edit report: Report) {
+// Carries out `mv` or `swap`.
+pub fn move_by_path(project: Project, from: Str, to: Str, is_swap: Bool, edit report: Report) {
   // It never waits for a lock, apart from the turn at the project that it already has.
   claim before io.File.lock(_, wait, _) { wait == 0s }
 
+  var ledger = settling.recover(project, edit report)
+  rename = Rename { from: project.locate(from), to: project.locate(to), is_swap }
+  settling.settle_all(project, edit ledger, edit report)
+  move(project, ledger, :single(rename), edit report) catch Objections { all } {
+    fail Refusal { message: all[0].message }
+  }
+}
+
+// The slips that have become free should be applied first.
+pub fn move(project: Project, before: Ledger, move: Move, edit report: Report) {
   // Whichever try makes a move, it's the one that was asked for.
   claim before journal.make_move(_, _, made, _, _, _) { made.move == move }
 
@@ -70,6 +81,13 @@ fn try_move(
   // The locks are looked at again between the journal's save and the rename.
   claim before journal.rename(_, _) {
     after journal.store returned _ {
+      check_other_programs returned _ and (is_last or look_again returned _)
+    }
+  }
+
+  // So they are before a list parks anything, unless that's to take it back.
+  claim before Parking.park(_, _, side, _) {
+    side is :new_names or after journal.store returned _ {
       check_other_programs returned _ and (is_last or look_again returned _)
     }
   }
@@ -126,6 +144,10 @@ fn try_move(
 
 // The names have been checked, so this fails only if another program has been quicker.
 pub fn change_for(move: Move, found: Survey) -> Change {
+  claim if succeeds {
+    identical(result.move, move) and identical(result.before, found.layout)
+  }
+
   Change.of(move, found.layout) else fail Refusal { message: "a new name has just been taken" }
 }
 

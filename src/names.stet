@@ -182,7 +182,7 @@ pub spec fn carried(move: Move, name: [Text]) -> [Text] {
 
 // A name's own line decides, or else it goes wherever its folder does.
 spec fn listed(lines: Map<Name, Name>, name: [Text]) -> [Text] {
-  if lines.get(name) is some(other) { return other }
+  if lines.keys().find_where(key => key == name) is some(at) { return lines.values()[at] }
   last = name.last() else return name
   listed(lines, name[..name.size - 1]) + [last]
 }

@@ -14,6 +14,9 @@ import ./survey { survey }
 
 // Returns false if the list is refused.
 pub fn rename(project: Project, list: [u8], edit report: Report) -> Bool {
+  // It never waits for a lock, apart from the turn at the project that it already has.
+  claim before io.File.lock(_, wait, _) { wait == 0s }
+
   // A list that has a line at fault renames nothing.
   claim before moving.move(_, _, _, _) { last Verdict.is_refused returned false }
 

@@ -397,22 +397,38 @@ pub fn Pending.locked_names(self) -> List<OldName> {
     }
   }
 
-  claim every name in names_under_lock(@slips) {
-    name == @drawing or any kept in result { kept.name == name }
-  }
-
-  claim every kept in result { names_under_lock(@slips).has(kept.name) }
-
-  var left = Map<Name, Size>()
-  for slip in @slips {
-    if slip.locked_name is some(name) { left[name] = slip.number }
-    for name, since in copy left {
-      along = slip.move.carry_along(name)
-      left[along] = max(since, left.get(along) else since)
+  claim every name: Name {
+    if is_under_lock(@slips, name) and name != @drawing {
+      any kept in result { kept.name == name }
     }
   }
 
+  claim every kept in result { is_under_lock(@slips, kept.name) }
+
+  var left = Map<Name, Size>()
+  for index, slip in @slips {
+    invariant every name: Name { left.has(name) == is_under_lock(@slips[..index], name) }
+
+    if slip.locked_name is some(name) { left[name] = slip.number }
+    left = with_names_carried_along(left, slip.move)
+  }
+
   left.map((name, since) => OldName { name, since }).filter(kept => kept.name != @drawing)
+}
+
+// Each name that's added was given up when the one that it comes from was.
+fn with_names_carried_along(left: Map<Name, Size>, move: Move) -> Map<Name, Size> {
+  claim every name: Name {
+    result.has(name) == any had, _ in left { name == had or name == names.carried_along(move, had) }
+  }
+
+  var all = copy left
+  for name, since in left {
+    along = move.carry_along(name)
+    all[along] = max(since, all.get(along) else since)
+  }
+
+  all
 }
 
 // Returns the old names that these references of the drawing's use.
@@ -517,12 +533,13 @@ pub spec fn name_left_behind(pending: Pending, path: Str, layout: Layout) -> [Te
   if has_moved and not still_works { correction.original.down } else { none }
 }
 
-// Each name that a slip records as locked, and what that becomes with its folder at each move.
-spec fn names_under_lock(slips: [Slip]) -> List<Name> {
-  last = slips.last() else return []
-  earlier = names_under_lock(slips[..slips.size - 1])
-  had = if last.locked_name is some(name) { earlier + [name] } else { earlier }
-  had + had.map(name => names.carried_along(last.move, name))
+// Whether a slip records the name as locked, or it's what such a name became with its folder.
+spec fn is_under_lock(slips: [Slip], name: Name) -> Bool {
+  last = slips.last() else return false
+  any had: Name {
+    (last.locked_name == had or is_under_lock(slips[..slips.size - 1], had))
+      and (name == had or name == names.carried_along(last.move, had))
+  }
 }
 
 // Whether the slips are up to date with the references that were saved at the last of them.
