@@ -53,9 +53,9 @@ pub fn hold(top: Path, drawing: Str, holder: Str, command: [Text], edit report: 
 }
 
 fn begin(project: Project, argument: Str, holder: Str, edit report: Report) -> Session {
+  var ledger = settling.recover(project, edit report)
   drawing = project.locate(argument)
   path = path_of(drawing)
-  var ledger = settling.recover(project, edit report)
   found = survey(project, ledger)
   if not found.drawings.has(drawing) { fail Refusal { message: "there's no drawing {path}" } }
 

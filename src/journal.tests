@@ -6,8 +6,8 @@ import server/scenarios {
   write_file,
 }
 import ./scenes {
-  all_paths, drawing, expect_settled, finish, path_with_title, run_list, start_editing, title_at,
-  with_project,
+  all_paths, drawing, expect_settled, finish, path_with_title, run_list, start_editing, start_flock,
+  title_at, with_project,
 }
 
 // `homes` are where the grid and the two plans end up.
@@ -153,6 +153,7 @@ test "a killed list that the disk won't let finish is taken back" with scenarios
       sim.pause_at_file_operation(operation, 5s, () => run_list(list), caller => sim.kill(caller))
     if killed is none {
       expect first.exit_code == 1
+        and first.stderr.starts_with("slips: the list has been taken back\n")
     } else {
       expect run_command("apply").exit_code == 0
     }
@@ -160,6 +161,50 @@ test "a killed list that the disk won't let finish is taken back" with scenarios
     expect not is_whole(:cycle)
     expect_settled()
   })
+}
+
+test "a hold can begin with a killed list, under a name that the list has yet to give"
+    with scenarios {
+  set_time_limit(120s)
+  operation = each(1..=last_operation)
+  with_project(() => {
+    _ = start_flock("plans/west.dxf")
+    write_file("spare/new.dxf", drawing("new"))
+    _ = sim.pause_at_file_operation(
+      operation,
+      5s,
+      () => run_list("plans>floors;spare>plans"),
+      caller => sim.kill(caller),
+    )
+    held = run_command("edit plans/new.dxf editor")
+    expect held.stderr
+      == if title_at("plans/new.dxf") == "new" {
+        ""
+      } else {
+        "slips: there's no drawing plans/new.dxf\n"
+      }
+
+    expect run_command("status").exit_code == 0
+  })
+}
+
+test "a killed list waits for a folder that has been moved by other means" with scenarios {
+  set_time_limit(120s)
+  operation = each(1..=last_operation)
+  with_project(() => {
+    _ = kill_at(operation, :cycle)
+    if not all_paths().any(path => path.starts_with("plans/.slips-parked")) { return }
+    rename_by_hand("plans", "aside")
+    expect run_command("apply").stderr.contains("the folder plans has gone")
+    rename_by_hand("aside", "plans")
+    said = run_command("apply").stdout
+    expect said.starts_with(if is_whole(:cycle) { finished } else { taken_back })
+    expect_settled()
+  })
+}
+
+fn rename_by_hand(from: Path, to: Path) {
+  main_host().run_function(() => io.rename(from, to) catch e { panic("{e}") })
 }
 
 test "a list and another command at the same time act as if one came after the other"

@@ -88,7 +88,10 @@ fn Verdict.add_line(edit self, project: Project, found: Survey, number: Size, li
   }
 
   check_not_reserved(from)
-  check_movable(project, found, from, from)
+  check_movable(project, found, from, from) catch io.Error { reason: :invalid, .. } {
+    fail Refusal { message: "there's no {paths[0]}" }
+  }
+
   if @lines.has(from) { fail Refusal { message: "{path_of(from)} is listed twice" } }
   @lines[from] = Line { number, new_path: paths[1] }
 }

@@ -63,3 +63,7 @@ test "a new name that no disk allows is a fault of its line" {
   name = each("x".repeat(256), "a\u{0}b")
   expect verdict_on("a>{name}") == "line 1: {name} isn't a name that this disk allows"
 }
+
+test "so is such an old name" {
+  expect verdict_on("{each("x".repeat(256), "a\u{0}b")}>c").starts_with("line 1: ")
+}

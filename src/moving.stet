@@ -128,6 +128,10 @@ fn try_move(
     }
 
     if not is_made {
+      if move is :list(_) and e is Refusal(_) | io.Error(_) {
+        report.warnings.push("the list has been taken back")
+      }
+
       tidy(project, journal.recover(project, edit report), edit report)
       fail e
     }

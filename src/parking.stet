@@ -84,7 +84,10 @@ pub fn Parking.unpark(self, project: Project, side: Side, just_after: fn(Name) f
       if not project.folder.exists(path_of(spot)) {
         // If its folder has been moved by other means, it may still be parked there.
         folder = path_of(folder_of(spot))
-        if not project.folder.exists(folder) { fail project.folder.error(folder, :missing) }
+        if not project.folder.exists(folder) {
+          fail Refusal { message: "the folder {folder} has gone" }
+        }
+
         continue
       }
 

@@ -90,10 +90,13 @@ pub fn place(project: Project, name: Name, kind: Kind) {
   }
 }
 
-// Keeps those of the names that a rename to or from `changed` may just have opened.
+// Keeps those of the names that a rename to or from `changed` may just have opened. A failure
+// mustn't stop a list halfway, and tidying will try again and warn.
 pub fn guard(project: Project, kept: [Name], changed: Name) {
   for name in kept {
-    if is_within(name, changed) { block(project, name) }
+    if is_within(name, changed) {
+      block(project, name) catch io.Error(_) {}
+    }
   }
 }
 

@@ -134,6 +134,16 @@ test "so it does if the drawing stays behind, and it can't arrive at a file that
   })
 }
 
+test "a name that can't be kept is a warning, and doesn't stop the list" with scenarios {
+  with_project(() => {
+    _ = start_flock("plans/west.dxf")
+    main_host().run_function(() => file_details.chmod("data", 0o555) catch e { panic("{e}") })
+    result = run_list("plans>floors;data>plans")
+    expect result.exit_code == 3 and result.stderr.contains("can't tidy up")
+    expect title_at("floors/west.dxf") == "west"
+  })
+}
+
 test "a preview reckons with a killed holder's work and slips, and doesn't report them"
     with scenarios {
   with_project(() => {
