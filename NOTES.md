@@ -49,5 +49,5 @@
 - A line with the same name twice keeps that name, even if its folder is renamed. Some folder then has to take the old one's name.
 - A line at fault gets one reason. Its old name still counts as given up, so the line that takes that name isn't blamed too. A name that's kept, or that a plain lock needs, is blamed on the line that takes it.
 - A list that's interrupted before it has begun to give out new names is taken back, and otherwise it's finished, unless the disk refuses. It's unfinished until the free drawings have been corrected.
-- While something is in the way of an unfinished list, every command that changes anything says what, and exits with 1. A holder's work then stays in its working copy until `slips apply`.
-- A preview gives the warnings that the list itself would, and then exits with 3. It can't foresee that the disk will refuse a rename or a correction.
+- While something is in the way of an unfinished list, or a folder that it needs has gone, every command that changes anything says what, and exits with 1. A holder's work then stays in its working copy until `slips apply`.
+- A preview gives the warnings that the list itself would, and then exits with 3. It can't foresee that the disk will refuse a rename or a correction, and drawings that are hard links to one file may come in another order.
