@@ -1,7 +1,7 @@
 # Notes
 
 ## Open questions about the spec
-- **Where does a relative LIST start when `-C` is given?** It starts from the project's top, as every other path does, so `slips -C tower rename ../list.txt` reads a list beside the project. The alternative is the folder that the command was typed in.
+- **Should `cp` first apply the slips that have become free?** It does, as `mv` does, and says so above its own lines. So a killed holder's work goes into the drawing, and is then copied with it. The alternative is to leave every other file alone, and copy the drawing without that work.
 
 ## Rules that must always hold
 1. Once its slips are applied, every reference reaches the drawing that it originally meant, through any mix of lists, moves and swaps.
@@ -14,6 +14,9 @@
 8. A corrected reference reaches its file when it's read as its drawing's header says, within the limits on letters and code pages below.
 9. A list takes effect whole or not at all, and loses no file, even if it's killed or the power fails.
 10. A preview changes nothing, and refuses the lists that the real run would.
+11. A copy replaces no file, and appears whole or not at all, even if the command is killed or the power fails.
+12. A copy differs from its original in nothing but references, and each of those reaches the file that the original's means.
+13. Copying never waits for a holder.
 
 ## Other rules
 - A drawing is text DXF. Any other file, such as a DWG or a picture, can be renamed and referred to, but references inside it aren't seen.
@@ -23,7 +26,7 @@
 - A drawing is locked if a program has an flock on it. It also counts if a program has it open for writing, where Linux can tell. Other kinds of lock file aren't known.
 - A locked drawing gets a slip for every move, since it may have references that aren't saved yet. So does one that can't be read, such as binary DXF, until it's mended or removed. A reference that it then has is taken to have been there at the first such slip, unless it only reaches a file by later names. If it could mean two files, there's a warning.
 - The slips beside a drawing are copies of the ledger in .slips. Editing or deleting one changes nothing.
-- `mv`, `swap` and `rename` also apply any slips that have become free, even if they're then refused, and `edit` those of its own drawing. `status` changes nothing.
+- `mv`, `swap`, `rename` and `cp` also apply any slips that have become free, even if they're then refused, and `edit` those of its own drawing. `status` changes nothing.
 - A hold lasts until the editor and the programs that it started have ended, apart from any that close the files they inherit. SIGTERM and SIGHUP are passed to the editor, and it gets SIGHUP if `slips edit` is killed.
 - A holder's work is set aside as held-N.NAME.unmerged, with a warning, if it isn't a whole drawing, or if something that ignores locks has changed or removed the drawing.
 - A working copy stays in its folder when the drawing moves out, and deleting that folder deletes it. Whoever applies the slips is warned.
@@ -45,9 +48,15 @@
 - A drawing that's moved or removed by other means loses its slips, with a warning.
 - After a crash, the files' inodes tell whether a move was made. If other programs replace the files at both its names before the next command, that can be misjudged.
 - A list is one move, with one slip number, and what these notes say of a move holds for it. Only its outcome is judged, so a folder may trade places with one inside it.
+- With `-C`, a relative LIST starts from the project's top, as every other path does.
 - In a list, a line of only spaces and tabs is blank. Elsewhere spaces are part of a name. A new name is followed through symbolic links as they'll stand afterward.
 - A line with the same name twice keeps that name, even if its folder is renamed. Some folder then has to take the old one's name.
 - A line at fault gets one reason. Its old name still counts as given up, so the line that takes that name isn't blamed too. A name that's kept, or that a plain lock needs, is blamed on the line that takes it.
 - A list that's interrupted before it has begun to give out new names is taken back, and otherwise it's finished, unless the disk refuses. It's unfinished until the free drawings have been corrected.
 - While something is in the way of an unfinished list, or a folder that it needs has gone, every command that changes anything says what, and exits with 1. A holder's work then stays in its working copy until `slips apply`.
 - A preview gives the warnings that the list itself would, and then exits with 3. It can't foresee that the disk will refuse a rename or a correction, and drawings that are hard links to one file may come in another order.
+- A copy of a drawing that has slips gets their corrections at once, and no slips of its own. If one of its references could mean two files, there's a warning.
+- A copy is a new drawing, so it can't take a kept name, the name of a missing drawing that has slips, or one that a program with a plain lock may save under.
+- A copy is refused, as a rename is, if it can't hold a reference's new path, or if that would break a reference that goes through a symbolic link. FROM can't be a link itself.
+- A copy gets its original's group and ACL too, and its owner if root makes it. If the user can't give it that group or ACL, its permissions are narrowed.
+- A `cp` that's killed may leave a hidden file in TO's folder, until the next command that changes anything. If the disk fails once the copy has its name, the copy stays, with a warning.
