@@ -2,6 +2,7 @@
 import cli
 import io
 import printf
+import ./copying
 import ./holding
 import ./moving
 import ./project
@@ -20,6 +21,7 @@ type Action =
   | init                             // make the folder a project
   | mv(from: Text, to: Text)         // rename a drawing, another file or a folder
   | swap(first: Text, second: Text)  // exchange two names
+  | cp(from: Text, to: Text)         // copy a drawing, and keep its references working
   // rename a whole set from lines of OLD, a tab and NEW (- is standard input)
   | rename(list: cli.FileOrDash, Renaming)
   // lock a drawing, run an editor on it, and then apply its slips
@@ -63,6 +65,7 @@ fn run(options: Options, edit report: Report) -> u8 {
     :mv(from, to) => moving.move_by_path(project.open(top), from, to, is_swap: false, edit report)
     :swap(first, second) =>
       moving.move_by_path(project.open(top), first, second, is_swap: true, edit report)
+    :cp(from, to) => copying.copy_by_path(project.open(top), from, to, edit report)
     :rename(file, options_for_rename) => {
       // The list may be slow to arrive, so it's read before this takes its turn.
       list = read_list(options.project, file)

@@ -176,7 +176,7 @@ fn follow_up(project: Project, change: Change, edit report: Report) {
   journal.finish_list(project, edit ledger)
 }
 
-fn check_names(project: Project, found: Survey, ledger: Ledger, move: Rename) {
+pub fn check_names(project: Project, found: Survey, ledger: Ledger, move: Rename) {
   (from, to) = (path_of(move.from), path_of(move.to))
   check_not_reserved(move.from)
   check_not_reserved(move.to)

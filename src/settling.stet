@@ -196,7 +196,14 @@ pub fn new_version(
   }
 }
 
-fn corrected(contents: [u8], pending: Pending, layout: Layout, edit report: Report) -> List<u8> {
+// Returns the contents with their paths read from where they were edited, and written for where
+// the drawing is.
+pub fn corrected(
+  contents: [u8],
+  pending: Pending,
+  layout: Layout,
+  edit report: Report,
+) -> List<u8> {
   // Each of the drawing's references gets the path that its correction gives, or else stays.
   claim before dxf.with_fixes(original, new_paths) {
     original == contents and every path in dxf.references(contents) {

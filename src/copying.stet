@@ -1,0 +1,56 @@
+// Copies a drawing. The copy's references were written in the original's folder, so they're
+// corrected just as those of a working copy are when its drawing has moved away.
+import file_details
+import ./dxf
+import ./moving
+import ./names { Name, Rename, folder_of, path_of }
+import ./own_files
+import ./project { Project, Refusal }
+import ./report { Report, failure_of }
+import ./settling
+import ./slips { Pending }
+import ./survey { Survey, survey }
+
+// Carries out `cp`.
+pub fn copy_by_path(project: Project, from_path: Str, to_path: Str, edit report: Report) {
+  var ledger = settling.recover(project, edit report)
+  (from, to) = (project.locate(from_path), project.locate(to_path))
+  settling.settle_all(project, edit ledger, edit report)
+  found = survey(project, ledger)
+  moving.check_names(project, found, ledger, Rename { from, to })
+  check_is_drawing(found, from)
+
+  file = project.folder.open(path_of(from))
+  contents = file.read_all()
+  _ = dxf.references(contents) catch problem {
+    fail Refusal { message: "{path_of(from)}: {problem.message}" }
+  }
+
+  duplicate = Pending { drawing: to, edited_at: from }
+  var told = Report { lines: ["copied {path_of(from)} to {path_of(to)}"] }
+  version = settling.corrected(contents, duplicate, found.layout, edit told)
+  put_in_place(project, from, to, version)
+
+  // From here on the copy is made, so a failure mustn't look like a refusal.
+  report.lines.append(told.lines)
+  report.warnings.append(told.warnings)
+  if failure_of(() => project.folder.sync(path_of(folder_of(to)))) is some(reason) {
+    report.warnings.push("the copy is made, but a power cut could still undo it: {reason}")
+  }
+}
+
+fn check_is_drawing(found: Survey, name: Name) {
+  if found.drawings.has(name) { return }
+  what = if found.folders.has(name) { "is a folder" } else { "doesn't end in .dxf" }
+  fail Refusal { message: "{path_of(name)} {what}, and only a drawing can be copied" }
+}
+
+// Writes the copy under a hidden name, with the original's permissions, and then gives it its own.
+fn put_in_place(project: Project, from: Name, to: Name, contents: [u8]) {
+  staged = path_of(own_files.staged(to, 0))
+  project.folder.stage(path_of(from), contents, at: staged)
+  project.folder.rename_new(staged, path_of(to), durable: false) catch e {
+    project.folder.remove(staged)
+    fail e
+  }
+}

@@ -1,0 +1,115 @@
+import file_details
+import server/scenarios { main_host, read_file, read_file_bytes, run_command, write_file }
+import ./scenes { all_paths, drawing, expect_settled, header, prints, refuses, with_project }
+
+test "a copy's references reach the original's files, and others go on referring to the original"
+    with scenarios {
+  with_project(() => {
+    expect run_command("cp plans/east.dxf plans/north.dxf")
+      == prints(["copied plans/east.dxf to plans/north.dxf"])
+    expect read_file("plans/north.dxf") == drawing("east", ["../grid.dxf"])
+    expect run_command("cp plans/west.dxf option.dxf") == prints([
+      "copied plans/west.dxf to option.dxf",
+      "  ../grid.dxf -> grid.dxf",
+      "  east.dxf -> plans/east.dxf",
+    ])
+    expect read_file("option.dxf") == drawing("west", ["grid.dxf", "plans/east.dxf"])
+    expect read_file("plans/west.dxf") == drawing("west", ["../grid.dxf", "east.dxf"])
+    expect read_file("sheet.dxf") == drawing("sheet", ["plans/east.dxf"])
+
+    // No slip number has been used, and the copy is corrected like any other drawing.
+    expect run_command("mv grid.dxf axes.dxf").stdout.contains("applied slip 1 to option.dxf\n")
+    expect read_file("option.dxf") == drawing("west", ["axes.dxf", "plans/east.dxf"])
+  })
+}
+
+test "a drawing's reference to itself reaches the original" with scenarios {
+  (to, path) = each(("twin.dxf", "own.dxf"), ("plans/own.dxf", "../own.dxf"))
+  with_project(() => {
+    write_file("own.dxf", drawing("own", ["own.dxf"]))
+    expect run_command("cp own.dxf {to}").exit_code == 0
+    expect read_file(to) == drawing("own", [path])
+  })
+}
+
+const odd_paths: List<Text> = [
+  "./east.dxf",
+  `..\grid.dxf`,
+  "lost.dxf",
+  "lost/../east.dxf",
+  "old/../../grid.dxf",
+  "../../out.dxf",
+  "/library/north.dxf",
+  `C:\north.dxf`,
+  "Küche.dxf",
+  `K\U+00FCche.dxf`,
+  "east.dxf",
+  "east.dxf",
+]
+
+test "a copy has the bytes and the lines that a move to its name would give" with scenarios {
+  to = each("plans/b.dxf", "b.DXF", "floors/b.dxf", "plans/old/b.dxf")
+  (version, ending) = (each("AC1015", "AC1032"), each("\n", "\r\n"))
+  text = header(version, "") + drawing("a", odd_paths.map(path => path[..])) + "and more"
+  outcomes = ["cp", "mv"].map(verb => {
+    var outcome: (List<Text>, List<u8>?) = ([], none)
+    with_project(() => {
+      for file in ["floors/note.txt", "plans/old/note.txt"] { write_file(file, "") }
+      write_file("plans/a.dxf", text.replace("\n", ending))
+      result = run_command("{verb} plans/a.dxf {to}")
+      expect result.exit_code == 0
+      fixes = result.stdout.lines().filter(line => line.starts_with("  "))
+      outcome = (fixes.map(line => copy line), read_file_bytes(to))
+    })
+
+    outcome
+  })
+
+  expect outcomes[0] == outcomes[1]
+}
+
+fn set_mode(path: Path, mode: Int) {
+  main_host().run_function(() => file_details.chmod(path, mode) catch e { panic("{e}") })
+}
+
+fn mode_of(path: Path) -> Int? {
+  main_host().run_function(() => {
+    (file_details.metadata(path, follow: false) catch e { panic("{e}") })?.mode
+  })
+}
+
+test "a copy has its original's permissions" with scenarios {
+  mode = each(0o600, 0o444, 0o666, 0o750)
+  with_project(() => {
+    set_mode("sheet.dxf", mode)
+    expect run_command("cp sheet.dxf plans/sheet.dxf").exit_code == 0
+    expect mode_of("plans/sheet.dxf") == mode
+  })
+}
+
+table Mistake   | arguments: Str            | message: Str {
+  missing       | "lost.dxf new.dxf"        | "there's no lost.dxf"
+  folder        | "plans new.dxf"           | "plans is a folder, and only a drawing can be copied"
+  other_file    | "notes.txt new.txt"       | "notes.txt doesn't end in .dxf, and only a drawing can be copied"
+  torn          | "torn.dxf new.dxf"        | "torn.dxf: it's incomplete: there's no EOF record"
+  binary        | "binary.dxf new.dxf"      | "binary.dxf: it's binary DXF, and only text DXF can be read"
+  hidden_source | ".old.dxf new.dxf"        | "hidden files and folders aren't part of the project"
+  taken         | "grid.dxf sheet.dxf"      | "sheet.dxf already exists"
+  itself        | "grid.dxf grid.dxf"       | "grid.dxf and grid.dxf are the same, or one is inside the other"
+  ending        | "grid.dxf grid.dwg"       | "a rename can't add or drop the ending .dxf, which marks a drawing"
+  hidden        | "grid.dxf plans/.new.dxf" | "hidden files and folders aren't part of the project"
+  outside       | "grid.dxf ../grid.dxf"    | "../grid.dxf can't be reached inside the project"
+  no_folder     | "grid.dxf old/grid.dxf"   | "there's no folder old"
+}
+
+test "a copy that's refused changes nothing" with scenarios {
+  mistake = each(Mistake.all)
+  with_project(() => {
+    for file in ["notes.txt", ".old.dxf"] { write_file(file, drawing("other")) }
+    write_file("torn.dxf", "0\nBLOCK\n")
+    write_file("binary.dxf", "AutoCAD Binary DXF")
+    before = all_paths().map(path => (path, read_file(path)))
+    expect run_command("cp {mistake.arguments}") == refuses(mistake.message)
+    expect all_paths().map(path => (path, read_file(path))) == before
+  })
+}
