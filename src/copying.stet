@@ -1,15 +1,15 @@
 // Copies a drawing. The copy's references were written in the original's folder, so they're
 // corrected just as those of a working copy are when its drawing has moved away.
-import file_details
 import ./dxf
 import ./moving
 import ./names { Name, Rename, folder_of, path_of }
+import ./objections
 import ./own_files
 import ./project { Project, Refusal }
 import ./report { Report, failure_of }
 import ./settling
-import ./slips { Pending }
-import ./survey { Survey, survey }
+import ./slips { Pending, References }
+import ./survey { Survey, read_links, survey }
 
 // Carries out `cp`.
 pub fn copy_by_path(project: Project, from_path: Str, to_path: Str, edit report: Report) {
@@ -20,13 +20,22 @@ pub fn copy_by_path(project: Project, from_path: Str, to_path: Str, edit report:
   moving.check_names(project, found, ledger, Rename { from, to })
   check_is_drawing(found, from)
 
-  file = project.folder.open(path_of(from))
-  contents = file.read_all()
-  _ = dxf.references(contents) catch problem {
+  contents = project.folder.read(path_of(from))
+  paths = dxf.references(contents) catch problem {
     fail Refusal { message: "{path_of(from)}: {problem.message}" }
   }
 
-  duplicate = Pending { drawing: to, edited_at: from }
+  original = Pending { drawing: from, edited_at: from }
+  duplicate = Pending { ..original, drawing: to }
+  saved = References { paths, encoding: dxf.encoding_of(contents) }
+  objections.check_copied_references(
+    read_links(project, found),
+    original,
+    duplicate,
+    saved,
+    found.layout,
+  )
+
   var told = Report { lines: ["copied {path_of(from)} to {path_of(to)}"] }
   version = settling.corrected(contents, duplicate, found.layout, edit told)
   put_in_place(project, from, to, version)

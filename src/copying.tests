@@ -99,6 +99,7 @@ table Mistake   | arguments: Str            | message: Str {
   ending        | "grid.dxf grid.dwg"       | "a rename can't add or drop the ending .dxf, which marks a drawing"
   hidden        | "grid.dxf plans/.new.dxf" | "hidden files and folders aren't part of the project"
   outside       | "grid.dxf ../grid.dxf"    | "../grid.dxf can't be reached inside the project"
+  unspellable   | `'a\b/plan.dxf' new.dxf`  | `a\b/plan.dxf refers to logo.png, and can't hold its new path`
   no_folder     | "grid.dxf old/grid.dxf"   | "there's no folder old"
 }
 
@@ -106,6 +107,7 @@ test "a copy that's refused changes nothing" with scenarios {
   mistake = each(Mistake.all)
   with_project(() => {
     for file in ["notes.txt", ".old.dxf"] { write_file(file, drawing("other")) }
+    write_file(`a\b/plan.dxf`, drawing("plan", ["logo.png"]))
     write_file("torn.dxf", "0\nBLOCK\n")
     write_file("binary.dxf", "AutoCAD Binary DXF")
     before = all_paths().map(path => (path, read_file(path)))

@@ -3,7 +3,7 @@ import io
 import system
 import server/scenarios { main_host, read_file, run_command, write_file }
 import ./names { Rename, name_of }
-import ./scenes { drawing, path_with_title, with_project }
+import ./scenes { drawing, path_with_title, refuses, with_project }
 
 // Whether a move breaks a reference to `place`, if plans/link holds `path`.
 fn breaks(path: Text, place: Str, from: Str, to: Str) -> Bool {
@@ -37,8 +37,9 @@ test "a link may move wherever its path still works" {
 test "a loop of links is broken already" { expect not breaks("link", "plans/link", "plans", "x") }
 
 // Returns the title that the cover's reference reaches, as Linux follows it.
-fn reached_on_disk() -> Text {
-  cover = path_with_title("cover")
+fn reached_on_disk() -> Text { reached_from(path_with_title("cover")) }
+
+fn reached_from(cover: Str) -> Text {
   path = (read_file(cover) else panic("it was just found")).lines()[5]
   main_host().run_function(() => {
     text = io.read_text(system.any_path("./{cover.trim_suffix("cover.dxf")}{path}")) catch e {
@@ -70,25 +71,28 @@ const moves: List<Text> = [
   "mv cover.dxf spare/cover.dxf",
 ]
 
+fn add_cover_and_links(path: Str) {
+  for file in ["plans/old/note.txt", "spare/note.txt"] { write_file(file, "") }
+  write_file("east.dxf", drawing("other"))
+  write_file("cover.dxf", drawing("cover", [path]))
+  main_host()
+    .run_function(
+      () => {
+        file_details.make_symlink("plans", "near")
+        file_details.make_symlink("plans/old", "deep")
+        file_details.make_symlink("spare/../plans", "round")
+      } catch e {
+        panic("{e}")
+      }
+    )
+}
+
 test "a move is refused, or Linux follows each reference to the same drawing as before"
     with scenarios {
   set_time_limit(120s)
   (path, move) = (each(plain_paths + linked_paths), each(moves))
   with_project(() => {
-    for file in ["plans/old/note.txt", "spare/note.txt"] { write_file(file, "") }
-    write_file("east.dxf", drawing("other"))
-    write_file("cover.dxf", drawing("cover", [path]))
-    main_host()
-      .run_function(
-        () => {
-          file_details.make_symlink("plans", "near")
-          file_details.make_symlink("plans/old", "deep")
-          file_details.make_symlink("spare/../plans", "round")
-        } catch e {
-          panic("{e}")
-        }
-      )
-
+    add_cover_and_links(path)
     expect reached_on_disk() == "east"
     result = run_command(move)
     if result.exit_code != 0 {
@@ -97,5 +101,24 @@ test "a move is refused, or Linux follows each reference to the same drawing as 
     }
 
     expect reached_on_disk() == "east"
+  })
+}
+
+test "a copy is refused, or Linux follows its reference to the same drawing as the original's"
+    with scenarios {
+  (path, folder) = (each(plain_paths + linked_paths), each("spare", "plans", "plans/old", "deep"))
+  with_project(() => {
+    add_cover_and_links(path)
+    result = run_command("cp cover.dxf {folder}/cover.dxf")
+    real_name = "{folder.replace("deep", "plans/old")}/cover.dxf"
+
+    // Only these go up from a link, to somewhere other than the link's own folder.
+    if path is "deep/../east.dxf" | "deep/../../plans/east.dxf" {
+      expect result
+        == refuses("cover.dxf reaches {path} through a symbolic link, which this would break")
+      expect read_file(real_name) is none
+    } else {
+      expect result.exit_code == 0 and reached_from(real_name) == "east"
+    }
   })
 }

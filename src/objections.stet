@@ -1,11 +1,11 @@
 // The harm that a move would do to references, kept names and plain locks. All of it is found, so
-// that a list can be told of each line that's at fault.
+// that a list can be told of each line that's at fault. A copy is refused for the same harm.
 import ./changes { Change, Layout }
 import ./ledger { Ledger }
 import ./links { Links, Trail }
 import ./locks
 import ./names { Move, Name, folder_of, path_of }
-import ./project { Project }
+import ./project { Project, Refusal }
 import ./slips { Pending, References }
 
 // `causes` are the things whose renaming may be to blame, by their old names, likeliest first.
@@ -34,7 +34,7 @@ pub fn for_spelling(
       if correction.path is not none { continue }
       drawing = change.move.carry_back(entry.pending.drawing)
       found.push(Objection {
-        message: "{path_of(drawing)} refers to {path}, and can't hold its new path",
+        message: cannot_hold(drawing, path),
         causes: [change.move.carry_back(correction.target.down), drawing],
       })
     }
@@ -109,12 +109,34 @@ pub fn for_links(
     end = links.carry(trail.end, change.move)
     if trail_of(moved_links, after, path, saved, change.after)?.end == end { continue }
     found.push(Objection {
-      message: "{path_of(pending.drawing)} reaches {path} through a symbolic link, which this would break",
+      message: breaks_link(pending.drawing, path),
       causes: trail.passed.reversed() + [pending.drawing],
     })
   }
 
   found
+}
+
+// Each of a copy's references needs a path that ends at the same file as the original's.
+pub fn check_copied_references(
+  links: Links,
+  original: Pending,
+  duplicate: Pending,
+  saved: References,
+  layout: Layout,
+) {
+  for path in Set.of(saved.paths) {
+    correction = duplicate.correct_saved(path, saved, layout) else continue
+    if correction.path is none {
+      fail Refusal { message: cannot_hold(original.drawing, path) }
+    }
+
+    if links.paths.is_empty() { continue }
+    trail = trail_of(links, original, path, saved, layout) else continue
+    if trail.hops > 0 and trail_of(links, duplicate, path, saved, layout)?.end != trail.end {
+      fail Refusal { message: breaks_link(original.drawing, path) }
+    }
+  }
 }
 
 fn trail_of(
@@ -128,4 +150,12 @@ fn trail_of(
     folder_of(pending.drawing),
     try (try pending.correct_saved(path, saved, layout)).path,
   )
+}
+
+fn cannot_hold(drawing: Name, path: Str) -> Text {
+  "{path_of(drawing)} refers to {path}, and can't hold its new path"
+}
+
+fn breaks_link(drawing: Name, path: Str) -> Text {
+  "{path_of(drawing)} reaches {path} through a symbolic link, which this would break"
 }
