@@ -1,6 +1,7 @@
 // Copies a drawing. The copy's references were written in the original's folder, so they're
 // corrected just as those of a working copy are when its drawing has moved away.
 import ./dxf
+import ./ledger { Ledger }
 import ./moving
 import ./names { Name, Rename, folder_of, path_of }
 import ./objections
@@ -10,6 +11,7 @@ import ./report { Report, failure_of }
 import ./settling
 import ./slips { Pending, References }
 import ./survey { Survey, read_links, survey }
+import ./working_copy
 
 // Carries out `cp`.
 pub fn copy_by_path(project: Project, from_path: Str, to_path: Str, edit report: Report) {
@@ -25,7 +27,7 @@ pub fn copy_by_path(project: Project, from_path: Str, to_path: Str, edit report:
     fail Refusal { message: "{path_of(from)}: {problem.message}" }
   }
 
-  original = Pending { drawing: from, edited_at: from }
+  original = slips_for(ledger, from, contents, paths)
   duplicate = Pending { ..original, drawing: to }
   saved = References { paths, encoding: dxf.encoding_of(contents) }
   objections.check_copied_references(
@@ -52,6 +54,21 @@ fn check_is_drawing(found: Survey, name: Name) {
   if found.drawings.has(name) { return }
   what = if found.folders.has(name) { "is a folder" } else { "doesn't end in .dxf" }
   fail Refusal { message: "{path_of(name)} {what}, and only a drawing can be copied" }
+}
+
+// Returns the slips that a drawing's own file awaits, given its contents and their paths.
+fn slips_for(ledger: Ledger, drawing: Name, contents: [u8], paths: List<Text>) -> Pending {
+  entry = ledger.entry_for(drawing) else return Pending { drawing, edited_at: drawing }
+  var pending = entry.pending.in_place()
+
+  // A hold's slips saw its working copy, whose changes cast no doubt on a file that has had none.
+  if entry.hold is some(hold) and hold.digest == working_copy.digest(contents) {
+    for index, edit slip in pending.slips {
+      slip.first_seen = if index == 0 { paths } else { [] }
+    }
+  }
+
+  pending
 }
 
 // Writes the copy under a hidden name, with the original's permissions, and then gives it its own.

@@ -1,6 +1,9 @@
 import file_details
-import server/scenarios { main_host, read_file, read_file_bytes, run_command, write_file }
-import ./scenes { all_paths, drawing, expect_settled, header, prints, refuses, with_project }
+import server/scenarios { main_host, read_file, read_file_bytes, run_command, wait, write_file }
+import ./scenes {
+  all_paths, drawing, finish, header, prints, refuses, run_list, save_in_place, start_editing,
+  start_flock, with_project,
+}
 
 test "a copy's references reach the original's files, and others go on referring to the original"
     with scenarios {
@@ -113,5 +116,87 @@ test "a copy that's refused changes nothing" with scenarios {
     before = all_paths().map(path => (path, read_file(path)))
     expect run_command("cp {mistake.arguments}") == refuses(mistake.message)
     expect all_paths().map(path => (path, read_file(path))) == before
+  })
+}
+
+test "a copy of a held drawing is without its holder's work, and is free" with scenarios {
+  with_project(() => {
+    ann = start_editing("sheet.dxf", "add=grid.dxf save wait")
+    expect run_command("cp sheet.dxf plans/sheet.dxf")
+      == prints(["copied sheet.dxf to plans/sheet.dxf", "  plans/east.dxf -> east.dxf"])
+    expect ann.exit_code() is none
+    expect run_command("edit plans/sheet.dxf editor") == prints([])
+    expect finish(ann) == prints([])
+    expect read_file("plans/sheet.dxf") == drawing("sheet", ["east.dxf"])
+    expect read_file("sheet.dxf") == drawing("sheet", ["plans/east.dxf", "grid.dxf"])
+  })
+}
+
+test "a copy gets the corrections that its original still awaits" with scenarios {
+  is_plain = each(false, true)
+  with_project(() => {
+    _ = if is_plain {
+      start_flock("plans/west.dxf")
+    } else {
+      start_editing("plans/west.dxf", "stay")
+    }
+
+    expect run_command("swap grid.dxf plans/east.dxf").exit_code == 0
+    expect run_list("plans>floors;plans/west.dxf>data/west.dxf").exit_code == 0
+    status = run_command("status")
+    expect run_command("cp data/west.dxf option.dxf") == prints([
+      "copied data/west.dxf to option.dxf",
+      "  ../grid.dxf -> floors/east.dxf",
+      "  east.dxf -> grid.dxf",
+    ])
+    expect read_file("option.dxf") == drawing("west", ["floors/east.dxf", "grid.dxf"])
+    expect read_file("data/west.dxf") == drawing("west", ["../grid.dxf", "east.dxf"])
+    expect run_command("status") == status
+  })
+}
+
+test "what a holder has done in its working copy casts no doubt on a copy" with scenarios {
+  with_project(() => {
+    _ = start_editing("plans/west.dxf", "stay")
+    write_file("plans/.held-1.west.dxf", drawing("west", ["east.dxf", "../grid.dxf"]))
+    expect run_command("swap grid.dxf plans/east.dxf").exit_code == 0
+    expect run_command("cp plans/west.dxf plans/north.dxf") == prints([
+      "copied plans/west.dxf to plans/north.dxf",
+      "  ../grid.dxf -> east.dxf",
+      "  east.dxf -> ../grid.dxf",
+    ])
+  })
+}
+
+test "a copy comes with a warning if a reference that was saved in place could mean two drawings"
+    with scenarios {
+  with_project(() => {
+    if each(false, true) {
+      start_editing("sheet.dxf", "stay").signal(:kill)
+      wait(1s)
+    }
+
+    _ = start_flock("sheet.dxf")
+    expect run_command("swap grid.dxf plans/west.dxf").exit_code == 0
+    save_in_place("sheet.dxf", drawing("sheet", ["grid.dxf"]))
+    result = run_command("cp sheet.dxf cover.dxf")
+    expect result.exit_code == 3 and result.stdout == "copied sheet.dxf to cover.dxf\n"
+    expect result.stderr
+      == "slips: cover.dxf: grid.dxf was added while names were changing. It now reaches grid.dxf, but check that it didn't mean plans/west.dxf\n"
+  })
+}
+
+test "slips that have become free are applied first, with a killed holder's work" with scenarios {
+  with_project(() => {
+    ann = start_editing("sheet.dxf", "add=grid.dxf save stay")
+    expect run_command("mv grid.dxf axes.dxf").exit_code == 0
+    ann.signal(:kill)
+    wait(1s)
+    expect run_command("cp sheet.dxf grid.dxf") == prints([
+      "applied slip 1 to sheet.dxf",
+      "  grid.dxf -> axes.dxf",
+      "copied sheet.dxf to grid.dxf",
+    ])
+    expect read_file("grid.dxf") == drawing("sheet", ["plans/east.dxf", "axes.dxf"])
   })
 }
