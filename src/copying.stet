@@ -21,6 +21,7 @@ pub fn copy_by_path(project: Project, from_path: Str, to_path: Str, edit report:
   found = survey(project, ledger)
   moving.check_names(project, found, ledger, Rename { from, to })
   check_is_drawing(found, from)
+  objections.check_new_name(project, ledger, found.layout, to)
 
   contents = project.folder.read(path_of(from))
   paths = dxf.references(contents) catch problem {

@@ -1,8 +1,10 @@
 import file_details
-import server/scenarios { main_host, read_file, read_file_bytes, run_command, wait, write_file }
+import server/scenarios {
+  main_host, read_file, read_file_bytes, remove_file, run_command, wait, write_file,
+}
 import ./scenes {
-  all_paths, drawing, finish, header, prints, refuses, run_list, save_in_place, start_editing,
-  start_flock, with_project,
+  all_paths, can_create, drawing, finish, header, prints, refuses, run_list, save_in_place,
+  start_editing, start_flock, start_waiting, with_project,
 }
 
 test "a copy's references reach the original's files, and others go on referring to the original"
@@ -198,5 +200,50 @@ test "slips that have become free are applied first, with a killed holder's work
       "copied sheet.dxf to grid.dxf",
     ])
     expect read_file("grid.dxf") == drawing("sheet", ["plans/east.dxf", "axes.dxf"])
+  })
+}
+
+test "a copy can't take a name that's kept, until it's free again" with scenarios {
+  is_saved_late = each(false, true)
+  with_project(() => {
+    ann = start_editing("sheet.dxf", if is_saved_late { "stay" } else { "add=grid.dxf save stay" })
+    expect run_command("mv grid.dxf axes.dxf").exit_code == 0
+    if is_saved_late {
+      write_file(".held-1.sheet.dxf", drawing("sheet", ["grid.dxf"]))
+    }
+
+    expect run_command("cp axes.dxf grid.dxf")
+      == refuses("grid.dxf is kept from new drawings while sheet.dxf still uses it")
+    expect run_command("cp grid.dxf new.dxf")
+      == refuses("grid.dxf is only an old name that's being kept")
+    expect not can_create("grid.dxf")
+    ann.signal(:term)
+    _ = finish(ann)
+    expect run_command("cp axes.dxf grid.dxf") == prints(["copied axes.dxf to grid.dxf"])
+  })
+}
+
+test "nor one that a program with a plain lock may save under" with scenarios {
+  with_project(() => {
+    write_file("cover.dxf", drawing("cover"))
+    ann = start_editing("cover.dxf", "stay")
+    _ = start_waiting("cover.dxf")
+    expect run_command("mv cover.dxf title.dxf").exit_code == 0
+    ann.signal(:kill)
+    wait(1s)
+    expect run_command("cp grid.dxf cover.dxf")
+      == refuses("the program that has locked title.dxf may save over whatever is named cover.dxf")
+    expect run_command("mv title.dxf front.dxf").exit_code == 0
+    expect run_command("cp grid.dxf title.dxf")
+      == refuses("title.dxf is kept from new drawings while front.dxf still uses it")
+  })
+}
+
+test "nor that of a held drawing that's missing" with scenarios {
+  with_project(() => {
+    _ = start_editing("sheet.dxf", "stay")
+    remove_file("sheet.dxf")
+    expect run_command("cp grid.dxf sheet.dxf")
+      == refuses("sheet.dxf is missing, and still has slips")
   })
 }

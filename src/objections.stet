@@ -4,9 +4,10 @@ import ./changes { Change, Layout }
 import ./ledger { Ledger }
 import ./links { Links, Trail }
 import ./locks
-import ./names { Move, Name, folder_of, path_of }
+import ./names { Move, Name, folder_of, is_within, path_of }
 import ./project { Project, Refusal }
 import ./slips { Pending, References }
+import ./survey { names_kept_for }
 
 // `causes` are the things whose renaming may be to blame, by their old names, likeliest first.
 pub data Objection { message: Text, causes: List<Name> }
@@ -49,7 +50,7 @@ pub fn for_kept_names(
   change: Change,
 ) -> List<Objection> {
   after.usurped_names(change, saved).map(((name, user)) => Objection {
-    message: "{path_of(name)} is kept from new drawings while {path_of(user)} still uses it",
+    message: is_kept(name, user),
     causes: [change.move.carry_back(name)],
   })
 }
@@ -77,7 +78,7 @@ pub fn for_other_programs(
       is_taken = move.fills(name) or move.fills(folder_of(name))
       if is_taken and locks.is_locked(project, parked?.carry(name_now) else name_now) {
         found.push(Objection {
-          message: "the program that has locked {path_of(name_now)} may save over whatever is named {path_of(name)}",
+          message: may_save_over(name_now, name),
           causes: [move.carry_back(name), move.carry_back(folder_of(name))],
         })
       }
@@ -117,6 +118,21 @@ pub fn for_links(
   found
 }
 
+// A copy is a new drawing, so it can't have a name that's kept, or that a program may save under.
+pub fn check_new_name(project: Project, ledger: Ledger, layout: Layout, name: Name) {
+  for entry in ledger.entries {
+    drawing = entry.pending.drawing
+    if names_kept_for(project, entry, layout).any(kept => is_within(kept, name)) {
+      fail Refusal { message: is_kept(name, drawing) }
+    }
+
+    has_had = entry.pending.in_place().slips.any(slip => slip.edited_at == name)
+    if has_had and locks.has_plain_lock(project, drawing, entry) {
+      fail Refusal { message: may_save_over(drawing, name) }
+    }
+  }
+}
+
 // Each of a copy's references needs a path that ends at the same file as the original's.
 pub fn check_copied_references(
   links: Links,
@@ -154,6 +170,14 @@ fn trail_of(
 
 fn cannot_hold(drawing: Name, path: Str) -> Text {
   "{path_of(drawing)} refers to {path}, and can't hold its new path"
+}
+
+fn is_kept(name: Name, user: Name) -> Text {
+  "{path_of(name)} is kept from new drawings while {path_of(user)} still uses it"
+}
+
+fn may_save_over(drawing: Name, name: Name) -> Text {
+  "the program that has locked {path_of(drawing)} may save over whatever is named {path_of(name)}"
 }
 
 fn breaks_link(drawing: Name, path: Str) -> Text {

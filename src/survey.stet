@@ -98,6 +98,13 @@ pub fn saved_references(project: Project, entry: Entry) -> References {
   References { paths, encoding, in_place: added_in_place(entry, own.paths) }
 }
 
+// Returns the names that are to be kept for a drawing, going by its slips if it can't be read.
+pub fn names_kept_for(project: Project, entry: Entry, layout: Layout) -> List<Name> {
+  if entry.pending.slips.is_empty() { return [] }
+  saved = saved_references(project, entry) catch Unreadable(_) { entry.pending.seen_references() }
+  entry.pending.kept_names(saved, layout).map(old_name => old_name.name)
+}
+
 // Until its first slip, a held drawing was beside its working copy.
 fn added_in_place(entry: Entry, own_paths: [Text]) -> List<Text> {
   if entry.hold is none { return [] }

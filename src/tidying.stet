@@ -9,7 +9,7 @@ import ./placeholders
 import ./project { Project }
 import ./report { Report }
 import ./slips { Slip }
-import ./survey { Survey, Unreadable, is_hidden, saved_references, survey }
+import ./survey { Survey, is_hidden, names_kept_for, survey }
 
 // No step of the journal's may be under way, since a staged file then records what's still undone.
 pub fn tidy(project: Project, ledger: Ledger, edit report: Report) {
@@ -72,13 +72,7 @@ fn post_slips(project: Project, ledger: Ledger, found: Survey, edit report: Repo
 }
 
 fn keep_old_names(project: Project, ledger: Ledger, found: Survey, edit report: Report) {
-  var kept = List<Name>()
-  for entry in ledger.entries {
-    if entry.pending.slips.is_empty() { continue }
-    saved = saved_references(project, entry) catch Unreadable(_) { entry.pending.seen_references() }
-    for old_name in entry.pending.kept_names(saved, found.layout) { kept.push(old_name.name) }
-  }
-
+  kept = ledger.entries.flat_map(entry => names_kept_for(project, entry, found.layout))
   wanted = placeholders.needed(kept, found.layout.files, found.folders)
   for name, kind in found.placeholders {
     if wanted.get(name) != kind { try_to(edit report, () => placeholders.lift(project, name)) }
