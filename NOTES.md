@@ -58,5 +58,5 @@
 - A copy of a drawing that has slips gets their corrections at once, and no slips of its own. If one of its references could mean two files, there's a warning.
 - A copy is a new drawing, so it can't take a kept name, the name of a missing drawing that has slips, or one that a program with a plain lock may save under.
 - A copy is refused, as a rename is, if it can't hold a reference's new path, or if that would break a reference that goes through a symbolic link. FROM can't be a link itself.
-- A copy gets its original's group and ACL too, and its owner if root makes it. If the user can't give it that group or ACL, its permissions are narrowed.
+- A copy gets its original's mode whatever the umask is, and its group, ACL and owner too as far as the user may give them.
 - A `cp` that's killed may leave a hidden file in TO's folder, until the next command that changes anything. If the disk fails once the copy has its name, the copy stays, with a warning.

@@ -1,5 +1,6 @@
 // Copies a drawing. The copy's references were written in the original's folder, so they're
 // corrected just as those of a working copy are when its drawing has moved away.
+import file_details
 import ./dxf
 import ./ledger { Ledger }
 import ./moving
@@ -23,7 +24,8 @@ pub fn copy_by_path(project: Project, from_path: Str, to_path: Str, edit report:
   check_is_drawing(found, from)
   objections.check_new_name(project, ledger, found.layout, to)
 
-  contents = project.folder.read(path_of(from))
+  file = project.folder.open(path_of(from))
+  contents = file.read_all()
   paths = dxf.references(contents) catch problem {
     fail Refusal { message: "{path_of(from)}: {problem.message}" }
   }
@@ -41,7 +43,7 @@ pub fn copy_by_path(project: Project, from_path: Str, to_path: Str, edit report:
 
   var told = Report { lines: ["copied {path_of(from)} to {path_of(to)}"] }
   version = settling.corrected(contents, duplicate, found.layout, edit told)
-  put_in_place(project, from, to, version)
+  put_in_place(project, from, to, version, file_details.metadata_of(file).mode)
 
   // From here on the copy is made, so a failure mustn't look like a refusal.
   report.lines.append(told.lines)
@@ -73,11 +75,17 @@ fn slips_for(ledger: Ledger, drawing: Name, contents: [u8], paths: List<Text>) -
 }
 
 // Writes the copy under a hidden name, with the original's permissions, and then gives it its own.
-fn put_in_place(project: Project, from: Name, to: Name, contents: [u8]) {
+fn put_in_place(project: Project, from: Name, to: Name, contents: [u8], mode: Int) {
   staged = path_of(own_files.staged(to, 0))
-  project.folder.stage(path_of(from), contents, at: staged)
-  project.folder.rename_new(staged, path_of(to), durable: false) catch e {
+  project.folder.stage(path_of(from), contents, at: staged, mode: 0o600, durable: false)
+  {
+    // Staging settles for another mode if it can't set the original's, or that has just gone.
+    file_details.set_metadata(project.folder, staged, mode: mode)
+    project.folder.sync(staged)
+    project.folder.rename_new(staged, path_of(to), durable: false)
+  } catch e {
     project.folder.remove(staged)
+    if e.reason is :exists { fail Refusal { message: "{path_of(to)} already exists" } }
     fail e
   }
 }

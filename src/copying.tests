@@ -1,10 +1,12 @@
 import file_details
+import sim
 import server/scenarios {
-  main_host, read_file, read_file_bytes, remove_file, run_command, wait, write_file,
+  check_concurrent, main_host, power_loss, read_file, read_file_bytes, remove_file, run_command,
+  wait, write_file,
 }
 import ./scenes {
-  all_paths, can_create, drawing, finish, header, prints, refuses, run_list, save_in_place,
-  start_editing, start_flock, start_waiting, with_project,
+  all_paths, can_create, drawing, expect_settled, finish, header, path_with_title, prints, refuses,
+  run_list, save_in_place, start_editing, start_flock, start_waiting, title_at, with_project,
 }
 
 test "a copy's references reach the original's files, and others go on referring to the original"
@@ -245,5 +247,106 @@ test "nor that of a held drawing that's missing" with scenarios {
     remove_file("sheet.dxf")
     expect run_command("cp grid.dxf sheet.dxf")
       == refuses("sheet.dxf is missing, and still has slips")
+  })
+}
+
+const copy_west = "cp plans/west.dxf option.dxf"
+
+// No copy in these tests makes this many file operations.
+const last_operation = 100
+
+// Returns whether the copy is there, and expects that it's then whole.
+fn is_copied() -> Bool {
+  contents = read_file("option.dxf") else return false
+  expect contents == drawing("west", ["grid.dxf", "plans/east.dxf"])
+  expect mode_of("option.dxf") == mode_of("plans/west.dxf")
+  true
+}
+
+fn has_staged_file() -> Bool { all_paths().any(path => path.contains(".slips-")) }
+
+test "whatever fails, a copy appears whole or not at all, and lasts if it's reported as made"
+    with scenarios {
+  set_time_limit(120s)
+  with_project(() => {
+    exit_code = simulate(() => run_command(copy_west).exit_code)
+    _ = is_copied()
+    power_loss()
+    was_copied = is_copied()
+    if exit_code == 0 { expect was_copied }
+    expect run_command(copy_west).exit_code == if was_copied { 1 } else { 0 }
+    expect is_copied() and not has_staged_file()
+  })
+}
+
+test "a copy whose disk fails once is either reported or not there" with scenarios {
+  changes = each(0..=12)
+  with_project(() => {
+    main_host().edit_disk((edit disk) => disk.failing_changes = [changes])
+    result = run_command(copy_west)
+    main_host().edit_disk((edit disk) => disk.failing_changes = [])
+    if changes == 12 { expect result.exit_code == 0 }  // So no change was left out.
+    expect is_copied() == result.stdout.starts_with("copied ")
+    expect is_copied() == (result.exit_code != 1) and not has_staged_file()
+  })
+}
+
+test "a file that takes the copy's name at any moment isn't replaced" with scenarios {
+  set_time_limit(120s)
+  operation = each(1..=last_operation)
+  with_project(() => {
+    (result, has_intruded) = sim.pause_at_file_operation(
+      operation,
+      5s,
+      () => run_command(copy_west),
+      _ => not is_copied() and can_create("option.dxf", drawing("intruder")),
+    )
+
+    if operation == last_operation { expect has_intruded is none }  // So none was left out.
+    if has_intruded == true {
+      expect result == refuses("option.dxf already exists")
+      expect title_at("option.dxf") == "intruder" and not has_staged_file()
+    } else {
+      expect result.exit_code == 0 and is_copied()
+    }
+  })
+}
+
+// Some programs take the old file away before they save a new one.
+test "a private drawing's copy is private, even if the original goes at any moment" with scenarios {
+  set_time_limit(120s)
+  operation = each(1..=last_operation)
+  with_project(() => {
+    set_mode("plans/west.dxf", 0o600)
+    (result, _) = sim.pause_at_file_operation(
+      operation,
+      5s,
+      () => run_command(copy_west),
+      _ => remove_file("plans/west.dxf"),
+    )
+
+    expect mode_of("option.dxf") == if result.exit_code == 0 { 0o600 } else { none }
+  })
+}
+
+test "a copy and another command at the same time act as if one came after the other"
+    with scenarios {
+  set_time_limit(120s)
+  other = each("cp sheet.dxf option.dxf", "cp sheet.dxf cover.dxf", "swap grid.dxf plans/east.dxf")
+  with_project(() => check_concurrent(copy_west, other))
+}
+
+test "a copy is made by the names that a killed move or list turns out to have given"
+    with scenarios {
+  set_time_limit(120s)
+  with_project(() => {
+    write_file("list", "grid.dxf\tplans/east.dxf\nplans/east.dxf\tgrid.dxf\n")
+    command = each("rename list", "swap grid.dxf plans/east.dxf")
+    _ = simulate(only: [:crash], () => run_command(command))
+    expect run_command(copy_west).exit_code == 0
+    (grid, east) = (path_with_title("grid"), path_with_title("east"))
+    expect read_file("option.dxf") == drawing("west", [grid, east])
+    remove_file("option.dxf")
+    expect_settled()
   })
 }
