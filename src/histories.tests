@@ -32,6 +32,7 @@ type Lines = List<Line> where it.size <= 6
 
 type Deed =
   | create(beside: Title, FileName)
+  | duplicate(Title, beside: Title, FileName)
   | move(Title, beside: Title, FileName)
   | move_folder(of: Title, beside: Title, FolderName)
   | swap(Title, Title)
@@ -102,6 +103,7 @@ fn Stage.folder(self, title: Title) -> Text { folder_of(@path(title)) }
 fn Stage.play(edit self, deed: Deed) {
   match deed {
     :create(neighbor, name) => @create(@folder(neighbor) + name.text, @title(neighbor))
+    :duplicate(title, neighbor, name) => @duplicate(@title(title), @folder(neighbor) + name.text)
     :move(title, neighbor, name) => @rename("mv", @path(title), @folder(neighbor) + name.text)
     :move_folder(title, neighbor, name) =>
       @rename("mv", @folder(title), @folder(neighbor) + name.name)
@@ -131,6 +133,23 @@ fn Stage.create(edit self, path: Str, neighbor: Str) {
   expect can_create(path, contents(title, references)) == not is_kept
   if not is_kept {
     @model.drawings[title] = Drawing { path, references, made_after: @model.moves }
+  }
+}
+
+// A copy is given a title of its own, or is removed again if none is left.
+fn Stage.duplicate(edit self, original: Str, path: Str) {
+  result = run_command("cp {@model.path(original)} {path}")
+  title = Title.all.get(@model.drawings.size)?.name else "spare"
+  @model.settle_all()
+  next = @model.after_copy(original, title, path)
+  @follow(result, next)
+  references = (next else return).drawings[title].references
+  expect read_file(path) == contents(original, references)
+  if title == "spare" {
+    remove_file(path)
+    _ = @model.drawings.swap_remove(title)
+  } else {
+    save_in_place(path, contents(title, references))
   }
 }
 
@@ -347,7 +366,7 @@ fn play_history(deeds: [Deed]) {
   })
 }
 
-test "through any lists, moves and holds, each reference reaches the drawing that it meant" (
+test "through any lists, moves, copies and holds, each reference reaches the drawing that it meant" (
   deeds: Deeds,
 ) with scenarios {
   set_time_limit(120s)
@@ -359,7 +378,7 @@ fn pick<T: Copy>(edit rng: random.Rng, choices: [T]) -> T { choices[rng.below(ch
 // Renames and locks are likelier than their ends, so that slips pile up.
 fn draw_deed(edit rng: random.Rng) -> Deed {
   (first, second) = (pick(edit rng, Title.all), pick(edit rng, Title.all))
-  match rng.below(42) {
+  match rng.below(47) {
     0..=5 => :move(first, second, pick(edit rng, FileName.all))
     6..=7 => :move_folder(first, second, pick(edit rng, FolderName.all))
     8..=9 => :swap(first, second)
@@ -374,6 +393,7 @@ fn draw_deed(edit rng: random.Rng) -> Deed {
     25..=27 => :save(first)
     28..=30 => :queue(first)
     31..=40 => :list(draw_lines(edit rng))
+    41..=45 => :duplicate(first, second, pick(edit rng, FileName.all))
     else => :apply
   }
 }

@@ -123,6 +123,12 @@ pub fn Model.wait_of(edit self, title: Str) -> edit Wait {
 pub fn Model.settle(edit self, title: Str) {
   wait = @waits.get(title) else return
   if wait.holder is :editing or wait.has_flock { return }
+  @take_work(title, wait)
+  _ = @waits.swap_remove(title)
+}
+
+// Gives a drawing the references that were saved during a wait, and warns of the doubtful ones.
+fn Model.take_work(edit self, title: Str, wait: Wait) {
   var references = List<Reference>(), warnings = List<Text>()
   for reference in wait.work {
     meanings = @meanings(wait, reference.path)
@@ -144,11 +150,30 @@ pub fn Model.settle(edit self, title: Str) {
 
   @drawings[title].references = references
   @warnings.append(warnings)
-  _ = @waits.swap_remove(title)
 }
 
 pub fn Model.settle_all(edit self) {
   for title in @waits.keys() { @settle(title) }
+}
+
+// Returns the project with a copy of `original` at `path`, or none if that has to be refused.
+pub fn Model.after_copy(self, original: Str, title: Str, path: Str) -> Model? {
+  var next = copy self
+  next.drawings[title] = Drawing { path, references: [], made_after: @moves }
+  if @titles().has(path) or @may_be_saved_over(title, path) { return none }
+  if @kept_names().any(kept => kept.path == path) { return none }
+
+  // What's saved in place is there for colleagues to see, and what's in a working copy isn't.
+  if @waits.get(original) is some(wait) and wait.holder is :nobody {
+    next.take_work(title, wait)
+  } else {
+    next.drawings[title].references = @drawings[original].references.map(reference => Reference {
+      ..reference,
+      path: next.corrected(title, reference.path, reference.means),
+    })
+  }
+
+  next
 }
 
 // Returns the project as it is after a move or a swap, or none if that has to be refused.
