@@ -1,6 +1,6 @@
 #!/bin/sh
-# Renames what 3,000 drawings refer to, one of which has 40 MB, then all of them from a list, and
-# gives a holder 100 slips.
+# Renames what 3,000 drawings refer to, and copies one of them that has 40 MB. Then it renames them
+# all from a list, and gives a holder 100 slips.
 set -eu
 
 mkdir base
@@ -17,6 +17,10 @@ awk 'BEGIN { for (i = 0; i < 3000000; i++) print "0\nLINE\n10\n1.5"; print "0\nB
 "$PROGRAM" mv base common > .out
 [ "$(cat floor*/*.dxf site.dxf | grep -c 'common/grid.dxf$')" = 3001 ]
 [ "$("$PROGRAM" status)" = "no reference awaits anyone" ]
+
+"$PROGRAM" cp site.dxf common/site.dxf > .out
+sed 's|^common/grid.dxf$|grid.dxf|' site.dxf | cmp - common/site.dxf
+rm common/site.dxf
 
 # Every sheet takes the next one's name, and the last goes to the next floor.
 for folder in $(seq 30); do
