@@ -1,7 +1,10 @@
 // Copies a drawing. The copy's references were written in the original's folder, so they're
 // corrected just as those of a working copy are when its drawing has moved away.
 import file_details
+import io
+import ./changes { Layout }
 import ./dxf
+import ./encodings { Encoding }
 import ./ledger { Ledger }
 import ./moving
 import ./names { Name, Rename, folder_of, path_of }
@@ -10,12 +13,25 @@ import ./own_files
 import ./project { Project, Refusal }
 import ./report { Report, failure_of }
 import ./settling
-import ./slips { Pending, References }
+import ./slips { Pending, References, reach }
 import ./survey { Survey, read_links, survey }
 import ./working_copy
 
 // Carries out `cp`.
 pub fn copy_by_path(project: Project, from_path: Str, to_path: Str, edit report: Report) {
+  // It never waits for a lock, apart from the turn at the project that it already has.
+  claim before io.File.lock(_, wait, _) { wait == 0s }
+
+  // The copy is the original's bytes as they were read, corrected for the name that it's given.
+  claim before put_in_place(_, source, name, written, _) {
+    last io.File.read_all returned read
+      and last settling.corrected(given, pending, _, _) returned fixed
+      and given == read
+      and pending.drawing == name
+      and pending.edited_at == source
+      and written == fixed
+  }
+
   var ledger = settling.recover(project, edit report)
   (from, to) = (project.locate(from_path), project.locate(to_path))
   settling.settle_all(project, edit ledger, edit report)
@@ -61,6 +77,14 @@ fn check_is_drawing(found: Survey, name: Name) {
 
 // Returns the slips that a drawing's own file awaits, given its contents and their paths.
 fn slips_for(ledger: Ledger, drawing: Name, contents: [u8], paths: List<Text>) -> Pending {
+  claim result.drawing == drawing and result.edited_at == drawing
+  claim if ledger.entry_for(drawing) is some(entry) {
+    result.slips.size == entry.pending.slips.size
+      and every index, slip in entry.pending.slips { result.slips[index].move == slip.move }
+  } else {
+    result.slips.is_empty()
+  }
+
   entry = ledger.entry_for(drawing) else return Pending { drawing, edited_at: drawing }
   var pending = entry.pending.in_place()
 
@@ -76,6 +100,25 @@ fn slips_for(ledger: Ledger, drawing: Name, contents: [u8], paths: List<Text>) -
 
 // Writes the copy under a hidden name, with the original's permissions, and then gives it its own.
 fn put_in_place(project: Project, from: Name, to: Name, contents: [u8], mode: Int) {
+  // None of these can replace a file, and only the hidden one is ever removed.
+  claim never uses files except [
+    io.Folder.stage,
+    file_details.set_metadata,
+    io.Folder.sync,
+    io.Folder.rename_new,
+    io.Folder.remove,
+  ]
+  claim before io.Folder.remove(_, path, _) { io.Folder.stage(at: path) returned _ }
+
+  // The name is given only to a file that has all its bytes and its mode, and has been synced.
+  claim before io.Folder.rename_new(_, hidden, _, _, _) {
+    io.Folder.stage(data: contents, at: hidden) returned _
+      and file_details.set_metadata(path: hidden, mode: mode) returned _
+      and io.Folder.sync(path: hidden) returned _
+  }
+
+  claim if succeeds { io.Folder.rename_new(to: path_of(to)) returned _ }
+
   staged = path_of(own_files.staged(to, 0))
   project.folder.stage(path_of(from), contents, at: staged, mode: 0o600, durable: false)
   {
@@ -87,5 +130,16 @@ fn put_in_place(project: Project, from: Name, to: Name, contents: [u8], mode: In
     project.folder.remove(staged)
     if e.reason is :exists { fail Refusal { message: "{path_of(to)} already exists" } }
     fail e
+  }
+}
+
+// If no slip is pending, a path in the copy reaches just what the original's does, even the
+// original itself.
+pub proof fn reaches_the_same(from: Name, to: Name, path: Str, layout: Layout, encoding: Encoding) {
+  spec duplicate = Pending { drawing: to, edited_at: from }
+  claim if duplicate.correct(path, layout, encoding) is some(correction)
+      and correction.path is some(new_path)
+      and reach(new_path, folder_of(to), layout.top) returns place {
+    place == reach(path, folder_of(from), layout.top)
   }
 }
