@@ -120,3 +120,26 @@ test "a reference counts from the file that it's saved in, wherever the drawing 
     expect run_command("mv new.dxf {renamed}x.dxf").exit_code == if is_concerned { 1 } else { 0 }
   })
 }
+
+test "a stray working copy doesn't stop a hold, or become the drawing" with scenarios {
+  with_project(() => {
+    write_file("plans/.held-1.east.dxf", drawing("stray"))
+    expect run_command("edit plans/east.dxf editor") == CommandResult {}
+    expect run_command("apply") == CommandResult {}
+    expect read_file("plans/east.dxf") == version(0)
+    expect read_file("plans/.held-1.east.dxf") == drawing("stray")
+  })
+}
+
+test "a backup that's put at its folder's old name doesn't displace a later save" with scenarios {
+  with_project(() => {
+    ann = start_editing("plans/east.dxf", "wait")
+    write_file("plans/.held-1.east.dxf", version(2))
+    expect run_command("mv plans floors").exit_code == 0
+    write_file("plans/.held-1.east.dxf", version(1))
+    result = finish(ann)
+    expect read_file("floors/east.dxf") == version(2)
+    expect read_file("plans/.held-1.east.dxf") == version(1)
+    expect result.exit_code == 3 and read_file("plans/held-1.east.dxf.unmerged") == version(1)
+  })
+}
