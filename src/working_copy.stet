@@ -1,6 +1,7 @@
 // A holder edits a hidden copy beside the drawing. No move names that copy, so the editor can go on
 // saving it while the drawing is renamed, or swapped with another.
 import codec
+import io
 import sha256
 import system
 import ./dxf
@@ -62,6 +63,13 @@ pub data Choice { work: List<u8>? = none, rejected: List<(Name, Text)> = [] }
 
 // `current` is the drawing's contents.
 pub fn choose_work(project: Project, entry: Entry, current: [u8]?) -> Choice {
+  // No other file's contents are taken for the work.
+  claim if succeeds and result.work is some(work) {
+    any io.Folder.read(_, path, _) returned read {
+      path == path_of(entry.pending.edited_at) and read == work
+    }
+  }
+
   var choice = Choice {}
   hold = entry.hold else return choice
   for name in reverse find_all(project, entry) {

@@ -1,5 +1,9 @@
-// An editor that saves by a full path writes into whichever folder has that name at the time.
-import server/scenarios { CommandResult, read_file, remove_file, run_command, wait, write_file }
+// An editor that saves by a full path writes into whichever folder has that name at the time, and
+// so does somebody who copies a folder.
+import io
+import server/scenarios {
+  CommandResult, main_host, read_file, remove_file, run_command, wait, write_file,
+}
 import ./scenes {
   all_paths, drawing, finish, save_in_place, start_editing, start_flock, with_project,
 }
@@ -141,5 +145,92 @@ test "a backup that's put at its folder's old name doesn't displace a later save
     expect read_file("floors/east.dxf") == version(2)
     expect read_file("plans/.held-1.east.dxf") == version(1)
     expect result.exit_code == 3 and read_file("plans/held-1.east.dxf.unmerged") == version(1)
+  })
+}
+
+// The ways for a copy of plans/.held-1.east.dxf to get to that name. `held_in` is where the
+// holder's own folder is by then, if the tool can know.
+table Intrusion | held_in: Str? {
+  there_first   | "plans"
+  elsewhere     | "floors"
+  restored      | "floors"
+  swapped_in    | "floors"
+  swapped_back  | "plans"
+  displacing    | none
+  after_removal | none
+}
+
+const stray = "plans/.held-1.east.dxf"
+
+fn by_hand(work: fn() fails io.Error) {
+  main_host().run_function(() => work() catch e { panic("{e}") })
+}
+
+fn put_copy_in(folder: Str) {
+  wait(1s)
+  write_file("{folder}/east.dxf", version(0))
+  save_in_place("{folder}/.held-1.east.dxf", drawing("stray"))
+  wait(1s)
+}
+
+fn intrude(intrusion: Intrusion) {
+  match intrusion {
+    :there_first => {}
+    :elsewhere => expect run_command("swap plans floors").exit_code == 0
+    :restored => {
+      expect run_command("mv plans floors").exit_code == 0
+      put_copy_in("plans")
+    }
+    :swapped_in | :swapped_back => {
+      put_copy_in("floors")
+      for _ in 0..if intrusion is :swapped_in { 1 } else { 2 } {
+        expect run_command("swap plans floors").exit_code == 0
+      }
+    }
+    :displacing => {
+      put_copy_in("floors")
+      by_hand(() => io.rename("plans", "spare"))
+      by_hand(() => io.rename("floors", "plans"))
+    }
+    :after_removal => {
+      by_hand(() => io.remove_tree("plans"))
+      put_copy_in("plans")
+    }
+  }
+}
+
+test "only a save in the holder's own working copy becomes the drawing, and a copy is left alone"
+    with scenarios {
+  set_time_limit(120s)
+  (intrusion, saves_again, is_killed) = (each(Intrusion.all), each(false, true), each(false, true))
+  with_project(() => {
+    remove_file("sheet.dxf")
+    if intrusion is :there_first { put_copy_in("plans") }
+    if intrusion is :elsewhere { put_copy_in("floors") }
+    before = all_paths()
+    ann = start_editing("plans/east.dxf", "stay")
+    own = all_paths().first_where(path => not before.has(path)) else panic("the hold hasn't begun")
+    save_in_place(own, version(1))
+    intrude(intrusion)
+    if saves_again and intrusion.held_in is some(folder) {
+      save_in_place(own.replace("plans", folder), version(2))
+    }
+
+    ann.signal(if is_killed { :kill } else { :term })
+    wait(1s)
+    result = if is_killed { run_command("apply") } else { finish(ann) }
+    save = if intrusion.held_in is none { 0 } else if saves_again { 2 } else { 1 }
+    expect read_file("{intrusion.held_in else "plans"}/east.dxf") == version(save)
+    expect read_file(if intrusion is :swapped_back { "floors/.held-1.east.dxf" } else { stray })
+      == drawing("stray")
+
+    // It can't be the holder's last save if it was there first, or the holder has saved since.
+    is_doubtful = intrusion is not :there_first | :elsewhere and save != 2
+    expect (result.stderr != "") == is_doubtful
+    set_aside = all_paths().filter(path => path.ends_with(".unmerged"))
+    expect set_aside.size == if is_doubtful { 1 } else { 0 }
+    for path in set_aside {
+      expect read_file(path) == drawing("stray") and result.stderr.contains(path)
+    }
   })
 }
