@@ -1,7 +1,7 @@
 # Notes
 
 ## Open questions about the spec
-- **Should `cp` first apply the slips that have become free?** It does, as `mv` does, and says so above its own lines. So a killed holder's work goes into the drawing, and is then copied with it. The alternative is to leave every other file alone, and copy the drawing without that work.
+None.
 
 ## Rules that must always hold
 1. Once its slips are applied, every reference reaches the drawing that it originally meant, through any mix of lists, moves and swaps.
@@ -17,6 +17,7 @@
 11. A copy replaces no file, and appears whole or not at all, even if the command is killed or the power fails.
 12. A copy differs from its original in nothing but references, and each of those reaches the file that the original's means.
 13. Copying never waits for a holder.
+14. Only what a holder saved in its own working copy ever becomes the drawing. A copy of a working copy is left alone.
 
 ## Other rules
 - A drawing is text DXF. Any other file, such as a DWG or a picture, can be renamed and referred to, but references inside it aren't seen.
@@ -26,9 +27,11 @@
 - A drawing is locked if a program has an flock on it. It also counts if a program has it open for writing, where Linux can tell. Other kinds of lock file aren't known.
 - A locked drawing gets a slip for every move, since it may have references that aren't saved yet. So does one that can't be read, such as binary DXF, until it's mended or removed. A reference that it then has is taken to have been there at the first such slip, unless it only reaches a file by later names. If it could mean two files, there's a warning.
 - The slips beside a drawing are copies of the ledger in .slips. Editing or deleting one changes nothing.
-- `mv`, `swap`, `rename` and `cp` also apply any slips that have become free, even if they're then refused, and `edit` those of its own drawing. `status` changes nothing.
+- `mv`, `swap`, `rename` and `cp` also apply any slips that have become free, even if they're then refused, and `edit` those of its own drawing. So `cp` copies a killed holder's work. `status` changes nothing.
 - A hold lasts until the editor and the programs that it started have ended, apart from any that close the files they inherit. SIGTERM and SIGHUP are passed to the editor, and it gets SIGHUP if `slips edit` is killed.
 - A holder's work is set aside as held-N.NAME.unmerged, with a warning, if it isn't a whole drawing, or if something that ignores locks has changed or removed the drawing.
+- A holder's own working copy is the one in the very folder where the hold began, wherever the tool has moved that. A file that's copied over it there counts as a save. A hold's number passes over those of stray working copies of that name.
+- A file of the same name in a folder that has taken that folder's name may be a copy, or a save by a full path. So may one in a restored folder or a copied project. It stays, and is also set aside with a warning, unless it's older than the holder's own, or the same as that or as the drawing was.
 - A working copy stays in its folder when the drawing moves out, and deleting that folder deletes it. Whoever applies the slips is warned.
 - An editor that saves by a full path fails to save once its folder is renamed, and has to be pointed at the new folder.
 - A plain lock is one that a program holds without `slips edit`, so it has no working copy. Its drawing can be moved, but not swapped. Each name that the drawing has had under the lock is kept until its slips are applied, even if nothing refers to it or it was the folder that was renamed, so a save under that name fails. It goes along with its folder too: after s/plan.dxf becomes s/level1.dxf and s becomes t, both s/plan.dxf and t/plan.dxf are kept.

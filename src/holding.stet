@@ -8,14 +8,14 @@ import unix { Process }
 import ./dxf
 import ./editor
 import ./journal
-import ./ledger { Ledger }
+import ./ledger { Hold, Ledger }
 import ./locks
 import ./names { Name, folder_of, last_of, path_of }
 import ./own_files
 import ./project { Project, Refusal }
 import ./report { Report, failure_of }
 import ./settling
-import ./survey { survey }
+import ./survey { Survey, survey }
 import ./tidying { tidy }
 import ./working_copy
 
@@ -76,19 +76,47 @@ fn begin(project: Project, argument: Str, holder: Str, edit report: Report) -> S
     fail Refusal { message: "{path}: {problem.message}" }
   }
 
-  entry = ledger.hold(drawing, holder, Process.pid(), working_copy.digest(contents))
-  lock_name = own_files.hold_lock(ledger.last_hold)
-  project.save_record(path_of(lock_name), [])
+  number = next_number(ledger, found, drawing)
+  entry = ledger.hold(drawing, Hold {
+    number,
+    holder,
+    pid: Process.pid(),
+    digest: working_copy.digest(contents),
+  })
+
+  // On an overlay, a folder is born anew when it's first written to. So that comes first.
+  staged = path_of(own_files.staged(drawing, 0))
+  project.folder.stage(path, contents, at: staged)
+  folder = project.open_folder(folder_of(drawing))
+  lock_name = own_files.hold_lock(number)
+  project.save_record(path_of(lock_name), working_copy.identity(folder))
   hold_lock =
     locks.try_lock(project, lock_name) else fail project.folder.error(path_of(lock_name), :busy)
   journal.save(project, ledger)
-  working_copy.create(project, entry, contents)
-  Session {
-    number: ledger.last_hold,
-    hold_lock,
-    drawing_lock,
-    folder: project.open_folder(folder_of(drawing)),
-    copy_name: last_of(entry.pending.edited_at),
+  project.folder.rename_new(staged, path_of(entry.pending.edited_at)) catch e {
+    // A file that has just taken the name mustn't pass for a killed holder's.
+    if e.reason is :exists {
+      ledger.strike(Set.of([drawing]))
+      journal.save(project, ledger)
+    }
+
+    fail e
+  }
+
+  Session { number, hold_lock, drawing_lock, folder, copy_name: last_of(entry.pending.edited_at) }
+}
+
+// Passes over the numbers in the names of stray files, in any folder, since folders can trade
+// names.
+fn next_number(ledger: Ledger, found: Survey, drawing: Name) -> Size {
+  var number = ledger.last_hold
+  loop {
+    number += 1
+    name = own_files.working_copy(drawing, number)
+    set_aside = own_files.set_aside(name)
+    is_taken = found.working_copies.any(stray => last_of(stray) == last_of(name))
+      or found.layout.files.any((file, _) => last_of(file) == last_of(set_aside))
+    if not is_taken { return number }
   }
 }
 

@@ -50,11 +50,13 @@ pub fn Ledger.enter(edit self, drawing: Name) {
 }
 
 // Like `enter`, for a drawing that's to be edited in a working copy. Returns its entry.
-pub fn Ledger.hold(edit self, drawing: Name, holder: Text, pid: Int, digest: Text) -> Entry {
-  @last_hold += 1
+pub fn Ledger.hold(edit self, drawing: Name, hold: Hold) -> Entry {
+  require hold.number > @last_hold
+
+  @last_hold = hold.number
   entry = Entry {
     pending: Pending { drawing, edited_at: own_files.working_copy(drawing, @last_hold) },
-    hold: Hold { number: @last_hold, holder, pid, digest },
+    hold,
   }
 
   @entries.push(entry)

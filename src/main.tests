@@ -368,28 +368,23 @@ test "a waiting program's file isn't rewritten if it has other hard links" with 
   })
 }
 
-test "an editor's latest save is kept, though it went by a full path into another folder"
+test "a save that went by a full path into another folder is set aside, wherever that folder goes"
     with scenarios {
+  folder = each("plans", "notes")
   with_project(() => {
     write_file("floors/note.txt", "")
     ann = start_editing("plans/east.dxf", "add=west.dxf save wait")
     expect run_command("swap plans floors").exit_code == 0
-    write_file("plans/.held-1.east.dxf", drawing("east", ["../grid.dxf", "../sheet.dxf"]))
-    expect finish(ann).exit_code == 0
-    expect reached_by("east") == ["grid", "sheet"]
-    expect not all_paths().any(path => path.contains("held-"))
-  })
-}
-
-test "so it is if that folder has then been renamed" with scenarios {
-  with_project(() => {
-    write_file("floors/note.txt", "")
-    ann = start_editing("plans/east.dxf", "wait")
-    expect run_command("swap plans floors").exit_code == 0
-    write_file("plans/.held-1.east.dxf", drawing("east", ["../grid.dxf", "../sheet.dxf"]))
-    expect run_command("mv plans notes").exit_code == 0
-    expect finish(ann).exit_code == 0
-    expect reached_by("east") == ["grid", "sheet"]
+    work = drawing("later", ["../grid.dxf", "../sheet.dxf"])
+    save_in_place("plans/.held-1.east.dxf", work)
+    if folder != "plans" { expect run_command("mv plans {folder}").exit_code == 0 }
+    expect not run_command("status").stdout.contains("stray")
+    result = finish(ann)
+    expect result.exit_code == 3
+    expect result.stderr
+      == "slips: {folder}/.held-1.east.dxf may be ann's work on floors/east.dxf or a copy of a working copy, so it's kept, uncorrected, as {folder}/held-1.east.dxf.unmerged\n"
+    expect read_file("{folder}/held-1.east.dxf.unmerged") == work
+    expect reached_by("east") == ["grid", "west"]
   })
 }
 

@@ -31,10 +31,11 @@ pub fn as_if_settled(project: Project, take ledger: Ledger) -> Settled {
       is_there = project.folder.stat(path_of(drawing))?.kind is some(:file)
       current: List<u8>? = if is_there { project.folder.read(path_of(drawing)) } else { none }
       choice = working_copy.choose_work(project, entry, current)
-      set_aside.append(choice.rejected.map(((name, _)) => own_files.set_aside(name)))
+      set_aside.append(working_copy.find_doubtful(project, entry))
+      if choice is :rejected(_) { set_aside.push(entry.pending.edited_at) }
       if current is some(contents) {
         versions[drawing] =
-          settling.new_version(contents, choice.work, entry.pending, layout, edit unreported)
+          settling.new_version(contents, choice.into_work(), entry.pending, layout, edit unreported)
       }
 
       done.add(drawing)
@@ -43,7 +44,10 @@ pub fn as_if_settled(project: Project, take ledger: Ledger) -> Settled {
 
   ledger.strike(done)
   var found = survey(project, ledger)
-  for name in set_aside { found.layout.files[name] = ledger.arrival_of(name) }
+  for name in set_aside.map(copy_name => own_files.set_aside(copy_name)) {
+    found.layout.files[name] = ledger.arrival_of(name)
+  }
+
   Settled { ledger, found, versions }
 }
 
@@ -108,6 +112,6 @@ fn Settled.try_correcting(
 ) {
   name = entry.pending.drawing
   current = @versions.get(name) else project.folder.read(path_of(name))
-  work = working_copy.choose_work(project, entry, current).work
+  work = working_copy.choose_work(project, entry, current).into_work()
   _ = settling.new_version(current, work, pending, layout, edit report)
 }

@@ -121,6 +121,7 @@ fn overwrite(path: Str, contents: Str) {
   file = io.Folder.open_to_edit(".").open_to_write(path)
   file.resize(0)
   file.write_at(0, contents)
+  file.sync()
 }
 
 pub fn hard_link(from: Str, at: Str) {

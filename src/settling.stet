@@ -178,7 +178,7 @@ fn prepare(
     prepared.report.warnings.push("{path} has gone, and any slips for it are dropped")
   }
 
-  prepared.install.working_copies = working_copy.find_all(project, entry)
+  if working_copy.find(project, entry) is some(name) { prepared.install.working_copies = [name] }
   prepared
 }
 

@@ -26,7 +26,8 @@ pub fn status(project: Project, edit report: Report) {
     if not entered.has(drawing) { report_broken(project, drawing, found, edit report) }
   }
 
-  in_use = Set.of(ledger.entries.flat_map(entry => working_copy.find_all(project, entry)))
+  var in_use = Set.of(ledger.entries.filter_map(entry => working_copy.find(project, entry)))
+  for entry in ledger.entries { in_use.extend(working_copy.find_doubtful(project, entry)) }
   for name in found.working_copies {
     if not in_use.has(name) {
       report.lines.push("stray: {path_of(name)} is a working copy that no hold accounts for")

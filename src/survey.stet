@@ -71,24 +71,23 @@ pub fn references_in(project: Project, drawing: [Text]) -> References {
   }
 }
 
-// Returns the references that a drawing's holder has saved last, in order, and then any others that
-// are in the drawing or an earlier save. The encoding is that of the version to be corrected.
+// Returns the references that a drawing's holder has saved, in order, and then any others that are
+// in the drawing. The encoding is that of the version to be corrected.
 pub fn saved_references(project: Project, entry: Entry) -> References {
   own = references_in(project, entry.pending.drawing)
+  work: References? = if working_copy.find(project, entry) is some(name) {
+    references_in(project, name) catch Unreadable(_) { none }
+  } else {
+    none
+  }
+
   var paths = own.paths, encoding = own.encoding
-  copies = working_copy.find_all(project, entry)
-
-  // If the editor is halfway through a save, what the slips saw of its work still counts.
-  seen = entry.pending.seen_references().paths
-  if entry.hold is not none and copies.is_empty() { paths = with_others(paths, seen) }
-  for name in copies {
-    work = references_in(project, name) catch Unreadable(_) {
-      paths = with_others(paths, seen)
-      continue
-    }
-
-    paths = with_others(work.paths, paths)
-    encoding = work.encoding
+  if work is some(saved) {
+    paths = with_others(saved.paths, paths)
+    encoding = saved.encoding
+  } else if entry.hold is not none {
+    // If the editor is halfway through a save, what the slips saw of its work still counts.
+    paths = with_others(paths, entry.pending.seen_references().paths)
   }
 
   if encoding != own.encoding and working_copy.is_outdated(project, entry) {

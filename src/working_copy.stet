@@ -1,45 +1,86 @@
 // A holder edits a hidden copy beside the drawing. No move names that copy, so the editor can go on
 // saving it while the drawing is renamed, or swapped with another.
+//
+// A copy of the folder has a file of the same name, and an editor may replace its file at each
+// save. So the holder's own is known by the folder that it's in, which the hold's lock file
+// records.
 import codec
+import file_details
 import io
 import sha256
-import system
+import unix { FileInfo }
 import ./dxf
 import ./ledger { Entry, Hold }
-import ./names { Name, path_of }
+import ./names { Name, folder_of, path_of }
 import ./own_files
 import ./project { Project }
-import ./report { Report }
+import ./report { Report, failure_of }
 import ./slips { Pending }
 
 pub fn digest(contents: [u8]) -> Text { codec.hex(sha256.sha256(contents)) }
 
-pub fn create(project: Project, entry: Entry, contents: [u8]) {
-  staged = path_of(own_files.staged(entry.pending.drawing, 0))
-  project.folder.stage(path_of(entry.pending.drawing), contents, at: staged)
-  project.folder.rename_new(staged, path_of(entry.pending.edited_at))
-}
-
-// Returns the working copies that exist, with the latest save last. There's more than one if the
-// editor saves by a full path, and another folder has since taken its folder's name.
-pub fn find_all(project: Project, entry: Entry) -> List<Name> {
-  if entry.hold is none { return [] }
-  var found = List<(system.FileTime, Name)>()
-  for name in possible_places(entry.pending) {
-    if project.folder.stat(path_of(name)) is some(stat) { found.push((stat.modified, name)) }
+// Tells a folder from its copies, whatever it's renamed to. A new folder can get the inode of one
+// that has been removed, so its time of birth counts too, if the disk keeps that.
+pub fn identity(folder: io.Folder) -> Text {
+  birth: Int? = match FileInfo.id_of(folder.handle) {
+    :ok(id) => id.created
+    :unsupported => none
+    :failed(reason) => fail folder.error("", reason)
   }
 
-  found.sorted_by(((modified, _)) => modified).map(((_, name)) => name)
+  "{file_details.metadata_of(folder).inode} {birth else 0}\n"
 }
 
-// Warns if no working copy is left, and none has been set aside.
+// Returns the name of the holder's own working copy, unless that has gone.
+pub fn find(project: Project, entry: Entry) -> Name? {
+  claim if succeeds and result is some(name) { name == entry.pending.edited_at }
+
+  (hold, name) = (try entry.hold, entry.pending.edited_at)
+  _ = try file_at(project, name)
+
+  // Earlier versions left the lock file empty.
+  recorded = project.folder.read_text(
+    path_of(own_files.hold_lock(hold.number))
+  ) catch io.Error { reason: :missing, .. } {
+    ""
+  }
+
+  if recorded == "" or recorded == identity(project.open_folder(folder_of(name))) {
+    name
+  } else {
+    none
+  }
+}
+
+// Returns the other files that may hold the holder's last save. An editor that saves by a full path
+// writes into whichever folder has taken its folder's name, but a copy could have been put there.
+pub fn find_doubtful(project: Project, entry: Entry) -> List<Name> {
+  hold = entry.hold else return []
+  own = find(project, entry)
+  own_stat: io.Stat? = if own is some(name) { file_at(project, name) } else { none }
+  possible_places(entry.pending).filter(name => {
+    if name == own { return false }
+    stat = file_at(project, name) else return false
+    if own_stat is some(saved) and stat.modified < saved.modified { return false }
+    contents = project.folder.read(path_of(name)) catch io.Error { reason: :denied, .. } {
+      return true
+    }
+
+    digest(contents) != hold.digest
+      and contents != project.folder.read(path_of(own else return true))
+  })
+}
+
+fn file_at(project: Project, name: Name) -> io.Stat? {
+  stat = try (project.folder.stat(path_of(name)) catch io.Error { reason: :link, .. } { none })
+  if stat.kind is :file { stat } else { none }
+}
+
+// Warns if nothing is left that could be the working copy, and it hasn't been set aside.
 pub fn warn_if_lost(project: Project, entry: Entry, edit report: Report) {
   hold = entry.hold else return
-  for name in possible_places(entry.pending) {
-    if project.folder.exists(path_of(name)) { return }
-    if project.folder.exists(path_of(own_files.set_aside(name))) { return }
-  }
-
+  if find(project, entry) is not none or not find_doubtful(project, entry).is_empty() { return }
+  if file_at(project, own_files.set_aside(entry.pending.edited_at)) is not none { return }
   report.warnings.push(
     "{hold.holder}'s working copy {path_of(entry.pending.edited_at)} has gone, with any work that was saved in it"
   )
@@ -57,44 +98,66 @@ fn possible_places(pending: Pending) -> List<Name> {
   Set.of([pending.edited_at]).union(had).union(carried_to).keys()
 }
 
-// `work` is what the holder saved, if that's to replace the drawing. `rejected` has the working
-// copies that can't safely replace it, and why.
-pub data Choice { work: List<u8>? = none, rejected: List<(Name, Text)> = [] }
+// What's to be done with the working copy. If its work can't safely replace the drawing, this says
+// why.
+pub type Choice = nothing | work(List<u8>) | rejected(Text)
 
 // `current` is the drawing's contents.
 pub fn choose_work(project: Project, entry: Entry, current: [u8]?) -> Choice {
   // No other file's contents are taken for the work.
-  claim if succeeds and result.work is some(work) {
+  claim if succeeds and result is :work(work) {
     any io.Folder.read(_, path, _) returned read {
       path == path_of(entry.pending.edited_at) and read == work
     }
   }
 
-  var choice = Choice {}
-  hold = entry.hold else return choice
-  for name in reverse find_all(project, entry) {
-    work = project.folder.read(path_of(name))
-    if digest(work) == hold.digest { continue }
-    reason = obstacle(hold, work, current) else return Choice { ..choice, work }
-    choice.rejected.push((name, reason))
-  }
+  claim if succeeds and result is :work(_) { last find returned own and own is not none }
 
-  choice
+  hold = entry.hold else return :nothing
+  work = project.folder.read(path_of(find(project, entry) else return :nothing))
+  if digest(work) == hold.digest { return :nothing }
+  :rejected(obstacle(hold, work, current) else return :work(work))
 }
 
-// Returns the work that's chosen, and sets the rest aside under visible names.
+pub fn Choice.into_work(take self) -> List<u8>? {
+  :work(work) = take self else return none
+  work
+}
+
+// Returns the work that's chosen, and sets any other aside under a visible name.
 pub fn take_work(project: Project, entry: Entry, current: [u8]?, edit report: Report) -> List<u8>? {
   hold = try entry.hold
-  Choice { work, rejected } = choose_work(project, entry, current)
-  for (name, reason) in rejected {
+  whose = "{hold.holder}'s work on {path_of(entry.pending.drawing)}"
+  for name in find_doubtful(project, entry) {
     kept_as = path_of(own_files.set_aside(name))
-    project.folder.rename_new(path_of(name), kept_as)
-    report.warnings.push(
-      "{hold.holder}'s work on {path_of(entry.pending.drawing)} is kept, uncorrected, as {kept_as}, because {reason}"
-    )
+    outcome = match failure_of(() => duplicate(project, path_of(name), kept_as)) {
+      none => "so it's kept, uncorrected, as {kept_as}"
+      some(reason) => "and can't be set aside: {reason}"
+    }
+
+    report.warnings.push("{path_of(name)} may be {whose} or a copy of a working copy, {outcome}")
   }
 
-  work
+  choice = choose_work(project, entry, current)
+  if choice is :rejected(reason) {
+    kept_as = path_of(own_files.set_aside(entry.pending.edited_at))
+    project.folder.rename_new(path_of(entry.pending.edited_at), kept_as)
+    report.warnings.push("{whose} is kept, uncorrected, as {kept_as}, because {reason}")
+  }
+
+  choice.into_work()
+}
+
+// An interrupted command may have done this already.
+fn duplicate(project: Project, path: Str, new_path: Str) {
+  file = project.folder.open(path)
+  contents = file.read_all()
+  if project.folder.exists(new_path) and project.folder.read(new_path) == contents { return }
+  project.folder.save_new(
+    new_path,
+    contents,
+    mode: (file_details.metadata_of(file).mode & 0o666) | 0o400,
+  )
 }
 
 // Returns true if something else has changed a held drawing, so its holder's work won't replace it.

@@ -1,6 +1,7 @@
 // An editor that saves by a full path writes into whichever folder has that name at the time, and
 // so does somebody who copies a folder.
 import io
+import sim
 import server/scenarios {
   CommandResult, main_host, read_file, remove_file, run_command, wait, write_file,
 }
@@ -65,10 +66,24 @@ test "wherever the folders go, the holder's latest save is kept, or it's told th
     }
 
     ann.signal(:term)
+    (own, other) = (folders[0], folders[1])
     latest = folders.filter_map(folder => folder.save).max()
-    expect (finish(ann).stderr == "") == (latest is not none)
-    expect read_file("{folders[0].name}/east.dxf") == version(latest else 0)
-    expect not all_paths().any(path => path.contains("held-"))
+    expect (finish(ann).stderr == "") == (latest is not none and latest == own.save)
+    expect read_file("{own.name}/east.dxf") == version(own.save else 0)
+
+    // A save in the other folder stays there, and is set aside too if it's the latest.
+    left: List<Text> = if other.save is none {
+      []
+    } else if other.save == latest {
+      ["{other.name}/.held-1.east.dxf", "{other.name}/held-1.east.dxf.unmerged"]
+    } else {
+      ["{other.name}/.held-1.east.dxf"]
+    }
+
+    expect all_paths().filter(path => path.contains("held-")) == left
+    for path in left {
+      expect read_file(path) == other.save.map(save => version(save))
+    }
   })
 }
 
@@ -232,5 +247,57 @@ test "only a save in the holder's own working copy becomes the drawing, and a co
     for path in set_aside {
       expect read_file(path) == drawing("stray") and result.stderr.contains(path)
     }
+  })
+}
+
+test "a stray that takes the working copy's name at any moment before it's made is left alone"
+    with scenarios {
+  set_time_limit(120s)
+  operation = each(1..=160)
+  with_project(() => {
+    (_, planted) = sim.pause_at_file_operation(
+      operation,
+      5s,
+      () => run_command("edit plans/east.dxf editor"),
+      _ => {
+        is_early = read_file(stray) is none
+        if is_early { write_file(stray, drawing("stray")) }
+        is_early
+      },
+    )
+
+    if operation == 160 { expect planted != true }  // So no operation was left out.
+    expect run_command("apply") == CommandResult {}
+    expect read_file("plans/east.dxf") == version(0)
+    if planted == true { expect read_file(stray) == drawing("stray") }
+  })
+}
+
+test "the work of a hold that an earlier version began still becomes the drawing" with scenarios {
+  with_project(() => {
+    start_editing("plans/east.dxf", "add=west.dxf save stay").signal(:kill)
+    wait(1s)
+    write_file(".slips/hold-1", "")
+    expect run_command("apply") == CommandResult {}
+    expect read_file("plans/east.dxf") == drawing("east", ["../grid.dxf", "west.dxf"])
+  })
+}
+
+test "whatever fails as a holder exits, its own work is taken and a doubtful save is set aside"
+    with scenarios {
+  set_time_limit(120s)
+  with_project(() => {
+    ann = start_editing("plans/east.dxf", "wait")
+    save_in_place(stray, version(1))
+    intrude(:swapped_in)
+    simulate(() => {
+      ann.signal(:term)
+      _ = ann.wait_for_exit(10m)
+    })
+
+    expect run_command("apply").exit_code != 1
+    expect read_file("floors/east.dxf") == version(1) and read_file(stray) == drawing("stray")
+    expect read_file("plans/held-1.east.dxf.unmerged") == drawing("stray")
+      or ann.stderr().contains("can't be set aside")
   })
 }

@@ -9,6 +9,13 @@ slips() { "$PROGRAM" "$@"; }
 expect_line() { grep -qxF -- "$2" "$1" || fail "expected '$2' in $1, but got: $(cat "$1")"; }
 refused() { if "$@" 2> /dev/null; then fail "this should have failed: $*"; fi; }
 
+exits() {
+  wanted=$1 code=0
+  shift
+  "$@" > "$here/out" 2> "$here/err" || code=$?
+  [ $code = "$wanted" ] || fail "exit $code from $*: $(cat "$here/err")"
+}
+
 wait_until() {
   for _ in $(seq 600); do
     if "$@"; then return; fi
@@ -183,3 +190,19 @@ for name in b c d; do
   expect_line plans/$name.dxf "first$(printf '+%.0s' $(seq 30))"
 done
 slips status | grep -qx "no reference awaits anyone"
+
+echo "A killed holder's folder is told from a backup that's put in its place, or a copied project."
+new_project
+slips edit --as ann plans/a.dxf sh -c 'sed -i s/first/edited/ "$0"; kill -KILL $PPID' || true
+wait_until sh -c "'$PROGRAM' status | grep -q 'left by ann'"
+rm -rf ../copy
+cp -a . ../copy
+sleep 0.05
+rm -r plans
+cp -a ../copy/plans plans
+for top in . ../copy; do
+  exits 3 slips -C $top apply
+  expect_line $top/plans/a.dxf first
+  expect_line $top/plans/.held-1.a.dxf edited
+  expect_line $top/plans/held-1.a.dxf.unmerged edited
+done
