@@ -319,6 +319,21 @@ test "work is set aside if the drawing was changed or removed behind the holder'
   })
 }
 
+test "a move and status say which folder has the working copy of a drawing that has left it"
+    with scenarios {
+  with_project(() => {
+    _ = start_editing("plans/east.dxf", "stay")
+    line = "  working copy in plans: keep that folder"
+    moved = run_command("mv plans/east.dxf data/east.dxf")
+    expect moved.exit_code == 0 and moved.stdout.lines().last() == line
+    status = run_command("status")
+    expect status.exit_code == 0 and status.stdout.lines()[1] == line
+
+    main_host().run_function(() => io.remove_tree("plans") catch e { panic("{e}") })
+    expect not run_command("status").stdout.contains("keep that folder")
+  })
+}
+
 test "a holder is told if its work was removed with a folder that looked empty" with scenarios {
   with_project(() => {
     ann = start_editing("plans/east.dxf", "add=west.dxf save wait")
