@@ -201,6 +201,11 @@ fn Stage.rename_from_list(edit self, lines: [Line]) {
 fn Stage.follow(edit self, result: CommandResult, next: Model?) {
   if next is some(moved) {
     @model = moved
+    for part in parts_of(result.stdout).filter(part => part.starts_with("left slip ")) {
+      title = @model.titles()[part.words().list()[4].trim_suffix(",")]
+      expect part.cut('\n').1 == @model.folder_to_keep(title)[..]
+    }
+
     expect_success(result, @end_command())
   } else {
     expect result.exit_code == 1 and @end_command().all(line => result.stderr.contains(line))
@@ -339,12 +344,16 @@ fn Stage.check(self) {
   expect report().sorted() == (@model.report() + kept_lines).sorted()
 }
 
-// Returns the parts of the status report, each a line and those indented below it, with no pids.
 fn report() -> List<Text> {
   result = run_command("status")
   expect result.exit_code == 0
+  parts_of(result.stdout)
+}
+
+// Returns each line with those that are indented below it, and no pids.
+fn parts_of(output: Str) -> List<Text> {
   var parts = List<Text>()
-  for line in result.stdout.lines() {
+  for line in output.lines() {
     if not line.starts_with("  ") { parts.push("") }
     parts[parts.size - 1].add("{line.cut_text(" (pid ").0}\n")
   }

@@ -283,6 +283,13 @@ fn Model.may_be_saved_over(self, taker: Str, path: Str) -> Bool {
   })
 }
 
+// Returns the line that goes under a drawing whose working copy is in a folder that it has left.
+pub fn Model.folder_to_keep(self, title: Str) -> Text {
+  wait = @waits.get(title) else return ""
+  if wait.holder is :nobody or wait.folder is "" or wait.folder == folder_of(@path(title)) { return "" }
+  "  working copy in {wait.folder.trim_suffix("/")}: keep that folder\n"
+}
+
 // Returns what the status report has to say of each drawing that awaits somebody.
 pub fn Model.report(self) -> List<Text> {
   var parts = List<Text>()
@@ -290,6 +297,7 @@ pub fn Model.report(self) -> List<Text> {
     // The tool knows nothing of a plain flock until it has left a slip.
     if wait.holder is :nobody and wait.slips.is_empty() { continue }
     var part = "{@path(title)}: {wait.slips_text()}, {wait.awaited(title)}\n"
+    part.add(@folder_to_keep(title))
     for path in wait.saved_paths() {
       new_path = @corrected(title, path, @meanings(wait, path)[0].title)
       if new_path != path { part.add("  {path} -> {new_path}\n") }
