@@ -32,7 +32,7 @@ None.
 - A holder's work is set aside as held-N.NAME.unmerged, with a warning, if it isn't a whole drawing, or if something that ignores locks has changed or removed the drawing.
 - A holder's own working copy is the one in the very folder where the hold began, wherever the tool has moved that. A file that's copied over it there counts as a save. A hold's number passes over those of stray working copies of that name.
 - A file of the same name in a folder that has taken that folder's name may be a copy, or a save by a full path. So may one in a restored folder or a copied project. It stays, and is also set aside with a warning, unless it's older than the holder's own, or the same as that or as the drawing was.
-- A working copy stays in its folder when the drawing moves out, and deleting that folder deletes it. Whoever applies the slips is warned.
+- A working copy stays in its folder when the drawing moves out, and deleting that folder deletes it. Whoever applies the slips is warned. Until then a move, a preview and `status` name that folder under the drawing's line, even for a killed holder, unless it's the project's top or the working copy has gone.
 - An editor that saves by a full path fails to save once its folder is renamed, and has to be pointed at the new folder.
 - A plain lock is one that a program holds without `slips edit`, so it has no working copy. Its drawing can be moved, but not swapped. Each name that the drawing has had under the lock is kept until its slips are applied, even if nothing refers to it or it was the folder that was renamed, so a save under that name fails. It goes along with its folder too: after s/plan.dxf becomes s/level1.dxf and s becomes t, both s/plan.dxf and t/plan.dxf are kept.
 - A plain lock or a save that comes while a move is reading counts like one before it, and the drawing gets a slip. The move starts over for that, three times at most, and then gives every drawing a slip.

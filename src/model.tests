@@ -286,7 +286,10 @@ fn Model.may_be_saved_over(self, taker: Str, path: Str) -> Bool {
 // Returns the line that goes under a drawing whose working copy is in a folder that it has left.
 pub fn Model.folder_to_keep(self, title: Str) -> Text {
   wait = @waits.get(title) else return ""
-  if wait.holder is :nobody or wait.folder is "" or wait.folder == folder_of(@path(title)) { return "" }
+  if wait.holder is :nobody or wait.folder is "" or wait.folder == folder_of(@path(title)) {
+    return ""
+  }
+
   "  working copy in {wait.folder.trim_suffix("/")}: keep that folder\n"
 }
 

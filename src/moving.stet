@@ -18,6 +18,7 @@ import ./settling { settle }
 import ./slips { Pending, References }
 import ./survey { Survey, is_hidden, read_links, survey }
 import ./tidying { tidy }
+import ./working_copy
 
 // A move starts over if a drawing is locked or saved while it's looking at the others. That could
 // go on for ever, so its last try takes every drawing to be locked.
@@ -170,6 +171,9 @@ fn follow_up(project: Project, change: Change, edit report: Report) {
   for entry in ledger.entries {
     holder = locks.holder_of(project, entry) else not_correctable
     report.lines.push("left slip {ledger.last_slip} for {path_of(entry.pending.drawing)}, {holder}")
+    if working_copy.reminder(project, entry, entry.pending) is some(line) {
+      report.lines.push(line)
+    }
   }
 
   tidy(project, ledger, edit report)

@@ -80,21 +80,22 @@ pub fn Settled.report_on(self, project: Project, change: Change, edit report: Re
   for Entry { pending, .. } in after.entries {
     (name, path) = (change.move.carry_back(pending.drawing), path_of(pending.drawing))
     entry = entries.get(name) else Entry { pending: Pending { drawing: name, edited_at: name } }
-    if locks.holder_of(project, entry) is some(holder) {
-      left.push("would leave a slip for {path}, {holder}")
-      continue
-    }
+    holder = locks.holder_of(project, entry)
+    if holder is none {
+      var correction = Report { lines: ["would correct {path}"] }
+      reason = failure_of(
+        () => @try_correcting(project, entry, pending, change.after, edit correction)
+      ) else {
+        report.lines.append(correction.lines)
+        report.warnings.append(correction.warnings)
+        continue
+      }
 
-    var correction = Report { lines: ["would correct {path}"] }
-    if failure_of(() => @try_correcting(project, entry, pending, change.after, edit correction))
-        is some(reason) {
       report.warnings.push(not_corrected(pending.drawing, reason))
-      left.push("would leave a slip for {path}, {moving.not_correctable}")
-      continue
     }
 
-    report.lines.append(correction.lines)
-    report.warnings.append(correction.warnings)
+    left.push("would leave a slip for {path}, {holder else moving.not_correctable}")
+    if working_copy.reminder(project, entry, pending) is some(line) { left.push(line) }
   }
 
   report.lines.append(left)

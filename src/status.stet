@@ -50,6 +50,7 @@ fn report_entry(project: Project, entry: Entry, layout: Layout, edit report: Rep
   }
 
   report.lines.push("{path_of(pending.drawing)}: {pending.slips_text()}, {awaited}")
+  if working_copy.reminder(project, entry, pending) is some(line) { report.lines.push(line) }
   for path in Set.of(saved.paths) {
     correction = pending.correct_saved(path, saved, layout) else continue
     new_path = correction.path else "a path that can't be written"

@@ -76,6 +76,15 @@ fn file_at(project: Project, name: Name) -> io.Stat? {
   if stat.kind is :file { stat } else { none }
 }
 
+// Returns the line that goes under a drawing if its working copy is in another folder, which may
+// look empty. `shown` has the names as they're reported, which a preview has yet to give.
+pub fn reminder(project: Project, entry: Entry, shown: Pending) -> Text? {
+  folder = folder_of(shown.edited_at)
+  if folder.is_empty() or folder == folder_of(shown.drawing) { return none }
+  _ = try find(project, entry)
+  "  working copy in {path_of(folder)}: keep that folder"
+}
+
 // Warns if nothing is left that could be the working copy, and it hasn't been set aside.
 pub fn warn_if_lost(project: Project, entry: Entry, edit report: Report) {
   hold = entry.hold else return

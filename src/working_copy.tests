@@ -128,7 +128,13 @@ test "a reference counts from the file that it's saved in, wherever the drawing 
     new_path = path_between(moved_to, target, if is_concerned { "y.dxf" } else { "x.dxf" })
     fix: List<Text> = if new_path == path { [] } else { ["  {path} -> {new_path}"] }
     kept: List<Text> = if is_concerned { ["kept: the old name {renamed}x.dxf"] } else { [] }
-    expect run_command("status").stdout.lines()[1..].map(line => copy line) == fix + kept
+    folder: List<Text> = if held_in is "" or held_in == moved_to {
+      []
+    } else {
+      ["  working copy in {held_in.trim_suffix("/")}: keep that folder"]
+    }
+
+    expect run_command("status").stdout.lines()[1..].map(line => copy line) == folder + fix + kept
 
     slip = read_file("{held}.slip-0002") else panic("there's no slip")
     is_listed = is_concerned and timing is not :late
