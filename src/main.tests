@@ -9,8 +9,8 @@ import server/scenarios {
 }
 import ./scenes {
   all_paths, can_create, drawing, expect_settled, finish, hard_link, header, path_with_title,
-  prints, reached_by, refuses, save_in_place, show_waiters, start_editing, start_flock,
-  start_waiting, title_at, with_project,
+  preview_and_run, prints, reached_by, refuses, save_in_place, show_waiters, start_editing,
+  start_flock, start_waiting, title_at, with_project,
 }
 
 test "commands need a project" with scenarios {
@@ -673,6 +673,44 @@ test "nor does one if that program locked the drawing after its holder was kille
     _ = start_flock("grid.dxf")
     expect run_command("swap grid.dxf sheet.dxf")
       == refuses("the program that has locked grid.dxf may save over whatever is named grid.dxf")
+  })
+}
+
+test "nor while a program waits for a held drawing, or once it has been given the lock"
+    with scenarios {
+  with_project(() => {
+    ann = start_editing("grid.dxf", "add=sheet.dxf save wait")
+    waiter = start_waiting("grid.dxf")
+    show_waiters(["grid.dxf"])
+    expect run_command("swap grid.dxf sheet.dxf")
+      == refuses("the program that has locked grid.dxf may save over whatever is named grid.dxf")
+    expect run_command("mv grid.dxf axes.dxf").exit_code == 0
+    refusal =
+      refuses("the program that has locked axes.dxf may save over whatever is named grid.dxf")
+    expect run_command("mv sheet.dxf grid.dxf") == refusal and not can_create("grid.dxf")
+
+    expect finish(ann) == prints(["applied slip 1 to axes.dxf"])
+    show_waiters([])
+    expect read_file("axes.dxf") == drawing("grid", ["sheet.dxf"])
+    expect run_command("mv sheet.dxf grid.dxf") == refusal and not can_create("grid.dxf")
+
+    waiter.signal(:kill)
+    wait(1s)
+    expect run_command("mv sheet.dxf grid.dxf").exit_code == 0
+  })
+}
+
+test "the name is free again if that program stops waiting" with scenarios {
+  with_project(() => {
+    _ = start_editing("grid.dxf", "stay")
+    waiter = start_waiting("grid.dxf")
+    show_waiters(["grid.dxf"])
+    expect run_command("mv grid.dxf axes.dxf").exit_code == 0 and not can_create("grid.dxf")
+    waiter.signal(:kill)
+    show_waiters([])
+    write_file("new.dxf", drawing("new"))
+    expect preview_and_run("new.dxf>grid.dxf").exit_code == 0
+    expect run_command("status").exit_code == 0
   })
 }
 
