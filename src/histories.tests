@@ -45,6 +45,7 @@ type Deed =
   | kill(Title)
   | flock(Title, adds: Title)
   | queue(Title)
+  | give_up(Title)
   | unlock(Title)
   | apply
 
@@ -117,6 +118,7 @@ fn Stage.play(edit self, deed: Deed) {
     :kill(title) => @kill(@title(title))
     :flock(title, added) => @flock(@title(title), @title(added))
     :queue(title) => @queue(@title(title))
+    :give_up(title) => @give_up(@title(title))
     :unlock(title) => @unlock(@title(title))
     :apply => @apply()
   }
@@ -286,6 +288,15 @@ fn Stage.queue(edit self, title: Str) {
   if not @holders.has(title) or @waiters.has(title) { return }
   @waiters[title] = start_waiting(@model.path(title))
   show_waiters(@waiters.keys().map(waited => @model.path(waited)))
+  @model.wait_of(title).has_waiter = true
+}
+
+fn Stage.give_up(edit self, title: Str) {
+  program = @waiters.swap_remove(title) else return
+  program.signal(:term)
+  _ = finish(program)
+  show_waiters(@waiters.keys().map(waited => @model.path(waited)))
+  @model.wait_of(title).has_waiter = false
 }
 
 // From here on, it has the drawing like any other program with a plain flock.
@@ -296,6 +307,7 @@ fn Stage.let_waiter_in(edit self, title: Str) {
   expect start_flock(@model.path(title)).stdout() == ""
   show_waiters(@waiters.keys().map(waited => @model.path(waited)))
   @flocks[title] = program
+  @model.wait_of(title).has_waiter = false
   @model.wait_of(title).has_flock = true
 }
 
@@ -305,7 +317,7 @@ fn Stage.unlock(edit self, title: Str) {
   _ = finish(program)
   edit waiting = @model.wait_of(title)
   waiting.has_flock = false
-  if waiting.holder is :nobody and waiting.slips.is_empty() { @model.settle(title) }
+  if not waiting.is_known() { @model.settle(title) }
 }
 
 fn Stage.apply(edit self) {
@@ -387,7 +399,7 @@ fn pick<T: Copy>(edit rng: random.Rng, choices: [T]) -> T { choices[rng.below(ch
 // Renames and locks are likelier than their ends, so that slips pile up.
 fn draw_deed(edit rng: random.Rng) -> Deed {
   (first, second) = (pick(edit rng, Title.all), pick(edit rng, Title.all))
-  match rng.below(47) {
+  match rng.below(50) {
     0..=5 => :move(first, second, pick(edit rng, FileName.all))
     6..=7 => :move_folder(first, second, pick(edit rng, FolderName.all))
     8..=9 => :swap(first, second)
@@ -400,9 +412,10 @@ fn draw_deed(edit rng: random.Rng) -> Deed {
     19..=20 => :create(first, pick(edit rng, FileName.all))
     21..=24 => :type_in(first, second)
     25..=27 => :save(first)
-    28..=30 => :queue(first)
-    31..=40 => :list(draw_lines(edit rng))
-    41..=45 => :duplicate(first, second, pick(edit rng, FileName.all))
+    28..=32 => :queue(first)
+    33..=42 => :list(draw_lines(edit rng))
+    43..=47 => :duplicate(first, second, pick(edit rng, FileName.all))
+    48 => :give_up(first)
     else => :apply
   }
 }
@@ -433,4 +446,20 @@ test "so it does in a long and busy history" (seed: u64) with scenarios {
   set_time_limit(120s)
   var rng = random.new(seed)
   play_history(List.filled_by(60, _ => draw_deed(edit rng)))
+}
+
+// These happen to the held grid, and the sheet is what might take its name.
+const waiting_deeds: List<Deed> = [
+  :queue(:grid),
+  :give_up(:grid),
+  :release(:grid),
+  :move(:grid, :grid, :spare),
+  :move(:sheet, :grid, :grid),
+]
+
+test "and in every short history of a program that waits for a held drawing" with scenarios {
+  set_time_limit(120s)
+  first: List<Deed> = [:queue(:grid), :move(:grid, :grid, :east)]
+  start = if each(false, true) { first.reversed() } else { first }
+  play_history([Deed.hold(:grid, :sheet)] + start + List.filled_by(3, _ => each(waiting_deeds)))
 }

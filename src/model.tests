@@ -13,13 +13,16 @@ pub type Holder = nobody | editing | killed
 pub data Wait {
   holder: Holder = :nobody,
   has_flock: Bool = false,
+  // Whether a program is waiting for the holder's lock.
+  has_waiter: Bool = false,
   // The references that have been saved: in the working copy if there is one, or else in place.
   work: List<Reference>,
   unsaved: List<Reference> = [],
   // The folder that it's being edited in. A working copy stays there if the drawing moves away.
   folder: Text,
   slips: List<Slip> = [],
-  // The names that it has had under a plain flock, and what those have become with their folders.
+  // The names that it has had while a program had its flock or was waiting for that, and what those
+  // have become with their folders.
   flocked_names: List<KeptName> = [],
 }
 
@@ -122,9 +125,22 @@ pub fn Model.wait_of(edit self, title: Str) -> edit Wait {
 // Applies the drawing's slips, if it's free.
 pub fn Model.settle(edit self, title: Str) {
   wait = @waits.get(title) else return
+  if wait.holder is :editing and not wait.has_waiter { @wait_of(title).flocked_names = [] }
   if wait.holder is :editing or wait.has_flock { return }
   @take_work(title, wait)
   _ = @waits.swap_remove(title)
+  if not wait.has_waiter { return }
+
+  // The program that gets the lock now may have opened the drawing under any of its names.
+  var names = copy wait.flocked_names
+  for slip in wait.slips {
+    for path, had_by in slip.view.titles {
+      if had_by == title and not @titles().has(path) { names.push(KeptName { path, since: slip.number }) }
+    }
+  }
+
+  names.retain(name => name.path != @path(title))
+  @wait_of(title).flocked_names = names
 }
 
 // Gives a drawing the references that were saved during a wait, and warns of the doubtful ones.
@@ -207,7 +223,7 @@ fn Model.after_lines(self, lines: [(Text, Text)]) -> Model? {
       saved: wait.work.map(reference => reference.path),
     })
 
-    if wait.has_flock {
+    if wait.has_flock or wait.has_waiter {
       wait.flocked_names.push(KeptName { path: drawing.path, since: @moves + 1 })
     }
 
@@ -273,13 +289,13 @@ fn Model.is_kept_from(self, taker: Str, path: Str) -> Bool {
   @kept_names().any(kept => kept.path == path and @drawings[taker].made_after >= kept.since)
 }
 
-// A program with a plain flock may save under any name that its drawing has had, in whichever
-// folder that is now.
+// A program that has a plain flock, or is waiting for one, may save under any name that its drawing
+// has had, in whichever folder that is now.
 fn Model.may_be_saved_over(self, taker: Str, path: Str) -> Bool {
   @waits.any((title, wait) => {
     has_had = wait.slips.any(slip => slip.view.titles.get(path) == title)
       or wait.flocked_names.any(name => name.path == path)
-    title != taker and wait.has_flock and has_had
+    title != taker and (wait.has_flock or wait.has_waiter) and has_had
   })
 }
 
@@ -297,8 +313,7 @@ pub fn Model.folder_to_keep(self, title: Str) -> Text {
 pub fn Model.report(self) -> List<Text> {
   var parts = List<Text>()
   for title, wait in @waits {
-    // The tool knows nothing of a plain flock until it has left a slip.
-    if wait.holder is :nobody and wait.slips.is_empty() { continue }
+    if not wait.is_known() { continue }
     var part = "{@path(title)}: {wait.slips_text()}, {wait.awaited(title)}\n"
     part.add(@folder_to_keep(title))
     for path in wait.saved_paths() {
@@ -310,6 +325,11 @@ pub fn Model.report(self) -> List<Text> {
   }
 
   if parts.is_empty() { ["no reference awaits anyone\n"] } else { parts }
+}
+
+// The tool knows nothing of a plain flock until it has left a slip, or kept a name for it.
+pub fn Wait.is_known(self) -> Bool {
+  @holder is not :nobody or not @slips.is_empty() or not @flocked_names.is_empty()
 }
 
 fn Wait.saved_paths(self) -> List<Text> { Set.of(@work.map(reference => reference.path)).keys() }
