@@ -10,7 +10,7 @@ None.
 4. Nobody's work is lost: a rename replaces no file, a holder's saves are kept, and a correction changes nothing but references.
 5. An old name is kept from new drawings while a pending reference still uses it, and is free again afterward, unless rule 7 keeps it.
 6. The status report shows every saved reference that awaits a correction, and whom it awaits.
-7. While a drawing is under a plain lock, no other file gets a name that it has had under that lock, or one that such a name has become by going along with its folder, apart from the instant of a rename.
+7. While a drawing is under a plain lock, or a program is seen waiting for its lock, no other file gets a name that it has had in that time, or one that such a name has become by going along with its folder, apart from the instant of a rename.
 8. A corrected reference reaches its file when it's read as its drawing's header says, within the limits on letters and code pages below.
 9. A list takes effect whole or not at all, and loses no file, even if it's killed or the power fails.
 10. A preview changes nothing, and refuses the lists that the real run would.
@@ -35,6 +35,7 @@ None.
 - A working copy stays in its folder when the drawing moves out, and deleting that folder deletes it. Whoever applies the slips is warned. Until then a move, a preview and `status` name that folder under the drawing's line, even for a killed holder, unless it's the project's top or the working copy has gone.
 - An editor that saves by a full path fails to save once its folder is renamed, and has to be pointed at the new folder.
 - A plain lock is one that a program holds without `slips edit`, so it has no working copy. Its drawing can be moved, but not swapped. Each name that the drawing has had under the lock is kept until its slips are applied, even if nothing refers to it or it was the folder that was renamed, so a save under that name fails. It goes along with its folder too: after s/plan.dxf becomes s/level1.dxf and s becomes t, both s/plan.dxf and t/plan.dxf are kept.
+- A program that /proc/locks shows waiting for a held drawing counts as having a plain lock. It may have opened the drawing earlier, so no move or copy gives away any name that the drawing has had in the hold. The names stay kept past the holder's exit, while `status` lists the drawing with no slips. Once the program has given up or unlocked, they're freed by the next command that would apply the drawing's slips.
 - A plain lock or a save that comes while a move is reading counts like one before it, and the drawing gets a slip. The move starts over for that, three times at most, and then gives every drawing a slip.
 - A reference that's added under a plain lock to a killed holder's drawing starts from the drawing's folder, wherever the working copy is. Its slips list it, and its old name is kept.
 - A name is kept for a reference only once that has been saved: from just after the rename, or for one that's saved later, from the next command that changes anything. The drawing that gave it up may always take it back.

@@ -9,13 +9,14 @@
 import io
 import json { Json }
 import ./changes { Change }
-import ./ledger { Ledger }
+import ./ledger { Entry, Ledger }
 import ./names { Move, Name, Rename, SavedMove, folder_of, path_of }
 import ./own_files { records_folder }
 import ./parking { Parking }
 import ./placeholders { guard }
 import ./project { Project, Refusal }
 import ./report { Report, failure_of }
+import ./slips { OldName, Pending }
 import ./tidying { tidy }
 
 const ledger_file = "{records_folder}/ledger.json"
@@ -28,7 +29,13 @@ type Step = moving(Moving) | installing(List<Install>) | parking(Move) | placing
 
 // A drawing's slips count as applied once its staged file is gone. One that they don't change has
 // no staged file to begin with. Its working copies are no longer needed then.
-pub data Install { drawing: Name, staged: Name, working_copies: List<Name> = [] }
+pub data Install {
+  drawing: Name,
+  staged: Name,
+  working_copies: List<Name> = [],
+  // The names that stay kept afterward, if a program is waiting for the drawing's lock.
+  kept_names: List<OldName>? = none,
+}
 
 // The inodes are those that had the move's two names before it.
 data Moving { move: SavedMove, from_inode: Int?, to_inode: Int?, after: Ledger }
@@ -236,12 +243,17 @@ fn outcome(project: Project, saved: Saved) -> Ledger {
   match saved.under_way else return saved.ledger {
     :moving(moving) => if has_moved(project, moving) { moving.after } else { saved.ledger }
     :installing(installs) => {
-      var ledger = saved.ledger, done = Set<Name>()
-      for install in installs {
-        if not project.folder.exists(path_of(install.staged)) { done.add(install.drawing) }
+      var ledger = saved.ledger, done = Set<Name>(), afresh = List<Entry>()
+      for Install { drawing, staged, kept_names, .. } in installs {
+        if project.folder.exists(path_of(staged)) { continue }
+        done.add(drawing)
+        if kept_names is none { continue }
+        afresh.push(Entry {
+          pending: Pending { drawing, edited_at: drawing, earlier_names: kept_names },
+        })
       }
 
-      ledger.strike(done)
+      ledger.strike(done, afresh)
       ledger
     }
     :parking(_) | :placing(_) => saved.ledger
@@ -266,7 +278,7 @@ fn wind_up(project: Project, step: Step, ledger: Ledger) {
   if step is :moving(moving) { drop_second_name(project, moving) }
   if step is :installing(installs) {
     for install in installs {
-      if install.working_copies.is_empty() or ledger.entry_for(install.drawing) is not none {
+      if install.working_copies.is_empty() or ledger.entry_for(install.drawing)?.hold is not none {
         continue
       }
 

@@ -17,7 +17,7 @@ pub type Ledger {
   pub readonly last_hold: Size = 0,
   pub readonly entries: List<Entry> = [],
   // For each file in the project, the number of the first move that saw it. It tells a new drawing
-  // from an old one, so it's only kept while there are slips.
+  // from an old one, so it's only kept while there are slips or kept names.
   arrivals: Map<Name, Size> = Map(),
   // The number of a list whose names have changed, until the free drawings have been corrected.
   pub readonly unfinished_list: Size? = none,
@@ -63,12 +63,25 @@ pub fn Ledger.hold(edit self, drawing: Name, hold: Hold) -> Entry {
   entry
 }
 
-// Forgets the drawings whose slips have been applied, and no others.
-pub fn Ledger.strike(edit self, drawings: Set<Name>) {
-  claim @entries == (old @entries).filter(entry => not drawings.has(entry.pending.drawing))
+// Forgets the drawings whose slips have been applied, and no others. `afresh` are new entries for
+// those that a program is waiting for.
+pub fn Ledger.strike(edit self, drawings: Set<Name>, afresh: [Entry] = []) {
+  require afresh.all(entry => entry.pending.slips.is_empty())
+  claim @entries == (old @entries).filter(entry => not drawings.has(entry.pending.drawing)) + afresh
 
   @entries.retain(entry => not drawings.has(entry.pending.drawing))
-  if @entries.all(entry => entry.pending.slips.is_empty()) { @arrivals = Map() }
+  @entries.extend(afresh)
+  if @entries.all(entry => entry.pending.slips.is_empty() and entry.pending.earlier_names is none) {
+    @arrivals = Map()
+  }
+}
+
+// Frees the names that were kept for a program that has stopped waiting for a held drawing.
+pub fn Ledger.forget_locked_names(edit self, drawing: Name) {
+  for edit entry in @entries {
+    if entry.pending.drawing != drawing { continue }
+    for edit slip in entry.pending.slips { slip.locked_name = none }
+  }
 }
 
 // Returns the ledger as it is after a move. `saved` has the references of the drawings that could

@@ -1,5 +1,6 @@
 // A drawing is locked by an flock on its file. The lock follows it through renames, and ends with
 // the processes that hold it.
+import file_details
 import io
 import ./ledger { Entry }
 import ./names { path_of }
@@ -31,15 +32,31 @@ pub fn is_held(project: Project, entry: Entry) -> Bool {
   entry.hold is some(hold) and is_locked(project, own_files.hold_lock(hold.number))
 }
 
-// Returns true if a program has locked the drawing without `slips edit`.
+// Returns true if a program has locked the drawing without `slips edit`, or is waiting to.
 pub fn has_plain_lock(project: Project, drawing: [Text], entry: read Entry?) -> Bool {
   claim if succeeds and not result {
-    (entry is not none and is_held returned true)
+    (entry is not none
+        and is_held returned true
+        and any is_awaited(_, name) returned found { name == drawing and not found })
       or any is_locked(_, name) returned found { name == drawing and not found }
   }
 
-  if entry is some(known) and is_held(project, known) { return false }
+  // A program that gets the lock no longer shows as waiting, so the hold is looked at second.
+  if entry is some(known)
+      and known.hold is not none
+      and not is_awaited(project, drawing)
+      and is_held(project, known) {
+    return false
+  }
+
   is_locked(project, drawing)
+}
+
+fn is_awaited(project: Project, drawing: [Text]) -> Bool {
+  awaited = awaited_inodes()
+  not awaited.is_empty()
+    and file_details.metadata_in(project.folder, path_of(drawing)) is some(file)
+    and awaited.has(file.inode)
 }
 
 // Says who has an entry's drawing, as in "held by ann (pid 12)", or returns none if it's free.

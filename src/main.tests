@@ -1115,6 +1115,34 @@ test "and so they are if a program is waiting for its lock" with scenarios {
   })
 }
 
+test "a waiting program's name stays kept, though the holder is killed at any moment of its exit"
+    with scenarios {
+  set_time_limit(120s)
+  operation = each(1..=last_operation)
+  with_project(() => {
+    ann = start_editing("grid.dxf", "stay")
+
+    // A simulated program polls as it waits, and could be killed instead. So it starts afterward.
+    show_waiters(["grid.dxf"])
+    expect run_command("mv grid.dxf axes.dxf").exit_code == 0
+    (_, killed) = sim.pause_at_file_operation(
+      operation,
+      5s,
+      () => {
+        ann.signal(:term)
+        _ = ann.wait_for_exit(10m)
+      },
+      caller => sim.kill(caller),
+    )
+
+    if operation == last_operation { expect killed is none }
+    wait(1s)
+    show_waiters([])
+    expect start_flock("axes.dxf").stdout() == "locked\n"
+    expect run_command("mv sheet.dxf grid.dxf").exit_code == 1 and not can_create("grid.dxf")
+  })
+}
+
 test "whatever fails as a hold begins, the drawing can be held again" with scenarios {
   set_time_limit(120s)
   with_project(() => {

@@ -135,7 +135,9 @@ pub fn Model.settle(edit self, title: Str) {
   var names = copy wait.flocked_names
   for slip in wait.slips {
     for path, had_by in slip.view.titles {
-      if had_by == title and not @titles().has(path) { names.push(KeptName { path, since: slip.number }) }
+      if had_by == title and not @titles().has(path) {
+        names.push(KeptName { path, since: slip.number })
+      }
     }
   }
 

@@ -169,6 +169,7 @@ fn follow_up(project: Project, change: Change, edit report: Report) {
   var ledger = journal.recover(project, edit report)
   settle(project, edit ledger, copy ledger.entries, change.after, edit report)
   for entry in ledger.entries {
+    if entry.pending.slips.is_empty() { continue }
     holder = locks.holder_of(project, entry) else not_correctable
     report.lines.push("left slip {ledger.last_slip} for {path_of(entry.pending.drawing)}, {holder}")
     if working_copy.reminder(project, entry, entry.pending) is some(line) {

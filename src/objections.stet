@@ -57,6 +57,7 @@ pub fn for_kept_names(
 
 // A program that has locked a drawing by itself has no working copy. It saves under the name that
 // it opened, even if the drawing has moved since, and would overwrite any file that took that name.
+// So would one that's waiting for a holder's lock.
 // `parked` says where the drawings are, if they've left their old names.
 pub fn for_other_programs(
   project: Project,
@@ -67,7 +68,6 @@ pub fn for_other_programs(
   var found = List<Objection>()
   move = change.move
   for entry in after.entries {
-    if locks.is_held(project, entry) { continue }
     pending = entry.pending.in_place()
     name_now = pending.slips[pending.slips.size - 1].edited_at
     had = pending.slips.map(slip => slip.edited_at)
@@ -76,7 +76,7 @@ pub fn for_other_programs(
 
       // In a list, a file may keep its name while the program's folder arrives around it.
       is_taken = move.fills(name) or move.fills(folder_of(name))
-      if is_taken and locks.is_locked(project, parked?.carry(name_now) else name_now) {
+      if is_taken and locks.has_plain_lock(project, parked?.carry(name_now) else name_now, entry) {
         found.push(Objection {
           message: may_save_over(name_now, name),
           causes: [move.carry_back(name), move.carry_back(folder_of(name))],

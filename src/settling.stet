@@ -11,7 +11,7 @@ import ./names { Name, Route, path_of }
 import ./own_files
 import ./project { Project, Refusal }
 import ./report { Report, failure_of }
-import ./slips { Pending }
+import ./slips { OldName, Pending }
 import ./survey { survey }
 import ./tidying { tidy }
 import ./waiters
@@ -22,7 +22,13 @@ const batch_size = 200
 
 // A drawing that's ready to be struck from the ledger. Its lock is held until then. If a new
 // version is staged, `replaces` is the one that it was made from.
-type Prepared { install: Install, lock: io.File?, replaces: io.Stat?, report: Report }
+type Prepared {
+  install: Install,
+  lock: io.File?,
+  replaces: io.Stat?,
+  names_for_waiter: List<OldName>,
+  report: Report,
+}
   claim @replaces is none or @lock is not none
 
 // Like `journal.recover`, but also corrects the drawings for a list that was interrupted.
@@ -61,6 +67,8 @@ pub fn settle(
   layout: Layout,
   edit report: Report,
 ) {
+  if not free_names(project, edit ledger, entries).is_empty() { journal.save(project, ledger) }
+
   // A drawing may be locked only because a hard link to its file is in the same batch.
   var waiting = copy entries
   loop {
@@ -68,6 +76,19 @@ pub fn settle(
     if locked.size == waiting.size { return }
     waiting = locked
   }
+}
+
+// A held drawing's names are kept for another program only while that waits. Returns the entries
+// whose names are freed, as they were before.
+pub fn free_names(project: Project, edit ledger: Ledger, entries: [Entry]) -> List<Entry> {
+  freed = entries.filter(entry => {
+    entry.pending.slips.any(slip => slip.locked_name is not none)
+      and not locks.has_plain_lock(project, entry.pending.drawing, entry)
+      and locks.is_held(project, entry)
+  })
+
+  for entry in freed { ledger.forget_locked_names(entry.pending.drawing) }
+  freed
 }
 
 // Returns the entries that were locked.
@@ -145,6 +166,7 @@ fn prepare(
     install: Install { drawing: pending.drawing, staged },
     lock: none,
     replaces: none,
+    names_for_waiter: pending.names_for_waiter(layout),
     report: Report {},
   }
 
@@ -253,9 +275,25 @@ spec fn is_corrected(
   correction.path == (new_paths.get(path) else path)
 }
 
+// A program that's waiting gets the lock next, and may save under the name that it opened.
+fn installs_for(prepared: [Prepared]) -> List<Install> {
+  has_names = prepared.any(drawing => not drawing.names_for_waiter.is_empty())
+  awaited = if has_names { locks.awaited_inodes() } else { Set<Int>() }
+  prepared.map(drawing => {
+    var install = copy drawing.install
+    if not (awaited.is_empty() or drawing.names_for_waiter.is_empty())
+        and drawing.lock is some(file)
+        and awaited.has(file.stat().inode) {
+      install.kept_names = drawing.names_for_waiter
+    }
+
+    install
+  })
+}
+
 fn install_all(project: Project, edit ledger: Ledger, prepared: [Prepared], edit report: Report) {
   var to_restore = List<Install>()
-  journal.install(project, edit ledger, prepared.map(drawing => drawing.install), () => {
+  journal.install(project, edit ledger, installs_for(prepared), () => {
     awaited = locks.awaited_inodes()
     for drawing in prepared {
       has_waiter = drawing.replaces is some(file) and awaited.has(file.inode)

@@ -28,7 +28,13 @@ pub data Slip {
 }
 
 // A drawing and its slips, oldest first. Both names are as they are after the last move.
-pub data Pending { drawing: Name, edited_at: Name, slips: List<Slip> = [] }
+pub data Pending {
+  drawing: Name,
+  edited_at: Name,
+  slips: List<Slip> = [],
+  // Names from slips that have been applied, if a program was then waiting for the drawing's lock.
+  earlier_names: List<OldName>? = none,
+}
 
 pub Pending is Json
 
@@ -194,6 +200,7 @@ pub fn Pending.with_slip(
       and result.slips[@slips.size].edited_at == @edited_at
       and result.drawing == carried(change.move, @drawing)
       and result.edited_at == carried(change.move, @edited_at)
+      and result.earlier_names == @earlier_names
   }
 
   // So a file that's there for each of the moves meets the conditions of `never_reaches_another`.
@@ -230,6 +237,7 @@ pub fn Pending.with_slip(
     drawing,
     edited_at: move.carry(@edited_at),
     slips: @slips + [Slip { number, move, edited_at: @edited_at, first_seen, locked_name }],
+    earlier_names: @earlier_names,
   }
 
   if saved is some(references) {
@@ -398,22 +406,36 @@ pub fn Pending.locked_names(self) -> List<OldName> {
   }
 
   claim every name: Name {
-    if is_under_lock(@slips, name) and name != @drawing {
+    if is_under_lock(@earlier_names else [], @slips, name) and name != @drawing {
       any kept in result { kept.name == name }
     }
   }
 
-  claim every kept in result { is_under_lock(@slips, kept.name) }
+  claim every kept in result { is_under_lock(@earlier_names else [], @slips, kept.name) }
 
+  earlier = @earlier_names else []
   var left = Map<Name, Size>()
+  for kept in earlier { left[kept.name] = kept.since }
   for index, slip in @slips {
-    invariant every name: Name { left.has(name) == is_under_lock(@slips[..index], name) }
+    invariant every name: Name {
+      left.has(name) == is_under_lock(earlier, @slips[..index], name)
+    }
 
     if slip.locked_name is some(name) { left[name] = slip.number }
     left = with_names_carried_along(left, slip.move)
   }
 
   left.map((name, since) => OldName { name, since }).filter(kept => kept.name != @drawing)
+}
+
+// Returns the names to go on keeping once the slips are applied, for a program that's waiting for
+// the lock. It may have opened the drawing long before it was seen, under any name that's still
+// free.
+pub fn Pending.names_for_waiter(self, layout: Layout) -> List<OldName> {
+  claim every kept in @locked_names() { result.has(kept) }
+
+  had = @in_place().slips.map(slip => OldName { name: slip.edited_at, since: slip.number })
+  had.filter(kept => kept.name != @drawing and not layout.files.has(kept.name)) + @locked_names()
 }
 
 // Each name that's added was given up when the one that it comes from was.
@@ -533,11 +555,12 @@ pub spec fn name_left_behind(pending: Pending, path: Str, layout: Layout) -> [Te
   if has_moved and not still_works { correction.original.down } else { none }
 }
 
-// Whether a slip records the name as locked, or it's what such a name became with its folder.
-spec fn is_under_lock(slips: [Slip], name: Name) -> Bool {
-  last = slips.last() else return false
+// Whether the name is from earlier slips, or a slip records it as locked, or it's what such a name
+// became with its folder.
+spec fn is_under_lock(earlier: [OldName], slips: [Slip], name: Name) -> Bool {
+  last = slips.last() else return any kept in earlier { kept.name == name }
   any had: Name {
-    (last.locked_name == had or is_under_lock(slips[..slips.size - 1], had))
+    (last.locked_name == had or is_under_lock(earlier, slips[..slips.size - 1], had))
       and (name == had or name == names.carried_along(last.move, had))
   }
 }

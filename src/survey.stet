@@ -99,7 +99,10 @@ pub fn saved_references(project: Project, entry: Entry) -> References {
 
 // Returns the names that are to be kept for a drawing, going by its slips if it can't be read.
 pub fn names_kept_for(project: Project, entry: Entry, layout: Layout) -> List<Name> {
-  if entry.pending.slips.is_empty() { return [] }
+  if entry.pending.slips.is_empty() {
+    return entry.pending.locked_names().map(old_name => old_name.name)
+  }
+
   saved = saved_references(project, entry) catch Unreadable(_) { entry.pending.seen_references() }
   entry.pending.kept_names(saved, layout).map(old_name => old_name.name)
 }

@@ -152,6 +152,26 @@ slips apply
 expect_line plans/a.dxf edited
 expect_line plans/a.dxf ../lines.dxf
 
+echo "Its name for the drawing goes to no other, from when it waits until it lets go."
+new_project
+hold sh -c "touch '$here/ready'; exec sleep 30"
+flock plans/a.dxf ../editor plans/b.dxf &
+locker=$!
+wait_until grep -q -- "-> FLOCK .*:$(stat -c %i plans/a.dxf) " /proc/locks
+exits 1 slips swap plans/a.dxf grid.dxf
+slips mv plans/a.dxf plans/b.dxf
+exits 1 slips mv grid.dxf plans/a.dxf
+rm ../ready
+kill $holder
+wait $holder || [ $? = 143 ]
+wait_until test -e ../ready
+exits 1 slips mv grid.dxf plans/a.dxf
+grep -q "may save over" ../err
+refused sh -c 'echo new > plans/a.dxf'
+touch ../go
+wait $locker
+slips mv grid.dxf plans/a.dxf
+
 echo "A drawing that's open for writing is left alone too."
 new_project
 exec 3>> plans/a.dxf
