@@ -3,7 +3,7 @@ import io
 import system
 import server/scenarios { main_host, read_file, run_command, write_file }
 import ./names { Rename, name_of }
-import ./scenes { drawing, path_with_title, refuses, with_project }
+import ./scenes { drawing, finish, path_with_title, prints, refuses, start_editing, with_project }
 
 // Whether a move breaks a reference to `place`, if plans/link holds `path`.
 fn breaks(path: Text, place: Str, from: Str, to: Str) -> Bool {
@@ -120,5 +120,18 @@ test "a copy is refused, or Linux follows its reference to the same drawing as t
     } else {
       expect result.exit_code == 0 and reached_from(real_name) == "east"
     }
+  })
+}
+
+test "a reference that a holder adds through a link stays, if it works" with scenarios {
+  with_project(() => {
+    write_file("rev2/door.dxf", drawing("door"))
+    write_file("sheets/A1.dxf", drawing("A1"))
+    main_host()
+      .run_function(() => file_details.make_symlink("rev2", "lib") catch e { panic("{e}") })
+    ann = start_editing("sheets/A1.dxf", "wait add=../../lib/door.dxf save")
+    expect run_command("mv sheets plans/sheets").exit_code == 0
+    expect finish(ann) == prints(["applied slip 1 to plans/sheets/A1.dxf"])
+    expect read_file("plans/sheets/A1.dxf") == drawing("A1", ["../../lib/door.dxf"])
   })
 }
