@@ -1,0 +1,175 @@
+// A holder adds a reference while names are changing. Wherever its file lies, Linux is asked what
+// the path reached when it was typed, and what the drawing reaches in the end.
+import file_details
+import io
+import system
+import server/scenarios {
+  CommandResult, main_host, read_file, run_command, start_command, wait, write_file,
+}
+import ./scenes { can_create, drawing, finish, save_in_place, start_flock, with_machine }
+
+const top = "jobs/tower"
+
+// A reference climbs to the folder `base`, and goes down by `way`.
+table Place    | base: Str    | way: Str {
+  ordinary     | "jobs/tower" | "rev2/door.dxf"
+  linked       | "jobs/tower" | "lib/door.dxf"
+  linked_file  | "jobs/tower" | "door.dxf"
+  linked_out   | "jobs/tower" | "shared/door.dxf"
+  above_a_link | "jobs/tower" | "deep/../door.dxf"
+  hidden       | "jobs/tower" | ".lib/door.dxf"
+  hidden_link  | "jobs/tower" | ".rev/door.dxf"
+  outside      | "jobs"       | "lib/door.dxf"
+  back_inside  | "jobs"       | "shortcut/rev2/door.dxf"
+}
+
+// `folder` is the drawing's after the move, and `copy_in` is the working copy's.
+table Change | command: Str                          | folder: Str        | copy_in: Str {
+  deeper     | "mv issue/sheets issue/old/sheets"    | "issue/old/sheets" | "issue/old/sheets"
+  higher     | "mv issue/sheets sheets"              | "sheets"           | "sheets"
+  drawing    | "mv issue/sheets/A1.dxf issue/A1.dxf" | "issue"            | "issue/sheets"
+  file       | "mv rev2/door.dxf rev2/gate.dxf"      | "issue/sheets"     | "issue/sheets"
+  its_folder | "mv rev2 rev3"                        | "issue/sheets"     | "issue/sheets"
+  swapped    | "swap rev2/door.dxf rev2/window.dxf"  | "issue/sheets"     | "issue/sheets"
+}
+
+fn slips(command: Str) -> CommandResult { run_command("-C {top} {command}") }
+
+fn set_up() {
+  for file in ["rev2/door", "rev2/window", "rev2/old/note", "issue/old/note", ".lib/door"] {
+    write_file("{top}/{file}.dxf", drawing(file))
+  }
+
+  write_file("jobs/lib/door.dxf", drawing("outer door"))
+  write_file("{top}/issue/sheets/A1.dxf", drawing("A1"))
+  links = [
+    ("rev2", "{top}/lib"),
+    ("rev2/door.dxf", "{top}/door.dxf"),
+    ("../lib", "{top}/shared"),
+    ("rev2/old", "{top}/deep"),
+    ("rev2", "{top}/.rev"),
+    ("tower", "jobs/shortcut"),
+  ]
+
+  for (target, at) in links {
+    main_host().run_function(() => {
+      file_details.make_symlink(system.any_path(target), system.any_path(at)) catch e {
+        panic("{e}")
+      }
+    })
+  }
+
+  expect slips("init") == CommandResult {}
+}
+
+// Puts other drawings where the path leads if it climbs a step too few or too many.
+fn add_decoys(place: Place) {
+  if place is :above_a_link { return }
+  for folder in ["{top}/issue/", "{top}/", "jobs/", ""] {
+    path = folder + place.way
+    if title_from(".", path) is none { write_file(path, drawing("decoy in {folder}")) }
+  }
+}
+
+fn title_from(folder: Str, path: Str) -> Text? {
+  main_host().run_function(() => {
+    text = io.read_text(system.any_path("{folder}/{path}")) catch e {
+      expect e.reason is :missing | :not_folder
+      return none
+    }
+
+    copy text.lines()[1]
+  })
+}
+
+// Returns the title that a drawing's first reference reaches.
+fn reached_by(folder: Str, file: Str) -> Text? {
+  title_from(folder, (read_file("{folder}/{file}") else panic("there's no {file}")).lines()[5])
+}
+
+fn path_from(folder: Str, place: Place) -> Text {
+  "../".repeat(folder.count("/") - place.base.count("/")) + place.way
+}
+
+test "an added reference reaches the file that it did when it was typed, or its holder is told"
+    with scenarios {
+  set_time_limit(120s)
+  (place, change) = (each(Place.all), each(Change.all))
+  (is_typed_first, has_decoys, is_held) = (each(true, false), each(true, false), each(true, false))
+  with_machine(() => {
+    set_up()
+    if has_decoys { add_decoys(place) }
+    start = "{top}/issue/sheets"
+    (folder, edited_in) =
+      ("{top}/{change.folder}", "{top}/{if is_held { change.copy_in } else { change.folder }}")
+    holder = if is_held {
+      start_command("-C {top} edit issue/sheets/A1.dxf editor stay")
+    } else {
+      start_flock("{start}/A1.dxf")
+    }
+
+    wait(1s)
+    path = path_from(if is_typed_first { start } else { edited_in[..] }, place)
+    first = title_from(start, path)
+    expect slips(change.command).exit_code == 0
+    last = title_from(edited_in, path)
+    save_in_place("{edited_in}/{if is_held { ".held-1." } else { "" }}A1.dxf", drawing("A1", [
+      path,
+    ]))
+    (meant, is_doubtful) =
+      (last else first, first is not none and last is not none and first != last)
+    expect meant is not none
+
+    // A copy can't be made if its path would have to go up from a link.
+    if not is_held and place is not :above_a_link {
+      expect slips("cp {change.folder}/A1.dxf copy.dxf").exit_code
+        == if is_doubtful { 3 } else { 0 }
+      expect reached_by(top, "copy.dxf") == meant
+    }
+
+    awaited = slips("status").stdout.lines().filter(line => line.contains(" -> ")).join("")
+    holder.signal(:kill)
+    wait(1s)
+    result = slips("apply")
+    expect reached_by(folder, "A1.dxf") == meant
+    expect result.stderr.contains("but check that it didn't mean") == is_doubtful
+    expect result.exit_code == if is_doubtful { 3 } else { 0 }
+    expect awaited == result.stdout.lines()[1..].join("")
+  })
+}
+
+test "a path that's written again is doubted if it has come to reach another file" with scenarios {
+  place = each(Place.all.filter(place => place is not :above_a_link))
+  with_machine(() => {
+    set_up()
+    add_decoys(place)
+    path = path_from("{top}/issue/sheets", place)
+    write_file("{top}/issue/sheets/A1.dxf", drawing("A1", [path]))
+    meant = reached_by("{top}/issue/sheets", "A1.dxf")
+    holder = start_flock("{top}/issue/sheets/A1.dxf")
+    expect slips("mv issue/sheets sheets").exit_code == 0
+    is_doubtful = title_from("{top}/sheets", path) != meant
+    save_in_place("{top}/sheets/A1.dxf", drawing("A1", [path, path]))
+    holder.signal(:kill)
+    wait(1s)
+    expect slips("apply").stderr.contains("{path} was written again") == is_doubtful
+    expect reached_by("{top}/sheets", "A1.dxf") == meant
+  })
+}
+
+test "the old name of a folder is kept for a reference that goes through it, to any file"
+    with scenarios {
+  way = each("door.dxf", "lib/door.dxf", ".door.dxf")
+  with_machine(() => {
+    set_up()
+    for file in ["door.dxf", ".door.dxf"] { write_file("{top}/refs/{file}", drawing("door")) }
+    main_host().run_function(() => {
+      file_details.make_symlink("../rev2", "jobs/tower/refs/lib") catch e { panic("{e}") }
+    })
+
+    write_file("{top}/A2.dxf", drawing("A2", ["refs/{way}"]))
+    _ = start_flock("{top}/A2.dxf")
+    expect slips("mv refs common").exit_code == 0
+    expect not can_create("{top}/refs/{way}")
+  })
+}
