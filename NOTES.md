@@ -18,11 +18,13 @@ None.
 12. A copy differs from its original in nothing but references, and each of those reaches the file that the original's means.
 13. Copying never waits for a holder.
 14. Only what a holder saved in its own working copy ever becomes the drawing. A copy of a working copy is left alone.
+15. A reference that works when its holder adds it is never broken or led to another file without a warning.
 
 ## Other rules
 - A drawing is text DXF. Any other file, such as a DWG or a picture, can be renamed and referred to, but references inside it aren't seen.
 - A drawing is "new" to an old name if it arrived after the name was given up. One that was already in the project may take the name, as a swap needs.
 - A reference that the holder adds while names are changing is read by the names as they stood when it was first seen saved, or else by the latest earlier names under which it reaches a file. If it could mean two files, the holder is told.
+- That holds too for a file that's behind a link, hidden or outside the project. Such a file is taken to have been there all along, and so is one in a folder that the user can't look into. If a move came before the save and the link no longer leads to the file, the corrected path goes straight to it.
 - One that's spelled just like an earlier reference in that drawing is taken to mean the same file. If that name has passed to another file, the holder is told, provided the path now appears more often or in another place among the references. One that's taken out and put back in the same place can't be noticed.
 - A drawing is locked if a program has an flock on it. It also counts if a program has it open for writing, where Linux can tell. Other kinds of lock file aren't known.
 - A locked drawing gets a slip for every move, since it may have references that aren't saved yet. So does one that can't be read, such as binary DXF, until it's mended or removed. A reference that it then has is taken to have been there at the first such slip, unless it only reaches a file by later names. If it could mean two files, there's a warning.

@@ -13,6 +13,7 @@ import ./own_files
 import ./project { Project, Refusal }
 import ./report { Report, failure_of }
 import ./settling
+import ./sightings { View }
 import ./slips { Pending, References, reach }
 import ./survey { Survey, read_links, survey }
 import ./working_copy
@@ -48,7 +49,8 @@ pub fn copy_by_path(project: Project, from_path: Str, to_path: Str, edit report:
 
   original = slips_for(ledger, from, contents, paths)
   duplicate = Pending { ..original, drawing: to }
-  saved = References { paths, encoding: dxf.encoding_of(contents) }
+  view = View { project, layout: found.layout }
+  saved = view.complete(original, References { paths, encoding: dxf.encoding_of(contents) })
   objections.check_copied_references(
     read_links(project, found),
     original,
@@ -58,7 +60,7 @@ pub fn copy_by_path(project: Project, from_path: Str, to_path: Str, edit report:
   )
 
   var told = Report { lines: ["copied {path_of(from)} to {path_of(to)}"] }
-  version = settling.corrected(contents, duplicate, found.layout, edit told)
+  version = settling.corrected(contents, duplicate, view, edit told)
   put_in_place(project, from, to, version, file_details.metadata_of(file).mode)
 
   // From here on the copy is made, so a failure mustn't look like a refusal.
@@ -137,7 +139,7 @@ fn put_in_place(project: Project, from: Name, to: Name, contents: [u8], mode: In
 // original itself.
 pub proof fn reaches_the_same(from: Name, to: Name, path: Str, layout: Layout, encoding: Encoding) {
   spec duplicate = Pending { drawing: to, edited_at: from }
-  claim if duplicate.correct(path, layout, encoding) is some(correction)
+  claim if duplicate.correct(path, layout, Map(), encoding) is some(correction)
       and correction.path is some(new_path)
       and reach(new_path, folder_of(to), layout.top) returns place {
     place == reach(path, folder_of(from), layout.top)

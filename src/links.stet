@@ -9,8 +9,8 @@ const max_hops = 40
 // The project's absolute name, its folders, and the path that each link in it holds.
 pub data Links { top: Name, folders: Set<Name>, paths: Map<Name, Text> = Map() }
 
-// The absolute name at which a path ends, the number of links on the way, and each name in the
-// project that it came to.
+// The absolute name at which a path ends, the number of links on the way, and each name that
+// it came to. `Links.follow` gives just those in the project, from its top.
 pub data Trail { end: Name, hops: Int = 0, passed: List<Name> = [] }
 
 pub fn Links.after(self, move: Move) -> Links {
@@ -41,22 +41,31 @@ pub fn Links.locate(self, path: Str) -> Name? {
 }
 
 fn Links.walk(self, folder: [Text], parts: [Text]) -> Trail? {
-  var trail = Trail { end: @top + folder }, steps = parts.reversed()
+  trail = try walk(@top + folder, parts, absolute => {
+    name = @in_project(absolute) else return Node.folder
+    if @paths.get(name) is some(target) { return :link(target) }
+    if name.is_empty() or @folders.has(name) { :folder } else { :other }
+  })
+
+  Trail { ..trail, passed: trail.passed.filter_map(absolute => @in_project(absolute)) }
+}
+
+pub type Node = folder | link(Text) | other
+
+// Takes the steps of a path from the absolute name `start`, and asks `node_at` what's at each name.
+pub fn walk<E>(take start: Name, parts: [Text], node_at: fn(Name) -> Node fails E) -> Trail? {
+  var trail = Trail { end: start }, steps = parts.reversed()
   while steps.pop() is some(step) {
     if step is "" | "." { continue }
     if step == ".." {
-      if @in_project(trail.end) is some(name) and not (name.is_empty() or @folders.has(name)) {
-        return none
-      }
-
+      if node_at(trail.end) is not :folder { return none }
       _ = trail.end.pop()
       continue
     }
 
     trail.end.push(step)
-    name = @in_project(trail.end) else continue
-    trail.passed.push(name)
-    target = @paths.get(name) else continue
+    trail.passed.push(trail.end)
+    :link(target) = node_at(trail.end) else continue
     if trail.hops == max_hops { return none }
     trail.hops += 1
     trail.end.truncate(if target.starts_with("/") { 0 } else { trail.end.size - 1 })

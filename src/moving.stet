@@ -15,6 +15,7 @@ import ./placeholders
 import ./project { Project, Refusal }
 import ./report { Report, failure_of }
 import ./settling { settle }
+import ./sightings { View }
 import ./slips { Pending, References }
 import ./survey { Survey, is_hidden, read_links, survey }
 import ./tidying { tidy }
@@ -270,6 +271,7 @@ pub fn with_slips(
   var broken_links = List<Objection>()
   (links, entries) = (read_links(project, found), before.entries_by_drawing())
   number: Size = before.last_slip + 1
+  view = View { project, layout: change.before }
   for index, drawing in found.drawings {
     invariant every done in found.drawings[..index] {
       has_entry(ledger, done) or any look_at(_, name, _, _) returned look {
@@ -282,8 +284,13 @@ pub fn with_slips(
     if is_last { look.is_locked = true }
     looks[drawing] = look
     pending = entry?.pending else Pending { drawing, edited_at: drawing }
-    if look.references is some(references) {
-      broken_links.append(objections.for_links(links, number, pending, references, change))
+    var references = look.references
+    if entry is not none and references is some(saved_now) {
+      references = view.complete(pending, saved_now)
+    }
+
+    if references is some(known) {
+      broken_links.append(objections.for_links(links, number, pending, known, change))
     }
 
     if entry is none {
@@ -291,7 +298,7 @@ pub fn with_slips(
       ledger.enter(drawing)
     }
 
-    if look.references is some(references) { saved[drawing] = references }
+    if references is some(known) { saved[drawing] = known }
     if look.is_locked { locked.add(drawing) }
   }
 

@@ -1,5 +1,5 @@
 // Works out in memory what applying slips would do, for the preview of a list.
-import ./changes { Change, Layout }
+import ./changes { Change }
 import ./dxf
 import ./ledger { Entry, Ledger }
 import ./locks
@@ -10,6 +10,7 @@ import ./own_files
 import ./project { Project }
 import ./report { Report, failure_of }
 import ./settling { not_corrected }
+import ./sightings { View }
 import ./slips { Pending, References }
 import ./survey { Survey, survey }
 import ./working_copy
@@ -35,8 +36,13 @@ pub fn as_if_settled(project: Project, take ledger: Ledger) -> Settled {
       set_aside.append(working_copy.find_doubtful(project, entry))
       if choice is :rejected(_) { set_aside.push(entry.pending.edited_at) }
       if current is some(contents) {
-        versions[drawing] =
-          settling.new_version(contents, choice.into_work(), entry.pending, layout, edit unreported)
+        versions[drawing] = settling.new_version(
+          contents,
+          choice.into_work(),
+          entry.pending,
+          View { project, layout },
+          edit unreported,
+        )
       }
 
       done.add(drawing)
@@ -85,7 +91,7 @@ pub fn Settled.report_on(self, project: Project, change: Change, edit report: Re
     if holder is none {
       var correction = Report { lines: ["would correct {path}"] }
       reason = failure_of(
-        () => @try_correcting(project, entry, pending, change.after, edit correction)
+        () => @try_correcting(project, entry, pending, change, edit correction)
       ) else {
         report.lines.append(correction.lines)
         report.warnings.append(correction.warnings)
@@ -109,11 +115,12 @@ fn Settled.try_correcting(
   project: Project,
   entry: Entry,
   pending: Pending,
-  layout: Layout,
+  change: Change,
   edit report: Report,
 ) {
   name = entry.pending.drawing
   current = @versions.get(name) else project.folder.read(path_of(name))
   work = working_copy.choose_work(project, entry, current).into_work()
-  _ = settling.new_version(current, work, pending, layout, edit report)
+  view = View { project, layout: change.after, unmade: change.move }
+  _ = settling.new_version(current, work, pending, view, edit report)
 }

@@ -162,7 +162,12 @@ pub fn with_project(scene: fn()) {
 
 // Runs a scene on a machine that has no project yet.
 pub fn with_machine(scene: fn()) {
-  scenarios.run(main.main, autostart: false, other_programs: name => other_program(name), () => scene())
+  scenarios.run(
+    main.main,
+    autostart: false,
+    other_programs: name => other_program(name),
+    () => scene(),
+  )
 }
 
 pub fn prints(lines: [Str]) -> CommandResult {

@@ -11,7 +11,8 @@ import ./names { Name, Route, path_of }
 import ./own_files
 import ./project { Project, Refusal }
 import ./report { Report, failure_of }
-import ./slips { OldName, Pending }
+import ./sightings { View }
+import ./slips { OldName, Pending, Sightings }
 import ./survey { survey }
 import ./tidying { tidy }
 import ./waiters
@@ -188,7 +189,7 @@ fn prepare(
       prepared.report.lines.push("applied {pending.slips_text()} to {path}")
     }
 
-    version = new_version(current, work, pending, layout, edit prepared.report)
+    version = new_version(current, work, pending, View { project, layout }, edit prepared.report)
     if version != current {
       project.folder.stage(path, version, at: path_of(staged), durable: false)
     }
@@ -209,42 +210,41 @@ pub fn new_version(
   current: [u8],
   work: [u8]?,
   pending: Pending,
-  layout: Layout,
+  view: View,
   edit report: Report,
 ) -> List<u8> {
   match work {
-    some(saved) => corrected(saved, pending, layout, edit report)
-    none => corrected(current, pending.in_place(), layout, edit report)
+    some(saved) => corrected(saved, pending, view, edit report)
+    none => corrected(current, pending.in_place(), view, edit report)
   }
 }
 
 // Returns the contents with their paths read from where they were edited, and written for where
 // the drawing is.
-pub fn corrected(
-  contents: [u8],
-  pending: Pending,
-  layout: Layout,
-  edit report: Report,
-) -> List<u8> {
+pub fn corrected(contents: [u8], pending: Pending, view: View, edit report: Report) -> List<u8> {
   // Each of the drawing's references gets the path that its correction gives, or else stays.
   claim before dxf.with_fixes(original, new_paths) {
-    original == contents and every path in dxf.references(contents) {
-      is_corrected(path, new_paths, pending, layout, dxf.encoding_of(contents))
-    }
+    original == contents
+      and last View.look returned seen
+      and every path in dxf.references(contents) {
+        is_corrected(path, new_paths, pending, view.layout, seen, dxf.encoding_of(contents))
+      }
   }
 
   claim if succeeds { last dxf.with_fixes returned fixed and result == fixed }
 
   drawing = path_of(pending.drawing)
   (paths, encoding) = (dxf.references(contents), dxf.encoding_of(contents))
-  rewritten = pending.rewritten_paths(paths, layout)
+  layout = view.layout
+  sightings = view.look(pending, paths, rewritten: Set.of(pending.moved_about(paths).keys()))
+  rewritten = pending.rewritten_paths(paths, layout, sightings)
   var new_paths = Map<Text, Text>()
   for path in paths {
     invariant every fixed, _ in new_paths {
-      is_corrected(fixed, new_paths, pending, layout, encoding)
+      is_corrected(fixed, new_paths, pending, layout, sightings, encoding)
     }
 
-    correction = pending.correct(path, layout, encoding) else continue
+    correction = pending.correct(path, layout, sightings, encoding) else continue
     new_path = correction.path else fail Refusal { message: "it can't hold a new path for {path}" }
     if new_path != path { new_paths[path] = new_path }
     if correction.rival is some(rival) {
@@ -269,9 +269,11 @@ spec fn is_corrected(
   new_paths: Map<Text, Text>,
   pending: Pending,
   layout: Layout,
+  sightings: Sightings,
   encoding: Encoding,
 ) -> Bool {
-  correction = pending.correct(path, layout, encoding) else return not new_paths.has(path)
+  correction =
+    pending.correct(path, layout, sightings, encoding) else return not new_paths.has(path)
   correction.path == (new_paths.get(path) else path)
 }
 

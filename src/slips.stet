@@ -46,7 +46,16 @@ pub data References {
   // Those that were added to a held drawing's own file. They start from the drawing, which may have
   // left its working copy behind.
   in_place: List<Text> = [],
+  sightings: Sightings = Map(),
 }
+
+// Where a path led at some time, if the layout can't tell: it went through a link, or to something
+// that's hidden or outside the project. A place is named as it was then. A file is *cut off* if
+// it's no longer enough to correct the path as far as the link.
+pub type Sighting = nothing | file(Route) | cut_off(Route)
+
+// By the path, and the index of the slip whose move came next.
+pub type Sightings = Map<(Text, Size), Sighting>
 
 pub data Correction {
   // What the reference reached when it was written, before the slip at the index `written_before`.
@@ -113,13 +122,20 @@ pub fn trace_file(place: Route, slips: [Slip]) -> Route {
 
 // Returns what a reference should become, or none if it isn't relative. The encoding decides only
 // how a new path is spelled.
-pub fn Pending.correct(self, path: Str, layout: Layout, encoding: Encoding = :utf8) -> Correction? {
+pub fn Pending.correct(
+  self,
+  path: Str,
+  layout: Layout,
+  sightings: Sightings,
+  encoding: Encoding = :utf8,
+) -> Correction? {
   claim (result is none) == (spelling.parse(path) is none)
 
   // The new path reaches the file that the old one did, wherever the moves have taken both ends.
   claim if result is some(correction) {
     correction.written_before <= @slips.size
-      and reach(path, @folder_before(correction.written_before), layout.top) == correction.original
+      and place_meant(self, path, correction.written_before, layout, sightings)
+        == correction.original
       and correction.target == trace_file(correction.original, @slips[correction.written_before..])
   }
 
@@ -137,31 +153,36 @@ pub fn Pending.correct(self, path: Str, layout: Layout, encoding: Encoding = :ut
   // It's read by the latest names under which it reached a file, and has a rival if it may have
   // meant another.
   claim if result is some(correction) {
-    is_dated_rightly(self, path, layout, correction.written_before)
+    is_dated_rightly(self, path, layout, sightings, correction.written_before)
       and (correction.rival is not none
-        or is_unambiguous(self, path, layout, correction.written_before))
+        or is_unambiguous(self, path, layout, sightings, correction.written_before))
   }
 
   // A reference that works today, and that no slip has listed, isn't broken. Nor is it led to
   // another file unless it's marked as doubtful.
   claim if result is some(correction)
-      and reached_a_file(self, path, @slips.size, layout)
+      and file_meant(self, path, @slips.size, layout, sightings) is some(today)
       and every slip in @slips { slip.first_seen?.has(path) != true } {
-    layout.files.has(correction.target.down)
-      and (correction.rival is not none
-        or correction.target.down == file_meant(self, path, @slips.size, layout))
+    file_meant(self, path, correction.written_before, layout, sightings) is some(file)
+      and (correction.rival is not none or file == today)
+      and match sighting_of(sightings, path, correction.written_before) {
+        none => correction.target == file and layout.files.has(file.down)
+        some(:cut_off(_)) => correction.target == file
+        else => true
+      }
   }
 
-  route = try spelling.parse(path)
-  (written_before, rival) = @when_written(path, layout)
-  original = reenter(route.follow(@folder_before(written_before)), layout.top)
+  _ = try spelling.parse(path)
+  (written_before, other_time) = @when_written(path, layout, sightings)
+  original = @origin(path, written_before, layout.top, sightings)
   target = trace_file(original, @slips[written_before..])
-  folder = folder_of(@drawing)
-  is_blocked = spelling.detours(path).any(detour => @has_lost(detour, written_before, layout.top))
-  new_path: Text? = if reach(path, folder, layout.top) == target and not is_blocked {
-    copy path
+  rival = other_time.map(
+    index => trace_file(@origin(path, index, layout.top, sightings), @slips[index..])
+  )
+  new_path = if sighting_of(sightings, path, written_before) is some(:cut_off(_)) {
+    spelling.spell(route_between(folder_of(@drawing), target), like: path, encoding)
   } else {
-    spelling.spell(route_between(folder, target), like: path, encoding)
+    @path_to(target, path, written_before, layout.top, encoding)
   }
 
   Correction { original, written_before, target, path: new_path, rival }
@@ -170,10 +191,43 @@ pub fn Pending.correct(self, path: Str, layout: Layout, encoding: Encoding = :ut
 // Like `correct`, but reads the path from the file that it's saved in.
 pub fn Pending.correct_saved(self, path: Str, saved: References, layout: Layout) -> Correction? {
   if saved.in_place.any(added => added == path) {
-    @in_place().correct(path, layout, saved.encoding)
+    @in_place().correct(path, layout, saved.sightings, saved.encoding)
   } else {
-    @correct(path, layout, saved.encoding)
+    @correct(path, layout, saved.sightings, saved.encoding)
   }
+}
+
+// Returns the drawing's path to `target`, for a reference that was written as `path` before the
+// slip at `index`. It's the same one if that still works.
+pub fn Pending.path_to(
+  self,
+  target: Route,
+  path: Str,
+  index: Size,
+  top: [Text],
+  encoding: Encoding,
+) -> Text? {
+  require index <= @slips.size
+  claim if result is some(new_path) {
+    if reach(new_path, folder_of(@drawing), top) returns place {
+      place == reenter(target, top) or place == target
+    }
+  }
+
+  folder = folder_of(@drawing)
+  is_blocked = spelling.detours(path).any(detour => @has_lost(detour, index, top))
+  if reach(path, folder, top) == target and not is_blocked { return copy path }
+  spelling.spell(route_between(folder, target), like: path, encoding)
+}
+
+// Returns the place that a relative path is corrected for, if it was written before this slip.
+fn Pending.origin(self, path: Str, index: Size, top: [Text], sightings: Sightings) -> Route {
+  if sighting_of(sightings, path, index) is some(:cut_off(place)) { return reenter(place, top) }
+  reach(path, @folder_before(index), top) else panic("the path is relative")
+}
+
+fn sighting_of(sightings: Sightings, path: Str, index: Int) -> read Sighting? {
+  sightings.get((copy path, try Size.of(index)))
 }
 
 // Returns true if a path no longer reaches what it did before the slip at `index`.
@@ -265,39 +319,37 @@ fn Pending.fixes_until(self, after: Pending, change: Change, saved: References) 
 
 // Returns the index of the first slip whose move came after the reference was written. That's no
 // later than the slip that first saw it. Of the times until then, it picks the latest at which the
-// path meant a file, and also returns a different file that it meant at another. But a drawing that
+// path meant a file, and also returns another at which it meant a different one. But a drawing that
 // couldn't be read most likely had the reference already, so times before that come first.
-fn Pending.when_written(self, path: Str, layout: Layout) -> (Size, Route?) {
-  claim is_dated_rightly(self, path, layout, result.0)
-  claim result.1 is not none or is_unambiguous(self, path, layout, result.0)
+fn Pending.when_written(self, path: Str, layout: Layout, sightings: Sightings) -> (Size, Size?) {
+  claim is_dated_rightly(self, path, layout, sightings, result.0)
+  claim result.1 is not none or is_unambiguous(self, path, layout, sightings, result.0)
 
   latest = @slips.find_where(slip => slip.has_seen(path)) else @slips.size
   likely = min(latest, @slips.find_where(slip => slip.first_seen is none) else latest)
-  readings = List.filled_by(latest + 1, index => @reading(path, index, layout))
-
-  // Nothing outside the project is looked at, so a file that's known to be there is likelier.
-  kind: Found = if readings.any(reading => reading.found is :file) { :file } else { :outside }
-  when = readings[..likely + 1].find_last_where(reading => reading.found == kind)
-    else readings.find_last_where(reading => reading.found == kind)
+  files = List.filled_by(latest + 1, index => @file_reached(path, index, layout, sightings))
+  when = files[..likely + 1].find_last_where(file => file is not none)
+    else files.find_last_where(file => file is not none)
     else return (likely, none)
-  meant = readings[when].target
-  (when, readings.last_where(reading => reading.found == kind and reading.target != meant)?.target)
+  (when, files.find_last_where(file => file is not none and file != files[when]))
 }
 
 // Finds those of the drawing's paths that a slip saw, but that have since been written in another
 // place too, while they reached a different file. Returns that file for each. Its holder may have
 // added a reference to it, or have followed the slips by hand.
-pub fn Pending.rewritten_paths(self, paths: [Text], layout: Layout) -> Map<Text, Route> {
+pub fn Pending.rewritten_paths(
+  self,
+  paths: [Text],
+  layout: Layout,
+  sightings: Sightings,
+) -> Map<Text, Route> {
   var rivals = Map<Text, Route>()
-  for index, slip in @slips {
-    seen = slip.first_seen else continue
-    seen_set = Set.of(seen)
-    for position, path in paths.filter(listed => seen_set.has(listed)) {
-      if seen.get(position) == path { continue }
-      meant = (@correct(path, layout) else continue).target
-      for later in index + 1..=@slips.size {
-        reading = @reading(path, later, layout)
-        if reading.found is :file and reading.target != meant { rivals[path] = reading.target }
+  for path, index in @moved_about(paths) {
+    correction = @correct(path, layout, sightings) else continue
+    meant = @file_reached(path, correction.written_before, layout, sightings) else correction.target
+    for later in index + 1..=@slips.size {
+      if @file_reached(path, later, layout, sightings) is some(file) and file != meant {
+        rivals[path] = trace_file(@origin(path, later, layout.top, sightings), @slips[later..])
       }
     }
   }
@@ -305,34 +357,46 @@ pub fn Pending.rewritten_paths(self, paths: [Text], layout: Layout) -> Map<Text,
   rivals
 }
 
-type Found = file | outside | nothing
+// Returns the paths that are somewhere else among the references than a slip saw them, each with
+// the index of that slip.
+pub fn Pending.moved_about(self, paths: [Text]) -> Map<Text, Size> {
+  var found = Map<Text, Size>()
+  for index, slip in @slips {
+    seen = slip.first_seen else continue
+    seen_set = Set.of(seen)
+    for position, path in paths.filter(listed => seen_set.has(listed)) {
+      if seen.get(position) != path { found[path] = index }
+    }
+  }
 
-// What a path reached at some time, and where that is now.
-data Reading { found: Found, target: Route }
+  found
+}
 
-fn Pending.reading(self, path: Str, index: Size, layout: Layout) -> Reading {
+// Returns where the file is now that a path reached just before the slip at `index`, if it did.
+fn Pending.file_reached(
+  self,
+  path: Str,
+  index: Size,
+  layout: Layout,
+  sightings: Sightings,
+) -> Route? {
   require index <= @slips.size
-  claim (result.found is :file) == reached_a_file(self, path, index, layout)
-  claim (result.found is :outside) == left_the_project(self, path, index, layout)
-  claim if result.found is :file {
-    result.target.ups == 0 and result.target.down == file_meant(self, path, index, layout)
-  }
+  claim result == file_meant(self, path, index, layout, sightings)
 
-  place = reach(path, @folder_before(index), layout.top) else panic("the path is relative")
-  found: Found = if place.ups > 0 {
-    :outside
-  } else if had_file(layout, place.down, @slips[index..]) {
-    :file
-  } else {
-    :nothing
+  match sighting_of(sightings, path, index) {
+    some(:nothing) => none
+    some(:file(place) | :cut_off(place)) => trace_file(reenter(place, layout.top), @slips[index..])
+    none => {
+      place = reach(path, @folder_before(index), layout.top) else panic("the path is relative")
+      if place.ups > 0 or not had_file(layout, place.down, @slips[index..]) { return none }
+      trace_file(place, @slips[index..])
+    }
   }
-
-  Reading { found, target: trace_file(place, @slips[index..]) }
 }
 
 // Returns true if one of today's files had this name just before the slips' moves. It isn't enough
 // that the moves take the name to a file, which may have been moved or made there since.
-fn had_file(layout: Layout, name: [Text], slips: [Slip]) -> Bool {
+pub fn had_file(layout: Layout, name: [Text], slips: [Slip]) -> Bool {
   claim result == was_there(layout, name, slips)
 
   var now = copy name
@@ -348,7 +412,7 @@ fn had_file(layout: Layout, name: [Text], slips: [Slip]) -> Bool {
   slips.is_empty() or arrival <= slips[0].number
 }
 
-fn Pending.folder_before(self, index: Size) -> [Text] {
+pub fn Pending.folder_before(self, index: Size) -> [Text] {
   if index < @slips.size { folder_of(@slips[index].edited_at) } else { folder_of(@edited_at) }
 }
 
@@ -378,21 +442,22 @@ pub data OldName { name: Name, since: Size }
 // Returns all the names that are to be kept for this drawing.
 pub fn Pending.kept_names(self, saved: References, layout: Layout) -> List<OldName> {
   claim every path in saved.paths {
-    if not saved.in_place.has(path) and name_left_behind(self, path, layout) is some(name) {
+    if not saved.in_place.has(path)
+        and name_left_behind(self, path, layout, saved.sightings) is some(name) {
       any kept in result { kept.name == name }
     }
   }
 
   claim every path in saved.in_place {
-    if name_left_behind(@in_place(), path, layout) is some(name) {
+    if name_left_behind(@in_place(), path, layout, saved.sightings) is some(name) {
       any kept in result { kept.name == name }
     }
   }
 
   claim every old_name in @locked_names() { result.has(old_name) }
 
-  @old_names(saved.paths.filter(path => not saved.in_place.has(path)), layout)
-    + @in_place().old_names(saved.in_place, layout)
+  @old_names(saved.paths.filter(path => not saved.in_place.has(path)), layout, saved.sightings)
+    + @in_place().old_names(saved.in_place, layout, saved.sightings)
     + @locked_names()
 }
 
@@ -454,22 +519,25 @@ fn with_names_carried_along(left: Map<Name, Size>, move: Move) -> Map<Name, Size
 }
 
 // Returns the old names that these references of the drawing's use.
-fn Pending.old_names(self, paths: [Text], layout: Layout) -> List<OldName> {
+fn Pending.old_names(self, paths: [Text], layout: Layout, sightings: Sightings) -> List<OldName> {
   claim every path in paths {
-    if name_left_behind(self, path, layout) is some(name) {
+    if name_left_behind(self, path, layout, sightings) is some(name) {
       any kept in result { kept.name == name }
     }
   }
 
-  claim result.is_empty() or any path in paths { name_left_behind(self, path, layout) is not none }
+  claim result.is_empty()
+    or any path in paths { name_left_behind(self, path, layout, sightings) is not none }
 
   var found = List<OldName>()
   for path in paths {
-    correction = @correct(path, layout) else continue
+    correction = @correct(path, layout, sightings) else continue
     (original, target) = (correction.original, correction.target)
     now = reach(path, folder_of(@edited_at), layout.top) else panic("the path is relative")
     still_works = correction.path == path and now == target
-    if still_works or original == target or not layout.files.has(target.down) { continue }
+    is_there = layout.files.has(target.down)
+      or sighting_of(sightings, path, correction.written_before) is some(:file(_) | :cut_off(_))
+    if still_works or original == target or not is_there { continue }
 
     departures = departures(original.down, @slips[correction.written_before..])
     since = departures.get(original.down) else panic("the file has left its name")
@@ -547,9 +615,17 @@ spec fn still_reaches(drawing: Name, path: Str, change: Change) -> Bool {
 
 // The name that a reference was written for, if its file has moved, and either the drawing or its
 // editor no longer finds it by that path.
-pub spec fn name_left_behind(pending: Pending, path: Str, layout: Layout) -> [Text]? {
-  correction = try pending.correct(path, layout)
-  has_moved = correction.target != correction.original and layout.files.has(correction.target.down)
+pub spec fn name_left_behind(
+  pending: Pending,
+  path: Str,
+  layout: Layout,
+  sightings: Sightings,
+) -> [Text]? {
+  correction = try pending.correct(path, layout, sightings)
+  is_sighted = sighting_of(sightings, path, correction.written_before) is some(sighting)
+    and sighting is not :nothing
+  has_moved = correction.target != correction.original
+    and (layout.files.has(correction.target.down) or is_sighted)
   still_works = correction.path == path
     and reach(path, folder_of(pending.edited_at), layout.top) == correction.target
   if has_moved and not still_works { correction.original.down } else { none }
@@ -580,24 +656,45 @@ spec fn could_be_from(pending: Pending, path: Str, index: Int) -> Bool {
     and every earlier in 0..index { not saw(pending.slips[earlier], path) }
 }
 
-spec fn place_then(pending: Pending, path: Str, index: Int, layout: Layout) -> Route? {
+// The place that the path named just before the slip at `index`, or else the file that it's cut off
+// from.
+spec fn place_meant(
+  pending: Pending,
+  path: Str,
+  index: Int,
+  layout: Layout,
+  sightings: Sightings,
+) -> Route? {
   if not (0 <= index <= pending.slips.size) { return none }
+  if sighting_of(sightings, path, index) is some(:cut_off(place)) {
+    return reenter(place, layout.top)
+  }
+
   reach(path, pending.folder_before(index), layout.top)
 }
 
-spec fn reached_a_file(pending: Pending, path: Str, index: Int, layout: Layout) -> Bool {
-  place_then(pending, path, index, layout) is some(place)
-    and place.ups == 0
-    and was_there(layout, place.down, pending.slips[index..])
-}
+// Where the file is now that the path reached then, by the disk if that was asked, or by the
+// layout.
+spec fn file_meant(
+  pending: Pending,
+  path: Str,
+  index: Int,
+  layout: Layout,
+  sightings: Sightings,
+) -> Route? {
+  if not (0 <= index <= pending.slips.size) { return none }
+  later = pending.slips[index..]
+  if sighting_of(sightings, path, index) is some(sighting) {
+    :file(place) | :cut_off(place) = sighting else return none
+    return trace_file(reenter(place, layout.top), later)
+  }
 
-spec fn left_the_project(pending: Pending, path: Str, index: Int, layout: Layout) -> Bool {
-  place_then(pending, path, index, layout) is some(place) and place.ups > 0
-}
-
-spec fn file_meant(pending: Pending, path: Str, index: Int, layout: Layout) -> [Text] {
-  place = place_then(pending, path, index, layout) else return []
-  traced(place.down, pending.slips[index..])
+  place = try reach(path, pending.folder_before(index), layout.top)
+  if place.ups == 0 and was_there(layout, place.down, later) {
+    trace_file(place, later)
+  } else {
+    none
+  }
 }
 
 // Whether the slips before `index` could all read the drawing, and none of them saw the reference.
@@ -608,18 +705,23 @@ spec fn is_likely_from(pending: Pending, path: Str, index: Int) -> Bool {
 }
 
 // If a reference reached a file at any time that it could be from, it did at `when`. Of the likely
-// times, that's the latest at which it did. If it never did, it's the last of those, unless the
-// path led out of the project.
-pub spec fn is_dated_rightly(pending: Pending, path: Str, layout: Layout, when: Int) -> Bool {
+// times, that's the latest at which it did. If it never did, it's the last of those.
+pub spec fn is_dated_rightly(
+  pending: Pending,
+  path: Str,
+  layout: Layout,
+  sightings: Sightings,
+  when: Int,
+) -> Bool {
+  is_found = file_meant(pending, path, when, layout, sightings) is not none
   could_be_from(pending, path, when) and every index in 0..=pending.slips.size {
-    if could_be_from(pending, path, index) and reached_a_file(pending, path, index, layout) {
-      reached_a_file(pending, path, when, layout)
+    if could_be_from(pending, path, index)
+        and file_meant(pending, path, index, layout, sightings) is not none {
+      is_found
         and (not is_likely_from(pending, path, index)
           or (index <= when and is_likely_from(pending, path, when)))
     } else if is_likely_from(pending, path, index) {
-      (index <= when and is_likely_from(pending, path, when))
-        or reached_a_file(pending, path, when, layout)
-        or left_the_project(pending, path, when, layout)
+      (index <= when and is_likely_from(pending, path, when)) or is_found
     } else {
       true
     }
@@ -627,10 +729,17 @@ pub spec fn is_dated_rightly(pending: Pending, path: Str, layout: Layout, when: 
 }
 
 // Whenever it could have been written, it reached the same file as at `when`, or none.
-pub spec fn is_unambiguous(pending: Pending, path: Str, layout: Layout, when: Int) -> Bool {
+pub spec fn is_unambiguous(
+  pending: Pending,
+  path: Str,
+  layout: Layout,
+  sightings: Sightings,
+  when: Int,
+) -> Bool {
   every index in 0..=pending.slips.size {
-    if could_be_from(pending, path, index) and reached_a_file(pending, path, index, layout) {
-      file_meant(pending, path, index, layout) == file_meant(pending, path, when, layout)
+    if could_be_from(pending, path, index)
+        and file_meant(pending, path, index, layout, sightings) is some(file) {
+      file_meant(pending, path, when, layout, sightings) == file
     }
   }
 }

@@ -22,7 +22,7 @@ fn layout(files: [Str]) -> Layout {
 }
 
 fn corrected(path: Str, moves: [Str]) -> Text? {
-  (try after(moves, [copy path]).correct(path, layout([]))).path
+  (try after(moves, [copy path]).correct(path, layout([]), Map())).path
 }
 
 test "a chain of moves ends at the last name" {
@@ -58,12 +58,14 @@ test "a broken reference is left for a file that's given its name" {
 
 test "a reference that the holder added is read by the names under which it meant a file" {
   pending = after(["a > b", "b > c"], [])
-  correction = pending.correct(each("../a", "../b", "../c"), layout(["c"])) else panic("relative")
+  correction =
+    pending.correct(each("../a", "../b", "../c"), layout(["c"]), Map()) else panic("relative")
   expect correction.path == "../c" and correction.rival is none
 }
 
 test "one that could mean two files takes the later, and names the other" {
-  correction = after(["a <> b"], []).correct("../a", layout(["a", "b"])) else panic("relative")
+  correction =
+    after(["a <> b"], []).correct("../a", layout(["a", "b"]), Map()) else panic("relative")
   expect correction.path == "../a"
   expect correction.rival.map(rival => path_of(rival.down)) == "b"
 }
@@ -71,19 +73,27 @@ test "one that could mean two files takes the later, and names the other" {
 test "a path is doubted only if it's in a new place, and its name has passed to another file" {
   files = layout(["a", "b", "c"])
   swapped = after(["a <> b"], ["../a", "../c"])
-  expect swapped.rewritten_paths(["../a", "../c", "../a"], files).keys() == ["../a"]
-  expect swapped.rewritten_paths(["../c", "../a"], files).keys() == ["../a"]
-  expect swapped.rewritten_paths(["../b", "../a", "../c", "../c"], files).is_empty()
+  expect swapped.rewritten_paths(["../a", "../c", "../a"], files, Map()).keys() == ["../a"]
+  expect swapped.rewritten_paths(["../c", "../a"], files, Map()).keys() == ["../a"]
+  expect swapped.rewritten_paths(["../b", "../a", "../c", "../c"], files, Map()).is_empty()
 
   chained = after(["b > c", "a > b"], ["../a", "../b"])
-  expect chained.rewritten_paths(["../b", "../c"], layout(["b", "c"])).keys() == ["../b"]
+  expect chained.rewritten_paths(["../b", "../c"], layout(["b", "c"]), Map()).keys() == ["../b"]
 }
 
-test "a file in the project is preferred to a place outside it that may be empty" {
+test "a place outside the project counts only if a file was seen there" {
   pending = after(["plans/h.dxf > h.dxf"], [])
-  expect pending.correct("../a", layout(["a"]))?.path == "a"
+  expect pending.correct("../a", layout(["a"]), Map())?.path == "a"
 
-  correction = pending.correct("../../library/door", layout([])) else panic("relative")
-  expect correction.path == "../../library/door"
+  path = "../../library/door"
+  var sightings = Sightings()
+  expect pending.correct(path, layout([]), sightings)?.path == path
+
+  sightings[(path, 0)] = :file(Route { ups: 1, down: name_of("library/door") })
+  expect pending.correct(path, layout([]), sightings)?.path == "../library/door"
+
+  sightings[(path, 1)] = :file(Route { ups: 2, down: name_of("library/door") })
+  correction = pending.correct(path, layout([]), sightings) else panic("relative")
+  expect correction.path == path
   expect correction.rival.map(rival => rival.text()) == "../library/door"
 }

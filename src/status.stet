@@ -7,6 +7,7 @@ import ./locks
 import ./names { Name, folder_of, is_within, path_of }
 import ./project { Project }
 import ./report { Report }
+import ./sightings { View }
 import ./slips { reach }
 import ./survey { Survey, Unreadable, is_hidden, references_in, saved_references, survey }
 import ./working_copy
@@ -38,10 +39,12 @@ pub fn status(project: Project, edit report: Report) {
 fn report_entry(project: Project, entry: Entry, layout: Layout, edit report: Report) {
   pending = entry.pending
   var problem: Text? = none
-  saved = saved_references(project, entry) catch Unreadable { reason } {
+  references = saved_references(project, entry) catch Unreadable { reason } {
     problem = reason
     pending.seen_references()
   }
+
+  saved = View { project, layout }.complete(pending, references)
 
   awaited = locks.holder_of(project, entry) else match (problem, entry.hold) {
     (some(reason), _) => "unreadable: {reason}"

@@ -10,6 +10,7 @@ import ./names { Name, folder_of, last_of, name_of, path_of }
 import ./own_files { records_folder }
 import ./placeholders
 import ./project { Project, Refusal }
+import ./sightings { View }
 import ./slips { References }
 import ./working_copy
 
@@ -104,7 +105,8 @@ pub fn names_kept_for(project: Project, entry: Entry, layout: Layout) -> List<Na
   }
 
   saved = saved_references(project, entry) catch Unreadable(_) { entry.pending.seen_references() }
-  entry.pending.kept_names(saved, layout).map(old_name => old_name.name)
+  completed = View { project, layout }.complete(entry.pending, saved)
+  entry.pending.kept_names(completed, layout).map(old_name => old_name.name)
 }
 
 // Until its first slip, a held drawing was beside its working copy.

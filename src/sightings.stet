@@ -1,0 +1,135 @@
+// Asks the disk where a reference led, if the survey can't tell: through a link, or to a file
+// that's hidden or outside the project. The disk only shows today, so each name on the way is first
+// carried through the moves that have come since.
+import file_details
+import io
+import system
+import ./changes { Layout }
+import ./links { Node, Trail }
+import ./names { Move, Name, Route, folder_of, is_within, path_of }
+import ./project { Project }
+import ./slips { Pending, References, Sighting, Sightings, Slip, had_file, reach, trace_file }
+import ./spelling
+import ./survey { is_hidden }
+
+// A project and its files. In a preview, they're as they would be after the move `unmade`.
+pub data View { project: read Project, layout: read Layout, unmade: read Move? = none }
+
+// Returns the references with the sightings that are needed to correct them and keep their names.
+pub fn View.complete(self, pending: Pending, take saved: References) -> References {
+  saved.sightings = @look(pending, saved.paths.filter(path => not saved.in_place.has(path)))
+  if not saved.in_place.is_empty() {
+    for key, sighting in @look(pending.in_place(), saved.in_place) {
+      saved.sightings[key] = sighting
+    }
+  }
+
+  saved
+}
+
+// Follows each path at each time that it may have been written. `rewritten` may be from any time.
+pub fn View.look(self, pending: Pending, paths: [Text], rewritten: Set<Text> = Set()) -> Sightings {
+  var first_seen = Map<Text, Size>(), found = Sightings()
+  for index, slip in reverse pending.slips {
+    for path in slip.first_seen else [] { first_seen[path] = index }
+  }
+
+  for path in Set.of(paths) {
+    latest = first_seen.get(path) else pending.slips.size
+    place = reach(path, pending.folder_before(0), @layout.top) else continue
+
+    // Most were there before any move, so the disk only has to say whether a name is worth keeping.
+    if latest == 0 and not rewritten.has(path) {
+      target = trace_file(place, pending.slips)
+      if target == place or @layout.files.has(target.down) { continue }
+    }
+
+    for index in 0..=if rewritten.has(path) { pending.slips.size } else { latest } {
+      sighting = @sight(pending, path, index, was_added: latest > 0) else continue
+      found[(copy path, index)] = sighting
+    }
+  }
+
+  found
+}
+
+// Returns none if the layout can tell.
+fn View.sight(self, pending: Pending, path: Str, index: Size, was_added: Bool) -> Sighting? {
+  require index <= pending.slips.size
+
+  later = pending.slips[index..]
+  trail = @follow(pending.folder_before(index), path, later) else return :nothing
+  place = @place_of(trail.end)
+  is_surveyed = place.ups == 0 and not place.down.any(part => is_hidden(part))
+  if is_surveyed and trail.hops == 0 { return none }
+  is_file = if is_surveyed {
+    had_file(@layout, place.down, later)
+  } else {
+    @may_be_file(trail.end, later)
+  }
+
+  if not is_file { return :nothing }
+
+  // A move is refused if it would cut off a reference that has been saved.
+  if trail.hops == 0 or not was_added { return :file(place) }
+  named = reach(path, pending.folder_before(index), @layout.top) else panic("the path is relative")
+  new_path = pending.path_to(trace_file(named, later), path, index, @layout.top, :utf8)
+    else return :file(place)
+  now = @follow(folder_of(pending.drawing), new_path, []).map(new_trail => @place_of(new_trail.end))
+  if now == trace_file(place, later) { :file(place) } else { :cut_off(place) }
+}
+
+// Follows a path as Linux would have just before the moves of `later`.
+fn View.follow(self, folder: [Text], path: Str, later: [Slip]) -> Trail? {
+  links.walk(@layout.top + folder, spelling.steps(path), absolute => {
+    @node_at(absolute, later) catch io.Error { reason: :denied | :invalid, .. } { Node.other }
+  })
+}
+
+fn View.node_at(self, absolute: Name, later: [Slip]) -> Node {
+  (folder, path) = @on_disk(absolute, later) else return :other
+  match folder.stat(path)?.kind {
+    some(:folder) => :folder
+    some(:link) => :link(system.decode_file_name(file_details.link_target_in(folder, path)))
+    else => :other
+  }
+}
+
+// A folder that this user can't look into may well have the file.
+fn View.may_be_file(self, absolute: Name, later: [Slip]) -> Bool {
+  (folder, path) = @on_disk(absolute, later) else return false
+  stat = folder.stat(path) catch e {
+    if e.reason is :denied | :invalid { return e.reason is :denied }
+    fail e
+  }
+
+  stat?.kind is some(:file)
+}
+
+// Returns where to look today for what had this name before the moves of `later`, or none if
+// nothing that's known can have had it.
+fn View.on_disk(self, absolute: Name, later: [Slip]) -> (io.Folder, Text)? {
+  place = @place_of(absolute)
+  if place.ups > 0 { return (io.Folder.open_to_read("/"), path_of(absolute)) }
+  var name = place.down
+  for slip in later {
+    if slip.move.lands_on(name) { return none }
+    name = slip.move.carry(name)
+  }
+
+  if @layout.files.has(name) and not had_file(@layout, place.down, later) { return none }
+  if @unmade is some(move) {
+    old_name = move.carry_back(name)
+    if move.carry(old_name) != name { return none }
+    name = old_name
+  }
+
+  (@project.open_folder([]), path_of(name))
+}
+
+fn View.place_of(self, absolute: [Text]) -> Route {
+  top = @layout.top
+  var common = top.size
+  while not is_within(absolute, top[..common]) { common -= 1 }
+  Route { ups: top.size - common, down: copy absolute[common..] }
+}
