@@ -4,7 +4,7 @@ import file_details
 import io
 import system
 import server/scenarios {
-  CommandResult, main_host, read_file, run_command, start_command, wait, write_file,
+  CommandResult, HostProcess, main_host, read_file, run_command, start_command, wait, write_file,
 }
 import ./scenes { can_create, drawing, finish, save_in_place, start_flock, with_machine }
 
@@ -87,6 +87,13 @@ fn reached_by(folder: Str, file: Str) -> Text? {
   title_from(folder, (read_file("{folder}/{file}") else panic("there's no {file}")).lines()[5])
 }
 
+fn take_drawing(is_held: Bool) -> HostProcess {
+  if not is_held { return start_flock("{top}/issue/sheets/A1.dxf") }
+  holder = start_command("-C {top} edit issue/sheets/A1.dxf editor stay")
+  wait(1s)
+  holder
+}
+
 fn path_from(folder: Str, place: Place) -> Text {
   "../".repeat(folder.count("/") - place.base.count("/")) + place.way
 }
@@ -102,13 +109,7 @@ test "an added reference reaches the file that it did when it was typed, or its 
     start = "{top}/issue/sheets"
     (folder, edited_in) =
       ("{top}/{change.folder}", "{top}/{if is_held { change.copy_in } else { change.folder }}")
-    holder = if is_held {
-      start_command("-C {top} edit issue/sheets/A1.dxf editor stay")
-    } else {
-      start_flock("{start}/A1.dxf")
-    }
-
-    wait(1s)
+    holder = take_drawing(is_held)
     path = path_from(if is_typed_first { start } else { edited_in[..] }, place)
     first = title_from(start, path)
     expect slips(change.command).exit_code == 0
@@ -171,5 +172,30 @@ test "the old name of a folder is kept for a reference that goes through it, to 
     _ = start_flock("{top}/A2.dxf")
     expect slips("mv refs common").exit_code == 0
     expect not can_create("{top}/refs/{way}")
+  })
+}
+
+test "once an added reference is saved, a move is refused or it still reaches its file"
+    with scenarios {
+  set_time_limit(120s)
+  (place, change, is_held) = (each(Place.all), each(Change.all), each(true, false))
+  with_machine(() => {
+    set_up()
+    start = "{top}/issue/sheets"
+    holder = take_drawing(is_held)
+    path = path_from(start, place)
+    meant = title_from(start, path)
+    save_in_place("{start}/{if is_held { ".held-1." } else { "" }}A1.dxf", drawing("A1", [path]))
+    moved = slips(change.command)
+    if moved.exit_code != 0 {
+      expect place is not :ordinary | :hidden | :outside
+      expect moved.stderr.ends_with("through a symbolic link, which this would break\n")
+    }
+
+    holder.signal(:kill)
+    wait(1s)
+    expect slips("apply").exit_code == 0
+    expect reached_by(if moved.exit_code == 0 { "{top}/{change.folder}" } else { start }, "A1.dxf")
+      == meant
   })
 }
