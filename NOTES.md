@@ -42,7 +42,7 @@ None.
 - A reference that's added under a plain lock to a killed holder's drawing starts from the drawing's folder, wherever the working copy is. Its slips list it, and its old name is kept.
 - A name is kept for a reference only once that has been saved: from just after the rename, or for one that's saved later, from the next command that changes anything. The drawing that gave it up may always take it back.
 - Root can copy a file into a placeholder, which is then an ordinary folder and stays.
-- A rename is refused if it would add or drop the ending .dxf, give a reference a name with a backslash or a line break, or break a reference that goes through a symbolic link. It makes no folders.
+- A rename is refused if it would add or drop the ending .dxf, give a reference a name with a backslash or a line break, or break a reference that goes through a symbolic link. A link that's hidden or outside the project is seen only for a drawing that's held, is locked or has slips. A rename makes no folders.
 - Absolute references are left alone. A broken one stays broken, unless a file is moved to its name. Names match exactly, once DXF's `\U+` escapes are decoded, so case counts.
 - A corrected path keeps its kind of slash, a leading `./` and the use of escapes. A detour such as a/../b is straightened only by a move that would break it.
 - A drawing is older if its header's `$ACADVER` is before AC1021. One with no version isn't. For a held drawing, the saved version that's being corrected decides.

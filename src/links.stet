@@ -9,8 +9,8 @@ const max_hops = 40
 // The project's absolute name, its folders, and the path that each link in it holds.
 pub data Links { top: Name, folders: Set<Name>, paths: Map<Name, Text> = Map() }
 
-// The absolute name at which a path ends, the number of links on the way, and each name that
-// it came to. `Links.follow` gives just those in the project, from its top.
+// The absolute name at which a path ends, the number of links on the way, and each absolute name
+// that it came to.
 pub data Trail { end: Name, hops: Int = 0, passed: List<Name> = [] }
 
 pub fn Links.after(self, move: Move) -> Links {
@@ -41,13 +41,11 @@ pub fn Links.locate(self, path: Str) -> Name? {
 }
 
 fn Links.walk(self, folder: [Text], parts: [Text]) -> Trail? {
-  trail = try walk(@top + folder, parts, absolute => {
+  walk(@top + folder, parts, absolute => {
     name = @in_project(absolute) else return Node.folder
     if @paths.get(name) is some(target) { return :link(target) }
     if name.is_empty() or @folders.has(name) { :folder } else { :other }
   })
-
-  Trail { ..trail, passed: trail.passed.filter_map(absolute => @in_project(absolute)) }
 }
 
 pub type Node = folder | link(Text) | other
@@ -75,6 +73,6 @@ pub fn walk<E>(take start: Name, parts: [Text], node_at: fn(Name) -> Node fails 
   trail
 }
 
-fn Links.in_project(self, absolute: [Text]) -> Name? {
+pub fn Links.in_project(self, absolute: [Text]) -> Name? {
   if is_within(absolute, @top) { copy absolute[@top.size..] } else { none }
 }

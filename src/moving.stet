@@ -285,12 +285,16 @@ pub fn with_slips(
     looks[drawing] = look
     pending = entry?.pending else Pending { drawing, edited_at: drawing }
     var references = look.references
-    if entry is not none and references is some(saved_now) {
-      references = view.complete(pending, saved_now)
-    }
-
-    if references is some(known) {
-      broken_links.append(objections.for_links(links, number, pending, known, change))
+    if look.references is some(as_saved) {
+      if entry is none and not look.is_locked {
+        broken_links.append(objections.for_links(links, number, pending, as_saved, change))
+      } else {
+        known = view.complete(pending, as_saved)
+        broken_links.append(
+          objections.for_any_links(project, links, number, pending, known, change)
+        )
+        references = known
+      }
     }
 
     if entry is none {

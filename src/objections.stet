@@ -6,7 +6,9 @@ import ./links { Links, Trail }
 import ./locks
 import ./names { Move, Name, folder_of, is_within, path_of }
 import ./project { Project, Refusal }
+import ./sightings { View }
 import ./slips { Pending, References }
+import ./spelling
 import ./survey { names_kept_for }
 
 // `causes` are the things whose renaming may be to blame, by their old names, likeliest first.
@@ -109,13 +111,53 @@ pub fn for_links(
   for (path, trail) in linked {
     end = links.carry(trail.end, change.move)
     if trail_of(moved_links, after, path, saved, change.after)?.end == end { continue }
-    found.push(Objection {
-      message: breaks_link(pending.drawing, path),
-      causes: trail.passed.reversed() + [pending.drawing],
-    })
+    found.push(broken_link(links, pending.drawing, path, trail))
   }
 
   found
+}
+
+// Like `for_links`, but asks the disk, so it also sees links that are hidden or outside the
+// project. That's slower, so it's for the drawings that somebody has.
+pub fn for_any_links(
+  project: Project,
+  links: Links,
+  number: Size,
+  pending: Pending,
+  saved: References,
+  change: Change,
+) -> List<Objection> {
+  now = View { project, layout: change.before }
+  linked = Set.of(saved.paths).keys().filter_map(path => {
+    correction = try pending.correct_saved(path, saved, change.before)
+    target = correction.target
+    is_ordinary =
+      target.ups == 0 and change.before.files.has(target.down) and not links.paths.has(target.down)
+    if is_ordinary and spelling.detours(path).is_empty() { return none }
+    trail = try now.follow(folder_of(pending.drawing), try correction.path)
+    if trail.hops > 0 { (path, trail) } else { none }
+  })
+
+  if linked.is_empty() { return [] }
+  moved = View { project, layout: change.after, unmade: change.move }
+  after = pending.with_slip(number, change, saved, has_plain_lock: false)
+  var found = List<Objection>()
+  for (path, trail) in linked {
+    if after.correct_saved(path, saved, change.after)?.path is some(new_path)
+        and moved.follow(folder_of(after.drawing), new_path)?.end
+          == links.carry(trail.end, change.move) {
+      continue
+    }
+
+    found.push(broken_link(links, pending.drawing, path, trail))
+  }
+
+  found
+}
+
+fn broken_link(links: Links, drawing: Name, path: Str, trail: Trail) -> Objection {
+  passed = trail.passed.filter_map(absolute => links.in_project(absolute))
+  Objection { message: breaks_link(drawing, path), causes: passed.reversed() + [drawing] }
 }
 
 // A copy is a new drawing, so it can't have a name that's kept, or that a program may save under.

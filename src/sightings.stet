@@ -75,12 +75,12 @@ fn View.sight(self, pending: Pending, path: Str, index: Size, was_added: Bool) -
   named = reach(path, pending.folder_before(index), @layout.top) else panic("the path is relative")
   new_path = pending.path_to(trace_file(named, later), path, index, @layout.top, :utf8)
     else return :file(place)
-  now = @follow(folder_of(pending.drawing), new_path, []).map(new_trail => @place_of(new_trail.end))
+  now = @follow(folder_of(pending.drawing), new_path).map(new_trail => @place_of(new_trail.end))
   if now == trace_file(place, later) { :file(place) } else { :cut_off(place) }
 }
 
 // Follows a path as Linux would have just before the moves of `later`.
-fn View.follow(self, folder: [Text], path: Str, later: [Slip]) -> Trail? {
+pub fn View.follow(self, folder: [Text], path: Str, later: [Slip] = []) -> Trail? {
   links.walk(@layout.top + folder, spelling.steps(path), absolute => {
     @node_at(absolute, later) catch io.Error { reason: :denied | :invalid, .. } { Node.other }
   })
