@@ -9,8 +9,8 @@ import server/scenarios {
 }
 import ./scenes {
   all_paths, can_create, drawing, expect_settled, finish, hard_link, header, path_with_title,
-  preview_and_run, prints, reached_by, refuses, save_in_place, show_waiters, start_editing,
-  start_flock, start_waiting, title_at, with_project,
+  preview_and_run, prints, reached_by, refuses, save_in_place, save_with_backup, show_waiters,
+  start_editing, start_flock, start_waiting, title_at, with_project,
 }
 
 test "commands need a project" with scenarios {
@@ -801,6 +801,26 @@ test "a name that's kept for a plain lock goes along with its folder" with scena
     })
 
     expect run_command("apply").exit_code == 0 and can_create("floors/west.dxf")
+  })
+}
+
+test "a save that gets past a locked drawing's kept name is warned of, and both files stay"
+    with scenarios {
+  with_project(() => {
+    while_locked("grid.dxf", () => {
+      expect run_command("mv grid.dxf axes.dxf").exit_code == 0
+      save_with_backup("grid.dxf", drawing("work"))
+    })
+
+    for command in ["status", "apply"] {
+      result = run_command(command)
+      expect result.exit_code == 3
+      expect result.stderr
+        == "slips: grid.dxf has appeared at an old name of axes.dxf, so it may have work that axes.dxf lacks\n"
+    }
+
+    expect title_at("grid.dxf") == "work" and title_at("axes.dxf") == "grid"
+    expect run_command("status") == prints(["no reference awaits anyone"])
   })
 }
 

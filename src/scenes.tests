@@ -124,6 +124,21 @@ fn overwrite(path: Str, contents: Str) {
   file.sync()
 }
 
+// Saves as many editors do, by first renaming what has the name. So a placeholder doesn't stop it.
+pub fn save_with_backup(path: Str, contents: Str) {
+  main_host().run_function(() => {
+    {
+      top = io.Folder.open_to_edit(".")
+      folder = names.path_of(names.folder_of(names.name_of(path)))
+      top.rename(if top.exists(path) { path } else { folder[..] }, "backup")
+      if folder != "" { top.make_folders(folder) }
+      top.save(path, contents)
+    } catch e {
+      panic("{e}")
+    }
+  })
+}
+
 pub fn hard_link(from: Str, at: Str) {
   main_host().run_function(() => {
     file_details.make_hard_link_in(io.Folder.open_to_edit("."), from, at) catch e { panic("{e}") }
