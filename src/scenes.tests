@@ -130,7 +130,8 @@ pub fn save_with_backup(path: Str, contents: Str) {
     {
       top = io.Folder.open_to_edit(".")
       folder = names.path_of(names.folder_of(names.name_of(path)))
-      top.rename(if top.exists(path) { path } else { folder[..] }, "backup")
+      in_the_way = if top.exists(path) { path } else { folder[..] }
+      top.rename(in_the_way, "{in_the_way}.bak")
       if folder != "" { top.make_folders(folder) }
       top.save(path, contents)
     } catch e {
