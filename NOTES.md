@@ -38,6 +38,7 @@ None.
 - An editor that saves by a full path fails to save once its folder is renamed, and has to be pointed at the new folder.
 - A plain lock is one that a program holds without `slips edit`, so it has no working copy. Its drawing can be moved, but not swapped. Each name that the drawing has had under the lock is kept until its slips are applied, even if nothing refers to it or it was the folder that was renamed, so a save under that name fails. It goes along with its folder too: after s/plan.dxf becomes s/level1.dxf and s becomes t, both s/plan.dxf and t/plan.dxf are kept.
 - A program that /proc/locks shows waiting for a held drawing counts as having a plain lock. It may have opened the drawing earlier, so no move or copy gives away any name that the drawing has had in the hold. The names stay kept past the holder's exit, while `status` lists the drawing with no slips. Once the program has given up or unlocked, they're freed by the next command that would apply the drawing's slips.
+- If a new file is at a name that's kept for a plain lock, `status` and the command that frees the name warn of it, and name the drawing. It's then an ordinary file. A name that's kept only for a reference gets no such warning.
 - A plain lock or a save that comes while a move is reading counts like one before it, and the drawing gets a slip. The move starts over for that, three times at most, and then gives every drawing a slip.
 - A reference that's added under a plain lock to a killed holder's drawing starts from the drawing's folder, wherever the working copy is. Its slips list it, and its old name is kept.
 - A name is kept for a reference only once that has been saved: from just after the rename, or for one that's saved later, from the next command that changes anything. The drawing that gave it up may always take it back.

@@ -9,6 +9,7 @@ import ./ledger { Entry, Ledger }
 import ./locks
 import ./names { Name, Route, path_of }
 import ./own_files
+import ./placeholders { warn_of_missed_saves }
 import ./project { Project, Refusal }
 import ./report { Report, failure_of }
 import ./sightings { View }
@@ -68,7 +69,12 @@ pub fn settle(
   layout: Layout,
   edit report: Report,
 ) {
-  if not free_names(project, edit ledger, entries).is_empty() { journal.save(project, ledger) }
+  freed = free_names(project, edit ledger, entries)
+  for entry in freed {
+    warn_of_missed_saves(project, entry.pending, layout, edit report)
+  }
+
+  if not freed.is_empty() { journal.save(project, ledger) }
 
   // A drawing may be locked only because a hard link to its file is in the same batch.
   var waiting = copy entries
@@ -201,6 +207,7 @@ fn prepare(
     prepared.report.warnings.push("{path} has gone, and any slips for it are dropped")
   }
 
+  warn_of_missed_saves(project, pending, layout, edit prepared.report)
   if working_copy.find(project, entry) is some(name) { prepared.install.working_copies = [name] }
   prepared
 }
