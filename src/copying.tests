@@ -225,7 +225,19 @@ test "a copy can't take a name that's kept, until it's free again" with scenario
   })
 }
 
-test "nor one that a program with a plain lock may save under" with scenarios {
+test "a copy is new, though an older file had its name" with scenarios {
+  with_project(() => {
+    write_file("option.dxf", drawing("older"))
+    _ = start_editing("plans/east.dxf", "stay")
+    expect run_command("mv grid.dxf axes.dxf").exit_code == 0
+    remove_file("option.dxf")
+    expect run_command("cp sheet.dxf option.dxf").exit_code == 0
+    expect run_command("mv option.dxf grid.dxf")
+      == refuses("grid.dxf is kept from new drawings while plans/east.dxf still uses it")
+  })
+}
+
+test "a copy can't take a name that a program with a plain lock may save under" with scenarios {
   with_project(() => {
     write_file("cover.dxf", drawing("cover"))
     ann = start_editing("cover.dxf", "stay")
