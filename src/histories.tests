@@ -33,6 +33,7 @@ type Lines = List<Line> where it.size <= 6
 type Deed =
   | create(beside: Title, FileName)
   | duplicate(Title, beside: Title, FileName)
+  | start_again(Title, from: Title)
   | move(Title, beside: Title, FileName)
   | move_folder(of: Title, beside: Title, FolderName)
   | swap(Title, Title)
@@ -105,6 +106,7 @@ fn Stage.play(edit self, deed: Deed) {
   match deed {
     :create(neighbor, name) => @create(@folder(neighbor) + name.text, @title(neighbor))
     :duplicate(title, neighbor, name) => @duplicate(@title(title), @folder(neighbor) + name.text)
+    :start_again(title, original) => @start_again(@title(title), @title(original))
     :move(title, neighbor, name) => @rename("mv", @path(title), @folder(neighbor) + name.text)
     :move_folder(title, neighbor, name) =>
       @rename("mv", @folder(title), @folder(neighbor) + name.name)
@@ -153,6 +155,19 @@ fn Stage.duplicate(edit self, original: Str, path: Str) {
   } else {
     save_in_place(path, contents(title, references))
   }
+}
+
+// A drawing that nobody has or refers to is removed by hand, and a copy takes its name and title.
+fn Stage.start_again(edit self, title: Str, original: Str) {
+  @apply()
+  if title == original or not @model.is_unused(title) { return }
+  path = @model.path(title)
+  var without = copy @model
+  without.remove(title)
+  next = without.after_copy(original, title, path) else return
+  remove_file(path)
+  @follow(run_command("cp {@model.path(original)} {path}"), next)
+  save_in_place(path, contents(title, next.drawings[title].references))
 }
 
 // Catches up with a command that has changed the project, and returns what it has to warn of.
@@ -399,7 +414,7 @@ fn pick<T: Copy>(edit rng: random.Rng, choices: [T]) -> T { choices[rng.below(ch
 // Renames and locks are likelier than their ends, so that slips pile up.
 fn draw_deed(edit rng: random.Rng) -> Deed {
   (first, second) = (pick(edit rng, Title.all), pick(edit rng, Title.all))
-  match rng.below(50) {
+  match rng.below(52) {
     0..=5 => :move(first, second, pick(edit rng, FileName.all))
     6..=7 => :move_folder(first, second, pick(edit rng, FolderName.all))
     8..=9 => :swap(first, second)
@@ -416,6 +431,7 @@ fn draw_deed(edit rng: random.Rng) -> Deed {
     33..=42 => :list(draw_lines(edit rng))
     43..=47 => :duplicate(first, second, pick(edit rng, FileName.all))
     48 => :give_up(first)
+    49..=50 => :start_again(first, second)
     else => :apply
   }
 }
@@ -462,4 +478,19 @@ test "and in every short history of a program that waits for a held drawing" wit
   first: List<Deed> = [:queue(:grid), :move(:grid, :grid, :east)]
   start = if each(false, true) { first.reversed() } else { first }
   play_history([Deed.hold(:grid, :sheet)] + start + List.filled_by(3, _ => each(waiting_deeds)))
+}
+
+// These happen while the east plan is held, and the sheet is what might take the grid's name.
+const copying_deeds: List<Deed> = [
+  :start_again(:sheet, :west),
+  :move(:sheet, :grid, :east),
+  :move(:sheet, :grid, :grid),
+  :list([:file(:sheet, :grid, :grid)]),
+  :release(:east),
+]
+
+test "and in every short history of a drawing that's started again from a copy" with scenarios {
+  set_time_limit(120s)
+  start: List<Deed> = [:hold(:east, :grid), :move(:grid, :grid, :spare)]
+  play_history(start + List.filled_by(3, _ => copy each(copying_deeds)))
 }

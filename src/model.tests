@@ -174,6 +174,21 @@ pub fn Model.settle_all(edit self) {
   for title in @waits.keys() { @settle(title) }
 }
 
+// Whether nobody has the drawing, and no reference is for it, even one that isn't saved yet.
+pub fn Model.is_unused(self, title: Str) -> Bool {
+  references = @drawings.values().flat_map(drawing => drawing.references)
+    + @waits.values().flat_map(wait => wait.work + wait.unsaved)
+  not @waits.has(title) and references.all(reference => reference.means != title)
+}
+
+// Its title stays, for the drawing that's to replace it.
+pub fn Model.remove(edit self, title: Str) {
+  @drawings[title].path = "removed"
+  for _, edit wait in @waits {
+    for edit slip in wait.slips { slip.view.titles.retain((_, had_by) => had_by != title) }
+  }
+}
+
 // Returns the project with a copy of `original` at `path`, or none if that has to be refused.
 pub fn Model.after_copy(self, original: Str, title: Str, path: Str) -> Model? {
   var next = copy self
