@@ -22,7 +22,7 @@ None.
 
 ## Other rules
 - A drawing is text DXF. Any other file, such as a DWG or a picture, can be renamed and referred to, but references inside it aren't seen.
-- A drawing is "new" to an old name if it arrived after the name was given up. One that was already in the project may take the name, as a swap needs.
+- A drawing is "new" to an old name if it arrived after the name was given up. One that was already in the project may take the name, as a swap needs. A copy is always new, but a file that another program puts in place of a removed one can't be told from a save, unless a move came between.
 - A reference that the holder adds while names are changing is read by the names as they stood when it was first seen saved, or else by the latest earlier names under which it reaches a file. If it could mean two files, the holder is told.
 - That holds too for a file that's behind a link, hidden or outside the project. Such a file is taken to have been there all along, and so is one in a folder that the user can't look into. If a move came before the save and the link no longer leads to the file, the corrected path goes straight to it.
 - One that's spelled just like an earlier reference in that drawing is taken to mean the same file. If that name has passed to another file, the holder is told, provided the path now appears more often or in another place among the references. One that's taken out and put back in the same place can't be noticed.

@@ -5,6 +5,7 @@ import io
 import ./changes { Layout }
 import ./dxf
 import ./encodings { Encoding }
+import ./journal
 import ./ledger { Ledger }
 import ./moving
 import ./names { Name, Rename, folder_of, path_of }
@@ -61,6 +62,7 @@ pub fn copy_by_path(project: Project, from_path: Str, to_path: Str, edit report:
 
   var told = Report { lines: ["copied {path_of(from)} to {path_of(to)}"] }
   version = settling.corrected(contents, duplicate, view, edit told)
+  if ledger.forget_arrival(to) { journal.save(project, ledger) }
   put_in_place(project, from, to, version, file_details.metadata_of(file).mode)
 
   // From here on the copy is made, so a failure mustn't look like a refusal.

@@ -44,6 +44,14 @@ pub fn Ledger.entries_by_drawing(self) -> Map<Name, Entry> {
 
 pub fn Ledger.arrival_of(self, file: [Text]) -> Size { @arrivals.get(file) else (@last_slip + 1) }
 
+// Arrivals go by name, so a new file would pass for an older one that was removed by other means.
+// Returns true if there was one.
+pub fn Ledger.forget_arrival(edit self, file: [Text]) -> Bool {
+  claim @arrival_of(file) == @last_slip + 1
+
+  @arrivals.swap_remove(file) is not none
+}
+
 // From now on, this drawing gets a slip for every move. It mustn't have an entry already.
 pub fn Ledger.enter(edit self, drawing: Name) {
   @entries.push(Entry { pending: Pending { drawing, edited_at: drawing } })
