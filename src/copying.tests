@@ -94,20 +94,21 @@ test "a copy has its original's permissions" with scenarios {
   })
 }
 
-table Mistake   | arguments: Str            | message: Str {
-  missing       | "lost.dxf new.dxf"        | "there's no lost.dxf"
-  folder        | "plans new.dxf"           | "plans is a folder, and only a drawing can be copied"
-  other_file    | "notes.txt new.txt"       | "notes.txt doesn't end in .dxf, and only a drawing can be copied"
-  torn          | "torn.dxf new.dxf"        | "torn.dxf: it's incomplete: there's no EOF record"
-  binary        | "binary.dxf new.dxf"      | "binary.dxf: it's binary DXF, and only text DXF can be read"
-  hidden_source | ".old.dxf new.dxf"        | "hidden files and folders aren't part of the project"
-  taken         | "grid.dxf sheet.dxf"      | "sheet.dxf already exists"
-  itself        | "grid.dxf grid.dxf"       | "grid.dxf and grid.dxf are the same, or one is inside the other"
-  ending        | "grid.dxf grid.dwg"       | "a rename can't add or drop the ending .dxf, which marks a drawing"
-  hidden        | "grid.dxf plans/.new.dxf" | "hidden files and folders aren't part of the project"
-  outside       | "grid.dxf ../grid.dxf"    | "../grid.dxf can't be reached inside the project"
-  unspellable   | `'a\b/plan.dxf' new.dxf`  | `a\b/plan.dxf refers to logo.png, and can't hold its new path`
-  no_folder     | "grid.dxf old/grid.dxf"   | "there's no folder old"
+table Mistake   | arguments: Str             | message: Str {
+  missing       | "lost.dxf new.dxf"         | "there's no lost.dxf"
+  folder        | "plans new.dxf"            | "plans is a folder, and only a drawing can be copied"
+  other_file    | "notes.txt new.txt"        | "notes.txt doesn't end in .dxf, and only a drawing can be copied"
+  torn          | "torn.dxf new.dxf"         | "torn.dxf: it's incomplete: there's no EOF record"
+  binary        | "binary.dxf new.dxf"       | "binary.dxf: it's binary DXF, and only text DXF can be read"
+  hidden_source | ".old.dxf new.dxf"         | "hidden files and folders aren't part of the project"
+  taken         | "grid.dxf sheet.dxf"       | "sheet.dxf already exists"
+  itself        | "grid.dxf grid.dxf"        | "grid.dxf and grid.dxf are the same, or one is inside the other"
+  ending        | "grid.dxf grid.dwg"        | "a rename can't add or drop the ending .dxf, which marks a drawing"
+  hidden        | "grid.dxf plans/.new.dxf"  | "hidden files and folders aren't part of the project"
+  outside       | "grid.dxf ../grid.dxf"     | "../grid.dxf can't be reached inside the project"
+  unspellable   | `'a\b/plan.dxf' new.dxf`   | `a\b/plan.dxf refers to logo.png, and can't hold its new path`
+  no_folder     | "grid.dxf old/grid.dxf"    | "there's no folder old"
+  through_file  | "grid.dxf sheet.dxf/x.dxf" | "there's no folder sheet.dxf"
 }
 
 test "a copy that's refused changes nothing" with scenarios {

@@ -228,6 +228,14 @@ test "a move that would do harm is refused, and changes nothing" with scenarios 
   })
 }
 
+test "a move into a folder that can't be written is refused in that folder's name" with scenarios {
+  with_project(() => {
+    set_mode("data", 0o555)
+    expect run_command("mv grid.dxf data/grid.dxf")
+      == refuses("can't write to the folder data: access is denied")
+  })
+}
+
 test "a damaged ledger stops every command" with scenarios {
   with_project(() => {
     write_file(".slips/ledger.json", "\{")
