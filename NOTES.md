@@ -44,6 +44,7 @@ None.
 - A name is kept for a reference only once that has been saved: from just after the rename, or for one that's saved later, from the next command that changes anything. The drawing that gave it up may always take it back.
 - Root can copy a file into a placeholder, which is then an ordinary folder and stays.
 - A rename is refused if it would add or drop the ending .dxf, give a reference a name with a backslash or a line break, or break a reference that goes through a symbolic link. A link that's hidden or outside the project is seen only for a drawing that's held, is locked or has slips. A rename makes no folders.
+- A path through a file is refused like one through a missing folder. A command that has to write to a folder and may not is refused in that folder's present name, and in a list that's the line's fault.
 - Absolute references are left alone. A broken one stays broken, unless a file is moved to its name. Names match exactly, once DXF's `\U+` escapes are decoded, so case counts.
 - A corrected path keeps its kind of slash, a leading `./` and the use of escapes. A detour such as a/../b is straightened only by a move that would break it.
 - A drawing is older if its header's `$ACADVER` is before AC1021. One with no version isn't. For a held drawing, the saved version that's being corrected decides.
@@ -61,7 +62,7 @@ None.
 - A line at fault gets one reason. Its old name still counts as given up, so the line that takes that name isn't blamed too. A name that's kept, or that a plain lock needs, is blamed on the line that takes it.
 - A list that's interrupted before it has begun to give out new names is taken back, and otherwise it's finished, unless the disk refuses. It's unfinished until the free drawings have been corrected.
 - While something is in the way of an unfinished list, or a folder that it needs has gone, every command that changes anything says what, and exits with 1. A holder's work then stays in its working copy until `slips apply`.
-- A preview gives the warnings that the list itself would, and then exits with 3. It can't foresee that the disk will refuse a rename or a correction, and drawings that are hard links to one file may come in another order.
+- A preview gives the warnings that the list itself would, and then exits with 3. Apart from a folder that the user may not write to, it can't foresee that the disk will refuse a rename. Nor can it for a correction, and drawings that are hard links to one file may come in another order.
 - A copy of a drawing that has slips gets their corrections at once, and no slips of its own. If one of its references could mean two files, there's a warning.
 - A copy is a new drawing, so it can't take a kept name, the name of a missing drawing that has slips, or one that a program with a plain lock may save under.
 - A copy is refused, as a rename is, if it can't hold a reference's new path, or if that would break a reference that goes through a symbolic link. FROM can't be a link itself.

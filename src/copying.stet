@@ -41,6 +41,7 @@ pub fn copy_by_path(project: Project, from_path: Str, to_path: Str, edit report:
   moving.check_names(project, found, ledger, Rename { from, to })
   check_is_drawing(found, from)
   objections.check_new_name(project, ledger, found.layout, to)
+  project.check_writable(folder_of(to))
 
   file = project.folder.open(path_of(from))
   contents = file.read_all()

@@ -76,6 +76,7 @@ fn begin(project: Project, argument: Str, holder: Str, edit report: Report) -> S
     fail Refusal { message: "{path}: {problem.message}" }
   }
 
+  project.check_writable(folder_of(drawing))
   number = next_number(ledger, found, drawing)
   entry = ledger.hold(drawing, Hold {
     number,

@@ -1,5 +1,4 @@
 // Lists that are interrupted.
-import file_details
 import sim
 import server/scenarios {
   CommandResult, check_concurrent, main_host, power_loss, read_file, remove_file, run_command,
@@ -147,7 +146,7 @@ test "a killed list that the disk won't let finish is taken back" with scenarios
   operation = each(1..=last_operation)
   with_project(() => {
     write_file("shut/note", "")
-    main_host().run_function(() => file_details.chmod("shut", 0o555) catch e { panic("{e}") })
+    main_host().edit_disk((edit disk) => disk.mount("shut"))
     list = "plans>floors;grid.dxf>shut/grid.dxf"
     (first, killed) =
       sim.pause_at_file_operation(operation, 5s, () => run_list(list), caller => sim.kill(caller))

@@ -38,6 +38,7 @@ pub fn judge(project: Project, found: Survey, ledger: Ledger, list: [u8]) -> Ver
   verdict.check_each_line(project, found)
   verdict.check_outcome(project, found)
   verdict.check_missing_drawings(found, ledger)
+  verdict.check_writable(project, found)
   verdict
 }
 
@@ -83,7 +84,7 @@ fn Verdict.add_line(edit self, project: Project, found: Survey, number: Size, li
     fail Refusal { message: "expected an old name, one tab and a new name" }
   }
 
-  from = project.locate(paths[0]) catch io.Error { reason: :missing | :not_folder, .. } {
+  from = project.locate(paths[0]) catch io.Error { reason: :missing, .. } {
     fail Refusal { message: "there's no {paths[0]}" }
   }
 
@@ -169,6 +170,29 @@ fn Verdict.check_missing_drawings(edit self, found: Survey, ledger: Ledger) {
       message: "{path_of(drawing)} is missing, and still has slips",
       causes: [move.carry_back(move.carry(drawing))],
     })
+  }
+}
+
+// What only goes along with its folder needs no rename of its own.
+fn Verdict.check_writable(edit self, project: Project, found: Survey) {
+  move = @move()
+  var checked = Set<Name>()
+  for (from, to) in move.pairs() {
+    number = @lines[from].number
+    if @faults.has(number) or to == move.carry_along(from) { continue }
+    var folders: List<Name> = [move.carry_back(folder_of(to)), copy folder_of(from)]
+
+    // A folder that goes into another has its own entry `..` rewritten.
+    if found.folders.has(from) and folders[0] != folders[1] { folders.push(from) }
+    for folder in folders {
+      if checked.has(folder) { continue }
+      project.check_writable(folder) catch Refusal { message } {
+        @fault(number, message)
+        break
+      }
+
+      checked.add(folder)
+    }
   }
 }
 

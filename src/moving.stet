@@ -100,7 +100,11 @@ fn try_move(
   }
 
   found = survey(project, before)
-  if move is :single(rename) { check_names(project, found, before, rename) }
+  if move is :single(rename) {
+    check_names(project, found, before, rename)
+    for name in [rename.to, rename.from] { project.check_writable(folder_of(name)) }
+  }
+
   change = change_for(move, found)
   after = with_slips(project, before, found, change, edit looks, is_last)
 

@@ -1,7 +1,8 @@
 // A project: a folder of drawings, with the tool's own records in .slips at its top.
 import file_details
 import io
-import ./names { Name, name_of, path_of }
+import unix { FileInfo }
+import ./names { Name, folder_of, last_of, name_of, path_of }
 import ./own_files { records_folder }
 
 const lock_file = "{records_folder}/lock"
@@ -82,12 +83,36 @@ pub fn Project.from_top(self, argument: Str) -> Text {
 pub fn Project.locate(self, argument: Str) -> Name {
   relative = @from_top(argument)
   if relative is "" | "." { fail Refusal { message: "{argument} is the project itself" } }
-  path = file_details.resolve_inside_text(@path, relative, :keep_link) catch io.Error {
-    reason: :denied | :invalid,
-    ..,
-  } {
-    fail Refusal { message: "{argument} can't be reached inside the project" }
-  }
+  @resolve(relative) catch e {
+    if e.reason is :denied | :invalid {
+      fail Refusal { message: "{argument} can't be reached inside the project" }
+    }
 
-  name_of(path)
+    fail @folder.error(relative, e.reason)
+  }
+}
+
+// A file that's in the place of a folder counts as a folder that's missing.
+fn Project.resolve(self, path: Str) -> Name {
+  name_of(
+    file_details.resolve_inside_text(
+      @path, path, :keep_link,
+    ) catch io.Error { reason: :not_folder, .. } {
+      parts = name_of(path).filter(part => part is not "" | ".")
+      way = folder_of(parts)
+      if way.is_empty() or last_of(way) == ".." { fail @folder.error(path, :missing) }
+      folder = @resolve(path_of(way))
+      if @folder.stat(path_of(folder))?.kind is some(:link) { fail @folder.error(path, :missing) }
+      return folder + [copy last_of(parts)]
+    }
+  )
+}
+
+// The disk's own refusal would name the file that was to be renamed or made in the folder.
+pub fn Project.check_writable(self, folder: [Text]) {
+  path = @path.inside(path_of(folder)) else @path
+  if FileInfo.check_access(path, :write) is :failed(reason) and reason is :denied | :read_only {
+    name = if folder.is_empty() { @folder.name } else { path_of(folder) }
+    fail Refusal { message: "can't write to the folder {name}: {reason}" }
+  }
 }

@@ -48,6 +48,7 @@ table Attempt  | command: Str {
   hold         | "edit u/a.dxf editor"
   list_in      | ">grid.dxf>u/grid.dxf"
   list_out     | ">u/a.dxf>a.dxf"
+  list_folder  | ">u>plans/u"
   list_renamed | ">grid.dxf>v/grid.dxf;u>v"
 }
 
