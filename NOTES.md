@@ -1,7 +1,7 @@
 # Notes
 
 ## Open questions about the spec
-None.
+- **Should `status` go on listing a stray working copy that `edit` has passed over?** The ticket's cases leave start/.held-2.A1.dxf in place, and then expect a `status` with no `stray:` line, though its words don't mention that line. So such a file, which can't have any of this project's work, is no longer listed. Every other stray still is.
 
 ## Rules that must always hold
 1. Once its slips are applied, every reference reaches the drawing that it originally meant, through any mix of lists, moves and swaps.

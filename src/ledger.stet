@@ -1,7 +1,7 @@
 // The record of which drawings have slips to apply.
 import json { Json }
 import ./changes { Change }
-import ./names { Move, Name, carried }
+import ./names { Move, Name, carried, last_of }
 import ./own_files
 import ./slips { Pending, References, Slip }
 
@@ -21,6 +21,8 @@ pub type Ledger {
   arrivals: Map<Name, Size> = Map(),
   // The number of a list whose names have changed, until the free drawings have been corrected.
   pub readonly unfinished_list: Size? = none,
+  // The names of stray working copies whose numbers no hold was given, so they're from elsewhere.
+  pub readonly passed_over: List<Text>? = none,
 }
   // A drawing's slips run up to the latest move, with none missing and none repeated.
   claim every entry in @entries {
@@ -60,6 +62,10 @@ pub fn Ledger.enter(edit self, drawing: Name) {
 // Like `enter`, for a drawing that's to be edited in a working copy. Returns its entry.
 pub fn Ledger.hold(edit self, drawing: Name, hold: Hold) -> Entry {
   require hold.number > @last_hold
+
+  for number in @last_hold + 1..hold.number {
+    @passed_over = (@passed_over else []) + [copy last_of(own_files.working_copy(drawing, number))]
+  }
 
   @last_hold = hold.number
   entry = Entry {

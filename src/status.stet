@@ -4,7 +4,7 @@ import ./changes { Layout }
 import ./journal
 import ./ledger { Entry }
 import ./locks
-import ./names { Name, folder_of, is_within, path_of }
+import ./names { Name, folder_of, is_within, last_of, path_of }
 import ./placeholders
 import ./project { Project }
 import ./report { Report }
@@ -31,7 +31,7 @@ pub fn status(project: Project, edit report: Report) {
   var in_use = Set.of(ledger.entries.filter_map(entry => working_copy.find(project, entry)))
   for entry in ledger.entries { in_use.extend(working_copy.find_doubtful(project, entry)) }
   for name in found.working_copies {
-    if not in_use.has(name) {
+    if not in_use.has(name) and ledger.passed_over?.has(last_of(name)) != true {
       report.lines.push("stray: {path_of(name)} is a working copy that no hold accounts for")
     }
   }

@@ -153,6 +153,11 @@ test "a stray working copy doesn't stop a hold, or become the drawing" with scen
     expect run_command("apply") == CommandResult {}
     expect read_file("plans/east.dxf") == version(0)
     expect read_file("plans/.held-1.east.dxf") == drawing("stray")
+
+    // It's now known to be from elsewhere, but a save after the hold's end is work to be told of.
+    write_file("plans/.held-2.east.dxf", version(1))
+    expect run_command("status").stdout.lines()[1..].join("\n")
+      == "stray: plans/.held-2.east.dxf is a working copy that no hold accounts for"
   })
 }
 
