@@ -199,3 +199,20 @@ test "once an added reference is saved, a move is refused or it still reaches it
       == meant
   })
 }
+
+test "a path that no file could have doesn't stop a holder's exit" with scenarios {
+  path = "../../{each("x".repeat(300), "a\u{0}b", "loop", "door.dxf", "../../../..")}/.door.dxf"
+  with_machine(() => {
+    set_up()
+    main_host().run_function(() => {
+      file_details.make_symlink("loop", "jobs/tower/loop") catch e { panic("{e}") }
+    })
+
+    holder = take_drawing(is_held: true)
+    expect slips("mv issue/sheets issue/old/sheets").exit_code == 0
+    save_in_place("{top}/issue/old/sheets/.held-1.A1.dxf", drawing("A1", [path]))
+    holder.signal(:term)
+    expect finish(holder).stderr == ""
+    expect read_file("{top}/issue/old/sheets/A1.dxf") == drawing("A1", [path])
+  })
+}

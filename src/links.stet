@@ -48,7 +48,7 @@ fn Links.walk(self, folder: [Text], parts: [Text]) -> Trail? {
   })
 }
 
-pub type Node = folder | link(Text) | other
+pub type Node = folder | link(Text) | file | other
 
 // Takes the steps of a path from the absolute name `start`, and asks `node_at` what's at each name.
 pub fn walk<E>(take start: Name, parts: [Text], node_at: fn(Name) -> Node fails E) -> Trail? {

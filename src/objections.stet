@@ -6,7 +6,7 @@ import ./links { Links, Trail }
 import ./locks
 import ./names { Move, Name, folder_of, is_within, path_of }
 import ./project { Project, Refusal }
-import ./sightings { View }
+import ./sightings { Seen, View }
 import ./slips { Pending, References }
 import ./spelling
 import ./survey { names_kept_for }
@@ -128,13 +128,14 @@ pub fn for_any_links(
   change: Change,
 ) -> List<Objection> {
   now = View { project, layout: change.before }
+  var seen = Seen()
   linked = Set.of(saved.paths).keys().filter_map(path => {
     correction = try pending.correct_saved(path, saved, change.before)
     target = correction.target
     is_ordinary =
       target.ups == 0 and change.before.files.has(target.down) and not links.paths.has(target.down)
     if is_ordinary and spelling.detours(path).is_empty() { return none }
-    trail = try now.follow(folder_of(pending.drawing), try correction.path)
+    trail = try now.follow(folder_of(pending.drawing), try correction.path, [], edit seen)
     if trail.hops > 0 { (path, trail) } else { none }
   })
 
@@ -144,7 +145,7 @@ pub fn for_any_links(
   var found = List<Objection>()
   for (path, trail) in linked {
     if after.correct_saved(path, saved, change.after)?.path is some(new_path)
-        and moved.follow(folder_of(after.drawing), new_path)?.end
+        and moved.follow(folder_of(after.drawing), new_path, [], edit seen)?.end
           == links.carry(trail.end, change.move) {
       continue
     }

@@ -15,6 +15,9 @@ import ./survey { is_hidden }
 // A project and its files. In a preview, they're as they would be after the move `unmade`.
 pub data View { project: read Project, layout: read Layout, unmade: read Move? = none }
 
+// What the disk has shown so far, by absolute name.
+pub type Seen = Map<Name, Node>
+
 // Returns the references with the sightings that are needed to correct them and keep their names.
 pub fn View.complete(self, pending: Pending, take saved: References) -> References {
   saved.sightings = @look(pending, saved.paths.filter(path => not saved.in_place.has(path)))
@@ -29,7 +32,7 @@ pub fn View.complete(self, pending: Pending, take saved: References) -> Referenc
 
 // Follows each path at each time that it may have been written. `rewritten` may be from any time.
 pub fn View.look(self, pending: Pending, paths: [Text], rewritten: Set<Text> = Set()) -> Sightings {
-  var first_seen = Map<Text, Size>(), found = Sightings()
+  var first_seen = Map<Text, Size>(), found = Sightings(), seen = Seen()
   for index, slip in reverse pending.slips {
     for path in slip.first_seen else [] { first_seen[path] = index }
   }
@@ -45,7 +48,7 @@ pub fn View.look(self, pending: Pending, paths: [Text], rewritten: Set<Text> = S
     }
 
     for index in 0..=if rewritten.has(path) { pending.slips.size } else { latest } {
-      sighting = @sight(pending, path, index, was_added: latest > 0) else continue
+      sighting = @sight(pending, path, index, was_added: latest > 0, edit seen) else continue
       found[(copy path, index)] = sighting
     }
   }
@@ -54,18 +57,25 @@ pub fn View.look(self, pending: Pending, paths: [Text], rewritten: Set<Text> = S
 }
 
 // Returns none if the layout can tell.
-fn View.sight(self, pending: Pending, path: Str, index: Size, was_added: Bool) -> Sighting? {
+fn View.sight(
+  self,
+  pending: Pending,
+  path: Str,
+  index: Size,
+  was_added: Bool,
+  edit seen: Seen,
+) -> Sighting? {
   require index <= pending.slips.size
 
   later = pending.slips[index..]
-  trail = @follow(pending.folder_before(index), path, later) else return :nothing
+  trail = @follow(pending.folder_before(index), path, later, edit seen) else return :nothing
   place = @place_of(trail.end)
   is_surveyed = place.ups == 0 and not place.down.any(part => is_hidden(part))
   if is_surveyed and trail.hops == 0 { return none }
   is_file = if is_surveyed {
     had_file(@layout, place.down, later)
   } else {
-    @may_be_file(trail.end, later)
+    @node_at(trail.end, later, edit seen) is :file
   }
 
   if not is_file { return :nothing }
@@ -75,56 +85,73 @@ fn View.sight(self, pending: Pending, path: Str, index: Size, was_added: Bool) -
   named = reach(path, pending.folder_before(index), @layout.top) else panic("the path is relative")
   new_path = pending.path_to(trace_file(named, later), path, index, @layout.top, :utf8)
     else return :file(place)
-  now = @follow(folder_of(pending.drawing), new_path).map(new_trail => @place_of(new_trail.end))
+  now = @follow(folder_of(pending.drawing), new_path, [], edit seen)
+    .map(new_trail => @place_of(new_trail.end))
   if now == trace_file(place, later) { :file(place) } else { :cut_off(place) }
 }
 
 // Follows a path as Linux would have just before the moves of `later`.
-pub fn View.follow(self, folder: [Text], path: Str, later: [Slip] = []) -> Trail? {
-  links.walk(@layout.top + folder, spelling.steps(path), absolute => {
-    @node_at(absolute, later) catch io.Error { reason: :denied | :invalid, .. } { Node.other }
-  })
+pub fn View.follow(self, folder: [Text], path: Str, later: [Slip], edit seen: Seen) -> Trail? {
+  links.walk(
+    @layout.top + folder,
+    spelling.steps(path),
+    absolute => @node_at(absolute, later, edit seen),
+  )
 }
 
-fn View.node_at(self, absolute: Name, later: [Slip]) -> Node {
-  (folder, path) = @on_disk(absolute, later) else return :other
+fn View.node_at(self, absolute: Name, later: [Slip], edit seen: Seen) -> Node {
+  today = @name_today(absolute, later) else return :other
+  if seen.get(today) is some(node) { return copy node }
+  node = @ask_disk(today) catch e {
+    match e.reason {
+      :denied => Node.file  // A folder that this user can't look into may well have it.
+      :invalid | :link | :missing | :not_folder => :other
+      else => fail e
+    }
+  }
+
+  seen[today] = node
+  node
+}
+
+fn View.ask_disk(self, absolute: Name) -> Node {
+  place = @place_of(absolute)
+  if place.ups > 0 {
+    return node_in(io.Folder.open_to_read("/"), path_of(absolute))
+  }
+
+  node_in(@project.folder, path_of(place.down))
+}
+
+fn node_in(folder: io.Folder, path: Str) -> Node {
   match folder.stat(path)?.kind {
+    some(:file) => :file
     some(:folder) => :folder
     some(:link) => :link(system.decode_file_name(file_details.link_target_in(folder, path)))
     else => :other
   }
 }
 
-// A folder that this user can't look into may well have the file.
-fn View.may_be_file(self, absolute: Name, later: [Slip]) -> Bool {
-  (folder, path) = @on_disk(absolute, later) else return false
-  stat = folder.stat(path) catch e {
-    if e.reason is :denied | :invalid { return e.reason is :denied }
-    fail e
-  }
-
-  stat?.kind is some(:file)
-}
-
-// Returns where to look today for what had this name before the moves of `later`, or none if
-// nothing that's known can have had it.
-fn View.on_disk(self, absolute: Name, later: [Slip]) -> (io.Folder, Text)? {
+// Returns where to look on the disk for what had this name before the moves of `later`, or none if
+// nothing that's there can have had it.
+fn View.name_today(self, absolute: Name, later: [Slip]) -> Name? {
   place = @place_of(absolute)
-  if place.ups > 0 { return (io.Folder.open_to_read("/"), path_of(absolute)) }
+  if place.ups > 0 { return absolute }
   var name = place.down
   for slip in later {
     if slip.move.lands_on(name) { return none }
     name = slip.move.carry(name)
   }
 
-  if @layout.files.has(name) and not had_file(@layout, place.down, later) { return none }
-  if @unmade is some(move) {
-    old_name = move.carry_back(name)
-    if move.carry(old_name) != name { return none }
-    name = old_name
+  if later.first() is some(next)
+      and @layout.files.get(name) is some(arrival)
+      and arrival > next.number {
+    return none
   }
 
-  (@project.open_folder([]), path_of(name))
+  move = @unmade else return @layout.top + name
+  old_name = move.carry_back(name)
+  if move.carry(old_name) == name { @layout.top + old_name } else { none }
 }
 
 fn View.place_of(self, absolute: [Text]) -> Route {
