@@ -34,6 +34,13 @@ pub fn copy_by_path(project: Project, from_path: Str, to_path: Str, edit report:
       and written == fixed
   }
 
+  // It's on record as new before it has its name.
+  claim before put_in_place(_, _, name, _, _) {
+    last Ledger.forget_arrival(_, file) returned had
+      and file == name
+      and (not had or after Ledger.forget_arrival returned _ { journal.save returned _ })
+  }
+
   var ledger = settling.recover(project, edit report)
   (from, to) = (project.locate(from_path), project.locate(to_path))
   settling.settle_all(project, edit ledger, edit report)

@@ -49,7 +49,7 @@ pub fn Ledger.arrival_of(self, file: [Text]) -> Size { @arrivals.get(file) else 
 // Arrivals go by name, so a new file would pass for an older one that was removed by other means.
 // Returns true if there was one.
 pub fn Ledger.forget_arrival(edit self, file: [Text]) -> Bool {
-  claim @arrival_of(file) == @last_slip + 1
+  claim not @arrivals.has(file)
 
   @arrivals.swap_remove(file) is not none
 }

@@ -208,11 +208,6 @@ pub fn Pending.path_to(
   encoding: Encoding,
 ) -> Text? {
   require index <= @slips.size
-  claim if result is some(new_path) {
-    if reach(new_path, folder_of(@drawing), top) returns place {
-      place == reenter(target, top) or place == target
-    }
-  }
 
   folder = folder_of(@drawing)
   is_blocked = spelling.detours(path).any(detour => @has_lost(detour, index, top))
