@@ -32,7 +32,7 @@
 - `mv`, `swap`, `rename` and `cp` also apply any slips that have become free, even if they're then refused, and `edit` those of its own drawing. So `cp` copies a killed holder's work. `status` changes nothing.
 - A hold lasts until the editor and the programs that it started have ended, apart from any that close the files they inherit. SIGTERM and SIGHUP are passed to the editor, and it gets SIGHUP if `slips edit` is killed.
 - A holder's work is set aside as held-N.NAME.unmerged, with a warning, if it isn't a whole drawing, or if something that ignores locks has changed or removed the drawing.
-- A holder's own working copy is the one in the very folder where the hold began, wherever the tool has moved that. A file that's copied over it there counts as a save. A hold's number passes over those of stray working copies of that name.
+- A holder's own working copy is the one in the very folder where the hold began, wherever the tool has moved that. A file that's copied over it there counts as a save, and a hold that an earlier version began goes by the name alone. A hold's number passes over those of stray working copies of that name.
 - A file of the same name in a folder that has taken that folder's name may be a copy, or a save by a full path. So may one in a restored folder or a copied project. It stays, and is also set aside with a warning, unless it's older than the holder's own, or the same as that or as the drawing was.
 - A working copy stays in its folder when the drawing moves out, and deleting that folder deletes it. Whoever applies the slips is warned. Until then a move, a preview and `status` name that folder under the drawing's line, even for a killed holder, unless it's the project's top or the working copy has gone.
 - An editor that saves by a full path fails to save once its folder is renamed, and has to be pointed at the new folder.

@@ -1,4 +1,5 @@
 # Reviews
+Bugs 1, 2, 3, 5, 6, 8, 9, 10 and 16 have since been fixed, and a move now names a working copy's folder. Bug 12 remains for drawings that nobody has.
 
 ## 2027-01-09, at 38eb84d
 Everything was tried on the built tool, as root, with hand-written drawings. No second account, CAD program or power cut was tried.
