@@ -14,7 +14,7 @@ import ./ledger { Entry, Hold }
 import ./names { Name, folder_of, path_of }
 import ./own_files
 import ./project { Project }
-import ./report { Report, failure_of }
+import ./report { Report }
 import ./slips { Pending }
 
 pub fn digest(contents: [u8]) -> Text { codec.hex(sha256.sha256(contents)) }
@@ -139,9 +139,12 @@ pub fn take_work(project: Project, entry: Entry, current: [u8]?, edit report: Re
   whose = "{hold.holder}'s work on {path_of(entry.pending.drawing)}"
   for name in find_doubtful(project, entry) {
     kept_as = path_of(own_files.set_aside(name))
-    outcome = match failure_of(() => duplicate(project, path_of(name), kept_as)) {
-      none => "so it's kept, uncorrected, as {kept_as}"
-      some(reason) => "and can't be set aside: {reason}"
+    var outcome = "so it's kept, uncorrected, as {kept_as}"
+    duplicate(project, name, own_files.set_aside(name)) catch e {
+      // What may be only a copy mustn't hold the drawing up for good, but a failing disk can be
+      // waited for.
+      if e.reason is not :denied | :read_only | :exists { fail e }
+      outcome = "and can't be set aside: {e.unquoted()}"
     }
 
     report.warnings.push("{path_of(name)} may be {whose} or a copy of a working copy, {outcome}")
@@ -157,16 +160,17 @@ pub fn take_work(project: Project, entry: Entry, current: [u8]?, edit report: Re
   choice.into_work()
 }
 
-// An interrupted command may have done this already.
-fn duplicate(project: Project, path: Str, new_path: Str) {
-  file = project.folder.open(path)
+fn duplicate(project: Project, name: Name, new_name: Name) {
+  (file, new_path) = (project.folder.open(path_of(name)), path_of(new_name))
   contents = file.read_all()
-  if project.folder.exists(new_path) and project.folder.read(new_path) == contents { return }
-  project.folder.save_new(
-    new_path,
-    contents,
-    mode: (file_details.metadata_of(file).mode & 0o666) | 0o400,
-  )
+
+  // An interrupted command may have got this far.
+  if file_at(project, new_name) is not none and project.folder.read(new_path) == contents {
+    return project.folder.sync_all([new_path, path_of(folder_of(new_name))])
+  }
+
+  mode = (file_details.metadata_of(file).mode & 0o666) | 0o400
+  project.folder.save_new(new_path, contents, mode: mode)
 }
 
 // Returns true if something else has changed a held drawing, so its holder's work won't replace it.

@@ -309,6 +309,19 @@ test "whatever fails as a holder exits, its own work is taken and a doubtful sav
     expect run_command("apply").exit_code != 1
     expect read_file("floors/east.dxf") == version(1) and read_file(stray) == drawing("stray")
     expect read_file("plans/held-1.east.dxf.unmerged") == drawing("stray")
-      or ann.stderr().contains("can't be set aside")
+  })
+}
+
+test "a doubtful file that can never be set aside is named, and doesn't hold the drawing up"
+    with scenarios {
+  with_project(() => {
+    ann = start_editing("plans/east.dxf", "wait")
+    save_in_place(stray, version(1))
+    intrude(:swapped_in)
+    write_file("plans/held-1.east.dxf.unmerged", "other work")
+    result = finish(ann)
+    expect result.exit_code == 3 and result.stderr.starts_with("slips: {stray} may be ann's work")
+    expect read_file("floors/east.dxf") == version(1) and read_file(stray) == drawing("stray")
+    expect read_file("plans/held-1.east.dxf.unmerged") == "other work"
   })
 }
