@@ -314,6 +314,14 @@ fn load(project: Project) -> Saved {
     fail Refusal { message: "{project.folder.name_of(ledger_file)} is damaged: {e}" }
   }
 
+  if saved.ledger.entries.any(
+    entry => entry.pending.drawing.is_empty() or entry.pending.edited_at.is_empty()
+  ) {
+    fail Refusal {
+      message: "{project.folder.name_of(ledger_file)} is damaged: a drawing has no name",
+    }
+  }
+
   saved.ledger.unpack()
   if edit saved.under_way is some(:moving(moving)) { moving.after.unpack() }
   if edit saved.under_way is some(:placing(placing)) { placing.after.unpack() }

@@ -238,7 +238,8 @@ test "a move into a folder that can't be written is refused in that folder's nam
 
 test "a damaged ledger stops every command" with scenarios {
   with_project(() => {
-    write_file(".slips/ledger.json", "\{")
+    nameless = `{"ledger":{"entries":[{"pending":{"drawing":["a.dxf"],"edited_at":[]}}]}}`
+    write_file(".slips/ledger.json", each("\{", nameless))
     result = run_command(each("status", "mv grid.dxf axes.dxf"))
     expect result.exit_code == 1 and result.stderr.contains("ledger.json is damaged")
   })
