@@ -10,13 +10,14 @@ import io
 import json { Json }
 import ./changes { Change }
 import ./ledger { Entry, Ledger }
+import ./locked_names
 import ./names { Move, Name, Rename, SavedMove, folder_of, path_of }
 import ./own_files { records_folder }
 import ./parking { Parking }
 import ./placeholders { guard }
 import ./project { Project, Refusal }
 import ./report { Report, failure_of }
-import ./slips { OldName, Pending }
+import ./slips { OldName }
 import ./tidying { tidy }
 
 const ledger_file = "{records_folder}/ledger.json"
@@ -34,8 +35,10 @@ pub data Install {
   staged: Name,
   working_copies: List<Name> = [],
   // The names that stay kept afterward, if a program is waiting for the drawing's lock.
-  kept_names: List<OldName>? = none,
+  waiter_names: List<OldName>? = none,
 }
+
+Install is Json { waiter_names as "kept_names" }
 
 // The inodes are those that had the move's two names before it.
 data Moving { move: SavedMove, from_inode: Int?, to_inode: Int?, after: Ledger }
@@ -118,7 +121,7 @@ pub fn make_move<E>(
     after,
   })
 
-  guarded = after.names_to_guard()
+  guarded = locked_names.to_guard(after)
   store(project, Saved { ledger: before, under_way: step })
   just_before() catch e {
     save(project, before)
@@ -151,7 +154,7 @@ fn make_list<E>(
 
   claim before save(_, _) { Parking.unpark returned _ }
 
-  (parking, guarded) = (Parking.of(move), after.names_to_guard())
+  (parking, guarded) = (Parking.of(move), locked_names.to_guard(after))
   parking.check_free(project)
   store(project, Saved { ledger: before, under_way: :parking(move) })
   just_before()
@@ -168,7 +171,7 @@ pub fn call_off_list(project: Project) { or_say_unfinished(() => take_back(proje
 // A name that's in the way can be waited for, but a rename that the disk refuses may never work.
 fn resume_list(project: Project, step: Step) {
   :placing(Placing { move, after }) = step else return take_back(project)
-  guarded = after.names_to_guard()
+  guarded = locked_names.to_guard(after)
   Parking.of(move)
       .unpark(project, :new_names, name => guard(project, guarded, name)) catch io.Error(_) {
     return take_back(project)
@@ -184,7 +187,7 @@ fn take_back(project: Project) {
   some(:parking(move) | :placing(Placing { move, .. })) = under_way else return
   parking = Parking.of(move)
   if under_way is some(:placing(placing)) {
-    guarded = placing.after.names_to_guard()
+    guarded = locked_names.to_guard(placing.after)
     parking.park(project, :new_names, name => guard(project, guarded, name))
     store(project, Saved { ledger, under_way: :parking(move) })
   }
@@ -244,13 +247,10 @@ fn outcome(project: Project, saved: Saved) -> Ledger {
     :moving(moving) => if has_moved(project, moving) { moving.after } else { saved.ledger }
     :installing(installs) => {
       var ledger = saved.ledger, done = Set<Name>(), afresh = List<Entry>()
-      for Install { drawing, staged, kept_names, .. } in installs {
+      for Install { drawing, staged, waiter_names, .. } in installs {
         if project.folder.exists(path_of(staged)) { continue }
         done.add(drawing)
-        if kept_names is none { continue }
-        afresh.push(Entry {
-          pending: Pending { drawing, edited_at: drawing, earlier_names: kept_names },
-        })
+        if waiter_names is some(kept) { afresh.push(locked_names.entry_for_waiter(drawing, kept)) }
       }
 
       ledger.strike(done, afresh)

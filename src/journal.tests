@@ -214,3 +214,13 @@ test "a list and another command at the same time act as if one came after the o
     check_concurrent("rename list", each("rename list", "mv plans floors", "status"))
   })
 }
+
+// A holder may still be running an earlier version, and its next command may be this one.
+test "a waiting program's names are saved under the keys that the earlier versions used" {
+  kept: List<OldName> = [OldName { name: ["old"], since: 1 }]
+  names_text = `[{"name":["old"],"since":1}]`
+  expect json.encode(Install { drawing: ["a"], staged: ["b"], waiter_names: kept })
+    == `{"drawing":["a"],"staged":["b"],"working_copies":[],"kept_names":` + names_text + "}"
+  expect json.encode(locked_names.entry_for_waiter(["a"], kept).pending)
+    == `{"drawing":["a"],"edited_at":["a"],"slips":[],"earlier_names":` + names_text + "}"
+}

@@ -85,7 +85,7 @@ pub fn Ledger.strike(edit self, drawings: Set<Name>, afresh: [Entry] = []) {
 
   @entries.retain(entry => not drawings.has(entry.pending.drawing))
   @entries.extend(afresh)
-  if @entries.all(entry => entry.pending.slips.is_empty() and entry.pending.earlier_names is none) {
+  if @entries.all(entry => entry.pending.slips.is_empty() and entry.pending.waiter_names is none) {
     @arrivals = Map()
   }
 }
@@ -143,20 +143,6 @@ pub fn Ledger.after(
 }
 
 pub fn Ledger.finish_list(edit self) { @unfinished_list = none }
-
-// In the ledger that follows a move, returns the names that a program with a plain lock may save
-// under while it's being made.
-pub fn Ledger.names_to_guard(self) -> List<Name> {
-  @entries.flat_map(entry => {
-    pending = entry.pending
-    kept = pending.locked_names().map(old_name => old_name.name)
-    if pending.slips.last()?.locked_name is some(name) {
-      kept + [name, pending.drawing]
-    } else {
-      kept
-    }
-  })
-}
 
 // Readies the ledger to be saved. A long list may be on thousands of slips, so it's left only on
 // the first of those with its number.

@@ -3,6 +3,7 @@
 import ./changes { Change, Layout }
 import ./ledger { Ledger }
 import ./links { Links, Trail }
+import ./locked_names
 import ./locks
 import ./names { Move, Name, folder_of, is_within, path_of }
 import ./project { Project, Refusal }
@@ -57,10 +58,8 @@ pub fn for_kept_names(
   })
 }
 
-// A program that has locked a drawing by itself has no working copy. It saves under the name that
-// it opened, even if the drawing has moved since, and would overwrite any file that took that name.
-// So would one that's waiting for a holder's lock.
-// `parked` says where the drawings are, if they've left their old names.
+// No file may take a name that a program with a plain lock may save under. `parked` says where the
+// drawings are, if they've left their old names.
 pub fn for_other_programs(
   project: Project,
   after: Ledger,
@@ -70,11 +69,9 @@ pub fn for_other_programs(
   var found = List<Objection>()
   move = change.move
   for entry in after.entries {
-    pending = entry.pending.in_place()
-    name_now = pending.slips[pending.slips.size - 1].edited_at
-    had = pending.slips.map(slip => slip.edited_at)
-    for name in had + pending.locked_names().map(old_name => old_name.name) {
-      if name == pending.drawing or not change.after.files.has(name) { continue }
+    name_now = move.carry_back(entry.pending.drawing)
+    for name in locked_names.possible(entry.pending) {
+      if not change.after.files.has(name) { continue }
 
       // In a list, a file may keep its name while the program's folder arrives around it.
       is_taken = move.fills(name) or move.fills(folder_of(name))
@@ -169,8 +166,8 @@ pub fn check_new_name(project: Project, ledger: Ledger, layout: Layout, name: Na
       fail Refusal { message: is_kept(name, drawing) }
     }
 
-    has_had = entry.pending.in_place().slips.any(slip => slip.edited_at == name)
-    if has_had and locks.has_plain_lock(project, drawing, entry) {
+    if locked_names.possible(entry.pending).has(name)
+        and locks.has_plain_lock(project, drawing, entry) {
       fail Refusal { message: may_save_over(drawing, name) }
     }
   }

@@ -5,12 +5,9 @@
 // for a folder. A symbolic link wouldn't do: a new drawing would be written through it.
 import file_details
 import io
-import ./changes { Layout }
 import ./names { Name, is_within, path_of }
 import ./own_files
 import ./project { Project }
-import ./report { Report }
-import ./slips { OldName, Pending }
 
 pub type Kind = for_file | for_folder
 
@@ -109,28 +106,6 @@ fn block(project: Project, name: Name) {
     kind: Kind = if size == name.size { :for_file } else { :for_folder }
     stat = project.folder.stat(path_of(start)) else return place(project, start, kind)
     if stat.kind is not :folder or is_at(project, start) { return }
-  }
-}
-
-// No placeholder stops a program that renames it to a backup, and then saves a new file there.
-pub fn warn_of_missed_saves(
-  project: Project,
-  pending: Pending,
-  layout: Layout,
-  edit report: Report,
-) {
-  drawing = path_of(pending.drawing)
-  for OldName { name, since } in pending.locked_names() {
-    // An older file may have been given the name once the lock had ended.
-    if layout.files.get(name) is some(arrival) and arrival <= since { continue }
-
-    // The save may have come since the layout was seen.
-    stat = project.folder.stat(path_of(name)) catch io.Error { reason: :link, .. } { continue }
-    if stat?.kind is some(:file) and not is_at(project, name) {
-      report.warnings.push(
-        "{path_of(name)} has appeared at an old name of {drawing}, so it may have work that {drawing} lacks"
-      )
-    }
   }
 }
 

@@ -2,6 +2,7 @@
 import ./changes { Change }
 import ./dxf
 import ./ledger { Entry, Ledger }
+import ./locked_names
 import ./locks
 import ./looks { Look }
 import ./moving
@@ -23,7 +24,7 @@ pub fn as_if_settled(project: Project, take ledger: Ledger) -> Settled {
   layout = survey(project, ledger).layout
   var done = Set<Name>(), versions = Map<Name, List<u8>>(), set_aside = List<Name>()
   var unreported = Report {}
-  _ = settling.free_names(project, edit ledger, copy ledger.entries)
+  _ = locked_names.free(project, edit ledger, copy ledger.entries)
   for entry in ledger.entries {
     drawing = entry.pending.drawing
     if locks.holder_of(project, entry) is not none { continue }

@@ -6,10 +6,10 @@ import ./dxf
 import ./encodings { Encoding }
 import ./journal { Install }
 import ./ledger { Entry, Ledger }
+import ./locked_names { Handover, warn_of_missed_saves }
 import ./locks
 import ./names { Name, Route, path_of }
 import ./own_files
-import ./placeholders { warn_of_missed_saves }
 import ./project { Project, Refusal }
 import ./report { Report, failure_of }
 import ./sightings { View }
@@ -28,7 +28,7 @@ type Prepared {
   install: Install,
   lock: io.File?,
   replaces: io.Stat?,
-  names_for_waiter: List<OldName>,
+  for_waiter: List<OldName>,
   report: Report,
 }
   claim @replaces is none or @lock is not none
@@ -69,7 +69,7 @@ pub fn settle(
   layout: Layout,
   edit report: Report,
 ) {
-  freed = free_names(project, edit ledger, entries)
+  freed = locked_names.free(project, edit ledger, entries)
   for entry in freed {
     warn_of_missed_saves(project, entry.pending, layout, edit report)
   }
@@ -83,19 +83,6 @@ pub fn settle(
     if locked.size == waiting.size { return }
     waiting = locked
   }
-}
-
-// A held drawing's names are kept for another program only while that waits. Returns the entries
-// whose names are freed, as they were before.
-pub fn free_names(project: Project, edit ledger: Ledger, entries: [Entry]) -> List<Entry> {
-  freed = entries.filter(entry => {
-    entry.pending.slips.any(slip => slip.locked_name is not none)
-      and not locks.has_plain_lock(project, entry.pending.drawing, entry)
-      and locks.is_held(project, entry)
-  })
-
-  for entry in freed { ledger.forget_locked_names(entry.pending.drawing) }
-  freed
 }
 
 // Returns the entries that were locked.
@@ -173,7 +160,7 @@ fn prepare(
     install: Install { drawing: pending.drawing, staged },
     lock: none,
     replaces: none,
-    names_for_waiter: pending.names_for_waiter(layout),
+    for_waiter: locked_names.for_waiter(pending, layout),
     report: Report {},
   }
 
@@ -284,19 +271,11 @@ spec fn is_corrected(
   correction.path == (new_paths.get(path) else path)
 }
 
-// A program that's waiting gets the lock next, and may save under the name that it opened.
 fn installs_for(prepared: [Prepared]) -> List<Install> {
-  has_names = prepared.any(drawing => not drawing.names_for_waiter.is_empty())
-  awaited = if has_names { locks.awaited_inodes() } else { Set<Int>() }
+  var handover = Handover()
   prepared.map(drawing => {
-    var install = copy drawing.install
-    if not (awaited.is_empty() or drawing.names_for_waiter.is_empty())
-        and drawing.lock is some(file)
-        and awaited.has(file.stat().inode) {
-      install.kept_names = drawing.names_for_waiter
-    }
-
-    install
+    lock = drawing.lock else return copy drawing.install
+    Install { ..drawing.install, waiter_names: handover.names(drawing.for_waiter, lock) }
   })
 }
 

@@ -7,6 +7,7 @@ import json { Json }
 import ./changes { Change, Layout }
 import ./dxf { Fix }
 import ./encodings { Encoding }
+import ./locked_names
 import ./names { Move, Name, Route, carried, folder_of, is_below, is_landed_on, route_between }
 import ./spelling
 
@@ -33,10 +34,11 @@ pub data Pending {
   edited_at: Name,
   slips: List<Slip> = [],
   // Names from slips that have been applied, if a program was then waiting for the drawing's lock.
-  earlier_names: List<OldName>? = none,
+  // See locked_names.stet, for this and a slip's `locked_name`.
+  waiter_names: List<OldName>? = none,
 }
 
-pub Pending is Json
+pub Pending is Json { waiter_names as "earlier_names" }
 
 // The references that have been saved for a drawing.
 pub data References {
@@ -249,7 +251,7 @@ pub fn Pending.with_slip(
       and result.slips[@slips.size].edited_at == @edited_at
       and result.drawing == carried(change.move, @drawing)
       and result.edited_at == carried(change.move, @edited_at)
-      and result.earlier_names == @earlier_names
+      and result.waiter_names == @waiter_names
   }
 
   // So a file that's there for each of the moves meets the conditions of `never_reaches_another`.
@@ -286,7 +288,7 @@ pub fn Pending.with_slip(
     drawing,
     edited_at: move.carry(@edited_at),
     slips: @slips + [Slip { number, move, edited_at: @edited_at, first_seen, locked_name }],
-    earlier_names: @earlier_names,
+    waiter_names: @waiter_names,
   }
 
   if saved is some(references) {
@@ -449,68 +451,11 @@ pub fn Pending.kept_names(self, saved: References, layout: Layout) -> List<OldNa
     }
   }
 
-  claim every old_name in @locked_names() { result.has(old_name) }
+  claim every old_name in locked_names.recorded(self) { result.has(old_name) }
 
   @old_names(saved.paths.filter(path => not saved.in_place.has(path)), layout, saved.sightings)
     + @in_place().old_names(saved.in_place, layout, saved.sightings)
-    + @locked_names()
-}
-
-// Returns the names that the drawing has left under a plain lock, and those that they've become by
-// going along with their folders. The program that has it may save under any of them.
-pub fn Pending.locked_names(self) -> List<OldName> {
-  claim every slip in @slips {
-    if slip.locked_name is some(name) and name != @drawing {
-      any kept in result { kept.name == name }
-    }
-  }
-
-  claim every name: Name {
-    if is_under_lock(@earlier_names else [], @slips, name) and name != @drawing {
-      any kept in result { kept.name == name }
-    }
-  }
-
-  claim every kept in result { is_under_lock(@earlier_names else [], @slips, kept.name) }
-
-  earlier = @earlier_names else []
-  var left = Map<Name, Size>()
-  for kept in earlier { left[kept.name] = kept.since }
-  for index, slip in @slips {
-    invariant every name: Name {
-      left.has(name) == is_under_lock(earlier, @slips[..index], name)
-    }
-
-    if slip.locked_name is some(name) { left[name] = slip.number }
-    left = with_names_carried_along(left, slip.move)
-  }
-
-  left.map((name, since) => OldName { name, since }).filter(kept => kept.name != @drawing)
-}
-
-// Returns the names to go on keeping once the slips are applied, for a program that's waiting for
-// the lock. It may have opened the drawing long before it was seen, under any name that's still
-// free.
-pub fn Pending.names_for_waiter(self, layout: Layout) -> List<OldName> {
-  claim every kept in @locked_names() { result.has(kept) }
-
-  had = @in_place().slips.map(slip => OldName { name: slip.edited_at, since: slip.number })
-  had.filter(kept => kept.name != @drawing and not layout.files.has(kept.name)) + @locked_names()
-}
-
-// Each name that's added was given up when the one that it comes from was.
-fn with_names_carried_along(left: Map<Name, Size>, move: Move) -> Map<Name, Size> {
-  claim every name: Name {
-    result.has(name) == any had, _ in left { name == had or name == names.carried_along(move, had) }
-  }
-
-  var all = copy left
-  for name, since in left {
-    along = move.carry_along(name)
-    all[along] = max(since, all.get(along) else since)
-  }
-
-  all
+    + locked_names.recorded(self)
 }
 
 // Returns the old names that these references of the drawing's use.
@@ -624,16 +569,6 @@ pub spec fn name_left_behind(
   still_works = correction.path == path
     and reach(path, folder_of(pending.edited_at), layout.top) == correction.target
   if has_moved and not still_works { correction.original.down } else { none }
-}
-
-// Whether the name is from earlier slips, or a slip records it as locked, or it's what such a name
-// became with its folder.
-spec fn is_under_lock(earlier: [OldName], slips: [Slip], name: Name) -> Bool {
-  last = slips.last() else return any kept in earlier { kept.name == name }
-  any had: Name {
-    (last.locked_name == had or is_under_lock(earlier, slips[..slips.size - 1], had))
-      and (name == had or name == names.carried_along(last.move, had))
-  }
 }
 
 // Whether the slips are up to date with the references that were saved at the last of them.

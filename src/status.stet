@@ -3,9 +3,9 @@ import io
 import ./changes { Layout }
 import ./journal
 import ./ledger { Entry }
+import ./locked_names
 import ./locks
 import ./names { Name, folder_of, is_within, last_of, path_of }
-import ./placeholders
 import ./project { Project }
 import ./report { Report }
 import ./sightings { View }
@@ -55,7 +55,7 @@ fn report_entry(project: Project, entry: Entry, layout: Layout, edit report: Rep
 
   report.lines.push("{path_of(pending.drawing)}: {pending.slips_text()}, {awaited}")
   if working_copy.reminder(project, entry, pending) is some(line) { report.lines.push(line) }
-  placeholders.warn_of_missed_saves(project, pending, layout, edit report)
+  locked_names.warn_of_missed_saves(project, pending, layout, edit report)
   for path in Set.of(saved.paths) {
     correction = pending.correct_saved(path, saved, layout) else continue
     new_path = correction.path else "a path that can't be written"

@@ -6,6 +6,7 @@ import ./changes { Layout }
 import ./dxf
 import ./ledger { Entry, Ledger }
 import ./links { Links }
+import ./locked_names
 import ./names { Name, folder_of, last_of, name_of, path_of }
 import ./own_files { records_folder }
 import ./placeholders
@@ -101,7 +102,7 @@ pub fn saved_references(project: Project, entry: Entry) -> References {
 // Returns the names that are to be kept for a drawing, going by its slips if it can't be read.
 pub fn names_kept_for(project: Project, entry: Entry, layout: Layout) -> List<Name> {
   if entry.pending.slips.is_empty() {
-    return entry.pending.locked_names().map(old_name => old_name.name)
+    return locked_names.recorded(entry.pending).map(old_name => old_name.name)
   }
 
   saved = saved_references(project, entry) catch Unreadable(_) { entry.pending.seen_references() }
