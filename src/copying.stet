@@ -14,7 +14,7 @@ import ./own_files
 import ./project { Project, Refusal }
 import ./report { Report, failure_of }
 import ./settling
-import ./sightings { View }
+import ./disk_view { DiskView }
 import ./slips { Pending, References, reach }
 import ./survey { Survey, read_links, survey }
 import ./working_copy
@@ -58,7 +58,7 @@ pub fn copy_by_path(project: Project, from_path: Str, to_path: Str, edit report:
 
   original = slips_for(ledger, from, contents, paths)
   duplicate = Pending { ..original, drawing: to }
-  view = View { project, layout: found.layout }
+  view = DiskView { project, layout: found.layout }
   saved = view.complete(original, References { paths, encoding: dxf.encoding_of(contents) })
   objections.check_copied_references(
     read_links(project, found),
@@ -100,10 +100,11 @@ fn slips_for(ledger: Ledger, drawing: Name, contents: [u8], paths: List<Text>) -
   entry = ledger.entry_for(drawing) else return Pending { drawing, edited_at: drawing }
   var pending = entry.pending.in_place()
 
-  // A hold's slips saw its working copy, whose changes cast no doubt on a file that has had none.
+  // A hold's slips recorded its working copy, whose changes cast no doubt on a file that has had
+  // none.
   if entry.hold is some(hold) and hold.digest == working_copy.digest(contents) {
     for index, edit slip in pending.slips {
-      slip.first_seen = if index == 0 { paths } else { [] }
+      slip.first_recorded = if index == 0 { paths } else { [] }
     }
   }
 

@@ -116,7 +116,7 @@ pub fn Ledger.after(
   // That slip records which of the drawing's references were saved by then.
   claim if succeeds {
     every index, entry in @entries {
-      slips.has_seen_just(result.entries[index].pending.slips, saved.get(entry.pending.drawing))
+      slips.records_just(result.entries[index].pending.slips, saved.get(entry.pending.drawing))
     }
   }
 
@@ -178,7 +178,7 @@ pub fn Ledger.usurped_names(
   var found = List<(Name, Name)>()
   for entry in @entries {
     pending = entry.pending
-    references = saved.get(pending.drawing) else pending.seen_references()
+    references = saved.get(pending.drawing) else pending.recorded_references()
     for old_name in pending.kept_names(references, change.after) {
       arrival = @arrivals.get(old_name.name) else continue
       if change.move.fills(old_name.name) and arrival > old_name.since {

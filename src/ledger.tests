@@ -20,7 +20,7 @@ test "each move leaves a numbered slip, and the entry follows its drawing" {
   ledger = moved(moved(with_plan(), "a", "b", ["a"]), "plan", "old/plan", ["a", "c"])
   entry = ledger.entry_for(["old", "plan"]) else panic("it has moved there")
   expect entry.pending.slips.map(slip => slip.number) == [1, 2]
-  expect entry.pending.slips[1].first_seen == ["c"]
+  expect entry.pending.slips[1].first_recorded == ["c"]
   expect entry.pending.slips[1].fixes
     == [Fix { before: "b", after: "../b" }, Fix { before: "c", after: "../c" }]
 }

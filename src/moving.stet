@@ -6,7 +6,7 @@ import ./dxf
 import ./journal
 import ./ledger { Ledger }
 import ./locks
-import ./looks { Look, Overtaken, look_again, look_at, look_at_parked }
+import ./readings { Reading, Overtaken, check_readings, take_reading, check_parked }
 import ./names { Move, Name, Rename, carried, folder_of, is_within, last_of, path_of }
 import ./objections { Objection, Objections }
 import ./own_files
@@ -15,7 +15,7 @@ import ./placeholders
 import ./project { Project, Refusal }
 import ./report { Report, failure_of }
 import ./settling { settle }
-import ./sightings { View }
+import ./disk_view { DiskView }
 import ./slips { Pending, References }
 import ./survey { Survey, is_hidden, read_links, survey }
 import ./tidying { tidy }
@@ -45,11 +45,11 @@ pub fn move(project: Project, before: Ledger, move: Move, edit report: Report) {
   // Whichever try makes a move, it's the one that was asked for.
   claim before journal.make_move(_, _, made, _, _, _) { made.move == move }
 
-  var looks = Map<Name, Look>(), tries = 0
+  var readings = Map<Name, Reading>(), tries = 0
   loop {
     tries += 1
     is_last = tries == max_tries
-    try_move(project, before, move, edit looks, is_last, edit report) catch Overtaken(_) {
+    try_move(project, before, move, edit readings, is_last, edit report) catch Overtaken(_) {
       continue
     }
 
@@ -57,40 +57,41 @@ pub fn move(project: Project, before: Ledger, move: Move, edit report: Report) {
   }
 }
 
-// `looks` has what the earlier tries saw, and gets what this one does.
+// `readings` has what the earlier tries read, and gets what this one does.
 fn try_move(
   project: Project,
   before: Ledger,
   move: Move,
-  edit looks: Map<Name, Look>,
+  edit readings: Map<Name, Reading>,
   is_last: Bool,
   edit report: Report,
 ) {
   // The move that's made is the one that was asked for, and is possible among the files just seen.
   claim before journal.make_move(_, _, made, _, _, _) {
-    made.move == move and last survey returned seen and identical(made.before, seen.layout)
+    made.move == move and last survey returned surveyed and identical(made.before, surveyed.layout)
   }
 
   // Every drawing gets a slip for it, unless it was seen to be free and to need no correction.
   claim before journal.make_move(_, _, made, ledger, _, _) {
-    last survey returned seen and every drawing in seen.drawings {
-      has_entry(ledger, carried(move, drawing)) or any look_at(_, name, _, _) returned look {
-        name == drawing and can_do_without(drawing, look, made)
-      }
+    last survey returned surveyed and every drawing in surveyed.drawings {
+      has_entry(ledger, carried(move, drawing))
+        or any take_reading(_, name, _, _) returned reading {
+          name == drawing and can_do_without(drawing, reading, made)
+        }
     }
   }
 
   // The locks are looked at again between the journal's save and the rename.
   claim before journal.rename(_, _) {
     after journal.store returned _ {
-      check_other_programs returned _ and (is_last or look_again returned _)
+      check_other_programs returned _ and (is_last or check_readings returned _)
     }
   }
 
   // So they are before a list parks anything, unless that's to take it back.
   claim before Parking.park(_, _, side, _) {
     side is :new_names or after journal.store returned _ {
-      check_other_programs returned _ and (is_last or look_again returned _)
+      check_other_programs returned _ and (is_last or check_readings returned _)
     }
   }
 
@@ -106,7 +107,7 @@ fn try_move(
   }
 
   change = change_for(move, found)
-  after = with_slips(project, before, found, change, edit looks, is_last)
+  after = with_slips(project, before, found, change, edit readings, is_last)
 
   journal.make_move(
     project,
@@ -114,7 +115,7 @@ fn try_move(
     change,
     after,
     just_before: () => {
-      if not is_last { look_again(project, before, move, looks) }
+      if not is_last { check_readings(project, before, move, readings) }
       check_other_programs(project, after, change)
       if move is :single(rename) and found.placeholders.has(rename.to) {
         placeholders.lift(project, rename.to, durable: false)
@@ -122,7 +123,7 @@ fn try_move(
     },
     when_parked: parked => {
       if not is_last {
-        look_at_parked(project, before, found.drawings, parked, looks)
+        check_parked(project, before, found.drawings, parked, readings)
       }
 
       check_other_programs(project, after, change, parked)
@@ -253,7 +254,7 @@ pub fn with_slips(
   before: Ledger,
   found: Survey,
   change: Change,
-  edit looks: Map<Name, Look>,
+  edit readings: Map<Name, Reading>,
   is_last: Bool,
 ) -> Ledger {
   claim if succeeds {
@@ -263,9 +264,10 @@ pub fn with_slips(
 
   claim if succeeds {
     every drawing in found.drawings {
-      has_entry(result, carried(change.move, drawing)) or any look_at(_, name, _, _) returned look {
-        name == drawing and can_do_without(drawing, look, change)
-      }
+      has_entry(result, carried(change.move, drawing))
+        or any take_reading(_, name, _, _) returned reading {
+          name == drawing and can_do_without(drawing, reading, change)
+        }
     }
   }
 
@@ -275,22 +277,22 @@ pub fn with_slips(
   var broken_links = List<Objection>()
   (links, entries) = (read_links(project, found), before.entries_by_drawing())
   number: Size = before.last_slip + 1
-  view = View { project, layout: change.before }
+  view = DiskView { project, layout: change.before }
   for index, drawing in found.drawings {
     invariant every done in found.drawings[..index] {
-      has_entry(ledger, done) or any look_at(_, name, _, _) returned look {
-        name == done and can_do_without(done, look, change)
+      has_entry(ledger, done) or any take_reading(_, name, _, _) returned reading {
+        name == done and can_do_without(done, reading, change)
       }
     }
 
     entry = entries.get(drawing)
-    var look = look_at(project, drawing, entry, looks.get(drawing))
-    if is_last { look.is_locked = true }
-    looks[drawing] = look
+    var reading = take_reading(project, drawing, entry, readings.get(drawing))
+    if is_last { reading.is_locked = true }
+    readings[drawing] = reading
     pending = entry?.pending else Pending { drawing, edited_at: drawing }
-    var references = look.references
-    if look.references is some(as_saved) {
-      if entry is none and not look.is_locked {
+    var references = reading.references
+    if reading.references is some(as_saved) {
+      if entry is none and not reading.is_locked {
         broken_links.append(objections.for_links(links, number, pending, as_saved, change))
       } else {
         known = view.complete(pending, as_saved)
@@ -302,12 +304,12 @@ pub fn with_slips(
     }
 
     if entry is none {
-      if not needs_slip(drawing, look, change) { continue }
+      if not needs_slip(drawing, reading, change) { continue }
       ledger.enter(drawing)
     }
 
     if references is some(known) { saved[drawing] = known }
-    if look.is_locked { locked.add(drawing) }
+    if reading.is_locked { locked.add(drawing) }
   }
 
   after = ledger.after(change, saved, locked)
@@ -323,16 +325,16 @@ pub fn with_slips(
 }
 
 // A drawing that's locked or can't be read may have any references, so it always gets a slip.
-fn needs_slip(drawing: Name, look: Look, change: Change) -> Bool {
-  claim result == not can_do_without(drawing, look, change)
+fn needs_slip(drawing: Name, reading: Reading, change: Change) -> Bool {
+  claim result == not can_do_without(drawing, reading, change)
 
-  paths = look.references?.paths else return true
-  look.is_locked or paths.any(path => slips.is_disturbed(drawing, path, change))
+  paths = reading.references?.paths else return true
+  reading.is_locked or paths.any(path => slips.is_disturbed(drawing, path, change))
 }
 
-spec fn can_do_without(drawing: Name, look: Look, change: Change) -> Bool {
-  not look.is_locked
-    and look.references is some(saved)
+spec fn can_do_without(drawing: Name, reading: Reading, change: Change) -> Bool {
+  not reading.is_locked
+    and reading.references is some(saved)
     and every path in saved.paths { slips.is_unharmed(drawing, path, change) }
 }
 

@@ -7,7 +7,7 @@ import ./locked_names
 import ./locks
 import ./names { Move, Name, folder_of, is_within, path_of }
 import ./project { Project, Refusal }
-import ./sightings { Seen, View }
+import ./disk_view { NodeCache, DiskView }
 import ./slips { Pending, References }
 import ./spelling
 import ./survey { names_kept_for }
@@ -124,25 +124,25 @@ pub fn for_any_links(
   saved: References,
   change: Change,
 ) -> List<Objection> {
-  now = View { project, layout: change.before }
-  var seen = Seen()
+  now = DiskView { project, layout: change.before }
+  var cache = NodeCache()
   linked = Set.of(saved.paths).keys().filter_map(path => {
     correction = try pending.correct_saved(path, saved, change.before)
     target = correction.target
     is_ordinary =
       target.ups == 0 and change.before.files.has(target.down) and not links.paths.has(target.down)
     if is_ordinary and spelling.detours(path).is_empty() { return none }
-    trail = try now.follow(folder_of(pending.drawing), try correction.path, [], edit seen)
+    trail = try now.follow(folder_of(pending.drawing), try correction.path, [], edit cache)
     if trail.hops > 0 { (path, trail) } else { none }
   })
 
   if linked.is_empty() { return [] }
-  moved = View { project, layout: change.after, unmade: change.move }
+  moved = DiskView { project, layout: change.after, unmade: change.move }
   after = pending.with_slip(number, change, saved, has_plain_lock: false)
   var found = List<Objection>()
   for (path, trail) in linked {
     if after.correct_saved(path, saved, change.after)?.path is some(new_path)
-        and moved.follow(folder_of(after.drawing), new_path, [], edit seen)?.end
+        and moved.follow(folder_of(after.drawing), new_path, [], edit cache)?.end
           == links.carry(trail.end, change.move) {
       continue
     }

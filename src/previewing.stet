@@ -4,14 +4,14 @@ import ./dxf
 import ./ledger { Entry, Ledger }
 import ./locked_names
 import ./locks
-import ./looks { Look }
+import ./readings { Reading }
 import ./moving
 import ./names { Name, path_of }
 import ./own_files
 import ./project { Project }
 import ./report { Report, failure_of }
 import ./settling { not_corrected }
-import ./sightings { View }
+import ./disk_view { DiskView }
 import ./slips { Pending, References }
 import ./survey { Survey, survey }
 import ./working_copy
@@ -41,7 +41,7 @@ pub fn as_if_settled(project: Project, take ledger: Ledger) -> Settled {
           contents,
           choice.into_work(),
           entry.pending,
-          View { project, layout },
+          DiskView { project, layout },
           edit unreported,
         )
       }
@@ -61,10 +61,10 @@ pub fn as_if_settled(project: Project, take ledger: Ledger) -> Settled {
 
 // Returns the ledger as it would be after the move, or fails with the objections to it.
 pub fn Settled.after(self, project: Project, change: Change) -> Ledger {
-  // A move doesn't read a drawing again if it has an earlier look at the same file.
-  var looks = Map<Name, Look>()
+  // A move doesn't read a drawing again if it has an earlier reading of the same file.
+  var readings = Map<Name, Reading>()
   for drawing, contents in @versions {
-    looks[drawing] = Look {
+    readings[drawing] = Reading {
       is_locked: false,
       stat: project.folder.stat(path_of(drawing)),
       references: References {
@@ -74,7 +74,7 @@ pub fn Settled.after(self, project: Project, change: Change) -> Ledger {
     }
   }
 
-  moving.with_slips(project, @ledger, @found, change, edit looks, is_last: false)
+  moving.with_slips(project, @ledger, @found, change, edit readings, is_last: false)
 }
 
 pub fn Settled.report_on(self, project: Project, change: Change, edit report: Report) {
@@ -122,6 +122,6 @@ fn Settled.try_correcting(
   name = entry.pending.drawing
   current = @versions.get(name) else project.folder.read(path_of(name))
   work = working_copy.choose_work(project, entry, current).into_work()
-  view = View { project, layout: change.after, unmade: change.move }
+  view = DiskView { project, layout: change.after, unmade: change.move }
   _ = settling.new_version(current, work, pending, view, edit report)
 }

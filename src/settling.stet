@@ -12,8 +12,8 @@ import ./names { Name, Route, path_of }
 import ./own_files
 import ./project { Project, Refusal }
 import ./report { Report, failure_of }
-import ./sightings { View }
-import ./slips { OldName, Pending, Sightings }
+import ./disk_view { DiskView }
+import ./slips { OldName, Pending, Destinations }
 import ./survey { survey }
 import ./tidying { tidy }
 import ./waiters
@@ -182,7 +182,8 @@ fn prepare(
       prepared.report.lines.push("applied {pending.slips_text()} to {path}")
     }
 
-    version = new_version(current, work, pending, View { project, layout }, edit prepared.report)
+    version =
+      new_version(current, work, pending, DiskView { project, layout }, edit prepared.report)
     if version != current {
       project.folder.stage(path, version, at: path_of(staged), durable: false)
     }
@@ -204,7 +205,7 @@ pub fn new_version(
   current: [u8],
   work: [u8]?,
   pending: Pending,
-  view: View,
+  view: DiskView,
   edit report: Report,
 ) -> List<u8> {
   match work {
@@ -215,13 +216,18 @@ pub fn new_version(
 
 // Returns the contents with their paths read from where they were edited, and written for where
 // the drawing is.
-pub fn corrected(contents: [u8], pending: Pending, view: View, edit report: Report) -> List<u8> {
+pub fn corrected(
+  contents: [u8],
+  pending: Pending,
+  view: DiskView,
+  edit report: Report,
+) -> List<u8> {
   // Each of the drawing's references gets the path that its correction gives, or else stays.
   claim before dxf.with_fixes(original, new_paths) {
     original == contents
-      and last View.look returned seen
+      and last DiskView.destinations returned found
       and every path in dxf.references(contents) {
-        is_corrected(path, new_paths, pending, view.layout, seen, dxf.encoding_of(contents))
+        is_corrected(path, new_paths, pending, view.layout, found, dxf.encoding_of(contents))
       }
   }
 
@@ -230,15 +236,16 @@ pub fn corrected(contents: [u8], pending: Pending, view: View, edit report: Repo
   drawing = path_of(pending.drawing)
   (paths, encoding) = (dxf.references(contents), dxf.encoding_of(contents))
   layout = view.layout
-  sightings = view.look(pending, paths, rewritten: Set.of(pending.moved_about(paths).keys()))
-  rewritten = pending.rewritten_paths(paths, layout, sightings)
+  destinations =
+    view.destinations(pending, paths, rewritten: Set.of(pending.moved_about(paths).keys()))
+  rewritten = pending.rewritten_paths(paths, layout, destinations)
   var new_paths = Map<Text, Text>()
   for path in paths {
     invariant every fixed, _ in new_paths {
-      is_corrected(fixed, new_paths, pending, layout, sightings, encoding)
+      is_corrected(fixed, new_paths, pending, layout, destinations, encoding)
     }
 
-    correction = pending.correct(path, layout, sightings, encoding) else continue
+    correction = pending.correct(path, layout, destinations, encoding) else continue
     new_path = correction.path else fail Refusal { message: "it can't hold a new path for {path}" }
     if new_path != path { new_paths[path] = new_path }
     if correction.rival is some(rival) {
@@ -263,11 +270,11 @@ spec fn is_corrected(
   new_paths: Map<Text, Text>,
   pending: Pending,
   layout: Layout,
-  sightings: Sightings,
+  destinations: Destinations,
   encoding: Encoding,
 ) -> Bool {
   correction =
-    pending.correct(path, layout, sightings, encoding) else return not new_paths.has(path)
+    pending.correct(path, layout, destinations, encoding) else return not new_paths.has(path)
   correction.path == (new_paths.get(path) else path)
 }
 

@@ -19,7 +19,7 @@ pub data Slip {
   edited_at: Name,
   // The references that were saved by then, in order, but for the paths on an earlier slip. It's
   // none if the drawing couldn't be read, and then any may have been there, or may have come later.
-  first_seen: List<Text>?,
+  first_recorded: List<Text>?,
   // What the move does to those references that were saved. It's only for people to read.
   fixes: List<Fix> = [],
   // The drawing's name before the move, if that or its folder changed under a plain lock.
@@ -27,6 +27,8 @@ pub data Slip {
   // The saved references that had been added in place, if there were any. See References.
   in_place: List<Text>? = none,
 }
+
+Slip is Json { first_recorded as "first_seen" }
 
 // A drawing and its slips, oldest first. Both names are as they are after the last move.
 pub data Pending {
@@ -48,16 +50,16 @@ pub data References {
   // Those that were added to a held drawing's own file. They start from the drawing, which may have
   // left its working copy behind.
   in_place: List<Text> = [],
-  sightings: Sightings = Map(),
+  destinations: Destinations = Map(),
 }
 
-// Where a path led at some time, if the layout can't tell: it went through a link, or to something
-// that's hidden or outside the project. A place is named as it was then. A file is *cut off* if
-// it's no longer enough to correct the path as far as the link.
-pub type Sighting = nothing | file(Route) | cut_off(Route)
+// Where the disk says that a path led at some time, if the layout can't tell: it went through a
+// link, or to something that's hidden or outside the project. A place is named as it was then. A
+// file is *cut off* if it's no longer enough to correct the path as far as the link.
+pub type Destination = nothing | file(Route) | cut_off(Route)
 
 // By the path, and the index of the slip whose move came next.
-pub type Sightings = Map<(Text, Size), Sighting>
+pub type Destinations = Map<(Text, Size), Destination>
 
 pub data Correction {
   // What the reference reached when it was written, before the slip at the index `written_before`.
@@ -128,7 +130,7 @@ pub fn Pending.correct(
   self,
   path: Str,
   layout: Layout,
-  sightings: Sightings,
+  destinations: Destinations,
   encoding: Encoding = :utf8,
 ) -> Correction? {
   claim (result is none) == (spelling.parse(path) is none)
@@ -136,7 +138,7 @@ pub fn Pending.correct(
   // The new path reaches the file that the old one did, wherever the moves have taken both ends.
   claim if result is some(correction) {
     correction.written_before <= @slips.size
-      and place_meant(self, path, correction.written_before, layout, sightings)
+      and place_meant(self, path, correction.written_before, layout, destinations)
         == correction.original
       and correction.target == trace_file(correction.original, @slips[correction.written_before..])
   }
@@ -145,29 +147,29 @@ pub fn Pending.correct(
     if reach(new_path, folder_of(@drawing), layout.top) returns place { place == correction.target }
   }
 
-  // A reference goes through every move from the first slip that saw it.
+  // A reference goes through every move from the first slip that recorded it.
   claim if result is some(correction) {
     every index, slip in @slips {
-      if saw(slip, path) { correction.written_before <= index }
+      if records(slip, path) { correction.written_before <= index }
     }
   }
 
   // It's read by the latest names under which it reached a file, and has a rival if it may have
   // meant another.
   claim if result is some(correction) {
-    is_dated_rightly(self, path, layout, sightings, correction.written_before)
+    is_dated_rightly(self, path, layout, destinations, correction.written_before)
       and (correction.rival is not none
-        or is_unambiguous(self, path, layout, sightings, correction.written_before))
+        or is_unambiguous(self, path, layout, destinations, correction.written_before))
   }
 
-  // A reference that works today, and that no slip has listed, isn't broken. Nor is it led to
+  // A reference that works today, and that no slip has recorded, isn't broken. Nor is it led to
   // another file unless it's marked as doubtful.
   claim if result is some(correction)
-      and file_meant(self, path, @slips.size, layout, sightings) is some(today)
-      and every slip in @slips { slip.first_seen?.has(path) != true } {
-    file_meant(self, path, correction.written_before, layout, sightings) is some(file)
+      and file_meant(self, path, @slips.size, layout, destinations) is some(today)
+      and every slip in @slips { slip.first_recorded?.has(path) != true } {
+    file_meant(self, path, correction.written_before, layout, destinations) is some(file)
       and (correction.rival is not none or file == today)
-      and match sighting_of(sightings, path, correction.written_before) {
+      and match destination_of(destinations, path, correction.written_before) {
         none => correction.target == file and layout.files.has(file.down)
         some(:cut_off(_)) => correction.target == file
         else => true
@@ -175,13 +177,13 @@ pub fn Pending.correct(
   }
 
   _ = try spelling.parse(path)
-  (written_before, other_time) = @when_written(path, layout, sightings)
-  original = @origin(path, written_before, layout.top, sightings)
+  (written_before, other_time) = @when_written(path, layout, destinations)
+  original = @origin(path, written_before, layout.top, destinations)
   target = trace_file(original, @slips[written_before..])
   rival = other_time.map(
-    index => trace_file(@origin(path, index, layout.top, sightings), @slips[index..])
+    index => trace_file(@origin(path, index, layout.top, destinations), @slips[index..])
   )
-  new_path = if sighting_of(sightings, path, written_before) is some(:cut_off(_)) {
+  new_path = if destination_of(destinations, path, written_before) is some(:cut_off(_)) {
     spelling.spell(route_between(folder_of(@drawing), target), like: path, encoding)
   } else {
     @path_to(target, path, written_before, layout.top, encoding)
@@ -193,9 +195,9 @@ pub fn Pending.correct(
 // Like `correct`, but reads the path from the file that it's saved in.
 pub fn Pending.correct_saved(self, path: Str, saved: References, layout: Layout) -> Correction? {
   if saved.in_place.any(added => added == path) {
-    @in_place().correct(path, layout, saved.sightings, saved.encoding)
+    @in_place().correct(path, layout, saved.destinations, saved.encoding)
   } else {
-    @correct(path, layout, saved.sightings, saved.encoding)
+    @correct(path, layout, saved.destinations, saved.encoding)
   }
 }
 
@@ -218,13 +220,16 @@ pub fn Pending.path_to(
 }
 
 // Returns the place that a relative path is corrected for, if it was written before this slip.
-fn Pending.origin(self, path: Str, index: Size, top: [Text], sightings: Sightings) -> Route {
-  if sighting_of(sightings, path, index) is some(:cut_off(place)) { return reenter(place, top) }
+fn Pending.origin(self, path: Str, index: Size, top: [Text], destinations: Destinations) -> Route {
+  if destination_of(destinations, path, index) is some(:cut_off(place)) {
+    return reenter(place, top)
+  }
+
   reach(path, @folder_before(index), top) else panic("the path is relative")
 }
 
-fn sighting_of(sightings: Sightings, path: Str, index: Int) -> read Sighting? {
-  sightings.get((copy path, try Size.of(index)))
+fn destination_of(destinations: Destinations, path: Str, index: Int) -> read Destination? {
+  destinations.get((copy path, try Size.of(index)))
 }
 
 // Returns true if a path no longer reaches what it did before the slip at `index`.
@@ -263,8 +268,8 @@ pub fn Pending.with_slip(
     }
   }
 
-  // Every saved reference has now been seen, and the new slip claims to have seen no other.
-  claim if succeeds { has_seen_just(result.slips, saved) }
+  // Every saved reference is now on a slip, and the new slip records no other.
+  claim if succeeds { records_just(result.slips, saved) }
 
   claim if succeeds {
     result.slips[@slips.size].locked_name
@@ -278,8 +283,8 @@ pub fn Pending.with_slip(
   }
 
   move = change.move
-  first_seen = saved.map(
-    references => references.paths.filter(path => not @slips.any(slip => slip.has_seen(path)))
+  first_recorded = saved.map(
+    references => references.paths.filter(path => not @slips.any(slip => slip.has_recorded(path)))
   )
   drawing = move.carry(@drawing)
   is_displaced = drawing != @drawing or move.carry_along(@drawing) != @drawing
@@ -287,7 +292,7 @@ pub fn Pending.with_slip(
   var after = Pending {
     drawing,
     edited_at: move.carry(@edited_at),
-    slips: @slips + [Slip { number, move, edited_at: @edited_at, first_seen, locked_name }],
+    slips: @slips + [Slip { number, move, edited_at: @edited_at, first_recorded, locked_name }],
     waiter_names: @waiter_names,
   }
 
@@ -315,38 +320,44 @@ fn Pending.fixes_until(self, after: Pending, change: Change, saved: References) 
 }
 
 // Returns the index of the first slip whose move came after the reference was written. That's no
-// later than the slip that first saw it. Of the times until then, it picks the latest at which the
-// path meant a file, and also returns another at which it meant a different one. But a drawing that
-// couldn't be read most likely had the reference already, so times before that come first.
-fn Pending.when_written(self, path: Str, layout: Layout, sightings: Sightings) -> (Size, Size?) {
-  claim is_dated_rightly(self, path, layout, sightings, result.0)
-  claim result.1 is not none or is_unambiguous(self, path, layout, sightings, result.0)
+// later than the slip that first recorded it. Of the times until then, it picks the latest at which
+// the path meant a file, and also returns another at which it meant a different one. But a drawing
+// that couldn't be read most likely had the reference already, so times before that come first.
+fn Pending.when_written(
+  self,
+  path: Str,
+  layout: Layout,
+  destinations: Destinations,
+) -> (Size, Size?) {
+  claim is_dated_rightly(self, path, layout, destinations, result.0)
+  claim result.1 is not none or is_unambiguous(self, path, layout, destinations, result.0)
 
-  latest = @slips.find_where(slip => slip.has_seen(path)) else @slips.size
-  likely = min(latest, @slips.find_where(slip => slip.first_seen is none) else latest)
-  files = List.filled_by(latest + 1, index => @file_reached(path, index, layout, sightings))
+  latest = @slips.find_where(slip => slip.has_recorded(path)) else @slips.size
+  likely = min(latest, @slips.find_where(slip => slip.first_recorded is none) else latest)
+  files = List.filled_by(latest + 1, index => @file_reached(path, index, layout, destinations))
   when = files[..likely + 1].find_last_where(file => file is not none)
     else files.find_last_where(file => file is not none)
     else return (likely, none)
   (when, files.find_last_where(file => file is not none and file != files[when]))
 }
 
-// Finds those of the drawing's paths that a slip saw, but that have since been written in another
-// place too, while they reached a different file. Returns that file for each. Its holder may have
-// added a reference to it, or have followed the slips by hand.
+// Finds those of the drawing's paths that a slip recorded, but that have since been written in
+// another place too, while they reached a different file. Returns that file for each. Its holder
+// may have added a reference to it, or have followed the slips by hand.
 pub fn Pending.rewritten_paths(
   self,
   paths: [Text],
   layout: Layout,
-  sightings: Sightings,
+  destinations: Destinations,
 ) -> Map<Text, Route> {
   var rivals = Map<Text, Route>()
   for path, index in @moved_about(paths) {
-    correction = @correct(path, layout, sightings) else continue
-    meant = @file_reached(path, correction.written_before, layout, sightings) else correction.target
+    correction = @correct(path, layout, destinations) else continue
+    meant =
+      @file_reached(path, correction.written_before, layout, destinations) else correction.target
     for later in index + 1..=@slips.size {
-      if @file_reached(path, later, layout, sightings) is some(file) and file != meant {
-        rivals[path] = trace_file(@origin(path, later, layout.top, sightings), @slips[later..])
+      if @file_reached(path, later, layout, destinations) is some(file) and file != meant {
+        rivals[path] = trace_file(@origin(path, later, layout.top, destinations), @slips[later..])
       }
     }
   }
@@ -354,15 +365,15 @@ pub fn Pending.rewritten_paths(
   rivals
 }
 
-// Returns the paths that are somewhere else among the references than a slip saw them, each with
-// the index of that slip.
+// Returns the paths that are somewhere else among the references than a slip recorded them, each
+// with the index of that slip.
 pub fn Pending.moved_about(self, paths: [Text]) -> Map<Text, Size> {
   var found = Map<Text, Size>()
   for index, slip in @slips {
-    seen = slip.first_seen else continue
-    seen_set = Set.of(seen)
-    for position, path in paths.filter(listed => seen_set.has(listed)) {
-      if seen.get(position) != path { found[path] = index }
+    recorded = slip.first_recorded else continue
+    recorded_set = Set.of(recorded)
+    for position, path in paths.filter(listed => recorded_set.has(listed)) {
+      if recorded.get(position) != path { found[path] = index }
     }
   }
 
@@ -375,12 +386,12 @@ fn Pending.file_reached(
   path: Str,
   index: Size,
   layout: Layout,
-  sightings: Sightings,
+  destinations: Destinations,
 ) -> Route? {
   require index <= @slips.size
-  claim result == file_meant(self, path, index, layout, sightings)
+  claim result == file_meant(self, path, index, layout, destinations)
 
-  match sighting_of(sightings, path, index) {
+  match destination_of(destinations, path, index) {
     some(:nothing) => none
     some(:file(place) | :cut_off(place)) => trace_file(reenter(place, layout.top), @slips[index..])
     none => {
@@ -440,43 +451,50 @@ pub data OldName { name: Name, since: Size }
 pub fn Pending.kept_names(self, saved: References, layout: Layout) -> List<OldName> {
   claim every path in saved.paths {
     if not saved.in_place.has(path)
-        and name_left_behind(self, path, layout, saved.sightings) is some(name) {
+        and name_left_behind(self, path, layout, saved.destinations) is some(name) {
       any kept in result { kept.name == name }
     }
   }
 
   claim every path in saved.in_place {
-    if name_left_behind(@in_place(), path, layout, saved.sightings) is some(name) {
+    if name_left_behind(@in_place(), path, layout, saved.destinations) is some(name) {
       any kept in result { kept.name == name }
     }
   }
 
   claim every old_name in locked_names.recorded(self) { result.has(old_name) }
 
-  @old_names(saved.paths.filter(path => not saved.in_place.has(path)), layout, saved.sightings)
-    + @in_place().old_names(saved.in_place, layout, saved.sightings)
+  @old_names(saved.paths.filter(path => not saved.in_place.has(path)), layout, saved.destinations)
+    + @in_place().old_names(saved.in_place, layout, saved.destinations)
     + locked_names.recorded(self)
 }
 
 // Returns the old names that these references of the drawing's use.
-fn Pending.old_names(self, paths: [Text], layout: Layout, sightings: Sightings) -> List<OldName> {
+fn Pending.old_names(
+  self,
+  paths: [Text],
+  layout: Layout,
+  destinations: Destinations,
+) -> List<OldName> {
   claim every path in paths {
-    if name_left_behind(self, path, layout, sightings) is some(name) {
+    if name_left_behind(self, path, layout, destinations) is some(name) {
       any kept in result { kept.name == name }
     }
   }
 
-  claim result.is_empty()
-    or any path in paths { name_left_behind(self, path, layout, sightings) is not none }
+  claim result.is_empty() or any path in paths {
+    name_left_behind(self, path, layout, destinations) is not none
+  }
 
   var found = List<OldName>()
   for path in paths {
-    correction = @correct(path, layout, sightings) else continue
+    correction = @correct(path, layout, destinations) else continue
     (original, target) = (correction.original, correction.target)
     now = reach(path, folder_of(@edited_at), layout.top) else panic("the path is relative")
     still_works = correction.path == path and now == target
     is_there = layout.files.has(target.down)
-      or sighting_of(sightings, path, correction.written_before) is some(:file(_) | :cut_off(_))
+      or destination_of(destinations, path, correction.written_before)
+        is some(:file(_) | :cut_off(_))
     if still_works or original == target or not is_there { continue }
 
     departures = departures(original.down, @slips[correction.written_before..])
@@ -504,10 +522,10 @@ fn departures(first_name: Name, slips: [Slip]) -> Map<Name, Size> {
   left
 }
 
-// Returns the references that the slips saw, for a drawing that can't be read now.
-pub fn Pending.seen_references(self) -> References {
+// Returns the references that the slips recorded, for a drawing that can't be read now.
+pub fn Pending.recorded_references(self) -> References {
   References {
-    paths: @slips.flat_map(slip => slip.first_seen else []),
+    paths: @slips.flat_map(slip => slip.first_recorded else []),
     in_place: @slips.flat_map(slip => slip.in_place else []),
   }
 }
@@ -520,11 +538,11 @@ pub fn Pending.slips_text(self) -> Text {
   }
 }
 
-pub fn Slip.has_seen(self, path: Str) -> Bool {
-  claim result == saw(self, path)
+pub fn Slip.has_recorded(self, path: Str) -> Bool {
+  claim result == records(self, path)
 
-  paths = @first_seen else return false
-  paths.any(seen => seen == path)
+  paths = @first_recorded else return false
+  paths.any(recorded => recorded == path)
 }
 
 // What follows says what the claims above mean.
@@ -533,9 +551,9 @@ spec fn from_the_root(place: Route, top: [Text]) -> [Text] {
   top[..max(top.size - place.ups, 0)] + place.down
 }
 
-pub spec fn saw(slip: Slip, path: Str) -> Bool {
-  paths = slip.first_seen else return false
-  any seen in paths { seen == path }
+pub spec fn records(slip: Slip, path: Str) -> Bool {
+  paths = slip.first_recorded else return false
+  any recorded in paths { recorded == path }
 }
 
 // Whether the path still reaches the same file, and by way of the same folders if it has detours.
@@ -559,31 +577,33 @@ pub spec fn name_left_behind(
   pending: Pending,
   path: Str,
   layout: Layout,
-  sightings: Sightings,
+  destinations: Destinations,
 ) -> [Text]? {
-  correction = try pending.correct(path, layout, sightings)
-  is_sighted = sighting_of(sightings, path, correction.written_before) is some(sighting)
-    and sighting is not :nothing
+  correction = try pending.correct(path, layout, destinations)
+  is_on_disk = destination_of(destinations, path, correction.written_before) is some(destination)
+    and destination is not :nothing
   has_moved = correction.target != correction.original
-    and (layout.files.has(correction.target.down) or is_sighted)
+    and (layout.files.has(correction.target.down) or is_on_disk)
   still_works = correction.path == path
     and reach(path, folder_of(pending.edited_at), layout.top) == correction.target
   if has_moved and not still_works { correction.original.down } else { none }
 }
 
 // Whether the slips are up to date with the references that were saved at the last of them.
-pub spec fn has_seen_just(slips: [Slip], saved: read References?) -> Bool {
+pub spec fn records_just(slips: [Slip], saved: read References?) -> Bool {
   last = slips.last() else return false
-  paths = saved?.paths else return last.first_seen is none
-  last.first_seen is some(seen) and every path in seen { paths.has(path) } and every path in paths {
-    any slip in slips { saw(slip, path) }
-  }
+  paths = saved?.paths else return last.first_recorded is none
+  last.first_recorded is some(recorded)
+    and every path in recorded { paths.has(path) }
+    and every path in paths {
+      any slip in slips { records(slip, path) }
+    }
 }
 
 // Whether a reference can have been written as late as just before the slip at `index`.
 spec fn could_be_from(pending: Pending, path: Str, index: Int) -> Bool {
   0 <= index <= pending.slips.size
-    and every earlier in 0..index { not saw(pending.slips[earlier], path) }
+    and every earlier in 0..index { not records(pending.slips[earlier], path) }
 }
 
 // The place that the path named just before the slip at `index`, or else the file that it's cut off
@@ -593,10 +613,10 @@ spec fn place_meant(
   path: Str,
   index: Int,
   layout: Layout,
-  sightings: Sightings,
+  destinations: Destinations,
 ) -> Route? {
   if not (0 <= index <= pending.slips.size) { return none }
-  if sighting_of(sightings, path, index) is some(:cut_off(place)) {
+  if destination_of(destinations, path, index) is some(:cut_off(place)) {
     return reenter(place, layout.top)
   }
 
@@ -610,12 +630,12 @@ spec fn file_meant(
   path: Str,
   index: Int,
   layout: Layout,
-  sightings: Sightings,
+  destinations: Destinations,
 ) -> Route? {
   if not (0 <= index <= pending.slips.size) { return none }
   later = pending.slips[index..]
-  if sighting_of(sightings, path, index) is some(sighting) {
-    :file(place) | :cut_off(place) = sighting else return none
+  if destination_of(destinations, path, index) is some(destination) {
+    :file(place) | :cut_off(place) = destination else return none
     return trace_file(reenter(place, layout.top), later)
   }
 
@@ -627,10 +647,11 @@ spec fn file_meant(
   }
 }
 
-// Whether the slips before `index` could all read the drawing, and none of them saw the reference.
+// Whether the slips before `index` could all read the drawing, and none of them recorded the
+// reference.
 spec fn is_likely_from(pending: Pending, path: Str, index: Int) -> Bool {
   0 <= index <= pending.slips.size and every earlier in 0..index {
-    pending.slips[earlier].first_seen is not none and not saw(pending.slips[earlier], path)
+    pending.slips[earlier].first_recorded is not none and not records(pending.slips[earlier], path)
   }
 }
 
@@ -640,13 +661,13 @@ pub spec fn is_dated_rightly(
   pending: Pending,
   path: Str,
   layout: Layout,
-  sightings: Sightings,
+  destinations: Destinations,
   when: Int,
 ) -> Bool {
-  is_found = file_meant(pending, path, when, layout, sightings) is not none
+  is_found = file_meant(pending, path, when, layout, destinations) is not none
   could_be_from(pending, path, when) and every index in 0..=pending.slips.size {
     if could_be_from(pending, path, index)
-        and file_meant(pending, path, index, layout, sightings) is not none {
+        and file_meant(pending, path, index, layout, destinations) is not none {
       is_found
         and (not is_likely_from(pending, path, index)
           or (index <= when and is_likely_from(pending, path, when)))
@@ -663,13 +684,13 @@ pub spec fn is_unambiguous(
   pending: Pending,
   path: Str,
   layout: Layout,
-  sightings: Sightings,
+  destinations: Destinations,
   when: Int,
 ) -> Bool {
   every index in 0..=pending.slips.size {
     if could_be_from(pending, path, index)
-        and file_meant(pending, path, index, layout, sightings) is some(file) {
-      file_meant(pending, path, when, layout, sightings) == file
+        and file_meant(pending, path, index, layout, destinations) is some(file) {
+      file_meant(pending, path, when, layout, destinations) == file
     }
   }
 }

@@ -1,15 +1,21 @@
 import ./names { Rename, name_of, path_of }
 
 // The drawing plans/h.dxf with a slip for each move, written as "a > b" or "a <> b". `seen` are the
-// references that the first slip saw.
-fn after(moves: [Str], seen: [Text]) -> Pending {
+// references that the first slip recorded.
+fn after(moves: [Str], recorded: [Text]) -> Pending {
   var pending = Pending { drawing: name_of("plans/h.dxf"), edited_at: name_of("plans/h.dxf") }
   for index, text in moves {
     words = text.words().list()
     move: Move =
       :single(Rename { from: name_of(words[0]), to: name_of(words[2]), is_swap: words[1] == "<>" })
-    first_seen: List<Text> = if index == 0 { copy seen } else { [] }
-    pending.slips.push(Slip { number: index + 1, move, edited_at: pending.edited_at, first_seen })
+    first_recorded: List<Text> = if index == 0 { copy recorded } else { [] }
+    pending.slips.push(Slip {
+      number: index + 1,
+      move,
+      edited_at: pending.edited_at,
+      first_recorded,
+    })
+
     pending.drawing = move.carry(pending.drawing)
     pending.edited_at = pending.drawing
   }
@@ -86,14 +92,14 @@ test "a place outside the project counts only if a file was seen there" {
   expect pending.correct("../a", layout(["a"]), Map())?.path == "a"
 
   path = "../../library/door"
-  var sightings = Sightings()
-  expect pending.correct(path, layout([]), sightings)?.path == path
+  var destinations = Destinations()
+  expect pending.correct(path, layout([]), destinations)?.path == path
 
-  sightings[(path, 0)] = :file(Route { ups: 1, down: name_of("library/door") })
-  expect pending.correct(path, layout([]), sightings)?.path == "../library/door"
+  destinations[(path, 0)] = :file(Route { ups: 1, down: name_of("library/door") })
+  expect pending.correct(path, layout([]), destinations)?.path == "../library/door"
 
-  sightings[(path, 1)] = :file(Route { ups: 2, down: name_of("library/door") })
-  correction = pending.correct(path, layout([]), sightings) else panic("relative")
+  destinations[(path, 1)] = :file(Route { ups: 2, down: name_of("library/door") })
+  correction = pending.correct(path, layout([]), destinations) else panic("relative")
   expect correction.path == path
   expect correction.rival.map(rival => rival.text()) == "../library/door"
 }

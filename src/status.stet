@@ -8,7 +8,7 @@ import ./locks
 import ./names { Name, folder_of, is_within, last_of, path_of }
 import ./project { Project }
 import ./report { Report }
-import ./sightings { View }
+import ./disk_view { DiskView }
 import ./slips { reach }
 import ./survey { Survey, Unreadable, is_hidden, references_in, saved_references, survey }
 import ./working_copy
@@ -42,10 +42,10 @@ fn report_entry(project: Project, entry: Entry, layout: Layout, edit report: Rep
   var problem: Text? = none
   references = saved_references(project, entry) catch Unreadable { reason } {
     problem = reason
-    pending.seen_references()
+    pending.recorded_references()
   }
 
-  saved = View { project, layout }.complete(pending, references)
+  saved = DiskView { project, layout }.complete(pending, references)
 
   awaited = locks.holder_of(project, entry) else match (problem, entry.hold) {
     (some(reason), _) => "unreadable: {reason}"

@@ -11,7 +11,7 @@ import ./names { Name, folder_of, last_of, name_of, path_of }
 import ./own_files { records_folder }
 import ./placeholders
 import ./project { Project, Refusal }
-import ./sightings { View }
+import ./disk_view { DiskView }
 import ./slips { References }
 import ./working_copy
 
@@ -88,8 +88,8 @@ pub fn saved_references(project: Project, entry: Entry) -> References {
     paths = with_others(saved.paths, paths)
     encoding = saved.encoding
   } else if entry.hold is not none {
-    // If the editor is halfway through a save, what the slips saw of its work still counts.
-    paths = with_others(paths, entry.pending.seen_references().paths)
+    // If the editor is halfway through a save, what the slips recorded of its work still counts.
+    paths = with_others(paths, entry.pending.recorded_references().paths)
   }
 
   if encoding != own.encoding and working_copy.is_outdated(project, entry) {
@@ -105,8 +105,11 @@ pub fn names_kept_for(project: Project, entry: Entry, layout: Layout) -> List<Na
     return locked_names.recorded(entry.pending).map(old_name => old_name.name)
   }
 
-  saved = saved_references(project, entry) catch Unreadable(_) { entry.pending.seen_references() }
-  completed = View { project, layout }.complete(entry.pending, saved)
+  saved = saved_references(project, entry) catch Unreadable(_) {
+    entry.pending.recorded_references()
+  }
+
+  completed = DiskView { project, layout }.complete(entry.pending, saved)
   entry.pending.kept_names(completed, layout).map(old_name => old_name.name)
 }
 
@@ -114,7 +117,7 @@ pub fn names_kept_for(project: Project, entry: Entry, layout: Layout) -> List<Na
 fn added_in_place(entry: Entry, own_paths: [Text]) -> List<Text> {
   if entry.hold is none { return [] }
   first = entry.pending.slips.first() else return []
-  own_paths.filter(path => not first.has_seen(path))
+  own_paths.filter(path => not first.has_recorded(path))
 }
 
 fn with_others(paths: [Text], others: [Text]) -> List<Text> {

@@ -8,22 +8,24 @@ import ./changes { Layout }
 import ./links { Node, Trail }
 import ./names { Move, Name, Route, folder_of, is_within, path_of }
 import ./project { Project }
-import ./slips { Pending, References, Sighting, Sightings, Slip, had_file, reach, trace_file }
+import ./slips { Pending, References, Destination, Destinations, Slip, had_file, reach, trace_file }
 import ./spelling
 import ./survey { is_hidden }
 
-// A project and its files. In a preview, they're as they would be after the move `unmade`.
-pub data View { project: read Project, layout: read Layout, unmade: read Move? = none }
+// Asks the disk about a project. In a preview, it answers as it would after the move `unmade`.
+pub data DiskView { project: read Project, layout: read Layout, unmade: read Move? = none }
 
 // What the disk has shown so far, by absolute name.
-pub type Seen = Map<Name, Node>
+pub type NodeCache = Map<Name, Node>
 
-// Returns the references with the sightings that are needed to correct them and keep their names.
-pub fn View.complete(self, pending: Pending, take saved: References) -> References {
-  saved.sightings = @look(pending, saved.paths.filter(path => not saved.in_place.has(path)))
+// Returns the references with the destinations that are needed to correct them and keep their
+// names.
+pub fn DiskView.complete(self, pending: Pending, take saved: References) -> References {
+  saved.destinations =
+    @destinations(pending, saved.paths.filter(path => not saved.in_place.has(path)))
   if not saved.in_place.is_empty() {
-    for key, sighting in @look(pending.in_place(), saved.in_place) {
-      saved.sightings[key] = sighting
+    for key, destination in @destinations(pending.in_place(), saved.in_place) {
+      saved.destinations[key] = destination
     }
   }
 
@@ -31,14 +33,19 @@ pub fn View.complete(self, pending: Pending, take saved: References) -> Referenc
 }
 
 // Follows each path at each time that it may have been written. `rewritten` may be from any time.
-pub fn View.look(self, pending: Pending, paths: [Text], rewritten: Set<Text> = Set()) -> Sightings {
-  var first_seen = Map<Text, Size>(), found = Sightings(), seen = Seen()
+pub fn DiskView.destinations(
+  self,
+  pending: Pending,
+  paths: [Text],
+  rewritten: Set<Text> = Set(),
+) -> Destinations {
+  var first_recorded = Map<Text, Size>(), found = Destinations(), cache = NodeCache()
   for index, slip in reverse pending.slips {
-    for path in slip.first_seen else [] { first_seen[path] = index }
+    for path in slip.first_recorded else [] { first_recorded[path] = index }
   }
 
   for path in Set.of(paths) {
-    latest = first_seen.get(path) else pending.slips.size
+    latest = first_recorded.get(path) else pending.slips.size
     place = reach(path, pending.folder_before(0), @layout.top) else continue
 
     // Most were there before any move, so the disk only has to say whether a name is worth keeping.
@@ -48,8 +55,9 @@ pub fn View.look(self, pending: Pending, paths: [Text], rewritten: Set<Text> = S
     }
 
     for index in 0..=if rewritten.has(path) { pending.slips.size } else { latest } {
-      sighting = @sight(pending, path, index, was_added: latest > 0, edit seen) else continue
-      found[(copy path, index)] = sighting
+      destination =
+        @destination(pending, path, index, was_added: latest > 0, edit cache) else continue
+      found[(copy path, index)] = destination
     }
   }
 
@@ -57,25 +65,25 @@ pub fn View.look(self, pending: Pending, paths: [Text], rewritten: Set<Text> = S
 }
 
 // Returns none if the layout can tell.
-fn View.sight(
+fn DiskView.destination(
   self,
   pending: Pending,
   path: Str,
   index: Size,
   was_added: Bool,
-  edit seen: Seen,
-) -> Sighting? {
+  edit cache: NodeCache,
+) -> Destination? {
   require index <= pending.slips.size
 
   later = pending.slips[index..]
-  trail = @follow(pending.folder_before(index), path, later, edit seen) else return :nothing
+  trail = @follow(pending.folder_before(index), path, later, edit cache) else return :nothing
   place = @place_of(trail.end)
   is_surveyed = place.ups == 0 and not place.down.any(part => is_hidden(part))
   if is_surveyed and trail.hops == 0 { return none }
   is_file = if is_surveyed {
     had_file(@layout, place.down, later)
   } else {
-    @node_at(trail.end, later, edit seen) is :file
+    @node_at(trail.end, later, edit cache) is :file
   }
 
   if not is_file { return :nothing }
@@ -85,23 +93,29 @@ fn View.sight(
   named = reach(path, pending.folder_before(index), @layout.top) else panic("the path is relative")
   new_path = pending.path_to(trace_file(named, later), path, index, @layout.top, :utf8)
     else return :file(place)
-  now = @follow(folder_of(pending.drawing), new_path, [], edit seen)
+  now = @follow(folder_of(pending.drawing), new_path, [], edit cache)
     .map(new_trail => @place_of(new_trail.end))
   if now == trace_file(place, later) { :file(place) } else { :cut_off(place) }
 }
 
 // Follows a path as Linux would have just before the moves of `later`.
-pub fn View.follow(self, folder: [Text], path: Str, later: [Slip], edit seen: Seen) -> Trail? {
+pub fn DiskView.follow(
+  self,
+  folder: [Text],
+  path: Str,
+  later: [Slip],
+  edit cache: NodeCache,
+) -> Trail? {
   links.walk(
     @layout.top + folder,
     spelling.steps(path),
-    absolute => @node_at(absolute, later, edit seen),
+    absolute => @node_at(absolute, later, edit cache),
   )
 }
 
-fn View.node_at(self, absolute: Name, later: [Slip], edit seen: Seen) -> Node {
+fn DiskView.node_at(self, absolute: Name, later: [Slip], edit cache: NodeCache) -> Node {
   today = @name_today(absolute, later) else return :other
-  if seen.get(today) is some(node) { return copy node }
+  if cache.get(today) is some(node) { return copy node }
   node = @ask_disk(today) catch e {
     match e.reason {
       :denied => Node.file  // A folder that this user can't look into may well have it.
@@ -110,11 +124,11 @@ fn View.node_at(self, absolute: Name, later: [Slip], edit seen: Seen) -> Node {
     }
   }
 
-  seen[today] = node
+  cache[today] = node
   node
 }
 
-fn View.ask_disk(self, absolute: Name) -> Node {
+fn DiskView.ask_disk(self, absolute: Name) -> Node {
   place = @place_of(absolute)
   if place.ups > 0 {
     return node_in(io.Folder.open_to_read("/"), path_of(absolute))
@@ -134,7 +148,7 @@ fn node_in(folder: io.Folder, path: Str) -> Node {
 
 // Returns where to look on the disk for what had this name before the moves of `later`, or none if
 // nothing that's there can have had it.
-fn View.name_today(self, absolute: Name, later: [Slip]) -> Name? {
+fn DiskView.name_today(self, absolute: Name, later: [Slip]) -> Name? {
   place = @place_of(absolute)
   if place.ups > 0 { return absolute }
   var name = place.down
@@ -154,7 +168,7 @@ fn View.name_today(self, absolute: Name, later: [Slip]) -> Name? {
   if move.carry(old_name) == name { @layout.top + old_name } else { none }
 }
 
-fn View.place_of(self, absolute: [Text]) -> Route {
+fn DiskView.place_of(self, absolute: [Text]) -> Route {
   top = @layout.top
   var common = top.size
   while not is_within(absolute, top[..common]) { common -= 1 }
