@@ -59,12 +59,12 @@ pub fn copy_by_path(project: Project, from_path: Str, to_path: Str, edit report:
   original = slips_for(ledger, from, contents, paths)
   duplicate = Pending { ..original, drawing: to }
   view = DiskView { project, layout: found.layout }
-  saved = view.complete(original, References { paths, encoding: dxf.encoding_of(contents) })
+  followed = view.follow_saved(original, References { paths, encoding: dxf.encoding_of(contents) })
   objections.check_copied_references(
     read_links(project, found),
     original,
     duplicate,
-    saved,
+    followed,
     found.layout,
   )
 

@@ -8,7 +8,9 @@ import ./changes { Layout }
 import ./links { Node, Trail }
 import ./names { Move, Name, Route, folder_of, is_within, path_of }
 import ./project { Project }
-import ./slips { Pending, References, Destination, Destinations, Slip, had_file, reach, trace_file }
+import ./slips {
+  Destination, Destinations, Followed, Pending, References, Slip, had_file, reach, trace_file,
+}
 import ./spelling
 import ./survey { is_hidden }
 
@@ -18,18 +20,17 @@ pub data DiskView { project: read Project, layout: read Layout, unmade: read Mov
 // What the disk has shown so far, by absolute name.
 pub type NodeCache = Map<Name, Node>
 
-// Returns the references with the destinations that are needed to correct them and keep their
-// names.
-pub fn DiskView.complete(self, pending: Pending, take saved: References) -> References {
-  saved.destinations =
+// Finds the destinations that are needed to correct the references and keep their names.
+pub fn DiskView.follow_saved(self, pending: Pending, take saved: References) -> Followed {
+  var destinations =
     @destinations(pending, saved.paths.filter(path => not saved.in_place.has(path)))
   if not saved.in_place.is_empty() {
     for key, destination in @destinations(pending.in_place(), saved.in_place) {
-      saved.destinations[key] = destination
+      destinations[key] = destination
     }
   }
 
-  saved
+  Followed { saved, destinations }
 }
 
 // Follows each path at each time that it may have been written. `rewritten` may be from any time.
@@ -39,6 +40,9 @@ pub fn DiskView.destinations(
   paths: [Text],
   rewritten: Set<Text> = Set(),
 ) -> Destinations {
+  // With no slips, no path needs correcting and no name keeping.
+  if pending.slips.is_empty() { return Map() }
+
   var first_recorded = Map<Text, Size>(), found = Destinations(), cache = NodeCache()
   for index, slip in reverse pending.slips {
     for path in slip.first_recorded else [] { first_recorded[path] = index }

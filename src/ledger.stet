@@ -3,7 +3,7 @@ import json { Json }
 import ./changes { Change }
 import ./names { Move, Name, carried, last_of }
 import ./own_files
-import ./slips { Pending, References, Slip }
+import ./slips { Followed, Pending, Slip }
 
 // A run of `slips edit`. `digest` is that of the drawing's contents when it began.
 pub data Hold { number: Size, holder: Text, pid: Int, digest: Text }
@@ -98,12 +98,12 @@ pub fn Ledger.forget_locked_names(edit self, drawing: Name) {
   }
 }
 
-// Returns the ledger as it is after a move. `saved` has the references of the drawings that could
-// be read, and `locked` the drawings that are under a plain lock.
+// Returns the ledger as it is after a move. `followed` has the references of the drawings that
+// could be read, and `locked` the drawings that are under a plain lock.
 pub fn Ledger.after(
   self,
   change: Change,
-  saved: Map<Name, References>,
+  followed: Map<Name, Followed>,
   locked: Set<Name>,
 ) -> Ledger {
   // Every entry is kept, and gets one slip for this move.
@@ -116,7 +116,10 @@ pub fn Ledger.after(
   // That slip records which of the drawing's references were saved by then.
   claim if succeeds {
     every index, entry in @entries {
-      slips.records_just(result.entries[index].pending.slips, saved.get(entry.pending.drawing))
+      slips.records_just(
+        result.entries[index].pending.slips,
+        followed.get(entry.pending.drawing)?.saved,
+      )
     }
   }
 
@@ -134,7 +137,13 @@ pub fn Ledger.after(
   var entries = List<Entry>()
   for entry in @entries {
     drawing = entry.pending.drawing
-    pending = entry.pending.with_slip(number, change, saved.get(drawing), locked.has(drawing))
+    references = followed.get(drawing)
+    var pending = entry.pending.with_slip(number, change, references?.saved, locked.has(drawing))
+    if references is some(known) {
+      fixes = entry.pending.fixes_until(pending, change, known)
+      pending.slips[entry.pending.slips.size].fixes = fixes
+    }
+
     entries.push(Entry { ..entry, pending })
   }
 
@@ -169,16 +178,19 @@ pub fn Ledger.unpack(edit self) {
 
 // In the ledger that follows a move, finds the names that the move has given to files that are
 // newer than their being given up, while a drawing still uses them. Returns each name and that
-// drawing. `saved` has the references of the drawings that could be read, under their new names.
+// drawing. `followed` has the references of the drawings that could be read, under their new names.
 pub fn Ledger.usurped_names(
   self,
   change: Change,
-  saved: Map<Name, References>,
+  followed: Map<Name, Followed>,
 ) -> List<(Name, Name)> {
   var found = List<(Name, Name)>()
   for entry in @entries {
     pending = entry.pending
-    references = saved.get(pending.drawing) else pending.recorded_references()
+
+    // For a drawing that couldn't be read, a move goes by the slips and the layout alone.
+    references = followed.get(pending.drawing)
+      else Followed { saved: pending.recorded_references(), destinations: Map() }
     for old_name in pending.kept_names(references, change.after) {
       arrival = @arrivals.get(old_name.name) else continue
       if change.move.fills(old_name.name) and arrival > old_name.since {

@@ -6,8 +6,9 @@ import ./slips { References }
 fn moved(ledger: Ledger, from: Str, to: Str, references: List<Text>) -> Ledger {
   move: Move = :single(Rename { from: name_of(from), to: name_of(to) })
   before = Layout { top: [], files: Map.of_pairs([(name_of(from), Size(1))]) }
-  saved = Map.of(ledger.entries, entry => (entry.pending.drawing, References { paths: references }))
-  ledger.after(Change.of(move, before) else panic("it's possible"), saved, locked: Set())
+  known = Followed { saved: References { paths: references }, destinations: Map() }
+  followed = Map.of(ledger.entries, entry => (entry.pending.drawing, known))
+  ledger.after(Change.of(move, before) else panic("it's possible"), followed, locked: Set())
 }
 
 fn with_plan() -> Ledger {
@@ -48,7 +49,7 @@ test "a list is saved once, however many slips it's on" {
     ledger.enter(["{name} plan"])
     move = Move.of_list(Map.of_pairs([(name_of("a"), name_of(name))]))
     change = Change.of(move, Layout { top: [], files: Map() }) else panic("it's possible")
-    ledger = moved(ledger.after(change, saved: Map(), locked: Set()), "b", "c", [])
+    ledger = moved(ledger.after(change, followed: Map(), locked: Set()), "b", "c", [])
   }
 
   var packed = copy ledger

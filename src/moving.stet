@@ -16,7 +16,7 @@ import ./project { Project, Refusal }
 import ./report { Report, failure_of }
 import ./settling { settle }
 import ./disk_view { DiskView }
-import ./slips { Pending, References }
+import ./slips { Followed, Pending }
 import ./survey { Survey, is_hidden, read_links, survey }
 import ./tidying { tidy }
 import ./working_copy
@@ -272,7 +272,7 @@ pub fn with_slips(
   }
 
   var ledger = before
-  var saved = Map<Name, References>()
+  var followed = Map<Name, Followed>()
   var locked = Set<Name>()
   var broken_links = List<Objection>()
   (links, entries) = (read_links(project, found), before.entries_by_drawing())
@@ -290,17 +290,15 @@ pub fn with_slips(
     if is_last { reading.is_locked = true }
     readings[drawing] = reading
     pending = entry?.pending else Pending { drawing, edited_at: drawing }
-    var references = reading.references
-    if reading.references is some(as_saved) {
-      if entry is none and not reading.is_locked {
-        broken_links.append(objections.for_links(links, number, pending, as_saved, change))
-      } else {
-        known = view.complete(pending, as_saved)
-        broken_links.append(
+    references = reading.saved.map(saved => view.follow_saved(pending, saved))
+    if references is some(known) {
+      broken_links.append(
+        if entry is none and not reading.is_locked {
+          objections.for_links(links, number, pending, known, change)
+        } else {
           objections.for_any_links(project, links, number, pending, known, change)
-        )
-        references = known
-      }
+        }
+      )
     }
 
     if entry is none {
@@ -308,12 +306,13 @@ pub fn with_slips(
       ledger.enter(drawing)
     }
 
-    if references is some(known) { saved[drawing] = known }
+    if references is some(known) { followed[drawing] = known }
     if reading.is_locked { locked.add(drawing) }
   }
 
-  after = ledger.after(change, saved, locked)
-  moved = Map.of_pairs(saved.map((drawing, references) => (change.move.carry(drawing), references)))
+  after = ledger.after(change, followed, locked)
+  moved =
+    Map.of_pairs(followed.map((drawing, references) => (change.move.carry(drawing), references)))
   objections.fail_if_any(
     objections.for_spelling(after, moved, change)
       + broken_links
@@ -328,13 +327,13 @@ pub fn with_slips(
 fn needs_slip(drawing: Name, reading: Reading, change: Change) -> Bool {
   claim result == not can_do_without(drawing, reading, change)
 
-  paths = reading.references?.paths else return true
+  paths = reading.saved?.paths else return true
   reading.is_locked or paths.any(path => slips.is_disturbed(drawing, path, change))
 }
 
 spec fn can_do_without(drawing: Name, reading: Reading, change: Change) -> Bool {
   not reading.is_locked
-    and reading.references is some(saved)
+    and reading.saved is some(saved)
     and every path in saved.paths { slips.is_unharmed(drawing, path, change) }
 }
 

@@ -1,6 +1,7 @@
 // The harm that a move would do to references, kept names and plain locks. All of it is found, so
 // that a list can be told of each line that's at fault. A copy is refused for the same harm.
 import ./changes { Change, Layout }
+import ./kept_names { names_kept_for }
 import ./ledger { Ledger }
 import ./links { Links, Trail }
 import ./locked_names
@@ -8,9 +9,8 @@ import ./locks
 import ./names { Move, Name, folder_of, is_within, path_of }
 import ./project { Project, Refusal }
 import ./disk_view { NodeCache, DiskView }
-import ./slips { Pending, References }
+import ./slips { Followed, Pending }
 import ./spelling
-import ./survey { names_kept_for }
 
 // `causes` are the things whose renaming may be to blame, by their old names, likeliest first.
 pub data Objection { message: Text, causes: List<Name> }
@@ -23,17 +23,17 @@ pub fn fail_if_any(take all: List<Objection>) {
   if not all.is_empty() { fail Objections { all } }
 }
 
-// Here and below, `after` is the ledger that follows the move, and `saved` has the references of
+// Here and below, `after` is the ledger that follows the move, and `followed` has the references of
 // the drawings that could be read, under their new names.
 pub fn for_spelling(
   after: Ledger,
-  saved: Map<Name, References>,
+  followed: Map<Name, Followed>,
   change: Change,
 ) -> List<Objection> {
   var found = List<Objection>()
   for entry in after.entries {
-    references = saved.get(entry.pending.drawing) else continue
-    for path in Set.of(references.paths) {
+    references = followed.get(entry.pending.drawing) else continue
+    for path in Set.of(references.saved.paths) {
       correction = entry.pending.correct_saved(path, references, change.after) else continue
       if correction.path is not none { continue }
       drawing = change.move.carry_back(entry.pending.drawing)
@@ -49,10 +49,10 @@ pub fn for_spelling(
 
 pub fn for_kept_names(
   after: Ledger,
-  saved: Map<Name, References>,
+  followed: Map<Name, Followed>,
   change: Change,
 ) -> List<Objection> {
-  after.usurped_names(change, saved).map(((name, user)) => Objection {
+  after.usurped_names(change, followed).map(((name, user)) => Objection {
     message: is_kept(name, user),
     causes: [change.move.carry_back(name)],
   })
@@ -92,22 +92,24 @@ pub fn for_links(
   links: Links,
   number: Size,
   pending: Pending,
-  saved: References,
+  followed: Followed,
   change: Change,
 ) -> List<Objection> {
   if links.paths.is_empty() { return [] }
-  linked = saved.paths.filter_map(path => {
-    trail = try trail_of(links, pending, path, saved, change.before)
+  linked = followed.saved.paths.filter_map(path => {
+    trail = try trail_of(links, pending, path, followed, change.before)
     if trail.hops > 0 { (path, trail) } else { none }
   })
 
   if linked.is_empty() { return [] }
-  (moved_links, after) =
-    (links.after(change.move), pending.with_slip(number, change, saved, has_plain_lock: false))
+  (moved_links, after) = (
+    links.after(change.move),
+    pending.with_slip(number, change, followed.saved, has_plain_lock: false),
+  )
   var found = List<Objection>()
   for (path, trail) in linked {
     end = links.carry(trail.end, change.move)
-    if trail_of(moved_links, after, path, saved, change.after)?.end == end { continue }
+    if trail_of(moved_links, after, path, followed, change.after)?.end == end { continue }
     found.push(broken_link(links, pending.drawing, path, trail))
   }
 
@@ -121,13 +123,13 @@ pub fn for_any_links(
   links: Links,
   number: Size,
   pending: Pending,
-  saved: References,
+  followed: Followed,
   change: Change,
 ) -> List<Objection> {
   now = DiskView { project, layout: change.before }
   var cache = NodeCache()
-  linked = Set.of(saved.paths).keys().filter_map(path => {
-    correction = try pending.correct_saved(path, saved, change.before)
+  linked = Set.of(followed.saved.paths).keys().filter_map(path => {
+    correction = try pending.correct_saved(path, followed, change.before)
     target = correction.target
     is_ordinary =
       target.ups == 0 and change.before.files.has(target.down) and not links.paths.has(target.down)
@@ -138,10 +140,10 @@ pub fn for_any_links(
 
   if linked.is_empty() { return [] }
   moved = DiskView { project, layout: change.after, unmade: change.move }
-  after = pending.with_slip(number, change, saved, has_plain_lock: false)
+  after = pending.with_slip(number, change, followed.saved, has_plain_lock: false)
   var found = List<Objection>()
   for (path, trail) in linked {
-    if after.correct_saved(path, saved, change.after)?.path is some(new_path)
+    if after.correct_saved(path, followed, change.after)?.path is some(new_path)
         and moved.follow(folder_of(after.drawing), new_path, [], edit cache)?.end
           == links.carry(trail.end, change.move) {
       continue
@@ -162,7 +164,7 @@ fn broken_link(links: Links, drawing: Name, path: Str, trail: Trail) -> Objectio
 pub fn check_new_name(project: Project, ledger: Ledger, layout: Layout, name: Name) {
   for entry in ledger.entries {
     drawing = entry.pending.drawing
-    if names_kept_for(project, entry, layout).any(kept => is_within(kept, name)) {
+    if names_kept_for(DiskView { project, layout }, entry).any(kept => is_within(kept, name)) {
       fail Refusal { message: is_kept(name, drawing) }
     }
 
@@ -178,18 +180,18 @@ pub fn check_copied_references(
   links: Links,
   original: Pending,
   duplicate: Pending,
-  saved: References,
+  followed: Followed,
   layout: Layout,
 ) {
-  for path in Set.of(saved.paths) {
-    correction = duplicate.correct_saved(path, saved, layout) else continue
+  for path in Set.of(followed.saved.paths) {
+    correction = duplicate.correct_saved(path, followed, layout) else continue
     if correction.path is none {
       fail Refusal { message: cannot_hold(original.drawing, path) }
     }
 
     if links.paths.is_empty() { continue }
-    trail = trail_of(links, original, path, saved, layout) else continue
-    if trail.hops > 0 and trail_of(links, duplicate, path, saved, layout)?.end != trail.end {
+    trail = trail_of(links, original, path, followed, layout) else continue
+    if trail.hops > 0 and trail_of(links, duplicate, path, followed, layout)?.end != trail.end {
       fail Refusal { message: breaks_link(original.drawing, path) }
     }
   }
@@ -199,12 +201,12 @@ fn trail_of(
   links: Links,
   pending: Pending,
   path: Str,
-  saved: References,
+  followed: Followed,
   layout: Layout,
 ) -> Trail? {
   links.follow(
     folder_of(pending.drawing),
-    try (try pending.correct_saved(path, saved, layout)).path,
+    try (try pending.correct_saved(path, followed, layout)).path,
   )
 }
 

@@ -67,10 +67,7 @@ pub fn Settled.after(self, project: Project, change: Change) -> Ledger {
     readings[drawing] = Reading {
       is_locked: false,
       stat: project.folder.stat(path_of(drawing)),
-      references: References {
-        paths: dxf.references(contents),
-        encoding: dxf.encoding_of(contents),
-      },
+      saved: References { paths: dxf.references(contents), encoding: dxf.encoding_of(contents) },
     }
   }
 

@@ -5,12 +5,13 @@ import ./ledger { Entry, Ledger }
 import ./locks
 import ./names { Move, Name, path_of }
 import ./project { Project }
+import ./references { Unreadable, saved_references, references_in }
 import ./slips { References }
-import ./survey { Unreadable, references_in, saved_references, survey }
+import ./survey { survey }
 
 // What was saved in a drawing, or none if it couldn't be read. `is_locked` and `stat` say whether
 // that can be relied on. Only a plain lock counts.
-pub data Reading { is_locked: Bool, stat: io.Stat?, references: References? }
+pub data Reading { is_locked: Bool, stat: io.Stat?, saved: References? }
 
 // A drawing has been locked or saved since the move read it.
 pub data Overtaken {}
@@ -27,8 +28,8 @@ pub fn take_reading(
   claim before io.Folder.stat(_, _) { locks.has_plain_lock returned _ }
   claim before references_in(_, _) { io.Folder.stat returned _ }
   claim if succeeds and not result.is_locked { was_found_free(drawing) }
-  claim if succeeds and entry is none and result.references is some(saved) {
-    (earlier is some(reading) and reading.stat == result.stat and reading.references == saved)
+  claim if succeeds and entry is none and result.saved is some(saved) {
+    (earlier is some(reading) and reading.stat == result.stat and reading.saved == saved)
       or any references_in(_, name) returned read { name == drawing and read == saved }
   }
 
@@ -39,7 +40,7 @@ pub fn take_reading(
     return Reading { ..reading, is_locked }
   }
 
-  references: References? = {
+  saved: References? = {
     if entry is some(known) {
       saved_references(project, known)
     } else {
@@ -49,7 +50,7 @@ pub fn take_reading(
     none
   }
 
-  Reading { is_locked, stat, references }
+  Reading { is_locked, stat, saved }
 }
 
 // Fails if a drawing that seemed free has since been locked or saved, or a new one is locked. Those

@@ -50,8 +50,10 @@ pub data References {
   // Those that were added to a held drawing's own file. They start from the drawing, which may have
   // left its working copy behind.
   in_place: List<Text> = [],
-  destinations: Destinations = Map(),
 }
+
+// Saved references that have been followed on the disk, so they can be corrected.
+pub data Followed { saved: References, destinations: Destinations }
 
 // Where the disk says that a path led at some time, if the layout can't tell: it went through a
 // link, or to something that's hidden or outside the project. A place is named as it was then. A
@@ -193,11 +195,12 @@ pub fn Pending.correct(
 }
 
 // Like `correct`, but reads the path from the file that it's saved in.
-pub fn Pending.correct_saved(self, path: Str, saved: References, layout: Layout) -> Correction? {
+pub fn Pending.correct_saved(self, path: Str, followed: Followed, layout: Layout) -> Correction? {
+  saved = followed.saved
   if saved.in_place.any(added => added == path) {
-    @in_place().correct(path, layout, saved.destinations, saved.encoding)
+    @in_place().correct(path, layout, followed.destinations, saved.encoding)
   } else {
-    @correct(path, layout, saved.destinations, saved.encoding)
+    @correct(path, layout, followed.destinations, saved.encoding)
   }
 }
 
@@ -296,23 +299,20 @@ pub fn Pending.with_slip(
     waiter_names: @waiter_names,
   }
 
-  if saved is some(references) {
-    fixes = @fixes_until(after, change, references)
-    after.slips[@slips.size].fixes = fixes
-    if not references.in_place.is_empty() {
-      after.slips[@slips.size].in_place = references.in_place
-    }
+  if saved is some(references) and not references.in_place.is_empty() {
+    after.slips[@slips.size].in_place = references.in_place
   }
 
   after
 }
 
-fn Pending.fixes_until(self, after: Pending, change: Change, saved: References) -> List<Fix> {
+// Returns what one move does to the references, for its slip to show.
+pub fn Pending.fixes_until(self, after: Pending, change: Change, followed: Followed) -> List<Fix> {
   var fixes = List<Fix>()
-  for path in Set.of(saved.paths) {
-    correction = after.correct_saved(path, saved, change.after) else continue
+  for path in Set.of(followed.saved.paths) {
+    correction = after.correct_saved(path, followed, change.after) else continue
     new_path = correction.path else continue  // That's an objection to the move.
-    old_path = @correct_saved(path, saved, change.before)?.path else copy path
+    old_path = @correct_saved(path, followed, change.before)?.path else copy path
     if new_path != old_path { fixes.push(Fix { before: old_path, after: new_path }) }
   }
 
@@ -448,24 +448,25 @@ pub fn Pending.in_place(self) -> Pending {
 pub data OldName { name: Name, since: Size }
 
 // Returns all the names that are to be kept for this drawing.
-pub fn Pending.kept_names(self, saved: References, layout: Layout) -> List<OldName> {
-  claim every path in saved.paths {
-    if not saved.in_place.has(path)
-        and name_left_behind(self, path, layout, saved.destinations) is some(name) {
+pub fn Pending.kept_names(self, followed: Followed, layout: Layout) -> List<OldName> {
+  claim every path in followed.saved.paths {
+    if not followed.saved.in_place.has(path)
+        and name_left_behind(self, path, layout, followed.destinations) is some(name) {
       any kept in result { kept.name == name }
     }
   }
 
-  claim every path in saved.in_place {
-    if name_left_behind(@in_place(), path, layout, saved.destinations) is some(name) {
+  claim every path in followed.saved.in_place {
+    if name_left_behind(@in_place(), path, layout, followed.destinations) is some(name) {
       any kept in result { kept.name == name }
     }
   }
 
   claim every old_name in locked_names.recorded(self) { result.has(old_name) }
 
-  @old_names(saved.paths.filter(path => not saved.in_place.has(path)), layout, saved.destinations)
-    + @in_place().old_names(saved.in_place, layout, saved.destinations)
+  Followed { saved, destinations } = followed
+  @old_names(saved.paths.filter(path => not saved.in_place.has(path)), layout, destinations)
+    + @in_place().old_names(saved.in_place, layout, destinations)
     + locked_names.recorded(self)
 }
 

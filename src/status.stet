@@ -7,10 +7,11 @@ import ./locked_names
 import ./locks
 import ./names { Name, folder_of, is_within, last_of, path_of }
 import ./project { Project }
+import ./references { Unreadable, pending_references, references_in }
 import ./report { Report }
 import ./disk_view { DiskView }
 import ./slips { reach }
-import ./survey { Survey, Unreadable, is_hidden, references_in, saved_references, survey }
+import ./survey { Survey, is_hidden, survey }
 import ./working_copy
 
 pub fn status(project: Project, edit report: Report) {
@@ -39,14 +40,7 @@ pub fn status(project: Project, edit report: Report) {
 
 fn report_entry(project: Project, entry: Entry, layout: Layout, edit report: Report) {
   pending = entry.pending
-  var problem: Text? = none
-  references = saved_references(project, entry) catch Unreadable { reason } {
-    problem = reason
-    pending.recorded_references()
-  }
-
-  saved = DiskView { project, layout }.complete(pending, references)
-
+  (followed, problem) = pending_references(DiskView { project, layout }, entry)
   awaited = locks.holder_of(project, entry) else match (problem, entry.hold) {
     (some(reason), _) => "unreadable: {reason}"
     (none, some(hold)) => "left by {hold.holder}, so `slips apply` can go ahead"
@@ -56,8 +50,8 @@ fn report_entry(project: Project, entry: Entry, layout: Layout, edit report: Rep
   report.lines.push("{path_of(pending.drawing)}: {pending.slips_text()}, {awaited}")
   if working_copy.reminder(project, entry, pending) is some(line) { report.lines.push(line) }
   locked_names.warn_of_missed_saves(project, pending, layout, edit report)
-  for path in Set.of(saved.paths) {
-    correction = pending.correct_saved(path, saved, layout) else continue
+  for path in Set.of(followed.saved.paths) {
+    correction = pending.correct_saved(path, followed, layout) else continue
     new_path = correction.path else "a path that can't be written"
     if new_path != path { report.lines.push("  {path} -> {new_path}") }
   }

@@ -2,6 +2,8 @@
 // anything ends with this, so it also mends what an interrupted one left.
 import io
 import system
+import ./disk_view { DiskView }
+import ./kept_names { names_kept_for }
 import ./ledger { Ledger }
 import ./names { Name, path_of }
 import ./own_files { records_folder }
@@ -9,7 +11,7 @@ import ./placeholders
 import ./project { Project }
 import ./report { Report }
 import ./slips { Slip }
-import ./survey { Survey, is_hidden, names_kept_for, survey }
+import ./survey { Survey, is_hidden, survey }
 
 // No step of the journal's may be under way, since a staged file then records what's still undone.
 pub fn tidy(project: Project, ledger: Ledger, edit report: Report) {
@@ -72,7 +74,8 @@ fn post_slips(project: Project, ledger: Ledger, found: Survey, edit report: Repo
 }
 
 fn keep_old_names(project: Project, ledger: Ledger, found: Survey, edit report: Report) {
-  kept = ledger.entries.flat_map(entry => names_kept_for(project, entry, found.layout))
+  view = DiskView { project, layout: found.layout }
+  kept = ledger.entries.flat_map(entry => names_kept_for(view, entry))
   wanted = placeholders.needed(kept, found.layout.files, found.folders)
   for name, kind in found.placeholders {
     if wanted.get(name) != kind { try_to(edit report, () => placeholders.lift(project, name)) }
