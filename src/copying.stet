@@ -15,7 +15,7 @@ import ./project { Project, Refusal }
 import ./report { Report, failure_of }
 import ./settling
 import ./disk_view { DiskView }
-import ./slips { Pending, References, reach }
+import ./slips { OnDisk, Pending, References, reach }
 import ./survey { Survey, read_links, survey }
 import ./working_copy
 
@@ -150,7 +150,8 @@ fn put_in_place(project: Project, from: Name, to: Name, contents: [u8], mode: In
 // original itself.
 pub proof fn reaches_the_same(from: Name, to: Name, path: Str, layout: Layout, encoding: Encoding) {
   spec duplicate = Pending { drawing: to, edited_at: from }
-  claim if duplicate.correct(path, layout, Map(), encoding) is some(correction)
+  spec on_disk = OnDisk { layout, destinations: Map() }
+  claim if duplicate.correct(path, on_disk, encoding) is some(correction)
       and correction.path is some(new_path)
       and reach(new_path, folder_of(to), layout.top) returns place {
     place == reach(path, folder_of(from), layout.top)

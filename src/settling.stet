@@ -13,7 +13,7 @@ import ./own_files
 import ./project { Project, Refusal }
 import ./report { Report, failure_of }
 import ./disk_view { DiskView }
-import ./slips { OldName, Pending, Destinations }
+import ./slips { OldName, OnDisk, Pending }
 import ./survey { survey }
 import ./tidying { tidy }
 import ./waiters
@@ -227,7 +227,13 @@ pub fn corrected(
     original == contents
       and last DiskView.destinations returned found
       and every path in dxf.references(contents) {
-        is_corrected(path, new_paths, pending, view.layout, found, dxf.encoding_of(contents))
+        is_corrected(
+          path,
+          new_paths,
+          pending,
+          OnDisk { layout: view.layout, destinations: found },
+          dxf.encoding_of(contents),
+        )
       }
   }
 
@@ -235,17 +241,17 @@ pub fn corrected(
 
   drawing = path_of(pending.drawing)
   (paths, encoding) = (dxf.references(contents), dxf.encoding_of(contents))
-  layout = view.layout
   destinations =
     view.destinations(pending, paths, rewritten: Set.of(pending.moved_about(paths).keys()))
-  rewritten = pending.rewritten_paths(paths, layout, destinations)
+  on_disk = OnDisk { layout: view.layout, destinations }
+  rewritten = pending.rewritten_paths(paths, on_disk)
   var new_paths = Map<Text, Text>()
   for path in paths {
     invariant every fixed, _ in new_paths {
-      is_corrected(fixed, new_paths, pending, layout, destinations, encoding)
+      is_corrected(fixed, new_paths, pending, on_disk, encoding)
     }
 
-    correction = pending.correct(path, layout, destinations, encoding) else continue
+    correction = pending.correct(path, on_disk, encoding) else continue
     new_path = correction.path else fail Refusal { message: "it can't hold a new path for {path}" }
     if new_path != path { new_paths[path] = new_path }
     if correction.rival is some(rival) {
@@ -269,12 +275,10 @@ spec fn is_corrected(
   path: Text,
   new_paths: Map<Text, Text>,
   pending: Pending,
-  layout: Layout,
-  destinations: Destinations,
+  on_disk: OnDisk,
   encoding: Encoding,
 ) -> Bool {
-  correction =
-    pending.correct(path, layout, destinations, encoding) else return not new_paths.has(path)
+  correction = pending.correct(path, on_disk, encoding) else return not new_paths.has(path)
   correction.path == (new_paths.get(path) else path)
 }
 

@@ -63,6 +63,18 @@ pub type Destination = nothing | file(Route) | cut_off(Route)
 // By the path, and the index of the slip whose move came next.
 pub type Destinations = Map<(Text, Size), Destination>
 
+// What was found on the disk: the project's files, and where paths led if those can't tell.
+pub data OnDisk { layout: read Layout, destinations: read Destinations }
+
+pub fn OnDisk.destination(self, path: Str, index: Int) -> read Destination? {
+  @destinations.get((copy path, try Size.of(index)))
+}
+
+// Destinations are named as they were at the time, so they hold both before a move and after it.
+pub fn Followed.among(self, layout: Layout) -> OnDisk {
+  OnDisk { layout, destinations: @destinations }
+}
+
 pub data Correction {
   // What the reference reached when it was written, before the slip at the index `written_before`.
   original: Route,
@@ -131,8 +143,7 @@ pub fn trace_file(place: Route, slips: [Slip]) -> Route {
 pub fn Pending.correct(
   self,
   path: Str,
-  layout: Layout,
-  destinations: Destinations,
+  on_disk: OnDisk,
   encoding: Encoding = :utf8,
 ) -> Correction? {
   claim (result is none) == (spelling.parse(path) is none)
@@ -140,13 +151,14 @@ pub fn Pending.correct(
   // The new path reaches the file that the old one did, wherever the moves have taken both ends.
   claim if result is some(correction) {
     correction.written_before <= @slips.size
-      and place_meant(self, path, correction.written_before, layout, destinations)
-        == correction.original
+      and place_meant(self, path, correction.written_before, on_disk) == correction.original
       and correction.target == trace_file(correction.original, @slips[correction.written_before..])
   }
 
   claim if result is some(correction) and correction.path is some(new_path) {
-    if reach(new_path, folder_of(@drawing), layout.top) returns place { place == correction.target }
+    if reach(new_path, folder_of(@drawing), on_disk.layout.top) returns place {
+      place == correction.target
+    }
   }
 
   // A reference goes through every move from the first slip that recorded it.
@@ -159,36 +171,34 @@ pub fn Pending.correct(
   // It's read by the latest names under which it reached a file, and has a rival if it may have
   // meant another.
   claim if result is some(correction) {
-    is_dated_rightly(self, path, layout, destinations, correction.written_before)
+    is_dated_rightly(self, path, on_disk, correction.written_before)
       and (correction.rival is not none
-        or is_unambiguous(self, path, layout, destinations, correction.written_before))
+        or is_unambiguous(self, path, on_disk, correction.written_before))
   }
 
   // A reference that works today, and that no slip has recorded, isn't broken. Nor is it led to
   // another file unless it's marked as doubtful.
   claim if result is some(correction)
-      and file_meant(self, path, @slips.size, layout, destinations) is some(today)
+      and file_meant(self, path, @slips.size, on_disk) is some(today)
       and every slip in @slips { slip.first_recorded?.has(path) != true } {
-    file_meant(self, path, correction.written_before, layout, destinations) is some(file)
+    file_meant(self, path, correction.written_before, on_disk) is some(file)
       and (correction.rival is not none or file == today)
-      and match destination_of(destinations, path, correction.written_before) {
-        none => correction.target == file and layout.files.has(file.down)
+      and match on_disk.destination(path, correction.written_before) {
+        none => correction.target == file and on_disk.layout.files.has(file.down)
         some(:cut_off(_)) => correction.target == file
         else => true
       }
   }
 
   _ = try spelling.parse(path)
-  (written_before, other_time) = @when_written(path, layout, destinations)
-  original = @origin(path, written_before, layout.top, destinations)
+  (written_before, other_time) = @when_written(path, on_disk)
+  original = @origin(path, written_before, on_disk)
   target = trace_file(original, @slips[written_before..])
-  rival = other_time.map(
-    index => trace_file(@origin(path, index, layout.top, destinations), @slips[index..])
-  )
-  new_path = if destination_of(destinations, path, written_before) is some(:cut_off(_)) {
+  rival = other_time.map(index => trace_file(@origin(path, index, on_disk), @slips[index..]))
+  new_path = if on_disk.destination(path, written_before) is some(:cut_off(_)) {
     spelling.spell(route_between(folder_of(@drawing), target), like: path, encoding)
   } else {
-    @path_to(target, path, written_before, layout.top, encoding)
+    @path_to(target, path, written_before, on_disk.layout.top, encoding)
   }
 
   Correction { original, written_before, target, path: new_path, rival }
@@ -198,9 +208,9 @@ pub fn Pending.correct(
 pub fn Pending.correct_saved(self, path: Str, followed: Followed, layout: Layout) -> Correction? {
   saved = followed.saved
   if saved.in_place.any(added => added == path) {
-    @in_place().correct(path, layout, followed.destinations, saved.encoding)
+    @in_place().correct(path, followed.among(layout), saved.encoding)
   } else {
-    @correct(path, layout, followed.destinations, saved.encoding)
+    @correct(path, followed.among(layout), saved.encoding)
   }
 }
 
@@ -223,16 +233,11 @@ pub fn Pending.path_to(
 }
 
 // Returns the place that a relative path is corrected for, if it was written before this slip.
-fn Pending.origin(self, path: Str, index: Size, top: [Text], destinations: Destinations) -> Route {
-  if destination_of(destinations, path, index) is some(:cut_off(place)) {
-    return reenter(place, top)
-  }
+fn Pending.origin(self, path: Str, index: Size, on_disk: OnDisk) -> Route {
+  top = on_disk.layout.top
+  if on_disk.destination(path, index) is some(:cut_off(place)) { return reenter(place, top) }
 
   reach(path, @folder_before(index), top) else panic("the path is relative")
-}
-
-fn destination_of(destinations: Destinations, path: Str, index: Int) -> read Destination? {
-  destinations.get((copy path, try Size.of(index)))
 }
 
 // Returns true if a path no longer reaches what it did before the slip at `index`.
@@ -323,18 +328,13 @@ pub fn Pending.fixes_until(self, after: Pending, change: Change, followed: Follo
 // later than the slip that first recorded it. Of the times until then, it picks the latest at which
 // the path meant a file, and also returns another at which it meant a different one. But a drawing
 // that couldn't be read most likely had the reference already, so times before that come first.
-fn Pending.when_written(
-  self,
-  path: Str,
-  layout: Layout,
-  destinations: Destinations,
-) -> (Size, Size?) {
-  claim is_dated_rightly(self, path, layout, destinations, result.0)
-  claim result.1 is not none or is_unambiguous(self, path, layout, destinations, result.0)
+fn Pending.when_written(self, path: Str, on_disk: OnDisk) -> (Size, Size?) {
+  claim is_dated_rightly(self, path, on_disk, result.0)
+  claim result.1 is not none or is_unambiguous(self, path, on_disk, result.0)
 
   latest = @slips.find_where(slip => slip.has_recorded(path)) else @slips.size
   likely = min(latest, @slips.find_where(slip => slip.first_recorded is none) else latest)
-  files = List.filled_by(latest + 1, index => @file_reached(path, index, layout, destinations))
+  files = List.filled_by(latest + 1, index => @file_reached(path, index, on_disk))
   when = files[..likely + 1].find_last_where(file => file is not none)
     else files.find_last_where(file => file is not none)
     else return (likely, none)
@@ -344,20 +344,14 @@ fn Pending.when_written(
 // Finds those of the drawing's paths that a slip recorded, but that have since been written in
 // another place too, while they reached a different file. Returns that file for each. Its holder
 // may have added a reference to it, or have followed the slips by hand.
-pub fn Pending.rewritten_paths(
-  self,
-  paths: [Text],
-  layout: Layout,
-  destinations: Destinations,
-) -> Map<Text, Route> {
+pub fn Pending.rewritten_paths(self, paths: [Text], on_disk: OnDisk) -> Map<Text, Route> {
   var rivals = Map<Text, Route>()
   for path, index in @moved_about(paths) {
-    correction = @correct(path, layout, destinations) else continue
-    meant =
-      @file_reached(path, correction.written_before, layout, destinations) else correction.target
+    correction = @correct(path, on_disk) else continue
+    meant = @file_reached(path, correction.written_before, on_disk) else correction.target
     for later in index + 1..=@slips.size {
-      if @file_reached(path, later, layout, destinations) is some(file) and file != meant {
-        rivals[path] = trace_file(@origin(path, later, layout.top, destinations), @slips[later..])
+      if @file_reached(path, later, on_disk) is some(file) and file != meant {
+        rivals[path] = trace_file(@origin(path, later, on_disk), @slips[later..])
       }
     }
   }
@@ -381,22 +375,18 @@ pub fn Pending.moved_about(self, paths: [Text]) -> Map<Text, Size> {
 }
 
 // Returns where the file is now that a path reached just before the slip at `index`, if it did.
-fn Pending.file_reached(
-  self,
-  path: Str,
-  index: Size,
-  layout: Layout,
-  destinations: Destinations,
-) -> Route? {
+fn Pending.file_reached(self, path: Str, index: Size, on_disk: OnDisk) -> Route? {
   require index <= @slips.size
-  claim result == file_meant(self, path, index, layout, destinations)
+  claim result == file_meant(self, path, index, on_disk)
 
-  match destination_of(destinations, path, index) {
+  match on_disk.destination(path, index) {
     some(:nothing) => none
-    some(:file(place) | :cut_off(place)) => trace_file(reenter(place, layout.top), @slips[index..])
+    some(:file(place) | :cut_off(place)) =>
+      trace_file(reenter(place, on_disk.layout.top), @slips[index..])
     none => {
-      place = reach(path, @folder_before(index), layout.top) else panic("the path is relative")
-      if place.ups > 0 or not had_file(layout, place.down, @slips[index..]) { return none }
+      place =
+        reach(path, @folder_before(index), on_disk.layout.top) else panic("the path is relative")
+      if place.ups > 0 or not had_file(on_disk.layout, place.down, @slips[index..]) { return none }
       trace_file(place, @slips[index..])
     }
   }
@@ -451,51 +441,43 @@ pub data OldName { name: Name, since: Size }
 pub fn Pending.kept_names(self, followed: Followed, layout: Layout) -> List<OldName> {
   claim every path in followed.saved.paths {
     if not followed.saved.in_place.has(path)
-        and name_left_behind(self, path, layout, followed.destinations) is some(name) {
+        and name_left_behind(self, path, followed.among(layout)) is some(name) {
       any kept in result { kept.name == name }
     }
   }
 
   claim every path in followed.saved.in_place {
-    if name_left_behind(@in_place(), path, layout, followed.destinations) is some(name) {
+    if name_left_behind(@in_place(), path, followed.among(layout)) is some(name) {
       any kept in result { kept.name == name }
     }
   }
 
   claim every old_name in locked_names.recorded(self) { result.has(old_name) }
 
-  Followed { saved, destinations } = followed
-  @old_names(saved.paths.filter(path => not saved.in_place.has(path)), layout, destinations)
-    + @in_place().old_names(saved.in_place, layout, destinations)
+  (saved, on_disk) = (followed.saved, followed.among(layout))
+  @old_names(saved.paths.filter(path => not saved.in_place.has(path)), on_disk)
+    + @in_place().old_names(saved.in_place, on_disk)
     + locked_names.recorded(self)
 }
 
 // Returns the old names that these references of the drawing's use.
-fn Pending.old_names(
-  self,
-  paths: [Text],
-  layout: Layout,
-  destinations: Destinations,
-) -> List<OldName> {
+fn Pending.old_names(self, paths: [Text], on_disk: OnDisk) -> List<OldName> {
   claim every path in paths {
-    if name_left_behind(self, path, layout, destinations) is some(name) {
+    if name_left_behind(self, path, on_disk) is some(name) {
       any kept in result { kept.name == name }
     }
   }
 
-  claim result.is_empty() or any path in paths {
-    name_left_behind(self, path, layout, destinations) is not none
-  }
+  claim result.is_empty() or any path in paths { name_left_behind(self, path, on_disk) is not none }
 
   var found = List<OldName>()
   for path in paths {
-    correction = @correct(path, layout, destinations) else continue
+    correction = @correct(path, on_disk) else continue
     (original, target) = (correction.original, correction.target)
-    now = reach(path, folder_of(@edited_at), layout.top) else panic("the path is relative")
+    now = reach(path, folder_of(@edited_at), on_disk.layout.top) else panic("the path is relative")
     still_works = correction.path == path and now == target
-    is_there = layout.files.has(target.down)
-      or destination_of(destinations, path, correction.written_before)
-        is some(:file(_) | :cut_off(_))
+    is_there = on_disk.layout.files.has(target.down)
+      or on_disk.destination(path, correction.written_before) is some(:file(_) | :cut_off(_))
     if still_works or original == target or not is_there { continue }
 
     departures = departures(original.down, @slips[correction.written_before..])
@@ -574,19 +556,14 @@ spec fn still_reaches(drawing: Name, path: Str, change: Change) -> Bool {
 
 // The name that a reference was written for, if its file has moved, and either the drawing or its
 // editor no longer finds it by that path.
-pub spec fn name_left_behind(
-  pending: Pending,
-  path: Str,
-  layout: Layout,
-  destinations: Destinations,
-) -> [Text]? {
-  correction = try pending.correct(path, layout, destinations)
-  is_on_disk = destination_of(destinations, path, correction.written_before) is some(destination)
+pub spec fn name_left_behind(pending: Pending, path: Str, on_disk: OnDisk) -> [Text]? {
+  correction = try pending.correct(path, on_disk)
+  is_on_disk = on_disk.destination(path, correction.written_before) is some(destination)
     and destination is not :nothing
   has_moved = correction.target != correction.original
-    and (layout.files.has(correction.target.down) or is_on_disk)
+    and (on_disk.layout.files.has(correction.target.down) or is_on_disk)
   still_works = correction.path == path
-    and reach(path, folder_of(pending.edited_at), layout.top) == correction.target
+    and reach(path, folder_of(pending.edited_at), on_disk.layout.top) == correction.target
   if has_moved and not still_works { correction.original.down } else { none }
 }
 
@@ -609,39 +586,27 @@ spec fn could_be_from(pending: Pending, path: Str, index: Int) -> Bool {
 
 // The place that the path named just before the slip at `index`, or else the file that it's cut off
 // from.
-spec fn place_meant(
-  pending: Pending,
-  path: Str,
-  index: Int,
-  layout: Layout,
-  destinations: Destinations,
-) -> Route? {
+spec fn place_meant(pending: Pending, path: Str, index: Int, on_disk: OnDisk) -> Route? {
   if not (0 <= index <= pending.slips.size) { return none }
-  if destination_of(destinations, path, index) is some(:cut_off(place)) {
-    return reenter(place, layout.top)
+  if on_disk.destination(path, index) is some(:cut_off(place)) {
+    return reenter(place, on_disk.layout.top)
   }
 
-  reach(path, pending.folder_before(index), layout.top)
+  reach(path, pending.folder_before(index), on_disk.layout.top)
 }
 
 // Where the file is now that the path reached then, by the disk if that was asked, or by the
 // layout.
-spec fn file_meant(
-  pending: Pending,
-  path: Str,
-  index: Int,
-  layout: Layout,
-  destinations: Destinations,
-) -> Route? {
+spec fn file_meant(pending: Pending, path: Str, index: Int, on_disk: OnDisk) -> Route? {
   if not (0 <= index <= pending.slips.size) { return none }
   later = pending.slips[index..]
-  if destination_of(destinations, path, index) is some(destination) {
+  if on_disk.destination(path, index) is some(destination) {
     :file(place) | :cut_off(place) = destination else return none
-    return trace_file(reenter(place, layout.top), later)
+    return trace_file(reenter(place, on_disk.layout.top), later)
   }
 
-  place = try reach(path, pending.folder_before(index), layout.top)
-  if place.ups == 0 and was_there(layout, place.down, later) {
+  place = try reach(path, pending.folder_before(index), on_disk.layout.top)
+  if place.ups == 0 and was_there(on_disk.layout, place.down, later) {
     trace_file(place, later)
   } else {
     none
@@ -658,17 +623,11 @@ spec fn is_likely_from(pending: Pending, path: Str, index: Int) -> Bool {
 
 // If a reference reached a file at any time that it could be from, it did at `when`. Of the likely
 // times, that's the latest at which it did. If it never did, it's the last of those.
-pub spec fn is_dated_rightly(
-  pending: Pending,
-  path: Str,
-  layout: Layout,
-  destinations: Destinations,
-  when: Int,
-) -> Bool {
-  is_found = file_meant(pending, path, when, layout, destinations) is not none
+pub spec fn is_dated_rightly(pending: Pending, path: Str, on_disk: OnDisk, when: Int) -> Bool {
+  is_found = file_meant(pending, path, when, on_disk) is not none
   could_be_from(pending, path, when) and every index in 0..=pending.slips.size {
     if could_be_from(pending, path, index)
-        and file_meant(pending, path, index, layout, destinations) is not none {
+        and file_meant(pending, path, index, on_disk) is not none {
       is_found
         and (not is_likely_from(pending, path, index)
           or (index <= when and is_likely_from(pending, path, when)))
@@ -681,17 +640,11 @@ pub spec fn is_dated_rightly(
 }
 
 // Whenever it could have been written, it reached the same file as at `when`, or none.
-pub spec fn is_unambiguous(
-  pending: Pending,
-  path: Str,
-  layout: Layout,
-  destinations: Destinations,
-  when: Int,
-) -> Bool {
+pub spec fn is_unambiguous(pending: Pending, path: Str, on_disk: OnDisk, when: Int) -> Bool {
   every index in 0..=pending.slips.size {
     if could_be_from(pending, path, index)
-        and file_meant(pending, path, index, layout, destinations) is some(file) {
-      file_meant(pending, path, when, layout, destinations) == file
+        and file_meant(pending, path, index, on_disk) is some(file) {
+      file_meant(pending, path, when, on_disk) == file
     }
   }
 }
