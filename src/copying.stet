@@ -3,6 +3,7 @@
 import file_details
 import io
 import ./changes { Layout }
+import ./destinations { OnDisk }
 import ./dxf
 import ./encodings { Encoding }
 import ./journal
@@ -11,11 +12,12 @@ import ./moving
 import ./names { Name, Rename, folder_of, path_of }
 import ./objections
 import ./own_files
+import ./places { reach }
 import ./project { Project, Refusal }
 import ./report { Report, failure_of }
 import ./settling
 import ./disk_view { DiskView }
-import ./slips { OnDisk, Pending, References, reach }
+import ./slips { Pending, References }
 import ./survey { Survey, read_links, survey }
 import ./working_copy
 

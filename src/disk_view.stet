@@ -5,12 +5,12 @@ import file_details
 import io
 import system
 import ./changes { Layout }
+import ./destinations { Followed, Destination, Destinations }
 import ./links { Node, Trail }
 import ./names { Move, Name, Route, folder_of, is_within, path_of }
+import ./places { reach }
 import ./project { Project }
-import ./slips {
-  Destination, Destinations, Followed, Pending, References, Slip, had_file, reach, trace_file,
-}
+import ./slips { Pending, References, Slip, had_file, trace_file }
 import ./spelling
 import ./survey { is_hidden }
 

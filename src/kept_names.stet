@@ -1,10 +1,11 @@
 // Chooses the old names that are kept from new drawings: those that a pending reference still uses,
 // and those that are recorded for a plain lock.
+import ./destinations { Followed }
 import ./disk_view { DiskView }
 import ./ledger { Entry }
 import ./names { Name }
 import ./references { pending_references }
-import ./slips { Followed }
+import ./slips
 
 // Returns the names that are to be kept for a drawing, by what's saved in it now.
 pub fn names_kept_for(view: DiskView, entry: Entry) -> List<Name> {

@@ -1,9 +1,10 @@
 // The record of which drawings have slips to apply.
 import json { Json }
 import ./changes { Change }
+import ./destinations { Followed }
 import ./names { Move, Name, carried, last_of }
 import ./own_files
-import ./slips { Followed, Pending, Slip }
+import ./slips { Pending, Slip }
 
 // A run of `slips edit`. `digest` is that of the drawing's contents when it began.
 pub data Hold { number: Size, holder: Text, pid: Int, digest: Text }

@@ -2,10 +2,12 @@
 // ones have theirs applied straight away.
 import io
 import ./changes { Change }
+import ./destinations { Followed }
 import ./dxf
 import ./journal
 import ./ledger { Ledger }
 import ./locks
+import ./places
 import ./readings { Reading, Overtaken, check_readings, take_reading, check_parked }
 import ./names { Move, Name, Rename, carried, folder_of, is_within, last_of, path_of }
 import ./objections { Objection, Objections }
@@ -16,7 +18,7 @@ import ./project { Project, Refusal }
 import ./report { Report, failure_of }
 import ./settling { settle }
 import ./disk_view { DiskView }
-import ./slips { Followed, Pending }
+import ./slips { Pending }
 import ./survey { Survey, is_hidden, read_links, survey }
 import ./tidying { tidy }
 import ./working_copy
@@ -328,13 +330,13 @@ fn needs_slip(drawing: Name, reading: Reading, change: Change) -> Bool {
   claim result == not can_do_without(drawing, reading, change)
 
   paths = reading.saved?.paths else return true
-  reading.is_locked or paths.any(path => slips.is_disturbed(drawing, path, change))
+  reading.is_locked or paths.any(path => places.is_disturbed(drawing, path, change))
 }
 
 spec fn can_do_without(drawing: Name, reading: Reading, change: Change) -> Bool {
   not reading.is_locked
     and reading.saved is some(saved)
-    and every path in saved.paths { slips.is_unharmed(drawing, path, change) }
+    and every path in saved.paths { places.is_unharmed(drawing, path, change) }
 }
 
 spec fn has_entry(ledger: Ledger, drawing: [Text]) -> Bool {

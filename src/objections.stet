@@ -1,6 +1,7 @@
 // The harm that a move would do to references, kept names and plain locks. All of it is found, so
 // that a list can be told of each line that's at fault. A copy is refused for the same harm.
 import ./changes { Change, Layout }
+import ./destinations { Followed }
 import ./kept_names { names_kept_for }
 import ./ledger { Ledger }
 import ./links { Links, Trail }
@@ -9,7 +10,7 @@ import ./locks
 import ./names { Move, Name, folder_of, is_within, path_of }
 import ./project { Project, Refusal }
 import ./disk_view { NodeCache, DiskView }
-import ./slips { Followed, Pending }
+import ./slips { Pending }
 import ./spelling
 
 // `causes` are the things whose renaming may be to blame, by their old names, likeliest first.

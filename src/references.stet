@@ -1,11 +1,12 @@
 // Reads the references that are saved in a drawing and its working copy.
 import io
+import ./destinations { Followed }
 import ./disk_view { DiskView }
 import ./dxf
 import ./ledger { Entry }
 import ./names { path_of }
 import ./project { Project }
-import ./slips { Followed, References }
+import ./slips { References }
 import ./working_copy
 
 pub data Unreadable { reason: Text }

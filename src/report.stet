@@ -3,6 +3,7 @@
 import io
 import ./dxf
 import ./project { Refusal }
+import ./slips { Slip }
 
 pub data Report {
   lines: List<Text> = [],
@@ -21,4 +22,13 @@ pub fn failure_of(work: fn() fails Refusal | io.Error | dxf.Problem) -> Text? {
   }
 
   none
+}
+
+// Says which slips these are, as in "slips 2 to 5".
+pub fn slips_text(slips: [Slip]) -> Text {
+  match slips {
+    [] => "no slips"
+    [only] => "slip {only.number}"
+    [first, .., last] => "slips {first.number} to {last.number}"
+  }
 }

@@ -2,6 +2,7 @@
 // a holder for its own, and `slips apply` for any that have become free since.
 import io
 import ./changes { Layout }
+import ./destinations { OnDisk }
 import ./dxf
 import ./encodings { Encoding }
 import ./journal { Install }
@@ -11,9 +12,9 @@ import ./locks
 import ./names { Name, Route, path_of }
 import ./own_files
 import ./project { Project, Refusal }
-import ./report { Report, failure_of }
+import ./report { Report, failure_of, slips_text }
 import ./disk_view { DiskView }
-import ./slips { OldName, OnDisk, Pending }
+import ./slips { OldName, Pending }
 import ./survey { survey }
 import ./tidying { tidy }
 import ./waiters
@@ -179,7 +180,7 @@ fn prepare(
     current = lock.read_all()
     work = working_copy.take_work(project, entry, current, edit report)
     if not pending.slips.is_empty() {
-      prepared.report.lines.push("applied {pending.slips_text()} to {path}")
+      prepared.report.lines.push("applied {slips_text(pending.slips)} to {path}")
     }
 
     version =

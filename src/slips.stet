@@ -5,10 +5,12 @@
 // then follows its file through every later move.
 import json { Json }
 import ./changes { Change, Layout }
+import ./destinations { Followed, OnDisk }
 import ./dxf { Fix }
 import ./encodings { Encoding }
 import ./locked_names
-import ./names { Move, Name, Route, carried, folder_of, is_below, is_landed_on, route_between }
+import ./names { Move, Name, Route, carried, folder_of, is_landed_on, route_between }
+import ./places { reach, reenter }
 import ./spelling
 
 // Slips are numbered by their moves, so one move's slips all have the same number.
@@ -52,29 +54,6 @@ pub data References {
   in_place: List<Text> = [],
 }
 
-// Saved references that have been followed on the disk, so they can be corrected.
-pub data Followed { saved: References, destinations: Destinations }
-
-// Where the disk says that a path led at some time, if the layout can't tell: it went through a
-// link, or to something that's hidden or outside the project. A place is named as it was then. A
-// file is *cut off* if it's no longer enough to correct the path as far as the link.
-pub type Destination = nothing | file(Route) | cut_off(Route)
-
-// By the path, and the index of the slip whose move came next.
-pub type Destinations = Map<(Text, Size), Destination>
-
-// What was found on the disk: the project's files, and where paths led if those can't tell.
-pub data OnDisk { layout: read Layout, destinations: read Destinations }
-
-pub fn OnDisk.destination(self, path: Str, index: Int) -> read Destination? {
-  @destinations.get((copy path, try Size.of(index)))
-}
-
-// Destinations are named as they were at the time, so they hold both before a move and after it.
-pub fn Followed.among(self, layout: Layout) -> OnDisk {
-  OnDisk { layout, destinations: @destinations }
-}
-
 pub data Correction {
   // What the reference reached when it was written, before the slip at the index `written_before`.
   original: Route,
@@ -85,45 +64,6 @@ pub data Correction {
   path: Text?,
   // Another file that a reference of the holder's may have meant.
   rival: Route? = none,
-}
-
-// Returns the place that a path reaches from a folder, or none if the path isn't relative.
-pub fn reach(path: Str, folder: [Text], top: [Text]) -> Route? {
-  reenter((try spelling.parse(path)).follow(folder), top)
-}
-
-// A path may climb out of the project, and come back in by the project's own name.
-fn reenter(place: Route, top: [Text]) -> Route {
-  claim if place.ups > top.size {
-    result == place
-  } else {
-    result.ups <= top.size
-      and from_the_root(result, top) == from_the_root(place, top)
-      and (result.ups == 0) == is_below(from_the_root(place, top), top)
-  }
-
-  if place.ups > top.size or not names.is_within(place.down, top[top.size - place.ups..]) {
-    return place
-  }
-
-  Route { down: copy place.down[place.ups..] }
-}
-
-// Returns true if the move may leave a reference in a free drawing pointing at the wrong place.
-pub fn is_disturbed(drawing: Name, path: Str, change: Change) -> Bool {
-  claim result == not is_unharmed(drawing, path, change)
-
-  is_misled(drawing, path, change)
-    or spelling.detours(path).any(detour => is_misled(drawing, detour, change))
-}
-
-fn is_misled(drawing: Name, path: Str, change: Change) -> Bool {
-  claim result == not still_reaches(drawing, path, change)
-
-  (move, top) = (change.move, change.before.top)
-  place = reach(path, folder_of(drawing), top) else return false
-  target = if place.ups > 0 { place } else { Route { down: move.carry(place.down) } }
-  reach(path, folder_of(move.carry(drawing)), top) != target
 }
 
 // Returns where the file at `place` is after the slips' moves.
@@ -513,14 +453,6 @@ pub fn Pending.recorded_references(self) -> References {
   }
 }
 
-pub fn Pending.slips_text(self) -> Text {
-  match @slips {
-    [] => "no slips"
-    [only] => "slip {only.number}"
-    [first, .., last] => "slips {first.number} to {last.number}"
-  }
-}
-
 pub fn Slip.has_recorded(self, path: Str) -> Bool {
   claim result == records(self, path)
 
@@ -530,28 +462,9 @@ pub fn Slip.has_recorded(self, path: Str) -> Bool {
 
 // What follows says what the claims above mean.
 
-spec fn from_the_root(place: Route, top: [Text]) -> [Text] {
-  top[..max(top.size - place.ups, 0)] + place.down
-}
-
 pub spec fn records(slip: Slip, path: Str) -> Bool {
   paths = slip.first_recorded else return false
   any recorded in paths { recorded == path }
-}
-
-// Whether the path still reaches the same file, and by way of the same folders if it has detours.
-pub spec fn is_unharmed(drawing: Name, path: Str, change: Change) -> Bool {
-  still_reaches(drawing, path, change)
-    and every detour in spelling.detours(path) { still_reaches(drawing, detour, change) }
-}
-
-// Whether the same path, from wherever the drawing goes, reaches the same thing. One that isn't
-// relative counts.
-spec fn still_reaches(drawing: Name, path: Str, change: Change) -> Bool {
-  place = reach(path, folder_of(drawing), change.before.top) else return true
-  reach(path, folder_of(change.move.carry(drawing)), change.before.top) is some(now)
-    and now.ups == place.ups
-    and now.down == if place.ups > 0 { place.down } else { carried(change.move, place.down) }
 }
 
 // The name that a reference was written for, if its file has moved, and either the drawing or its

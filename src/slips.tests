@@ -1,3 +1,4 @@
+import ./destinations { Destinations }
 import ./names { Rename, name_of, path_of }
 
 // The drawing plans/h.dxf with a slip for each move, written as "a > b" or "a <> b". `seen` are the

@@ -6,11 +6,12 @@ import ./ledger { Entry }
 import ./locked_names
 import ./locks
 import ./names { Name, folder_of, is_within, last_of, path_of }
+import ./places { reach }
 import ./project { Project }
 import ./references { Unreadable, pending_references, references_in }
-import ./report { Report }
+import ./report { Report, slips_text }
 import ./disk_view { DiskView }
-import ./slips { reach }
+import ./slips
 import ./survey { Survey, is_hidden, survey }
 import ./working_copy
 
@@ -47,7 +48,7 @@ fn report_entry(project: Project, entry: Entry, layout: Layout, edit report: Rep
     (none, none) => "free, so `slips apply` can go ahead"
   }
 
-  report.lines.push("{path_of(pending.drawing)}: {pending.slips_text()}, {awaited}")
+  report.lines.push("{path_of(pending.drawing)}: {slips_text(pending.slips)}, {awaited}")
   if working_copy.reminder(project, entry, pending) is some(line) { report.lines.push(line) }
   locked_names.warn_of_missed_saves(project, pending, layout, edit report)
   for path in Set.of(followed.saved.paths) {
