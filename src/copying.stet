@@ -3,6 +3,7 @@
 import file_details
 import io
 import ./changes { Layout }
+import ./corrections { correct }
 import ./destinations { OnDisk }
 import ./dxf
 import ./encodings { Encoding }
@@ -153,7 +154,7 @@ fn put_in_place(project: Project, from: Name, to: Name, contents: [u8], mode: In
 pub proof fn reaches_the_same(from: Name, to: Name, path: Str, layout: Layout, encoding: Encoding) {
   spec duplicate = Pending { drawing: to, edited_at: from }
   spec on_disk = OnDisk { layout, destinations: Map() }
-  claim if duplicate.correct(path, on_disk, encoding) is some(correction)
+  claim if correct(duplicate, path, on_disk, encoding) is some(correction)
       and correction.path is some(new_path)
       and reach(new_path, folder_of(to), layout.top) returns place {
     place == reach(path, folder_of(from), layout.top)

@@ -5,6 +5,7 @@ import file_details
 import io
 import system
 import ./changes { Layout }
+import ./corrections { path_to }
 import ./destinations { Followed, Destination, Destinations }
 import ./links { Node, Trail }
 import ./names { Move, Name, Route, folder_of, is_within, path_of }
@@ -95,7 +96,7 @@ fn DiskView.destination(
   // A move is refused if it would cut off a reference that has been saved.
   if trail.hops == 0 or not was_added { return :file(place) }
   named = reach(path, pending.folder_before(index), @layout.top) else panic("the path is relative")
-  new_path = pending.path_to(trace_file(named, later), path, index, @layout.top, :utf8)
+  new_path = path_to(pending, trace_file(named, later), path, index, @layout.top, :utf8)
     else return :file(place)
   now = @follow(folder_of(pending.drawing), new_path, [], edit cache)
     .map(new_trail => @place_of(new_trail.end))

@@ -1,6 +1,7 @@
 // The record of which drawings have slips to apply.
 import json { Json }
 import ./changes { Change }
+import ./corrections { fixes_until }
 import ./destinations { Followed }
 import ./names { Move, Name, carried, last_of }
 import ./own_files
@@ -141,7 +142,7 @@ pub fn Ledger.after(
     references = followed.get(drawing)
     var pending = entry.pending.with_slip(number, change, references?.saved, locked.has(drawing))
     if references is some(known) {
-      fixes = entry.pending.fixes_until(pending, change, known)
+      fixes = fixes_until(entry.pending, pending, change, known)
       pending.slips[entry.pending.slips.size].fixes = fixes
     }
 
@@ -175,32 +176,6 @@ pub fn Ledger.unpack(edit self) {
       if slip.move is :list(_) { slip.move = lists.get_or_insert(slip.number, slip.move) }
     }
   }
-}
-
-// In the ledger that follows a move, finds the names that the move has given to files that are
-// newer than their being given up, while a drawing still uses them. Returns each name and that
-// drawing. `followed` has the references of the drawings that could be read, under their new names.
-pub fn Ledger.usurped_names(
-  self,
-  change: Change,
-  followed: Map<Name, Followed>,
-) -> List<(Name, Name)> {
-  var found = List<(Name, Name)>()
-  for entry in @entries {
-    pending = entry.pending
-
-    // For a drawing that couldn't be read, a move goes by the slips and the layout alone.
-    references = followed.get(pending.drawing)
-      else Followed { saved: pending.recorded_references(), destinations: Map() }
-    for old_name in pending.kept_names(references, change.after) {
-      arrival = @arrivals.get(old_name.name) else continue
-      if change.move.fills(old_name.name) and arrival > old_name.since {
-        found.push((old_name.name, pending.drawing))
-      }
-    }
-  }
-
-  found
 }
 
 spec fn is_served(before: Entry, after: Entry, change: Change) -> Bool {

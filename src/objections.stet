@@ -1,6 +1,7 @@
 // The harm that a move would do to references, kept names and plain locks. All of it is found, so
 // that a list can be told of each line that's at fault. A copy is refused for the same harm.
 import ./changes { Change, Layout }
+import ./corrections { correct_saved }
 import ./destinations { Followed }
 import ./kept_names { names_kept_for }
 import ./ledger { Ledger }
@@ -35,7 +36,7 @@ pub fn for_spelling(
   for entry in after.entries {
     references = followed.get(entry.pending.drawing) else continue
     for path in Set.of(references.saved.paths) {
-      correction = entry.pending.correct_saved(path, references, change.after) else continue
+      correction = correct_saved(entry.pending, path, references, change.after) else continue
       if correction.path is not none { continue }
       drawing = change.move.carry_back(entry.pending.drawing)
       found.push(Objection {
@@ -53,7 +54,7 @@ pub fn for_kept_names(
   followed: Map<Name, Followed>,
   change: Change,
 ) -> List<Objection> {
-  after.usurped_names(change, followed).map(((name, user)) => Objection {
+  kept_names.usurped(after, change, followed).map(((name, user)) => Objection {
     message: is_kept(name, user),
     causes: [change.move.carry_back(name)],
   })
@@ -130,7 +131,7 @@ pub fn for_any_links(
   now = DiskView { project, layout: change.before }
   var cache = NodeCache()
   linked = Set.of(followed.saved.paths).keys().filter_map(path => {
-    correction = try pending.correct_saved(path, followed, change.before)
+    correction = try correct_saved(pending, path, followed, change.before)
     target = correction.target
     is_ordinary =
       target.ups == 0 and change.before.files.has(target.down) and not links.paths.has(target.down)
@@ -144,7 +145,7 @@ pub fn for_any_links(
   after = pending.with_slip(number, change, followed.saved, has_plain_lock: false)
   var found = List<Objection>()
   for (path, trail) in linked {
-    if after.correct_saved(path, followed, change.after)?.path is some(new_path)
+    if correct_saved(after, path, followed, change.after)?.path is some(new_path)
         and moved.follow(folder_of(after.drawing), new_path, [], edit cache)?.end
           == links.carry(trail.end, change.move) {
       continue
@@ -185,7 +186,7 @@ pub fn check_copied_references(
   layout: Layout,
 ) {
   for path in Set.of(followed.saved.paths) {
-    correction = duplicate.correct_saved(path, followed, layout) else continue
+    correction = correct_saved(duplicate, path, followed, layout) else continue
     if correction.path is none {
       fail Refusal { message: cannot_hold(original.drawing, path) }
     }
@@ -207,7 +208,7 @@ fn trail_of(
 ) -> Trail? {
   links.follow(
     folder_of(pending.drawing),
-    try (try pending.correct_saved(path, followed, layout)).path,
+    try (try correct_saved(pending, path, followed, layout)).path,
   )
 }
 

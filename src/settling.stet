@@ -2,6 +2,8 @@
 // a holder for its own, and `slips apply` for any that have become free since.
 import io
 import ./changes { Layout }
+import ./corrections { correct, rewritten_paths }
+import ./dating { moved_about }
 import ./destinations { OnDisk }
 import ./dxf
 import ./encodings { Encoding }
@@ -243,16 +245,16 @@ pub fn corrected(
   drawing = path_of(pending.drawing)
   (paths, encoding) = (dxf.references(contents), dxf.encoding_of(contents))
   destinations =
-    view.destinations(pending, paths, rewritten: Set.of(pending.moved_about(paths).keys()))
+    view.destinations(pending, paths, rewritten: Set.of(moved_about(pending, paths).keys()))
   on_disk = OnDisk { layout: view.layout, destinations }
-  rewritten = pending.rewritten_paths(paths, on_disk)
+  rewritten = rewritten_paths(pending, paths, on_disk)
   var new_paths = Map<Text, Text>()
   for path in paths {
     invariant every fixed, _ in new_paths {
       is_corrected(fixed, new_paths, pending, on_disk, encoding)
     }
 
-    correction = pending.correct(path, on_disk, encoding) else continue
+    correction = correct(pending, path, on_disk, encoding) else continue
     new_path = correction.path else fail Refusal { message: "it can't hold a new path for {path}" }
     if new_path != path { new_paths[path] = new_path }
     if correction.rival is some(rival) {
@@ -279,7 +281,7 @@ spec fn is_corrected(
   on_disk: OnDisk,
   encoding: Encoding,
 ) -> Bool {
-  correction = pending.correct(path, on_disk, encoding) else return not new_paths.has(path)
+  correction = correct(pending, path, on_disk, encoding) else return not new_paths.has(path)
   correction.path == (new_paths.get(path) else path)
 }
 

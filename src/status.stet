@@ -1,6 +1,7 @@
 // The status report, which changes nothing.
 import io
 import ./changes { Layout }
+import ./corrections { correct_saved }
 import ./journal
 import ./ledger { Entry }
 import ./locked_names
@@ -52,7 +53,7 @@ fn report_entry(project: Project, entry: Entry, layout: Layout, edit report: Rep
   if working_copy.reminder(project, entry, pending) is some(line) { report.lines.push(line) }
   locked_names.warn_of_missed_saves(project, pending, layout, edit report)
   for path in Set.of(followed.saved.paths) {
-    correction = pending.correct_saved(path, followed, layout) else continue
+    correction = correct_saved(pending, path, followed, layout) else continue
     new_path = correction.path else "a path that can't be written"
     if new_path != path { report.lines.push("  {path} -> {new_path}") }
   }

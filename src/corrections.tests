@@ -1,5 +1,6 @@
 import ./destinations { Destinations }
-import ./names { Rename, name_of, path_of }
+import ./names { Move, Rename, name_of, path_of }
+import ./slips { Slip }
 
 // The drawing plans/h.dxf with a slip for each move, written as "a > b" or "a <> b". `seen` are the
 // references that the first slip recorded.
@@ -33,7 +34,7 @@ const no_destinations: Destinations = Map()
 fn only(files: Layout) -> OnDisk { OnDisk { layout: files, destinations: no_destinations } }
 
 fn corrected(path: Str, moves: [Str]) -> Text? {
-  (try after(moves, [copy path]).correct(path, only(layout([])))).path
+  (try correct(after(moves, [copy path]), path, only(layout([])))).path
 }
 
 test "a chain of moves ends at the last name" {
@@ -70,13 +71,13 @@ test "a broken reference is left for a file that's given its name" {
 test "a reference that the holder added is read by the names under which it meant a file" {
   pending = after(["a > b", "b > c"], [])
   correction =
-    pending.correct(each("../a", "../b", "../c"), only(layout(["c"]))) else panic("relative")
+    correct(pending, each("../a", "../b", "../c"), only(layout(["c"]))) else panic("relative")
   expect correction.path == "../c" and correction.rival is none
 }
 
 test "one that could mean two files takes the later, and names the other" {
   correction =
-    after(["a <> b"], []).correct("../a", only(layout(["a", "b"]))) else panic("relative")
+    correct(after(["a <> b"], []), "../a", only(layout(["a", "b"]))) else panic("relative")
   expect correction.path == "../a"
   expect correction.rival.map(rival => path_of(rival.down)) == "b"
 }
@@ -84,29 +85,29 @@ test "one that could mean two files takes the later, and names the other" {
 test "a path is doubted only if it's in a new place, and its name has passed to another file" {
   files = layout(["a", "b", "c"])
   swapped = after(["a <> b"], ["../a", "../c"])
-  expect swapped.rewritten_paths(["../a", "../c", "../a"], only(files)).keys() == ["../a"]
-  expect swapped.rewritten_paths(["../c", "../a"], only(files)).keys() == ["../a"]
-  expect swapped.rewritten_paths(["../b", "../a", "../c", "../c"], only(files)).is_empty()
+  expect rewritten_paths(swapped, ["../a", "../c", "../a"], only(files)).keys() == ["../a"]
+  expect rewritten_paths(swapped, ["../c", "../a"], only(files)).keys() == ["../a"]
+  expect rewritten_paths(swapped, ["../b", "../a", "../c", "../c"], only(files)).is_empty()
 
   chained = after(["b > c", "a > b"], ["../a", "../b"])
-  expect chained.rewritten_paths(["../b", "../c"], only(layout(["b", "c"]))).keys() == ["../b"]
+  expect rewritten_paths(chained, ["../b", "../c"], only(layout(["b", "c"]))).keys() == ["../b"]
 }
 
 test "a place outside the project counts only if a file was seen there" {
   pending = after(["plans/h.dxf > h.dxf"], [])
-  expect pending.correct("../a", only(layout(["a"])))?.path == "a"
+  expect correct(pending, "../a", only(layout(["a"])))?.path == "a"
 
   path = "../../library/door"
   var destinations = Destinations()
-  expect pending.correct(path, OnDisk { layout: layout([]), destinations })?.path == path
+  expect correct(pending, path, OnDisk { layout: layout([]), destinations })?.path == path
 
   destinations[(path, 0)] = :file(Route { ups: 1, down: name_of("library/door") })
-  expect pending.correct(path, OnDisk { layout: layout([]), destinations })?.path
+  expect correct(pending, path, OnDisk { layout: layout([]), destinations })?.path
     == "../library/door"
 
   destinations[(path, 1)] = :file(Route { ups: 2, down: name_of("library/door") })
   correction =
-    pending.correct(path, OnDisk { layout: layout([]), destinations }) else panic("relative")
+    correct(pending, path, OnDisk { layout: layout([]), destinations }) else panic("relative")
   expect correction.path == path
   expect correction.rival.map(rival => rival.text()) == "../library/door"
 }
