@@ -64,11 +64,11 @@ pub fn copy_by_path(project: Project, from_path: Str, to_path: Str, edit report:
   view = DiskView { project, layout: found.layout }
   followed = view.follow_saved(original, References { paths, encoding: dxf.encoding_of(contents) })
   objections.check_copied_references(
+    view,
     read_links(project, found),
     original,
     duplicate,
     followed,
-    found.layout,
   )
 
   var told = Report { lines: ["copied {path_of(from)} to {path_of(to)}"] }

@@ -3,7 +3,9 @@ import io
 import system
 import server/scenarios { main_host, read_file, run_command, write_file }
 import ./names { Rename, name_of }
-import ./scenes { drawing, finish, path_with_title, prints, refuses, start_editing, with_project }
+import ./scenes {
+  drawing, finish, path_with_title, prints, refuses, start_editing, start_flock, with_project,
+}
 
 // Whether a move breaks a reference to `place`, if plans/link holds `path`.
 fn breaks(path: Text, place: Str, from: Str, to: Str) -> Bool {
@@ -133,5 +135,23 @@ test "a reference that a holder adds through a link stays, if it works" with sce
     expect run_command("mv sheets plans/sheets").exit_code == 0
     expect finish(ann) == prints(["applied slip 1 to plans/sheets/A1.dxf"])
     expect read_file("plans/sheets/A1.dxf") == drawing("A1", ["../../lib/door.dxf"])
+  })
+}
+
+// A free drawing's is broken unseen, which README.md gives as a limit.
+test "a move sees a hidden link only for a drawing that somebody has" with scenarios {
+  user = each("nobody", "holder", "flock")
+  with_project(() => {
+    main_host()
+      .run_function(() => file_details.make_symlink("plans", ".near") catch e { panic("{e}") })
+    write_file("cover.dxf", drawing("cover", [".near/west.dxf"]))
+    if user == "holder" { _ = start_editing("cover.dxf", "stay") }
+    if user == "flock" { _ = start_flock("cover.dxf") }
+    expect run_command("mv plans/west.dxf plans/north.dxf")
+      == if user == "nobody" {
+        prints(["moved plans/west.dxf to plans/north.dxf"])
+      } else {
+        refuses("cover.dxf reaches .near/west.dxf through a symbolic link, which this would break")
+      }
   })
 }

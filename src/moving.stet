@@ -6,6 +6,7 @@ import ./destinations { Followed }
 import ./dxf
 import ./journal
 import ./ledger { Ledger }
+import ./link_checks { MoveCheck }
 import ./locks
 import ./places
 import ./readings { Reading, Overtaken, check_readings, take_reading, check_parked }
@@ -277,8 +278,8 @@ pub fn with_slips(
   var followed = Map<Name, Followed>()
   var locked = Set<Name>()
   var broken_links = List<Objection>()
-  (links, entries) = (read_links(project, found), before.entries_by_drawing())
-  number: Size = before.last_slip + 1
+  entries = before.entries_by_drawing()
+  link_check = MoveCheck(project, before.last_slip + 1, change, read_links(project, found))
   view = DiskView { project, layout: change.before }
   for index, drawing in found.drawings {
     invariant every done in found.drawings[..index] {
@@ -294,13 +295,8 @@ pub fn with_slips(
     pending = entry?.pending else Pending { drawing, edited_at: drawing }
     references = reading.saved.map(saved => view.follow_saved(pending, saved))
     if references is some(known) {
-      broken_links.append(
-        if entry is none and not reading.is_locked {
-          objections.for_links(links, number, pending, known, change)
-        } else {
-          objections.for_any_links(project, links, number, pending, known, change)
-        }
-      )
+      source = link_checks.source_for_move(entry, reading)
+      broken_links.append(objections.for_links(link_check, source, pending, known))
     }
 
     if entry is none {

@@ -5,14 +5,14 @@ import ./corrections { correct_saved }
 import ./destinations { Followed }
 import ./kept_names { names_kept_for }
 import ./ledger { Ledger }
-import ./links { Links, Trail }
+import ./link_checks { MoveCheck, Source, broken_by_copy }
+import ./links { Links }
 import ./locked_names
 import ./locks
 import ./names { Move, Name, folder_of, is_within, path_of }
 import ./project { Project, Refusal }
-import ./disk_view { NodeCache, DiskView }
+import ./disk_view { DiskView }
 import ./slips { Pending }
-import ./spelling
 
 // `causes` are the things whose renaming may be to blame, by their old names, likeliest first.
 pub data Objection { message: Text, causes: List<Name> }
@@ -91,75 +91,18 @@ pub fn for_other_programs(
 
 // A reference that goes through a link has to end at the same file, once it's been corrected.
 pub fn for_links(
-  links: Links,
-  number: Size,
+  check: MoveCheck,
+  source: Source,
   pending: Pending,
   followed: Followed,
-  change: Change,
 ) -> List<Objection> {
-  if links.paths.is_empty() { return [] }
-  linked = followed.saved.paths.filter_map(path => {
-    trail = try trail_of(links, pending, path, followed, change.before)
-    if trail.hops > 0 { (path, trail) } else { none }
-  })
-
-  if linked.is_empty() { return [] }
-  (moved_links, after) = (
-    links.after(change.move),
-    pending.with_slip(number, change, followed.saved, has_plain_lock: false),
-  )
-  var found = List<Objection>()
-  for (path, trail) in linked {
-    end = links.carry(trail.end, change.move)
-    if trail_of(moved_links, after, path, followed, change.after)?.end == end { continue }
-    found.push(broken_link(links, pending.drawing, path, trail))
-  }
-
-  found
-}
-
-// Like `for_links`, but asks the disk, so it also sees links that are hidden or outside the
-// project. That's slower, so it's for the drawings that somebody has.
-pub fn for_any_links(
-  project: Project,
-  links: Links,
-  number: Size,
-  pending: Pending,
-  followed: Followed,
-  change: Change,
-) -> List<Objection> {
-  now = DiskView { project, layout: change.before }
-  var cache = NodeCache()
-  linked = Set.of(followed.saved.paths).keys().filter_map(path => {
-    correction = try correct_saved(pending, path, followed, change.before)
-    target = correction.target
-    is_ordinary =
-      target.ups == 0 and change.before.files.has(target.down) and not links.paths.has(target.down)
-    if is_ordinary and spelling.detours(path).is_empty() { return none }
-    trail = try now.follow(folder_of(pending.drawing), try correction.path, [], edit cache)
-    if trail.hops > 0 { (path, trail) } else { none }
-  })
-
-  if linked.is_empty() { return [] }
-  moved = DiskView { project, layout: change.after, unmade: change.move }
-  after = pending.with_slip(number, change, followed.saved, has_plain_lock: false)
-  var found = List<Objection>()
-  for (path, trail) in linked {
-    if correct_saved(after, path, followed, change.after)?.path is some(new_path)
-        and moved.follow(folder_of(after.drawing), new_path, [], edit cache)?.end
-          == links.carry(trail.end, change.move) {
-      continue
+  check.broken(source, pending, followed).map((path, trail) => {
+    passed = trail.passed.filter_map(absolute => check.links.in_project(absolute))
+    Objection {
+      message: breaks_link(pending.drawing, path),
+      causes: passed.reversed() + [pending.drawing],
     }
-
-    found.push(broken_link(links, pending.drawing, path, trail))
-  }
-
-  found
-}
-
-fn broken_link(links: Links, drawing: Name, path: Str, trail: Trail) -> Objection {
-  passed = trail.passed.filter_map(absolute => links.in_project(absolute))
-  Objection { message: breaks_link(drawing, path), causes: passed.reversed() + [drawing] }
+  })
 }
 
 // A copy is a new drawing, so it can't have a name that's kept, or that a program may save under.
@@ -179,37 +122,23 @@ pub fn check_new_name(project: Project, ledger: Ledger, layout: Layout, name: Na
 
 // Each of a copy's references needs a path that ends at the same file as the original's.
 pub fn check_copied_references(
+  view: DiskView,
   links: Links,
   original: Pending,
   duplicate: Pending,
   followed: Followed,
-  layout: Layout,
 ) {
+  broken = broken_by_copy(view, links, original, duplicate, followed)
   for path in Set.of(followed.saved.paths) {
-    correction = correct_saved(duplicate, path, followed, layout) else continue
+    correction = correct_saved(duplicate, path, followed, view.layout) else continue
     if correction.path is none {
       fail Refusal { message: cannot_hold(original.drawing, path) }
     }
 
-    if links.paths.is_empty() { continue }
-    trail = trail_of(links, original, path, followed, layout) else continue
-    if trail.hops > 0 and trail_of(links, duplicate, path, followed, layout)?.end != trail.end {
+    if broken.has(path) {
       fail Refusal { message: breaks_link(original.drawing, path) }
     }
   }
-}
-
-fn trail_of(
-  links: Links,
-  pending: Pending,
-  path: Str,
-  followed: Followed,
-  layout: Layout,
-) -> Trail? {
-  links.follow(
-    folder_of(pending.drawing),
-    try (try correct_saved(pending, path, followed, layout)).path,
-  )
 }
 
 fn cannot_hold(drawing: Name, path: Str) -> Text {
