@@ -9,8 +9,8 @@ import ./dxf
 import ./encodings { Encoding }
 import ./journal
 import ./ledger { Ledger }
-import ./moving
-import ./names { Name, Rename, folder_of, path_of }
+import ./name_checks { check_from_to }
+import ./names { Name, folder_of, path_of }
 import ./objections
 import ./own_files
 import ./places { reach }
@@ -48,7 +48,7 @@ pub fn copy_by_path(project: Project, from_path: Str, to_path: Str, edit report:
   (from, to) = (project.locate(from_path), project.locate(to_path))
   settling.settle_all(project, edit ledger, edit report)
   found = survey(project, ledger)
-  moving.check_names(project, found, ledger, Rename { from, to })
+  check_from_to(project, found, ledger, from, to)
   check_is_drawing(found, from)
   objections.check_new_name(project, ledger, found.layout, to)
   project.check_writable(folder_of(to))

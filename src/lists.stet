@@ -3,7 +3,7 @@ import io
 import system
 import ./ledger { Ledger }
 import ./links { Links }
-import ./moving { check_movable, check_not_reserved }
+import ./name_checks { check_can_become, check_not_reserved, file_or_folder_at }
 import ./names { Move, Name, folder_of, last_of, name_of, path_of }
 import ./objections { Objection }
 import ./project { Project, Refusal }
@@ -89,7 +89,7 @@ fn Verdict.add_line(edit self, project: Project, found: Survey, number: Size, li
   }
 
   check_not_reserved(from)
-  check_movable(project, found, from, from) catch io.Error { reason: :invalid, .. } {
+  _ = file_or_folder_at(project, found, from) catch io.Error { reason: :invalid, .. } {
     fail Refusal { message: "there's no {paths[0]}" }
   }
 
@@ -127,7 +127,7 @@ fn Verdict.check_each_line(edit self, project: Project, found: Survey) {
       owner = owners.get_or_insert(to, from)
       if owner != from { fail Refusal { message: clash(owner, from, to) } }
       check_not_reserved(to)
-      check_movable(project, found, from, to)
+      check_can_become(project, found, from, to)
     } catch Refusal { message } {
       @fault(@lines[from].number, message)
     }

@@ -3,16 +3,15 @@
 import io
 import ./changes { Change }
 import ./destinations { Followed }
-import ./dxf
 import ./journal
 import ./ledger { Ledger }
 import ./link_checks { MoveCheck }
 import ./locks
+import ./name_checks { check_from_to, check_swap }
 import ./places
 import ./readings { Reading, Overtaken, check_readings, take_reading, check_parked }
-import ./names { Move, Name, Rename, carried, folder_of, is_within, last_of, path_of }
+import ./names { Move, Name, Rename, carried, folder_of, last_of, path_of }
 import ./objections { Objection, Objections }
-import ./own_files
 import ./parking { Parking }
 import ./placeholders
 import ./project { Project, Refusal }
@@ -20,7 +19,7 @@ import ./report { Report, failure_of }
 import ./settling { settle }
 import ./disk_view { DiskView }
 import ./slips { Pending }
-import ./survey { Survey, is_hidden, read_links, survey }
+import ./survey { Survey, read_links, survey }
 import ./tidying { tidy }
 import ./working_copy
 
@@ -105,7 +104,12 @@ fn try_move(
 
   found = survey(project, before)
   if move is :single(rename) {
-    check_names(project, found, before, rename)
+    if rename.is_swap {
+      check_swap(project, found, rename.from, rename.to)
+    } else {
+      check_from_to(project, found, before, rename.from, rename.to)
+    }
+
     for name in [rename.to, rename.from] { project.check_writable(folder_of(name)) }
   }
 
@@ -188,58 +192,6 @@ fn follow_up(project: Project, change: Change, edit report: Report) {
 
   tidy(project, ledger, edit report)
   journal.finish_list(project, edit ledger)
-}
-
-pub fn check_names(project: Project, found: Survey, ledger: Ledger, move: Rename) {
-  (from, to) = (path_of(move.from), path_of(move.to))
-  check_not_reserved(move.from)
-  check_not_reserved(move.to)
-  if is_within(move.from, move.to) or is_within(move.to, move.from) {
-    fail Refusal { message: "{from} and {to} are the same, or one is inside the other" }
-  }
-
-  check_movable(project, found, move.from, move.to)
-  if move.is_swap { return check_movable(project, found, move.to, move.from) }
-  if project.folder.exists(to) and not found.placeholders.has(move.to) {
-    fail Refusal { message: "{to} already exists" }
-  }
-
-  if ledger.entries.first_where(entry => is_within(entry.pending.drawing, move.to)) is some(entry) {
-    fail Refusal { message: "{path_of(entry.pending.drawing)} is missing, and still has slips" }
-  }
-
-  if move.to.size > 1 and not found.folders.has(folder_of(move.to)) {
-    fail Refusal { message: "there's no folder {path_of(folder_of(move.to))}" }
-  }
-}
-
-pub fn check_not_reserved(name: Name) {
-  if name.any(part => is_hidden(part)) {
-    fail Refusal { message: "hidden files and folders aren't part of the project" }
-  }
-
-  if own_files.is_slip(last_of(name)) {
-    fail Refusal {
-      message: "names such as a.dxf.slip-0001 are for slips, which follow their drawings",
-    }
-  }
-}
-
-pub fn check_movable(project: Project, found: Survey, name: Name, new_name: Name) {
-  path = path_of(name)
-  if found.placeholders.has(name) {
-    fail Refusal { message: "{path} is only an old name that's being kept" }
-  }
-
-  stat = project.folder.stat(path) else fail Refusal { message: "there's no {path}" }
-  if stat.kind is not :file | :folder {
-    fail Refusal { message: "{path} isn't a file or a folder" }
-  }
-
-  // A drawing under another kind of name would miss the corrections of later moves.
-  if stat.kind is :file and dxf.is_drawing(last_of(name)) != dxf.is_drawing(last_of(new_name)) {
-    fail Refusal { message: "a rename can't add or drop the ending .dxf, which marks a drawing" }
-  }
 }
 
 fn check_other_programs(
