@@ -203,6 +203,12 @@ fn check_other_programs(
   objections.fail_if_any(objections.for_other_programs(project, after, change, parked))
 }
 
+// Fails with all the objections to a move, without making it.
+pub fn check(project: Project, before: Ledger, found: Survey, change: Change) {
+  var readings = Map<Name, Reading>()
+  _ = with_slips(project, before, found, change, edit readings, is_last: false)
+}
+
 // Returns the ledger as it will be after the move, or fails with all the objections to that.
 pub fn with_slips(
   project: Project,

@@ -1,12 +1,12 @@
 // Renames a whole set from a list, as one move, or shows what that would do.
 import io
-import ./changes { Change }
+import ./changes { Change, Layout }
 import ./journal
 import ./lists { Verdict }
 import ./moving
 import ./names { Move }
 import ./objections { Objections }
-import ./previewing { Settled }
+import ./previewing
 import ./project { Project }
 import ./report { Report }
 import ./settling
@@ -22,10 +22,14 @@ pub fn rename(project: Project, list: [u8], edit report: Report) -> Bool {
 
   var ledger = settling.recover(project, edit report)
   settling.settle_all(project, edit ledger, edit report)
-  now = Settled { ledger, found: survey(project, ledger), versions: Map() }
-  decide(project, now, list, edit report, (move, edit told) => {
-    moving.move(project, now.ledger, move, edit told)
-  })
+  found = survey(project, ledger)
+  decide(
+    lists.judge(project, found, ledger, list),
+    found.layout,
+    edit report,
+    try_out: change => moving.check(project, ledger, found, change),
+    go_ahead: (move, edit told) => moving.move(project, ledger, move, edit told),
+  )
 }
 
 // Returns false if the list would be refused.
@@ -33,24 +37,30 @@ pub fn preview(project: Project, list: [u8], edit report: Report) -> Bool {
   claim never uses files except [files.read, io.File.lock]
 
   now = previewing.as_if_settled(project, journal.current(project, edit report) else return true)
-  decide(project, now, list, edit report, (move, edit told) => {
-    now.report_on(project, moving.change_for(move, now.found), edit told)
-  })
+  decide(
+    lists.judge(project, now.found, now.ledger, list),
+    now.found.layout,
+    edit report,
+    try_out: change => _ = now.after(project, change),
+    go_ahead: (move, edit told) => {
+      now.report_on(project, moving.change_for(move, now.found), edit told)
+    },
+  )
 }
 
+// `try_out` changes nothing, and only fails with any objections to a move.
 fn decide<E>(
-  project: Project,
-  now: Settled,
-  list: [u8],
+  take verdict: Verdict,
+  layout: Layout,
   edit report: Report,
+  try_out: fn(Change) fails E | Objections,
   go_ahead: fn(Move, edit Report) fails E | Objections,
 ) -> Bool {
-  var verdict = lists.judge(project, now.found, now.ledger, list)
   move = verdict.move()
   {
     if verdict.is_refused() {
       // Its other lines may be at fault too.
-      if Change.of(move, now.found.layout) is some(change) { _ = now.after(project, change) }
+      if Change.of(move, layout) is some(change) { try_out(change) }
     } else if move.lines().is_empty() {
       report.lines.push("nothing to rename")
     } else {

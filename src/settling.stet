@@ -49,15 +49,18 @@ pub fn recover(project: Project, edit report: Report) -> Ledger {
 }
 
 pub fn settle_all(project: Project, edit ledger: Ledger, edit report: Report) {
-  settle(project, edit ledger, copy ledger.entries, survey(project, ledger).layout, edit report)
+  settle_all_in(project, edit ledger, survey(project, ledger).layout, edit report)
+}
+
+fn settle_all_in(project: Project, edit ledger: Ledger, layout: Layout, edit report: Report) {
+  settle(project, edit ledger, copy ledger.entries, layout, edit report)
   tidy(project, ledger, edit report)
 }
 
 pub fn apply(project: Project, edit report: Report) {
   var ledger = recover(project, edit report)
   found = survey(project, ledger)
-  settle(project, edit ledger, copy ledger.entries, found.layout, edit report)
-  tidy(project, ledger, edit report)
+  settle_all_in(project, edit ledger, found.layout, edit report)
 
   // An interrupted command may have removed a slip or a placeholder, and not synced its folder.
   project.folder.sync_all(found.folders.map(name => path_of(name)) + [""])
