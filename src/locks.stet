@@ -75,7 +75,7 @@ pub fn holder_of(project: Project, entry: Entry) -> Text? {
 fn locking_program(project: Project, name: [Text]) -> Text? {
   {
     file = try project.folder.stat(path_of(name))
-    pid = try locking_pid(io.read_text("/proc/locks"), file.device, file.inode)
+    pid = try locking_pid(read_listing(), file.device, file.inode)
     "{io.read_text("/proc/{pid}/comm").trim()} (pid {pid})"
   } catch _ {
     none
@@ -83,25 +83,43 @@ fn locking_program(project: Project, name: [Text]) -> Text? {
 }
 
 // Returns the inodes of the files that programs are waiting to lock, as far as the kernel shows.
+//
+// This leaves out the disk, since some file systems give /proc/locks another number than `stat`. A
+// waiter that's missed could lose work, but one that's really on another disk only brings caution.
 pub fn awaited_inodes() -> Set<Int> {
-  listing = io.read_text("/proc/locks") catch io.Error { reason: :missing | :denied, .. } { "" }
-  Set.of(listing.lines().filter_map(line => {
-    [_, "->", "FLOCK", _, _, _, file, _, _] = line.words().list() else return none
-    (try file.cut_last(':').1).to_int()
+  Set.of(parse_listing(read_listing()).filter_map(lock => {
+    if lock.is_waiting and lock.kind == "FLOCK" { lock.inode } else { none }
   }))
 }
 
-// A line of /proc/locks looks like "1: FLOCK  ADVISORY  WRITE 4321 fe:00:1234 0 EOF", with the
-// disk's two numbers in hexadecimal. A process that's waiting has "->" after the first word.
+// This compares the disk too. The pid is only shown to people, so none is better than a wrong one.
 fn locking_pid(listing: Str, device: Int, inode: Int) -> Int? {
   major = (device >> 8) & 0xfff
   minor = (device & 0xff) | ((device >> 12) & 0xfff00)
-  file = "{major.hex(2)}:{minor.hex(2)}:{inode}"
-  for line in listing.lines() {
-    if line.words().list() is [_, _, _, _, pid, locked, _, _] and locked == file {
-      return pid.to_int()
+  disk = "{major.hex(2)}:{minor.hex(2)}"
+  for lock in parse_listing(listing) {
+    if not lock.is_waiting and lock.disk == disk and lock.inode == inode {
+      return lock.pid.to_int()
     }
   }
 
   none
+}
+
+fn read_listing() -> Text {
+  io.read_text("/proc/locks") catch io.Error { reason: :missing | :denied, .. } { "" }
+}
+
+data ListedLock { is_waiting: Bool, kind: Str, pid: Str, disk: Str, inode: Int }
+
+// A line of /proc/locks looks like "1: FLOCK  ADVISORY  WRITE 4321 fe:00:1234 0 EOF", with the
+// disk's two numbers in hexadecimal. A process that's waiting has "->" after the first word.
+fn parse_listing(listing: Str) -> List<ListedLock> {
+  listing.lines().filter_map(line => {
+    words = line.words().list()
+    is_waiting = (try words.get(1)) == "->"
+    [kind, _, _, pid, file, _, _] = words[if is_waiting { 2 } else { 1 }..] else return none
+    (disk, inode) = file.cut_last(':')
+    ListedLock { is_waiting, kind, pid, disk, inode: try (try inode).to_int() }
+  })
 }
