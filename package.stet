@@ -3,7 +3,8 @@ stet 55 sha384:26ddffcae810c9e652173bd82c143449b901fbec22662ef3d37be99e9c436ea6b
 // All that this program may access.
 limits src/main.stet
   may edit $--project, .
-  // `init` looks for a project in the folders above, and /proc shows who has or awaits a lock.
+  // `init` looks for a project in the folders above, /proc shows who has or awaits a lock, and a
+  // reference is followed wherever it leads, even outside the project.
   may read anything
   // The user chooses the editor, and its arguments.
   may run anything

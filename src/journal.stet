@@ -29,10 +29,12 @@ Saved is Json { is_saved = true }
 type Step = moving(Moving) | installing(List<Install>) | parking(Move) | placing(Placing)
 
 // A drawing's slips count as applied once its staged file is gone. One that they don't change has
-// no staged file to begin with. Its working copies are no longer needed then.
+// no staged file to begin with.
 pub data Install {
   drawing: Name,
   staged: Name,
+  // The working copy to remove then, if there is one. It's a list because an earlier version listed
+  // every file that could be the working copy, and may have been interrupted in this step.
   working_copies: List<Name> = [],
   // The names that stay kept afterward, if a program is waiting for the drawing's lock.
   waiter_names: List<OldName>? = none,

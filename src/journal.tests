@@ -1,4 +1,4 @@
-// Lists that are interrupted.
+// Lists that are interrupted, and what the journal shares with earlier versions.
 import sim
 import server/scenarios {
   CommandResult, check_concurrent, main_host, power_loss, read_file, remove_file, run_command,
@@ -223,4 +223,21 @@ test "a waiting program's names are saved under the keys that the earlier versio
     == `{"drawing":["a"],"staged":["b"],"working_copies":[],"kept_names":` + names_text + "}"
   expect json.encode(locked_names.entry_for_waiter(["a"], kept).pending)
     == `{"drawing":["a"],"edited_at":["a"],"slips":[],"earlier_names":` + names_text + "}"
+}
+
+test "an earlier version's interrupted step removes all the working copies that it lists"
+    with scenarios {
+  with_project(() => {
+    copies = [".held-1.sheet.dxf", "plans/.held-1.sheet.dxf"]
+    for path in copies { write_file(path, drawing("work")) }
+    write_file(
+      ".slips/ledger.json",
+      [
+        `{"ledger":{},"under_way":{"installing":[{"drawing":["sheet.dxf"],"staged":[".slips-staged-0"],`,
+        `"working_copies":[[".held-1.sheet.dxf"],["plans",".held-1.sheet.dxf"]]}]}}`,
+      ].join(""),
+    )
+    expect run_command("apply") == CommandResult {}
+    expect copies.all(path => read_file(path) is none)
+  })
 }
