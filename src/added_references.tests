@@ -1,12 +1,12 @@
 // A holder adds a reference while names are changing. Wherever its file lies, Linux is asked what
 // the path reached when it was typed, and what the drawing reaches in the end.
-import file_details
-import io
-import system
 import server/scenarios {
-  CommandResult, HostProcess, main_host, read_file, run_command, start_command, wait, write_file,
+  CommandResult, HostProcess, read_file, run_command, start_command, wait, write_file,
 }
-import ./scenes { can_create, drawing, finish, save_in_place, start_flock, with_machine }
+import ./scenes {
+  can_create, drawing, finish, reached_from, save_in_place, start_flock, symbolic_link, title_from,
+  with_machine,
+}
 
 const top = "jobs/tower"
 
@@ -51,14 +51,7 @@ fn set_up() {
     ("tower", "jobs/shortcut"),
   ]
 
-  for (target, at) in links {
-    main_host().run_function(() => {
-      file_details.make_symlink(system.any_path(target), system.any_path(at)) catch e {
-        panic("{e}")
-      }
-    })
-  }
-
+  for (target, at) in links { symbolic_link(target, at) }
   expect slips("init") == CommandResult {}
 }
 
@@ -67,24 +60,8 @@ fn add_decoys(place: Place) {
   if place is :above_a_link { return }
   for folder in ["{top}/issue/", "{top}/", "jobs/", ""] {
     path = folder + place.way
-    if title_from(".", path) is none { write_file(path, drawing("decoy in {folder}")) }
+    if title_from(".", path) == "nothing" { write_file(path, drawing("decoy in {folder}")) }
   }
-}
-
-fn title_from(folder: Str, path: Str) -> Text? {
-  main_host().run_function(() => {
-    text = io.read_text(system.any_path("{folder}/{path}")) catch e {
-      expect e.reason is :missing | :not_folder
-      return none
-    }
-
-    copy text.lines()[1]
-  })
-}
-
-// Returns the title that a drawing's first reference reaches.
-fn reached_by(folder: Str, file: Str) -> Text? {
-  title_from(folder, (read_file("{folder}/{file}") else panic("there's no {file}")).lines()[5])
 }
 
 fn take_drawing(is_held: Bool) -> HostProcess {
@@ -117,22 +94,22 @@ test "an added reference reaches the file that it did when it was typed, or its 
     save_in_place("{edited_in}/{if is_held { ".held-1." } else { "" }}A1.dxf", drawing("A1", [
       path,
     ]))
-    (meant, is_doubtful) =
-      (last else first, first is not none and last is not none and first != last)
-    expect meant is not none
+    meant = if last == "nothing" { first } else { last }
+    is_doubtful = first != "nothing" and first != meant
+    expect meant is not "nothing" | "a folder" and first != "a folder"
 
     // A copy can't be made if its path would have to go up from a link.
     if not is_held and place is not :above_a_link {
       expect slips("cp {change.folder}/A1.dxf copy.dxf").exit_code
         == if is_doubtful { 3 } else { 0 }
-      expect reached_by(top, "copy.dxf") == meant
+      expect reached_from("{top}/copy.dxf") == [meant]
     }
 
     awaited = slips("status").stdout.lines().filter(line => line.contains(" -> ")).join("")
     holder.signal(:kill)
     wait(1s)
     result = slips("apply")
-    expect reached_by(folder, "A1.dxf") == meant
+    expect reached_from("{folder}/A1.dxf") == [meant]
     expect result.stderr.contains("but check that it didn't mean") == is_doubtful
     expect result.exit_code == if is_doubtful { 3 } else { 0 }
     expect awaited == result.stdout.lines()[1..].join("")
@@ -146,7 +123,7 @@ test "a path that's written again is doubted if it has come to reach another fil
     add_decoys(place)
     path = path_from("{top}/issue/sheets", place)
     write_file("{top}/issue/sheets/A1.dxf", drawing("A1", [path]))
-    meant = reached_by("{top}/issue/sheets", "A1.dxf")
+    meant = title_from("{top}/issue/sheets", path)
     holder = start_flock("{top}/issue/sheets/A1.dxf")
     expect slips("mv issue/sheets sheets").exit_code == 0
     is_doubtful = title_from("{top}/sheets", path) != meant
@@ -154,7 +131,7 @@ test "a path that's written again is doubted if it has come to reach another fil
     holder.signal(:kill)
     wait(1s)
     expect slips("apply").stderr.contains("{path} was written again") == is_doubtful
-    expect reached_by("{top}/sheets", "A1.dxf") == meant
+    expect reached_from("{top}/sheets/A1.dxf") == [meant, meant]
   })
 }
 
@@ -164,9 +141,7 @@ test "the old name of a folder is kept for a reference that goes through it, to 
   with_machine(() => {
     set_up()
     for file in ["door.dxf", ".door.dxf"] { write_file("{top}/refs/{file}", drawing("door")) }
-    main_host().run_function(() => {
-      file_details.make_symlink("../rev2", "jobs/tower/refs/lib") catch e { panic("{e}") }
-    })
+    symbolic_link("../rev2", "jobs/tower/refs/lib")
 
     write_file("{top}/A2.dxf", drawing("A2", ["refs/{way}"]))
     _ = start_flock("{top}/A2.dxf")
@@ -195,8 +170,8 @@ test "once an added reference is saved, a move is refused or it still reaches it
     holder.signal(:kill)
     wait(1s)
     expect slips("apply").exit_code == 0
-    expect reached_by(if moved.exit_code == 0 { "{top}/{change.folder}" } else { start }, "A1.dxf")
-      == meant
+    folder = if moved.exit_code == 0 { "{top}/{change.folder}" } else { start }
+    expect reached_from("{folder}/A1.dxf") == [meant]
   })
 }
 
@@ -204,9 +179,7 @@ test "a path that no file could have doesn't stop a holder's exit" with scenario
   path = "../../{each("x".repeat(300), "a\u{0}b", "loop", "door.dxf", "../../../..")}/.door.dxf"
   with_machine(() => {
     set_up()
-    main_host().run_function(() => {
-      file_details.make_symlink("loop", "jobs/tower/loop") catch e { panic("{e}") }
-    })
+    symbolic_link("loop", "jobs/tower/loop")
 
     holder = take_drawing(is_held: true)
     expect slips("mv issue/sheets issue/old/sheets").exit_code == 0

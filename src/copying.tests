@@ -6,7 +6,8 @@ import server/scenarios {
 }
 import ./scenes {
   all_paths, can_create, drawing, expect_settled, finish, header, path_with_title, prints, refuses,
-  run_list, save_in_place, start_editing, start_flock, start_waiting, title_at, with_project,
+  run_list, save_in_place, set_mode, start_editing, start_flock, start_waiting, title_at,
+  with_project,
 }
 
 test "a copy's references reach the original's files, and others go on referring to the original"
@@ -73,10 +74,6 @@ test "a copy has the bytes and the lines that a move to its name would give" wit
   })
 
   expect outcomes[0] == outcomes[1]
-}
-
-fn set_mode(path: Path, mode: Int) {
-  main_host().run_function(() => file_details.chmod(path, mode) catch e { panic("{e}") })
 }
 
 fn mode_of(path: Path) -> Int? {

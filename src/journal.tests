@@ -5,8 +5,8 @@ import server/scenarios {
   write_file,
 }
 import ./scenes {
-  all_paths, drawing, expect_settled, finish, path_with_title, run_list, start_editing, start_flock,
-  title_at, with_project,
+  all_paths, by_hand, drawing, expect_settled, finish, path_with_title, run_list, start_editing,
+  start_flock, title_at, with_project,
 }
 
 // `homes` are where the grid and the two plans end up.
@@ -193,17 +193,13 @@ test "a killed list waits for a folder that has been moved by other means" with 
   with_project(() => {
     _ = kill_at(operation, :cycle)
     if not all_paths().any(path => path.starts_with("plans/.slips-parked")) { return }
-    rename_by_hand("plans", "aside")
+    by_hand(() => io.rename("plans", "aside"))
     expect run_command("apply").stderr.contains("the folder plans has gone")
-    rename_by_hand("aside", "plans")
+    by_hand(() => io.rename("aside", "plans"))
     said = run_command("apply").stdout
     expect said.starts_with(if is_whole(:cycle) { finished } else { taken_back })
     expect_settled()
   })
-}
-
-fn rename_by_hand(from: Path, to: Path) {
-  main_host().run_function(() => io.rename(from, to) catch e { panic("{e}") })
 }
 
 test "a list and another command at the same time act as if one came after the other"

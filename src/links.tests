@@ -1,10 +1,8 @@
-import file_details
-import io
-import system
-import server/scenarios { main_host, read_file, run_command, write_file }
+import server/scenarios { read_file, run_command, write_file }
 import ./names { Rename, name_of }
 import ./scenes {
-  drawing, finish, path_with_title, prints, refuses, start_editing, start_flock, with_project,
+  drawing, finish, prints, reached_by, reached_from, refuses, start_editing, start_flock,
+  symbolic_link, with_project,
 }
 
 // Whether a move breaks a reference to `place`, if plans/link holds `path`.
@@ -38,20 +36,6 @@ test "a link may move wherever its path still works" {
 
 test "a loop of links is broken already" { expect not breaks("link", "plans/link", "plans", "x") }
 
-// Returns the title that the cover's reference reaches, as Linux follows it.
-fn reached_on_disk() -> Text { reached_from(path_with_title("cover")) }
-
-fn reached_from(cover: Str) -> Text {
-  path = (read_file(cover) else panic("it was just found")).lines()[5]
-  main_host().run_function(() => {
-    text = io.read_text(system.any_path("./{cover.trim_suffix("cover.dxf")}{path}")) catch e {
-      panic("{path} reaches nothing: {e}")
-    }
-
-    copy text.lines()[1]
-  })
-}
-
 const plain_paths: List<Text> = [
   "plans/east.dxf", "spare/../plans/east.dxf", "plans/old/../east.dxf",
 ]
@@ -77,16 +61,9 @@ fn add_cover_and_links(path: Str) {
   for file in ["plans/old/note.txt", "spare/note.txt"] { write_file(file, "") }
   write_file("east.dxf", drawing("other"))
   write_file("cover.dxf", drawing("cover", [path]))
-  main_host()
-    .run_function(
-      () => {
-        file_details.make_symlink("plans", "near")
-        file_details.make_symlink("plans/old", "deep")
-        file_details.make_symlink("spare/../plans", "round")
-      } catch e {
-        panic("{e}")
-      }
-    )
+  symbolic_link("plans", "near")
+  symbolic_link("plans/old", "deep")
+  symbolic_link("spare/../plans", "round")
 }
 
 test "a move is refused, or Linux follows each reference to the same drawing as before"
@@ -95,14 +72,14 @@ test "a move is refused, or Linux follows each reference to the same drawing as 
   (path, move) = (each(plain_paths + linked_paths), each(moves))
   with_project(() => {
     add_cover_and_links(path)
-    expect reached_on_disk() == "east"
+    expect reached_by("cover") == ["east"]
     result = run_command(move)
     if result.exit_code != 0 {
       expect linked_paths.has(path) and move != moves[0]
       expect result.stderr.ends_with("through a symbolic link, which this would break\n")
     }
 
-    expect reached_on_disk() == "east"
+    expect reached_by("cover") == ["east"]
   })
 }
 
@@ -120,7 +97,7 @@ test "a copy is refused, or Linux follows its reference to the same drawing as t
         == refuses("cover.dxf reaches {path} through a symbolic link, which this would break")
       expect read_file(real_name) is none
     } else {
-      expect result.exit_code == 0 and reached_from(real_name) == "east"
+      expect result.exit_code == 0 and reached_from(real_name) == ["east"]
     }
   })
 }
@@ -129,8 +106,7 @@ test "a reference that a holder adds through a link stays, if it works" with sce
   with_project(() => {
     write_file("rev2/door.dxf", drawing("door"))
     write_file("sheets/A1.dxf", drawing("A1"))
-    main_host()
-      .run_function(() => file_details.make_symlink("rev2", "lib") catch e { panic("{e}") })
+    symbolic_link("rev2", "lib")
     ann = start_editing("sheets/A1.dxf", "wait add=../../lib/door.dxf save")
     expect run_command("mv sheets plans/sheets").exit_code == 0
     expect finish(ann) == prints(["applied slip 1 to plans/sheets/A1.dxf"])
@@ -142,8 +118,7 @@ test "a reference that a holder adds through a link stays, if it works" with sce
 test "a move sees a hidden link only for a drawing that somebody has" with scenarios {
   user = each("nobody", "holder", "flock")
   with_project(() => {
-    main_host()
-      .run_function(() => file_details.make_symlink("plans", ".near") catch e { panic("{e}") })
+    symbolic_link("plans", ".near")
     write_file("cover.dxf", drawing("cover", [".near/west.dxf"]))
     if user == "holder" { _ = start_editing("cover.dxf", "stay") }
     if user == "flock" { _ = start_flock("cover.dxf") }

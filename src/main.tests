@@ -1,5 +1,4 @@
 // These tests run the real main on a simulated machine.
-import file_details
 import io
 import sim
 import tasks
@@ -8,9 +7,10 @@ import server/scenarios {
   read_file, remove_file, run_command, write_file,
 }
 import ./scenes {
-  all_paths, can_create, drawing, expect_settled, finish, hard_link, header, path_with_title,
-  preview_and_run, prints, reached_by, refuses, save_in_place, save_with_backup, show_waiters,
-  start_editing, start_flock, start_waiting, title_at, with_project,
+  all_paths, by_hand, can_create, drawing, expect_settled, finish, hard_link, header,
+  path_with_title, preview_and_run, prints, reached_by, refuses, save_in_place, save_with_backup,
+  set_mode, show_waiters, start_editing, start_flock, start_waiting, symbolic_link, title_at,
+  with_project,
 }
 
 test "commands need a project" with scenarios {
@@ -338,7 +338,7 @@ test "a move and status say which folder has the working copy of a drawing that 
     status = run_command("status")
     expect status.exit_code == 0 and status.stdout.lines()[1] == line
 
-    main_host().run_function(() => io.remove_tree("plans") catch e { panic("{e}") })
+    by_hand(() => io.remove_tree("plans"))
     expect not run_command("status").stdout.contains("keep that folder")
   })
 }
@@ -348,7 +348,7 @@ test "a holder is told if its work was removed with a folder that looked empty" 
     ann = start_editing("plans/east.dxf", "add=west.dxf save wait")
     expect run_command("mv plans/east.dxf east.dxf").exit_code == 0
     expect run_command("mv plans/west.dxf west.dxf").exit_code == 0
-    main_host().run_function(() => io.remove_tree("plans") catch e { panic("{e}") })
+    by_hand(() => io.remove_tree("plans"))
     is_killed = each(false, true)
     if is_killed { power_loss() }
     result = if is_killed { run_command("apply") } else { finish(ann) }
@@ -848,8 +848,7 @@ test "a drawing that can't be read keeps its old name only if it was locked" wit
 
 test "a move that would break a reference through a symbolic link is refused" with scenarios {
   with_project(() => {
-    main_host()
-      .run_function(() => file_details.make_symlink("plans", "latest") catch e { panic("{e}") })
+    symbolic_link("plans", "latest")
     write_file("cover.dxf", drawing("cover", ["latest/west.dxf"]))
     expect run_command("status") == prints(["no reference awaits anyone"])
     refusal =
@@ -868,8 +867,7 @@ test "a path that goes up from a symbolic link isn't straightened to another dra
   with_project(() => {
     write_file("plans/old/note.txt", "")
     write_file("east.dxf", drawing("other"))
-    main_host()
-      .run_function(() => file_details.make_symlink("plans/old", "latest") catch e { panic("{e}") })
+    symbolic_link("plans/old", "latest")
     write_file("cover.dxf", drawing("cover", ["latest/../east.dxf"]))
     expect run_command("mv sheet.dxf title.dxf") == prints(["moved sheet.dxf to title.dxf"])
     expect read_file("cover.dxf") == drawing("cover", ["latest/../east.dxf"])
@@ -1015,10 +1013,6 @@ test "whatever fails during a rename and its recovery, apply finishes it" with s
     expect_settled()
     if exit_code is 0 | 3 { expect title_at("plans/east.dxf") != "east" }
   })
-}
-
-fn set_mode(path: Path, mode: u16) {
-  main_host().run_function(() => file_details.chmod(path, mode) catch e { panic("{e}") })
 }
 
 test "a drawing that a swap couldn't read is corrected later, with a warning" with scenarios {

@@ -1,7 +1,8 @@
 // A refusal names what's really in the way.
-import file_details
-import server/scenarios { CommandResult, main_host, read_file, run_command, write_file }
-import ./scenes { all_paths, drawing, preview_and_run, refuses, with_project }
+import server/scenarios { CommandResult, read_file, run_command, write_file }
+import ./scenes {
+  all_paths, drawing, preview_and_run, refuses, set_mode, symbolic_link, with_project,
+}
 
 // A list's line begins with `>`.
 fn attempt(command: Str) -> CommandResult {
@@ -23,15 +24,8 @@ test "a path through a file is refused in the same words as one through a missin
   set_time_limit(120s)
   command = each(commands).replace("PATH", each(paths))
   with_project(() => {
-    main_host().run_function(() => {
-      {
-        file_details.make_symlink("plans", "near")
-        file_details.make_symlink("it", "link")
-      } catch e {
-        panic("{e}")
-      }
-    })
-
+    symbolic_link("plans", "near")
+    symbolic_link("it", "link")
     missing = attempt(command)
     expect missing.exit_code == 1 and not missing.stderr.contains(" .: ")
     for path in ["it", "plans/it"] { write_file(path, "") }
@@ -54,7 +48,7 @@ table Attempt  | command: Str {
 
 fn shut(folder: Path) {
   write_file("u/a.dxf", drawing("a"))
-  main_host().run_function(() => file_details.chmod(folder, 0o555) catch e { panic("{e}") })
+  set_mode(folder, 0o555)
 }
 
 test "whatever has to write to a folder and can't is refused in its name, and changes nothing"

@@ -1,11 +1,8 @@
 // Lists, through the real main.
-import file_details
-import server/scenarios {
-  CommandResult, main_host, read_file, remove_file, run_command, wait, write_file,
-}
+import server/scenarios { CommandResult, read_file, remove_file, run_command, wait, write_file }
 import ./scenes {
-  can_create, drawing, expect_settled, finish, prints, reached_by, refuses, preview_and_run,
-  run_list, start_editing, start_flock, title_at, with_project,
+  can_create, drawing, expect_settled, finish, preview_and_run, prints, reached_by, refuses,
+  run_list, set_mode, start_editing, start_flock, symbolic_link, title_at, with_project,
 }
 
 test "a list is one move, and exchanging its columns takes it back" with scenarios {
@@ -137,7 +134,7 @@ test "so it does if the drawing stays behind, and it can't arrive at a file that
 test "a name that can't be kept is a warning, and doesn't stop the list" with scenarios {
   with_project(() => {
     _ = start_flock("plans/west.dxf")
-    main_host().run_function(() => file_details.chmod("data", 0o555) catch e { panic("{e}") })
+    set_mode("data", 0o555)
     result = run_list("plans>floors;data>plans")
     expect result.exit_code == 3 and result.stderr.contains("can't tidy up")
     expect title_at("floors/west.dxf") == "west"
@@ -193,8 +190,7 @@ test "it tells of drawings that can't be corrected or read" with scenarios {
 
 test "the line that breaks a reference through a symbolic link is blamed" with scenarios {
   with_project(() => {
-    main_host()
-      .run_function(() => file_details.make_symlink("plans", "latest") catch e { panic("{e}") })
+    symbolic_link("plans", "latest")
     write_file("cover.dxf", drawing("cover", ["latest/west.dxf"]))
     line = each("plans>floors", "plans/west.dxf>west.dxf")
     expect preview_and_run("cover.dxf>front.dxf;{line};grid.dxf>axes.dxf") == refuses(

@@ -1,6 +1,7 @@
 // Helpers for the tests that run the real main on a simulated machine.
 import file_details
 import io
+import system
 import tasks
 import server/scenarios {
   CommandResult, HostProcess, main_host, read_file, run_command, start_command, wait,
@@ -114,37 +115,40 @@ fn inode_at(path: Str) -> Int {
 
 // Saves a file as such a program does, without replacing it, so that its lock stays on it.
 pub fn save_in_place(path: Str, contents: Str) {
-  main_host().run_function(() => overwrite(path, contents) catch e { panic("{e}") })
-}
-
-fn overwrite(path: Str, contents: Str) {
-  file = io.Folder.open_to_edit(".").open_to_write(path)
-  file.resize(0)
-  file.write_at(0, contents)
-  file.sync()
+  by_hand(() => {
+    file = io.Folder.open_to_edit(".").open_to_write(path)
+    file.resize(0)
+    file.write_at(0, contents)
+    file.sync()
+  })
 }
 
 // Saves as many editors do, by first renaming what has the name. So a placeholder doesn't stop it.
 pub fn save_with_backup(path: Str, contents: Str) {
-  main_host().run_function(() => {
-    {
-      top = io.Folder.open_to_edit(".")
-      folder = names.path_of(names.folder_of(names.name_of(path)))
-      in_the_way = if top.exists(path) { path } else { folder[..] }
-      top.rename(in_the_way, "{in_the_way}.bak")
-      if folder != "" { top.make_folders(folder) }
-      top.save(path, contents)
-    } catch e {
-      panic("{e}")
-    }
+  by_hand(() => {
+    top = io.Folder.open_to_edit(".")
+    folder = names.path_of(names.folder_of(names.name_of(path)))
+    in_the_way = if top.exists(path) { path } else { folder[..] }
+    top.rename(in_the_way, "{in_the_way}.bak")
+    if folder != "" { top.make_folders(folder) }
+    top.save(path, contents)
   })
 }
 
-pub fn hard_link(from: Str, at: Str) {
-  main_host().run_function(() => {
-    file_details.make_hard_link_in(io.Folder.open_to_edit("."), from, at) catch e { panic("{e}") }
-  })
+// Changes the machine's files without the tool.
+pub fn by_hand(work: fn() fails io.Error) {
+  main_host().run_function(() => work() catch e { panic("{e}") })
 }
+
+pub fn hard_link(from: Str, at: Str) {
+  by_hand(() => file_details.make_hard_link_in(io.Folder.open_to_edit("."), from, at))
+}
+
+pub fn symbolic_link(target: Str, at: Str) {
+  by_hand(() => file_details.make_symlink(system.any_path(target), system.any_path(at)))
+}
+
+pub fn set_mode(path: Path, mode: Int) { by_hand(() => file_details.chmod(path, mode)) }
 
 pub fn finish(process: HostProcess) -> CommandResult {
   exit_code = process.wait_for_exit(10m) else panic("it's still running")
@@ -230,24 +234,33 @@ pub fn path_with_title(title: Str) -> Text {
   paths[0]
 }
 
-// Returns the titles of the drawings that the one with this title refers to.
-pub fn reached_by(title: Str) -> List<Text> {
-  path = path_with_title(title)
-  text = read_file(path) else panic("it was just found")
-  text.split_text("BLOCK\n1\n").list()[1..].map(block => {
-    var parts = path.split('/').list()
-    _ = parts.pop()
-    for part in block.lines()[0].split('/') {
-      if part == ".." {
-        _ = parts.pop() else panic("it leaves the project")
-      } else {
-        parts.push(part)
-      }
+// Returns the title at the end of a path from a folder, as Linux follows it.
+pub fn title_from(folder: Str, path: Str) -> Text {
+  main_host().run_function(() => {
+    text = io.read_text(system.any_path("./{folder}/{path}")) catch e {
+      expect e.reason is :missing | :not_folder | :is_folder
+      return if e.reason is :is_folder { "a folder" } else { "nothing" }
     }
 
-    title_at(parts.join("/")) else "nothing"
+    copy (text.lines().get(1) else "no title")
   })
 }
+
+// Returns the titles of the drawings that the one at this path refers to.
+pub fn reached_from(path: Str) -> List<Text> {
+  text = read_file(path) else panic("there's no {path}")
+  folder = if path.cut_last('/') is (start, some(_)) { start } else { "." }
+  text.split_text("BLOCK\n1\n").list()[1..].map(block => {
+    reference = block.lines()[0]
+
+    // The scenes are in /here, and no path may pass by leaving that and coming back.
+    expect not reference.contains("../here/")
+    title_from(folder, reference)
+  })
+}
+
+// Like `reached_from`, for the drawing that has this title.
+pub fn reached_by(title: Str) -> List<Text> { reached_from(path_with_title(title)) }
 
 pub fn expect_settled(sheet_reaches: [Text] = ["east"]) {
   expect reached_by("east") == ["grid"] and reached_by("west") == ["grid", "east"]

@@ -2,11 +2,9 @@
 // so does somebody who copies a folder.
 import io
 import sim
-import server/scenarios {
-  CommandResult, main_host, read_file, remove_file, run_command, wait, write_file,
-}
+import server/scenarios { CommandResult, read_file, remove_file, run_command, wait, write_file }
 import ./scenes {
-  all_paths, drawing, finish, save_in_place, start_editing, start_flock, with_project,
+  all_paths, by_hand, drawing, finish, save_in_place, start_editing, start_flock, with_project,
 }
 
 // Two folders share three names, so an exchange is a swap or a move.
@@ -187,10 +185,6 @@ table Intrusion | held_in: Str? {
 }
 
 const stray = "plans/.held-1.east.dxf"
-
-fn by_hand(work: fn() fails io.Error) {
-  main_host().run_function(() => work() catch e { panic("{e}") })
-}
 
 fn put_copy_in(folder: Str) {
   wait(1s)
