@@ -1,9 +1,9 @@
 import file_details
-import sim
 import server/scenarios {
   check_concurrent, main_host, power_loss, read_file, read_file_bytes, remove_file, run_command,
   wait, write_file,
 }
+import ./pauses { at_every_file_operation }
 import ./scenes {
   all_paths, can_create, drawing, expect_settled, finish, header, path_with_title, prints, refuses,
   run_list, save_in_place, set_mode, start_editing, start_flock, start_waiting, title_at,
@@ -262,9 +262,6 @@ test "nor that of a held drawing that's missing" with scenarios {
 
 const copy_west = "cp plans/west.dxf option.dxf"
 
-// No copy in these tests makes this many file operations.
-const last_operation = 100
-
 // Returns whether the copy is there, and expects that it's then whole.
 fn is_copied() -> Bool {
   contents = read_file("option.dxf") else return false
@@ -303,16 +300,12 @@ test "a copy whose disk fails once is either reported or not there" with scenari
 
 test "a file that takes the copy's name at any moment isn't replaced" with scenarios {
   set_time_limit(120s)
-  operation = each(1..=last_operation)
-  with_project(() => {
-    (result, has_intruded) = sim.pause_at_file_operation(
-      operation,
-      5s,
+  at_every_file_operation((edit pause) => {
+    (result, has_intruded) = pause.during(
       () => run_command(copy_west),
       _ => not is_copied() and can_create("option.dxf", drawing("intruder")),
     )
 
-    if operation == last_operation { expect has_intruded is none }  // So none was left out.
     if has_intruded == true {
       expect result == refuses("option.dxf already exists")
       expect title_at("option.dxf") == "intruder" and not has_staged_file()
@@ -325,15 +318,9 @@ test "a file that takes the copy's name at any moment isn't replaced" with scena
 // Some programs take the old file away before they save a new one.
 test "a private drawing's copy is private, even if the original goes at any moment" with scenarios {
   set_time_limit(120s)
-  operation = each(1..=last_operation)
-  with_project(() => {
+  at_every_file_operation((edit pause) => {
     set_mode("plans/west.dxf", 0o600)
-    (result, _) = sim.pause_at_file_operation(
-      operation,
-      5s,
-      () => run_command(copy_west),
-      _ => remove_file("plans/west.dxf"),
-    )
+    (result, _) = pause.during(() => run_command(copy_west), _ => remove_file("plans/west.dxf"))
 
     expect mode_of("option.dxf") == if result.exit_code == 0 { 0o600 } else { none }
   })

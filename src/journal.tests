@@ -4,6 +4,7 @@ import server/scenarios {
   CommandResult, check_concurrent, main_host, power_loss, read_file, remove_file, run_command,
   write_file,
 }
+import ./pauses { at_every_file_operation }
 import ./scenes {
   all_paths, by_hand, drawing, expect_settled, finish, path_with_title, run_list, start_editing,
   start_flock, title_at, with_project,
@@ -26,19 +27,6 @@ fn is_whole(sample: Sample) -> Bool {
   expect not all_paths().any(path => path.contains(".slips-"))
   homes == sample.homes
 }
-
-// Returns false if the list ended before that file operation.
-fn kill_at(operation: Int, sample: Sample) -> Bool {
-  sim.pause_at_file_operation(
-    operation,
-    5s,
-    () => run_list(sample.list),
-    caller => sim.kill(caller),
-  ).1 is not none
-}
-
-// No list in these tests makes this many file operations.
-const last_operation = 520
 
 test "whatever fails during a list and its recovery, it's made whole or not at all" with scenarios {
   set_time_limit(120s)
@@ -67,11 +55,10 @@ fn journal_text() -> Text { read_file(".slips/ledger.json") else "" }
 test "after a kill, status and a preview only warn until the next command has said how the list ended"
     with scenarios {
   set_time_limit(120s)
-  (sample, operation) = (each(Sample.all), each(1..=last_operation))
-  with_project(() => {
+  sample = each(Sample.all)
+  at_every_file_operation((edit pause) => {
     ann = start_editing("sheet.dxf", "add=grid.dxf save stay")
-    was_killed = kill_at(operation, sample)
-    if operation == last_operation { expect not was_killed }  // So no operation was left out.
+    _ = pause.kill_during(() => run_list(sample.list))
     status = run_command("status")
     if status.exit_code != 0 {
       expect status == CommandResult { exit_code: 3, stderr: warning }
@@ -114,11 +101,9 @@ fn take_open_names() -> List<Text> {
 test "a name that's taken meanwhile is never replaced, and the list goes on once it's free"
     with scenarios {
   set_time_limit(120s)
-  (is_killed, operation) = (each(true, false), each(1..=last_operation))
-  with_project(() => {
-    (first, some(taken)) = sim.pause_at_file_operation(
-      operation,
-      5s,
+  is_killed = each(true, false)
+  at_every_file_operation((edit pause) => {
+    (first, some(taken)) = pause.during(
       () => run_list(Sample.cycle.list),
       caller => {
         if is_killed { sim.kill(caller) }
@@ -143,14 +128,12 @@ test "a name that's taken meanwhile is never replaced, and the list goes on once
 
 test "a killed list that the disk won't let finish is taken back" with scenarios {
   set_time_limit(120s)
-  operation = each(1..=last_operation)
-  with_project(() => {
+  at_every_file_operation((edit pause) => {
     write_file("shut/note", "")
     main_host().edit_disk((edit disk) => disk.mount("shut"))
     list = "plans>floors;grid.dxf>shut/grid.dxf"
-    (first, killed) =
-      sim.pause_at_file_operation(operation, 5s, () => run_list(list), caller => sim.kill(caller))
-    if killed is none {
+    (first, was_killed) = pause.kill_during(() => run_list(list))
+    if not was_killed {
       expect first.exit_code == 1
         and first.stderr.starts_with("slips: the list has been taken back\n")
     } else {
@@ -165,16 +148,10 @@ test "a killed list that the disk won't let finish is taken back" with scenarios
 test "a hold can begin with a killed list, under a name that the list has yet to give"
     with scenarios {
   set_time_limit(120s)
-  operation = each(1..=last_operation)
-  with_project(() => {
+  at_every_file_operation((edit pause) => {
     _ = start_flock("plans/west.dxf")
     write_file("spare/new.dxf", drawing("new"))
-    _ = sim.pause_at_file_operation(
-      operation,
-      5s,
-      () => run_list("plans>floors;spare>plans"),
-      caller => sim.kill(caller),
-    )
+    _ = pause.kill_during(() => run_list("plans>floors;spare>plans"))
     held = run_command("edit plans/new.dxf editor")
     expect held.stderr
       == if title_at("plans/new.dxf") == "new" {
@@ -189,9 +166,8 @@ test "a hold can begin with a killed list, under a name that the list has yet to
 
 test "a killed list waits for a folder that has been moved by other means" with scenarios {
   set_time_limit(120s)
-  operation = each(1..=last_operation)
-  with_project(() => {
-    _ = kill_at(operation, :cycle)
+  at_every_file_operation((edit pause) => {
+    _ = pause.kill_during(() => run_list(Sample.cycle.list))
     if not all_paths().any(path => path.starts_with("plans/.slips-parked")) { return }
     by_hand(() => io.rename("plans", "aside"))
     expect run_command("apply").stderr.contains("the folder plans has gone")

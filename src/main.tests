@@ -1,11 +1,11 @@
 // These tests run the real main on a simulated machine.
 import io
-import sim
 import tasks
 import server/scenarios {
   CommandResult, HostProcess, check_concurrent, power_loss, start_command, wait, main_host,
   read_file, remove_file, run_command, write_file,
 }
+import ./pauses { at_every_file_operation }
 import ./scenes {
   all_paths, by_hand, can_create, drawing, expect_settled, finish, hard_link, header,
   path_with_title, preview_and_run, prints, reached_by, refuses, save_in_place, save_with_backup,
@@ -566,25 +566,16 @@ test "a name stays kept, and its reference reported, while the drawing can't be 
   })
 }
 
-// No command in these tests makes this many file operations.
-const last_operation = 320
-
 test "a name is kept again if the move that was to take it fails" with scenarios {
   set_time_limit(120s)
-  operation = each(1..=last_operation)
-  with_project(() => {
+  at_every_file_operation((edit pause) => {
     write_file("note.txt", "")
     write_file("logo.png", "")
     _ = start_editing("sheet.dxf", "add=logo.png save stay")
     expect run_command("mv logo.png old.png").exit_code == 0
-    (moved, removed) = sim.pause_at_file_operation(
-      operation,
-      5s,
-      () => run_command("mv note.txt logo.png"),
-      _ => remove_file("note.txt"),
-    )
+    (moved, _) =
+      pause.during(() => run_command("mv note.txt logo.png"), _ => remove_file("note.txt"))
 
-    if operation == last_operation { expect removed is none }
     if moved.exit_code == 0 {
       expect read_file("logo.png") == ""
     } else {
@@ -880,16 +871,10 @@ const swap = "swap grid.dxf plans/east.dxf"
 
 test "a slip that's left at any moment of a hold is applied exactly once" with scenarios {
   set_time_limit(120s)
-  operation = each(1..=last_operation)
-  with_project(() => {
-    (held, swapped) = sim.pause_at_file_operation(
-      operation,
-      5s,
-      () => run_command("edit sheet.dxf editor save"),
-      _ => run_command(swap),
-    )
+  at_every_file_operation((edit pause) => {
+    (held, swapped) =
+      pause.during(() => run_command("edit sheet.dxf editor save"), _ => run_command(swap))
 
-    if operation == last_operation { expect swapped is none }  // So no operation was left out.
     expect held.exit_code == 0 and (swapped?.exit_code else 0) == 0
     expect_settled()
   })
@@ -897,12 +882,9 @@ test "a slip that's left at any moment of a hold is applied exactly once" with s
 
 test "a holder that exits at any moment of a move applies its slip exactly once" with scenarios {
   set_time_limit(120s)
-  operation = each(1..=last_operation)
-  with_project(() => {
+  at_every_file_operation((edit pause) => {
     ann = start_editing("sheet.dxf", "add=grid.dxf save wait")
-    (swapped, exited) =
-      sim.pause_at_file_operation(operation, 5s, () => run_command(swap), _ => ann.signal(:term))
-    if operation == last_operation { expect exited is none }
+    (swapped, exited) = pause.during(() => run_command(swap), _ => ann.signal(:term))
     if exited is none { ann.signal(:term) }
     expect swapped.exit_code == 0 and finish(ann).stderr == ""
     expect_settled(["east", "grid"])
@@ -912,17 +894,11 @@ test "a holder that exits at any moment of a move applies its slip exactly once"
 test "a program that saves and unlocks at any moment of a move doesn't miss its slip"
     with scenarios {
   set_time_limit(120s)
-  operation = each(1..=last_operation)
-  with_project(() => {
+  at_every_file_operation((edit pause) => {
     program = start_flock("sheet.dxf")
-    (moved, exited) = sim.pause_at_file_operation(
-      operation,
-      5s,
-      () => run_command("mv grid.dxf axes.dxf"),
-      _ => save_and_exit(program),
-    )
+    (moved, exited) =
+      pause.during(() => run_command("mv grid.dxf axes.dxf"), _ => save_and_exit(program))
 
-    if operation == last_operation { expect exited is none }
     if exited is none { save_and_exit(program) }
     expect moved.exit_code == 0 and run_command("apply").exit_code == 0
     expect_settled(["east", "grid"])
@@ -939,16 +915,12 @@ fn save_and_exit(program: HostProcess) {
 test "a drawing that's locked at any moment of a move isn't written to until it's free"
     with scenarios {
   set_time_limit(120s)
-  operation = each(1..=last_operation)
-  with_project(() => {
-    (moved, locked) = sim.pause_at_file_operation(
-      operation,
-      5s,
+  at_every_file_operation((edit pause) => {
+    (moved, locked) = pause.during(
       () => run_command("mv grid.dxf axes.dxf"),
       _ => (start_flock("plans/east.dxf"), read_file("plans/east.dxf")),
     )
 
-    if operation == last_operation { expect locked is none }
     expect moved.exit_code == 0
     if locked is some((program, contents)) and program.stdout() == "locked\n" {
       expect read_file("plans/east.dxf") == contents
@@ -963,16 +935,10 @@ test "a drawing that's locked at any moment of a move isn't written to until it'
 
 test "a save that ignores locks isn't lost to a correction that was made before it" with scenarios {
   set_time_limit(120s)
-  operation = each(1..=last_operation)
-  with_project(() => {
-    (_, saved) = sim.pause_at_file_operation(
-      operation,
-      5s,
-      () => run_command("mv grid.dxf axes.dxf"),
-      _ => save_unless_installing(),
-    )
+  at_every_file_operation((edit pause) => {
+    (_, saved) =
+      pause.during(() => run_command("mv grid.dxf axes.dxf"), _ => save_unless_installing())
 
-    if operation == last_operation { expect saved is none }
     expect run_command("apply").exit_code == 0
     if saved == true { expect reached_by("east") == ["sheet"] }
   })
@@ -1141,24 +1107,17 @@ test "and so they are if a program is waiting for its lock" with scenarios {
 test "a waiting program's name stays kept, though the holder is killed at any moment of its exit"
     with scenarios {
   set_time_limit(120s)
-  operation = each(1..=last_operation)
-  with_project(() => {
+  at_every_file_operation((edit pause) => {
     ann = start_editing("grid.dxf", "stay")
 
     // A simulated program polls as it waits, and could be killed instead. So it starts afterward.
     show_waiters(["grid.dxf"])
     expect run_command("mv grid.dxf axes.dxf").exit_code == 0
-    (_, killed) = sim.pause_at_file_operation(
-      operation,
-      5s,
-      () => {
-        ann.signal(:term)
-        _ = ann.wait_for_exit(10m)
-      },
-      caller => sim.kill(caller),
-    )
+    _ = pause.kill_during(() => {
+      ann.signal(:term)
+      _ = ann.wait_for_exit(10m)
+    })
 
-    if operation == last_operation { expect killed is none }
     wait(1s)
     show_waiters([])
     expect start_flock("axes.dxf").stdout() == "locked\n"

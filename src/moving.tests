@@ -1,8 +1,8 @@
 // Programs that take a plain lock while a move is under way.
-import sim
 import server/scenarios {
   CommandResult, HostProcess, read_file, remove_file, run_command, start_command, wait, write_file,
 }
+import ./pauses { at_every_file_operation }
 import ./scenes {
   all_paths, can_create, drawing, finish, path_with_title, reached_by, refuses, run_list,
   save_in_place, save_with_backup, show_waiters, start_editing, start_flock, start_waiting,
@@ -14,18 +14,14 @@ fn is_journaled() -> Bool { (read_file(".slips/ledger.json") else "").contains("
 
 test "a swap is refused if one of its drawings is locked while it's reading" with scenarios {
   set_time_limit(120s)
-  operation = each(1..=140)
-  with_project(() => {
-    (swapped, locked) = sim.pause_at_file_operation(
-      operation,
-      5s,
+  at_every_file_operation((edit pause) => {
+    (swapped, locked) = pause.during(
       () => run_command("swap grid.dxf sheet.dxf"),
       _ => not is_journaled()
         and title_at("grid.dxf") == "grid"
         and start_flock("grid.dxf").stdout() == "locked\n",
     )
 
-    if operation == 140 { expect locked != true }  // So no operation was left out.
     if locked == true {
       expect swapped
         == refuses("the program that has locked grid.dxf may save over whatever is named grid.dxf")
@@ -76,26 +72,20 @@ test "a lock that's taken while a move is reading counts like one that's taken b
     expected = outcome_of(run_command(overlap.command))
   })
 
-  var operation = 0, was_reading = true
-  while was_reading {
-    operation += 1
-    with_project(() => {
-      if visit is :creates { remove_file(overlap.path) }
-      (result, visited) = sim.pause_at_file_operation(
-        operation,
-        5s,
-        () => run_command(overlap.command),
-        _ => {
-          if is_journaled() { return false }
-          pay_visit(overlap, visit)
-          true
-        },
-      )
+  at_every_file_operation((edit pause) => {
+    if visit is :creates { remove_file(overlap.path) }
+    (result, visited) = pause.during(
+      () => run_command(overlap.command),
+      _ => {
+        if is_journaled() { return false }
+        pay_visit(overlap, visit)
+        true
+      },
+    )
 
-      was_reading = visited else panic("the move never reached the journal")
-      if was_reading { expect outcome_of(result) == expected }
-    })
-  }
+    was_reading = visited else panic("the move never reached the journal")
+    if was_reading { expect outcome_of(result) == expected } else { pause.skip_the_rest() }
+  })
 }
 
 test "a move is made, and misses no save, though some drawing is saved before each last look"
@@ -132,13 +122,11 @@ table Departure | first: Str?                  | command: Str {
 test "no file can be saved under a locked drawing's old name, but in the instant of a rename"
     with scenarios {
   set_time_limit(120s)
-  (departure, operation) = (each(Departure.all), each(1..=400))
-  with_project(() => {
+  departure = each(Departure.all)
+  at_every_file_operation((edit pause) => {
     _ = start_flock("plans/east.dxf")
     if departure.first is some(command) { expect run_command(command).exit_code == 0 }
-    (result, has_strayed) = sim.pause_at_file_operation(
-      operation,
-      5s,
+    (result, has_strayed) = pause.during(
       () => run_command(departure.command),
 
       // The rename comes between two saves of the journal.
@@ -147,7 +135,6 @@ test "no file can be saved under a locked drawing's old name, but in the instant
         and can_create("plans/east.dxf"),
     )
 
-    if operation == 400 { expect has_strayed is none }  // So no operation was left out.
     expect has_strayed != true and result.exit_code == 0
   })
 }
@@ -155,16 +142,12 @@ test "no file can be saved under a locked drawing's old name, but in the instant
 test "a list is refused if a drawing whose name it gives away is locked at any moment"
     with scenarios {
   set_time_limit(120s)
-  operation = each(1..=400)
-  with_project(() => {
-    (result, locked) = sim.pause_at_file_operation(
-      operation,
-      5s,
+  at_every_file_operation((edit pause) => {
+    (result, locked) = pause.during(
       () => run_list("plans/east.dxf>plans/north.dxf;grid.dxf>axes.dxf;sheet.dxf>grid.dxf"),
       _ => title_at("grid.dxf") == "grid" and start_flock("grid.dxf").stdout() == "locked\n",
     )
 
-    if operation == 400 { expect locked is none }  // So no operation was left out.
     if locked == true {
       expect result == refuses(
         "line 3: the program that has locked grid.dxf may save over whatever is named grid.dxf"
@@ -192,23 +175,14 @@ fn progress_while_open() -> (Text?, Text)? {
 test "a list does nothing else while a locked drawing's old name is open" with scenarios {
   set_time_limit(120s)
   list = each(departing_lists)
-  var operation = 0, is_running = true, earlier: (Text?, Text)? = none
-  while is_running {
-    operation += 1
-    with_project(() => {
-      _ = start_flock("plans/east.dxf")
-      (_, seen) = sim.pause_at_file_operation(
-        operation,
-        5s,
-        () => run_list(list),
-        _ => [progress_while_open()],
-      )
-      is_running = seen is not none
-      [progress] = seen else return
-      expect progress is none or earlier is none or progress == earlier
-      earlier = progress
-    })
-  }
+  var earlier: (Text?, Text)? = none
+  at_every_file_operation((edit pause) => {
+    _ = start_flock("plans/east.dxf")
+    (_, seen) = pause.during(() => run_list(list), _ => [progress_while_open()])
+    [progress] = seen else return
+    expect progress is none or earlier is none or progress == earlier
+    earlier = progress
+  })
 
   expect earlier is none
 }
@@ -268,13 +242,10 @@ test "a file at any name that's kept for a lock is warned of until the slips are
 
 test "so it is if the program saves and unlocks at any moment of an apply" with scenarios {
   set_time_limit(120s)
-  operation = each(1..=140)
-  with_project(() => {
+  at_every_file_operation((edit pause) => {
     program = start_flock("plans/east.dxf")
     expect run_command(Miss.file.commands).exit_code == 0
-    (first, saved) = sim.pause_at_file_operation(
-      operation,
-      5s,
+    (first, saved) = pause.during(
       () => run_command("apply"),
       _ => {
         save_with_backup(Miss.file.saved_at, drawing("work"))
@@ -283,7 +254,6 @@ test "so it is if the program saves and unlocks at any moment of an apply" with 
       },
     )
 
-    if operation == 140 { expect saved is none }  // So no operation was left out.
     if saved is not none {
       expect warns_of(first, :file) or warns_of(run_command("apply"), :file)
     }

@@ -1,8 +1,8 @@
 // An editor that saves by a full path writes into whichever folder has that name at the time, and
 // so does somebody who copies a folder.
 import io
-import sim
 import server/scenarios { CommandResult, read_file, remove_file, run_command, wait, write_file }
+import ./pauses { at_every_file_operation }
 import ./scenes {
   all_paths, by_hand, drawing, finish, save_in_place, start_editing, start_flock, with_project,
 }
@@ -258,11 +258,8 @@ test "only a save in the holder's own working copy becomes the drawing, and a co
 test "a stray that takes the working copy's name at any moment before it's made is left alone"
     with scenarios {
   set_time_limit(120s)
-  operation = each(1..=160)
-  with_project(() => {
-    (_, planted) = sim.pause_at_file_operation(
-      operation,
-      5s,
+  at_every_file_operation((edit pause) => {
+    (_, planted) = pause.during(
       () => run_command("edit plans/east.dxf editor"),
       _ => {
         is_early = read_file(stray) is none
@@ -271,7 +268,6 @@ test "a stray that takes the working copy's name at any moment before it's made 
       },
     )
 
-    if operation == 160 { expect planted != true }  // So no operation was left out.
     expect run_command("apply") == CommandResult {}
     expect read_file("plans/east.dxf") == version(0)
     if planted == true { expect read_file(stray) == drawing("stray") }
