@@ -1,6 +1,8 @@
 // Renames files under drawings of each age and code page, with paths in each spelling.
 import server/scenarios { read_file, read_file_bytes, run_command, wait, write_file }
-import ./scenes { drawing, finish, header, save_in_place, start_editing, start_flock, with_project }
+import ./scenes {
+  drawing, finish, header, prints, save_in_place, start_editing, start_flock, with_project,
+}
 
 fn cover(heading: Str, paths: [List<u8>]) -> List<u8> {
   blocks = paths.flat_map(path => concat(["0\nBLOCK\n1\n", path, "\n"]))
@@ -93,5 +95,42 @@ test "the version of a held drawing that's corrected decides, for its slip and s
       expect finish(ann).exit_code == 0
       expect read_file("cover.dxf") == header(saved, "") + drawing("saved", [path])
     }
+  })
+}
+
+test "a reference follows a file whose name it spells with DXF's escapes" with scenarios {
+  with_project(() => {
+    write_file("Édifice.dxf", drawing("building"))
+    write_file("cover.dxf", drawing("cover", [`\U+00C9difice.dxf`]))
+    expect run_command("mv Édifice.dxf plans/Étage.dxf").exit_code == 0
+    expect read_file("cover.dxf") == drawing("cover", [`plans/\U+00C9tage.dxf`])
+    expect run_command("status") == prints(["no reference awaits anyone"])
+  })
+}
+
+test "an older drawing gets escapes, and its Windows-1252 is read" with scenarios {
+  with_project(() => {
+    (older, newer) = (header("AC1015", "ANSI_1252"), header("AC1021", "ANSI_1252"))
+    write_file("desk.dxf", drawing("desk"))
+    write_file("old.dxf", older + drawing("old", ["desk.dxf"]))
+    write_file("new.dxf", newer + drawing("new", ["desk.dxf"]))
+    expect run_command("mv desk.dxf Küche.dxf") == prints([
+      "moved desk.dxf to Küche.dxf",
+      "applied slip 1 to new.dxf",
+      "  desk.dxf -> Küche.dxf",
+      "applied slip 1 to old.dxf",
+      `  desk.dxf -> K\U+00FCche.dxf`,
+    ])
+
+    write_file("old.dxf", concat([older, "0\nBLOCK\n1\nK", [0xfc], "che.dxf\n0\nEOF\n"]))
+    expect run_command("status") == prints(["no reference awaits anyone"])
+    expect run_command("mv Küche.dxf Café.dxf") == prints([
+      "moved Küche.dxf to Café.dxf",
+      "applied slip 2 to new.dxf",
+      "  Küche.dxf -> Café.dxf",
+      "applied slip 2 to old.dxf",
+      `  Küche.dxf -> Caf\U+00E9.dxf`,
+    ])
+    expect read_file("old.dxf") == older + "0\nBLOCK\n1\n" + `Caf\U+00E9.dxf` + "\n0\nEOF\n"
   })
 }

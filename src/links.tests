@@ -130,3 +130,31 @@ test "a move sees a hidden link only for a drawing that somebody has" with scena
       }
   })
 }
+
+test "a move that would break a reference through a symbolic link is refused" with scenarios {
+  with_project(() => {
+    symbolic_link("plans", "latest")
+    write_file("cover.dxf", drawing("cover", ["latest/west.dxf"]))
+    expect run_command("status") == prints(["no reference awaits anyone"])
+    refusal =
+      refuses("cover.dxf reaches latest/west.dxf through a symbolic link, which this would break")
+    expect run_command("mv plans/west.dxf west.dxf") == refusal
+    ann = start_editing("cover.dxf", "wait")
+    expect run_command("mv plans/west.dxf west.dxf") == refusal
+    expect finish(ann).exit_code == 0
+    expect run_command("mv cover.dxf latest/cover.dxf").exit_code == 0
+    expect read_file("plans/cover.dxf") == drawing("cover", ["../latest/west.dxf"])
+  })
+}
+
+test "a path that goes up from a symbolic link isn't straightened to another drawing"
+    with scenarios {
+  with_project(() => {
+    write_file("plans/old/note.txt", "")
+    write_file("east.dxf", drawing("other"))
+    symbolic_link("plans/old", "latest")
+    write_file("cover.dxf", drawing("cover", ["latest/../east.dxf"]))
+    expect run_command("mv sheet.dxf title.dxf") == prints(["moved sheet.dxf to title.dxf"])
+    expect read_file("cover.dxf") == drawing("cover", ["latest/../east.dxf"])
+  })
+}

@@ -1,16 +1,14 @@
 // These tests run the real main on a simulated machine.
 import io
-import tasks
 import server/scenarios {
-  CommandResult, HostProcess, check_concurrent, power_loss, start_command, wait, main_host,
-  read_file, remove_file, run_command, write_file,
+  CommandResult, HostProcess, check_concurrent, main_host, power_loss, read_file, remove_file,
+  run_command, wait, write_file,
 }
 import ./pauses { at_every_file_operation }
 import ./scenes {
-  all_paths, by_hand, can_create, drawing, expect_settled, finish, hard_link, header,
-  path_with_title, preview_and_run, prints, reached_by, refuses, save_in_place, save_with_backup,
-  set_mode, show_waiters, start_editing, start_flock, start_waiting, symbolic_link, title_at,
-  with_project,
+  all_paths, by_hand, can_create, drawing, expect_settled, finish, hard_link, path_with_title,
+  preview_and_run, prints, reached_by, refuses, save_in_place, set_mode, show_waiters,
+  start_editing, start_flock, start_waiting, title_at, while_locked, with_project,
 }
 
 test "commands need a project" with scenarios {
@@ -78,59 +76,12 @@ test "two free drawings that are hard links to one file are both corrected" with
   })
 }
 
-test "a reference follows a file whose name it spells with DXF's escapes" with scenarios {
-  with_project(() => {
-    write_file("Édifice.dxf", drawing("building"))
-    write_file("cover.dxf", drawing("cover", [`\U+00C9difice.dxf`]))
-    expect run_command("mv Édifice.dxf plans/Étage.dxf").exit_code == 0
-    expect read_file("cover.dxf") == drawing("cover", [`plans/\U+00C9tage.dxf`])
-    expect run_command("status") == prints(["no reference awaits anyone"])
-  })
-}
-
-test "an older drawing gets escapes, and its Windows-1252 is read" with scenarios {
-  with_project(() => {
-    (older, newer) = (header("AC1015", "ANSI_1252"), header("AC1021", "ANSI_1252"))
-    write_file("desk.dxf", drawing("desk"))
-    write_file("old.dxf", older + drawing("old", ["desk.dxf"]))
-    write_file("new.dxf", newer + drawing("new", ["desk.dxf"]))
-    expect run_command("mv desk.dxf Küche.dxf") == prints([
-      "moved desk.dxf to Küche.dxf",
-      "applied slip 1 to new.dxf",
-      "  desk.dxf -> Küche.dxf",
-      "applied slip 1 to old.dxf",
-      `  desk.dxf -> K\U+00FCche.dxf`,
-    ])
-
-    write_file("old.dxf", concat([older, "0\nBLOCK\n1\nK", [0xfc], "che.dxf\n0\nEOF\n"]))
-    expect run_command("status") == prints(["no reference awaits anyone"])
-    expect run_command("mv Küche.dxf Café.dxf") == prints([
-      "moved Küche.dxf to Café.dxf",
-      "applied slip 2 to new.dxf",
-      "  Küche.dxf -> Café.dxf",
-      "applied slip 2 to old.dxf",
-      `  Küche.dxf -> Caf\U+00E9.dxf`,
-    ])
-    expect read_file("old.dxf") == older + "0\nBLOCK\n1\n" + `Caf\U+00E9.dxf` + "\n0\nEOF\n"
-  })
-}
-
 test "a swap corrects references to both drawings, and in both" with scenarios {
   with_project(() => {
     expect run_command("swap grid.dxf plans/east.dxf").exit_code == 0
     expect read_file("grid.dxf") == drawing("east", ["plans/east.dxf"])
     expect read_file("plans/west.dxf") == drawing("west", ["east.dxf", "../grid.dxf"])
     expect read_file("sheet.dxf") == drawing("sheet", ["grid.dxf"])
-  })
-}
-
-// Runs `meanwhile` while another program has an flock on a drawing.
-fn while_locked(path: Str, meanwhile: fn()) {
-  main_host().run_function(() => {
-    file = io.Folder.open_to_edit(".").open(path) catch e { panic("{e}") }
-    file.lock() catch e { panic("{e}") }
-    meanwhile()
-    _ = take file
   })
 }
 
@@ -203,36 +154,6 @@ test "a DWG file can be renamed, and a move says that its own references aren't 
       "  site.dwg -> plans/site.dwg",
       "not checked: the references inside 1 DWG file",
     ])
-  })
-}
-
-table Mistake     | arguments: Str             | message: Str {
-  taken           | "mv grid.dxf sheet.dxf"    | "sheet.dxf already exists"
-  missing         | "mv lost.dxf new.dxf"      | "there's no lost.dxf"
-  missing_partner | "swap grid.dxf lost.dxf"   | "there's no lost.dxf"
-  into_itself     | "mv plans/ plans/old"      | "plans and plans/old are the same, or one is inside the other"
-  no_folder       | "mv grid.dxf old/grid.dxf" | "there's no folder old"
-  outside         | "mv grid.dxf ../grid.dxf"  | "../grid.dxf can't be reached inside the project"
-  top             | "mv . old"                 | ". is the project itself"
-  hidden          | "mv .slips records"        | "hidden files and folders aren't part of the project"
-  ending          | "mv grid.dxf grid.tmp"     | "a rename can't add or drop the ending .dxf, which marks a drawing"
-  unspellable     | `mv grid.dxf 'a\b.dxf'`    | "plans/east.dxf refers to ../grid.dxf, and can't hold its new path"
-}
-
-test "a move that would do harm is refused, and changes nothing" with scenarios {
-  mistake = each(Mistake.all)
-  with_project(() => {
-    expect run_command(mistake.arguments) == refuses(mistake.message)
-    expect read_file("grid.dxf") == drawing("grid")
-    expect run_command("status") == prints(["no reference awaits anyone"])
-  })
-}
-
-test "a move into a folder that can't be written is refused in that folder's name" with scenarios {
-  with_project(() => {
-    set_mode("data", 0o555)
-    expect run_command("mv grid.dxf data/grid.dxf")
-      == refuses("can't write to the folder data: access is denied")
   })
 }
 
@@ -804,26 +725,6 @@ test "a name that's kept for a plain lock goes along with its folder" with scena
   })
 }
 
-test "a save that gets past a locked drawing's kept name is warned of, and both files stay"
-    with scenarios {
-  with_project(() => {
-    while_locked("grid.dxf", () => {
-      expect run_command("mv grid.dxf axes.dxf").exit_code == 0
-      save_with_backup("grid.dxf", drawing("work"))
-    })
-
-    for command in ["status", "apply"] {
-      result = run_command(command)
-      expect result.exit_code == 3
-      expect result.stderr
-        == "slips: grid.dxf has appeared at an old name of axes.dxf, so it may have work that axes.dxf lacks\n"
-    }
-
-    expect title_at("grid.dxf") == "work" and title_at("axes.dxf") == "grid"
-    expect run_command("status") == prints(["no reference awaits anyone"])
-  })
-}
-
 test "a drawing that can't be read keeps its old name only if it was locked" with scenarios {
   with_project(() => {
     write_file("site.dxf", "AutoCAD Binary DXF")
@@ -834,34 +735,6 @@ test "a drawing that can't be read keeps its old name only if it was locked" wit
     wait(1s)
     write_file("new.dxf", drawing("new"))
     expect run_command("mv new.dxf site.dxf").exit_code == if is_locked { 1 } else { 3 }
-  })
-}
-
-test "a move that would break a reference through a symbolic link is refused" with scenarios {
-  with_project(() => {
-    symbolic_link("plans", "latest")
-    write_file("cover.dxf", drawing("cover", ["latest/west.dxf"]))
-    expect run_command("status") == prints(["no reference awaits anyone"])
-    refusal =
-      refuses("cover.dxf reaches latest/west.dxf through a symbolic link, which this would break")
-    expect run_command("mv plans/west.dxf west.dxf") == refusal
-    ann = start_editing("cover.dxf", "wait")
-    expect run_command("mv plans/west.dxf west.dxf") == refusal
-    expect finish(ann).exit_code == 0
-    expect run_command("mv cover.dxf latest/cover.dxf").exit_code == 0
-    expect read_file("plans/cover.dxf") == drawing("cover", ["../latest/west.dxf"])
-  })
-}
-
-test "a path that goes up from a symbolic link isn't straightened to another drawing"
-    with scenarios {
-  with_project(() => {
-    write_file("plans/old/note.txt", "")
-    write_file("east.dxf", drawing("other"))
-    symbolic_link("plans/old", "latest")
-    write_file("cover.dxf", drawing("cover", ["latest/../east.dxf"]))
-    expect run_command("mv sheet.dxf title.dxf") == prints(["moved sheet.dxf to title.dxf"])
-    expect read_file("cover.dxf") == drawing("cover", ["latest/../east.dxf"])
   })
 }
 

@@ -92,6 +92,16 @@ pub fn start_flock(path: Str) -> HostProcess {
   process
 }
 
+// Runs `meanwhile` while such a program has an flock on a drawing.
+pub fn while_locked(path: Str, meanwhile: fn()) {
+  main_host().run_function(() => {
+    file = io.Folder.open_to_edit(".").open(path) catch e { panic("{e}") }
+    file.lock() catch e { panic("{e}") }
+    meanwhile()
+    _ = take file
+  })
+}
+
 // Starts such a program on a drawing that somebody has, so that it has to wait.
 pub fn start_waiting(path: Str) -> HostProcess {
   process = start_command(path, program: "queue")

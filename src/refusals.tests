@@ -1,7 +1,7 @@
 // A refusal names what's really in the way.
 import server/scenarios { CommandResult, read_file, run_command, write_file }
 import ./scenes {
-  all_paths, drawing, preview_and_run, refuses, set_mode, symbolic_link, with_project,
+  all_paths, drawing, preview_and_run, prints, refuses, set_mode, symbolic_link, with_project,
 }
 
 // A list's line begins with `>`.
@@ -69,5 +69,35 @@ test "what only reads such a folder, or takes it along, isn't refused" with scen
   with_project(() => {
     shut("u")
     expect attempt(command).exit_code == 0
+  })
+}
+
+table Mistake     | arguments: Str             | message: Str {
+  taken           | "mv grid.dxf sheet.dxf"    | "sheet.dxf already exists"
+  missing         | "mv lost.dxf new.dxf"      | "there's no lost.dxf"
+  missing_partner | "swap grid.dxf lost.dxf"   | "there's no lost.dxf"
+  into_itself     | "mv plans/ plans/old"      | "plans and plans/old are the same, or one is inside the other"
+  no_folder       | "mv grid.dxf old/grid.dxf" | "there's no folder old"
+  outside         | "mv grid.dxf ../grid.dxf"  | "../grid.dxf can't be reached inside the project"
+  top             | "mv . old"                 | ". is the project itself"
+  hidden          | "mv .slips records"        | "hidden files and folders aren't part of the project"
+  ending          | "mv grid.dxf grid.tmp"     | "a rename can't add or drop the ending .dxf, which marks a drawing"
+  unspellable     | `mv grid.dxf 'a\b.dxf'`    | "plans/east.dxf refers to ../grid.dxf, and can't hold its new path"
+}
+
+test "a move that would do harm is refused, and changes nothing" with scenarios {
+  mistake = each(Mistake.all)
+  with_project(() => {
+    expect run_command(mistake.arguments) == refuses(mistake.message)
+    expect read_file("grid.dxf") == drawing("grid")
+    expect run_command("status") == prints(["no reference awaits anyone"])
+  })
+}
+
+test "a move into a folder that can't be written is refused in that folder's name" with scenarios {
+  with_project(() => {
+    set_mode("data", 0o555)
+    expect run_command("mv grid.dxf data/grid.dxf")
+      == refuses("can't write to the folder data: access is denied")
   })
 }
