@@ -1,14 +1,13 @@
 // These tests run the real main on a simulated machine.
 import io
 import server/scenarios {
-  CommandResult, HostProcess, check_concurrent, main_host, power_loss, read_file, remove_file,
-  run_command, wait, write_file,
+  CommandResult, HostProcess, power_loss, read_file, remove_file, run_command, wait, write_file,
 }
 import ./pauses { at_every_file_operation }
 import ./scenes {
-  all_paths, by_hand, can_create, drawing, expect_settled, finish, hard_link, path_with_title,
-  preview_and_run, prints, reached_by, refuses, save_in_place, set_mode, show_waiters,
-  start_editing, start_flock, start_waiting, title_at, while_locked, with_project,
+  all_paths, by_hand, can_create, drawing, expect_settled, finish, hard_link, preview_and_run,
+  prints, reached_by, refuses, save_in_place, set_mode, show_waiters, start_editing, start_flock,
+  start_waiting, swap_grid_and_east, while_locked, with_project,
 }
 
 test "commands need a project" with scenarios {
@@ -738,242 +737,14 @@ test "a drawing that can't be read keeps its old name only if it was locked" wit
   })
 }
 
-// A swap shows both faults: if it's missed, or applied twice, the reference reaches the other
-// drawing.
-const swap = "swap grid.dxf plans/east.dxf"
-
-test "a slip that's left at any moment of a hold is applied exactly once" with scenarios {
-  set_time_limit(120s)
-  at_every_file_operation((edit pause) => {
-    (held, swapped) =
-      pause.during(() => run_command("edit sheet.dxf editor save"), _ => run_command(swap))
-
-    expect held.exit_code == 0 and (swapped?.exit_code else 0) == 0
-    expect_settled()
-  })
-}
-
-test "a holder that exits at any moment of a move applies its slip exactly once" with scenarios {
-  set_time_limit(120s)
-  at_every_file_operation((edit pause) => {
-    ann = start_editing("sheet.dxf", "add=grid.dxf save wait")
-    (swapped, exited) = pause.during(() => run_command(swap), _ => ann.signal(:term))
-    if exited is none { ann.signal(:term) }
-    expect swapped.exit_code == 0 and finish(ann).stderr == ""
-    expect_settled(["east", "grid"])
-  })
-}
-
-test "a program that saves and unlocks at any moment of a move doesn't miss its slip"
-    with scenarios {
-  set_time_limit(120s)
-  at_every_file_operation((edit pause) => {
-    program = start_flock("sheet.dxf")
-    (moved, exited) =
-      pause.during(() => run_command("mv grid.dxf axes.dxf"), _ => save_and_exit(program))
-
-    if exited is none { save_and_exit(program) }
-    expect moved.exit_code == 0 and run_command("apply").exit_code == 0
-    expect_settled(["east", "grid"])
-  })
-}
-
-// The reference to the grid was typed before the move began.
-fn save_and_exit(program: HostProcess) {
-  save_in_place("sheet.dxf", drawing("sheet", ["plans/east.dxf", "grid.dxf"]))
-  program.signal(:kill)
-  wait(1s)
-}
-
-test "a drawing that's locked at any moment of a move isn't written to until it's free"
-    with scenarios {
-  set_time_limit(120s)
-  at_every_file_operation((edit pause) => {
-    (moved, locked) = pause.during(
-      () => run_command("mv grid.dxf axes.dxf"),
-      _ => (start_flock("plans/east.dxf"), read_file("plans/east.dxf")),
-    )
-
-    expect moved.exit_code == 0
-    if locked is some((program, contents)) and program.stdout() == "locked\n" {
-      expect read_file("plans/east.dxf") == contents
-    }
-
-    if locked is some((program, _)) { program.signal(:kill) }
-    wait(1s)
-    expect run_command("apply").exit_code == 0
-    expect_settled()
-  })
-}
-
-test "a save that ignores locks isn't lost to a correction that was made before it" with scenarios {
-  set_time_limit(120s)
-  at_every_file_operation((edit pause) => {
-    (_, saved) =
-      pause.during(() => run_command("mv grid.dxf axes.dxf"), _ => save_unless_installing())
-
-    expect run_command("apply").exit_code == 0
-    if saved == true { expect reached_by("east") == ["sheet"] }
-  })
-}
-
-// Once the journal has the step, the last look at the drawing may be past, and then nothing can
-// protect a save.
-fn save_unless_installing() -> Bool {
-  if read_file(".slips/ledger.json") is some(journal) and journal.contains("installing") {
-    return false
-  }
-
-  can_create("plans/east.dxf", drawing("east", ["../sheet.dxf"]))
-}
-
-test "renames at the same time act as if one came after the other" with scenarios {
-  set_time_limit(120s)
-  with_project(() => check_concurrent(swap, each("mv plans floors", swap, "status")))
-}
-
-test "whatever fails during a rename and its recovery, apply finishes it" with scenarios {
-  set_time_limit(120s)
-  command = each(swap, "mv plans/east.dxf east.dxf", "mv plans data/plans")
-  with_project(() => {
-    exit_code = simulate(() => {
-      code = run_command(command).exit_code
-      _ = run_command("apply")
-      code
-    })
-
-    // If a move couldn't read a drawing, nobody knows which names its paths were written for.
-    journal = read_file(".slips/ledger.json") else ""
-    is_unsure = journal.count(`"number"`) > journal.count(`"first_seen"`)
-    applied = run_command("apply")
-    doubts = applied.stderr.lines()
-    expect doubts.all(line => is_unsure and line.contains("but check that it didn't mean"))
-    expect applied.exit_code == if doubts.is_empty() { 0 } else { 3 }
-    expect_settled()
-    if exit_code is 0 | 3 { expect title_at("plans/east.dxf") != "east" }
-  })
-}
-
 test "a drawing that a swap couldn't read is corrected later, with a warning" with scenarios {
   with_project(() => {
     set_mode("plans/west.dxf", 0)
-    expect run_command(swap).exit_code == 3
+    expect run_command(swap_grid_and_east).exit_code == 3
     set_mode("plans/west.dxf", 0o644)
     applied = run_command("apply")
     expect applied.exit_code == 3 and applied.stderr.count("but check that it didn't mean") == 2
     expect_settled()
-  })
-}
-
-test "a move isn't reported as made while a power cut could still undo it" with scenarios {
-  set_time_limit(120s)
-  syncs = each(0..=40)
-  with_project(() => {
-    main_host().edit_disk((edit disk) => disk.syncs_before_failure = syncs)
-    exit_code = run_command(swap).exit_code
-    main_host().edit_disk((edit disk) => disk.syncs_before_failure = none)
-    power_loss()
-    if syncs == 40 { expect exit_code == 0 }  // So no sync was left out.
-    expect run_command("apply").exit_code == 0
-    expect_settled()
-    if exit_code is 0 | 3 { expect title_at("grid.dxf") == "east" }
-  })
-}
-
-test "a slip or a placeholder that was half written leaves nothing behind" with scenarios {
-  set_time_limit(120s)
-  with_project(() => {
-    ann = start_editing("sheet.dxf", "stay")
-    _ = simulate(only: [:crash], () => run_command("mv plans floors"))
-    ann.signal(:term)
-    _ = ann.wait_for_exit(10m)
-    expect run_command("apply").exit_code == 0
-    expect all_paths().size == 5  // The four drawings and their folder.
-  })
-}
-
-test "an interrupted move is finished even if the drawing has been saved anew since"
-    with scenarios {
-  set_time_limit(120s)
-  with_project(() => {
-    _ = simulate(only: [:crash], () => run_command("mv grid.dxf axes.dxf"))
-    expect can_create(path_with_title("grid"), drawing("grid"))
-    expect run_command("apply").exit_code == 0
-    expect_settled()
-  })
-}
-
-test "whatever fails during a rename, a holder's reference is reported exactly while it's pending"
-    with scenarios {
-  set_time_limit(120s)
-  with_project(() => {
-    ann = start_editing("sheet.dxf", "add=grid.dxf save stay")
-    _ = simulate(() => run_command("mv grid.dxf axes.dxf"))
-
-    // If the fault ended the editor, its holder now applies the slip.
-    wait(10s)
-    is_pending = title_at("axes.dxf") == "grid" and reached_by("sheet") != ["east", "grid"]
-    expect run_command("status").stdout.contains("\n  grid.dxf -> axes.dxf\n") == is_pending
-    expect run_command("apply").exit_code == 0
-    if is_pending and ann.exit_code() is none { expect not can_create("grid.dxf") }
-    ann.signal(:term)
-    _ = ann.wait_for_exit(10m)
-    expect run_command("apply").exit_code == 0
-    expect_settled(["east", "grid"])
-  })
-}
-
-test "whatever fails as a locked drawing takes its name back, its slips follow it" with scenarios {
-  set_time_limit(120s)
-  with_project(() => {
-    program = start_flock("plans/east.dxf")
-    expect run_command("mv plans/east.dxf east.dxf").exit_code == 0
-    _ = simulate(only: [:crash], () => run_command("mv east.dxf plans/east.dxf"))
-    program.signal(:kill)
-    wait(1s)
-    path = path_with_title("east")
-    expect can_create(path, drawing("east", ["../grid.dxf"]))  // It gets a new inode.
-    expect run_command("apply").exit_code == 0
-    expect_settled()
-  })
-}
-
-test "whatever fails as a holder exits, its work is kept and its slips are applied once"
-    with scenarios {
-  set_time_limit(120s)
-  with_project(() => {
-    ann = start_editing("sheet.dxf", "add=grid.dxf save wait")
-    expect run_command(swap).exit_code == 0
-    expect run_command("mv plans floors").exit_code == 0
-    simulate(() => {
-      ann.signal(:term)
-      _ = ann.wait_for_exit(10m)
-      _ = run_command("apply")
-    })
-
-    expect run_command("apply").exit_code == 0
-    expect_settled(["east", "grid"])
-    expect not all_paths().any(path => path.contains("held-") or path.contains(".slip"))
-  })
-}
-
-test "and so they are if a program is waiting for its lock" with scenarios {
-  set_time_limit(120s)
-  with_project(() => {
-    ann = start_editing("sheet.dxf", "add=grid.dxf save wait")
-    expect run_command(swap).exit_code == 0
-    waiter = start_waiting("sheet.dxf")
-    show_waiters(["sheet.dxf"])
-    simulate(() => {
-      ann.signal(:term)
-      _ = ann.wait_for_exit(10m)
-    })
-
-    waiter.signal(:kill)
-    wait(1s)
-    expect run_command("apply").exit_code == 0
-    expect_settled(["east", "grid"])
-    expect all_paths().size == 5  // The four drawings and their folder.
   })
 }
 
@@ -998,20 +769,11 @@ test "a waiting program's name stays kept, though the holder is killed at any mo
   })
 }
 
-test "whatever fails as a hold begins, the drawing can be held again" with scenarios {
-  set_time_limit(120s)
-  with_project(() => {
-    _ = simulate(() => run_command("edit sheet.dxf editor"))
-    expect run_command("edit sheet.dxf editor add=grid.dxf save") == CommandResult {}
-    expect_settled(["east", "grid"])
-  })
-}
-
 test "a holder that has already followed a swap by hand is told that it's been followed again"
     with scenarios {
   with_project(() => {
     ann = start_editing("plans/west.dxf", "wait")
-    expect run_command(swap).exit_code == 0
+    expect run_command(swap_grid_and_east).exit_code == 0
     write_file("plans/.held-1.west.dxf", drawing("west", ["east.dxf", "../grid.dxf"]))
     result = finish(ann)
     expect result.exit_code == 3

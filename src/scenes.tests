@@ -190,6 +190,9 @@ pub fn with_project(scene: fn()) {
   )
 }
 
+// If a swap's slip is missed, or applied twice, a reference reaches the other drawing.
+pub const swap_grid_and_east = "swap grid.dxf plans/east.dxf"
+
 // Runs a scene on a machine that has no project yet.
 pub fn with_machine(scene: fn()) {
   scenarios.run(
