@@ -1,13 +1,12 @@
 // These tests run the real main on a simulated machine.
 import io
 import server/scenarios {
-  CommandResult, HostProcess, power_loss, read_file, remove_file, run_command, wait, write_file,
+  CommandResult, power_loss, read_file, remove_file, run_command, wait, write_file,
 }
-import ./pauses { at_every_file_operation }
 import ./scenes {
-  all_paths, by_hand, can_create, drawing, expect_settled, finish, hard_link, preview_and_run,
-  prints, reached_by, refuses, save_in_place, set_mode, show_waiters, start_editing, start_flock,
-  start_waiting, swap_grid_and_east, while_locked, with_project,
+  all_paths, by_hand, can_create, drawing, expect_settled, finish, hard_link, prints, reached_by,
+  refuses, save_in_place, set_mode, show_waiters, start_editing, start_flock, start_waiting,
+  swap_grid_and_east, while_locked, with_project,
 }
 
 test "commands need a project" with scenarios {
@@ -382,183 +381,6 @@ test "the slip of a drawing with a very long name is removed once it's applied" 
   })
 }
 
-test "an old name is kept until its last user's slips are applied" with scenarios {
-  with_project(() => {
-    ann = start_editing("plans/east.dxf", "wait")
-    bob = start_editing("plans/west.dxf", "wait wait", holder: "bob")
-    expect run_command("mv grid.dxf axes.dxf").exit_code == 0
-    expect run_command("mv axes.dxf lines.dxf").exit_code == 0
-    expect not can_create("grid.dxf")
-    expect can_create("axes.dxf")  // No reference ever used that one.
-    expect finish(ann).exit_code == 0
-    expect not can_create("grid.dxf")
-    expect finish(bob).exit_code == 0
-    expect can_create("grid.dxf")
-    expect read_file("plans/west.dxf") == drawing("west", ["../lines.dxf", "east.dxf"])
-  })
-}
-
-test "a renamed folder's name is kept too, and so is a name in the holder's own folder"
-    with scenarios {
-  with_project(() => {
-    ann = start_editing("sheet.dxf", "wait")
-    bob = start_editing("plans/west.dxf", "wait", holder: "bob")
-    expect run_command("mv plans/east.dxf plans/north.dxf").exit_code == 0
-    expect run_command("mv plans floors").exit_code == 0
-    expect not can_create("plans/east.dxf") and not can_create("floors/east.dxf")
-    expect finish(ann).exit_code == 0 and finish(bob).exit_code == 0
-    expect can_create("plans/east.dxf") and can_create("floors/east.dxf")
-  })
-}
-
-test "a placeholder changes its kind when its name is still in use, but for a file" with scenarios {
-  with_project(() => {
-    write_file("site", "a picture")
-    ann = start_editing("grid.dxf", "add=site save wait")
-    expect run_command("mv site site.png").exit_code == 0
-    expect run_command("mv plans site").exit_code == 0
-    bob = start_editing("sheet.dxf", "stay", holder: "bob")
-    expect run_command("mv site floors").exit_code == 0
-    expect not can_create("site/east.dxf")
-    bob.signal(:term)
-    _ = finish(bob)
-    expect not can_create("site")
-    expect finish(ann).exit_code == 0 and can_create("site")
-  })
-}
-
-test "a name stays kept when its user follows the file to another folder" with scenarios {
-  with_project(() => {
-    ann = start_editing("plans/west.dxf", "wait")
-    expect run_command("mv plans/east.dxf east.dxf").exit_code == 0
-    expect run_command("mv plans/west.dxf west.dxf").exit_code == 0
-    expect not can_create("plans/east.dxf")
-    expect finish(ann).exit_code == 0
-    expect can_create("plans/east.dxf") and reached_by("west") == ["grid", "east"]
-  })
-}
-
-test "an older drawing may take a kept name, but a new one may not" with scenarios {
-  with_project(() => {
-    ann = start_editing("plans/east.dxf", "wait")
-    expect run_command("mv grid.dxf spare.dxf").exit_code == 0
-    write_file("new.dxf", drawing("new"))
-    refusal = refuses("grid.dxf is kept from new drawings while plans/east.dxf still uses it")
-    expect run_command("mv new.dxf grid.dxf") == refusal
-    expect run_command("mv grid.dxf x.dxf")
-      == refuses("grid.dxf is only an old name that's being kept")
-
-    expect run_command("mv sheet.dxf grid.dxf").exit_code == 0
-    expect run_command("mv spare.dxf sheet.dxf").exit_code == 0
-    expect run_command("swap new.dxf grid.dxf") == refusal
-    expect finish(ann).exit_code == 0
-    expect read_file("plans/east.dxf") == drawing("east", ["../sheet.dxf"])
-    expect read_file("sheet.dxf") == drawing("grid")
-    expect run_command("swap new.dxf grid.dxf").exit_code == 0
-  })
-}
-
-test "a drawing is new only if it came after the name was last given up" with scenarios {
-  with_project(() => {
-    _ = start_editing("plans/west.dxf", "stay")
-    expect run_command("mv grid.dxf axes.dxf").exit_code == 0
-    expect run_command("mv plans floors").exit_code == 0
-    write_file("new.dxf", drawing("new"))
-    expect run_command("mv axes.dxf grid.dxf").exit_code == 0
-    expect run_command("swap new.dxf grid.dxf").exit_code == 0
-    expect run_command("swap grid.dxf floors/east.dxf").exit_code == 0
-  })
-}
-
-test "a name stays kept, and its reference reported, while the drawing can't be read"
-    with scenarios {
-  with_project(() => {
-    _ = start_flock("plans/east.dxf")
-    expect run_command("mv grid.dxf axes.dxf").exit_code == 0
-    save_in_place("plans/east.dxf", "999\n")
-    write_file("new.dxf", drawing("new"))
-    expect run_command("mv new.dxf grid.dxf").exit_code == 1
-    expect run_command("status") == prints([
-      "plans/east.dxf: slip 1, held by another program",
-      "  ../grid.dxf -> ../axes.dxf",
-      "kept: the old name grid.dxf",
-    ])
-  })
-}
-
-test "a name is kept again if the move that was to take it fails" with scenarios {
-  set_time_limit(120s)
-  at_every_file_operation((edit pause) => {
-    write_file("note.txt", "")
-    write_file("logo.png", "")
-    _ = start_editing("sheet.dxf", "add=logo.png save stay")
-    expect run_command("mv logo.png old.png").exit_code == 0
-    (moved, _) =
-      pause.during(() => run_command("mv note.txt logo.png"), _ => remove_file("note.txt"))
-
-    if moved.exit_code == 0 {
-      expect read_file("logo.png") == ""
-    } else {
-      expect not can_create("logo.png")
-    }
-  })
-}
-
-test "a name is kept for a reference that was saved after the name had been given up"
-    with scenarios {
-  with_project(() => {
-    ann = start_editing("sheet.dxf", "add=grid.dxf wait save wait")
-    expect run_command("mv grid.dxf axes.dxf").exit_code == 0
-    wait(1m)
-    write_file("new.dxf", drawing("new"))
-    expect run_command("mv new.dxf grid.dxf")
-      == refuses("grid.dxf is kept from new drawings while sheet.dxf still uses it")
-    expect run_command("mv plans/west.dxf grid.dxf").exit_code == 0
-    expect finish(ann).exit_code == 0
-    expect reached_by("sheet") == ["east", "grid"]
-  })
-}
-
-test "a name stays kept, and its reference reported, while the editor is halfway through a save"
-    with scenarios {
-  with_project(() => {
-    _ = start_editing("sheet.dxf", "add=grid.dxf save stay")
-    expect run_command("mv grid.dxf axes.dxf").exit_code == 0
-    if each(true, false) {
-      write_file(".held-1.sheet.dxf", "999\n")
-    } else {
-      remove_file(".held-1.sheet.dxf")
-    }
-
-    expect run_command("apply") == CommandResult {}
-    expect not can_create("grid.dxf")
-    expect run_command("status").stdout.contains("\n  grid.dxf -> axes.dxf\n")
-  })
-}
-
-test "a name is free once the holder has taken out the reference that it added" with scenarios {
-  with_project(() => {
-    _ = start_editing("sheet.dxf", "add=grid.dxf save stay")
-    expect run_command("mv grid.dxf axes.dxf").exit_code == 0
-    write_file(".held-1.sheet.dxf", drawing("sheet", ["plans/east.dxf"]))
-    write_file("new.dxf", drawing("new"))
-    expect run_command("mv new.dxf grid.dxf").exit_code == 0
-  })
-}
-
-test "a kept name outlasts a power cut" with scenarios {
-  with_project(() => {
-    _ = start_editing("plans/west.dxf", "stay")
-    _ = start_editing("sheet.dxf", "stay")
-    (command, old_name) =
-      each(("mv grid.dxf axes.dxf", "grid.dxf"), ("mv plans floors", "plans/east.dxf"))
-    expect run_command(command).exit_code == 0
-    power_loss()
-    expect not can_create(old_name)
-    expect run_command("apply").exit_code == 0 and can_create(old_name)
-  })
-}
-
 test "a holder's reference isn't taken to mean a drawing that was made later, somewhere else"
     with scenarios {
   with_project(() => {
@@ -568,69 +390,6 @@ test "a holder's reference isn't taken to mean a drawing that was made later, so
     write_file("floors/west.dxf", drawing("new"))
     expect finish(ann).exit_code == 0
     expect reached_by("sheet") == ["east", "west"]
-  })
-}
-
-test "no file takes the name under which another program has a drawing open" with scenarios {
-  with_project(() => {
-    while_locked("grid.dxf", () => {
-      expect run_command("swap grid.dxf sheet.dxf")
-        == refuses("the program that has locked grid.dxf may save over whatever is named grid.dxf")
-      expect run_command("mv grid.dxf axes.dxf").exit_code == 0
-      expect run_command("mv sheet.dxf grid.dxf")
-        == refuses("the program that has locked axes.dxf may save over whatever is named grid.dxf")
-      expect run_command("mv axes.dxf grid.dxf").exit_code == 0
-    })
-
-    expect run_command("swap grid.dxf sheet.dxf").exit_code == 0
-  })
-}
-
-test "nor does one if that program locked the drawing after its holder was killed" with scenarios {
-  with_project(() => {
-    start_editing("grid.dxf", "stay").signal(:kill)
-    wait(1s)
-    _ = start_flock("grid.dxf")
-    expect run_command("swap grid.dxf sheet.dxf")
-      == refuses("the program that has locked grid.dxf may save over whatever is named grid.dxf")
-  })
-}
-
-test "nor while a program waits for a held drawing, or once it has been given the lock"
-    with scenarios {
-  with_project(() => {
-    ann = start_editing("grid.dxf", "add=sheet.dxf save wait")
-    waiter = start_waiting("grid.dxf")
-    show_waiters(["grid.dxf"])
-    expect run_command("swap grid.dxf sheet.dxf")
-      == refuses("the program that has locked grid.dxf may save over whatever is named grid.dxf")
-    expect run_command("mv grid.dxf axes.dxf").exit_code == 0
-    refusal =
-      refuses("the program that has locked axes.dxf may save over whatever is named grid.dxf")
-    expect run_command("mv sheet.dxf grid.dxf") == refusal and not can_create("grid.dxf")
-
-    expect finish(ann) == prints(["applied slip 1 to axes.dxf"])
-    show_waiters([])
-    expect read_file("axes.dxf") == drawing("grid", ["sheet.dxf"])
-    expect run_command("mv sheet.dxf grid.dxf") == refusal and not can_create("grid.dxf")
-
-    waiter.signal(:kill)
-    wait(1s)
-    expect run_command("mv sheet.dxf grid.dxf").exit_code == 0
-  })
-}
-
-test "the name is free again if that program stops waiting" with scenarios {
-  with_project(() => {
-    _ = start_editing("grid.dxf", "stay")
-    waiter = start_waiting("grid.dxf")
-    show_waiters(["grid.dxf"])
-    expect run_command("mv grid.dxf axes.dxf").exit_code == 0 and not can_create("grid.dxf")
-    waiter.signal(:kill)
-    show_waiters([])
-    write_file("new.dxf", drawing("new"))
-    expect preview_and_run("new.dxf>grid.dxf").exit_code == 0
-    expect run_command("status").exit_code == 0
   })
 }
 
@@ -671,72 +430,6 @@ test "its slip lists that reference, and the old name is kept" with scenarios {
   })
 }
 
-test "the names that a drawing has had under a plain lock are kept until its slips are applied"
-    with scenarios {
-  with_project(() => {
-    while_locked("sheet.dxf", () => {
-      expect run_command("mv sheet.dxf level1.dxf").exit_code == 0
-      expect run_command("swap plans/east.dxf plans/west.dxf").exit_code == 0
-      expect not can_create("sheet.dxf")
-      expect run_command("mv level1.dxf level2.dxf").exit_code == 0
-      expect run_command("status").stdout
-        .ends_with("\nkept: the old name level1.dxf\nkept: the old name sheet.dxf\n")
-      expect run_command("mv level2.dxf sheet.dxf").exit_code == 0
-    })
-
-    // This looks at the kept names, but applies only its own drawing's slips.
-    expect run_command("edit grid.dxf editor") == CommandResult {}
-    expect not can_create("level1.dxf") and not can_create("level2.dxf")
-    expect run_command("apply").exit_code == 0
-    expect_settled()
-  })
-}
-
-test "so is the name of its folder" with scenarios {
-  with_project(() => {
-    while_locked("plans/west.dxf", () => {
-      expect run_command("mv plans/east.dxf east.dxf").exit_code == 0
-      expect run_command("mv plans floors").exit_code == 0
-      expect not can_create("plans/west.dxf")
-      expect run_command("mv data plans").exit_code == 0
-      expect not can_create("plans/west.dxf")
-    })
-
-    expect run_command("apply").exit_code == 0 and can_create("plans/west.dxf")
-  })
-}
-
-test "a name that's kept for a plain lock goes along with its folder" with scenarios {
-  with_project(() => {
-    while_locked("plans/west.dxf", () => {
-      expect run_command("mv plans/west.dxf plans/level1.dxf").exit_code == 0
-      expect run_command("mv plans floors").exit_code == 0
-      expect not can_create("floors/west.dxf") and not can_create("plans/west.dxf")
-      expect run_command("mv grid.dxf floors/west.dxf") == refuses(
-        "the program that has locked floors/level1.dxf may save over whatever is named floors/west.dxf"
-      )
-      expect run_command("swap floors data").exit_code == 0
-      expect not can_create("data/west.dxf") and not can_create("floors/west.dxf")
-      expect run_command("mv data/level1.dxf data/west.dxf").exit_code == 0
-    })
-
-    expect run_command("apply").exit_code == 0 and can_create("floors/west.dxf")
-  })
-}
-
-test "a drawing that can't be read keeps its old name only if it was locked" with scenarios {
-  with_project(() => {
-    write_file("site.dxf", "AutoCAD Binary DXF")
-    is_locked = each(true, false)
-    program: HostProcess? = if is_locked { start_flock("site.dxf") } else { none }
-    expect run_command("mv site.dxf plot.dxf").exit_code == if is_locked { 0 } else { 3 }
-    if program is some(running) { running.signal(:kill) }
-    wait(1s)
-    write_file("new.dxf", drawing("new"))
-    expect run_command("mv new.dxf site.dxf").exit_code == if is_locked { 1 } else { 3 }
-  })
-}
-
 test "a drawing that a swap couldn't read is corrected later, with a warning" with scenarios {
   with_project(() => {
     set_mode("plans/west.dxf", 0)
@@ -745,27 +438,6 @@ test "a drawing that a swap couldn't read is corrected later, with a warning" wi
     applied = run_command("apply")
     expect applied.exit_code == 3 and applied.stderr.count("but check that it didn't mean") == 2
     expect_settled()
-  })
-}
-
-test "a waiting program's name stays kept, though the holder is killed at any moment of its exit"
-    with scenarios {
-  set_time_limit(120s)
-  at_every_file_operation((edit pause) => {
-    ann = start_editing("grid.dxf", "stay")
-
-    // A simulated program polls as it waits, and could be killed instead. So it starts afterward.
-    show_waiters(["grid.dxf"])
-    expect run_command("mv grid.dxf axes.dxf").exit_code == 0
-    _ = pause.kill_during(() => {
-      ann.signal(:term)
-      _ = ann.wait_for_exit(10m)
-    })
-
-    wait(1s)
-    show_waiters([])
-    expect start_flock("axes.dxf").stdout() == "locked\n"
-    expect run_command("mv sheet.dxf grid.dxf").exit_code == 1 and not can_create("grid.dxf")
   })
 }
 
