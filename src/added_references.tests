@@ -4,8 +4,8 @@ import server/scenarios {
   CommandResult, HostProcess, read_file, run_command, start_command, wait, write_file,
 }
 import ./scenes {
-  can_create, drawing, finish, reached_from, save_in_place, start_flock, symbolic_link, title_from,
-  with_machine,
+  can_create, drawing, finish, reached_by, reached_from, save_in_place, start_editing, start_flock,
+  swap_grid_and_east, symbolic_link, title_from, while_locked, with_machine, with_project,
 }
 
 const top = "jobs/tower"
@@ -187,5 +187,80 @@ test "a path that no file could have doesn't stop a holder's exit" with scenario
     holder.signal(:term)
     expect finish(holder).stderr == ""
     expect read_file("{top}/issue/old/sheets/A1.dxf") == drawing("A1", [path])
+  })
+}
+
+test "a holder's reference isn't taken to mean a drawing that was made later, somewhere else"
+    with scenarios {
+  with_project(() => {
+    ann = start_editing("sheet.dxf", "add=plans/west.dxf wait save")
+    expect run_command("mv plans/west.dxf west.dxf").exit_code == 0
+    expect run_command("mv plans floors").exit_code == 0
+    write_file("floors/west.dxf", drawing("new"))
+    expect finish(ann).exit_code == 0
+    expect reached_by("sheet") == ["east", "west"]
+  })
+}
+
+test "a reference that such a program adds starts from the drawing, and not from the working copy"
+    with scenarios {
+  with_project(() => {
+    ann = start_editing("sheet.dxf", "stay")
+    expect run_command("mv sheet.dxf plans/sheet.dxf").exit_code == 0
+    ann.signal(:kill)
+    wait(1s)
+    while_locked("plans/sheet.dxf", () => {
+      save_in_place("plans/sheet.dxf", drawing("sheet", ["plans/east.dxf", "west.dxf"]))
+      expect run_command("mv plans/west.dxf plans/north.dxf").exit_code == 0
+      expect run_command("status").stdout.starts_with(
+        "plans/sheet.dxf: slips 1 to 2, held by another program\n  plans/east.dxf -> east.dxf\n  west.dxf -> north.dxf\n"
+      )
+    })
+
+    expect run_command("apply").exit_code == 0
+    expect read_file("plans/sheet.dxf") == drawing("sheet", ["east.dxf", "north.dxf"])
+  })
+}
+
+test "its slip lists that reference, and the old name is kept" with scenarios {
+  with_project(() => {
+    write_file("plan.dxf", drawing("plan"))
+    for path in ["plans/east.dxf", "plans/west.dxf"] { write_file(path, drawing("empty")) }
+    ann = start_editing("plan.dxf", "stay")
+    expect run_command("mv plan.dxf plans/plan.dxf").exit_code == 0
+    ann.signal(:kill)
+    wait(1s)
+    _ = start_flock("plans/plan.dxf")
+    save_in_place("plans/plan.dxf", drawing("plan", ["../grid.dxf"]))
+    expect run_command("mv grid.dxf axes.dxf").exit_code == 0
+    expect read_file("plans/plan.dxf.slip-0002")
+      == "Slip 2 for plan.dxf: moved grid.dxf to axes.dxf\n  ../grid.dxf -> ../axes.dxf\n"
+    expect not can_create("grid.dxf")
+  })
+}
+
+test "a holder that has already followed a swap by hand is told that it's been followed again"
+    with scenarios {
+  with_project(() => {
+    ann = start_editing("plans/west.dxf", "wait")
+    expect run_command(swap_grid_and_east).exit_code == 0
+    write_file("plans/.held-1.west.dxf", drawing("west", ["east.dxf", "../grid.dxf"]))
+    result = finish(ann)
+    expect result.exit_code == 3
+    expect result.stderr.contains(
+      "plans/west.dxf: east.dxf was written again while names were changing. It now reaches grid.dxf, but check that it didn't mean plans/east.dxf\n"
+    )
+  })
+}
+
+test "a holder is told if a reference that it added could mean two drawings" with scenarios {
+  with_project(() => {
+    ann = start_editing("sheet.dxf", "add=grid.dxf wait save")
+    expect run_command("swap grid.dxf plans/west.dxf").exit_code == 0
+    result = finish(ann)
+    expect result.exit_code == 3
+    expect result.stderr.ends_with(
+      "It now reaches grid.dxf, but check that it didn't mean plans/west.dxf\n"
+    )
   })
 }

@@ -1,10 +1,13 @@
-// An editor that saves by a full path writes into whichever folder has that name at the time, and
-// so does somebody who copies a folder.
+// What becomes of a holder's work. An editor that saves by a full path writes into whichever folder
+// has that name at the time, and so does somebody who copies a folder.
 import io
-import server/scenarios { CommandResult, read_file, remove_file, run_command, wait, write_file }
+import server/scenarios {
+  CommandResult, power_loss, read_file, remove_file, run_command, wait, write_file,
+}
 import ./pauses { at_every_file_operation }
 import ./scenes {
-  all_paths, by_hand, drawing, finish, save_in_place, start_editing, start_flock, with_project,
+  all_paths, by_hand, drawing, finish, reached_by, save_in_place, start_editing, start_flock,
+  with_project,
 }
 
 // Two folders share three names, so an exchange is a swap or a move.
@@ -313,5 +316,79 @@ test "a doubtful file that can never be set aside is named, and doesn't hold the
     expect result.exit_code == 3 and result.stderr.starts_with("slips: {stray} may be ann's work")
     expect read_file("floors/east.dxf") == version(1) and read_file(stray) == drawing("stray")
     expect read_file("plans/held-1.east.dxf.unmerged") == "other work"
+  })
+}
+
+test "a save that was cut short is set aside, and the drawing is still corrected" with scenarios {
+  with_project(() => {
+    ann = start_editing("sheet.dxf", "wait tear")
+    expect run_command("mv plans floors").exit_code == 0
+    expect finish(ann).exit_code == 3
+    expect read_file("sheet.dxf") == drawing("sheet", ["floors/east.dxf"])
+    expect read_file("held-1.sheet.dxf.unmerged") == drawing("sheet").first_bytes(10)
+  })
+}
+
+test "work is set aside if the drawing was changed or removed behind the holder's back"
+    with scenarios {
+  with_project(() => {
+    ann = start_editing("grid.dxf", "add=sheet.dxf wait save")
+    is_removed = each(true, false)
+    if is_removed { remove_file("grid.dxf") } else { write_file("grid.dxf", drawing("other")) }
+    expect run_command("apply") == CommandResult {}
+    expect finish(ann).stderr.contains("ann's work on grid.dxf is kept, uncorrected, as held-1.")
+    expect read_file("held-1.grid.dxf.unmerged") == drawing("grid", ["sheet.dxf"])
+    expect read_file("grid.dxf") == if is_removed { none } else { drawing("other") }
+  })
+}
+
+test "a move and status say which folder has the working copy of a drawing that has left it"
+    with scenarios {
+  with_project(() => {
+    _ = start_editing("plans/east.dxf", "stay")
+    line = "  working copy in plans: keep that folder"
+    moved = run_command("mv plans/east.dxf data/east.dxf")
+    expect moved.exit_code == 0 and moved.stdout.lines().last() == line
+    status = run_command("status")
+    expect status.exit_code == 0 and status.stdout.lines()[1] == line
+
+    by_hand(() => io.remove_tree("plans"))
+    expect not run_command("status").stdout.contains("keep that folder")
+  })
+}
+
+test "a holder is told if its work was removed with a folder that looked empty" with scenarios {
+  with_project(() => {
+    ann = start_editing("plans/east.dxf", "add=west.dxf save wait")
+    expect run_command("mv plans/east.dxf east.dxf").exit_code == 0
+    expect run_command("mv plans/west.dxf west.dxf").exit_code == 0
+    by_hand(() => io.remove_tree("plans"))
+    is_killed = each(false, true)
+    if is_killed { power_loss() }
+    result = if is_killed { run_command("apply") } else { finish(ann) }
+    expect result.exit_code == 3
+    expect result.stderr
+      == "slips: ann's working copy plans/.held-1.east.dxf has gone, with any work that was saved in it\n"
+    expect reached_by("east") == ["grid"]
+  })
+}
+
+test "a save that went by a full path into another folder is set aside, wherever that folder goes"
+    with scenarios {
+  folder = each("plans", "notes")
+  with_project(() => {
+    write_file("floors/note.txt", "")
+    ann = start_editing("plans/east.dxf", "add=west.dxf save wait")
+    expect run_command("swap plans floors").exit_code == 0
+    work = drawing("later", ["../grid.dxf", "../sheet.dxf"])
+    save_in_place("plans/.held-1.east.dxf", work)
+    if folder != "plans" { expect run_command("mv plans {folder}").exit_code == 0 }
+    expect not run_command("status").stdout.contains("stray")
+    result = finish(ann)
+    expect result.exit_code == 3
+    expect result.stderr
+      == "slips: {folder}/.held-1.east.dxf may be ann's work on floors/east.dxf or a copy of a working copy, so it's kept, uncorrected, as {folder}/held-1.east.dxf.unmerged\n"
+    expect read_file("{folder}/held-1.east.dxf.unmerged") == work
+    expect reached_by("east") == ["grid", "west"]
   })
 }
