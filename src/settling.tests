@@ -1,5 +1,5 @@
 import io
-import server/scenarios { main_host, run_command, write_file }
+import server/scenarios { main_host, read_file, run_command, write_file }
 import ./scenes { drawing, hard_link, start_flock, with_project }
 
 // `read_file` knows a file by only one of its names.
@@ -32,5 +32,13 @@ test "a move corrects exactly the free drawings, whichever of them share a file"
       path = if files.get(locked) == file { "grid.dxf" } else { "axes.dxf" }
       expect contents_of("{index}.dxf") == drawing("same", [path])
     }
+  })
+}
+
+test "two free drawings that are hard links to one file are both corrected" with scenarios {
+  with_project(() => {
+    hard_link("sheet.dxf", "twin.dxf")
+    expect run_command("mv plans floors").exit_code == 0
+    expect read_file("twin.dxf") == drawing("sheet", ["floors/east.dxf"])
   })
 }
