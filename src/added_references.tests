@@ -202,7 +202,7 @@ test "a holder's reference isn't taken to mean a drawing that was made later, so
   })
 }
 
-test "a reference that such a program adds starts from the drawing, and not from the working copy"
+test "a reference that's added in place to a killed holder's drawing starts from the drawing's folder"
     with scenarios {
   with_project(() => {
     ann = start_editing("sheet.dxf", "stay")
@@ -222,7 +222,8 @@ test "a reference that such a program adds starts from the drawing, and not from
   })
 }
 
-test "its slip lists that reference, and the old name is kept" with scenarios {
+test "a reference that's added in place to a killed holder's drawing is on its slip, and keeps a name"
+    with scenarios {
   with_project(() => {
     write_file("plan.dxf", drawing("plan"))
     for path in ["plans/east.dxf", "plans/west.dxf"] { write_file(path, drawing("empty")) }

@@ -188,7 +188,8 @@ test "a copy comes with a warning if a reference that was saved in place could m
   })
 }
 
-test "slips that have become free are applied first, with a killed holder's work" with scenarios {
+test "a copy first applies the slips that have become free, with a killed holder's work"
+    with scenarios {
   with_project(() => {
     ann = start_editing("sheet.dxf", "add=grid.dxf save stay")
     expect run_command("mv grid.dxf axes.dxf").exit_code == 0
@@ -251,7 +252,7 @@ test "a copy can't take a name that a program with a plain lock may save under" 
   })
 }
 
-test "nor that of a held drawing that's missing" with scenarios {
+test "a copy can't take the name of a held drawing that's missing" with scenarios {
   with_project(() => {
     _ = start_editing("sheet.dxf", "stay")
     remove_file("sheet.dxf")

@@ -75,7 +75,7 @@ test "a reference that the holder added is read by the names under which it mean
   expect correction.path == "../c" and correction.rival is none
 }
 
-test "one that could mean two files takes the later, and names the other" {
+test "an added reference that could mean two files takes the later, and names the other" {
   correction =
     correct(after(["a <> b"], []), "../a", only(layout(["a", "b"]))) else panic("relative")
   expect correction.path == "../a"

@@ -119,7 +119,8 @@ test "whatever fails as a holder exits, its work is kept and its slips are appli
   })
 }
 
-test "and so they are if a program is waiting for its lock" with scenarios {
+test "whatever fails as a holder exits with a program waiting, its work is kept and corrected once"
+    with scenarios {
   set_time_limit(120s)
   with_project(() => {
     ann = start_editing("sheet.dxf", "add=grid.dxf save wait")

@@ -458,7 +458,8 @@ fn draw_lines(edit rng: random.Rng) -> Lines {
 }
 
 // A generated list shrinks well, but is seldom long enough for several things to overlap.
-test "so it does in a long and busy history" (seed: u64) with scenarios {
+test "each reference reaches the drawing that it meant in a long and busy history" (seed: u64)
+    with scenarios {
   set_time_limit(120s)
   var rng = random.new(seed)
   play_history(List.filled_by(60, _ => draw_deed(edit rng)))
@@ -473,7 +474,8 @@ const waiting_deeds: List<Deed> = [
   :move(:sheet, :grid, :grid),
 ]
 
-test "and in every short history of a program that waits for a held drawing" with scenarios {
+test "the model holds in every short history of a program that waits for a held drawing"
+    with scenarios {
   set_time_limit(120s)
   first: List<Deed> = [:queue(:grid), :move(:grid, :grid, :east)]
   start = if each(false, true) { first.reversed() } else { first }
@@ -489,7 +491,8 @@ const copying_deeds: List<Deed> = [
   :release(:east),
 ]
 
-test "and in every short history of a drawing that's started again from a copy" with scenarios {
+test "the model holds in every short history of a drawing that's started again from a copy"
+    with scenarios {
   set_time_limit(120s)
   start: List<Deed> = [:hold(:east, :grid), :move(:grid, :grid, :spare)]
   play_history(start + List.filled_by(3, _ => copy each(copying_deeds)))

@@ -64,6 +64,6 @@ test "a new name that no disk allows is a fault of its line" {
   expect verdict_on("a>{name}") == "line 1: {name} isn't a name that this disk allows"
 }
 
-test "so is such an old name" {
+test "an old name that no disk allows is a fault of its line" {
   expect verdict_on("{each("x".repeat(256), "a\u{0}b")}>c").starts_with("line 1: ")
 }

@@ -21,7 +21,8 @@ test "no file takes the name under which another program has a drawing open" wit
   })
 }
 
-test "nor does one if that program locked the drawing after its holder was killed" with scenarios {
+test "no file takes the name of a drawing that a program locked after its holder was killed"
+    with scenarios {
   with_project(() => {
     start_editing("grid.dxf", "stay").signal(:kill)
     wait(1s)
@@ -31,7 +32,7 @@ test "nor does one if that program locked the drawing after its holder was kille
   })
 }
 
-test "nor while a program waits for a held drawing, or once it has been given the lock"
+test "no file takes a held drawing's name while a program waits for its lock, or then has it"
     with scenarios {
   with_project(() => {
     ann = start_editing("grid.dxf", "add=sheet.dxf save wait")
@@ -55,7 +56,7 @@ test "nor while a program waits for a held drawing, or once it has been given th
   })
 }
 
-test "the name is free again if that program stops waiting" with scenarios {
+test "a held drawing's old name is free again once the waiting program gives up" with scenarios {
   with_project(() => {
     _ = start_editing("grid.dxf", "stay")
     waiter = start_waiting("grid.dxf")
@@ -90,7 +91,7 @@ test "the names that a drawing has had under a plain lock are kept until its sli
   })
 }
 
-test "so is the name of its folder" with scenarios {
+test "a locked drawing's old name is kept when it was its folder that was renamed" with scenarios {
   with_project(() => {
     while_locked("plans/west.dxf", () => {
       expect run_command("mv plans/east.dxf east.dxf").exit_code == 0

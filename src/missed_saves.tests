@@ -28,7 +28,7 @@ fn warns_of(result: CommandResult, miss: Miss) -> Bool {
   result.exit_code == 3 and words.has(miss.saved_at) and words.has(miss.drawing)
 }
 
-test "a file at any name that's kept for a lock is warned of until the slips are applied, by whatever"
+test "a file at any name that's kept for a lock is warned of, until any command applies the slips"
     with scenarios {
   set_time_limit(120s)
   (miss, command, has_waited) = (each(Miss.all), each(applying), each(false, true))
@@ -59,7 +59,8 @@ test "a file at any name that's kept for a lock is warned of until the slips are
   })
 }
 
-test "so it is if the program saves and unlocks at any moment of an apply" with scenarios {
+test "a missed save is warned of if its program saves and unlocks at any moment of an apply"
+    with scenarios {
   set_time_limit(120s)
   at_every_file_operation((edit pause) => {
     program = start_flock("plans/east.dxf")
@@ -79,7 +80,8 @@ test "so it is if the program saves and unlocks at any moment of an apply" with 
   })
 }
 
-test "a file that has such a name by right isn't warned of" with scenarios {
+test "an older file that took a drawing's name after its lock had ended isn't warned of"
+    with scenarios {
   with_project(() => {
     write_file("site.dxf", "AutoCAD Binary DXF")
     program = start_flock("site.dxf")

@@ -59,7 +59,7 @@ test "any list can be made and taken back, and each half repeated" (seed: u64) {
   }
 }
 
-test "one that stops at any rename can be finished or taken back" (
+test "a list that stops at any rename can be finished or taken back" (
   seed: u64,
   stop: u8,
   goes_on: Bool,

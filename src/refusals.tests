@@ -64,7 +64,8 @@ test "whatever has to write to a folder and can't is refused in its name, and ch
   })
 }
 
-test "what only reads such a folder, or takes it along, isn't refused" with scenarios {
+test "what only reads a folder that can't be written, or takes it along, isn't refused"
+    with scenarios {
   command = each("cp u/a.dxf a.dxf", "mv u v", ">u>v;u/a.dxf>v/a.dxf")
   with_project(() => {
     shut("u")

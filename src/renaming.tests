@@ -118,7 +118,7 @@ test "a name that's kept for a plain lock goes along with its folder in one list
   })
 }
 
-test "so it does if the drawing stays behind, and it can't arrive at a file that stays"
+test "a locked drawing's name goes along with the folder that it leaves, but not onto a file"
     with scenarios {
   with_project(() => {
     _ = start_flock("plans/west.dxf")
@@ -156,7 +156,8 @@ test "a preview reckons with a killed holder's work and slips, and doesn't repor
   })
 }
 
-test "it reckons with work that would be set aside, and a drawing that has gone" with scenarios {
+test "a preview reckons with work that would be set aside, and a drawing that has gone"
+    with scenarios {
   with_project(() => {
     holders = [start_editing("sheet.dxf", "tear stay"), start_editing("plans/west.dxf", "stay")]
     for holder in holders { holder.signal(:kill) }
@@ -169,7 +170,7 @@ test "it reckons with work that would be set aside, and a drawing that has gone"
   })
 }
 
-test "it tells of drawings that can't be corrected or read" with scenarios {
+test "a preview tells of drawings that can't be corrected or read" with scenarios {
   with_project(() => {
     write_file("torn.dxf", "0\nBLOCK\n1\ngrid.dxf\n")
     write_file("site.dwg", "AC1032")
