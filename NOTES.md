@@ -21,16 +21,16 @@
 **Drawings and names**
 - Any file that isn't text DXF, such as a DWG or a picture, can be renamed and referred to, but references inside it aren't seen.
 - Hidden files and folders aren't part of the project, and a project can't contain another.
-- Names match exactly, once DXF's `\U+` escapes are decoded, so case counts. Absolute references are left alone, and a broken one stays broken unless a file is moved to its name.
-- A rename is refused if it would add or drop the ending .dxf, give a reference a name with a backslash or a line break, or break a reference that goes through a symbolic link. A link that's hidden or outside the project is seen only for a drawing that's held, is locked or has slips.
+- Names match exactly, once DXF's `\U+` escapes are decoded, so case counts. A broken reference reaches any file that's moved to its name.
+- A rename is refused if it would add or drop the ending .dxf, give a reference a name with a backslash or a line break, or break a reference that goes through a symbolic link. README.md gives the links that it misses for a drawing that's free and has no slips.
 - A rename makes no folders, and a path through a file is refused like one through a missing folder. A command that has to write to a folder and may not is refused in that folder's present name, and in a list that's the line's fault.
 
 **Slips and corrections**
 - A drawing gets a slip for every move while it's locked, and while it can't be read, until it's mended or removed. One that's moved or removed by other means loses its slips, with a warning. The slips beside a drawing are copies of the ledger in .slips, so editing or deleting one changes nothing.
-- `mv`, `swap`, `rename` and `cp` also apply any slips that have become free, even if they're then refused, and `edit` those of its own drawing. So `cp` copies a killed holder's work. `status` changes nothing.
+- `mv`, `swap`, `rename` and `cp` also apply any slips that have become free, even if they're then refused, and `edit` those of its own drawing. So `cp` copies a killed holder's work.
 - A corrected path keeps its kind of slash, a leading `./` and the use of escapes. A detour such as a/../b is straightened only by a move that would break it.
 - A correction replaces the drawing's file, so that no crash can leave half a drawing, and keeps its permissions. Other hard links keep the old contents.
-- A drawing is *older* if its header's `$ACADVER` is before AC1021, but not if it has no version. For a held drawing, the saved version that's being corrected decides. In an older drawing, a corrected path has its letters outside ASCII as escapes, whatever the code page, but one above U+FFFF as UTF-8. If its `$DWGCODEPAGE` is ANSI_1252, in either case, or isn't given, a path that isn't valid UTF-8 is read and printed as Windows-1252, and a rename that needs it to refer to a name that isn't UTF-8 is refused. Any other path's bytes are the file's name.
+- A drawing is *older* if its header's `$ACADVER` is before AC1021, but not if it has no version. For a held drawing, the saved version that's being corrected decides. In an older drawing, a corrected path has its letters outside ASCII as escapes, whatever the code page, but one above U+FFFF as UTF-8. If its `$DWGCODEPAGE` is ANSI_1252, in either case, or isn't given, a path that isn't valid UTF-8 is read and printed as Windows-1252, and a rename that needs it to refer to a name that isn't UTF-8 is refused. Any other path's bytes are the file's name, since no other code page is read.
 - After a crash, the files' inodes tell whether a move was made. If other programs replace the files at both its names before the next command, that can be misjudged.
 
 **References that are added while names are changing**
@@ -48,7 +48,7 @@
 **Locks and kept names**
 - A drawing is locked if a program has an flock on it, or has it open for writing, where Linux can tell. Other kinds of lock file aren't known.
 - A drawing under a plain lock can be moved, but not swapped. Its old names are kept until its slips are applied, even if nothing refers to them or it was the folder that was renamed: after s/plan.dxf becomes s/level1.dxf and s becomes t, both s/plan.dxf and t/plan.dxf are kept. A file that appears at one is an ordinary file once the name is freed.
-- A move starts over for a plain lock or a save that comes while it's reading, so that the drawing gets a slip. It does so three times at most, and then gives every drawing a slip.
+- A plain lock or a save that comes while a move is reading counts like one before it, and the drawing gets a slip. The move starts over for that, three times at most, and then gives every drawing a slip.
 - A program that's waiting for a held drawing may have opened it earlier, so no move or copy gives away any name that the drawing has had in the hold. The names stay kept past the holder's exit, while `status` lists the drawing with no slips. Once the program has given up or unlocked, they're freed by the next command that would apply the drawing's slips.
 - A program that /proc/locks shows waiting for an flock gets it on the corrected drawing. If the file has other hard links, it gets the old one, with a warning. It locks an old file, unseen, if it tries one open file over and over, starts to wait in the instant of the replacement, or is waiting when the command is killed.
 - A name is kept for a reference only once that has been saved: from just after the rename, or for one that's saved later, from the next command that changes anything. There's no warning of a file that appears at such a name.
