@@ -23,6 +23,9 @@ pub type NodeCache = Map<Name, Node>
 
 // Finds the destinations that are needed to correct the references and keep their names.
 pub fn DiskView.follow_saved(self, pending: Pending, take saved: References) -> Followed {
+  // Most drawings have no slips, and then no move has come after any of their references.
+  if pending.slips.is_empty() { return Followed { saved, destinations: Map() } }
+
   var destinations =
     @destinations(pending, saved.paths.filter(path => not saved.in_place.has(path)))
   if not saved.in_place.is_empty() {
@@ -41,9 +44,6 @@ pub fn DiskView.destinations(
   paths: [Text],
   rewritten: Set<Text> = Set(),
 ) -> Destinations {
-  // With no slips, no path needs correcting and no name keeping.
-  if pending.slips.is_empty() { return Map() }
-
   var first_recorded = Map<Text, Size>(), found = Destinations(), cache = NodeCache()
   for index, slip in reverse pending.slips {
     for path in slip.first_recorded else [] { first_recorded[path] = index }
