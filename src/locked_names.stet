@@ -7,8 +7,8 @@
 // - The *recorded* names are those that the drawing left while such a program was seen. A move puts
 //   each on its slip, as `locked_name`. They have placeholders until the slips are applied.
 // - The *possible* names add every other name on the drawing's slips, since a program can open a
-//   drawing long before it's seen. They have no placeholders, but a move or a copy is refused them
-//   while a program has the lock or waits for it.
+//   drawing long before it's seen. Those others have no placeholders. A move or a copy is refused
+//   any possible name while a program has the lock or waits for it.
 //
 // Applying the slips forgets both sets, unless a program is waiting. Then a Handover chooses names,
 // the journal saves them with the Install, and a fresh entry has them as its `waiter_names`.
